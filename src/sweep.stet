@@ -1,0 +1,135 @@
+// Follows the offsets in one input file, and decides when a new pass over it has begun.
+//
+// One offset never settles anything. A move back may be a hop to the header, and a leap forward may
+// be a look at an index, so each is believed only once the converter has read on from there.
+
+const max_header_bytes = 64 << 20
+
+// The offsets that moved in one file since the last sample. Workers may share a file, so there can
+// be several. `has_arrived` means that the lowest was just opened or has just moved back.
+pub data Look { lowest: Size, furthest: Size, has_arrived: Bool } where lowest <= furthest
+
+// Reading behind the furthest point, which is either a hop or the beginning of a pass.
+data Detour { start: Size, at: Size, has_moved_on: Bool = false }
+
+pub type Sweep {
+  pub readonly size: Size,
+  pub readonly pass: Int = 1,
+  pub readonly reach: Size = 0,  // how far this pass has got
+  stride: Size = 0,              // how far it has lately moved between samples
+  landing: Size? = none,         // where a leap forward ended, until it's believed
+  detour: Detour? = none,
+  is_closed: Bool = false,
+}
+  claim @reach <= @size
+
+pub fn Sweep.new(size: Size) -> Sweep { Sweep { size } }
+
+// For a file that was already being read when the watch began.
+pub fn Sweep.join_at(edit self, offset: Size) {
+  require offset <= @size
+
+  @reach = offset
+}
+
+// How much of the file's start may be a header.
+fn Sweep.header_bytes(self) -> Size { min(@size / 16, max_header_bytes) }
+
+// The longest move that's believed at first sight.
+fn Sweep.longest_step(self) -> Int { max(4 * @stride, @size / 16) }
+
+// The last bytes of a file are usually read between two samples.
+pub fn Sweep.is_near_end(self) -> Bool { @size - @reach <= @longest_step() }
+
+// Whether the converter has gone back, and it's too soon to say why.
+pub fn Sweep.is_in_doubt(self) -> Bool { @detour is not none }
+
+// The bytes that all passes have covered. An earlier pass counts in full, however it ended.
+pub fn Sweep.bytes_done(self) -> F64 {
+  this_pass = if @is_closed and @is_near_end() { @size } else { @reach }
+  F64(@pass - 1) * F64(@size) + F64(this_pass)
+}
+
+// Notes that nobody has the file open any more.
+pub fn Sweep.close(edit self) {
+  claim @pass == old @pass
+
+  @is_closed = true
+}
+
+pub fn Sweep.observe(edit self, look: Look) {
+  require look.furthest <= @size
+
+  claim @pass == old @pass or @pass == old @pass + 1
+
+  // No offset in the header begins a pass: that's the first sixteenth, up to 64 MiB.
+  claim if look.lowest <= @size / 16 and look.lowest <= 64 * 1024 * 1024 { @pass == old @pass }
+
+  // Nor does coming back to where it left off, or reading on from there.
+  claim if look.lowest >= old @reach { @pass == old @pass }
+
+  // Nor does the move back itself, wherever it lands.
+  claim if not (old self).is_in_doubt() { @pass == old @pass }
+
+  // A pass never loses ground.
+  claim if @pass == old @pass { @reach >= old @reach }
+
+  if look.furthest > @reach {
+    @go_ahead(look.furthest)
+  } else if look.lowest >= @reach - @header_bytes() {
+    @detour = none  // It's back. A buffered reader resumes a little before where it left off.
+  } else {
+    @go_behind(look)
+  }
+}
+
+fn Sweep.go_ahead(edit self, offset: Size) {
+  require @reach < offset <= @size
+
+  if offset - @reach <= @longest_step() { return @advance(offset, offset - @reach) }
+  if @landing is some(landed) and landed <= offset {
+    if offset - landed > @header_bytes() { @advance(offset, offset - landed) }
+  } else {
+    @landing = offset
+  }
+}
+
+fn Sweep.advance(edit self, offset: Size, step: Size) {
+  require offset <= @size
+
+  @reach = offset
+  @stride = max(step, @stride - @stride / 4)
+  @landing = none
+  @detour = none
+  @is_closed = false
+}
+
+fn Sweep.go_behind(edit self, look: Look) {
+  require look.furthest <= @size
+
+  offset = look.lowest
+  detour = @detour else return @begin_detour(look)
+  if offset <= detour.at {
+    // A pass that has just begun may hop to the header too.
+    if offset > @header_bytes() or detour.at <= @header_bytes() { @begin_detour(look) }
+  } else if detour.has_moved_on and offset - detour.start > @bytes_to_believe_a_pass() {
+    @pass += 1
+    @stride = 0
+    @advance(look.furthest, offset - detour.at)
+  } else {
+    @detour = Detour { start: detour.start, at: offset, has_moved_on: true }
+  }
+}
+
+// A worker that's merely slower than the others hasn't gone back, and a step back into the later
+// half of what was read is an overlap.
+fn Sweep.begin_detour(edit self, look: Look) {
+  if not look.has_arrived { return }
+  offset = look.lowest
+  @detour = if offset < @reach / 2 { Detour { start: offset, at: offset } } else { none }
+}
+
+// Converters seldom start over from the middle of a file, so that takes more evidence.
+fn Sweep.bytes_to_believe_a_pass(self) -> Size {
+  if @is_near_end() { @header_bytes() } else { max(@header_bytes(), @reach / 4) }
+}
