@@ -1,0 +1,207 @@
+// Follows every descriptor from sample to sample, and adds up what its offsets show.
+import ./samples { Handle, Input }
+import ./sweep { Look, Sweep }
+
+// A pass is believed at its third offset, so a visit shorter than this may hide one.
+const moves_to_follow = 4
+
+// What a descriptor did between two samples.
+pub type Motion = opened | still | forward | back(bytes: Int)
+
+// `before` is what had this descriptor's number in the last sample.
+pub fn motion(before: Handle?, now: Handle) -> Motion {
+  // A descriptor that's reused for another file has been opened anew, whatever its offsets are.
+  claim if before is some(earlier) and earlier.file != now.file { result is :opened }
+  claim (result is :back(_))
+    == (before is some(earlier) and earlier.file == now.file and now.offset < earlier.offset)
+
+  last = before else return :opened
+  if last.file != now.file { return :opened }
+  if now.offset == last.offset { return :still }
+  if now.offset > last.offset { :forward } else { :back(last.offset - now.offset) }
+}
+
+// How much the offsets show.
+pub type Clarity =
+  | clear
+  | nothing_opened
+  | motionless  // as with mmap or pread
+  | fleeting    // files come and go between samples
+  | erratic     // offsets jump about
+
+// Counts of the samples in which a file's offsets moved.
+data Moves {
+  followed: Int = 0,  // in visits that were long enough to follow
+  glimpsed: Int = 0,  // in those that ended sooner
+  jumps: Int = 0,     // a long way back, and not to a header
+}
+
+// The files with one extension. Converters tend to read all of a kind or none of it.
+data Kind { bytes: F64 = 0.0, files: Int = 0, is_opened: Bool = false }
+
+pub type Tracker {
+  sweeps: Map<Text, Sweep>,
+  kinds: Map<Text, Kind>,
+  descriptors: Map<(Int, Int), Handle> = Map(),
+  visits: Map<Text, Int> = Map(),              // each open file's moves since it was opened
+  files_in_pass: Map<Int, Set<Text>> = Map(),  // the files that have been followed in each pass
+  moves: Moves = Moves {},
+  pub readonly bytes_done: F64 = 0.0,
+  pub readonly current: Text? = none,    // the file that was last read
+  pub readonly has_moved: Bool = false,  // whether an offset moved in the last sample
+}
+
+pub fn Tracker.new(inputs: [Input]) -> Tracker {
+  var sweeps = Map<Text, Sweep>(), kinds = Map<Text, Kind>()
+  for input in inputs {
+    sweeps[input.name] = Sweep.new(input.size)
+    edit kind = kinds.get_or_insert(kind_of(input.name), Kind {})
+    kind.bytes += F64(input.size)
+    kind.files += 1
+  }
+
+  Tracker { sweeps, kinds }
+}
+
+// Returns a file's extension. Numbered ones, as in line.000 and line.001, are all one kind.
+fn kind_of(name: Str) -> Text {
+  (_, some(extension)) = name.cut_last('.') else return ""
+  if extension.has('/') or extension.bytes.all(byte => byte.is_digit()) { return "" }
+  extension.lower_ascii()
+}
+
+pub fn Tracker.has_input(self, name: Str) -> Bool { @sweeps.has(name) }
+
+pub fn Tracker.sweep(self, name: Str) -> Sweep { @sweeps.get(name) else panic("it's an input") }
+
+// Takes the offsets of a converter that's already running as ground that it has covered.
+pub fn Tracker.join(edit self, handles: [Handle]) {
+  for handle in handles {
+    @change_sweep(handle.file, sweep => {
+      sweep.join_at(max(sweep.reach, min(handle.offset, sweep.size)))
+    })
+  }
+}
+
+// Every handle has to name an input.
+pub fn Tracker.observe(edit self, handles: [Handle]) {
+  looks = @compare_descriptors(handles)
+  for name, look in looks {
+    @change_sweep(name, sweep => sweep.observe(look))
+    @count_move(name)
+  }
+
+  @end_visits(Set.of(handles.map(handle => copy handle.file)))
+  @has_moved = not looks.is_empty()
+
+  // The current file stays so while it's moving, so that the display doesn't flit between workers.
+  is_current_moving = @current is some(name) and looks.has(name)
+  if not is_current_moving and looks.keys().max_by(name => @sweep(name).size) is some(largest) {
+    @current = largest
+  }
+}
+
+// Returns what moved in each file, and remembers the descriptors for the next sample.
+fn Tracker.compare_descriptors(edit self, handles: [Handle]) -> Map<Text, Look> {
+  var looks = Map<Text, Look>()
+  for handle in handles {
+    moved = motion(@descriptors.get((handle.pid, handle.fd)), handle)
+    if moved is :still { continue }
+
+    sweep = @sweep(handle.file)
+    offset = min(handle.offset, sweep.size)  // A seek may go past the end.
+    if moved is :back(bytes) and min(bytes, offset) > sweep.size / 16 { @moves.jumps += 1 }
+
+    look = Look { lowest: offset, furthest: offset, has_arrived: moved is not :forward }
+    looks[handle.file] = if looks.get(handle.file) is some(other) {
+      merge(other, look)
+    } else {
+      look
+    }
+  }
+
+  @descriptors = Map.of(handles, handle => ((handle.pid, handle.fd), handle))
+  looks
+}
+
+fn merge(one: Look, other: Look) -> Look {
+  lower = if other.lowest < one.lowest { other } else { one }
+  Look { ..lower, furthest: max(one.furthest, other.furthest) }
+}
+
+fn Tracker.change_sweep(edit self, name: Str, change: fn(edit Sweep)) {
+  edit sweep = @sweeps.get(name) else panic("it's an input")
+  before = sweep.bytes_done()
+  change(edit sweep)
+  @bytes_done += sweep.bytes_done() - before
+}
+
+fn Tracker.count_move(edit self, name: Str) {
+  edit kind = @kinds.get(kind_of(name)) else panic("every input's kind is listed")
+  kind.is_opened = true
+
+  moves = (@visits.get(name) else 0) + 1
+  @visits[name] = moves
+  if moves < moves_to_follow { return }
+  @moves.followed += if moves == moves_to_follow { moves } else { 1 }
+  pass = @sweep(name).pass
+  _ = @files_in_pass.get_or_insert(pass, Set()).add(name)
+}
+
+fn Tracker.end_visits(edit self, still_open: Set<Text>) {
+  for name, moves in copy @visits {
+    if still_open.has(name) { continue }
+    if moves < moves_to_follow { @moves.glimpsed += moves }
+    @change_sweep(name, sweep => sweep.close())
+    _ = @visits.swap_remove(name)
+  }
+}
+
+pub fn Tracker.open_files(self) -> List<Text> { @visits.keys() }
+
+pub fn Tracker.clarity(self) -> Clarity {
+  if @current is none { return :nothing_opened }
+  if @moves.jumps * 4 > @moves.followed + @moves.glimpsed { return :erratic }
+  if @moves.followed > 2 * @moves.glimpsed { return :clear }
+  if @bytes_done > 0.0 and @moves.glimpsed > 0 { :fleeting } else { :motionless }
+}
+
+// The time spent in visits too short to follow, as a share of the time spent in the others.
+pub fn Tracker.glimpsed_share(self) -> F64 { F64(@moves.glimpsed) / F64(max(@moves.followed, 1)) }
+
+// How many files have been followed in this pass over them.
+pub fn Tracker.files_followed(self, pass: Int) -> Int { @files_in_pass.get(pass)?.size else 0 }
+
+// The latest pass that half of the followed files have reached. One file's retry doesn't raise it.
+pub fn Tracker.usual_pass(self) -> Int {
+  var usual = 1
+  for pass, files in @files_in_pass {
+    if files.size * 2 >= @files_followed(1) { usual = max(usual, pass) }
+  }
+
+  usual
+}
+
+// The part of the folder that the converter seems to want, and the size of the rest.
+pub data Scope { bytes: F64, files: Int, other_bytes: F64 }
+
+// It wants the kinds of file that it has opened, and those in `known`. Until there's one, it may
+// want any.
+pub fn Tracker.scope(self, known: [Text]) -> Scope {
+  wants_any = not @kinds.any((name, kind) => kind.is_opened or known.has(name))
+  var scope = Scope { bytes: 0.0, files: 0, other_bytes: 0.0 }
+  for name, kind in @kinds {
+    if wants_any or kind.is_opened or known.has(name) {
+      scope.bytes += kind.bytes
+      scope.files += kind.files
+    } else {
+      scope.other_bytes += kind.bytes
+    }
+  }
+
+  scope
+}
+
+pub fn Tracker.opened_kinds(self) -> List<Text> {
+  @kinds.keys().filter(name => @kinds.get(name)?.is_opened else false)
+}
