@@ -25,3 +25,8 @@ pub Sample is Json {
   handles as "open"
   bytes_read as "read"
 }
+
+// What's known when the watch begins. `joined_after` is the converter's age then, or none if it's
+// watched from its start.
+pub data Setup { converter: Text, joined_after: Seconds? = none, inputs: List<Input> }
+pub Setup is Json

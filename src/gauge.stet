@@ -1,0 +1,212 @@
+// Works out how much of a conversion is done, and at what pace.
+//
+// Offsets are the evidence wherever they're clear. The kernel's count of bytes read stands in for
+// what they can't show: the work before the watch began, and files that pass between samples.
+import ./samples { Sample, Setup }
+import ./timeline { Stretch, Timeline }
+import ./tracker { Scope, Tracker }
+
+// A pace isn't measured over less than this.
+const min_pace_seconds = 2.0
+const min_pace_advances = 4
+
+const min_stall_seconds = 60.0
+
+// What the figures rest on.
+pub type Basis = offsets | read_count
+
+pub data Span { low: F64, high: F64 }
+
+pub fn Span.middle(self) -> F64 { (@low + @high) / 2.0 }
+
+pub data Progress {
+  basis: Basis,
+  scope: Scope,
+  done: Span,  // bytes, over all passes
+  pass: Int,
+  is_pass_counted: Bool,      // whether each rewind up to this pass was seen
+  least_passes: Int,          // how many the whole run makes, at least
+  over_watch: List<Stretch>,  // the whole watch, and its last quarter
+  over_pass: List<Stretch>,   // the same for this pass
+  advances: Int,              // how many samples showed progress
+  quiet_seconds: F64,
+  is_stalled: Bool,
+}
+
+pub type Gauge {
+  pub readonly tracker: Tracker,
+  pub readonly joined_after: F64?,
+  pub readonly now: F64 = 0.0,
+  by_offsets: Timeline,
+  by_reads: Timeline?,
+  last_move: F64 = 0.0,
+  is_file_by_file: Bool = false,  // whether it rereads a file before it goes on to the next
+}
+
+pub fn Gauge.new(setup: Setup, first: Sample) -> Gauge {
+  var tracker = Tracker.new(setup.inputs)
+  is_joining = setup.joined_after is not none
+  if is_joining { tracker.join(first.handles) }
+
+  by_offsets = Timeline.new(first.at, tracker.bytes_done)
+  by_reads =
+    first.bytes_read.map(read => Timeline.new(first.at, if is_joining { F64(read) } else { 0.0 }))
+  var gauge = Gauge {
+    tracker,
+    joined_after: setup.joined_after.map(age => F64(age)),
+    by_offsets,
+    by_reads,
+  }
+
+  gauge.observe(first)
+  gauge
+}
+
+pub fn Gauge.observe(edit self, sample: Sample) {
+  had_reread = @tracker.files_followed(2) > 0
+  @tracker.observe(sample.handles)
+  if not had_reread and @tracker.files_followed(2) > 0 {
+    @is_file_by_file = 2 * @tracker.files_followed(1) <= @tracker.scope([]).files
+  }
+
+  @now = sample.at
+  if @tracker.has_moved { @last_move = @now }
+  @by_offsets.record(@now, @tracker.bytes_done)
+  if sample.bytes_read is some(read) {
+    if edit @by_reads is some(reads) { reads.record(@now, F64(read)) }
+  }
+}
+
+// How long the converter has been running.
+pub fn Gauge.age(self) -> F64 { (@joined_after else 0.0) + @now }
+
+// Returns none if nothing that's been seen measures progress. `kinds` are the kinds of file that
+// this converter is known to read.
+pub fn Gauge.progress(self, kinds: [Text]) -> Progress? {
+  scope = @tracker.scope(kinds)
+  if scope.bytes == 0.0 { return none }
+  match @tracker.clarity() {
+    :clear => @progress_by_offsets(scope)
+    :nothing_opened => none  // Whatever it's reading, it may not be this folder.
+    :motionless | :fleeting | :erratic => @progress_by_reads(scope, try @by_reads)
+  }
+}
+
+// When each share of the work was done, on the timeline that `basis` names.
+pub fn Gauge.time_at(self, basis: Basis, share: F64) -> F64 {
+  match basis {
+    :offsets => @by_offsets.time_at(share)
+    :read_count => (@by_reads else panic("progress had this basis")).time_at(share)
+  }
+}
+
+fn Gauge.has_pace(self, timeline: Timeline) -> Bool {
+  timeline.advances >= min_pace_advances and @now - timeline.time_at(0.0) >= min_pace_seconds
+}
+
+fn Gauge.progress_by_offsets(self, scope: Scope) -> Progress? {
+  if not @has_pace(@by_offsets) { return none }
+
+  seen = @by_offsets.gained()
+  before = @head_start(scope)
+  done = Span { low: before.low + seen, high: before.high + seen + @bytes_missed() }
+
+  file_pass = @tracker.sweep(try @tracker.current).pass
+  usual_pass = @tracker.usual_pass()
+  is_file_by_file = @is_file_by_file and usual_pass > 1
+  is_pass_counted = @joined_after is none or is_file_by_file
+  pass = if is_pass_counted { file_pass } else { max(file_pass, pass_at(done.middle(), scope)) }
+  pass_start = if is_file_by_file { 0.0 } else { F64(pass - 1) * scope.bytes }
+
+  quiet_seconds = @now - @last_move
+  Progress {
+    basis: :offsets,
+    scope,
+    done,
+    pass,
+    is_pass_counted,
+    least_passes: max(max(file_pass, usual_pass), passes_needed(done, scope)),
+    over_watch: @paces(@by_offsets, seen),
+    over_pass: @paces(@by_offsets, done.middle() - pass_start),
+    advances: @by_offsets.advances,
+    quiet_seconds,
+    is_stalled: quiet_seconds > max(min_stall_seconds, 3.0 * @by_offsets.longest_gap),
+  }
+}
+
+fn Gauge.progress_by_reads(self, scope: Scope, reads: Timeline) -> Progress? {
+  if not @has_pace(reads) { return none }
+
+  // The count includes libraries, pipes and headers that were read again.
+  read = reads.initial() + reads.gained()
+  done = Span { low: 0.9 * read, high: read }
+
+  // A converter that maps its input reads a little as it starts, and then no more.
+  quiet_seconds = @now - reads.last_advance()
+  is_unusually_quiet = quiet_seconds > max(min_pace_seconds, 3.0 * reads.longest_gap)
+  if is_unusually_quiet and read < scope.bytes / 2.0 { return none }
+
+  pass = pass_at(0.98 * read, scope)
+  Progress {
+    basis: :read_count,
+    scope,
+    done,
+    pass,
+    is_pass_counted: false,
+    least_passes: passes_needed(done, scope),
+    over_watch: @paces(reads, reads.gained()),
+    over_pass: @paces(reads, read - F64(pass - 1) * scope.bytes),
+    advances: reads.advances,
+    quiet_seconds,
+    is_stalled: is_unusually_quiet and quiet_seconds > min_stall_seconds,
+  }
+}
+
+// The time that the last `bytes` took, and the last quarter of them. Each stretch spans several
+// advances, since some converters read in bursts.
+fn Gauge.paces(self, timeline: Timeline, bytes: F64) -> List<Stretch> {
+  seconds = max(min_pace_seconds, 3.0 * timeline.longest_gap)
+  [bytes, bytes / 4.0].map(part => timeline.stretch(@now, part, seconds))
+}
+
+// The pass that `bytes` of work falls in, if each pass covers the whole folder.
+fn pass_at(bytes: F64, scope: Scope) -> Int { whole((bytes / scope.bytes).ceil()) }
+
+// A tenth of a pass too many is put down to rereading.
+fn passes_needed(done: Span, scope: Scope) -> Int { whole((done.low / scope.bytes - 0.1).ceil()) }
+
+fn whole(passes: F64) -> Int { passes.to_int_clamped(1, Int.max_value()) }
+
+// The work that was done before the watch began.
+fn Gauge.head_start(self, scope: Scope) -> Span {
+  age = @joined_after else return Span { low: 0.0, high: 0.0 }
+
+  // Suppose that offsets moved then as they do now, for each byte read or else for each second.
+  seen = @by_offsets.gained()
+  (guess, doubt) = if @by_reads is some(reads) and reads.gained() > 0.0 {
+    (seen * reads.initial() / reads.gained(), 0.05)
+  } else {
+    (seen * age / @now, 0.25)
+  }
+
+  spread = doubt + 1.0 / F64(@by_offsets.advances)
+  in_open_files = @by_offsets.initial()
+  Span {
+    low: fit_head_start(guess * (1.0 - spread), in_open_files, scope),
+    high: fit_head_start(guess * (1.0 + spread + @tracker.glimpsed_share()), in_open_files, scope),
+  }
+}
+
+// With a single file the offset is exact, and only the number of earlier passes is a guess.
+fn fit_head_start(guess: F64, in_open_files: F64, scope: Scope) -> F64 {
+  unseen = max(guess - in_open_files, 0.0)
+  in_open_files
+    + if scope.files == 1 { (unseen / scope.bytes).round() * scope.bytes } else { unseen }
+}
+
+// At most how much was read from files that were only glimpsed, or never seen.
+fn Gauge.bytes_missed(self) -> F64 {
+  seen = @by_offsets.gained()
+  by_time = 2.0 * seen * @tracker.glimpsed_share()
+  if @by_reads is some(reads) { min(by_time, max(reads.gained() - seen, 0.0)) } else { by_time }
+}

@@ -1,0 +1,64 @@
+import ./made_up { Converter }
+
+// The progress when the converter is `age` seconds old.
+fn progress_at(converter: Converter, age: Size, joined_after: Size? = none) -> Progress? {
+  from = joined_after else 0
+  samples = converter.samples(from)
+  var gauge = Gauge.new(converter.setup(joined_after), samples[0])
+  for sample in samples[1..age - from + 1] { gauge.observe(sample) }
+  gauge.progress([])
+}
+
+fn Progress.is_about(self, megabytes: F64, within: F64) -> Bool {
+  (@done.low / 1e6 - megabytes).abs() <= within and (@done.high / 1e6 - megabytes).abs() <= within
+}
+
+test "passes over the whole folder are counted" {
+  progress =
+    progress_at(Converter { seconds_per_file: [20, 20], hop_every: 7 }, 310) else panic("none")
+  expect progress.basis == :offsets and progress.is_about(15.5, 0.05)
+  expect (progress.pass, progress.least_passes, progress.is_pass_counted) == (2, 2, true)
+}
+
+test "a converter that rereads each file makes that many passes, even while it's in a first" {
+  converter = Converter { seconds_per_file: [20, 20, 20], is_file_by_file: true }
+  progress = progress_at(converter, 430, joined_after: each(none, 290)) else panic("none")
+  expect (progress.pass, progress.least_passes) == (1, 3)
+}
+
+test "the work before the watch began is judged from the count of bytes read" {
+  converter = Converter { seconds_per_file: [20, 20], reads_per_byte: each(1, 3) }
+  progress = progress_at(converter, 330, joined_after: 270) else panic("none")
+  expect progress.done.low <= 16.5e6 <= progress.done.high and progress.is_about(16.5, 1.0)
+  expect (progress.pass, progress.is_pass_counted) == (2, false)
+}
+
+test "without that count, it's judged from the converter's age" {
+  progress = progress_at(Converter { reads_per_byte: 0 }, 150, joined_after: 100) else panic("none")
+  expect progress.done.low <= 7.5e6 <= progress.done.high and progress.is_about(7.5, 1.5)
+}
+
+test "in a single file, the offset settles the work before the watch began" {
+  converter = Converter { files: 1, seconds_per_file: [500, 500] }
+  progress = progress_at(converter, 750, joined_after: 700) else panic("none")
+  expect progress.pass == 2 and progress.is_about(1.5, 0.002)
+}
+
+test "the count of bytes read stands in for offsets that don't move, or can't be followed" {
+  converter =
+    each(Converter { shows_offsets: false }, Converter { files: 100, seconds_per_file: [2] })
+  progress = progress_at(converter, 100) else panic("none")
+  expect progress.basis == :read_count
+  expect progress.is_about(F64(converter.files) / 2.0, F64(converter.files) / 18.0)
+}
+
+test "there's no progress to report too soon, or when nothing shows any" {
+  expect progress_at(Converter {}, 2) is none
+  expect progress_at(Converter { shows_offsets: false, reads_per_byte: 0 }, 100) is none
+}
+
+test "a long silence is a stall" {
+  converter = Converter { closing_seconds: 100 }
+  expect progress_at(converter, 230)?.is_stalled == false
+  expect progress_at(converter, 290)?.is_stalled == true
+}
