@@ -2,11 +2,7 @@ import ./made_up { Converter }
 
 // The progress when the converter is `age` seconds old.
 fn progress_at(converter: Converter, age: Size, joined_after: Size? = none) -> Progress? {
-  from = joined_after else 0
-  samples = converter.samples(from)
-  var gauge = Gauge.new(converter.setup(joined_after), samples[0])
-  for sample in samples[1..age - from + 1] { gauge.observe(sample) }
-  gauge.progress([])
+  converter.watch(age, joined_after).progress([])
 }
 
 fn Progress.is_about(self, megabytes: F64, within: F64) -> Bool {

@@ -1,4 +1,5 @@
 // A made-up converter for tests. It's sampled once a second, and knows when it really ends.
+import ./gauge { Gauge }
 import ./samples { Handle, Input, Sample, Setup }
 
 pub const file_bytes = 1_000_000
@@ -56,4 +57,14 @@ pub fn Converter.samples(self, from: Size = 0) -> List<Sample> {
     ..samples[from + second],
     at: F64(second),
   })
+}
+
+// Watches until it's `until` seconds old, or to its end.
+pub fn Converter.watch(self, until: Size? = none, joined_after: Size? = none) -> Gauge {
+  from = joined_after else 0
+  samples = @samples(from)
+  count = if until is some(age) { age - from + 1 } else { samples.size }
+  var gauge = Gauge.new(@setup(joined_after), samples[0])
+  for sample in samples[1..count] { gauge.observe(sample) }
+  gauge
 }

@@ -30,3 +30,8 @@ pub Sample is Json {
 // watched from its start.
 pub data Setup { converter: Text, joined_after: Seconds? = none, inputs: List<Input> }
 pub Setup is Json
+
+// How a watch ended. Only a process's parent learns whether it succeeded, so for others it has just
+// `ended`.
+pub type Ending = succeeded | failed | ended | still_running
+pub Ending is Json

@@ -1,0 +1,108 @@
+// What a completed run teaches about its converter.
+import json { Json }
+import ./gauge { Gauge, Progress }
+import ./samples { Ending, Seconds }
+
+// This divides evenly among one to six passes.
+const slices = 60
+
+// A run that showed no progress has to last this long to be remembered.
+const min_unseen_seconds = 10.0
+
+pub type Passes = Int where it >= 1
+type Positive = F64 where 0.0 < it <= 1e30
+type Share = F64 where 0.0 <= it <= 1.0
+type Times = List<Share> where it.size >= 2
+
+// How a run's time was spread over its work. Passes often differ in speed, and a converter may
+// spend a long time writing after its last read.
+pub data Shape {
+  passes: Passes,
+  folders_read: Positive,  // the work, as a multiple of the input's size
+  times: Times,  // the share of the run's time that had passed at each equal slice of the work
+  is_counted: Bool,  // whether offsets showed all of a run that succeeded
+}
+
+// A run has no shape if only its length was learned.
+pub data Run { seconds: Seconds, input_bytes: Positive, kinds: List<Text>, shape: Shape? = none }
+pub Run is Json
+
+// Passes of equal speed, with nothing before or after them.
+pub fn Shape.even(passes: Passes) -> Shape {
+  claim result.passes == passes
+
+  Shape { passes, folders_read: F64(passes), times: [0.0, 1.0], is_counted: false }
+}
+
+// The share of the run's time that has passed when this share of its work is done.
+pub fn Shape.time_at(self, work: F64) -> F64 {
+  last = @times.size - 1
+  position = work.clamp(0.0, 1.0) * F64(last)
+  slice = position.floor().to_int_clamped(0, last - 1)
+  @times[slice] + (@times[slice + 1] - @times[slice]) * (position - F64(slice))
+}
+
+// Returns what to remember of a run, if anything.
+pub fn learn(gauge: Gauge, ending: Ending) -> Run? {
+  claim if ending is :failed | :still_running { result is none }
+
+  match ending {
+    :succeeded => learn_from_success(gauge)
+    :ended => learn_from_end(gauge)
+    :failed | :still_running => none
+  }
+}
+
+fn learn_from_success(gauge: Gauge) -> Run? {
+  progress = gauge.progress([]) else {
+    // It may only have shown its help, or found nothing to do.
+    is_trivial = gauge.tracker.clarity() is :nothing_opened or gauge.age() < min_unseen_seconds
+    return if is_trivial { none } else { run_of(gauge, none) }
+  }
+
+  // A trial on a few of the files says nothing about a whole run.
+  done = if progress.basis is :offsets { progress.done.low } else { progress.done.high }
+  folders_read = done / progress.scope.bytes
+  if folders_read < 0.5 { return none }
+  if gauge.joined_after is not none { return run_of(gauge, Shape.even(progress.least_passes)) }
+
+  times = List.filled_by(slices + 1, slice => {
+    share = gauge.time_at(progress.basis, F64(slice) / F64(slices)) / gauge.now
+    Share.of((share * 1e6).round() / 1e6) else panic("work is done during the watch")
+  })
+
+  is_counted = progress.basis is :offsets
+  run_of(gauge, Shape { passes: progress.least_passes, folders_read, times, is_counted })
+}
+
+// Without an exit status, a run has to look complete.
+fn learn_from_end(gauge: Gauge) -> Run? {
+  progress = try gauge.progress([])
+  if not ends_a_pass(progress) { return none }
+
+  tracker = gauge.tracker
+  is_mid_file = tracker.open_files().any(name => {
+    sweep = tracker.sweep(name)
+    sweep.reach > sweep.size / 16 and not sweep.is_near_end()
+  })
+
+  if progress.basis is :offsets and is_mid_file { return none }
+  run_of(gauge, Shape.even(progress.least_passes))
+}
+
+// Whether the work done could be a whole number of passes, and no other.
+fn ends_a_pass(progress: Progress) -> Bool {
+  passes = F64(progress.least_passes)
+  low = progress.done.low / progress.scope.bytes
+  high = progress.done.high / progress.scope.bytes
+  low > passes - 0.5 and passes - 0.02 <= high < passes + 0.5
+}
+
+fn run_of(gauge: Gauge, take shape: Shape?) -> Run? {
+  Run {
+    seconds: try Seconds.of(gauge.age()),
+    input_bytes: try Positive.of(gauge.tracker.scope([]).bytes),
+    kinds: gauge.tracker.opened_kinds(),
+    shape,
+  }
+}
