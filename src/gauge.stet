@@ -33,29 +33,31 @@ pub data Progress {
   is_stalled: Bool,
 }
 
+// The time and the count of bytes read from which offsets are measured.
+data Origin { at: F64, read: F64 }
+
 pub type Gauge {
   pub readonly tracker: Tracker,
   pub readonly joined_after: F64?,
   pub readonly now: F64 = 0.0,
   by_offsets: Timeline,
   by_reads: Timeline?,
+  origin: Origin,
+  unplaced: List<Text>,  // the files that were open on joining, until their offsets are believed
   last_move: F64 = 0.0,
   is_file_by_file: Bool = false,  // whether it rereads a file before it goes on to the next
 }
 
 pub fn Gauge.new(setup: Setup, first: Sample) -> Gauge {
-  var tracker = Tracker.new(setup.inputs)
   is_joining = setup.joined_after is not none
-  if is_joining { tracker.join(first.handles) }
-
-  by_offsets = Timeline.new(first.at, tracker.bytes_done)
-  by_reads =
-    first.bytes_read.map(read => Timeline.new(first.at, if is_joining { F64(read) } else { 0.0 }))
+  read = if is_joining { F64(first.bytes_read else 0) } else { 0.0 }
   var gauge = Gauge {
-    tracker,
+    tracker: Tracker.new(setup.inputs),
     joined_after: setup.joined_after.map(age => F64(age)),
-    by_offsets,
-    by_reads,
+    by_offsets: Timeline.new(first.at, 0.0),
+    by_reads: first.bytes_read.map(_ => Timeline.new(first.at, read)),
+    origin: Origin { at: first.at, read },
+    unplaced: if is_joining { first.handles.map(handle => copy handle.file) } else { [] },
   }
 
   gauge.observe(first)
@@ -75,7 +77,30 @@ pub fn Gauge.observe(edit self, sample: Sample) {
   if sample.bytes_read is some(read) {
     if edit @by_reads is some(reads) { reads.record(@now, F64(read)) }
   }
+
+  @place_joined_files()
 }
+
+// The ground that a file had covered before the watch began turns up as one leap, which mustn't
+// count as pace. So measuring starts again from there.
+fn Gauge.place_joined_files(edit self) {
+  if @unplaced.is_empty() { return }
+  if @unplaced.any(name => @tracker.sweep(name).is_past_header()) {
+    @by_offsets = Timeline.new(@now, @tracker.bytes_done)
+    @origin = Origin { at: @now, read: @bytes_read() }
+  }
+
+  open_files = @tracker.open_files()
+  @unplaced =
+    @unplaced.filter(name => open_files.has(name) and not @tracker.sweep(name).is_past_header())
+}
+
+fn Gauge.bytes_read(self) -> F64 {
+  if @by_reads is some(reads) { reads.initial() + reads.gained() } else { 0.0 }
+}
+
+// The converter ends some time after the last sample.
+pub fn Gauge.end_at(edit self, at: F64) { @now = at }
 
 // How long the converter has been running.
 pub fn Gauge.age(self) -> F64 { (@joined_after else 0.0) + @now }
@@ -138,7 +163,7 @@ fn Gauge.progress_by_reads(self, scope: Scope, reads: Timeline) -> Progress? {
   if not @has_pace(reads) { return none }
 
   // The count includes libraries, pipes and headers that were read again.
-  read = reads.initial() + reads.gained()
+  read = @bytes_read()
   done = Span { low: 0.9 * read, high: read }
 
   // A converter that maps its input reads a little as it starts, and then no more.
@@ -183,10 +208,11 @@ fn Gauge.head_start(self, scope: Scope) -> Span {
 
   // Suppose that offsets moved then as they do now, for each byte read or else for each second.
   seen = @by_offsets.gained()
-  (guess, doubt) = if @by_reads is some(reads) and reads.gained() > 0.0 {
-    (seen * reads.initial() / reads.gained(), 0.05)
+  read_since = @bytes_read() - @origin.read
+  (guess, doubt) = if read_since > 0.0 {
+    (seen * @origin.read / read_since, 0.05)
   } else {
-    (seen * age / @now, 0.25)
+    (seen * (age + @origin.at) / (@now - @origin.at), 0.25)
   }
 
   spread = doubt + 1.0 / F64(@by_offsets.advances)
@@ -208,5 +234,6 @@ fn fit_head_start(guess: F64, in_open_files: F64, scope: Scope) -> F64 {
 fn Gauge.bytes_missed(self) -> F64 {
   seen = @by_offsets.gained()
   by_time = 2.0 * seen * @tracker.glimpsed_share()
-  if @by_reads is some(reads) { min(by_time, max(reads.gained() - seen, 0.0)) } else { by_time }
+  if @by_reads is none { return by_time }
+  min(by_time, max(@bytes_read() - @origin.read - seen, 0.0))
 }

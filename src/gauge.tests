@@ -40,6 +40,13 @@ test "in a single file, the offset settles the work before the watch began" {
   expect progress.pass == 2 and progress.is_about(1.5, 0.002)
 }
 
+test "joining during a hop doesn't turn the ground already covered into pace" {
+  converter = Converter { files: 1, seconds_per_file: [500], hop_every: 100 }
+  progress = progress_at(converter, 360, joined_after: 299) else panic("none")
+  pace = progress.over_watch[0]
+  expect progress.is_about(0.72, 0.002) and pace.bytes / pace.seconds == 2000.0
+}
+
 test "the count of bytes read stands in for offsets that don't move, or can't be followed" {
   converter =
     each(Converter { shows_offsets: false }, Converter { files: 100, seconds_per_file: [2] })

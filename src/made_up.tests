@@ -66,5 +66,6 @@ pub fn Converter.watch(self, until: Size? = none, joined_after: Size? = none) ->
   count = if until is some(age) { age - from + 1 } else { samples.size }
   var gauge = Gauge.new(@setup(joined_after), samples[0])
   for sample in samples[1..count] { gauge.observe(sample) }
+  if until is none { gauge.end_at(F64(count)) }
   gauge
 }

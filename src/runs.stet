@@ -83,7 +83,7 @@ fn learn_from_end(gauge: Gauge) -> Run? {
   tracker = gauge.tracker
   is_mid_file = tracker.open_files().any(name => {
     sweep = tracker.sweep(name)
-    sweep.reach > sweep.size / 16 and not sweep.is_near_end()
+    sweep.is_past_header() and not sweep.is_near_end()
   })
 
   if progress.basis is :offsets and is_mid_file { return none }

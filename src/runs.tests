@@ -40,5 +40,5 @@ test "a run with no exit status is remembered only if it looks complete" {
 test "a run that showed no progress teaches only its length" {
   converter = Converter { shows_offsets: false, reads_per_byte: 0 }
   expect learn(converter.watch(), :succeeded)
-    == Run { seconds: 199.0, input_bytes: 1e7, kinds: ["raw"] }
+    == Run { seconds: 200.0, input_bytes: 1e7, kinds: ["raw"] }
 }

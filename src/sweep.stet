@@ -25,21 +25,21 @@ pub type Sweep {
 
 pub fn Sweep.new(size: Size) -> Sweep { Sweep { size } }
 
-// For a file that was already being read when the watch began.
-pub fn Sweep.join_at(edit self, offset: Size) {
-  require offset <= @size
-
-  @reach = offset
-}
-
 // How much of the file's start may be a header.
 fn Sweep.header_bytes(self) -> Size { min(@size / 16, max_header_bytes) }
 
 // The longest move that's believed at first sight.
-fn Sweep.longest_step(self) -> Int { max(4 * @stride, @size / 16) }
+fn Sweep.longest_step(self) -> Int { max(4 * @stride, @header_bytes()) }
 
 // The last bytes of a file are usually read between two samples.
-pub fn Sweep.is_near_end(self) -> Bool { @size - @reach <= @longest_step() }
+pub fn Sweep.is_near_end(self) -> Bool { @size - @reach <= max(4 * @stride, @size / 16) }
+
+pub fn Sweep.is_past_header(self) -> Bool { @reach > @header_bytes() }
+
+// Where the converter seems to be. A first leap is all there is to go by.
+pub fn Sweep.position(self) -> Size {
+  if @is_past_header() { @reach } else { @landing else @reach }
+}
 
 // Whether the converter has gone back, and it's too soon to say why.
 pub fn Sweep.is_in_doubt(self) -> Bool { @detour is not none }

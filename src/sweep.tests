@@ -58,6 +58,16 @@ test "a look at an index at the end is not progress" {
   expect place(climb(0, 900) + [1590, 1600, 950]) == (1, 950)
 }
 
+test "nor is a look a little way into a huge file" {
+  var sweep = Sweep.new(1 << 40)
+  for mebibytes in [50_000, 0, 100, 200, 300] {
+    offset = mebibytes << 20
+    sweep.observe(Look { lowest: offset, furthest: offset, has_arrived: mebibytes == 0 })
+  }
+
+  expect (sweep.pass, sweep.reach) == (1, 300 << 20)
+}
+
 test "a leap is believed once reading goes on from it" {
   expect place([0, 50, 900]) == (1, 50)
   expect place([0, 50, 900, 950, 1010]) == (1, 1010)

@@ -74,15 +74,6 @@ pub fn Tracker.has_input(self, name: Str) -> Bool { @sweeps.has(name) }
 
 pub fn Tracker.sweep(self, name: Str) -> Sweep { @sweeps.get(name) else panic("it's an input") }
 
-// Takes the offsets of a converter that's already running as ground that it has covered.
-pub fn Tracker.join(edit self, handles: [Handle]) {
-  for handle in handles {
-    @change_sweep(handle.file, sweep => {
-      sweep.join_at(max(sweep.reach, min(handle.offset, sweep.size)))
-    })
-  }
-}
-
 // Every handle has to name an input.
 pub fn Tracker.observe(edit self, handles: [Handle]) {
   looks = @compare_descriptors(handles)

@@ -1,0 +1,175 @@
+// Turns progress, and what earlier runs taught, into a range of finishing times.
+import ./gauge { Gauge, Progress, Span }
+import ./runs { Passes, Run, Shape }
+
+// Past this share of the expected work, a silence means that reading is over.
+const nearly_all = 0.98
+
+// What's known of the converter beforehand. `told` is a number of passes that the user gave.
+pub data Knowledge { told: Passes? = none, runs: List<Run> = [] }
+
+// The time that's left.
+pub data Wait { shortest: Duration, longest: Duration } where 0s <= shortest <= longest
+
+pub type Forecast =
+  | finish(Wait)
+  | finish_by_size(Wait)  // from the length of earlier runs alone
+  | pass_end(Wait, another_pass: Duration)  // the number of passes is unknown
+  | between_passes  // the same, and this pass has been read
+  | closing  // it has read all that was expected, and is taking longer to end than before
+  | overdue  // it shows nothing, and has outlasted earlier runs
+  | stalled
+  | unknown
+
+pub fn Knowledge.kinds(self) -> List<Text> { @runs.flat_map(run => copy run.kinds) }
+
+// The ways that this run may go, given that it makes at least `least_passes`.
+pub fn Knowledge.shapes(self, least_passes: Int) -> List<Shape> {
+  claim every shape in result { shape.passes >= least_passes and @vouches_for(shape.passes) }
+
+  var shapes = List<Shape>()
+  for run in @runs {
+    invariant every shape in shapes { shape.passes >= least_passes and @vouches_for(shape.passes) }
+
+    shape = run.shape else continue
+    if shape.passes >= least_passes and shape.passes == (@told else shape.passes) {
+      shapes.push(shape)
+    }
+  }
+
+  if shapes.any(shape => shape.is_counted) { return shapes.filter(shape => shape.is_counted) }
+  if shapes.is_empty() and @told is some(passes) and passes >= least_passes {
+    return [Shape.even(passes)]
+  }
+
+  shapes
+}
+
+// Whether the user gave this number of passes, or else an earlier run made it.
+spec fn Knowledge.vouches_for(self, passes: Int) -> Bool {
+  if @told is some(told) { return told == passes }
+  any run in @runs { run.shape is some(shape) and shape.passes == passes }
+}
+
+pub fn forecast(gauge: Gauge, progress: Progress?, known: Knowledge) -> Forecast {
+  // A finishing time rests on a number of passes that was given or seen before, and that this run
+  // hasn't already exceeded.
+  claim if result is :finish(_) {
+    progress is some(seen)
+      and any passes: Int { passes >= seen.least_passes and known.vouches_for(passes) }
+  }
+
+  // With nothing to go on, there's no finishing time of any kind.
+  claim if known.told is none and known.runs.is_empty() {
+    result is not :finish(_) | :finish_by_size(_)
+  }
+
+  seen = progress else return by_size(gauge, known)
+  shapes = known.shapes(seen.least_passes)
+  if shapes.is_empty() { return until_pass_ends(seen, known) }
+
+  prove known.vouches_for(shapes[0].passes)
+  until_finish(seen, shapes, known)
+}
+
+fn until_finish(progress: Progress, shapes: [Shape], known: Knowledge) -> Forecast {
+  if progress.is_stalled and not shapes.any(shape => has_read_all(progress, shape)) {
+    return :stalled
+  }
+
+  wait = range_of(shapes.flat_map(shape => estimates(progress, shape, known)), progress)
+    else return :unknown
+  if wait.longest == 0s { :closing } else { :finish(wait) }
+}
+
+fn until_pass_ends(progress: Progress, known: Knowledge) -> Forecast {
+  claim result is not :finish(_) | :finish_by_size(_)
+
+  shape = Shape.even(max(max(progress.pass, progress.least_passes), 1))
+  if has_read_all(progress, shape) and progress.quiet_seconds > 0.0 { return :between_passes }
+  if progress.is_stalled { return :stalled }
+
+  wait = range_of(estimates(progress, shape, known), progress) else return :unknown
+  pace = progress.over_pass.first() else return :unknown
+  another_pass = Duration.from_float_seconds(progress.scope.bytes * pace.seconds / pace.bytes)
+    else return :unknown
+  if wait.longest == 0s { :between_passes } else { :pass_end(wait, another_pass) }
+}
+
+fn has_read_all(progress: Progress, shape: Shape) -> Bool {
+  progress.done.middle() >= nearly_all * shape.folders_read * progress.scope.bytes
+}
+
+// Whether files of kinds that haven't been opened may yet be.
+pub fn may_read_others(progress: Progress, known: Knowledge) -> Bool {
+  has_been_through = progress.pass > 1 and progress.done.low > progress.scope.bytes
+  progress.scope.other_bytes > 0.0 and known.runs.is_empty() and not has_been_through
+}
+
+// The seconds that are left, for each mix of what's uncertain: the size of the job, the work that's
+// done and the pace.
+fn estimates(progress: Progress, shape: Shape, known: Knowledge) -> List<F64> {
+  scope = progress.scope
+  is_all_read = has_read_all(progress, shape)
+  may_grow = may_read_others(progress, known) and not is_all_read
+  largest = if may_grow { scope.bytes + scope.other_bytes } else { scope.bytes }
+
+  // An even shape knows nothing of how passes differ, so only this pass's pace is a guide.
+  paces = if shape.times.size > 2 { progress.over_watch } else { progress.over_pass }
+
+  // Silence counts against the pace, until all is read. Then it uses up the closing work.
+  closing = if is_all_read { progress.quiet_seconds } else { 0.0 }
+
+  var seconds = List<F64>()
+  for folder_bytes in [scope.bytes, largest] {
+    work = shape.folders_read * folder_bytes
+    for done in [progress.done.low, progress.done.high] {
+      reached = shape.time_at(done / work)
+      for pace in paces {
+        // This share of a run has taken `pace.seconds`, and the rest should take its share too.
+        share = reached - shape.time_at((min(done, work) - pace.bytes) / work)
+        if share > 0.0 {
+          seconds.push((pace.seconds - closing) / share * (1.0 - reached) - closing)
+        }
+      }
+    }
+  }
+
+  seconds
+}
+
+// Widens the estimates, and by more if few samples, or a short time, are stretched over a long
+// wait.
+fn range_of(estimates: [F64], progress: Progress) -> Wait? {
+  span = try span_of(estimates)
+  watched = (try progress.over_watch.first()).seconds
+  unwatched_share = max(span.high, 0.0) / (max(span.high, 0.0) + watched)
+  margin = 1.05 + 0.25 / F64(progress.advances).sqrt() + 0.15 * unwatched_share
+
+  // Progress is only seen in steps, so it may be a step or two ahead of what's known.
+  step = watched / F64(progress.advances)
+  wait_between(span.low / margin - 2.0 * step, span.high * margin)
+}
+
+fn by_size(gauge: Gauge, known: Knowledge) -> Forecast {
+  claim result is not :finish(_)
+  claim if known.runs.is_empty() { result is :unknown }
+
+  if known.runs.is_empty() { return :unknown }
+  bytes = gauge.tracker.scope(known.kinds()).bytes
+  lengths =
+    span_of(known.runs.map(run => run.seconds * bytes / run.input_bytes)) else return :unknown
+  wait = wait_between(lengths.low * 0.75 - gauge.age(), lengths.high / 0.75 - gauge.age())
+    else return :unknown
+  if wait.longest == 0s { :overdue } else { :finish_by_size(wait) }
+}
+
+fn span_of(values: [F64]) -> Span? {
+  Span { low: try values.min_by(value => value), high: try values.max_by(value => value) }
+}
+
+// A time that has already passed leaves no wait. Returns none for one that's too long to state.
+fn wait_between(low: F64, high: F64) -> Wait? {
+  shortest = max(try Duration.from_float_seconds(low), 0s)
+  Wait { shortest, longest: max(try Duration.from_float_seconds(high), shortest) }
+}

@@ -1,0 +1,97 @@
+import ./made_up { Converter }
+import ./runs
+
+fn forecast_at(
+  converter: Converter,
+  age: Size,
+  known: Knowledge,
+  joined_after: Size? = none,
+) -> Forecast {
+  gauge = converter.watch(age, joined_after)
+  forecast(gauge, gauge.progress(known.kinds()), known)
+}
+
+fn having_watched(converters: [Converter]) -> Knowledge {
+  Knowledge { runs: converters.filter_map(converter => runs.learn(converter.watch(), :succeeded)) }
+}
+
+// Whether the range holds the truth, and is narrow enough to be of use.
+fn Wait.is_good(self, seconds: Int, widest: Int = 2) -> Bool {
+  @shortest <= (seconds + 1) * 1s
+    and (seconds - 1) * 1s <= @longest
+    and @longest <= @shortest * widest + 3s
+}
+
+const two_passes = Converter { seconds_per_file: [10, 40], closing_seconds: 100 }
+
+test "on a first run, only the end of this pass is estimated" {
+  expect forecast_at(two_passes, 50, Knowledge {}) is :pass_end(first, again)
+    and first.is_good(50)
+    and 95s < again < 105s
+  expect forecast_at(two_passes, 200, Knowledge {}) is :pass_end(second, _) and second.is_good(300)
+  expect forecast_at(two_passes, 520, Knowledge {}) == :between_passes
+}
+
+test "an earlier run foretells a slow second pass and the closing work, on more files" {
+  known = having_watched([Converter { ..two_passes, files: 5, closing_seconds: 50 }])
+  age = each(30, 90, 130, 400, 520)
+  expect forecast_at(two_passes, age, known) is :finish(wait) and wait.is_good(600 - age)
+}
+
+test "a number of passes can be given" {
+  converter = Converter { seconds_per_file: [20, 20, 20] }
+  expect forecast_at(converter, 100, Knowledge { told: 3 }) is :finish(wait) and wait.is_good(500)
+  expect forecast_at(converter, 500, Knowledge { told: 2 }) is :pass_end(_, _)
+}
+
+test "runs that disagree widen the range, until this run rules one out" {
+  longer = Converter { seconds_per_file: [20, 20] }
+  known = having_watched([Converter {}, longer])
+  expect forecast_at(longer, 100, known) is :finish(wide)
+    and wide.shortest < 100s
+    and wide.longest > 300s
+  expect forecast_at(longer, 300, known) is :finish(narrow) and narrow.is_good(100)
+  expect forecast_at(Converter { seconds_per_file: [20, 20, 20] }, 450, known) is :pass_end(_, _)
+}
+
+test "when nothing shows, earlier runs are scaled by the input's size" {
+  blind = Converter { shows_offsets: false, reads_per_byte: 0 }
+  known = having_watched([Converter { ..blind, files: 5 }])
+  expect forecast_at(blind, 50, Knowledge {}) == :unknown
+  expect forecast_at(blind, 50, known) is :finish_by_size(wait) and wait.is_good(150, widest: 3)
+  expect forecast_at(Converter { ..blind, closing_seconds: 200 }, 390, known) == :overdue
+}
+
+test "a converter that stops reading is stalled, or closing if it has read everything" {
+  converter = Converter { closing_seconds: 100 }
+  expect forecast_at(converter, 290, Knowledge { told: 2 }) == :stalled
+  expect forecast_at(converter, 290, Knowledge { told: 1 }) == :closing
+}
+
+type Files = Int where 1 <= it <= 6
+type Pace = Int where 10 <= it <= 40
+type Paces = List<Pace> where 1 <= it.size <= 3
+type Percent = Int where 10 <= it <= 90
+type Period = Int where 4 <= it <= 20
+
+test "once a converter is known, the range holds the true end, whenever the watch began" (
+  files: Files,
+  paces: Paces,
+  is_file_by_file: Bool,
+  hop_every: Period?,
+  percent: Percent,
+  is_joined: Bool,
+) {
+  converter = Converter {
+    files: files * 2,
+    seconds_per_file: paces.map(pace => pace * 2),
+    is_file_by_file,
+    hop_every: hop_every.map(period => period),
+  }
+
+  length = converter.samples().size
+  age = max(length * percent / 100, 20)
+  joined_after: Size? = if is_joined { age / 3 } else { none }
+  expect forecast_at(converter, age, having_watched([converter]), joined_after) is :finish(wait)
+    and wait.shortest <= (length - age) * 1s <= wait.longest
+}
