@@ -115,7 +115,7 @@ fn estimates(progress: Progress, shape: Shape, known: Knowledge) -> List<F64> {
   largest = if may_grow { scope.bytes + scope.other_bytes } else { scope.bytes }
 
   // An even shape knows nothing of how passes differ, so only this pass's pace is a guide.
-  paces = if shape.times.size > 2 { progress.over_watch } else { progress.over_pass }
+  paces = if shape.is_even() { progress.over_pass } else { progress.over_watch }
 
   // Silence counts against the pace, until all is read. Then it uses up the closing work.
   closing = if is_all_read { progress.quiet_seconds } else { 0.0 }

@@ -25,6 +25,7 @@ pub data Progress {
   done: Span,  // bytes, over all passes
   pass: Int,
   is_pass_counted: Bool,      // whether each rewind up to this pass was seen
+  is_file_by_file: Bool,      // whether each file has all its passes before the next
   least_passes: Int,          // how many the whole run makes, at least
   over_watch: List<Stretch>,  // the whole watch, and its last quarter
   over_pass: List<Stretch>,   // the same for this pass
@@ -40,12 +41,13 @@ pub type Gauge {
   pub readonly tracker: Tracker,
   pub readonly joined_after: F64?,
   pub readonly now: F64 = 0.0,
+  pub readonly processes: Size = 1,
   by_offsets: Timeline,
   by_reads: Timeline?,
   origin: Origin,
   unplaced: List<Text>,  // the files that were open on joining, until their offsets are believed
   last_move: F64 = 0.0,
-  is_file_by_file: Bool = false,  // whether it rereads a file before it goes on to the next
+  rereads_early: Bool = false,  // whether it read a file again before it had been to most
 }
 
 pub fn Gauge.new(setup: Setup, first: Sample) -> Gauge {
@@ -68,10 +70,11 @@ pub fn Gauge.observe(edit self, sample: Sample) {
   had_reread = @tracker.files_followed(2) > 0
   @tracker.observe(sample.handles)
   if not had_reread and @tracker.files_followed(2) > 0 {
-    @is_file_by_file = 2 * @tracker.files_followed(1) <= @tracker.scope([]).files
+    @rereads_early = 2 * @tracker.files_followed(1) <= @tracker.scope([]).files
   }
 
   @now = sample.at
+  @processes = sample.processes
   if @tracker.has_moved { @last_move = @now }
   @by_offsets.record(@now, @tracker.bytes_done)
   if sample.bytes_read is some(read) {
@@ -138,7 +141,7 @@ fn Gauge.progress_by_offsets(self, scope: Scope) -> Progress? {
 
   file_pass = @tracker.sweep(try @tracker.current).pass
   usual_pass = @tracker.usual_pass()
-  is_file_by_file = @is_file_by_file and usual_pass > 1
+  is_file_by_file = @rereads_early and usual_pass > 1
   is_pass_counted = @joined_after is none or is_file_by_file
   pass = if is_pass_counted { file_pass } else { max(file_pass, pass_at(done.middle(), scope)) }
   pass_start = if is_file_by_file { 0.0 } else { F64(pass - 1) * scope.bytes }
@@ -150,6 +153,7 @@ fn Gauge.progress_by_offsets(self, scope: Scope) -> Progress? {
     done,
     pass,
     is_pass_counted,
+    is_file_by_file,
     least_passes: max(max(file_pass, usual_pass), passes_needed(done, scope)),
     over_watch: @paces(@by_offsets, seen),
     over_pass: @paces(@by_offsets, done.middle() - pass_start),
@@ -178,6 +182,7 @@ fn Gauge.progress_by_reads(self, scope: Scope, reads: Timeline) -> Progress? {
     done,
     pass,
     is_pass_counted: false,
+    is_file_by_file: false,
     least_passes: passes_needed(done, scope),
     over_watch: @paces(reads, reads.gained()),
     over_pass: @paces(reads, read - F64(pass - 1) * scope.bytes),

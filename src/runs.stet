@@ -34,6 +34,8 @@ pub fn Shape.even(passes: Passes) -> Shape {
   Shape { passes, folders_read: F64(passes), times: [0.0, 1.0], is_counted: false }
 }
 
+pub fn Shape.is_even(self) -> Bool { @times.size == 2 }
+
 // The share of the run's time that has passed when this share of its work is done.
 pub fn Shape.time_at(self, work: F64) -> F64 {
   last = @times.size - 1

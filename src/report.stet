@@ -1,0 +1,143 @@
+// Says what's known of a conversion, and what isn't.
+import printf
+import ./forecast { Forecast, Knowledge }
+import ./gauge { Gauge, Progress }
+import ./runs { Shape }
+import ./wording { WallClock }
+
+const bar_width = 24
+
+pub data Row { label: Text, text: Text }
+
+// `topic` changes when the forecast changes in kind, and not just in its figures.
+pub data Report { title: Text, rows: List<Row>, topic: Text }
+
+pub fn describe(converter: Str, gauge: Gauge, known: Knowledge, clock: WallClock?) -> Report {
+  progress = gauge.progress(known.kinds())
+  outlook = forecast.forecast(gauge, progress, known)
+  shapes = known.shapes(progress?.least_passes else 1)
+
+  var rows =
+    [Row { label: "File", text: file_text(gauge, progress) }] + pass_rows(progress, shapes, known)
+  (topic, finish) = finish_text(outlook, progress, clock)
+  rows.push(Row { label: "Finish", text: finish })
+  for text in notes(gauge, progress, shapes, known) { rows.push(Row { label: "Note", text }) }
+
+  workers = if gauge.processes > 1 { ", in {gauge.processes} processes" } else { "" }
+  name = printf.replace_control_chars(converter)
+  Report { title: "{name} has run for {wording.seconds(gauge.age())}{workers}", rows, topic }
+}
+
+fn size_text(bytes: F64) -> Text {
+  printf.format_size(bytes.to_int_clamped(0, Int.max_value()), :decimal)
+}
+
+fn percent(part: F64, whole: F64) -> Int { (100.0 * part / whole).to_int_clamped(0, 100) }
+
+fn file_text(gauge: Gauge, progress: Progress?) -> Text {
+  tracker = gauge.tracker
+  current = tracker.current else return "none seen yet"
+  open_files = tracker.open_files()
+  name = printf.replace_control_chars(current)
+  if not open_files.has(current) { return "{name} was the last one read" }
+
+  sweep = tracker.sweep(current)
+  size = size_text(F64(sweep.size))
+  others = if open_files.size > 1 { ", and {open_files.size - 1} more open" } else { "" }
+  if progress?.basis != :offsets { return "{name} ({size}){others}" }
+
+  doubt = if sweep.is_in_doubt() { " (it has gone back: a hop, or a new pass?)" } else { "" }
+  "{name}, {percent(F64(sweep.position()), F64(sweep.size))}% of {size}{doubt}{others}"
+}
+
+fn pass_rows(progress: Progress?, shapes: [Shape], known: Knowledge) -> List<Row> {
+  seen = progress else return [Row { label: "Pass", text: "unknown" }]
+  most = shapes.map(shape => Int(shape.passes)).max()
+  pass = min(seen.pass, most else seen.pass)  // A pass that's only inferred may overshoot.
+  about = if seen.is_pass_counted { "" } else { "about " }
+
+  passes = most else max(pass, seen.least_passes)
+  done = percent(seen.done.middle(), F64(passes) * seen.scope.bytes)
+  bar = "#".repeat(done * bar_width / 100).pad_end(bar_width, '.')
+  input = "{seen.scope.files.with_noun("file", "files")} ({size_text(seen.scope.bytes)})"
+  [
+    Row { label: "Pass", text: "{about}{pass} of {total_text(seen, shapes, known)}" },
+    Row {
+      label: "Read",
+      text: "[{bar}] {done}% of {passes.with_noun("pass", "passes")} over {input}",
+    },
+  ]
+}
+
+fn total_text(progress: Progress, shapes: [Shape], known: Knowledge) -> Text {
+  counts = shapes.map(shape => Int(shape.passes))
+  (some(fewest), some(most)) = (counts.min(), counts.max()) else {
+    if known.told is some(told) { return "an unknown number, more than the {told} you gave" }
+    if not known.shapes(1).is_empty() { return "an unknown number, more than in earlier runs" }
+    at_least = if progress.least_passes > progress.pass {
+      ", at least {progress.least_passes}"
+    } else {
+      ""
+    }
+
+    return "an unknown number{at_least}"
+  }
+
+  if known.told is not none { return "{most}, as you gave" }
+  earlier = counts.size.with_noun("earlier run", "earlier runs")
+  if fewest == most { "{most}, as in {earlier}" } else { "{fewest} to {most}, as in {earlier}" }
+}
+
+fn finish_text(outlook: Forecast, progress: Progress?, clock: WallClock?) -> (Text, Text) {
+  quiet = wording.seconds(progress?.quiet_seconds else 0.0)
+  match outlook {
+    :finish(wait) => ("finish", wording.wait(wait, clock))
+    :finish_by_size(wait) =>
+      ("by size", "{wording.wait(wait, clock)}, going only by earlier runs and the input's size")
+    :pass_end(wait, another_pass) => {
+      is_several = progress is some(seen) and seen.is_file_by_file
+      what = if is_several { "It will be through the folder" } else { "This pass ends" }
+      another = "Another pass at this pace would add {wording.duration(another_pass)}."
+      ("pass", "unknown, as the number of passes is. {what} {wording.wait(wait, clock)}. {another}")
+    }
+    :between_passes => ("between", "unknown. This pass has been read, and another may follow.")
+    :closing =>
+      ("closing", "unknown. It has read all that was expected, and the rest can't be seen.")
+    :overdue => ("overdue", "unknown. It has taken longer than earlier runs would suggest.")
+    :stalled => ("stalled", "unknown. It has made no visible progress for {quiet}.")
+    :unknown => ("unknown", "unknown. There's no progress to measure yet.")
+  }
+}
+
+fn notes(gauge: Gauge, progress: Progress?, shapes: [Shape], known: Knowledge) -> List<Text> {
+  var notes = List<Text>()
+  if why_offsets_fail(gauge) is some(why) { notes.push("Offsets reveal nothing: {why}.") }
+
+  seen = progress else return notes
+  if seen.basis is :read_count {
+    notes.push("These figures are rough. They come from its count of bytes read, from any source.")
+  } else if gauge.joined_after is not none {
+    notes.push("The work that it did before this watch began is an estimate.")
+  }
+
+  if forecast.may_read_others(seen, known) {
+    notes.push("It may yet read {size_text(seen.scope.other_bytes)} more, in other kinds of file.")
+  }
+
+  if not seen.is_file_by_file
+      and shapes.any(shape => shape.is_even() and shape.passes > seen.pass) {
+    notes.push("Later passes are assumed to be as fast as this one.")
+  }
+
+  notes
+}
+
+fn why_offsets_fail(gauge: Gauge) -> Str? {
+  match gauge.tracker.clarity() {
+    :clear => none
+    :nothing_opened => "it hasn't been seen with a file of the input folder open"
+    :motionless => "they aren't moving, as happens with mmap or pread"
+    :fleeting => "files come and go too fast to follow"
+    :erratic => "they jump about"
+  }
+}
