@@ -4,6 +4,7 @@ import ./forecast { Forecast, Knowledge }
 import ./gauge { Gauge, Progress }
 import ./runs { Shape }
 import ./wording { WallClock }
+import ./samples { Ending }
 
 const bar_width = 24
 
@@ -139,5 +140,16 @@ fn why_offsets_fail(gauge: Gauge) -> Str? {
     :motionless => "they aren't moving, as happens with mmap or pread"
     :fleeting => "files come and go too fast to follow"
     :erratic => "they jump about"
+  }
+}
+
+pub fn last_words(converter: Str, gauge: Gauge, ending: Ending) -> Text {
+  name = printf.replace_control_chars(converter)
+  age = wording.seconds(gauge.age())
+  match ending {
+    :succeeded => "{name} finished after {age}."
+    :failed => "{name} failed after {age}."
+    :ended => "{name} ended after {age}. Whether it succeeded can't be seen from here."
+    :still_running => "{name} is still running after {age}."
   }
 }
