@@ -6,8 +6,8 @@ import ./samples { Setup }
 import ./trace
 import ./watch { Choices, Watch }
 
-// Reads standard input if there's no file.
-pub fn replay(file: Path?, choices: Choices) {
+// Reads standard input if there's no file. Returns what `Watch.finish` does.
+pub fn replay(file: Path?, choices: Choices) -> Bool {
   var reader = trace.Reader.new(), setup: Setup? = none, watch: Watch? = none
   var line_number = 0, end = trace.End { at: 0.0, ending: :still_running }
   io.reader_or_stdin(file).each_line(line => {

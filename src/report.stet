@@ -29,10 +29,6 @@ pub fn describe(converter: Str, gauge: Gauge, known: Knowledge, clock: WallClock
   Report { title: "{name} has run for {wording.seconds(gauge.age())}{workers}", rows, topic }
 }
 
-fn size_text(bytes: F64) -> Text {
-  printf.format_size(bytes.to_int_clamped(0, Int.max_value()), :decimal)
-}
-
 fn percent(part: F64, whole: F64) -> Int { (100.0 * part / whole).to_int_clamped(0, 100) }
 
 fn file_text(gauge: Gauge, progress: Progress?) -> Text {
@@ -43,7 +39,7 @@ fn file_text(gauge: Gauge, progress: Progress?) -> Text {
   if not open_files.has(current) { return "{name} was the last one read" }
 
   sweep = tracker.sweep(current)
-  size = size_text(F64(sweep.size))
+  size = wording.size(F64(sweep.size))
   others = if open_files.size > 1 { ", and {open_files.size - 1} more open" } else { "" }
   if progress?.basis != :offsets { return "{name} ({size}){others}" }
 
@@ -60,7 +56,7 @@ fn pass_rows(progress: Progress?, shapes: [Shape], known: Knowledge) -> List<Row
   passes = most else max(pass, seen.least_passes)
   done = percent(seen.done.middle(), F64(passes) * seen.scope.bytes)
   bar = "#".repeat(done * bar_width / 100).pad_end(bar_width, '.')
-  input = "{seen.scope.files.with_noun("file", "files")} ({size_text(seen.scope.bytes)})"
+  input = "{seen.scope.files.with_noun("file", "files")} ({wording.size(seen.scope.bytes)})"
   [
     Row { label: "Pass", text: "{about}{pass} of {total_text(seen, shapes, known)}" },
     Row {
@@ -122,7 +118,9 @@ fn notes(gauge: Gauge, progress: Progress?, shapes: [Shape], known: Knowledge) -
   }
 
   if forecast.may_read_others(seen, known) {
-    notes.push("It may yet read {size_text(seen.scope.other_bytes)} more, in other kinds of file.")
+    notes.push(
+      "It may yet read {wording.size(seen.scope.other_bytes)} more, in other kinds of file."
+    )
   }
 
   if not seen.is_file_by_file

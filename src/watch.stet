@@ -1,23 +1,25 @@
 // One watch over one conversion, wherever its samples come from.
 import ./forecast { Knowledge }
 import ./gauge { Gauge }
+import ./history
 import ./report
-import ./runs { Passes }
+import ./runs { Passes, Run }
 import ./samples { Ending, Sample, Setup }
 import ./screen { Screen }
 import ./wording { WallClock }
 
-// What the user chose.
-pub data Choices { passes: Passes?, interval: Duration }
+// What the user chose. With no `history`, earlier runs aren't used and this one isn't remembered.
+pub data Choices { passes: Passes?, interval: Duration, history: Path? }
 
-pub type Watch { converter: Text, gauge: Gauge, known: Knowledge, screen: Screen }
+pub type Watch { converter: Text, gauge: Gauge, known: Knowledge, screen: Screen, history: Path? }
 
 pub fn Watch.new(setup: Setup, first: Sample, choices: Choices) -> Watch {
   Watch {
     converter: setup.converter,
     gauge: Gauge.new(setup, first),
-    known: Knowledge { told: choices.passes },
+    known: Knowledge { told: choices.passes, runs: recall(choices.history, setup.converter) },
     screen: Screen.new(choices.interval),
+    history: choices.history,
   }
 }
 
@@ -26,7 +28,34 @@ pub fn Watch.observe(edit self, sample: Sample, clock: WallClock?) {
   @screen.update(sample.at, () => report.describe(@converter, @gauge, @known, clock))
 }
 
-pub fn Watch.finish(edit self, at: F64, ending: Ending) {
+// Returns false if the run should have been remembered, and couldn't be.
+pub fn Watch.finish(edit self, at: F64, ending: Ending) -> Bool {
+  claim if ending is :failed | :still_running { history.remember never called }
+
   @gauge.end_at(at)
   Console.print(report.last_words(@converter, @gauge, ending))
+
+  file = @history else return true
+  run = runs.learn(@gauge, ending) else {
+    if ending is :succeeded | :ended { Console.print("Not remembered: a whole run wasn't seen.") }
+    return true
+  }
+
+  history.remember(file, @converter, run) catch e {
+    Log.line("waitup: this run couldn't be remembered: {e}")
+    return false
+  }
+
+  Console.print("Remembered: {history.summary(run)}.")
+  true
+}
+
+// A watch is still of use without its history.
+fn recall(file: Path?, converter: Str) -> List<Run> {
+  remembered = history.load(file else return []) catch e {
+    Log.line("waitup: going on without earlier runs: {e}")
+    return []
+  }
+
+  remembered.runs_of(converter)
 }

@@ -1,9 +1,14 @@
-// Puts times into words, no more precisely than an estimate deserves.
+// Puts sizes and times into words, no more precisely than an estimate deserves.
+import printf
 import zone
 import ./forecast { Wait }
 
 // The time of day where the user is.
 pub data WallClock { now: Moment, local: zone.Zone }
+
+pub fn size(bytes: F64) -> Text {
+  printf.format_size(bytes.to_int_clamped(0, Int.max_value()), :decimal)
+}
 
 pub fn duration(length: Duration) -> Text {
   seconds = length.seconds()
