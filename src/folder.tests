@@ -1,0 +1,34 @@
+import file_details
+import system { FakeDisk }
+
+with Fs, Disk, FileInfo, FileControl = FakeDisk.new()
+
+test "every file below the folder counts once, and so does a linked one" {
+  io.make_folders("in/july")
+  for (name, text) in [("a", "123"), ("empty", "")] { io.save("in/july/{name}", text) }
+  io.save("elsewhere", "12345")
+  file_details.make_symlink("../elsewhere", "in/linked")
+  file_details.make_symlink("july/a", "in/same")
+  file_details.make_symlink("nowhere", "in/broken")
+  expect survey("in", none).inputs
+    == [Input { name: "july/a", size: 3 }, Input { name: "linked", size: 5 }]
+  expect survey("elsewhere", none).inputs == [Input { name: "elsewhere", size: 5 }]
+}
+
+test "files written since the converter began are its output" {
+  io.make_folders("in")
+  for (name, seconds) in [("before", 10), ("during", 30), ("future", 90)] {
+    io.save("in/{name}", "x")
+    time = system.FileTime.from_seconds(seconds)
+    file_details.set_times("in/{name}", time, time)
+  }
+
+  folder = survey("in", (Moment.from_seconds(20), Moment.from_seconds(40)))
+  expect folder.inputs.map(input => copy input.name) == ["before", "future"]
+}
+
+test "a missing or empty folder is refused" {
+  expect survey("in", none) fails io.Error { reason: :missing, .. }
+  io.make_folders("in")
+  expect survey("in", none) fails error.Error { .. }
+}
