@@ -3,12 +3,12 @@ import io
 import system
 
 // Linux gives start times in hundredths of a second on every common architecture.
-const ticks_per_second = 100.0
+const tick = 10ms
 
 // A pid and a start time name one process, even after the pid is reused.
 pub data Process { pid: Int, parent: Int, group: Int, session: Int, started: Int, has_exited: Bool }
 
-pub fn Process.seconds_after_boot(self) -> F64 { F64(@started) / ticks_per_second }
+pub fn Process.time_after_boot(self) -> Duration { @started * tick }
 
 // A file's device and inode, which are the same under all of its names.
 pub type FileId = (Int, Int)

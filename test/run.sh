@@ -1,10 +1,15 @@
 #!/bin/sh
-# Checks the built program's help and exit codes.
+# Checks the built program's help, and what it refuses.
 set -eu
+. "$(dirname "$0")/helpers.sh"
+make_inputs 1
 
-"$PROGRAM" --help | grep -q replay
+exits_with 0 "$PROGRAM" --help
+has out attach
 
-code=0
-"$PROGRAM" replay missing 2> err || code=$?
-[ "$code" = 2 ]
-grep -q 'no such file or folder' err
+exits_with 2 "$PROGRAM" replay missing
+has err 'no such file or folder'
+exits_with 2 "$PROGRAM" attach missing $$
+has err 'no such file or folder'
+exits_with 2 "$PROGRAM" attach in 99999999
+has err 'no process'
