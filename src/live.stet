@@ -1,10 +1,13 @@
 // Watches a real process until it ends, or until the watcher is told to quit.
 import error
+import file_details
+import shlex
 import system
 import tasks
 import unix
 import zone
 import ./folder
+import ./launch { Launched }
 import ./naming
 import ./procfs
 import ./sampler { Sampler }
@@ -20,45 +23,110 @@ const rest_per_sampling_time = 10
 // A start time is rounded down, so an input that was written just before may seem to be newer.
 const tick_allowance = 100ms
 
-pub data Request { folder: Path, name: Text?, choices: Choices }
+// Helpers that the converter leaves behind may take this long to notice that it has gone.
+const straggler_seconds = 2.0
 
-pub fn attach(pid: Int, request: Request) -> u8 {
+pub fn attach(pid: Int, path: Path, choices: Choices) -> u8 {
   root = procfs.process(pid) else fail error.other("there's no process {pid}")
   if root.has_exited { fail error.other("process {pid} has already ended") }
   procfs.check_access(pid) catch e {
     fail error.other("can't watch process {pid}, which may be another user's: {e}")
   }
 
-  converter = request.name
-    else naming.converter_name(procfs.command_line(pid))
+  converter = naming.converter_name(procfs.command_line(pid))
+    else choices.name
     else fail error.other("process {pid} has no command line, so give it a --name")
   now = Clock.now()
-  inputs = folder.survey(request.folder, (now - age_of(root) + tick_allowance, now + 1m))
+  inputs = folder.survey(path, (now - age_of(root) + tick_allowance, now + 1m))
   setup = Setup { converter, joined_after: age_of(root).float_seconds(), inputs: inputs.inputs }
-  follow(Sampler.new(inputs, root), setup, request)
+  var launched: Launched? = none
+  if follow(Sampler.new(inputs, root), setup, path, choices, edit launched) { 0 } else { 2 }
 }
 
 fn age_of(process: procfs.Process) -> Duration {
   Process.read_clock(:since_boot) / 1000 * 1us - process.time_after_boot()
 }
 
-fn follow(take sampler: Sampler, setup: Setup, request: Request) -> u8 {
+// Returns the converter's exit code.
+pub fn run(command: [Text], path: Path, log: Path, choices: Choices) -> u8 {
+  [program, ..] = command else fail error.other("name a converter to run")
+  converter = naming.converter_name(command) else program
+  inputs = folder.survey(path, none)
+  file_details.append(log, [], 0o666)  // So that a log that can't be written is named as the cause.
+
+  var launched: Launched? = launch.start(program, command[1..], log)
+  pid = launched?.pid else panic("it was just started")
+  Console.print("Started process {pid}. Its output goes to {log.display()}\n")
+
+  root =
+    procfs.process(pid) else fail error.other("process {pid} runs on, but /proc doesn't show it")
+  is_saved = follow(
+    Sampler.new(inputs, root),
+    Setup { converter, inputs: inputs.inputs },
+    path,
+    choices,
+    edit launched,
+  )
+  exit = launched?.exit else return 0
+  match exit {
+    :exited(0) => return if is_saved { 0 } else { 2 }
+    :exited(code) => Console.print("Its exit code was {code}. Its output is in {log.display()}")
+    :killed(signal) => Console.print("It was killed by signal {signal}.")
+  }
+
+  exit.code()
+}
+
+// Returns what `Watch.finish` does.
+fn follow(
+  take sampler: Sampler,
+  setup: Setup,
+  path: Path,
+  choices: Choices,
+  edit launched: Launched?,
+) -> Bool {
   // Waits are given as lengths too, so clock times can be left out.
   local = zone.local(system.time_zone()) catch _ { none }
 
   var source = sampler
   var sample = source.sample()
-  var watch = Watch.new(setup, sample, request.choices)
-  var rest = sample_interval
-  while sample.processes > 0 and tasks.sleep(rest) is :woke {
+  var watch = Watch.new(setup, sample, choices)
+  var rest = sample_interval, exited_at: F64? = none
+  loop {
+    if edit launched is some(child) { child.rest(rest) } else { _ = tasks.sleep(rest) }
+    if exited_at is none and launched?.exit is not none { exited_at = source.now() }
+
     before = Clock.monotonic()
     sample = tasks.uncanceled(forever, () => source.sample())
     rest = max(sample_interval, (Clock.monotonic() - before) * rest_per_sampling_time)
     if sample.processes > 0 {
       watch.observe(sample, local.map(found => WallClock { now: Clock.now(), local: found }))
     }
+
+    // A converter that exits just before a sample hasn't been waited for yet.
+    is_over = sample.processes == 0 and (launched is none or exited_at is not none)
+    if is_over or tasks.is_canceled() { break }
   }
 
-  ending: Ending = if sample.processes > 0 { :still_running } else { :ended }
-  if watch.finish(source.now(), ending) { 0 } else { 2 }
+  has_left_workers = exited_at is some(at) and sample.at - at > straggler_seconds
+  outcome = ending(sample.processes > 0, launched?.exit, has_left_workers)
+  is_saved = as_cleanup(() => watch.finish(sample.at, outcome))
+  if outcome is :still_running and source.eldest() is some(pid) {
+    Console.print("To watch it again: waitup attach {shlex.quote(path.display())} {pid}")
+  }
+
+  is_saved
+}
+
+fn ending(is_running: Bool, exit: launch.Exit?, has_left_workers: Bool) -> Ending {
+  claim if result is :succeeded { not is_running and exit is some(:exited(0)) }
+  claim if is_running { result is :still_running }
+  claim if not is_running and exit is some(how) and how is not :exited(0) { result is :failed }
+
+  if is_running { return :still_running }
+  match exit {
+    none => :ended
+    some(:exited(0)) => if has_left_workers { :ended } else { :succeeded }  // They may have failed.
+    some(_) => :failed
+  }
 }

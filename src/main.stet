@@ -1,42 +1,46 @@
 import cli
+import error
+import exec
 import io
 import settings
 import sockets
+import unix
+import zone
 import ./history
 import ./live
 import ./replay
 import ./runs { Passes }
 import ./watch { Choices }
 
-// Estimates when a silent converter will finish, by watching its file offsets.
-data Waitup { command: Command }
+// All that this program does to another is to start it detached, and wait for it. So it can't
+// signal or trace a converter, or own it so that it would be killed at an exit.
+claim never uses programs except [exec.start_detached, exec.wait_for_end, Exec.pid]
 
-Waitup is cli.Cli { command as "COMMAND" }
+// Estimates when a silent converter will finish, by watching its file offsets.
+data Options {
+  passes: Passes?,       // how many passes the converter makes, if you know
+  name: Text?,           // what to remember it as, in place of its program's name
+  every: Interval = 1m,  // how often to print a report
+  history: cli.File?,    // where runs are remembered (a replay otherwise has no history)
+  command: Command,
+}
+
+Options is cli.Cli {
+  passes as "--passes N", name as "--name NAME", command as "COMMAND"
+}
 
 type Command =
-  | attach(folder: cli.File, pid: Pid, Options)   // watch a converter that's already running
-  | replay(trace: cli.FileOrDash, ReplayOptions)  // watch a made-up or recorded trace
-  | history(file: cli.File?)                      // list the runs that are remembered
+  | run(folder: cli.File, converter: cli.Rest, RunOptions)  // start a converter, and watch it
+  | attach(folder: cli.File, pid: Pid)  // watch a converter that's already running
+  | replay(trace: cli.FileOrDash)  // watch a made-up or recorded trace
+  | history  // list the runs that are remembered
+
+data RunOptions {
+  log: cli.File?,  // where to append the converter's output
+}
 
 type Pid = Int where it >= 1
 type Interval = Duration where it >= 1s, "has to be 1s or more"
-
-data Options {
-  passes: Passes?,       // how many passes the converter makes, if you know
-  name: Text?,           // remember its runs under this name, and not its program's
-  every: Interval = 1m,  // how often to print a report
-  history: cli.File?,    // where runs are remembered
-}
-
-Options is cli.Cli { passes as "--passes N", name as "--name NAME" }
-
-data ReplayOptions {
-  passes: Passes?,       // how many passes the converter makes, if you know
-  every: Interval = 1m,  // how often to print a report
-  history: cli.File?,    // use and add to this history, where otherwise a replay has none
-}
-
-ReplayOptions is cli.Cli { passes as "--passes N" }
 
 fn state_folder() -> Path {
   settings.path("XDG_STATE_HOME/waitup")
@@ -51,10 +55,31 @@ fn history_file(given: cli.File?) -> Path {
   "{folder}/history.json"
 }
 
-fn request(folder: Path, options: Options) -> live.Request {
-  file = history_file(options.history)
-  choices = Choices { passes: options.passes, interval: options.every, history: file }
-  live.Request { folder, name: options.name, choices }
+fn log_file(given: cli.File?, inputs: Path) -> Path {
+  if given is some(file) { return outside(inputs, file.path()) }
+  folder: Path = "{state_folder()}/logs"
+  io.make_private_folders(folder)
+  "{folder}/{zone.format("%Y%m%dT%H%M%SZ", Clock.now())}-{Process.pid()}.log"
+}
+
+// A file that's written in the input folder could damage a recording, or be taken for one.
+fn outside(inputs: Path, take file: Path) -> Path {
+  if io.is_within(file, inputs) { fail error.other("{file} is in the input folder") }
+  file
+}
+
+// All that follows the folder is the converter's, apart from a `--` to set it off.
+fn command_words(words: [Text]) -> List<Text> {
+  if words is ["--", ..] { return words[1..] }
+  if words is [first, ..] and first.starts_with("-") {
+    fail error.other("waitup's own options go before the folder")
+  }
+
+  words
+}
+
+fn Options.choices(self, take history_path: Path?) -> Choices {
+  Choices { passes: @passes, name: @name, interval: @every, history: history_path }
 }
 
 // Lets a watch say goodbye at Ctrl-C or a hangup, and then ends by that signal, as shells expect.
@@ -64,23 +89,30 @@ fn until_quit<E>(watch: fn() -> u8 fails E) -> u8 {
   exit_code
 }
 
-fn run(command: Command) -> u8 {
-  match command {
-    :attach(folder, pid, options) =>
-      until_quit(() => live.attach(pid, request(folder.path(), options)))
-    :replay(trace, options) => {
-      file = options.history?.path()
-      choices = Choices { passes: options.passes, interval: options.every, history: file }
-      if replay.replay(trace.path(), choices) { 0 } else { 2 }
+fn run(options: Options) -> u8 {
+  match options.command {
+    :run(folder, converter, given) => {
+      words = command_words(converter.texts())
+      log = log_file(given.log, folder.path())
+      choices = options.choices(history_file(options.history))
+      until_quit(() => live.run(words, folder.path(), log, choices))
     }
-    :history(file) => {
-      for line in history.load(history_file(file)).listing() { Console.print(line) }
+    :attach(folder, pid) => {
+      choices = options.choices(history_file(options.history))
+      until_quit(() => live.attach(pid, folder.path(), choices))
+    }
+    :replay(trace) => {
+      is_saved = replay.replay(trace.path(), options.choices(options.history?.path()))
+      if is_saved { 0 } else { 2 }
+    }
+    :history => {
+      for line in history.load(history_file(options.history)).listing() { Console.print(line) }
       0
     }
   }
 }
 
 fn main() -> u8 {
-  waitup = cli.read<Waitup>("waitup") catch e { return cli.report(e) }
-  run(waitup.command) catch e { io.report(2, "waitup: {e}") }
+  options = cli.read<Options>("waitup") catch e { return cli.report(e) }
+  run(options) catch e { io.report(2, "waitup: {e}") }
 }

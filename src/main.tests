@@ -80,7 +80,7 @@ test "a run that failed or wasn't watched to its end isn't remembered" with scen
   with_tool(() => {
     input = trace_of(two_passes, each(:failed, :still_running))
     expect run_command("replay - --history h", input: input).exit_code == 0
-    expect run_command("history h").stdout == "No completed runs are remembered yet.\n"
+    expect run_command("history --history h").stdout == "No completed runs are remembered yet.\n"
   })
 }
 
@@ -88,7 +88,7 @@ test "the last five runs are kept" with scenarios {
   with_tool(() => {
     _ = run_command("replay - --history h", input: trace_of(Converter { files: 1 }))
     for _ in 0..5 { _ = run_command("replay good --history h") }
-    expect run_command("history h").stdout
+    expect run_command("history --history h").stdout
       == "sonarconv\n" + "  2 passes over 2.0 MB in 40s\n".repeat(5)
   })
 }
@@ -114,6 +114,6 @@ test "two watchers that finish together are both remembered" with scenarios {
 test "whatever fails, the history is the old one or the new one" with scenarios {
   with_tool(() => {
     _ = run_command("replay good --history h")
-    check_all_or_nothing("replay good --history h", reads: ["history h"])
+    check_all_or_nothing("replay good --history h", reads: ["history --history h"])
   })
 }

@@ -31,3 +31,6 @@ pub fn Sampler.sample(edit self) -> Sample {
   bytes_read = @family.count_reads(pid => procfs.bytes_read(pid))
   Sample { at, handles, processes: running.size, bytes_read }
 }
+
+// The converter, or once that has gone, the first of its workers.
+pub fn Sampler.eldest(self) -> Int? { @family.running().first() }

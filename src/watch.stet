@@ -9,15 +9,16 @@ import ./screen { Screen }
 import ./wording { WallClock }
 
 // What the user chose. With no `history`, earlier runs aren't used and this one isn't remembered.
-pub data Choices { passes: Passes?, interval: Duration, history: Path? }
+pub data Choices { passes: Passes?, name: Text?, interval: Duration, history: Path? }
 
 pub type Watch { converter: Text, gauge: Gauge, known: Knowledge, screen: Screen, history: Path? }
 
 pub fn Watch.new(setup: Setup, first: Sample, choices: Choices) -> Watch {
+  converter = choices.name else setup.converter
   Watch {
-    converter: setup.converter,
+    converter,
     gauge: Gauge.new(setup, first),
-    known: Knowledge { told: choices.passes, runs: recall(choices.history, setup.converter) },
+    known: Knowledge { told: choices.passes, runs: recall(choices.history, converter) },
     screen: Screen.new(choices.interval),
     history: choices.history,
   }

@@ -19,12 +19,3 @@ exits_with() {
   "$@" > out 2> err || code=$?
   [ "$code" = "$expected" ] || { echo "$*: exit code $code, not $expected"; cat out err; exit 1; }
 }
-
-# Waits up to 30 seconds for a file to have a pattern.
-await() {
-  for _ in $(seq 300); do
-    if grep -qsE -- "$2" "$1"; then return; fi
-    sleep 0.1
-  done
-  has "$1" "$2"
-}

@@ -13,3 +13,17 @@ exits_with 2 "$PROGRAM" attach missing $$
 has err 'no such file or folder'
 exits_with 2 "$PROGRAM" attach in 99999999
 has err 'no process'
+
+exits_with 2 "$PROGRAM" run in
+has err 'name a converter'
+exits_with 2 "$PROGRAM" run in no-such-converter
+has err "can't start .*no such file"
+exits_with 2 "$PROGRAM" run in --log log true
+has err 'before the folder'
+exits_with 2 "$PROGRAM" run --log in/line-1.raw in true
+has err 'is in the input folder'
+
+exits_with 7 "$PROGRAM" run --log log in -- sh -c 'echo out; echo err >&2; exit 7'
+[ "$(cat log)" = "$(printf 'out\nerr')" ]
+exits_with 137 "$PROGRAM" run in sh -c 'kill -9 $$'
+has out 'killed by signal 9'
