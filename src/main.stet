@@ -18,10 +18,10 @@ claim never uses programs except [exec.start_detached, exec.wait_for_end, Exec.p
 
 // Estimates when a silent converter will finish, by watching its file offsets.
 data Options {
-  passes: Passes?,       // how many passes the converter makes, if you know
-  name: Text?,           // what to remember it as, in place of its program's name
-  every: Interval = 1m,  // how often to print a report
-  history: cli.File?,    // where runs are remembered (a replay otherwise has no history)
+  passes: Passes?,     // how many passes the converter makes, if you know
+  name: Text?,         // what to remember it as, in place of its program's name
+  every: Interval?,    // print a report this often (1m by default, but a terminal's is redrawn)
+  history: cli.File?,  // where runs are remembered (a replay otherwise has no history)
   command: Command,
 }
 
@@ -78,8 +78,14 @@ fn command_words(words: [Text]) -> List<Text> {
   words
 }
 
-fn Options.choices(self, take history_path: Path?) -> Choices {
-  Choices { passes: @passes, name: @name, interval: @every, history: history_path }
+fn Options.replay_choices(self) -> Choices {
+  Choices { passes: @passes, name: @name, interval: @every else 1m, history: @history?.path() }
+}
+
+fn Options.live_choices(self) -> Choices {
+  can_redraw = Terminal.is_terminal(:output) and Env.get("TERM") != "dumb"
+  interval: Duration? = if @every is none and can_redraw { none } else { @every else 1m }
+  Choices { passes: @passes, name: @name, interval, history: history_file(@history) }
 }
 
 // Lets a watch say goodbye at Ctrl-C or a hangup, and then ends by that signal, as shells expect.
@@ -94,15 +100,15 @@ fn run(options: Options) -> u8 {
     :run(folder, converter, given) => {
       words = command_words(converter.texts())
       log = log_file(given.log, folder.path())
-      choices = options.choices(history_file(options.history))
+      choices = options.live_choices()
       until_quit(() => live.run(words, folder.path(), log, choices))
     }
     :attach(folder, pid) => {
-      choices = options.choices(history_file(options.history))
+      choices = options.live_choices()
       until_quit(() => live.attach(pid, folder.path(), choices))
     }
     :replay(trace) => {
-      is_saved = replay.replay(trace.path(), options.choices(options.history?.path()))
+      is_saved = replay.replay(trace.path(), options.replay_choices())
       if is_saved { 0 } else { 2 }
     }
     :history => {

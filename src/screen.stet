@@ -1,4 +1,7 @@
-// Prints reports: one whenever the forecast changes in kind, and otherwise at an interval.
+// Shows reports. A terminal has one that's redrawn in place. A log gets a new one at an interval,
+// and whenever the forecast changes in kind.
+import unicode
+import unix
 import ./report { Report }
 
 // Until then there's nothing to say, and offsets would seem not to move.
@@ -10,12 +13,15 @@ const min_gap_seconds = 10.0
 const label_width = 8
 
 pub type Screen {
-  interval: F64,
+  interval: F64?,  // none to redraw
+  lines_drawn: Size = 0,
   next_look: F64 = first_report_seconds,
   last_printed: (F64, Text)? = none,  // when, and on what topic
 }
 
-pub fn Screen.new(interval: Duration) -> Screen { Screen { interval: interval.float_seconds() } }
+pub fn Screen.new(interval: Duration?) -> Screen {
+  Screen { interval: interval.map(time => time.float_seconds()) }
+}
 
 // Calls `describe` at most once a second.
 pub fn Screen.update(edit self, now: F64, describe: fn() -> Report) {
@@ -23,8 +29,9 @@ pub fn Screen.update(edit self, now: F64, describe: fn() -> Report) {
   @next_look = now.floor() + 1.0
 
   latest = describe()
+  interval = @interval else return @redraw(latest)
   if @last_printed is some((at, topic)) {
-    wait = if topic == latest.topic { @interval } else { min(@interval, min_gap_seconds) }
+    wait = if topic == latest.topic { interval } else { min(interval, min_gap_seconds) }
     if now.floor() - at < wait { return }
   }
 
@@ -35,4 +42,46 @@ pub fn Screen.update(edit self, now: F64, describe: fn() -> Report) {
   }
 
   Console.print("")
+}
+
+fn Screen.redraw(edit self, latest: Report) {
+  columns = if Terminal.size(:output) is :ok(width, _) and width > 0 { width } else { 80 }
+  lines = fit(latest, columns)
+  erase = if @lines_drawn > 0 { "\r\u{1b}[{@lines_drawn}A\u{1b}[J" } else { "" }
+  Console.print(erase + lines.join("\n"))
+  @lines_drawn = lines.size
+}
+
+// No line may wrap by itself, or the next redraw wouldn't erase all of this one.
+fn fit(latest: Report, columns: Int) -> List<Text> {
+  var lines: List<Text> = [latest.title]
+  for row in latest.rows {
+    for index, part in wrap(row.text, columns - label_width - 3) {
+      label = if index == 0 { row.label[..] } else { "" }
+      lines.push("  {label.pad_end(label_width)}{part}")
+    }
+  }
+
+  lines.map(line => unicode.truncate(line, columns - 1))
+}
+
+// A word that's too long for a line is a file's path, whose end says the most.
+fn wrap(text: Str, columns: Int) -> List<Text> {
+  var lines = List<Text>(), line = ""
+  for word in text.words() {
+    if not line.is_empty() and unicode.display_width("{line} {word}") > columns {
+      lines.push(replace(edit line, ""))
+    }
+
+    if not line.is_empty() { line += " " }
+    line += unicode.truncate_start(word, columns)
+  }
+
+  lines + [line]
+}
+
+test "rows are wrapped to the terminal, and a long path keeps its end" {
+  rows = [report.Row { label: "File", text: "2026/july/line-0412.raw, 63% of 2.1 GB" }]
+  expect fit(Report { title: "sonarconv has run for 6h 02m already", rows, topic: "" }, 30)
+    == ["sonarconv has run for 6h 02m…", "  File    …uly/line-0412.raw,", "          63% of 2.1 GB"]
 }

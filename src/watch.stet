@@ -9,7 +9,8 @@ import ./screen { Screen }
 import ./wording { WallClock }
 
 // What the user chose. With no `history`, earlier runs aren't used and this one isn't remembered.
-pub data Choices { passes: Passes?, name: Text?, interval: Duration, history: Path? }
+// With no `interval`, one report is redrawn in place.
+pub data Choices { passes: Passes?, name: Text?, interval: Duration?, history: Path? }
 
 pub type Watch { converter: Text, gauge: Gauge, known: Knowledge, screen: Screen, history: Path? }
 
