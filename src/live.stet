@@ -10,8 +10,10 @@ import ./folder
 import ./launch { Launched }
 import ./naming
 import ./procfs
+import ./recorder { Recorder }
 import ./sampler { Sampler }
 import ./samples { Ending, Setup }
+import ./trace
 import ./watch { Choices, Watch }
 import ./wording { WallClock }
 
@@ -26,7 +28,9 @@ const tick_allowance = 100ms
 // Helpers that the converter leaves behind may take this long to notice that it has gone.
 const straggler_seconds = 2.0
 
-pub fn attach(pid: Int, path: Path, choices: Choices) -> u8 {
+pub data Request { folder: Path, choices: Choices, recorder: Recorder }
+
+pub fn attach(pid: Int, request: Request) -> u8 {
   root = procfs.process(pid) else fail error.other("there's no process {pid}")
   if root.has_exited { fail error.other("process {pid} has already ended") }
   procfs.check_access(pid) catch e {
@@ -34,13 +38,13 @@ pub fn attach(pid: Int, path: Path, choices: Choices) -> u8 {
   }
 
   converter = naming.converter_name(procfs.command_line(pid))
-    else choices.name
+    else request.choices.name
     else fail error.other("process {pid} has no command line, so give it a --name")
   now = Clock.now()
-  inputs = folder.survey(path, (now - age_of(root) + tick_allowance, now + 1m))
+  inputs = folder.survey(request.folder, (now - age_of(root) + tick_allowance, now + 1m))
   setup = Setup { converter, joined_after: age_of(root).float_seconds(), inputs: inputs.inputs }
   var launched: Launched? = none
-  if follow(Sampler.new(inputs, root), setup, path, choices, edit launched) { 0 } else { 2 }
+  if follow(Sampler.new(inputs, root), setup, request, edit launched) { 0 } else { 2 }
 }
 
 fn age_of(process: procfs.Process) -> Duration {
@@ -48,10 +52,10 @@ fn age_of(process: procfs.Process) -> Duration {
 }
 
 // Returns the converter's exit code.
-pub fn run(command: [Text], path: Path, log: Path, choices: Choices) -> u8 {
+pub fn run(command: [Text], log: Path, request: Request) -> u8 {
   [program, ..] = command else fail error.other("name a converter to run")
   converter = naming.converter_name(command) else program
-  inputs = folder.survey(path, none)
+  inputs = folder.survey(request.folder, none)
   file_details.append(log, [], 0o666)  // So that a log that can't be written is named as the cause.
 
   var launched: Launched? = launch.start(program, command[1..], log)
@@ -60,13 +64,9 @@ pub fn run(command: [Text], path: Path, log: Path, choices: Choices) -> u8 {
 
   root =
     procfs.process(pid) else fail error.other("process {pid} runs on, but /proc doesn't show it")
-  is_saved = follow(
-    Sampler.new(inputs, root),
-    Setup { converter, inputs: inputs.inputs },
-    path,
-    choices,
-    edit launched,
-  )
+  setup = Setup { converter, inputs: inputs.inputs }
+  is_saved = follow(Sampler.new(inputs, root), setup, request, edit launched)
+
   exit = launched?.exit else return 0
   match exit {
     :exited(0) => return if is_saved { 0 } else { 2 }
@@ -78,19 +78,17 @@ pub fn run(command: [Text], path: Path, log: Path, choices: Choices) -> u8 {
 }
 
 // Returns what `Watch.finish` does.
-fn follow(
-  take sampler: Sampler,
-  setup: Setup,
-  path: Path,
-  choices: Choices,
-  edit launched: Launched?,
-) -> Bool {
+fn follow(take sampler: Sampler, setup: Setup, request: Request, edit launched: Launched?) -> Bool {
   // Waits are given as lengths too, so clock times can be left out.
   local = zone.local(system.time_zone()) catch _ { none }
 
   var source = sampler
   var sample = source.sample()
-  var watch = Watch.new(setup, sample, choices)
+  var watch = Watch.new(setup, sample, request.choices)
+  var recording = copy request.recorder
+  recording.add(:setup(setup))
+  recording.add(:sample(sample))
+
   var rest = sample_interval, exited_at: F64? = none
   loop {
     if edit launched is some(child) { child.rest(rest) } else { _ = tasks.sleep(rest) }
@@ -100,6 +98,7 @@ fn follow(
     sample = tasks.uncanceled(forever, () => source.sample())
     rest = max(sample_interval, (Clock.monotonic() - before) * rest_per_sampling_time)
     if sample.processes > 0 {
+      recording.add(:sample(sample))
       watch.observe(sample, local.map(found => WallClock { now: Clock.now(), local: found }))
     }
 
@@ -110,9 +109,11 @@ fn follow(
 
   has_left_workers = exited_at is some(at) and sample.at - at > straggler_seconds
   outcome = ending(sample.processes > 0, launched?.exit, has_left_workers)
+  recording.add(:end(trace.End { at: sample.at, ending: outcome }))
   is_saved = as_cleanup(() => watch.finish(sample.at, outcome))
   if outcome is :still_running and source.eldest() is some(pid) {
-    Console.print("To watch it again: waitup attach {shlex.quote(path.display())} {pid}")
+    path = shlex.quote(request.folder.display())
+    Console.print("To watch it again: waitup attach {path} {pid}")
   }
 
   is_saved

@@ -8,6 +8,7 @@ import unix
 import zone
 import ./history
 import ./live
+import ./recorder { Recorder }
 import ./replay
 import ./runs { Passes }
 import ./watch { Choices }
@@ -31,12 +32,17 @@ Options is cli.Cli {
 
 type Command =
   | run(folder: cli.File, converter: cli.Rest, RunOptions)  // start a converter, and watch it
-  | attach(folder: cli.File, pid: Pid)  // watch a converter that's already running
+  | attach(folder: cli.File, pid: Pid, AttachOptions)  // watch a converter that's already running
   | replay(trace: cli.FileOrDash)  // watch a made-up or recorded trace
   | history  // list the runs that are remembered
 
 data RunOptions {
-  log: cli.File?,  // where to append the converter's output
+  log: cli.File?,     // where to append the converter's output
+  record: cli.File?,  // write a trace of this watch
+}
+
+data AttachOptions {
+  record: cli.File?,  // write a trace of this watch
 }
 
 type Pid = Int where it >= 1
@@ -82,10 +88,14 @@ fn Options.replay_choices(self) -> Choices {
   Choices { passes: @passes, name: @name, interval: @every else 1m, history: @history?.path() }
 }
 
-fn Options.live_choices(self) -> Choices {
+fn Options.live_request(self, folder: Path, record: cli.File?) -> live.Request {
   can_redraw = Terminal.is_terminal(:output) and Env.get("TERM") != "dumb"
   interval: Duration? = if @every is none and can_redraw { none } else { @every else 1m }
-  Choices { passes: @passes, name: @name, interval, history: history_file(@history) }
+  live.Request {
+    folder,
+    choices: Choices { passes: @passes, name: @name, interval, history: history_file(@history) },
+    recorder: Recorder.new(if record is some(file) { outside(folder, file.path()) } else { none }),
+  }
 }
 
 // Lets a watch say goodbye at Ctrl-C or a hangup, and then ends by that signal, as shells expect.
@@ -100,12 +110,12 @@ fn run(options: Options) -> u8 {
     :run(folder, converter, given) => {
       words = command_words(converter.texts())
       log = log_file(given.log, folder.path())
-      choices = options.live_choices()
-      until_quit(() => live.run(words, folder.path(), log, choices))
+      request = options.live_request(folder.path(), given.record)
+      until_quit(() => live.run(words, log, request))
     }
-    :attach(folder, pid) => {
-      choices = options.live_choices()
-      until_quit(() => live.attach(pid, folder.path(), choices))
+    :attach(folder, pid, given) => {
+      request = options.live_request(folder.path(), given.record)
+      until_quit(() => live.attach(pid, request))
     }
     :replay(trace) => {
       is_saved = replay.replay(trace.path(), options.replay_choices())

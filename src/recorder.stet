@@ -1,0 +1,21 @@
+// Writes a live watch down as a trace, so that a surprising estimate can be replayed.
+import file_details
+import io
+import ./trace { Entry }
+
+pub type Recorder { file: Path? }
+
+// With no file, nothing is recorded.
+pub fn Recorder.new(take file: Path?) -> Recorder {
+  if file is some(path) { io.save(path, "") }
+  Recorder { file }
+}
+
+// A full disk ends the recording, and not the watch.
+pub fn Recorder.add(edit self, entry: Entry) {
+  path = @file else return
+  as_cleanup(() => file_details.append(path, entry.line(), 0o666)) catch e {
+    Log.line("waitup: the trace stops here: {e}")
+    @file = none
+  }
+}
