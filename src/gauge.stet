@@ -12,6 +12,9 @@ const min_pace_advances = 4
 
 const min_stall_seconds = 60.0
 
+// A gap between samples is a lapse if it's this long, and ten times the one before it.
+const min_lapse_seconds = 5.0
+
 // What the figures rest on.
 pub type Basis = offsets | read_count
 
@@ -47,6 +50,8 @@ pub type Gauge {
   origin: Origin,
   unplaced: List<Text>,  // the files that were open on joining, until their offsets are believed
   last_move: F64 = 0.0,
+  last_gap: F64 = 0.0,
+  lapsed_seconds: F64 = 0.0,    // when the watcher wasn't looking, as after Ctrl-Z
   rereads_early: Bool = false,  // whether it read a file again before it had been to most
 }
 
@@ -73,7 +78,7 @@ pub fn Gauge.observe(edit self, sample: Sample) {
     @rereads_early = 2 * @tracker.files_followed(1) <= @tracker.scope([]).files
   }
 
-  @now = sample.at
+  @move_to(sample.at)
   @processes = sample.processes
   if @tracker.has_moved { @last_move = @now }
   @by_offsets.record(@now, @tracker.bytes_done)
@@ -103,7 +108,17 @@ fn Gauge.bytes_read(self) -> F64 {
 }
 
 // The converter ends some time after the last sample.
-pub fn Gauge.end_at(edit self, at: F64) { @now = at }
+pub fn Gauge.end_at(edit self, at: F64) { @move_to(at) }
+
+fn Gauge.move_to(edit self, at: F64) {
+  gap = at - @now
+  if @last_gap > 0.0 and gap > max(min_lapse_seconds, 10.0 * @last_gap) { @lapsed_seconds += gap }
+  @last_gap = gap
+  @now = at
+}
+
+// Whether the watcher looked away for long enough to have missed work that matters.
+pub fn Gauge.has_lapsed(self) -> Bool { @lapsed_seconds > 0.02 * @now }
 
 // How long the converter has been running.
 pub fn Gauge.age(self) -> F64 { (@joined_after else 0.0) + @now }
@@ -142,7 +157,7 @@ fn Gauge.progress_by_offsets(self, scope: Scope) -> Progress? {
   file_pass = @tracker.sweep(try @tracker.current).pass
   usual_pass = @tracker.usual_pass()
   is_file_by_file = @rereads_early and usual_pass > 1
-  is_pass_counted = @joined_after is none or is_file_by_file
+  is_pass_counted = (@joined_after is none and not @has_lapsed()) or is_file_by_file
   pass = if is_pass_counted { file_pass } else { max(file_pass, pass_at(done.middle(), scope)) }
   pass_start = if is_file_by_file { 0.0 } else { F64(pass - 1) * scope.bytes }
 
@@ -235,10 +250,10 @@ fn fit_head_start(guess: F64, in_open_files: F64, scope: Scope) -> F64 {
     + if scope.files == 1 { (unseen / scope.bytes).round() * scope.bytes } else { unseen }
 }
 
-// At most how much was read from files that were only glimpsed, or never seen.
+// At most how much was read from files that were only glimpsed, or during a lapse.
 fn Gauge.bytes_missed(self) -> F64 {
   seen = @by_offsets.gained()
-  by_time = 2.0 * seen * @tracker.glimpsed_share()
+  by_time = 2.0 * seen * (@tracker.glimpsed_share() + @lapsed_seconds / (@now - @lapsed_seconds))
   if @by_reads is none { return by_time }
   min(by_time, max(@bytes_read() - @origin.read - seen, 0.0))
 }

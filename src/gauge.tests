@@ -65,3 +65,10 @@ test "a long silence is a stall" {
   expect progress_at(converter, 230)?.is_stalled == false
   expect progress_at(converter, 290)?.is_stalled == true
 }
+
+test "work that was done while the watcher was suspended is allowed for" {
+  converter = Converter { files: 20 }
+  var gauge = converter.watch(until: 100)
+  for sample in converter.samples()[200..=250] { gauge.observe(sample) }
+  expect gauge.progress([]) is some(progress) and progress.done.low <= 12.5e6 <= progress.done.high
+}

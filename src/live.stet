@@ -98,7 +98,7 @@ fn follow(take sampler: Sampler, setup: Setup, request: Request, edit launched: 
     sample = tasks.uncanceled(forever, () => source.sample())
     rest = max(sample_interval, (Clock.monotonic() - before) * rest_per_sampling_time)
     if sample.processes > 0 {
-      recording.add(:sample(sample))
+      recording.add(:sample(copy sample))
       watch.observe(sample, local.map(found => WallClock { now: Clock.now(), local: found }))
     }
 

@@ -48,6 +48,7 @@ pub fn Shape.time_at(self, work: F64) -> F64 {
 pub fn learn(gauge: Gauge, ending: Ending) -> Run? {
   claim if ending is :failed | :still_running { result is none }
 
+  if gauge.has_lapsed() { return none }
   match ending {
     :succeeded => learn_from_success(gauge)
     :ended => learn_from_end(gauge)

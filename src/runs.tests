@@ -42,3 +42,9 @@ test "a run that showed no progress teaches only its length" {
   expect learn(converter.watch(), :succeeded)
     == Run { seconds: 200.0, input_bytes: 1e7, kinds: ["raw"] }
 }
+
+test "a run that ended while the watcher was suspended teaches nothing" {
+  var gauge = Converter { seconds_per_file: [20, 20] }.watch(until: 190)
+  gauge.end_at(400.0)
+  expect learn(gauge, :succeeded) is none
+}
