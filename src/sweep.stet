@@ -99,7 +99,7 @@ fn Sweep.advance(edit self, offset: Size, step: Size) {
 
   @reach = offset
   @stride = max(step, @stride - @stride / 4)
-  @landing = none
+  if @is_past_header() { @landing = none }  // A hop to the header says nothing against a leap.
   @detour = none
   @is_closed = false
 }

@@ -71,6 +71,7 @@ test "nor is a look a little way into a huge file" {
 test "a leap is believed once reading goes on from it" {
   expect place([0, 50, 900]) == (1, 50)
   expect place([0, 50, 900, 950, 1010]) == (1, 1010)
+  expect place([0, 267, 1, 534]) == (1, 534)
 }
 
 test "a closed file counts in full only if it was read nearly to its end" {
