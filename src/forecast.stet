@@ -148,7 +148,7 @@ fn range_of(estimates: [F64], progress: Progress) -> Wait? {
 
   // Progress is only seen in steps, so it may be a step or two ahead of what's known.
   step = watched / F64(progress.advances)
-  wait_between(span.low / margin - 2.0 * step, span.high * margin)
+  wait_between(span.low / margin - 2.0 * step - progress.undecided_seconds, span.high * margin)
 }
 
 fn by_size(gauge: Gauge, known: Knowledge) -> Forecast {

@@ -68,6 +68,12 @@ test "a converter that stops reading is stalled, or closing if it has read every
   expect forecast_at(converter, 290, Knowledge { told: 1 }) == :closing
 }
 
+test "the time that it takes to believe a new pass doesn't slow the pace" {
+  converter = Converter { files: 2, seconds_per_file: [32, 76, 56], is_file_by_file: true }
+  expect forecast_at(converter, 36, having_watched([converter]), joined_after: 12) is :finish(wait)
+    and wait.is_good(292, widest: 3)
+}
+
 type Files = Int where 1 <= it <= 6
 type Pace = Int where 10 <= it <= 40
 type Paces = List<Pace> where 1 <= it.size <= 3

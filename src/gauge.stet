@@ -34,6 +34,7 @@ pub data Progress {
   over_pass: List<Stretch>,   // the same for this pass
   advances: Int,              // how many samples showed progress
   quiet_seconds: F64,
+  undecided_seconds: F64,  // for how long offsets have moved in a way that isn't believed yet
   is_stalled: Bool,
 }
 
@@ -162,6 +163,8 @@ fn Gauge.progress_by_offsets(self, scope: Scope) -> Progress? {
   pass_start = if is_file_by_file { 0.0 } else { F64(pass - 1) * scope.bytes }
 
   quiet_seconds = @now - @last_move
+  undecided_seconds = max(@last_move - @by_offsets.last_advance(), 0.0)
+  until = @now - undecided_seconds  // That time may prove to be work, so it doesn't slow the pace.
   Progress {
     basis: :offsets,
     scope,
@@ -170,9 +173,10 @@ fn Gauge.progress_by_offsets(self, scope: Scope) -> Progress? {
     is_pass_counted,
     is_file_by_file,
     least_passes: max(max(file_pass, usual_pass), passes_needed(done, scope)),
-    over_watch: @paces(@by_offsets, seen),
-    over_pass: @paces(@by_offsets, done.middle() - pass_start),
+    over_watch: paces(@by_offsets, until, seen),
+    over_pass: paces(@by_offsets, until, done.middle() - pass_start),
     advances: @by_offsets.advances,
+    undecided_seconds,
     quiet_seconds,
     is_stalled: quiet_seconds > max(min_stall_seconds, 3.0 * @by_offsets.longest_gap),
   }
@@ -199,9 +203,10 @@ fn Gauge.progress_by_reads(self, scope: Scope, reads: Timeline) -> Progress? {
     is_pass_counted: false,
     is_file_by_file: false,
     least_passes: passes_needed(done, scope),
-    over_watch: @paces(reads, reads.gained()),
-    over_pass: @paces(reads, read - F64(pass - 1) * scope.bytes),
+    over_watch: paces(reads, @now, reads.gained()),
+    over_pass: paces(reads, @now, read - F64(pass - 1) * scope.bytes),
     advances: reads.advances,
+    undecided_seconds: 0.0,
     quiet_seconds,
     is_stalled: is_unusually_quiet and quiet_seconds > min_stall_seconds,
   }
@@ -209,9 +214,9 @@ fn Gauge.progress_by_reads(self, scope: Scope, reads: Timeline) -> Progress? {
 
 // The time that the last `bytes` took, and the last quarter of them. Each stretch spans several
 // advances, since some converters read in bursts.
-fn Gauge.paces(self, timeline: Timeline, bytes: F64) -> List<Stretch> {
+fn paces(timeline: Timeline, until: F64, bytes: F64) -> List<Stretch> {
   seconds = max(min_pace_seconds, 3.0 * timeline.longest_gap)
-  [bytes, bytes / 4.0].map(part => timeline.stretch(@now, part, seconds))
+  [bytes, bytes / 4.0].map(part => timeline.stretch(until, part, seconds))
 }
 
 // The pass that `bytes` of work falls in, if each pass covers the whole folder.
