@@ -49,7 +49,8 @@ pub type Gauge {
   by_offsets: Timeline,
   by_reads: Timeline?,
   origin: Origin,
-  unplaced: List<Text>,  // the files that were open on joining, until their offsets are believed
+  unplaced: Set<Text>,  // the files that were open on joining, until their offsets are believed
+  has_placed_any: Bool = false,
   last_move: F64 = 0.0,
   last_gap: F64 = 0.0,
   lapsed_seconds: F64 = 0.0,    // when the watcher wasn't looking, as after Ctrl-Z
@@ -65,7 +66,11 @@ pub fn Gauge.new(setup: Setup, first: Sample) -> Gauge {
     by_offsets: Timeline.new(first.at, 0.0),
     by_reads: first.bytes_read.map(_ => Timeline.new(first.at, read)),
     origin: Origin { at: first.at, read },
-    unplaced: if is_joining { first.handles.map(handle => copy handle.file) } else { [] },
+    unplaced: if is_joining {
+      Set.of(first.handles.map(handle => copy handle.file))
+    } else {
+      Set()
+    },
   }
 
   gauge.observe(first)
@@ -91,17 +96,19 @@ pub fn Gauge.observe(edit self, sample: Sample) {
 }
 
 // The ground that a file had covered before the watch began turns up as one leap, which mustn't
-// count as pace. So measuring starts again from there.
+// count as pace. So measuring starts when the first such file is placed or closed, and starts again
+// after any later leap. A file that was only held open, and is read from its start, makes none.
 fn Gauge.place_joined_files(edit self) {
-  if @unplaced.is_empty() { return }
-  if @unplaced.any(name => @tracker.sweep(name).is_past_header()) {
+  for name in copy @unplaced {
+    sweep = @tracker.sweep(name)
+    if @tracker.is_open(name) and not sweep.is_past_header() { continue }
+    _ = @unplaced.swap_remove(name)
+    if @has_placed_any and not sweep.has_just_leapt() { continue }
+
+    @has_placed_any = true
     @by_offsets = Timeline.new(@now, @tracker.bytes_done)
     @origin = Origin { at: @now, read: @bytes_read() }
   }
-
-  open_files = @tracker.open_files()
-  @unplaced =
-    @unplaced.filter(name => open_files.has(name) and not @tracker.sweep(name).is_past_header())
 }
 
 fn Gauge.bytes_read(self) -> F64 {

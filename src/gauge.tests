@@ -1,4 +1,5 @@
 import ./made_up { Converter }
+import ./samples { Handle }
 
 // The progress when the converter is `age` seconds old.
 fn progress_at(converter: Converter, age: Size, joined_after: Size? = none) -> Progress? {
@@ -45,6 +46,24 @@ test "joining during a hop doesn't turn the ground already covered into pace" {
   progress = progress_at(converter, 360, joined_after: 299) else panic("none")
   pace = progress.over_watch[0]
   expect progress.is_about(0.72, 0.002) and pace.bytes / pace.seconds == 2000.0
+}
+
+test "nor does a file that ends before its offset is believed distort the head start" {
+  converter = Converter { files: 2, seconds_per_file: [32, 76], hop_every: 4 }
+  progress = progress_at(converter, 177, joined_after: 59) else panic("none")
+  expect progress.is_about(3.49, 0.15)
+}
+
+test "files that were merely held open on joining don't restart the measuring" {
+  converter = Converter {}
+  seen = converter.samples(10).map(sample => {
+    held = [3, 4].map(file => Handle { fd: 10 + file, file: "{file}.raw", offset: 0 })
+    Sample { ..sample, handles: sample.handles + held }
+  })
+
+  var gauge = Gauge.new(converter.setup(10), seen[0])
+  for sample in seen[1..=80] { gauge.observe(sample) }
+  expect gauge.progress([]) is some(progress) and progress.over_watch[0].seconds > 70.0
 }
 
 test "the count of bytes read stands in for offsets that don't move, or can't be followed" {

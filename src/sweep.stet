@@ -36,6 +36,9 @@ pub fn Sweep.is_near_end(self) -> Bool { @size - @reach <= max(4 * @stride, @siz
 
 pub fn Sweep.is_past_header(self) -> Bool { @reach > @header_bytes() }
 
+// Asked as it first passes the header, this tells a leap from reading through it.
+pub fn Sweep.has_just_leapt(self) -> Bool { @reach > @header_bytes() + 2 * @stride }
+
 // Where the converter seems to be. A first leap is all there is to go by.
 pub fn Sweep.position(self) -> Size {
   if @is_past_header() { @reach } else { @landing else @reach }

@@ -70,7 +70,7 @@ fn kind_of(name: Str) -> Text {
   extension.lower_ascii()
 }
 
-pub fn Tracker.has_input(self, name: Str) -> Bool { @sweeps.has(name) }
+pub fn Tracker.is_open(self, name: Str) -> Bool { @visits.has(name) }
 
 pub fn Tracker.sweep(self, name: Str) -> Sweep { @sweeps.get(name) else panic("it's an input") }
 
