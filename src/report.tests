@@ -1,5 +1,7 @@
+import zone
 import ./made_up { Converter }
 import ./runs
+import ./samples { Handle, Input, Sample, Setup }
 
 fn rows(gauge: Gauge, known: Knowledge = Knowledge {}) -> List<Text> {
   describe("sonarconv", gauge, known, none).rows.map(row => "{row.label}: {row.text}")
@@ -48,4 +50,41 @@ test "offsets that reveal nothing are said to" {
     "Finish: unknown. There's no progress to measure yet.",
     note,
   ]
+}
+
+type Three = Int where 0 <= it <= 2
+type Gap = F64 where 0.0 <= it <= 1e7
+type Eighths = Int where 0 <= it <= 9
+
+// Random offsets rarely amount to reading, so each step is a run of samples that climb.
+data Step { file: Three, from: Eighths, samples: Eighths, gap: Gap, read: Size? }
+
+test "any trace can be reported on and learned from" (
+  sizes: [Size; 3],
+  steps: [Step],
+  joined_after: Gap?,
+  told: runs.Passes?,
+) {
+  inputs = List.filled_by(3, file => Input { name: "{file}.kind{file / 2}", size: sizes[file] })
+  setup = Setup { converter: "c", joined_after: joined_after.map(age => age), inputs }
+  clock = WallClock { now: Moment.epoch(), local: zone.Zone.new_utc() }
+
+  var known = Knowledge { told }
+  for _ in 0..2 {
+    var gauge = Gauge.new(setup, Sample { at: 0.0, bytes_read: steps.first()?.read })
+    for step in steps.first_items(20) {
+      input = inputs[step.file]
+      for eighth in step.from..step.from + step.samples {
+        handle = Handle { fd: 3, file: input.name, offset: min(input.size / 8 * eighth, 1 << 56) }
+        bytes_read = step.read.map(read => read / 20 * eighth)
+        gauge.observe(Sample { at: gauge.now + step.gap, handles: [handle], bytes_read })
+        report = describe("c", gauge, known, clock)
+        expect not report.rows.any(row => row.text.contains("NaN") or row.text.contains(" -"))
+      }
+    }
+
+    if runs.learn(gauge, if joined_after is none { :succeeded } else { :ended }) is some(run) {
+      known.runs.push(run)
+    }
+  }
 }
