@@ -135,7 +135,7 @@ fn why_offsets_fail(gauge: Gauge) -> Str? {
   match gauge.tracker.clarity() {
     :clear => none
     :nothing_opened => "it hasn't been seen with a file of the input folder open"
-    :motionless => "they aren't moving, as happens with mmap or pread"
+    :motionless => "they hardly move, as happens with mmap or pread"
     :fleeting => "files come and go too fast to follow"
     :erratic => "they jump about"
   }

@@ -42,7 +42,7 @@ test "a move back is shown as undecided" {
 }
 
 test "offsets that reveal nothing are said to" {
-  note = "Note: Offsets reveal nothing: they aren't moving, as happens with mmap or pread."
+  note = "Note: Offsets reveal nothing: they hardly move, as happens with mmap or pread."
   expect rows(Converter { shows_offsets: false }.watch(50)).has(note)
   expect rows(Converter { shows_offsets: false, reads_per_byte: 0 }.watch(50)) == [
     "File: 2.raw (1.0 MB)",

@@ -29,8 +29,9 @@ pub type Clarity =
   | fleeting    // files come and go between samples
   | erratic     // offsets jump about
 
-// Counts of the samples in which a file's offsets moved.
+// Counts of the samples in which a file's offsets moved, or didn't.
 data Moves {
+  still: Int = 0,     // a file was open, and no offset moved
   followed: Int = 0,  // in visits that were long enough to follow
   glimpsed: Int = 0,  // in those that ended sooner
   jumps: Int = 0,     // a long way back, and not to a header
@@ -84,6 +85,7 @@ pub fn Tracker.observe(edit self, handles: [Handle]) {
 
   @end_visits(Set.of(handles.map(handle => copy handle.file)))
   @has_moved = not looks.is_empty()
+  if not @has_moved and not handles.is_empty() { @moves.still += 1 }
 
   // The current file stays so while it's moving, so that the display doesn't flit between workers.
   is_current_moving = @current is some(name) and looks.has(name)
@@ -154,7 +156,7 @@ pub fn Tracker.clarity(self) -> Clarity {
   if @current is none { return :nothing_opened }
   if @moves.jumps * 4 > @moves.followed + @moves.glimpsed { return :erratic }
   if @moves.followed > 2 * @moves.glimpsed { return :clear }
-  if @bytes_done > 0.0 and @moves.glimpsed > 0 { :fleeting } else { :motionless }
+  if @moves.glimpsed > @moves.still { :fleeting } else { :motionless }
 }
 
 // The time spent in visits too short to follow, as a share of the time spent in the others.

@@ -101,6 +101,8 @@ test "offsets that show nothing are recognized" {
   }
 
   expect tracker.clarity() == :motionless
+
+  tracker = three_files()
   for file in ["b.raw", "c.txt"] { tracker.read(file, from: 50, to: 100) }
   expect tracker.clarity() == :fleeting
   tracker.read("a.raw")
@@ -110,6 +112,12 @@ test "offsets that show nothing are recognized" {
   }
 
   expect tracker.clarity() == :erratic
+}
+
+test "files that are each seen once are fleeting, though no offset was seen to move" {
+  var tracker = three_files()
+  for file in ["a.raw", "b.raw", "c.txt"] { tracker.read(file, from: 500, to: 500) }
+  expect tracker.clarity() == :fleeting
 }
 
 table Recording | file: Str {
