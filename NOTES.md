@@ -16,3 +16,26 @@
    offsets reveal nothing.
 6. A run that failed, or that I stopped watching, teaches it nothing, and no run that it has learned
    from is lost to a crash or to another watcher.
+
+## Other rules
+- A converter's last five completed runs are kept. If they differ in passes, the range covers all
+  that this run hasn't ruled out. Runs that were followed by offsets from start to success take
+  precedence over those whose passes were inferred.
+- A run isn't remembered if it read less than half of its input, or if the watcher was suspended for
+  over 2% of it. One that showed no progress is remembered only by its length, and only if it
+  succeeded, lasted 10 seconds and was seen with an input open.
+- The input folder is measured once, as the watch begins. Subfolders and links to files count, and
+  links to folders don't. A single file may be given in place of a folder.
+- On `attach`, files that were modified since the converter started are taken for its output.
+- A converter is expected to read every file with an extension that it has opened, in this run or a
+  remembered one. On a first run, the other files only push out the late end of the range.
+- A watch lasts until every worker has ended, even a daemon that the converter leaves behind. If any
+  outlives the converter by 2 seconds, an exit code of 0 isn't taken as proof of success.
+- After a minute with no progress, and three times its longest earlier pause, a converter is called
+  stalled and gets no estimate.
+- When output isn't a terminal, a report is printed after 3 seconds, then each minute, and when the
+  forecast changes in kind.
+- `--log` and `--record` can't name a file in the input folder. `--record` replaces its file. Default
+  logs are in logs/ beside the default history, and are never removed.
+- A damaged history is reported and left as it is, and the watch goes on without it. If a completed
+  run can't be saved, waitup exits with 2.

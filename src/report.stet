@@ -95,7 +95,10 @@ fn finish_text(outlook: Forecast, progress: Progress?, clock: WallClock?) -> (Te
       is_several = progress is some(seen) and seen.is_file_by_file
       what = if is_several { "It will be through the folder" } else { "This pass ends" }
       another = "Another pass at this pace would add {wording.duration(another_pass)}."
-      ("pass", "unknown, as the number of passes is. {what} {wording.wait(wait, clock)}. {another}")
+      (
+        "pass",
+        "unknown without the number of passes. {what} {wording.wait(wait, clock)}. {another}",
+      )
     }
     :between_passes => ("between", "unknown. This pass has been read, and another may follow.")
     :closing =>

@@ -14,7 +14,7 @@ test "a first run says that the number of passes is unknown" {
     "File: 2.raw, 52% of 1.0 MB",
     "Pass: 1 of an unknown number",
     "Read: [######..................] 25% of 1 pass over 10 files (10.0 MB)",
-    "Finish: unknown, as the number of passes is. This pass ends in 2m to 3m. "
+    "Finish: unknown without the number of passes. This pass ends in 2m to 3m. "
       + "Another pass at this pace would add 3m 18s.",
   ]
 }

@@ -27,3 +27,10 @@ exits_with 7 "$PROGRAM" run --log log in -- sh -c 'echo out; echo err >&2; exit 
 [ "$(cat log)" = "$(printf 'out\nerr')" ]
 exits_with 137 "$PROGRAM" run in sh -c 'kill -9 $$'
 has out 'killed by signal 9'
+
+# This is README.md's example.
+example="$(dirname "$0")/../examples/two-passes.jsonl"
+exits_with 0 "$PROGRAM" replay "$example" --every 1h --history demo.json
+has out 'Remembered: 2 passes'
+exits_with 0 "$PROGRAM" replay "$example" --every 1h --history demo.json
+has out '2 of 2, as in 1 earlier run'
