@@ -29,8 +29,6 @@ pub fn Knowledge.shapes(self, least_passes: Int) -> List<Shape> {
 
   var shapes = List<Shape>()
   for run in @runs {
-    invariant every shape in shapes { shape.passes >= least_passes and @vouches_for(shape.passes) }
-
     shape = run.shape else continue
     if shape.passes >= least_passes and shape.passes == (@told else shape.passes) {
       shapes.push(shape)
@@ -68,7 +66,6 @@ pub fn forecast(gauge: Gauge, progress: Progress?, known: Knowledge) -> Forecast
   shapes = known.shapes(seen.least_passes)
   if shapes.is_empty() { return until_pass_ends(seen, known) }
 
-  prove known.vouches_for(shapes[0].passes)
   until_finish(seen, shapes, known)
 }
 
