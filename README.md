@@ -69,16 +69,16 @@ Proved:
 - A file's pass never goes up at an offset in its header (the first sixteenth, up to 64 MiB), at a
   return to where reading left off, or at the first sample that shows a move back.
 - A descriptor that now names another file is classed as newly opened, and never as moving back.
-- A forecast that counts passes rests on a number that you gave or that an earlier run made, and
-  that's no lower than this run is judged to need. With no such number and no earlier run, the
-  forecast has no finishing time.
+- Progress is turned into a finishing time only if you gave, or an earlier run made, at least as
+  many passes as this run is judged to need. With no number from you and no earlier run, there's no
+  finishing time of any kind.
 - A watch that ends with a failed exit status, or with the converter still running, is classed as
   such, and a watch that's classed so saves nothing to the history.
 
 Only tested:
 - That real passes are counted, however descriptors are reused or shared among workers.
 - That the range holds the true end, on made-up converters of up to 20,000 files and 16 hours.
-- Reading /proc, following workers, and the wording of reports.
+- Reading /proc, following workers, noticing how a converter ends, and the wording of reports.
 - That inputs aren't opened, and that a conversion gives the same result after its watcher is
   interrupted, hung up on or killed.
 - That the history survives crashes, and watchers that finish together.
