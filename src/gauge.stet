@@ -139,6 +139,7 @@ pub fn Gauge.progress(self, kinds: [Text]) -> Progress? {
   match @tracker.clarity() {
     :clear => @progress_by_offsets(scope)
     :nothing_opened => none  // Whatever it's reading, it may not be this folder.
+    :too_soon => none
     :motionless | :fleeting | :erratic => @progress_by_reads(scope, try @by_reads)
   }
 }

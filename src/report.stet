@@ -136,7 +136,7 @@ fn notes(gauge: Gauge, progress: Progress?, shapes: [Shape], known: Knowledge) -
 
 fn why_offsets_fail(gauge: Gauge) -> Str? {
   match gauge.tracker.clarity() {
-    :clear => none
+    :clear | :too_soon => none
     :nothing_opened => "it hasn't been seen with a file of the input folder open"
     :motionless => "they hardly move, as happens with mmap or pread"
     :fleeting => "files come and go too fast to follow"

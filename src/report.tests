@@ -41,6 +41,10 @@ test "a move back is shown as undecided" {
     == "File: 2.raw, 47% of 1.0 MB (it has gone back: a hop, or a new pass?)"
 }
 
+test "offsets aren't blamed before there's been time to follow them" {
+  expect not rows(two_passes.watch(1)).any(row => row.starts_with("Note"))
+}
+
 test "offsets that reveal nothing are said to" {
   note = "Note: Offsets reveal nothing: they hardly move, as happens with mmap or pread."
   expect rows(Converter { shows_offsets: false }.watch(50)).has(note)

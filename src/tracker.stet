@@ -25,6 +25,7 @@ pub fn motion(before: Handle?, now: Handle) -> Motion {
 pub type Clarity =
   | clear
   | nothing_opened
+  | too_soon
   | motionless  // as with mmap or pread
   | fleeting    // files come and go between samples
   | erratic     // offsets jump about
@@ -156,6 +157,7 @@ pub fn Tracker.clarity(self) -> Clarity {
   if @current is none { return :nothing_opened }
   if @moves.jumps * 4 > @moves.followed + @moves.glimpsed { return :erratic }
   if @moves.followed > 2 * @moves.glimpsed { return :clear }
+  if @moves.glimpsed == 0 and @moves.still == 0 { return :too_soon }
   if @moves.glimpsed > @moves.still { :fleeting } else { :motionless }
 }
 
