@@ -3,14 +3,18 @@ import server/scenarios {
   CommandResult, check_all_or_nothing, check_concurrent, read_file, run_command, write_file,
 }
 import ./made_up { Converter }
-import ./samples { Ending }
+import ./samples { Ending, Handle, Input, Sample, Setup }
 import ./trace { End, Entry }
+
+fn lines_of(take setup: Setup, seen: [Sample], end: End) -> Text {
+  var text = Entry.setup(setup).line()
+  for sample in seen { text += Entry.sample(sample).line() }
+  text + Entry.end(end).line()
+}
 
 fn trace_of(converter: Converter, ending: Ending = :succeeded, name: Str = "sonarconv") -> Text {
   seen = converter.samples()
-  var text = Entry.setup(samples.Setup { ..converter.setup(), converter: name }).line()
-  for sample in seen { text += Entry.sample(sample).line() }
-  text + Entry.end(End { at: F64(seen.size), ending }).line()
+  lines_of(Setup { ..converter.setup(), converter: name }, seen, End { at: F64(seen.size), ending })
 }
 
 const two_passes = Converter { files: 2, seconds_per_file: [10, 10] }
@@ -115,5 +119,65 @@ test "whatever fails, the history is the old one or the new one" with scenarios 
   with_tool(() => {
     _ = run_command("replay good --history h")
     check_all_or_nothing("replay good --history h", reads: ["history --history h"])
+  })
+}
+
+const megabyte = 1_000_000
+
+// Reads each of these one-letter files from end to end.
+fn whole_files(letters: Str) -> List<(Text, Size)> {
+  letters.char_list().flat_map(letter => {
+    List.filled_by(11, tenth => ("{letter}.raw", Size(tenth * 100 * megabyte)))
+  })
+}
+
+fn offsets_in(file: Str, offsets: [Size]) -> List<(Text, Size)> {
+  offsets.map(offset => (copy file, offset))
+}
+
+// Replays these offsets in files of 1 GB, and then a stall. Returns the rows of the last report.
+fn stalled_rows(letters: Str, passes: Int, offsets: [(Text, Size)]) -> List<Text> {
+  inputs = letters.char_list().map(letter => Input { name: "{letter}.raw", size: 1000 * megabyte })
+  var seen: List<Sample> = [Sample { at: 0.0 }, Sample { at: 3.0 }]
+  for index, (file, offset) in offsets {
+    seen.push(Sample {
+      at: F64(304 + 4 * index) / 100.0,
+      handles: [Handle { fd: 3, file, offset }],
+    })
+  }
+
+  last = seen[seen.size - 1]
+  for at in [6.0, 7.0, 12.9, 70.0] { seen.push(Sample { ..last, at }) }
+  input =
+    lines_of(Setup { converter: "conv", inputs }, seen, End { at: 71.0, ending: :still_running })
+  result = run_command("replay - --passes {passes} --every 1h", input: input)
+
+  opening = """
+    conv has run for 3s
+      File    none seen yet
+      Pass    unknown
+      Finish  unknown. There's no progress to measure yet.
+      Note    Offsets reveal nothing: it hasn't been seen with a file of the input folder open.
+
+    conv has run for 1m 10s
+
+    """
+  closing = "\n\nconv is still running after 1m 11s.\n"
+  expect result.exit_code == 0
+  expect result.stdout.starts_with(opening) and result.stdout.ends_with(closing)
+  result.stdout.trim_prefix(opening).trim_suffix(closing).lines().map(line => copy line)
+}
+
+const stalled_row = "  Finish  unknown. It has made no visible progress for 1m 04s."
+
+test "a file that's read after a look at its index is shown where it is" with scenarios {
+  with_tool(() => {
+    last = offsets_in("f.raw", [999_950_000, 5_000_000, 15_000_000, 25_000_000, 35_000_000])
+    expect stalled_rows("abcdef", 1, whole_files("abcde") + last) == [
+      "  File    f.raw, 3% of 1.0 GB",
+      "  Pass    1 of 1, as you gave",
+      "  Read    [###################.....] 83% of 1 pass over 6 files (6.0 GB)",
+      stalled_row,
+    ]
   })
 }
