@@ -1,5 +1,6 @@
 import zone
 import ./made_up { Converter }
+import ./planned { Leg, Plan }
 import ./runs
 import ./samples { Handle, Input, Sample, Setup }
 
@@ -54,6 +55,34 @@ test "offsets that reveal nothing are said to" {
     "Finish: unknown. There's no progress to measure yet.",
     note,
   ]
+}
+
+const recording = 100_000_000
+
+// Whether File shows this offset in a recording, with no question.
+fn shows_offset(row: Str, offset: Size) -> Bool {
+  row.ends_with(", {100 * offset / recording}% of 100.0 MB")
+}
+
+type Glance = Int where 10 <= it <= 100  // how far into the file it looks, as a percentage
+type ReadingMs = Int where 4000 <= it <= 30_000
+
+test "wherever a converter looks first, File shows where it is once it has read on" (
+  glances: [Glance],
+  ms: ReadingMs,
+) {
+  looks = glances.first_items(3).map(percent => {
+    offset = recording / 100 * percent
+    Leg { file: 1, ms: 250, from: offset, to: offset }
+  })
+
+  // Two looks that climb can't be told from reading, so each is nearer the start than the last.
+  var legs: List<Leg> = [Leg { file: 0, ms: 5000, to: recording }]
+  legs += looks.sorted_by(leg => -leg.from) + [Leg { file: 1, ms, to: recording }]
+  _ = Plan { sizes: [recording; 2], workers: [legs] }.watch((gauge, truth) => {
+    place = truth.places[0]
+    if place.leg.file == 1 and place.ms > 0 { expect shows_offset(rows(gauge)[0], place.offset()) }
+  })
 }
 
 type Three = Int where 0 <= it <= 2
