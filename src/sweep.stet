@@ -12,12 +12,16 @@ pub data Look { lowest: Size, furthest: Size, has_arrived: Bool } where lowest <
 // Reading behind the furthest point, which is either a hop or the beginning of a pass.
 data Detour { start: Size, at: Size, has_moved_on: Bool = false }
 
+// Reading ahead of the furthest point, which is either a look at an index or where the converter
+// really is. It's abandoned once the converter reads on behind it, or closes the file.
+data Leap { start: Size, at: Size, is_abandoned: Bool = false }
+
 pub type Sweep {
   pub readonly size: Size,
   pub readonly pass: Int = 1,
   pub readonly reach: Size = 0,  // how far this pass has got
   stride: Size = 0,              // how far it has lately moved between samples
-  landing: Size? = none,         // where a leap forward ended, until it's believed
+  leap: Leap? = none,            // until it's believed
   detour: Detour? = none,
   is_closed: Bool = false,
 }
@@ -41,7 +45,8 @@ pub fn Sweep.has_just_leapt(self) -> Bool { @reach > @header_bytes() + 2 * @stri
 
 // Where the converter seems to be. A first leap is all there is to go by.
 pub fn Sweep.position(self) -> Size {
-  if @is_past_header() { @reach } else { @landing else @reach }
+  if not @is_past_header() and @leap is some(leap) and not leap.is_abandoned { return leap.at }
+  @reach
 }
 
 // Whether the converter has gone back, and it's too soon to say why.
@@ -58,6 +63,7 @@ pub fn Sweep.close(edit self) {
   claim @pass == old @pass
 
   @is_closed = true
+  if edit @leap is some(leap) { leap.is_abandoned = true }
 }
 
 pub fn Sweep.observe(edit self, look: Look) {
@@ -77,6 +83,10 @@ pub fn Sweep.observe(edit self, look: Look) {
   // A pass never loses ground.
   claim if @pass == old @pass { @reach >= old @reach }
 
+  if not look.has_arrived and edit @leap is some(leap) and look.furthest < leap.start {
+    leap.is_abandoned = true
+  }
+
   if look.furthest > @reach {
     @go_ahead(look.furthest)
   } else if look.lowest >= @reach - @header_bytes() {
@@ -90,11 +100,9 @@ fn Sweep.go_ahead(edit self, offset: Size) {
   require @reach < offset <= @size
 
   if offset - @reach <= @longest_step() { return @advance(offset, offset - @reach) }
-  if @landing is some(landed) and landed <= offset {
-    if offset - landed > @header_bytes() { @advance(offset, offset - landed) }
-  } else {
-    @landing = offset
-  }
+  start = if @leap is some(leap) { min(leap.start, offset) } else { offset }
+  if offset - start > @header_bytes() { return @advance(offset, offset - start) }
+  @leap = Leap { start, at: offset }
 }
 
 fn Sweep.advance(edit self, offset: Size, step: Size) {
@@ -102,7 +110,7 @@ fn Sweep.advance(edit self, offset: Size, step: Size) {
 
   @reach = offset
   @stride = max(step, @stride - @stride / 4)
-  if @is_past_header() { @landing = none }  // A hop to the header says nothing against a leap.
+  if @is_past_header() { @leap = none }  // A hop to the header says nothing against a leap.
   @detour = none
   @is_closed = false
 }

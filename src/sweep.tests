@@ -74,6 +74,20 @@ test "a leap is believed once reading goes on from it" {
   expect place([0, 267, 1, 534]) == (1, 534)
 }
 
+test "a first leap is where it seems to be, until it reads on from the start" {
+  expect after([900, 920]).position() == 920
+  expect after([900, 0]).position() == 900
+  expect after([900, 0, 20]).position() == 20
+  expect after([900, 0, 20, 0]).position() == 20
+  expect after([900, 0, 20, 910]).position() == 910
+  expect after([80, 1590, 0, 20]).position() == 80
+
+  var reopened = after([1590])
+  reopened.close()
+  reopened.observe(Look { lowest: 0, furthest: 0, has_arrived: true })
+  expect reopened.position() == 0
+}
+
 test "a closed file counts in full only if it was read nearly to its end" {
   for (last, expected) in [(1500, 1600.0), (50, 50.0), (800, 800.0)] {
     var sweep = after(climb(0, last))
