@@ -181,3 +181,42 @@ test "a file that's read after a look at its index is shown where it is" with sc
     ]
   })
 }
+
+test "the next file that's opened belongs to the pass that's under way" with scenarios {
+  with_tool(() => {
+    last = offsets_in("c.raw", [5_000_000, 10_000_000, 15_000_000])
+    expect stalled_rows("abcd", 2, whole_files("abcdab") + last) == [
+      "  File    c.raw, 1% of 1.0 GB",
+      "  Pass    2 of 2, as you gave",
+      "  Read    [##################......] 75% of 2 passes over 4 files (4.0 GB)",
+      stalled_row,
+    ]
+  })
+}
+
+const later_passes_row = "  Note    Later passes are assumed to be as fast as this one."
+
+test "the first move back of a pass is in doubt" with scenarios {
+  with_tool(() => {
+    last = offsets_in("a.raw", [0, 4096, 0, 4096, 0, 4096, 0, 4096, 8192])
+    expect stalled_rows("abcd", 2, whole_files("abcd") + last) == [
+      "  File    a.raw, 100% of 1.0 GB (it has gone back: a hop, or a new pass?)",
+      "  Pass    1 of 2, as you gave",
+      "  Read    [############............] 50% of 2 passes over 4 files (4.0 GB)",
+      stalled_row,
+      later_passes_row,
+    ]
+  })
+}
+
+test "after one file's retry, the next new file is still in pass 1" with scenarios {
+  with_tool(() => {
+    expect stalled_rows("abcdef", 2, whole_files("abccd") + whole_files("e")[..6]) == [
+      "  File    e.raw, 50% of 1.0 GB",
+      "  Pass    1 of 2, as you gave",
+      "  Read    [##########..............] 45% of 2 passes over 6 files (6.0 GB)",
+      stalled_row,
+      later_passes_row,
+    ]
+  })
+}
