@@ -85,6 +85,83 @@ test "wherever a converter looks first, File shows where it is once it has read 
   })
 }
 
+fn pass_shown(gauge: Gauge) -> Int? {
+  rows(gauge)[1].trim_prefix("Pass: ").trim_prefix("about ").cut(' ').0.to_int()
+}
+
+type Files = Int where 2 <= it <= 5
+type Workers = Int where 1 <= it <= 3
+type FileMs = Int where 3000 <= it <= 9000
+type PassPaces = List<FileMs> where 2 <= it.size <= 3
+
+test "once a pass over the folder is under way, every report is of that pass" (
+  files_each: Files,
+  workers: Workers,
+  paces: PassPaces,
+  retried: Files?,
+) {
+  plan = Plan {
+    sizes: List.filled(files_each * workers, recording),
+    workers: List.filled_by(workers, worker => {
+      var legs = List<Leg>()
+      for index, ms in paces {
+        for turn in 0..files_each {
+          leg = Leg { file: turn * workers + worker, ms, to: recording, pass: index + 1 }
+          legs.push(leg)
+          if index == 0 and retried == turn { legs.push(Leg { ..leg, pass: 2 }) }
+        }
+      }
+
+      legs
+    }),
+  }
+
+  _ = plan.watch((gauge, truth) => {
+    place = truth.places[0]
+    is_retry = retried == place.leg.file / workers
+      and place.leg.pass == 2
+      and gauge.now < F64(paces[0] * (files_each + 1)) / 1000.0
+    is_first_move_back = place.leg.file == 0 or is_retry
+    if is_first_move_back and (place.leg.pass == 1 or place.ms < place.leg.ms / 2) { return }
+    expect pass_shown(gauge) == place.leg.pass
+    expect rows(gauge)[0].contains(", {100 * place.offset() / recording}% of 100.0 MB")
+    expect not rows(gauge)[0].contains("?")
+  })
+}
+
+test "a converter that makes all its passes over one file before the next shows that file's" (
+  files: Files,
+  paces: PassPaces,
+) {
+  legs = List.filled_by(files * paces.size, index => {
+    pass = index % paces.size
+    Leg { file: index / paces.size, ms: paces[pass], to: recording, pass: pass + 1 }
+  })
+
+  _ = Plan { sizes: List.filled(files, recording), workers: [legs] }.watch((gauge, truth) => {
+    place = truth.places[0]
+    is_settled = place.leg.pass == 1 or place.ms >= place.leg.ms / 2
+    if gauge.now > 3.0 and is_settled { expect pass_shown(gauge) == place.leg.pass }
+  })
+}
+
+type Four = Int where 0 <= it <= 3
+
+test "after any order of reading, looking at headers never raises the pass" (
+  readings: [Four],
+  looks: [Four],
+) {
+  var legs = readings.first_items(12).map(file => Leg { file, ms: 3000, to: recording })
+  legs += looks.first_items(6).map(file => Leg { file, ms: 1500, to: 65_536 })
+
+  var highest = 1
+  _ = Plan { sizes: [recording; 4], workers: [legs] }.watch((gauge, truth) => {
+    pass = pass_shown(gauge) else return
+    if truth.places[0].leg.to == recording { highest = max(highest, pass) }
+    expect pass <= highest
+  })
+}
+
 type Three = Int where 0 <= it <= 2
 type Gap = F64 where 0.0 <= it <= 1e7
 type Eighths = Int where 0 <= it <= 9
