@@ -29,6 +29,9 @@
 - On `attach`, files that were modified since the converter started are taken for its output.
 - A converter is expected to read every file with an extension that it has opened, in this run or a
   remembered one. On a first run, the other files only push out the late end of the range.
+- A pass over the folder is under way once the one before it has reached nearly every file, and the
+  converter has come back to a file from others and read on past its header. From then on, each file
+  that it opens belongs to that pass. A file that's read again at once has a pass of its own.
 - A watch lasts until every worker has ended, even a daemon that the converter leaves behind. If any
   outlives the converter by 2 seconds, an exit code of 0 isn't taken as proof of success.
 - After a minute with no progress, and three times its longest earlier pause, a converter is called

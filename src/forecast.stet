@@ -1,9 +1,6 @@
 // Turns progress, and what earlier runs taught, into a range of finishing times.
-import ./gauge { Gauge, Progress, Span }
+import ./gauge { Gauge, Progress, Span, nearly_all }
 import ./runs { Passes, Run, Shape }
-
-// Past this share of the expected work, a silence means that reading is over.
-const nearly_all = 0.98
 
 // What's known of the converter beforehand. `told` is a number of passes that the user gave.
 pub data Knowledge { told: Passes? = none, runs: List<Run> = [] }

@@ -2,6 +2,7 @@
 //
 // Offsets are the evidence wherever they're clear. The kernel's count of bytes read stands in for
 // what they can't show: the work before the watch began, and files that pass between samples.
+import ./rounds { Place, Rounds }
 import ./samples { Sample, Setup }
 import ./timeline { Stretch, Timeline }
 import ./tracker { Scope, Tracker }
@@ -14,6 +15,9 @@ const min_stall_seconds = 60.0
 
 // A gap between samples is a lapse if it's this long, and ten times the one before it.
 const min_lapse_seconds = 5.0
+
+// Past this share of some reading, it's taken to be over.
+pub const nearly_all = 0.98
 
 // What the figures rest on.
 pub type Basis = offsets | read_count
@@ -46,6 +50,7 @@ pub type Gauge {
   pub readonly joined_after: F64?,
   pub readonly now: F64 = 0.0,
   pub readonly processes: Size = 1,
+  rounds: Rounds = Rounds.new(),
   by_offsets: Timeline,
   by_reads: Timeline?,
   origin: Origin,
@@ -86,14 +91,26 @@ pub fn Gauge.observe(edit self, sample: Sample) {
 
   @move_to(sample.at)
   @processes = sample.processes
-  if @tracker.has_moved { @last_move = @now }
   @by_offsets.record(@now, @tracker.bytes_done)
   if sample.bytes_read is some(read) {
     if edit @by_reads is some(reads) { reads.record(@now, F64(read)) }
   }
 
   @place_joined_files()
+  if not @tracker.looks.is_empty() { @follow_moves() }
 }
+
+fn Gauge.follow_moves(edit self) {
+  @last_move = @now
+  @rounds.count_move()
+  whole_pass = nearly_all * @tracker.scope([]).bytes - @bytes_missed()
+  for name, look in @tracker.looks {
+    @rounds.observe(name, look, @tracker.sweep(name), whole_pass)
+  }
+}
+
+// The file has to have been opened.
+pub fn Gauge.place(self, name: Str) -> Place { @rounds.place(name, @tracker.sweep(name)) }
 
 // The ground that a file had covered before the watch began turns up as one leap, which mustn't
 // count as pace. So measuring starts when the first such file is placed or closed, and starts again
@@ -163,7 +180,7 @@ fn Gauge.progress_by_offsets(self, scope: Scope) -> Progress? {
   before = @head_start(scope)
   done = Span { low: before.low + seen, high: before.high + seen + @bytes_missed() }
 
-  file_pass = @tracker.sweep(try @tracker.current).pass
+  file_pass = @place(try @tracker.current).pass
   usual_pass = @tracker.usual_pass()
   is_file_by_file = @rereads_early and usual_pass > 1
   is_pass_counted = (@joined_after is none and not @has_lapsed()) or is_file_by_file

@@ -38,13 +38,14 @@ fn file_text(gauge: Gauge, progress: Progress?) -> Text {
   name = printf.replace_control_chars(current)
   if not open_files.has(current) { return "{name} was the last one read" }
 
-  sweep = tracker.sweep(current)
-  size = wording.size(F64(sweep.size))
+  bytes = F64(tracker.sweep(current).size)
+  size = wording.size(bytes)
   others = if open_files.size > 1 { ", and {open_files.size - 1} more open" } else { "" }
   if progress?.basis != :offsets { return "{name} ({size}){others}" }
 
-  doubt = if sweep.is_in_doubt() { " (it has gone back: a hop, or a new pass?)" } else { "" }
-  "{name}, {percent(F64(sweep.position()), F64(sweep.size))}% of {size}{doubt}{others}"
+  place = gauge.place(current)
+  doubt = if place.is_in_doubt { " (it has gone back: a hop, or a new pass?)" } else { "" }
+  "{name}, {percent(F64(place.offset), bytes)}% of {size}{doubt}{others}"
 }
 
 fn pass_rows(progress: Progress?, shapes: [Shape], known: Knowledge) -> List<Row> {

@@ -40,6 +40,9 @@ pub fn Sweep.is_near_end(self) -> Bool { @size - @reach <= max(4 * @stride, @siz
 
 pub fn Sweep.is_past_header(self) -> Bool { @reach > @header_bytes() }
 
+// Whether the converter had closed the file or finished it, whatever it has done there since.
+pub fn Sweep.is_put_down(self) -> Bool { @is_closed or @is_near_end() }
+
 // Asked as it first passes the header, this tells a leap from reading through it.
 pub fn Sweep.has_just_leapt(self) -> Bool { @reach > @header_bytes() + 2 * @stride }
 

@@ -49,8 +49,8 @@ pub type Tracker {
   files_in_pass: Map<Int, Set<Text>> = Map(),  // the files that have been followed in each pass
   moves: Moves = Moves {},
   pub readonly bytes_done: F64 = 0.0,
-  pub readonly current: Text? = none,    // the file that was last read
-  pub readonly has_moved: Bool = false,  // whether an offset moved in the last sample
+  pub readonly current: Text? = none,           // the file that was last read
+  pub readonly looks: Map<Text, Look> = Map(),  // what moved in the last sample
 }
 
 pub fn Tracker.new(inputs: [Input]) -> Tracker {
@@ -85,14 +85,15 @@ pub fn Tracker.observe(edit self, handles: [Handle]) {
   }
 
   @end_visits(Set.of(handles.map(handle => copy handle.file)))
-  @has_moved = not looks.is_empty()
-  if not @has_moved and not handles.is_empty() { @moves.still += 1 }
+  if looks.is_empty() and not handles.is_empty() { @moves.still += 1 }
 
   // The current file stays so while it's moving, so that the display doesn't flit between workers.
   is_current_moving = @current is some(name) and looks.has(name)
   if not is_current_moving and looks.keys().max_by(name => @sweep(name).size) is some(largest) {
     @current = largest
   }
+
+  @looks = looks
 }
 
 // Returns what moved in each file, and remembers the descriptors for the next sample.

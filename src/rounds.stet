@@ -1,0 +1,77 @@
+// Follows passes over the whole folder, and says which of them a file's reading belongs to.
+//
+// A file's own offsets take a while to tell a pass from a hop. That's only waited for in the first
+// file of a pass. Once the pass is under way, each file that's taken up belongs to it.
+import ./sweep { Look, Sweep }
+
+// A file that's read again before others have moved in this many samples is being retried, or is
+// having all its passes at once.
+const moves_to_be_away = 4
+
+// Where the reading of a file has got.
+pub data Place { pass: Int, offset: Size, is_in_doubt: Bool }
+
+data Turn {
+  pass: Int = 1,
+  readings: Int = 0,          // how many its sweep has believed
+  round: Int = 0,             // the pass in which it was last taken up and read
+  is_taken_up: Bool = false,  // whether it's been taken up since, and that isn't believed yet
+  offset: Size = 0,
+  last_move: Int = 0,
+}
+
+pub type Rounds {
+  under_way: Int = 1,
+  moves: Int = 0,  // the samples in which an offset moved
+  turns: Map<Text, Turn> = Map(),
+  bytes_in_pass: Map<Int, F64> = Map(),  // the size of the files that have reached each pass
+}
+
+pub fn Rounds.new() -> Rounds { Rounds {} }
+
+// Call this before observing the looks of a sample that has any.
+pub fn Rounds.count_move(edit self) { @moves += 1 }
+
+// `sweep` has already seen `look`. A pass is over once it has reached files of `whole_pass` bytes.
+pub fn Rounds.observe(edit self, name: Str, look: Look, sweep: Sweep, whole_pass: F64) {
+  // No pass over the folder begins until some reading has got past a header.
+  claim if sweep.pass == 1 and not sweep.is_past_header() { @under_way == old @under_way }
+
+  edit turn = @turns.get_or_insert(name, Turn { is_taken_up: true })
+  if look.has_arrived and sweep.is_put_down() and @moves - turn.last_move > moves_to_be_away {
+    turn.is_taken_up = true
+  }
+
+  turn.last_move = @moves
+  turn.offset = look.lowest
+  readings = if sweep.pass == 1 and not sweep.is_past_header() { 0 } else { sweep.pass }
+  if readings <= turn.readings { return }
+
+  if turn.belongs_to(@under_way) {
+    turn.pass = @under_way
+  } else if turn.readings > 0 {
+    turn.pass += 1
+  }
+
+  if turn.is_taken_up {
+    turn.round = turn.pass
+    is_last_over = (@bytes_in_pass.get(turn.pass - 1) else 0.0) >= whole_pass
+    if is_last_over { @under_way = max(@under_way, turn.pass) }
+  }
+
+  turn.readings = readings
+  turn.is_taken_up = false
+  @bytes_in_pass.get_or_insert(turn.pass, 0.0) += F64(sweep.size)
+}
+
+fn Turn.belongs_to(self, pass: Int) -> Bool { @is_taken_up and pass > max(@round, 1) }
+
+// The file has to have been observed.
+pub fn Rounds.place(self, name: Str, sweep: Sweep) -> Place {
+  turn = @turns.get(name) else panic("it has been observed")
+  if turn.belongs_to(@under_way) {
+    return Place { pass: @under_way, offset: turn.offset, is_in_doubt: false }
+  }
+
+  Place { pass: turn.pass, offset: sweep.position(), is_in_doubt: sweep.is_in_doubt() }
+}
