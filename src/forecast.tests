@@ -1,4 +1,5 @@
 import ./made_up { Converter }
+import ./planned { Leg, Plan }
 import ./runs
 
 fn forecast_at(
@@ -72,6 +73,32 @@ test "the time that it takes to believe a new pass doesn't slow the pace" {
   converter = Converter { files: 2, seconds_per_file: [32, 76, 56], is_file_by_file: true }
   expect forecast_at(converter, 36, having_watched([converter]), joined_after: 12) is :finish(wait)
     and wait.is_good(292, widest: 3)
+}
+
+// The range that's shown, of whatever kind.
+fn range_shown(gauge: Gauge, known: Knowledge) -> Wait? {
+  match forecast(gauge, gauge.progress(known.kinds()), known) {
+    :finish(wait) | :finish_by_size(wait) | :pass_end(wait, _) => wait
+    :between_passes | :closing | :overdue | :stalled | :unknown => none
+  }
+}
+
+test "a long recording among workers is waited for" {
+  short = List.filled_by(3, worker => {
+    List.filled_by(3, turn => Leg { file: 1 + 3 * turn + worker, ms: 500_000, to: 500_000_000 })
+  })
+
+  var plan = Plan { sizes: [4_000_000_000], workers: [], sample_ms: 25_000 }
+  plan.sizes.grow_by(9, 500_000_000)
+  plan.workers.push([Leg { file: 0, ms: 4_000_000, to: 4_000_000_000 }])
+  plan.workers += short
+
+  known = each(Knowledge { told: 1 }, Knowledge {})
+  _ = plan.watch((gauge, truth) => {
+    if gauge.now < 600.0 { return }
+    expect range_shown(gauge, known) is some(wait)
+      and wait.shortest <= truth.left <= wait.longest <= truth.left * 2
+  })
 }
 
 type Files = Int where 1 <= it <= 6

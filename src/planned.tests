@@ -1,21 +1,19 @@
-// A converter for tests whose workers each follow a plan. It's sampled four times a second, and
-// says what's really going on at each sample.
+// A converter for tests whose workers each follow a plan. It says what's really going on at each
+// sample.
 import ./gauge { Gauge }
 import ./samples { Handle, Input, Sample, Setup }
-
-const sample_ms = 250
 
 // A worker moves through a file at a steady pace.
 pub data Leg { file: Int, ms: Int, from: Size = 0, to: Size, pass: Int = 1 }
 
-pub data Plan { sizes: List<Size>, workers: List<List<Leg>> }
+pub data Plan { sizes: List<Size>, workers: List<List<Leg>>, sample_ms: Int = 250 }
 
 // A worker is `ms` into a leg.
 pub data Place { worker: Int, leg: Leg, ms: Int }
 
 pub fn Place.offset(self) -> Size { @leg.from + (@leg.to - @leg.from) * @ms / @leg.ms }
 
-pub data Truth { sample: Sample, places: List<Place> }
+pub data Truth { sample: Sample, places: List<Place>, left: Duration }
 
 fn name_of(file: Int) -> Text { "{file.zero_pad(3)}.raw" }
 
@@ -40,13 +38,13 @@ pub fn Plan.truth_at(self, ms: Int) -> Truth {
     Handle { pid: place.worker, fd: 3, file: name_of(place.leg.file), offset: place.offset() }
   })
 
-  Truth { sample: Sample { at: F64(ms) / 1000.0, handles }, places }
+  Truth { sample: Sample { at: F64(ms) / 1000.0, handles }, places, left: (@ms() - ms) * 1ms }
 }
 
 // Watches it to its end, and calls `check` after each sample.
 pub fn Plan.watch(self, check: fn(Gauge, Truth)) -> Gauge {
   var gauge = Gauge.new(@setup(), @truth_at(0).sample)
-  for ms in sample_ms..@ms() by sample_ms {
+  for ms in @sample_ms..@ms() by @sample_ms {
     truth = @truth_at(ms)
     gauge.observe(truth.sample)
     check(gauge, truth)
