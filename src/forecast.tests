@@ -128,3 +128,46 @@ test "once a converter is known, the range holds the true end, whenever the watc
   expect forecast_at(converter, age, having_watched([converter]), joined_after) is :finish(wait)
     and wait.shortest <= (length - age) * 1s <= wait.longest
 }
+
+type Megabytes = Int where 1 <= it <= 8000
+type Ms = Int where 500 <= it <= 30_000
+type Few<T> = List<T> where 1 <= it.size <= 3
+type Background = nothing_known | told_passes | earlier_run
+
+test "no forecast has it end before a file that's being read can" (
+  workers: Few<Few<(Megabytes, Ms)>>,
+  is_twice: Bool,
+  joined_ms: Ms?,
+  background: Background,
+) {
+  passes = if is_twice { 2 } else { 1 }
+  var plan = Plan { sizes: [], workers: [], joined_ms: joined_ms.map(ms => ms / 100) }
+  for files in workers {
+    legs = files.map(((megabytes, ms)) => {
+      plan.sizes.push(megabytes * 1_000_000)
+      Leg { file: plan.sizes.size - 1, ms, to: megabytes * 1_000_000 }
+    })
+
+    plan.workers.push(List.filled(passes, legs).flat_map(pass => copy pass))
+  }
+
+  known = match background {
+    :nothing_known => Knowledge {}
+    :told_passes => Knowledge { told: passes }
+    :earlier_run => having_watched([Converter { seconds_per_file: List.filled(passes, 5) }])
+  }
+
+  _ = plan.watch((gauge, truth) => {
+    for place in truth.places {
+      // It takes three samples to see a pace, and a move back may be a hop.
+      if gauge.now < 0.5 or place.ms < 500 { continue }
+      if gauge.place(place.file()).is_in_doubt { continue }
+
+      outlook = forecast(gauge, gauge.progress(known.kinds()), known)
+      expect outlook is not :between_passes | :closing | :overdue
+      if range_shown(gauge, known) is some(wait) {
+        expect wait.longest >= (place.leg.ms - place.ms) * 1ms
+      }
+    }
+  })
+}
