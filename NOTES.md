@@ -16,6 +16,8 @@
    offsets reveal nothing.
 6. A run that failed, or that I stopped watching, teaches it nothing, and no run that it has learned
    from is lost to a crash or to another watcher.
+7. While workers keep their pace, the late end of a range is never sooner than a file that's being
+   read can end.
 
 ## Other rules
 - A converter's last five completed runs are kept. If they differ in passes, the range covers all
@@ -32,6 +34,9 @@
 - A pass over the folder is under way once the one before it has reached nearly every file, and the
   converter has come back to a file from others and read on past its header. From then on, each file
   that it opens belongs to that pass. A file that's read again at once has a pass of its own.
+- An open file's own pace only moves the late end of a range, since its worker may speed up as the
+  others finish. A file has a pace once it has moved by 1 MiB or a thousandth of its size, and loses
+  it after standing still for a minute and three of its usual steps.
 - A watch lasts until every worker has ended, even a daemon that the converter leaves behind. If any
   outlives the converter by 2 seconds, an exit code of 0 isn't taken as proof of success.
 - After a minute with no progress, and three times its longest earlier pause, a converter is called

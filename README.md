@@ -41,6 +41,8 @@ With `run`, options go before the folder:
 - On a converter's first run, the number of passes is unknown. You get the end of this pass, and
   what another would add. Later runs get a finishing time, which allows for slow passes and for
   work after the last read.
+- The late end of a range allows for each open file at its own pace. Nobody can know when a file
+  that isn't open yet will be started, so a long one that's started late can end after the range.
 - Work that was done before `attach` is judged from the kernel's count of bytes read.
 - If offsets reveal nothing, it says so. It then goes roughly by that count (pread, tiny files), or
   by earlier runs and the input's size (mmap), or gives no estimate.

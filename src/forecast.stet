@@ -1,6 +1,10 @@
 // Turns progress, and what earlier runs taught, into a range of finishing times.
 import ./gauge { Gauge, Progress, Span, nearly_all }
+import ./reading { Unread }
 import ./runs { Passes, Run, Shape }
+
+// A file may take a little longer than its pace so far suggests.
+const file_margin = 1.1
 
 // What's known of the converter beforehand. `told` is a number of passes that the user gave.
 pub data Knowledge { told: Passes? = none, runs: List<Run> = [] }
@@ -61,29 +65,39 @@ pub fn forecast(gauge: Gauge, progress: Progress?, known: Knowledge) -> Forecast
 
   seen = progress else return by_size(gauge, known)
   shapes = known.shapes(seen.least_passes)
-  if shapes.is_empty() { return until_pass_ends(seen, known) }
+  if shapes.is_empty() { return until_pass_ends(seen, gauge.unread(), known) }
 
-  until_finish(seen, shapes, known)
+  until_finish(seen, gauge.unread(), shapes, known)
 }
 
-fn until_finish(progress: Progress, shapes: [Shape], known: Knowledge) -> Forecast {
+fn until_finish(
+  progress: Progress,
+  unread: [Unread],
+  shapes: [Shape],
+  known: Knowledge,
+) -> Forecast {
   if progress.is_stalled and not shapes.any(shape => has_read_all(progress, shape)) {
     return :stalled
   }
 
-  wait = range_of(shapes.flat_map(shape => estimates(progress, shape, known)), progress)
+  for_files = longest_of(shapes.map(shape => seconds_for_files(unread, progress, shape)))
+  wait = range_of(shapes.flat_map(shape => estimates(progress, shape, known)), for_files, progress)
     else return :unknown
   if wait.longest == 0s { :closing } else { :finish(wait) }
 }
 
-fn until_pass_ends(progress: Progress, known: Knowledge) -> Forecast {
+fn until_pass_ends(progress: Progress, unread: [Unread], known: Knowledge) -> Forecast {
   claim result is not :finish(_) | :finish_by_size(_)
 
   shape = Shape.even(max(max(progress.pass, progress.least_passes), 1))
-  if has_read_all(progress, shape) and progress.quiet_seconds > 0.0 { return :between_passes }
+  for_files = seconds_for_files(unread, progress, shape)
+  if has_read_all(progress, shape) and progress.quiet_seconds > 0.0 and for_files == 0.0 {
+    return :between_passes
+  }
+
   if progress.is_stalled { return :stalled }
 
-  wait = range_of(estimates(progress, shape, known), progress) else return :unknown
+  wait = range_of(estimates(progress, shape, known), for_files, progress) else return :unknown
   pace = progress.over_pass.first() else return :unknown
   another_pass = Duration.from_float_seconds(progress.scope.bytes * pace.seconds / pace.bytes)
     else return :unknown
@@ -132,9 +146,24 @@ fn estimates(progress: Progress, shape: Shape, known: Knowledge) -> List<F64> {
   seconds
 }
 
+// The seconds that the slowest of the files being read needs, since idle workers can't help with
+// it. If passes are taken to be equally fast, that includes its later ones.
+fn seconds_for_files(unread: [Unread], progress: Progress, shape: Shape) -> F64 {
+  longest_of(unread.map(file => {
+    is_beyond_the_end = file.pass > shape.passes and has_read_all(progress, shape)
+    if file.is_in_doubt and is_beyond_the_end { return 0.0 }
+
+    pass = if progress.is_pass_counted { file.pass } else { max(file.pass, progress.pass) }
+    later_passes = if shape.is_even() { max(shape.passes - pass, 0) } else { 0 }
+    file.seconds + F64(later_passes) * file.per_pass
+  }))
+}
+
+fn longest_of(seconds: [F64]) -> F64 { max(seconds.max_by(value => value) else 0.0, 0.0) }
+
 // Widens the estimates, and by more if few samples, or a short time, are stretched over a long
-// wait.
-fn range_of(estimates: [F64], progress: Progress) -> Wait? {
+// wait. `for_files` only moves the late end, since a worker may speed up as the others finish.
+fn range_of(estimates: [F64], for_files: F64, progress: Progress) -> Wait? {
   span = try span_of(estimates)
   watched = (try progress.over_watch.first()).seconds
   unwatched_share = max(span.high, 0.0) / (max(span.high, 0.0) + watched)
@@ -142,7 +171,8 @@ fn range_of(estimates: [F64], progress: Progress) -> Wait? {
 
   // Progress is only seen in steps, so it may be a step or two ahead of what's known.
   step = watched / F64(progress.advances)
-  wait_between(span.low / margin - 2.0 * step - progress.undecided_seconds, span.high * margin)
+  early = span.low / margin - 2.0 * step - progress.undecided_seconds
+  wait_between(early, max(span.high * margin, for_files * file_margin))
 }
 
 fn by_size(gauge: Gauge, known: Knowledge) -> Forecast {
@@ -153,8 +183,9 @@ fn by_size(gauge: Gauge, known: Knowledge) -> Forecast {
   bytes = gauge.tracker.scope(known.kinds()).bytes
   lengths =
     span_of(known.runs.map(run => run.seconds * bytes / run.input_bytes)) else return :unknown
-  wait = wait_between(lengths.low * 0.75 - gauge.age(), lengths.high / 0.75 - gauge.age())
-    else return :unknown
+  for_files = longest_of(gauge.unread().map(file => file.seconds))
+  late = max(lengths.high / 0.75 - gauge.age(), for_files * file_margin)
+  wait = wait_between(lengths.low * 0.75 - gauge.age(), late) else return :unknown
   if wait.longest == 0s { :overdue } else { :finish_by_size(wait) }
 }
 

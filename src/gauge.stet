@@ -2,6 +2,7 @@
 //
 // Offsets are the evidence wherever they're clear. The kernel's count of bytes read stands in for
 // what they can't show: the work before the watch began, and files that pass between samples.
+import ./reading { Interval, Reading, Unread }
 import ./rounds { Place, Rounds }
 import ./samples { Sample, Setup }
 import ./timeline { Stretch, Timeline }
@@ -51,6 +52,7 @@ pub type Gauge {
   pub readonly now: F64 = 0.0,
   pub readonly processes: Size = 1,
   rounds: Rounds = Rounds.new(),
+  readings: Map<Text, Reading> = Map(),  // of the open files
   by_offsets: Timeline,
   by_reads: Timeline?,
   origin: Origin,
@@ -89,6 +91,7 @@ pub fn Gauge.observe(edit self, sample: Sample) {
     @rereads_early = 2 * @tracker.files_followed(1) <= @tracker.scope([]).files
   }
 
+  interval = Interval { from: @now, to: sample.at }
   @move_to(sample.at)
   @processes = sample.processes
   @by_offsets.record(@now, @tracker.bytes_done)
@@ -97,20 +100,31 @@ pub fn Gauge.observe(edit self, sample: Sample) {
   }
 
   @place_joined_files()
-  if not @tracker.looks.is_empty() { @follow_moves() }
+  @readings.retain((name, _) => @tracker.is_open(name))
+  if not @tracker.looks.is_empty() { @follow_moves(interval) }
 }
 
-fn Gauge.follow_moves(edit self) {
+fn Gauge.follow_moves(edit self, interval: Interval) {
   @last_move = @now
   @rounds.count_move()
   whole_pass = nearly_all * @tracker.scope([]).bytes - @bytes_missed()
   for name, look in @tracker.looks {
-    @rounds.observe(name, look, @tracker.sweep(name), whole_pass)
+    sweep = @tracker.sweep(name)
+    @rounds.observe(name, look, sweep, whole_pass)
+    place = @rounds.place(name, sweep)
+    edit reading = @readings.get_or_insert(name, Reading.new(sweep.size, @now, place.offset))
+    reading.observe(interval, place, look.lowest)
   }
 }
 
 // The file has to have been opened.
 pub fn Gauge.place(self, name: Str) -> Place { @rounds.place(name, @tracker.sweep(name)) }
+
+// What the files that are being read still need. Offsets that jump about have no pace.
+pub fn Gauge.unread(self) -> List<Unread> {
+  if @tracker.clarity() is :erratic { return [] }
+  @readings.values().flat_map(reading => reading.unread(@now))
+}
 
 // The ground that a file had covered before the watch began turns up as one leap, which mustn't
 // count as pace. So measuring starts when the first such file is placed or closed, and starts again

@@ -6,7 +6,12 @@ import ./samples { Handle, Input, Sample, Setup }
 // A worker moves through a file at a steady pace.
 pub data Leg { file: Int, ms: Int, from: Size = 0, to: Size, pass: Int = 1 }
 
-pub data Plan { sizes: List<Size>, workers: List<List<Leg>>, sample_ms: Int = 250, joined_ms: Int? = none }
+pub data Plan {
+  sizes: List<Size>,
+  workers: List<List<Leg>>,
+  sample_ms: Int = 250,
+  joined_ms: Int? = none,
+}
 
 // A worker is `ms` into a leg.
 pub data Place { worker: Int, leg: Leg, ms: Int }

@@ -1,0 +1,30 @@
+// The seconds that a file of 1 GB still needs, after these offsets a second apart.
+fn left_after(offsets: [Size]) -> List<F64> {
+  var reading = Reading.new(1_000_000_000, 0.0, offsets[0])
+  for second in 1..offsets.size {
+    place = Place { pass: 1, offset: offsets[second], is_in_doubt: false }
+    reading.observe(Interval { from: F64(second - 1), to: F64(second) }, place, offsets[second])
+  }
+
+  reading.unread(F64(offsets.size - 1)).map(unread => unread.seconds.round())
+}
+
+fn megabytes(counts: [Size]) -> List<Size> { counts.map(count => count * 1_000_000) }
+
+test "a wait before reading begins isn't part of a file's pace" {
+  expect left_after(megabytes([0, 0, 0, 0, 10])) == [99.0]
+  expect left_after(megabytes([0, 2, 2, 2, 2, 10, 20, 30, 40])) == [96.0]
+}
+
+test "a file that's read in bursts has their average pace" {
+  expect left_after(megabytes([0, 100, 100, 100, 100, 200, 200])) == [31.0]
+}
+
+test "a file that slows down soon has its new pace" {
+  expect left_after(megabytes([0, 200, 400, 410, 420, 430, 440])) == [56.0]
+}
+
+test "a file whose header is picked through, or that's just held open, isn't being read" {
+  expect left_after([0, 100, 200, 4096, 8192]).is_empty()
+  expect left_after(megabytes([0, 5] + List.filled(70, 10))).is_empty()
+}
