@@ -148,7 +148,8 @@ test "no forecast has it end before a file that's being read can" (
       Leg { file: plan.sizes.size - 1, ms, to: megabytes * 1_000_000 }
     })
 
-    plan.workers.push(List.filled(passes, legs).flat_map(pass => copy pass))
+    again: List<Leg> = if is_twice { legs.map(leg => Leg { ..leg, pass: 2 }) } else { [] }
+    plan.workers.push(legs + again)
   }
 
   known = match background {
@@ -159,9 +160,11 @@ test "no forecast has it end before a file that's being read can" (
 
   _ = plan.watch((gauge, truth) => {
     for place in truth.places {
-      // It takes three samples to see a pace, and a move back may be a hop.
-      if gauge.now < 0.5 or place.ms < 500 { continue }
-      if gauge.place(place.file()).is_in_doubt { continue }
+      if gauge.now < 0.5 or place.ms < 500 { continue }  // It takes three samples to see a pace.
+
+      // With no number of passes, a forecast is of the pass that the file is known to be in.
+      is_next_pass = place.leg.pass > gauge.place(place.file()).pass
+      if is_next_pass and background is :nothing_known { continue }
 
       outlook = forecast(gauge, gauge.progress(known.kinds()), known)
       expect outlook is not :between_passes | :closing | :overdue

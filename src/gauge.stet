@@ -109,20 +109,23 @@ fn Gauge.follow_moves(edit self, interval: Interval) {
   @rounds.count_move()
   whole_pass = nearly_all * @tracker.scope([]).bytes - @bytes_missed()
   for name, look in @tracker.looks {
+    @rounds.observe(name, look, @tracker.sweep(name), whole_pass)
+  }
+
+  // Only now is it known which pass is under way.
+  for name, look in @tracker.looks {
     sweep = @tracker.sweep(name)
-    @rounds.observe(name, look, sweep, whole_pass)
     place = @rounds.place(name, sweep)
-    edit reading = @readings.get_or_insert(name, Reading.new(sweep.size, @now, place.offset))
-    reading.observe(interval, place, look.lowest)
+    edit reading = @readings.get_or_insert(name, Reading.new(sweep.size, @now, place))
+    reading.observe(interval, place, look)
   }
 }
 
 // The file has to have been opened.
 pub fn Gauge.place(self, name: Str) -> Place { @rounds.place(name, @tracker.sweep(name)) }
 
-// What the files that are being read still need. Offsets that jump about have no pace.
+// What the files that are being read still need.
 pub fn Gauge.unread(self) -> List<Unread> {
-  if @tracker.clarity() is :erratic { return [] }
   @readings.values().flat_map(reading => reading.unread(@now))
 }
 

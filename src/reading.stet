@@ -1,5 +1,6 @@
 // Measures one open file's own pace, to say how long the rest of it will take.
 import ./rounds { Place }
+import ./sweep { Look }
 
 // Less than this, and than a thousandth of the file, may be a header that's picked through slowly.
 const min_read_bytes = 1 << 20
@@ -34,6 +35,11 @@ fn Climb.observe(edit self, interval: Interval, offset: Size) {
   if @latest.steps >= 2 * @next_since.steps { @since = replace(edit @next_since, @latest) }
 }
 
+// Whether it has read on to this offset, and not just returned there from a hop.
+fn Climb.leads_to(self, offset: Size) -> Bool {
+  @latest.steps > 0 and offset - @latest.offset <= 2 * (@latest.offset - @start)
+}
+
 // Returns none unless the file is being read.
 fn Climb.unread(self, size: Size, now: F64, pass: Int, is_in_doubt: Bool) -> Unread? {
   if @latest.offset - @start <= min(size / 1000, min_read_bytes) { return none }
@@ -54,28 +60,37 @@ fn Climb.unread(self, size: Size, now: F64, pass: Int, is_in_doubt: Bool) -> Unr
 }
 
 // A move back is measured apart, so that a hop doesn't disturb the pace and a new pass has one.
-pub type Reading { size: Size, pass: Int = 1, ahead: Climb, behind: Climb? = none }
-
-pub fn Reading.new(size: Size, at: F64, offset: Size) -> Reading {
-  Reading { size, ahead: Climb.new(at, offset) }
+pub type Reading {
+  size: Size,
+  place: Place,
+  ahead: Climb,
+  behind: Climb? = none,
+  moves: Int = 0,
+  jumps: Int = 0,  // moves back, and not to a header
 }
 
-// `lowest` is the lowest offset that moved in the file.
-pub fn Reading.observe(edit self, interval: Interval, place: Place, lowest: Size) {
-  @pass = place.pass
-  if place.is_in_doubt {
-    if edit @behind is some(behind) { return behind.observe(interval, lowest) }
-    @behind = Climb.new(interval.to, lowest)
+pub fn Reading.new(size: Size, at: F64, place: Place) -> Reading {
+  Reading { size, place, ahead: Climb.new(at, place.offset) }
+}
+
+pub fn Reading.observe(edit self, interval: Interval, place: Place, look: Look) {
+  if @moves > 0 and look.has_arrived and look.lowest > @size / 16 { @jumps += 1 }
+  @moves += 1
+  @place = place
+  if look.furthest < place.offset {
+    if look.has_arrived { @behind = Climb.new(interval.to, look.furthest) }
+    if edit @behind is some(behind) { behind.observe(interval, look.furthest) }
     return
   }
 
-  if @behind.take() is some(behind) and place.offset < @ahead.latest.offset { @ahead = behind }
+  if @behind.take() is some(behind) and behind.leads_to(place.offset) { @ahead = behind }
   @ahead.observe(interval, place.offset)
 }
 
 pub fn Reading.unread(self, now: F64) -> List<Unread> {
-  [
-    @ahead.unread(@size, now, @pass, false),
-    @behind?.unread(@size, now, @pass + 1, true),
-  ].filter_map(unread => unread)
+  if @jumps > max(@moves / 4, 1) { return [] }  // Offsets that jump about have no pace.
+
+  ahead = @ahead.unread(@size, now, @place.pass, is_in_doubt: false)
+  behind = @behind?.unread(@size, now, @place.pass_in_doubt else @place.pass, is_in_doubt: true)
+  [ahead, behind].filter_map(unread => unread)
 }

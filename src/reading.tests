@@ -1,9 +1,14 @@
 // The seconds that a file of 1 GB still needs, after these offsets a second apart.
 fn left_after(offsets: [Size]) -> List<F64> {
-  var reading = Reading.new(1_000_000_000, 0.0, offsets[0])
+  var reading = Reading.new(1_000_000_000, 0.0, Place { pass: 1, offset: offsets[0] })
   for second in 1..offsets.size {
-    place = Place { pass: 1, offset: offsets[second], is_in_doubt: false }
-    reading.observe(Interval { from: F64(second - 1), to: F64(second) }, place, offsets[second])
+    offset = offsets[second]
+    look = Look { lowest: offset, furthest: offset, has_arrived: offset < offsets[second - 1] }
+    reading.observe(
+      Interval { from: F64(second - 1), to: F64(second) },
+      Place { pass: 1, offset },
+      look,
+    )
   }
 
   reading.unread(F64(offsets.size - 1)).map(unread => unread.seconds.round())
@@ -27,4 +32,8 @@ test "a file that slows down soon has its new pace" {
 test "a file whose header is picked through, or that's just held open, isn't being read" {
   expect left_after([0, 100, 200, 4096, 8192]).is_empty()
   expect left_after(megabytes([0, 5] + List.filled(70, 10))).is_empty()
+}
+
+test "nor is one whose offsets jump about" {
+  expect left_after(megabytes([0, 700, 300, 900, 200, 800, 400, 500])).is_empty()
 }

@@ -44,7 +44,12 @@ fn file_text(gauge: Gauge, progress: Progress?) -> Text {
   if progress?.basis != :offsets { return "{name} ({size}){others}" }
 
   place = gauge.place(current)
-  doubt = if place.is_in_doubt { " (it has gone back: a hop, or a new pass?)" } else { "" }
+  doubt = if place.pass_in_doubt is not none {
+    " (it has gone back: a hop, or a new pass?)"
+  } else {
+    ""
+  }
+
   "{name}, {percent(F64(place.offset), bytes)}% of {size}{doubt}{others}"
 }
 

@@ -145,6 +145,14 @@ test "a converter that makes all its passes over one file before the next shows 
   })
 }
 
+test "a worker that lags a pass behind the others doesn't add a pass" {
+  small = recording / 100
+  slow = [0, 1, 0, 1].map(file => Leg { file, ms: 9000, to: small })
+  quick = [2, 3, 2, 3].map(file => Leg { file, ms: 3000, to: recording })
+  plan = Plan { sizes: [small, small, recording, recording], workers: [slow, quick] }
+  _ = plan.watch((gauge, _) => { expect (pass_shown(gauge) else 1) <= 2 })
+}
+
 type Four = Int where 0 <= it <= 3
 
 test "after any order of reading, looking at headers never raises the pass" (

@@ -8,8 +8,8 @@ import ./sweep { Look, Sweep }
 // having all its passes at once.
 const moves_to_be_away = 4
 
-// Where the reading of a file has got.
-pub data Place { pass: Int, offset: Size, is_in_doubt: Bool }
+// Where the reading of a file has got. If it has gone back, `pass_in_doubt` may have begun.
+pub data Place { pass: Int, offset: Size, pass_in_doubt: Int? = none }
 
 data Turn {
   pass: Int = 1,
@@ -50,7 +50,7 @@ pub fn Rounds.observe(edit self, name: Str, look: Look, sweep: Sweep, whole_pass
   if turn.belongs_to(@under_way) {
     turn.pass = @under_way
   } else if turn.readings > 0 {
-    turn.pass += 1
+    turn.pass = turn.next_pass(@under_way)
   }
 
   if turn.is_taken_up {
@@ -66,12 +66,15 @@ pub fn Rounds.observe(edit self, name: Str, look: Look, sweep: Sweep, whole_pass
 
 fn Turn.belongs_to(self, pass: Int) -> Bool { @is_taken_up and pass > max(@round, 1) }
 
+// A file that was first read during pass 2 may have had a worker that lagged, so reading it again
+// doesn't make a third.
+fn Turn.next_pass(self, under_way: Int) -> Int { min(@pass + 1, max(@readings + 1, under_way)) }
+
 // The file has to have been observed.
 pub fn Rounds.place(self, name: Str, sweep: Sweep) -> Place {
   turn = @turns.get(name) else panic("it has been observed")
-  if turn.belongs_to(@under_way) {
-    return Place { pass: @under_way, offset: turn.offset, is_in_doubt: false }
-  }
+  if turn.belongs_to(@under_way) { return Place { pass: @under_way, offset: turn.offset } }
 
-  Place { pass: turn.pass, offset: sweep.position(), is_in_doubt: sweep.is_in_doubt() }
+  pass_in_doubt: Int? = if sweep.is_in_doubt() { turn.next_pass(@under_way) } else { none }
+  Place { pass: turn.pass, offset: sweep.position(), pass_in_doubt }
 }
