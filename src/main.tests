@@ -220,3 +220,22 @@ test "after one file's retry, the next new file is still in pass 1" with scenari
     ]
   })
 }
+
+test "a count that's doubled by a pipe is no second pass" with scenarios {
+  with_tool(() => {
+    inputs = ["a.raw", "b.raw"].map(name => Input { name, size: 1000 * megabyte })
+    seen = List.filled_by(28, step => {
+      offset = 1000 * megabyte * (step % 14 + 1) / 14
+      Sample {
+        at: F64(step) / 10.0,
+        handles: [Handle { fd: 3, file: inputs[step / 14].name, offset }],
+        bytes_read: 2000 * megabyte * (step + 1) / 14,
+      }
+    })
+
+    input = lines_of(Setup { converter: "conv", inputs }, seen, End { at: 2.8, ending: :succeeded })
+    expect run_command("replay - --history h", input: input) == CommandResult {
+      stdout: "conv finished after 2s.\nRemembered: 1 pass over 2.0 GB in 2s.\n",
+    }
+  })
+}

@@ -4,13 +4,24 @@ import ./gauge { Gauge }
 import ./samples { Handle, Input, Sample, Setup }
 
 // A worker moves through a file at a steady pace.
-pub data Leg { file: Int, ms: Int, from: Size = 0, to: Size, pass: Int = 1 }
+pub data Leg {
+  file: Int,
+  ms: Int,
+  from: Size = 0,
+  to: Size,
+  pass: Int = 1,
+  reads_per_byte: Size = 1,  // 2 is like a pipeline
+}
+
+// The file of a leg that reads something other than an input.
+pub const other_file = -1
 
 pub data Plan {
   sizes: List<Size>,
   workers: List<List<Leg>>,
   sample_ms: Int = 250,
   joined_ms: Int? = none,
+  shows_count: Bool = false,
 }
 
 // A worker is `ms` into a leg.
@@ -19,7 +30,7 @@ pub data Place { worker: Int, leg: Leg, ms: Int }
 pub fn Place.file(self) -> Text { name_of(@leg.file) }
 pub fn Place.offset(self) -> Size { @leg.from + (@leg.to - @leg.from) * @ms / @leg.ms }
 
-pub data Truth { sample: Sample, places: List<Place>, left: Duration }
+pub data Truth { sample: Sample, places: List<Place>, input_read: Int, left: Duration }
 
 fn name_of(file: Int) -> Text { "{file.zero_pad(3)}.raw" }
 
@@ -31,21 +42,31 @@ pub fn Plan.setup(self) -> Setup {
 pub fn Plan.ms(self) -> Int { @workers.map(legs => legs.sum(leg => leg.ms)).max() else 0 }
 
 pub fn Plan.truth_at(self, ms: Int) -> Truth {
-  var places = List<Place>()
+  var places = List<Place>(), count = 0, input_read = 0
   for worker, legs in @workers {
     var into = ms
     for leg in legs {
-      if 0 <= into < leg.ms { places.push(Place { worker, leg, ms: into }) }
+      if into < 0 { break }
+      place = Place { worker, leg, ms: min(into, leg.ms) }
+      count += (place.offset() - leg.from) * leg.reads_per_byte
+      if leg.file != other_file {
+        input_read += place.offset() - leg.from
+        if into < leg.ms { places.push(place) }
+      }
+
       into -= leg.ms
     }
   }
 
-  handles = places.map(place => {
-    Handle { pid: place.worker, fd: 3, file: name_of(place.leg.file), offset: place.offset() }
-  })
+  sample = Sample {
+    at: F64(ms - (@joined_ms else 0)) / 1000.0,
+    handles: places.map(place => {
+      Handle { pid: place.worker, fd: 3, file: place.file(), offset: place.offset() }
+    }),
+    bytes_read: if @shows_count { count } else { none },
+  }
 
-  at = F64(ms - (@joined_ms else 0)) / 1000.0
-  Truth { sample: Sample { at, handles }, places, left: (@ms() - ms) * 1ms }
+  Truth { sample, places, input_read, left: (@ms() - ms) * 1ms }
 }
 
 // Watches it to its end, and calls `check` after each sample.
