@@ -1,6 +1,6 @@
 import ./forecast { Knowledge }
 import ./gauge { Gauge }
-import ./planned { Leg, Plan }
+import ./planned { Leg, Plan, other_file }
 import ./runs
 
 const recording = 100_000_000
@@ -37,4 +37,128 @@ test "a quick first pass stays counted" {
   })
 
   expect passes_learned(watched) == 2
+}
+
+type Files = Int where 4 <= it <= 16
+type SkimMs = Int where 20 <= it <= 700
+type ConvertMs = Int where 4000 <= it <= 8000
+type Swelling = Int where 1 <= it <= 3
+type Workers = Int where 1 <= it <= 3
+
+// The same legs for each worker, in files of its own.
+fn for_workers(workers: Size, files_each: Size, legs: [Leg]) -> Plan {
+  Plan {
+    sizes: List.filled(workers * files_each, recording),
+    workers: List.filled_by(workers, worker => {
+      legs.map(leg => {
+        Leg {
+          ..leg,
+          file: if leg.file == other_file { leg.file } else { leg.file * workers + worker },
+        }
+      })
+    }),
+    shows_count: true,
+  }
+}
+
+test "however quick a pass is, once it has been seen the figures are of all that was read" (
+  files: Files,
+  skim_ms: SkimMs,
+  convert_ms: ConvertMs,
+  order: Order,
+  reads_per_byte: Swelling,
+  workers: Workers,
+) {
+  legs = skimming(files, skim_ms, convert_ms, order).map(leg => Leg { ..leg, reads_per_byte })
+  var seen_at: F64? = none
+  watched = for_workers(workers, files, legs).watch((gauge, truth) => {
+    place = truth.places[0]
+    is_mid_skim = place.leg.pass == 1 and recording / 10 < place.offset() < recording / 10 * 9
+    if is_mid_skim and seen_at is none { seen_at = gauge.now }
+
+    // The figures are checked while a file is well into its conversion.
+    if seen_at is none or place.leg.pass == 1 or place.ms < 3000 { return }
+    progress = gauge.progress([]) else panic("none")
+    expect (progress.done.middle() - F64(truth.input_read)).abs()
+      <= 0.03 * 2.0 * progress.scope.bytes
+    expect progress.pass == 2
+    :finish(wait) = forecast.forecast(gauge, progress, Knowledge { told: 2 }) else panic("no range")
+    expect wait.shortest <= truth.left <= wait.longest
+
+    // The quick pass is over, so the early end has no reason to be at its speed.
+    if order is :folder_first { expect wait.shortest + 1s >= truth.left / 2 }
+  })
+
+  if seen_at is not none { expect passes_learned(watched) == 2 }
+}
+
+test "files that went by quickly stay counted when the rest of the pass is slow" (
+  quick: Files,
+  slow: Files,
+  skim_ms: SkimMs,
+  reads_per_byte: Swelling,
+) {
+  legs = List.filled_by(quick + slow, file => {
+    Leg { file, ms: if file < quick { skim_ms } else { 5000 }, to: recording, reads_per_byte }
+  })
+
+  var is_seen = false
+  watched = plan_of(quick + slow, legs).watch((gauge, truth) => {
+    place = truth.places[0]
+    if place.leg.file < quick and place.offset() > recording / 10 { is_seen = true }
+    if not is_seen or place.leg.file < quick or place.ms < 3000 { return }
+    progress = gauge.progress([]) else panic("none")
+    expect (progress.done.middle() - F64(truth.input_read)).abs() <= 0.03 * progress.scope.bytes
+    expect progress.pass == 1
+  })
+
+  if is_seen { expect passes_learned(watched) == 1 }
+}
+
+// What a converter that makes one pass may do besides.
+type Extra =
+  | looks_at_every_header(SkimMs)
+  | looks_at_each_index
+  | reads_a_table_first(ConvertMs)
+  | checks_each_output(SkimMs)
+  | reads_its_output_last(ConvertMs)
+  | reads_a_tiny_file_last
+
+test "other reading, and looks at headers, are never an extra pass" (
+  files: Files,
+  convert_ms: ConvertMs,
+  reads_per_byte: Swelling,
+  workers: Workers,
+  extras: [Extra],
+) {
+  var first = List<Leg>(), before = List<Leg>(), after = List<Leg>(), last = List<Leg>()
+  for extra in extras.first_items(4) {
+    match extra {
+      :looks_at_every_header(ms) =>
+        first += List.filled_by(files, file => Leg { file, ms, to: 4096 })
+      :looks_at_each_index =>
+        before = [Leg { file: 0, ms: 200, from: recording - 50_000, to: recording }]
+      :reads_a_table_first(ms) => first.push(Leg { file: other_file, ms, to: files * recording })
+      :checks_each_output(ms) => after = [Leg { file: other_file, ms, to: recording }]
+      :reads_its_output_last(ms) => last.push(Leg { file: other_file, ms, to: files * recording })
+      :reads_a_tiny_file_last => last.push(Leg { file: files, ms: 300, to: 100_000 })
+    }
+  }
+
+  var legs = first
+  for file in 0..files {
+    legs += before.map(leg => Leg { ..leg, file })
+    legs += [Leg { file, ms: convert_ms, to: recording, reads_per_byte }] + after
+  }
+
+  var plan = for_workers(workers, files, legs + last)
+  plan.sizes.grow_by(workers, 100_000)
+  watched = plan.watch((gauge, truth) => {
+    progress = gauge.progress([]) else return
+    if progress.basis is :read_count { return }  // That's said to be rough, and from any source.
+    expect progress.done.low <= F64(truth.input_read) + 0.03 * progress.scope.bytes
+    if truth.places.any(place => place.leg.file < files * workers) { expect progress.pass == 1 }
+  })
+
+  expect passes_learned(watched) == 1
 }
