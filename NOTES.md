@@ -18,6 +18,8 @@
    from is lost to a crash or to another watcher.
 7. While workers keep their pace, the late end of a range is never sooner than a file that's being
    read can end.
+8. Reading that I've been shown as done isn't forgotten because the converter slowed down, and other
+   reading or a look at every header is never an extra pass.
 
 ## Other rules
 - A converter's last five completed runs are kept. If they differ in passes, the range covers all
@@ -37,6 +39,9 @@
 - An open file's own pace only moves the late end of a range, since its worker may speed up as the
   others finish. A file has a pace once it has moved by 1 MiB or a thousandth of its size, and loses
   it after standing still for a minute and three of its usual steps.
+- Quick reading is counted up to the size of the inputs that could have gone by unseen: those of up to
+  four times the largest that was glimpsed, as many times over as any one file was. Once it's a tenth
+  of the work or of the folder, a note says so, and the pass and the remembered run are "about".
 - A watch lasts until every worker has ended, even a daemon that the converter leaves behind. If any
   outlives the converter by 2 seconds, an exit code of 0 isn't taken as proof of success.
 - After a minute with no progress, and three times its longest earlier pause, a converter is called

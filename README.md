@@ -44,10 +44,22 @@ With `run`, options go before the folder:
 - The late end of a range allows for each open file at its own pace. Nobody can know when a file
   that isn't open yet will be started, so a long one that's started late can end after the range.
 - Work that was done before `attach` is judged from the kernel's count of bytes read.
+- Where the converter is seen going through inputs too fast to follow, and that count rises to match,
+  that's reading of the input, and it stays counted. Its speed isn't the pace of a slow pass that
+  follows, and the pass is called "about". A pipe's swelling of the count is measured and left out.
 - If offsets reveal nothing, it says so. It then goes roughly by that count (pread, tiny files), or
   by earlier runs and the input's size (mmap), or gives no estimate.
 
 The ranges are rules of thumb. A converter that changes its pace can finish outside them.
+
+A quick pass can't be seen if:
+- No sample catches it inside a file. A header doesn't count, and offset 0 has to be seen three times.
+- The count doesn't rise by the size of the files, as with mmap, a pass that seeks over most of each
+  file, or a trace with no `read`.
+- So many workers keep changing files that the count can never be compared with their offsets.
+
+If only the slow pass goes through a pipe, a quick pass over files that aren't taken in order of name
+may be counted short.
 
 ## Replaying a trace
 Run this twice. The second time, it knows the converter.

@@ -5,8 +5,9 @@
 import ./reading { Interval, Reading, Unread }
 import ./rounds { Place, Rounds }
 import ./samples { Sample, Setup }
+import ./skims { Skims }
 import ./timeline { Stretch, Timeline }
-import ./tracker { Scope, Tracker }
+import ./tracker { Clarity, Scope, Tracker }
 
 // A pace isn't measured over less than this.
 const min_pace_seconds = 2.0
@@ -29,6 +30,7 @@ pub fn Span.middle(self) -> F64 { (@low + @high) / 2.0 }
 
 pub data Progress {
   basis: Basis,
+  has_skims: Bool,  // whether the count makes up for offsets in files that went by too fast
   scope: Scope,
   done: Span,  // bytes, over all passes
   pass: Int,
@@ -53,7 +55,9 @@ pub type Gauge {
   pub readonly processes: Size = 1,
   rounds: Rounds = Rounds.new(),
   readings: Map<Text, Reading> = Map(),  // of the open files
-  by_offsets: Timeline,
+  skims: Skims,
+  skimmed: F64 = 0.0,    // as much of their reading as is believed
+  by_offsets: Timeline,  // including that
   by_reads: Timeline?,
   origin: Origin,
   unplaced: Set<Text>,  // the files that were open on joining, until their offsets are believed
@@ -70,6 +74,7 @@ pub fn Gauge.new(setup: Setup, first: Sample) -> Gauge {
   var gauge = Gauge {
     tracker: Tracker.new(setup.inputs),
     joined_after: setup.joined_after.map(age => F64(age)),
+    skims: Skims.new(setup.inputs, first.at, read),
     by_offsets: Timeline.new(first.at, 0.0),
     by_reads: first.bytes_read.map(_ => Timeline.new(first.at, read)),
     origin: Origin { at: first.at, read },
@@ -94,20 +99,48 @@ pub fn Gauge.observe(edit self, sample: Sample) {
   interval = Interval { from: @now, to: sample.at }
   @move_to(sample.at)
   @processes = sample.processes
-  @by_offsets.record(@now, @tracker.bytes_done)
   if sample.bytes_read is some(read) {
     if edit @by_reads is some(reads) { reads.record(@now, F64(read)) }
   }
 
+  if @by_reads is not none { @follow_skims() }
+  @by_offsets.record(@now, @bytes_seen())
   @place_joined_files()
   @readings.retain((name, _) => @tracker.is_open(name))
   if not @tracker.looks.is_empty() { @follow_moves(interval) }
 }
 
+fn Gauge.follow_skims(edit self) {
+  @skims.observe(@tracker, @now, @bytes_read())
+
+  // A count that may be swollen is no match for offsets that are clear.
+  is_believed = @skims.is_measured() or @tracker.clarity() is not :clear
+  before = replace(edit @skimmed, if is_believed { @skims.bytes } else { 0.0 })
+  if @skimmed < before { @by_offsets.shrink_to(@bytes_seen()) }
+  if @skimmed > before { @last_move = @now }
+}
+
+fn Gauge.bytes_seen(self) -> F64 { @tracker.bytes_done + @skimmed }
+
+// Whether enough of the reading was too quick to follow for the pass and the pace to depend on it.
+fn Gauge.has_skims(self) -> Bool {
+  @skims.is_measured()
+    and max(@skims.quick_bytes, @skimmed) > 0.1 * min(@bytes_seen(), @tracker.scope([]).bytes)
+}
+
+// Files that went by too fast don't count against the offsets once their reading is accounted for,
+// and looks at headers don't once most of the folder has been followed.
+pub fn Gauge.clarity(self) -> Clarity {
+  clarity = @tracker.clarity()
+  if clarity is :fleeting | :motionless and @has_skims() { return :clear }
+  has_followed_most = @skims.is_measured() and 2.0 * @tracker.bytes_done > @tracker.scope([]).bytes
+  if clarity is :fleeting and has_followed_most { :clear } else { clarity }
+}
+
 fn Gauge.follow_moves(edit self, interval: Interval) {
   @last_move = @now
   @rounds.count_move()
-  whole_pass = nearly_all * @tracker.scope([]).bytes - @bytes_missed()
+  whole_pass = nearly_all * @tracker.scope([]).bytes - @skimmed - @bytes_missed()
   for name, look in @tracker.looks {
     @rounds.observe(name, look, @tracker.sweep(name), whole_pass)
   }
@@ -140,7 +173,7 @@ fn Gauge.place_joined_files(edit self) {
     if @has_placed_any and not sweep.has_just_leapt() { continue }
 
     @has_placed_any = true
-    @by_offsets = Timeline.new(@now, @tracker.bytes_done)
+    @by_offsets = Timeline.new(@now, @bytes_seen())
     @origin = Origin { at: @now, read: @bytes_read() }
   }
 }
@@ -170,7 +203,7 @@ pub fn Gauge.age(self) -> F64 { (@joined_after else 0.0) + @now }
 pub fn Gauge.progress(self, kinds: [Text]) -> Progress? {
   scope = @tracker.scope(kinds)
   if scope.bytes == 0.0 { return none }
-  match @tracker.clarity() {
+  match @clarity() {
     :clear => @progress_by_offsets(scope)
     :nothing_opened => none  // Whatever it's reading, it may not be this folder.
     :too_soon => none
@@ -195,20 +228,52 @@ fn Gauge.progress_by_offsets(self, scope: Scope) -> Progress? {
 
   seen = @by_offsets.gained()
   before = @head_start(scope)
-  done = Span { low: before.low + seen, high: before.high + seen + @bytes_missed() }
+  unseen = @bytes_missed() + (if @skimmed > 0.0 { @skims.header_bytes } else { 0.0 })
+  done = Span { low: before.low + seen, high: before.high + seen + unseen }
 
-  file_pass = @place(try @tracker.current).pass
+  has_skims = @has_skims()
   usual_pass = @tracker.usual_pass()
-  is_file_by_file = @rereads_early and usual_pass > 1
-  is_pass_counted = (@joined_after is none and not @has_lapsed()) or is_file_by_file
-  pass = if is_pass_counted { file_pass } else { max(file_pass, pass_at(done.middle(), scope)) }
+  skims_most = @skims.is_before_each and 4.0 * @skims.quick_bytes >= @bytes_seen()
+  is_file_by_file = skims_most or (@rereads_early and usual_pass > 1)
+  current = try @tracker.current
+  place = @place(current)
+  file_pass = if is_file_by_file and @skims.is_before_each {
+    max(place.pass, 2)
+  } else {
+    place.pass
+  }
+
+  has_seen_all = @joined_after is none and not @has_lapsed()
+  is_pass_counted = (has_seen_all or is_file_by_file) and not has_skims
+
+  // After skims the work is known closely, and is best judged at the middle of the current file.
+  to_middle = F64(@tracker.sweep(current).size / 2 - place.offset)
+  work = if has_skims and has_seen_all { done.low + to_middle } else { done.middle() }
+  pass = if is_pass_counted or is_file_by_file {
+    file_pass
+  } else {
+    max(file_pass, pass_at(work, scope))
+  }
+
   pass_start = if is_file_by_file { 0.0 } else { F64(pass - 1) * scope.bytes }
 
   quiet_seconds = @now - @last_move
   undecided_seconds = max(@last_move - @by_offsets.last_advance(), 0.0)
   until = @now - undecided_seconds  // That time may prove to be work, so it doesn't slow the pace.
+
+  // A quick pass that's over is no guide to the pace, and the work that's left may all be slow.
+  in_pass = done.middle() - pass_start
+  var over_pass = if has_skims and @skims.since_quick_pass is some(since) {
+    paces(since, until, min(in_pass, since.gained()))
+  } else {
+    paces(@by_offsets, until, in_pass)
+  }
+
+  if has_skims and @skims.slow_pace() is some(pace) { over_pass.push(pace) }
+
   Progress {
     basis: :offsets,
+    has_skims,
     scope,
     done,
     pass,
@@ -216,7 +281,7 @@ fn Gauge.progress_by_offsets(self, scope: Scope) -> Progress? {
     is_file_by_file,
     least_passes: max(max(file_pass, usual_pass), passes_needed(done, scope)),
     over_watch: paces(@by_offsets, until, seen),
-    over_pass: paces(@by_offsets, until, done.middle() - pass_start),
+    over_pass,
     advances: @by_offsets.advances,
     undecided_seconds,
     quiet_seconds,
@@ -239,6 +304,7 @@ fn Gauge.progress_by_reads(self, scope: Scope, reads: Timeline) -> Progress? {
   pass = pass_at(0.98 * read, scope)
   Progress {
     basis: :read_count,
+    has_skims: false,
     scope,
     done,
     pass,
@@ -286,7 +352,7 @@ fn Gauge.head_start(self, scope: Scope) -> Span {
   in_open_files = @by_offsets.initial()
   Span {
     low: fit_head_start(guess * (1.0 - spread), in_open_files, scope),
-    high: fit_head_start(guess * (1.0 + spread + @tracker.glimpsed_share()), in_open_files, scope),
+    high: fit_head_start(guess * (1.0 + spread + @glimpsed_share()), in_open_files, scope),
   }
 }
 
@@ -297,10 +363,15 @@ fn fit_head_start(guess: F64, in_open_files: F64, scope: Scope) -> F64 {
     + if scope.files == 1 { (unseen / scope.bytes).round() * scope.bytes } else { unseen }
 }
 
+// Glimpses leave no doubt about the work once they've been counted as skims.
+fn Gauge.glimpsed_share(self) -> F64 {
+  if @has_skims() { 0.0 } else { @tracker.glimpsed_share() }
+}
+
 // At most how much was read from files that were only glimpsed, or during a lapse.
 fn Gauge.bytes_missed(self) -> F64 {
   seen = @by_offsets.gained()
-  by_time = 2.0 * seen * (@tracker.glimpsed_share() + @lapsed_seconds / (@now - @lapsed_seconds))
+  by_time = 2.0 * seen * (@glimpsed_share() + @lapsed_seconds / (@now - @lapsed_seconds))
   if @by_reads is none { return by_time }
   min(by_time, max(@bytes_read() - @origin.read - seen, 0.0))
 }

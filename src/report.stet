@@ -126,6 +126,10 @@ fn notes(gauge: Gauge, progress: Progress?, shapes: [Shape], known: Knowledge) -
     notes.push("The work that it did before this watch began is an estimate.")
   }
 
+  if seen.has_skims {
+    notes.push("Some reading was too fast to follow, and is judged from its count of bytes read.")
+  }
+
   if forecast.may_read_others(seen, known) {
     notes.push(
       "It may yet read {wording.size(seen.scope.other_bytes)} more, in other kinds of file."
@@ -141,7 +145,7 @@ fn notes(gauge: Gauge, progress: Progress?, shapes: [Shape], known: Knowledge) -
 }
 
 fn why_offsets_fail(gauge: Gauge) -> Str? {
-  match gauge.tracker.clarity() {
+  match gauge.clarity() {
     :clear | :too_soon => none
     :nothing_opened => "it hasn't been seen with a file of the input folder open"
     :motionless => "they hardly move, as happens with mmap or pread"

@@ -74,7 +74,7 @@ fn learn_from_success(gauge: Gauge) -> Run? {
     Share.of((share * 1e6).round() / 1e6) else panic("work is done during the watch")
   })
 
-  is_counted = progress.basis is :offsets
+  is_counted = progress.basis is :offsets and not progress.has_skims
   run_of(gauge, Shape { passes: progress.least_passes, folders_read, times, is_counted })
 }
 

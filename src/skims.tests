@@ -85,8 +85,10 @@ test "however quick a pass is, once it has been seen the figures are of all that
     :finish(wait) = forecast.forecast(gauge, progress, Knowledge { told: 2 }) else panic("no range")
     expect wait.shortest <= truth.left <= wait.longest
 
-    // The quick pass is over, so the early end has no reason to be at its speed.
-    if order is :folder_first { expect wait.shortest + 1s >= truth.left / 2 }
+    // The quick pass is over, so the early end has no reason to be at its speed. It does allow for
+    // every header having been read twice.
+    doubt = files * convert_ms / 16 * 1ms
+    if order is :folder_first { expect wait.shortest + doubt + 1s >= truth.left / 2 }
   })
 
   if seen_at is not none { expect passes_learned(watched) == 2 }

@@ -36,6 +36,13 @@ pub fn Timeline.record(edit self, at: F64, bytes: F64) {
   }
 }
 
+// Corrects a count that turns out to have been too high all along.
+pub fn Timeline.shrink_to(edit self, bytes: F64) {
+  if bytes >= @latest.bytes { return }
+  for edit mark in @marks { mark.bytes = min(mark.bytes / @latest.bytes, 1.0) * bytes }
+  @latest.bytes = bytes
+}
+
 pub fn Timeline.initial(self) -> F64 { @marks[0].bytes }
 pub fn Timeline.gained(self) -> F64 { @latest.bytes - @initial() }
 pub fn Timeline.last_advance(self) -> F64 { @latest.at }

@@ -74,6 +74,11 @@ fn kind_of(name: Str) -> Text {
 
 pub fn Tracker.is_open(self, name: Str) -> Bool { @visits.has(name) }
 
+// Whether the file has moved often enough to follow, since it was opened.
+pub fn Tracker.is_long_visit(self, name: Str) -> Bool {
+  (@visits.get(name) else 0) >= moves_to_follow
+}
+
 pub fn Tracker.sweep(self, name: Str) -> Sweep { @sweeps.get(name) else panic("it's an input") }
 
 // Every handle has to name an input.
