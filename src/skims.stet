@@ -16,7 +16,7 @@ const moves_to_measure = 4
 data Stint {
   read_before: F64,  // the count at the sample before it
   offset: Size = 0,
-  is_believed: Bool = false,  // whether its sweep has taken it for reading
+  is_believed: Bool = false,  // whether its sweep takes it to have read the whole file
   is_followed: Bool = false,
   was_ever_followed: Bool = false,
 }
@@ -132,7 +132,8 @@ fn Skims.follow_stints(edit self, tracker: Tracker) -> Bool {
     sweep = tracker.sweep(name)
     if not @stints.has(name) { @spell.open(name, sweep.size) }
     edit stint = @stints.get_or_insert(name, Stint { read_before: @last.read })
-    stint.is_believed = look.furthest == sweep.reach and sweep.is_past_header()
+    stint.is_believed =
+      look.furthest == sweep.reach and sweep.is_past_header() and sweep.is_near_end()
     is_followed = look.furthest == sweep.reach and tracker.is_long_visit(name)
     if not (is_followed and stint.is_followed) { are_all_followed = false }
     stint.offset = look.furthest
@@ -166,7 +167,7 @@ fn Skims.settle(edit self, tracker: Tracker) {
   }
 
   @settled += bytes
-  @quick_bytes += max(bytes, @spell.glimpsed_bytes)
+  @quick_bytes += bytes + @spell.believed_bytes
   if not @spell.has_skims { return }
 
   // With every file open at once, a skim of each is a pass over the folder.

@@ -164,3 +164,18 @@ test "other reading, and looks at headers, are never an extra pass" (
 
   expect passes_learned(watched) == 1
 }
+
+test "hops among workers aren't skims, though the count rises by a file's size around them" {
+  legs = List.filled_by(8, file => {
+    [
+      Leg { file, ms: 750, to: recording / 5 },
+      Leg { file, ms: 250, from: 512, to: 512 },
+      Leg { file, ms: 3000, from: recording / 5, to: recording },
+    ]
+  })
+
+  watched = for_workers(8, 8, legs.flat_map(visit => copy visit[..]))
+    .watch((gauge, _) => { expect gauge.progress([])?.has_skims != true })
+
+  expect runs.learn(watched, :succeeded)?.shape?.is_counted == true
+}

@@ -57,7 +57,7 @@ pub type Spell {
   most_glimpses: Int = 0,
   sightings: Int = 0,  // the samples that had glimpses
   largest_glimpsed: Size = 0,
-  believed_bytes: F64 = 0.0,  // the quick reading that offsets do account for
+  pub readonly believed_bytes: F64 = 0.0,  // the quick reading that offsets do account for
   pub readonly glimpsed_bytes: F64 = 0.0,
   pub readonly has_skims: Bool = false,  // whether inputs were seen being gone through
 }
