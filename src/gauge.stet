@@ -113,27 +113,30 @@ pub fn Gauge.observe(edit self, sample: Sample) {
 fn Gauge.follow_skims(edit self) {
   @skims.observe(@tracker, @now, @bytes_read())
 
-  // A count that may be swollen is no match for offsets that are clear.
+  // While offsets are clear, a count that may be swollen adds no more to what it has shown.
+  before = @skimmed
   is_believed = @skims.is_measured() or @tracker.clarity() is not :clear
-  before = replace(edit @skimmed, if is_believed { @skims.bytes } else { 0.0 })
+  @skimmed = if is_believed { @skims.bytes } else { min(@skims.bytes, before) }
   if @skimmed < before { @by_offsets.shrink_to(@bytes_seen()) }
   if @skimmed > before { @last_move = @now }
 }
 
 fn Gauge.bytes_seen(self) -> F64 { @tracker.bytes_done + @skimmed }
 
+fn Gauge.quick_bytes(self) -> F64 { max(@skims.quick_bytes, @skimmed) }
+
 // Whether enough of the reading was too quick to follow for the pass and the pace to depend on it.
 fn Gauge.has_skims(self) -> Bool {
-  @skims.is_measured()
-    and max(@skims.quick_bytes, @skimmed) > 0.1 * min(@bytes_seen(), @tracker.scope([]).bytes)
+  @quick_bytes() > 0.1 * min(@bytes_seen(), @tracker.scope([]).bytes)
 }
 
 // Files that went by too fast don't count against the offsets once their reading is accounted for,
 // and looks at headers don't once most of the folder has been followed.
 pub fn Gauge.clarity(self) -> Clarity {
   clarity = @tracker.clarity()
+  if not @skims.is_measured() { return clarity }
   if clarity is :fleeting | :motionless and @has_skims() { return :clear }
-  has_followed_most = @skims.is_measured() and 2.0 * @tracker.bytes_done > @tracker.scope([]).bytes
+  has_followed_most = 2.0 * @tracker.bytes_done > @tracker.scope([]).bytes
   if clarity is :fleeting and has_followed_most { :clear } else { clarity }
 }
 
@@ -173,6 +176,8 @@ fn Gauge.place_joined_files(edit self) {
     if @has_placed_any and not sweep.has_just_leapt() { continue }
 
     @has_placed_any = true
+    @skims.restart_spell()
+    @skimmed = @skims.bytes
     @by_offsets = Timeline.new(@now, @bytes_seen())
     @origin = Origin { at: @now, read: @bytes_read() }
   }
@@ -363,9 +368,10 @@ fn fit_head_start(guess: F64, in_open_files: F64, scope: Scope) -> F64 {
     + if scope.files == 1 { (unseen / scope.bytes).round() * scope.bytes } else { unseen }
 }
 
-// Glimpses leave no doubt about the work once they've been counted as skims.
+// Glimpses leave no doubt about the work that's been counted as skims.
 fn Gauge.glimpsed_share(self) -> F64 {
-  if @has_skims() { 0.0 } else { @tracker.glimpsed_share() }
+  if @has_skims() { return 0.0 }
+  max(@tracker.glimpsed_share() - @quick_bytes() / max(@bytes_seen(), 1.0), 0.0)
 }
 
 // At most how much was read from files that were only glimpsed, or during a lapse.

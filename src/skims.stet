@@ -52,7 +52,7 @@ pub fn Skims.is_measured(self) -> Bool { @followed_moves >= moves_to_measure }
 
 // The pace without any skims, unless the converter is in the middle of a quick pass.
 pub fn Skims.slow_pace(self) -> Stretch? {
-  if @is_quick_pass() {
+  if @is_quick_pass() or not @is_measured() {
     none
   } else {
     Stretch { bytes: @followed.done, seconds: @followed.seconds }
@@ -93,6 +93,12 @@ pub fn Skims.observe(edit self, tracker: Tracker, at: F64, read: F64) {
   if @spell.has_skims or @is_before_each { @bytes += @spell_bytes(tracker, false) }
   if edit @since_quick_pass is some(timeline) { timeline.record(at, now.done + @bytes) }
   @last = now
+}
+
+// For when offsets have just taken in work that was done before the watch began.
+pub fn Skims.restart_spell(edit self) {
+  @spell.restart()
+  @bytes = @settled
 }
 
 // Returns whether any file was closed, or went back.
@@ -144,10 +150,10 @@ fn Skims.follow_stints(edit self, tracker: Tracker) -> Bool {
   are_all_followed and @stints.any((_, stint) => stint.is_followed)
 }
 
-fn Skims.spell_bytes(self, tracker: Tracker, is_redone: Bool) -> F64 {
+fn Skims.spell_bytes(self, tracker: Tracker, has_started_over: Bool) -> F64 {
   swelling = @swelling()
   limit = @spell.limit(swelling, @sizes, tracker.scope([]).bytes)
-  @spell.bytes(swelling, limit, is_redone or @spell.is_of_open_files(swelling))
+  @spell.bytes(swelling, limit, has_started_over or @spell.is_of_open_files(swelling))
 }
 
 fn Skims.end_spell(edit self, tracker: Tracker) {
@@ -156,8 +162,7 @@ fn Skims.end_spell(edit self, tracker: Tracker) {
 }
 
 fn Skims.settle(edit self, tracker: Tracker) {
-  current = tracker.current else panic("a file is being followed")
-  bytes = @spell_bytes(tracker, @spell.is_redone_at(current))
+  bytes = @spell_bytes(tracker, @spell.has_started_over())
   opened = @spell.opened_bytes()
 
   // A skim can fall between two samples, but so can a check of the last file's output.

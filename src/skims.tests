@@ -179,3 +179,38 @@ test "hops among workers aren't skims, though the count rises by a file's size a
 
   expect runs.learn(watched, :succeeded)?.shape?.is_counted == true
 }
+
+// Workers that take files of many sizes in turn, at so many bytes a millisecond in each pass.
+fn mixed_sizes(files: Size, workers: Size, speeds: [Int], reads_per_byte: Size) -> Plan {
+  sizes = List.filled_by(files, file => Size((1 + file * 17 % 30) * 10_000_000))
+  var plan = Plan { sizes, workers: List.filled(workers, []), shows_count: true }
+  for speed in speeds {
+    for file, size in plan.sizes {
+      idlest = plan.workers.find_min_by(legs => legs.sum(leg => leg.ms)) else panic("no workers")
+      plan.workers[idlest].push(Leg { file, ms: size / speed, to: size, reads_per_byte })
+    }
+  }
+
+  plan
+}
+
+test "what was shown as read stays so while many workers keep the count from being measured" {
+  var most = 0.0
+  _ = mixed_sizes(60, each(12, 16), [500_000, 10_000], 1).watch((gauge, _) => {
+    progress = gauge.progress([]) else return
+    expect progress.done.middle() >= 0.98 * most
+    most = max(most, progress.done.middle())
+  })
+}
+
+test "small files among large ones aren't counted both as skims and as missed" {
+  _ = mixed_sizes(160, 4, [80_000], 2).watch((gauge, truth) => {
+    progress = gauge.progress([]) else return
+    expect progress.done.middle() <= F64(truth.input_read) + 0.03 * progress.scope.bytes
+  })
+}
+
+test "a converter that skims each file is learned from a watch that began late" {
+  plan = Plan { ..plan_of(20, skimming(20, 200, 10_000, :each_first)), joined_ms: 50_000 }
+  expect runs.learn(plan.watch((_, _) => {}), :ended)?.shape?.passes == 2
+}

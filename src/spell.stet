@@ -64,6 +64,9 @@ pub type Spell {
 
 pub fn Spell.new() -> Spell { Spell {} }
 
+// Forgets all but the files that are open, which may yet be skimmed.
+pub fn Spell.restart(edit self) { self = Spell { opened: @opened } }
+
 // `has_input` is whether one was open at either end of the step.
 pub fn Spell.lengthen(edit self, step: Tally, has_input: Bool) {
   if not has_input { return @gap.add(step) }
@@ -101,9 +104,12 @@ pub fn Spell.is_of_open_files(self, swelling: F64) -> Bool {
     and @glimpses.all((name, _) => @opened.has(name))
 }
 
-// Whether reading this file means that the converter has gone back over what it skimmed.
-pub fn Spell.is_redone_at(self, name: Str) -> Bool {
-  @glimpses.has(name) or @glimpses.all((other, _) => name < other)
+// Whether the converter has gone back to the start of what it skimmed.
+pub fn Spell.has_started_over(self) -> Bool {
+  @opened.any((name, size) => {
+    is_first = @glimpses.has(name) or @glimpses.all((other, _) => name < other)
+    is_first and size <= unseen_size_ratio * @largest_glimpsed
+  })
 }
 
 // The count that's left once each byte of slow reading has had `swelling` of it.
