@@ -139,9 +139,10 @@ test "no forecast has it end before a file that's being read can" (
   is_twice: Bool,
   joined_ms: Ms?,
   background: Background,
+  shows_count: Bool,
 ) {
   passes = if is_twice { 2 } else { 1 }
-  var plan = Plan { sizes: [], workers: [], joined_ms: joined_ms.map(ms => ms / 100) }
+  var plan = Plan { sizes: [], workers: [], joined_ms: joined_ms.map(ms => ms / 100), shows_count }
   for files in workers {
     legs = files.map(((megabytes, ms)) => {
       plan.sizes.push(megabytes * 1_000_000)

@@ -236,28 +236,15 @@ fn Gauge.progress_by_offsets(self, scope: Scope) -> Progress? {
   unseen = @bytes_missed() + (if @skimmed > 0.0 { @skims.header_bytes } else { 0.0 })
   done = Span { low: before.low + seen, high: before.high + seen + unseen }
 
-  has_skims = @has_skims()
-  usual_pass = @tracker.usual_pass()
-  skims_most = @skims.is_before_each and 4.0 * @skims.quick_bytes >= @bytes_seen()
-  is_file_by_file = skims_most or (@rereads_early and usual_pass > 1)
   current = try @tracker.current
-  place = @place(current)
-  file_pass = if is_file_by_file and @skims.is_before_each {
-    max(place.pass, 2)
-  } else {
-    place.pass
-  }
-
-  has_seen_all = @joined_after is none and not @has_lapsed()
-  is_pass_counted = (has_seen_all or is_file_by_file) and not has_skims
-
-  // After skims the work is known closely, and is best judged at the middle of the current file.
-  to_middle = F64(@tracker.sweep(current).size / 2 - place.offset)
-  work = if has_skims and has_seen_all { done.low + to_middle } else { done.middle() }
+  file_pass = @file_pass(current)
+  usual_pass = @tracker.usual_pass()
+  is_file_by_file = @is_file_by_file()
+  is_pass_counted = (@has_seen_all() or is_file_by_file) and not @has_skims()
   pass = if is_pass_counted or is_file_by_file {
     file_pass
   } else {
-    max(file_pass, pass_at(work, scope))
+    max(file_pass, @inferred_pass(current, done, scope))
   }
 
   pass_start = if is_file_by_file { 0.0 } else { F64(pass - 1) * scope.bytes }
@@ -265,20 +252,9 @@ fn Gauge.progress_by_offsets(self, scope: Scope) -> Progress? {
   quiet_seconds = @now - @last_move
   undecided_seconds = max(@last_move - @by_offsets.last_advance(), 0.0)
   until = @now - undecided_seconds  // That time may prove to be work, so it doesn't slow the pace.
-
-  // A quick pass that's over is no guide to the pace, and the work that's left may all be slow.
-  in_pass = done.middle() - pass_start
-  var over_pass = if has_skims and @skims.since_quick_pass is some(since) {
-    paces(since, until, min(in_pass, since.gained()))
-  } else {
-    paces(@by_offsets, until, in_pass)
-  }
-
-  if has_skims and @skims.slow_pace() is some(pace) { over_pass.push(pace) }
-
   Progress {
     basis: :offsets,
-    has_skims,
+    has_skims: @has_skims(),
     scope,
     done,
     pass,
@@ -286,12 +262,44 @@ fn Gauge.progress_by_offsets(self, scope: Scope) -> Progress? {
     is_file_by_file,
     least_passes: max(max(file_pass, usual_pass), passes_needed(done, scope)),
     over_watch: paces(@by_offsets, until, seen),
-    over_pass,
+    over_pass: @paces_in_pass(until, done.middle() - pass_start),
     advances: @by_offsets.advances,
     undecided_seconds,
     quiet_seconds,
     is_stalled: quiet_seconds > max(min_stall_seconds, 3.0 * @by_offsets.longest_gap),
   }
+}
+
+fn Gauge.has_seen_all(self) -> Bool { @joined_after is none and not @has_lapsed() }
+
+fn Gauge.is_file_by_file(self) -> Bool {
+  skims_most = @skims.is_before_each and 4.0 * @skims.quick_bytes >= @bytes_seen()
+  skims_most or (@rereads_early and @tracker.usual_pass() > 1)
+}
+
+// If each file is skimmed before it's read, the reading is its second pass.
+fn Gauge.file_pass(self, name: Str) -> Int {
+  pass = @place(name).pass
+  if @skims.is_before_each and @is_file_by_file() { max(pass, 2) } else { pass }
+}
+
+// With only skims in doubt the work is known to within a file, so the middle of that file decides.
+fn Gauge.inferred_pass(self, current: Str, done: Span, scope: Scope) -> Int {
+  if not @has_seen_all() { return pass_at(done.middle(), scope) }
+  pass_at(done.low + F64(@tracker.sweep(current).size / 2 - @place(current).offset), scope)
+}
+
+// A quick pass that's over is no guide to the pace, and the work that's left may all be slow.
+fn Gauge.paces_in_pass(self, until: F64, bytes: F64) -> List<Stretch> {
+  if not @has_skims() { return paces(@by_offsets, until, bytes) }
+
+  var stretches = match @skims.since_quick_pass {
+    some(since) => paces(since, until, min(bytes, since.gained()))
+    none => paces(@by_offsets, until, bytes)
+  }
+
+  if @skims.slow_pace() is some(slow) { stretches.push(slow) }
+  stretches
 }
 
 fn Gauge.progress_by_reads(self, scope: Scope, reads: Timeline) -> Progress? {

@@ -99,8 +99,10 @@ test "once a pass over the folder is under way, every report is of that pass" (
   workers: Workers,
   paces: PassPaces,
   retried: Files?,
+  shows_count: Bool,
 ) {
   plan = Plan {
+    shows_count,
     sizes: List.filled(files_each * workers, recording),
     workers: List.filled_by(workers, worker => {
       var legs = List<Leg>()
@@ -158,12 +160,13 @@ type Four = Int where 0 <= it <= 3
 test "after any order of reading, looking at headers never raises the pass" (
   readings: [Four],
   looks: [Four],
+  shows_count: Bool,
 ) {
   var legs = readings.first_items(12).map(file => Leg { file, ms: 3000, to: recording })
   legs += looks.first_items(6).map(file => Leg { file, ms: 1500, to: 65_536 })
 
   var highest = 1
-  _ = Plan { sizes: [recording; 4], workers: [legs] }.watch((gauge, truth) => {
+  _ = Plan { sizes: [recording; 4], workers: [legs], shows_count }.watch((gauge, truth) => {
     pass = pass_shown(gauge) else return
     if truth.places[0].leg.to == recording { highest = max(highest, pass) }
     expect pass <= highest

@@ -9,7 +9,7 @@ import zlib
 STEPS = 30
 
 
-def convert(path, style):
+def convert(path, style, pause=0.05):
     checksum = 0
     with open(path, "rb", buffering=0) as file:
         block = os.path.getsize(path) // STEPS
@@ -22,7 +22,7 @@ def convert(path, style):
             else:
                 data = file.read(block)
             checksum = zlib.crc32(data, checksum)
-            time.sleep(0.05)
+            time.sleep(pause)
             if style == "hops" and step == STEPS // 2:
                 file.seek(0)
                 for _ in range(3):
@@ -41,6 +41,8 @@ def convert_in_worker(path):
 folder, style, passes = sys.argv[1:4]
 paths = sorted(os.path.join(folder, name) for name in os.listdir(folder))
 checksums = []
+if style == "skims":
+    checksums += [convert(path, style, pause=0.004) for path in paths]
 for _ in range(int(passes)):
     if style == "workers":
         for first in range(0, len(paths), 2):
