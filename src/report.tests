@@ -180,12 +180,7 @@ type Eighths = Int where 0 <= it <= 9
 // Random offsets rarely amount to reading, so each step is a run of samples that climb.
 data Step { file: Three, from: Eighths, samples: Eighths, gap: Gap, read: Size? }
 
-test "any trace can be reported on and learned from" (
-  sizes: [Size; 3],
-  steps: [Step],
-  joined_after: Gap?,
-  told: runs.Passes?,
-) {
+fn report_on(sizes: [Size; 3], steps: [Step], joined_after: Gap?, told: runs.Passes?) {
   inputs = List.filled_by(3, file => Input { name: "{file}.kind{file / 2}", size: sizes[file] })
   setup = Setup { converter: "c", joined_after: joined_after.map(age => age), inputs }
   clock = WallClock { now: Moment.epoch(), local: zone.Zone.new_utc() }
@@ -208,4 +203,36 @@ test "any trace can be reported on and learned from" (
       known.runs.push(run)
     }
   }
+}
+
+test "any trace can be reported on and learned from" (
+  sizes: [Size; 3],
+  steps: [Step],
+  joined_after: Gap?,
+  told: runs.Passes?,
+) {
+  report_on(sizes, steps, joined_after, told)
+}
+
+test "a quick pass that ends while offsets are undecided gives no negative time" {
+  steps = [
+    Step { file: 0, from: 0, samples: 0, gap: 0.0, read: 0 },
+    Step { file: 1, from: 0, samples: 4, gap: 0.0, read: none },
+    Step { file: 1, from: 0, samples: 6, gap: 0.0, read: none },
+    Step { file: 0, from: 3, samples: 2, gap: 0.0, read: none },
+    Step { file: 1, from: 1, samples: 1, gap: 0.0, read: 720 },
+    Step { file: 0, from: 2, samples: 5, gap: 1.0, read: none },
+  ]
+
+  report_on([40, 8, 0], steps, none, none)
+}
+
+test "nor does rounding, after a long gap" {
+  steps = [
+    Step { file: 0, from: 2, samples: 7, gap: 1e-9, read: none },
+    Step { file: 0, from: 4, samples: 6, gap: 8_230_116.0, read: none },
+    Step { file: 2, from: 0, samples: 2, gap: 9_128_806.0, read: none },
+  ]
+
+  report_on([8, 0, 3992], steps, none, none)
 }

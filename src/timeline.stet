@@ -48,14 +48,14 @@ pub fn Timeline.gained(self) -> F64 { @latest.bytes - @initial() }
 pub fn Timeline.last_advance(self) -> F64 { @latest.at }
 
 // The stretch up to `now` that covers at least the last `bytes` and the last `seconds`, or else all
-// the growth so far.
+// the growth so far. It ends no sooner than the last advance.
 pub fn Timeline.stretch(self, now: F64, bytes: F64, seconds: F64) -> Stretch {
   far_enough = @marks.partition_point(mark => {
     @latest.bytes - mark.bytes >= bytes and now - mark.at >= seconds
   })
 
   from = @marks[max(far_enough - 1, 0)]
-  Stretch { bytes: @latest.bytes - from.bytes, seconds: now - from.at }
+  Stretch { bytes: @latest.bytes - from.bytes, seconds: max(now, @latest.at) - from.at }
 }
 
 // When the count reached this share of its growth.
