@@ -37,7 +37,8 @@ With `run`, options go before the folder:
 
 ## How it estimates
 - Offsets are sampled four times a second. Going back counts as a new pass only once the converter
-  has read on past where a header could be, without returning to where it left off.
+  has read on past where a header could be, without returning to where it left off. Once a pass over
+  the folder is under way, each file that's opened belongs to it at once.
 - On a converter's first run, the number of passes is unknown. You get the end of this pass, and
   what another would add. Later runs get a finishing time, which allows for slow passes and for
   work after the last read.
@@ -80,8 +81,10 @@ optional. The end is `succeeded`, `failed`, `ended` (with no exit status) or `st
 Proved:
 - All that waitup does to another process is to start it detached, in its own session with its
   output in a file, and to wait for it. It sends no signal.
-- A file's pass never goes up at an offset in its header (the first sixteenth, up to 64 MiB), at a
-  return to where reading left off, or at the first sample that shows a move back.
+- A file's offsets are never taken to show another pass at an offset in its header (the first
+  sixteenth, up to 64 MiB), at a return to where reading left off, or at the first sample that shows
+  a move back. A pass over the folder is only taken to be under way when they show one more reading.
+  The pass that a report shows may also be the one under way, or inferred, and that's only tested.
 - A descriptor that now names another file is classed as newly opened, and never as moving back.
 - Progress is turned into a finishing time only if you gave, or an earlier run made, at least as
   many passes as this run is judged to need. With no number from you and no earlier run, there's no
@@ -91,6 +94,9 @@ Proved:
 
 Only tested:
 - That real passes are counted, however descriptors are reused or shared among workers.
+- That the report stays in the pass that's under way, and that looks at headers don't raise it.
+- That no range ends before a file that's being read can.
+- That quick reading stays counted, and that pipes and other reading add no pass.
 - That the range holds the true end, on made-up converters of up to 20,000 files and 16 hours.
 - Reading /proc, following workers, noticing how a converter ends, and the wording of reports.
 - That inputs aren't opened, and that a conversion gives the same result after its watcher is

@@ -34,8 +34,11 @@ pub fn Rounds.count_move(edit self) { @moves += 1 }
 
 // `sweep` has already seen `look`. A pass is over once it has reached files of `whole_pass` bytes.
 pub fn Rounds.observe(edit self, name: Str, look: Look, sweep: Sweep, whole_pass: F64) {
-  // No pass over the folder begins until some reading has got past a header.
-  claim if sweep.pass == 1 and not sweep.is_past_header() { @under_way == old @under_way }
+  // A pass over the folder only begins when a file's own offsets show one more reading of it.
+  claim if @under_way != old @under_way { sweep.pass > ((old @turns).get(name)?.readings else 0) }
+
+  // It's never taken back.
+  claim @under_way >= old @under_way
 
   edit turn = @turns.get_or_insert(name, Turn { is_taken_up: true })
   if look.has_arrived and sweep.is_put_down() and @moves - turn.last_move > moves_to_be_away {
