@@ -260,7 +260,10 @@ fn Gauge.progress_by_offsets(self, scope: Scope) -> Progress? {
     pass,
     is_pass_counted,
     is_file_by_file,
-    least_passes: max(max(file_pass, usual_pass), passes_needed(done, scope)),
+    least_passes: max(
+      max(file_pass, usual_pass),
+      max(passes_needed(done, scope), if @follows_quick_pass(pass, scope) { pass } else { 1 }),
+    ),
     over_watch: paces(@by_offsets, until, seen),
     over_pass: @paces_in_pass(until, done.middle() - pass_start),
     advances: @by_offsets.advances,
@@ -287,6 +290,12 @@ fn Gauge.file_pass(self, name: Str) -> Int {
 fn Gauge.inferred_pass(self, current: Str, done: Span, scope: Scope) -> Int {
   if not @has_seen_all() { return pass_at(done.middle(), scope) }
   pass_at(done.low + F64(@tracker.sweep(current).size / 2 - @place(current).offset), scope)
+}
+
+// Whether a quick pass ended where this one began, which leaves no doubt that this is another.
+fn Gauge.follows_quick_pass(self, pass: Int, scope: Scope) -> Bool {
+  since = @skims.since_quick_pass else return false
+  pass > 1 and @has_seen_all() and since.initial() >= F64(pass - 1) * scope.bytes
 }
 
 // A quick pass that's over is no guide to the pace, and the work that's left may all be slow.

@@ -214,3 +214,10 @@ test "a converter that skims each file is learned from a watch that began late" 
   plan = Plan { ..plan_of(20, skimming(20, 200, 10_000, :each_first)), joined_ms: 50_000 }
   expect runs.learn(plan.watch((_, _) => {}), :ended)?.shape?.passes == 2
 }
+
+test "a quick pass that's over rules out a single pass at once" {
+  _ = plan_of(40, skimming(40, 200, 10_000, :folder_first)).watch((gauge, _) => {
+    if not (12.0 <= gauge.now <= 60.0) { return }
+    expect forecast.forecast(gauge, gauge.progress([]), Knowledge { told: 1 }) is :pass_end(_, _)
+  })
+}
