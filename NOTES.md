@@ -42,6 +42,8 @@
 - Quick reading is counted up to the size of the inputs that could have gone by unseen: those of up to
   four times the largest that was glimpsed, as many times over as any one file was. Once it's a tenth
   of the work or of the folder, a note says so, and the pass and the remembered run are "about".
+- A pipe's swelling of the count can't be measured until a file has been followed. So if quick reading
+  through a pipe comes first, its rough figure is too high, and then falls to what was really read.
 - A watch lasts until every worker has ended, even a daemon that the converter leaves behind. If any
   outlives the converter by 2 seconds, an exit code of 0 isn't taken as proof of success.
 - After a minute with no progress, and three times its longest earlier pause, a converter is called

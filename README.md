@@ -54,7 +54,8 @@ With `run`, options go before the folder:
 The ranges are rules of thumb. A converter that changes its pace can finish outside them.
 
 A quick pass can't be seen if:
-- No sample catches it inside a file. A header doesn't count, and offset 0 has to be seen three times.
+- No sample catches it inside a file. A header doesn't count, and offset 0 has to be seen three
+  times. If each file is skimmed as it's opened, one such sight is enough for them all.
 - The count doesn't rise by the size of the files, as with mmap, a pass that seeks over most of each
   file, or a trace with no `read`.
 - So many workers keep changing files that the count can never be compared with their offsets.
