@@ -164,7 +164,8 @@ test "no forecast has it end before a file that's being read can" (
       if gauge.now < 0.5 or place.ms < 500 { continue }  // It takes three samples to see a pace.
 
       // With no number of passes, a forecast is of the pass that the file is known to be in.
-      is_next_pass = place.leg.pass > gauge.place(place.file()).pass
+      judged = gauge.place(place.file())
+      is_next_pass = place.leg.pass > judged.pass or judged.pass_in_doubt is not none
       if is_next_pass and background is :nothing_known { continue }
 
       outlook = forecast(gauge, gauge.progress(known.kinds()), known)
