@@ -50,7 +50,8 @@
   stalled and gets no estimate.
 - When output isn't a terminal, a report is printed after 3 seconds, then each minute, and when the
   forecast changes in kind.
-- `--log` and `--record` can't name a file in the input folder. `--record` replaces its file. Default
-  logs are in logs/ beside the default history, and are never removed.
+- `--log`, `--record` and `--history` can't name a file in the input folder, or an input by another of
+  its names. `--record` replaces its file. Default logs are in logs/ beside the default history, and
+  are never removed.
 - A damaged history is reported and left as it is, and the watch goes on without it. If a completed
   run can't be saved, waitup exits with 2.

@@ -5,7 +5,11 @@ import system
 import ./procfs { FileId }
 import ./samples { Input }
 
-pub type Folder { pub readonly inputs: List<Input> = [], names: Map<FileId, Text> = Map() }
+pub type Folder {
+  path: Path,
+  pub readonly inputs: List<Input> = [],
+  names: Map<FileId, Text> = Map(),
+}
 
 // Files that changed during `converting` are taken to be the converter's output. `path` may also be
 // a single file.
@@ -13,7 +17,7 @@ pub fn survey(path: Path, converting: (Moment, Moment)?) -> Folder {
   claim never uses files except [io.stat, io.walk]
 
   top = io.stat(path) else fail io.error(path, :missing)
-  var folder = Folder {}
+  var folder = Folder { path }
   if top.kind is :folder {
     entries = io.walk(path, enter: _ => true, on_failure: (_, e) => leave_out(e))
     for entry in entries {
@@ -51,3 +55,10 @@ fn Folder.add(edit self, name: Str, stat: io.Stat) {
 }
 
 pub fn Folder.name_of(self, id: FileId) -> Text? { @names.get(id) }
+
+// Fails if writing this file could damage a recording, or make a file that's taken for one. A
+// recording that's linked in also has a name outside the folder.
+pub fn Folder.check_apart(self, file: Path) {
+  is_input = io.stat(file) is some(stat) and @names.has((stat.device, stat.inode))
+  if is_input or io.is_within(file, @path) { fail error.other("{file} is in the input folder") }
+}

@@ -32,3 +32,17 @@ test "a missing or empty folder is refused" {
   io.make_folders("in")
   expect survey("in", none) fails error.Error { .. }
 }
+
+test "a file to write is refused if it's in the folder, or is a recording by any name" {
+  io.make_folders("in")
+  files: List<Path> = ["in/a", "elsewhere", "other"]
+  for file in files { io.save(file, "123") }
+  file_details.make_symlink("../elsewhere", "in/linked")
+  file_details.make_symlink("in/a", "alias")
+
+  folder = survey("in", none)
+  refused: List<Path> = ["in/a", "in/new", "in/linked", "elsewhere", "alias"]
+  for file in refused { expect folder.check_apart(file) fails error.Error { .. } }
+  allowed: List<Path> = ["other", "new", "in.log"]
+  for file in allowed { expect folder.check_apart(file) succeeds }
+}

@@ -6,7 +6,7 @@ import system
 import tasks
 import unix
 import zone
-import ./folder
+import ./folder { Folder }
 import ./launch { Launched }
 import ./naming
 import ./procfs
@@ -28,7 +28,15 @@ const tick_allowance = 100ms
 // Helpers that the converter leaves behind may take this long to notice that it has gone.
 const straggler_seconds = 2.0
 
-pub data Request { folder: Path, choices: Choices, recorder: Recorder }
+// `named_outputs` are the log, the trace and the history, where the user chose them.
+pub data Request { folder: Path, choices: Choices, record: Path?, named_outputs: List<Path> }
+
+// Nothing may be written until this has passed.
+fn Request.survey(self, converting: (Moment, Moment)?) -> Folder {
+  inputs = folder.survey(@folder, converting)
+  for file in @named_outputs { inputs.check_apart(file) }
+  inputs
+}
 
 pub fn attach(pid: Int, request: Request) -> u8 {
   root = procfs.process(pid) else fail error.other("there's no process {pid}")
@@ -41,10 +49,15 @@ pub fn attach(pid: Int, request: Request) -> u8 {
     else request.choices.name
     else fail error.other("process {pid} has no command line, so give it a --name")
   now = Clock.now()
-  inputs = folder.survey(request.folder, (now - age_of(root) + tick_allowance, now + 1m))
+  inputs = request.survey((now - age_of(root) + tick_allowance, now + 1m))
+  var recording = Recorder.new(request.record)
   setup = Setup { converter, joined_after: age_of(root).float_seconds(), inputs: inputs.inputs }
   var launched: Launched? = none
-  if follow(Sampler.new(inputs, root), setup, request, edit launched) { 0 } else { 2 }
+  if follow(Sampler.new(inputs, root), setup, request, edit recording, edit launched) {
+    0
+  } else {
+    2
+  }
 }
 
 fn age_of(process: procfs.Process) -> Duration {
@@ -55,7 +68,8 @@ fn age_of(process: procfs.Process) -> Duration {
 pub fn run(command: [Text], log: Path, request: Request) -> u8 {
   [program, ..] = command else fail error.other("name a converter to run")
   converter = naming.converter_name(command) else program
-  inputs = folder.survey(request.folder, none)
+  inputs = request.survey(none)
+  var recording = Recorder.new(request.record)
   file_details.append(log, [], 0o666)  // So that a log that can't be written is named as the cause.
 
   var launched: Launched? = launch.start(program, command[1..], log)
@@ -65,7 +79,7 @@ pub fn run(command: [Text], log: Path, request: Request) -> u8 {
   root =
     procfs.process(pid) else fail error.other("process {pid} runs on, but /proc doesn't show it")
   setup = Setup { converter, inputs: inputs.inputs }
-  is_saved = follow(Sampler.new(inputs, root), setup, request, edit launched)
+  is_saved = follow(Sampler.new(inputs, root), setup, request, edit recording, edit launched)
 
   exit = launched?.exit else return 0
   match exit {
@@ -78,14 +92,19 @@ pub fn run(command: [Text], log: Path, request: Request) -> u8 {
 }
 
 // Returns what `Watch.finish` does.
-fn follow(take sampler: Sampler, setup: Setup, request: Request, edit launched: Launched?) -> Bool {
+fn follow(
+  take sampler: Sampler,
+  setup: Setup,
+  request: Request,
+  edit recording: Recorder,
+  edit launched: Launched?,
+) -> Bool {
   // Waits are given as lengths too, so clock times can be left out.
   local = zone.local(system.time_zone()) catch _ { none }
 
   var source = sampler
   var sample = source.sample()
   var watch = Watch.new(setup, sample, request.choices)
-  var recording = copy request.recorder
   recording.add(:setup(setup))
   recording.add(:sample(sample))
 

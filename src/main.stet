@@ -8,7 +8,6 @@ import unix
 import zone
 import ./history
 import ./live
-import ./recorder { Recorder }
 import ./replay
 import ./runs { Passes }
 import ./watch { Choices }
@@ -61,17 +60,11 @@ fn history_file(given: cli.File?) -> Path {
   "{folder}/history.json"
 }
 
-fn log_file(given: cli.File?, inputs: Path) -> Path {
-  if given is some(file) { return outside(inputs, file.path()) }
+fn log_file(given: cli.File?) -> Path {
+  if given is some(file) { return file.path() }
   folder: Path = "{state_folder()}/logs"
   io.make_private_folders(folder)
   "{folder}/{zone.format("%Y%m%dT%H%M%SZ", Clock.now())}-{Process.pid()}.log"
-}
-
-// A file that's written in the input folder could damage a recording, or be taken for one.
-fn outside(inputs: Path, take file: Path) -> Path {
-  if io.is_within(file, inputs) { fail error.other("{file} is in the input folder") }
-  file
 }
 
 // All that follows the folder is the converter's, apart from a `--` to set it off.
@@ -88,13 +81,14 @@ fn Options.replay_choices(self) -> Choices {
   Choices { passes: @passes, name: @name, interval: @every else 1m, history: @history?.path() }
 }
 
-fn Options.live_request(self, folder: Path, record: cli.File?) -> live.Request {
+fn Options.live_request(self, folder: Path, log: cli.File?, record: cli.File?) -> live.Request {
   can_redraw = Terminal.is_terminal(:output) and Env.get("TERM") != "dumb"
   interval: Duration? = if @every is none and can_redraw { none } else { @every else 1m }
   live.Request {
     folder,
     choices: Choices { passes: @passes, name: @name, interval, history: history_file(@history) },
-    recorder: Recorder.new(if record is some(file) { outside(folder, file.path()) } else { none }),
+    record: record?.path(),
+    named_outputs: [log?.path(), record?.path(), @history?.path()].filter_map(file => file),
   }
 }
 
@@ -109,12 +103,12 @@ fn run(options: Options) -> u8 {
   match options.command {
     :run(folder, converter, given) => {
       words = command_words(converter.texts())
-      log = log_file(given.log, folder.path())
-      request = options.live_request(folder.path(), given.record)
+      log = log_file(given.log)
+      request = options.live_request(folder.path(), given.log, given.record)
       until_quit(() => live.run(words, log, request))
     }
     :attach(folder, pid, given) => {
-      request = options.live_request(folder.path(), given.record)
+      request = options.live_request(folder.path(), none, given.record)
       until_quit(() => live.attach(pid, request))
     }
     :replay(trace) => {

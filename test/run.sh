@@ -23,6 +23,19 @@ has err 'before the folder'
 exits_with 2 "$PROGRAM" run --log in/line-1.raw in true
 has err 'is in the input folder'
 
+# A recording that's linked in is safe under each of its names.
+echo sonar | tee soft.raw > hard.raw
+ln -s ../soft.raw in/soft.raw
+ln hard.raw in/hard.raw
+for file in in/soft.raw soft.raw hard.raw; do
+  for words in "run --log $file in echo" "run --record $file in echo" \
+    "run --history $file in echo" "attach in $$ --record $file" "attach in $$ --history $file"; do
+    exits_with 2 timeout 20 "$PROGRAM" $words
+    has err 'is in the input folder'
+    [ "$(wc -c < "$file")" = 6 ]
+  done
+done
+
 exits_with 7 "$PROGRAM" run --log log in -- sh -c 'echo out; echo err >&2; exit 7'
 [ "$(cat log)" = "$(printf 'out\nerr')" ]
 exits_with 137 "$PROGRAM" run in sh -c 'kill -9 $$'
