@@ -59,6 +59,12 @@ pub fn Folder.name_of(self, id: FileId) -> Text? { @names.get(id) }
 // Fails if writing this file could damage a recording, or make a file that's taken for one. A
 // recording that's linked in also has a name outside the folder.
 pub fn Folder.check_apart(self, file: Path) {
+  claim if succeeds {
+    io.is_within(file, @path) returned false and any io.stat(asked) returned found {
+      asked == file and if found is some(stat) { @name_of((stat.device, stat.inode)) is none }
+    }
+  }
+
   is_input = io.stat(file) is some(stat) and @names.has((stat.device, stat.inode))
   if is_input or io.is_within(file, @path) { fail error.other("{file} is in the input folder") }
 }

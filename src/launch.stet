@@ -15,7 +15,8 @@ pub fn start(program: Str, arguments: [Text], log: Path) -> Launched {
   claim before exec.start_detached(_, options) {
     options.group is :new_session
       and options.input is :discard
-      and options.output is :file(_, :append)
+      and options.output is :file(file, :append)
+      and file == log
       and options.error is :same_as_output
   }
 

@@ -1,6 +1,7 @@
 // Watches a real process until it ends, or until the watcher is told to quit.
 import error
 import file_details
+import io
 import shlex
 import system
 import tasks
@@ -99,6 +100,8 @@ fn follow(
   edit recording: Recorder,
   edit launched: Launched?,
 ) -> Bool {
+  claim before io.update(file) { request.choices.history == file }
+
   // Waits are given as lengths too, so clock times can be left out.
   local = zone.local(system.time_zone()) catch _ { none }
 

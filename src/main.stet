@@ -1,13 +1,18 @@
 import cli
 import error
 import exec
+import file_details
 import io
 import settings
 import sockets
+import system
 import unix
 import zone
+import ./folder { Folder }
 import ./history
+import ./launch
 import ./live
+import ./procfs
 import ./replay
 import ./runs { Passes }
 import ./watch { Choices }
@@ -15,6 +20,26 @@ import ./watch { Choices }
 // All that this program does to another is to start it detached, and wait for it. So it can't
 // signal or trace a converter, or own it so that it would be killed at an exit.
 claim never uses programs except [exec.start_detached, exec.wait_for_end, Exec.pid]
+claim never uses exec.start_detached except [launch.start]
+
+// These are its only ways to reach a file. Those before `io.read` open none but the time zone's,
+// and `run` has claims on the files that the rest are given.
+claim never uses files except [
+  io.stat,
+  io.walk,
+  io.list_names,
+  io.is_within,
+  io.make_private_folders,
+  system.time_zone,
+  zone.local,
+  io.read,
+  io.reader_or_stdin,
+  io.Reader.each_line,
+  io.save,
+  io.update,
+  file_details.append,
+  launch.start,
+]
 
 // Estimates when a silent converter will finish, by watching its file offsets.
 data Options {
@@ -53,15 +78,15 @@ fn state_folder() -> Path {
     else fail settings.invalid("HOME", "it isn't set")
 }
 
-fn history_file(given: cli.File?) -> Path {
-  if given is some(file) { return file.path() }
+fn history_file(given: cli.File?) -> Path { given?.path() else default_history() }
+
+fn default_history() -> Path {
   folder = state_folder()
   io.make_private_folders(folder)
   "{folder}/history.json"
 }
 
-fn log_file(given: cli.File?) -> Path {
-  if given is some(file) { return file.path() }
+fn default_log() -> Path {
   folder: Path = "{state_folder()}/logs"
   io.make_private_folders(folder)
   "{folder}/{zone.format("%Y%m%dT%H%M%SZ", Clock.now())}-{Process.pid()}.log"
@@ -99,11 +124,32 @@ fn until_quit<E>(watch: fn() -> u8 fails E) -> u8 {
   exit_code
 }
 
+// Whether the file has been found to be no recording, or is one that waitup chose for itself.
+spec fn is_own(file: Path) -> Bool {
+  Folder.check_apart(file: file) returned _
+    or (any default_history returned chosen { chosen == file })
+    or (any default_log returned chosen { chosen == file })
+}
+
 fn run(options: Options) -> u8 {
+  // A watch of a real converter reads only its own files and /proc's accounts of processes, and
+  // writes only its own files.
+  claim before io.read(file, _) {
+    options.command is :replay(_) | :history
+      or is_own(file)
+      or any procfs.account_path returned account { account == file }
+  }
+
+  claim before io.reader_or_stdin(_) { options.command is :replay(_) }
+  claim before io.update(file) { options.command is :replay(_) or is_own(file) }
+  claim before io.save(file) { is_own(file) }
+  claim before file_details.append(file) { is_own(file) }
+  claim before launch.start(log: file) { is_own(file) }
+
   match options.command {
     :run(folder, converter, given) => {
       words = command_words(converter.texts())
-      log = log_file(given.log)
+      log = given.log?.path() else default_log()
       request = options.live_request(folder.path(), given.log, given.record)
       until_quit(() => live.run(words, log, request))
     }

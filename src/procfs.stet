@@ -20,8 +20,20 @@ fn is_out_of_sight(failure: io.Error) -> Bool {
   failure.reason is :missing | :denied | :not_folder | :other
 }
 
-fn read(path: Path) -> List<u8>? {
-  io.read(path) catch e {
+// The texts that describe a process. /proc/7/fd/3 isn't one of them, since it's the file itself.
+type Account = stat | cmdline | io | fdinfo(fd: Int)
+
+fn account_path(pid: Int, account: Account) -> Path {
+  match account {
+    :stat => "/proc/{pid}/stat"
+    :cmdline => "/proc/{pid}/cmdline"
+    :io => "/proc/{pid}/io"
+    :fdinfo(fd) => "/proc/{pid}/fdinfo/{fd}"
+  }
+}
+
+fn read(pid: Int, account: Account) -> List<u8>? {
+  io.read(account_path(pid, account)) catch e {
     if is_out_of_sight(e) { return none } else { fail e }
   }
 }
@@ -32,7 +44,7 @@ fn numbered_names(folder: Path) -> List<Int> {
 
 pub fn pids() -> List<Int> { numbered_names("/proc") }
 
-pub fn process(pid: Int) -> Process? { parse_stat(pid, try read("/proc/{pid}/stat")) }
+pub fn process(pid: Int) -> Process? { parse_stat(pid, try read(pid, :stat)) }
 
 fn parse_stat(pid: Int, stat: [u8]) -> Process? {
   // The name comes first, in parentheses, and may contain anything.
@@ -52,13 +64,13 @@ fn parse_stat(pid: Int, stat: [u8]) -> Process? {
 }
 
 pub fn command_line(pid: Int) -> List<Text> {
-  words = read("/proc/{pid}/cmdline") else return []
+  words = read(pid, :cmdline) else return []
   words.split(0).filter(word => not word.is_empty()).map(word => word.utf8_lossy())
 }
 
 // This includes its threads, and the children that it has waited for.
 pub fn bytes_read(pid: Int) -> Size? {
-  Size.of(try (try field(try read("/proc/{pid}/io"), "rchar:")).to_int())
+  Size.of(try (try field(try read(pid, :io), "rchar:")).to_int())
 }
 
 fn field(text: [u8], name: Str) -> [u8]? {
@@ -101,7 +113,7 @@ fn file_id(pid: Int, fd: Int) -> FileId? {
   (stat.device, stat.inode)
 }
 
-fn read_offset(pid: Int, fd: Int) -> Size? { parse_fdinfo(try read("/proc/{pid}/fdinfo/{fd}")) }
+fn read_offset(pid: Int, fd: Int) -> Size? { parse_fdinfo(try read(pid, :fdinfo(fd))) }
 
 // Returns none for a descriptor that can only write.
 fn parse_fdinfo(info: [u8]) -> Size? {

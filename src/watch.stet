@@ -1,4 +1,5 @@
 // One watch over one conversion, wherever its samples come from.
+import io
 import ./forecast { Knowledge }
 import ./gauge { Gauge }
 import ./history
@@ -12,9 +13,17 @@ import ./wording { WallClock }
 // With no `interval`, one report is redrawn in place.
 pub data Choices { passes: Passes?, name: Text?, interval: Duration?, history: Path? }
 
-pub type Watch { converter: Text, gauge: Gauge, known: Knowledge, screen: Screen, history: Path? }
+pub type Watch {
+  converter: Text,
+  gauge: Gauge,
+  known: Knowledge,
+  screen: Screen,
+  pub readonly history: Path?,
+}
 
 pub fn Watch.new(setup: Setup, first: Sample, choices: Choices) -> Watch {
+  claim result.history == choices.history
+
   converter = choices.name else setup.converter
   Watch {
     converter,
@@ -26,6 +35,8 @@ pub fn Watch.new(setup: Setup, first: Sample, choices: Choices) -> Watch {
 }
 
 pub fn Watch.observe(edit self, sample: Sample, clock: WallClock?) {
+  claim @history == old @history
+
   @gauge.observe(sample)
   @screen.update(sample.at, () => report.describe(@converter, @gauge, @known, clock))
 }
@@ -33,6 +44,7 @@ pub fn Watch.observe(edit self, sample: Sample, clock: WallClock?) {
 // Returns false if the run should have been remembered, and couldn't be.
 pub fn Watch.finish(edit self, at: F64, ending: Ending) -> Bool {
   claim if ending is :failed | :still_running { history.remember never called }
+  claim before io.update(file) { old @history == file }
 
   @gauge.end_at(at)
   Console.print(report.last_words(@converter, @gauge, ending))
