@@ -51,7 +51,7 @@
 - When output isn't a terminal, a report is printed after 3 seconds, then each minute, and when the
   forecast changes in kind.
 - `--log`, `--record` and `--history` can't name a file in the input folder, or an input by another of
-  its names. `--record` replaces its file. Default logs are in logs/ beside the default history, and
-  are never removed.
+  its names. Nor can the first two name the history. `--record` replaces its file. Default logs are
+  in logs/ beside the default history, and are never removed.
 - A damaged history is reported and left as it is, and the watch goes on without it. If a completed
   run can't be saved, waitup exits with 2.

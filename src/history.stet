@@ -21,16 +21,51 @@ fn decode(saved: [u8], file: Path) -> History {
   json.decode_saved<History>(saved) catch e { fail error.other("{file} is damaged: {e}") }
 }
 
+// Fails if writing `output` would ruin the history in `file`, which needn't exist yet.
+pub fn check_apart(file: Path, output: Path) {
+  if io.is_within(output, file) or io.is_same_file(output, file) {
+    fail error.other("{output} is where runs are remembered")
+  }
+}
+
 // Watchers that finish together take turns, and a damaged file is left as it is.
 pub fn remember(file: Path, converter: Str, run: Run) {
+  claim never uses files except [io.update]
+  claim if succeeds { io.update(file) returned _ }
+
   io.update(file, saved => {
+    // Whatever history the file holds at this watcher's turn, it's replaced by that and this run.
+    claim every was: History {
+      if succeeds and holds(saved, was) {
+        any now: History {
+          json.spells(result, now) and now.follows(was, converter, run)
+        }
+      }
+    }
+
     var history = if saved is some(bytes) { decode(bytes, file) } else { History {} }
     history.add(converter, run)
     json.encode(history).into_bytes()
   })
 }
 
+spec fn holds(saved: [u8]?, history: History) -> Bool {
+  if saved is some(bytes) { json.spells(bytes, history) } else { history.converters.is_empty() }
+}
+
+// Whether this is `was` with one more run. Only that converter's oldest may have made way for it.
+spec fn History.follows(self, was: History, converter: Str, run: Run) -> Bool {
+  earlier = was.converters.get(converter) else []
+  @converters.get(converter) is some(runs)
+    and identical(runs[..], earlier[max(earlier.size - 4, 0)..] + [run])
+    and every other: Text {
+      other == converter or identical(@converters.get(other), was.converters.get(other))
+    }
+}
+
 fn History.add(edit self, converter: Str, take run: Run) {
+  claim @follows(old self, converter, run)
+
   edit runs = @converters.get_or_insert(converter, [])
   runs.push(run)
   if runs.size > runs_kept { runs.remove_range(0, runs.size - runs_kept) }

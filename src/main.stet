@@ -15,7 +15,7 @@ import ./live
 import ./procfs
 import ./replay
 import ./runs { Passes }
-import ./watch { Choices }
+import ./watch { Choices, Watch }
 
 // All that this program does to another is to start it detached, and wait for it. So it can't
 // signal or trace a converter, or own it so that it would be killed at an exit.
@@ -29,6 +29,7 @@ claim never uses files except [
   io.walk,
   io.list_names,
   io.is_within,
+  io.is_same_file,
   io.make_private_folders,
   system.time_zone,
   zone.local,
@@ -40,6 +41,10 @@ claim never uses files except [
   file_details.append,
   launch.start,
 ]
+
+// Only the end of a watch changes a history, and only by `history.remember`.
+claim never uses io.update except [history.remember]
+claim never uses history.remember except [Watch.finish]
 
 // Estimates when a silent converter will finish, by watching its file offsets.
 data Options {
@@ -109,9 +114,14 @@ fn Options.replay_choices(self) -> Choices {
 fn Options.live_request(self, folder: Path, log: cli.File?, record: cli.File?) -> live.Request {
   can_redraw = Terminal.is_terminal(:output) and Env.get("TERM") != "dumb"
   interval: Duration? = if @every is none and can_redraw { none } else { @every else 1m }
+  remembered = history_file(@history)
+  for file in [log?.path(), record?.path()] {
+    if file is some(path) { history.check_apart(remembered, path) }
+  }
+
   live.Request {
     folder,
-    choices: Choices { passes: @passes, name: @name, interval, history: history_file(@history) },
+    choices: Choices { passes: @passes, name: @name, interval, history: remembered },
     record: record?.path(),
     named_outputs: [log?.path(), record?.path(), @history?.path()].filter_map(file => file),
   }

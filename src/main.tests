@@ -1,7 +1,9 @@
 // These tests run the real main on a simulated machine.
 import server/scenarios {
-  CommandResult, check_all_or_nothing, check_concurrent, read_file, run_command, write_file,
+  CommandResult, check_all_or_nothing, check_concurrent, power_loss, read_file, run_command,
+  write_file,
 }
+import tasks
 import ./made_up { Converter }
 import ./samples { Ending, Handle, Input, Sample, Setup }
 import ./trace { End, Entry }
@@ -119,6 +121,27 @@ test "whatever fails, the history is the old one or the new one" with scenarios 
   with_tool(() => {
     _ = run_command("replay good --history h")
     check_all_or_nothing("replay good --history h", reads: ["history --history h"])
+  })
+}
+
+test "no run that was said to be remembered is lost when watchers race and crash" with scenarios {
+  with_tool(() => {
+    names = ["earlier", "a", "b", "c"]
+    for name in names {
+      write_file(name, trace_of(Converter { files: 1, seconds_per_file: [8] }, name: name))
+    }
+
+    _ = run_command("replay earlier --history h")
+    results = simulate(() => {
+      tasks.map(names[1..], name => run_command("replay {name} --history h"))
+    })
+
+    power_loss()
+    listing = run_command("history --history h").stdout
+    expect listing.lines().has("earlier")
+    for index, result in results {
+      if result.stdout.contains("Remembered") { expect listing.lines().has(names[index + 1]) }
+    }
   })
 }
 

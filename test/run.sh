@@ -47,3 +47,10 @@ exits_with 0 "$PROGRAM" replay "$example" --every 1h --history demo.json
 has out 'Remembered: 2 passes'
 exits_with 0 "$PROGRAM" replay "$example" --every 1h --history demo.json
 has out '2 of 2, as in 1 earlier run'
+
+# Neither a trace nor a log may take the history's place.
+for option in --record --log; do
+  exits_with 2 "$PROGRAM" run --history demo.json $option ./demo.json in echo
+  has err 'is where runs are remembered'
+done
+[ "$("$PROGRAM" history --history demo.json | grep -c '2 passes')" = 2 ]
