@@ -34,12 +34,22 @@ pub data Request { folder: Path, choices: Choices, record: Path?, named_outputs:
 
 // Nothing may be written until this has passed.
 fn Request.survey(self, converting: (Moment, Moment)?) -> Folder {
+  claim if succeeds {
+    every named in @named_outputs { Folder.check_apart(file: named) returned _ }
+  }
+
   inputs = folder.survey(@folder, converting)
   for file in @named_outputs { inputs.check_apart(file) }
   inputs
 }
 
+spec fn Request.has_checked(self, file: Path) -> Bool {
+  if @named_outputs.has(file) { Folder.check_apart(file: file) returned _ }
+}
+
 pub fn attach(pid: Int, request: Request) -> u8 {
+  claim before file_details.append(file) { request.record == file and request.has_checked(file) }
+
   root = procfs.process(pid) else fail error.other("there's no process {pid}")
   if root.has_exited { fail error.other("process {pid} has already ended") }
   procfs.check_access(pid) catch e {
@@ -67,6 +77,10 @@ fn age_of(process: procfs.Process) -> Duration {
 
 // Returns the converter's exit code.
 pub fn run(command: [Text], log: Path, request: Request) -> u8 {
+  claim before file_details.append(file) {
+    (file == log or request.record == file) and request.has_checked(file)
+  }
+
   [program, ..] = command else fail error.other("name a converter to run")
   converter = naming.converter_name(command) else program
   inputs = request.survey(none)
@@ -101,6 +115,16 @@ fn follow(
   edit launched: Launched?,
 ) -> Bool {
   claim before io.update(file) { request.choices.history == file }
+  claim before file_details.append(file) { (old recording).file == file }
+
+  // A watch is always finished, and with the ending that was found.
+  claim before Watch.finish(_, _, given) {
+    any ending returned found { found == given }
+  }
+
+  claim if succeeds {
+    any Watch.finish returned is_kept { is_kept == result }
+  }
 
   // Waits are given as lengths too, so clock times can be left out.
   local = zone.local(system.time_zone()) catch _ { none }
@@ -143,6 +167,10 @@ fn follow(
 
 fn ending(is_running: Bool, exit: launch.Exit?, has_left_workers: Bool) -> Ending {
   claim if result is :succeeded { not is_running and exit is some(:exited(0)) }
+  claim if not is_running and exit is some(:exited(0)) and not has_left_workers {
+    result is :succeeded
+  }
+
   claim if is_running { result is :still_running }
   claim if not is_running and exit is some(how) and how is not :exited(0) { result is :failed }
 

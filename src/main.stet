@@ -112,6 +112,12 @@ fn Options.replay_choices(self) -> Choices {
 }
 
 fn Options.live_request(self, folder: Path, log: cli.File?, record: cli.File?) -> live.Request {
+  claim if succeeds {
+    (if log is some(file) { result.named_outputs.has(file.path()) })
+      and (if record is some(file) { result.named_outputs.has(file.path()) })
+      and (if @history is some(file) { result.named_outputs.has(file.path()) })
+  }
+
   can_redraw = Terminal.is_terminal(:output) and Env.get("TERM") != "dumb"
   interval: Duration? = if @every is none and can_redraw { none } else { @every else 1m }
   remembered = history_file(@history)

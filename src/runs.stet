@@ -48,12 +48,36 @@ pub fn Shape.time_at(self, work: F64) -> F64 {
 pub fn learn(gauge: Gauge, ending: Ending) -> Run? {
   claim if ending is :failed | :still_running { result is none }
 
+  // A run that succeeded, and was seen to read half of its input or more, teaches its passes.
+  claim if ending is :succeeded
+      and is_whole(gauge, gauge.tracker.scope([]).bytes)
+      and gauge.progress([]) is some(progress) {
+    if progress.done.low / progress.scope.bytes >= 0.5
+        and progress.done.high / progress.scope.bytes >= 0.5 {
+      result is some(run) and run.shape is some(shape) and shape.passes == progress.least_passes
+    }
+  }
+
+  // One that showed no progress teaches its length, if it lasted and had an input open.
+  claim if ending is :succeeded
+      and is_whole(gauge, gauge.tracker.scope([]).bytes)
+      and gauge.progress([]) is none {
+    if gauge.age() >= 10.0 and gauge.tracker.current is not none {
+      result is some(run) and run.seconds == gauge.age() and run.shape is none
+    }
+  }
+
   if gauge.has_lapsed() { return none }
   match ending {
     :succeeded => learn_from_success(gauge)
     :ended => learn_from_end(gauge)
     :failed | :still_running => none
   }
+}
+
+// Whether the watcher kept looking, at a run of under 300 years over an input that has a size.
+spec fn is_whole(gauge: Gauge, input_bytes: F64) -> Bool {
+  not gauge.has_lapsed() and 0.0 <= gauge.age() <= 1e10 and 0.0 < input_bytes <= 1e30
 }
 
 fn learn_from_success(gauge: Gauge) -> Run? {

@@ -46,6 +46,12 @@ pub fn Watch.finish(edit self, at: F64, ending: Ending) -> Bool {
   claim if ending is :failed | :still_running { history.remember never called }
   claim before io.update(file) { old @history == file }
 
+  // What a run teaches is saved under its converter's name, or else the failure is reported.
+  claim if @history is some(file) and runs.learn(@gauge, ending) is some(run) {
+    history.remember(file, @converter, run) called
+      and result == (history.remember(file, @converter, run) returned _)
+  }
+
   @gauge.end_at(at)
   Console.print(report.last_words(@converter, @gauge, ending))
 
