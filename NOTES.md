@@ -38,7 +38,8 @@
   that it opens belongs to that pass. A file that's read again at once has a pass of its own.
 - An open file's own pace only moves the late end of a range, since its worker may speed up as the
   others finish. A file has a pace once it has moved by 1 MiB or a thousandth of its size, and loses
-  it after standing still for a minute and three of its usual steps.
+  it after standing still for a minute and three of its usual steps. Time at its header brings its
+  end no nearer.
 - Quick reading is counted up to the size of the inputs that could have gone by unseen: those of up to
   four times the largest that was glimpsed, as many times over as any one file was. Once it's a tenth
   of the work or of the folder, a note says so, and the pass and the remembered run are "about".

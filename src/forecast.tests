@@ -134,14 +134,32 @@ type Ms = Int where 500 <= it <= 30_000
 type Few<T> = List<T> where 1 <= it.size <= 3
 type Background = nothing_known | told_passes | earlier_run
 
-test "no forecast has it end before a file that's being read can" (
+type HopMs = Int where 250 <= it <= 3000
+
+// This far into each file, the converter goes back to its header for a while.
+data Hop { percent: Percent, ms: HopMs }
+
+fn hop_at(percent: Percent, ms: HopMs) -> Hop { Hop { percent, ms } }
+
+fn with_hop(leg: Leg, hop: Hop?) -> List<Leg> {
+  Hop { percent, ms } = hop else return [leg]
+  before = leg.ms * percent / 100
+  offset = leg.to * before / leg.ms
+  [
+    Leg { ..leg, ms: before, to: offset },
+    Leg { ..leg, ms, to: 512 },
+    Leg { ..leg, ms: leg.ms - before, from: offset },
+  ]
+}
+
+fn check_late_ends(
   workers: Few<Few<(Megabytes, Ms)>>,
-  is_twice: Bool,
-  joined_ms: Ms?,
+  passes: Passes,
   background: Background,
-  shows_count: Bool,
+  hop: Hop?,
+  joined_ms: Ms? = none,
+  shows_count: Bool = false,
 ) {
-  passes = if is_twice { 2 } else { 1 }
   var plan = Plan { sizes: [], workers: [], joined_ms: joined_ms.map(ms => ms / 100), shows_count }
   for files in workers {
     legs = files.map(((megabytes, ms)) => {
@@ -149,10 +167,11 @@ test "no forecast has it end before a file that's being read can" (
       Leg { file: plan.sizes.size - 1, ms, to: megabytes * 1_000_000 }
     })
 
-    again: List<Leg> = if is_twice { legs.map(leg => Leg { ..leg, pass: 2 }) } else { [] }
-    plan.workers.push(legs + again)
+    again: List<Leg> = if passes == 2 { legs.map(leg => Leg { ..leg, pass: 2 }) } else { [] }
+    plan.workers.push((legs + again).flat_map(leg => with_hop(leg, hop)))
   }
 
+  file_ms = workers.flat_map(files => files.map(((_, ms)) => ms))
   known = match background {
     :nothing_known => Knowledge {}
     :told_passes => Knowledge { told: passes }
@@ -161,18 +180,74 @@ test "no forecast has it end before a file that's being read can" (
 
   _ = plan.watch((gauge, truth) => {
     for place in truth.places {
-      if gauge.now < 0.5 or place.ms < 500 { continue }  // It takes three samples to see a pace.
+      whole_ms = file_ms[place.leg.file]
+      until_hop = whole_ms * (hop?.percent else 0) / 100
+      is_hopping = place.leg.to == 512
+      steady_ms = if is_hopping { until_hop - 250 } else { place.ms }
+      if gauge.now < 0.5 or steady_ms < 500 { continue }  // It takes three samples to see a pace.
+      if is_hopping and steady_ms - (plan.joined_ms else 0) < 500 { continue }
+      done_ms = if is_hopping {
+        until_hop
+      } else if place.leg.from > 0 {
+        until_hop + place.ms
+      } else {
+        place.ms
+      }
 
-      // With no number of passes, a forecast is of the pass that the file is known to be in.
+      // A hop within one sample of a file's end can't be told from one after it.
+      if is_hopping and whole_ms - done_ms <= 250 { continue }
+
+      // With no number of passes, a forecast is of the pass that the file is known to be in. That
+      // only lets off a file that really is being read again.
       judged = gauge.place(place.file())
-      is_next_pass = place.leg.pass > judged.pass or judged.pass_in_doubt is not none
+      is_unconfirmed = place.leg.pass > gauge.tracker.sweep(place.file()).pass
+      is_next_pass =
+        place.leg.pass > judged.pass or (is_unconfirmed and judged.pass_in_doubt is not none)
       if is_next_pass and background is :nothing_known { continue }
 
       outlook = forecast(gauge, gauge.progress(known.kinds()), known)
       expect outlook is not :between_passes | :closing | :overdue
       if range_shown(gauge, known) is some(wait) {
-        expect wait.longest >= (place.leg.ms - place.ms) * 1ms
+        expect wait.longest >= (whole_ms - done_ms) * 1ms
       }
     }
   })
+}
+
+test "no forecast has it end before a file that's being read can" (
+  workers: Few<Few<(Megabytes, Ms)>>,
+  is_twice: Bool,
+  joined_ms: Ms?,
+  background: Background,
+  shows_count: Bool,
+  hop: Hop?,
+) {
+  check_late_ends(workers, if is_twice { 2 } else { 1 }, background, hop, joined_ms, shows_count)
+}
+
+test "a return from a hop isn't taken for a file's pace" {
+  check_late_ends([[(2, 500)], [(1, 2510)]], 1, :told_passes, hop_at(10, 2501))
+  check_late_ends([[(1, 2047), (1, 5694)], [(18, 2043)]], 2, :earlier_run, hop_at(15, 651))
+  check_late_ends([[(1, 500), (13, 9572), (1, 3124)]], 2, :nothing_known, hop_at(11, 728))
+}
+
+test "a file's end comes no nearer during a hop" {
+  check_late_ends([[(1, 500)], [(1, 7500)]], 1, :told_passes, hop_at(10, 1251))
+  check_late_ends([[(1, 510), (1, 6800)]], 2, :told_passes, hop_at(84, 281), joined_ms: 12_300)
+}
+
+test "a pass that isn't believed yet keeps its pace through a hop" {
+  check_late_ends([[(1, 751), (1, 8249)]], 2, :nothing_known, hop_at(10, 250))
+  check_late_ends(
+    [[(47, 26_684), (1, 12_031)], [(1, 500), (1, 500)]],
+    2,
+    :earlier_run,
+    hop_at(10, 2034),
+  )
+  check_late_ends(
+    [[(1, 8021), (1, 500)], [(1, 1645), (1, 2047)]],
+    2,
+    :told_passes,
+    hop_at(10, 1740),
+  )
 }

@@ -18,16 +18,20 @@ pub data Interval { from: F64, to: F64 }
 data Mark { at: F64, offset: Size, steps: Int = 0 }
 
 // An offset that has only risen. Its pace is measured `since` a mark that moves up each time its
-// steps double, so that a slow or a sudden start is soon left out.
-data Climb { start: Size, since: Mark, next_since: Mark, latest: Mark }
+// steps double, so that a slow or a sudden start is soon left out. It may be `left` for a hop.
+data Climb { start: Size, since: Mark, next_since: Mark, latest: Mark, left: Interval? = none }
 
 fn Climb.new(at: F64, offset: Size) -> Climb {
   mark = Mark { at, offset }
   Climb { start: offset, since: mark, next_since: mark, latest: mark }
 }
 
-fn Climb.observe(edit self, interval: Interval, offset: Size) {
-  if offset < @latest.offset { self = Climb.new(interval.to, offset) }
+fn Climb.observe(edit self, interval: Interval, offset: Size, size: Size) {
+  @left = none
+
+  // A leap out of a header that was picked through may be a return to where reading left off.
+  has_leapt = @latest.steps > 0 and not @is_reading(size) and not @leads_to(offset)
+  if offset < @latest.offset or has_leapt { self = Climb.new(interval.to, offset) }
   if offset == @latest.offset { return }
 
   if @latest.steps == 0 { @next_since.at = interval.from }  // Waiting to begin isn't its pace.
@@ -35,14 +39,20 @@ fn Climb.observe(edit self, interval: Interval, offset: Size) {
   if @latest.steps >= 2 * @next_since.steps { @since = replace(edit @next_since, @latest) }
 }
 
+fn Climb.leave(edit self, interval: Interval) { @left = @left else interval }
+
 // Whether it has read on to this offset, and not just returned there from a hop.
 fn Climb.leads_to(self, offset: Size) -> Bool {
   @latest.steps > 0 and offset - @latest.offset <= 2 * (@latest.offset - @start)
 }
 
+fn Climb.is_reading(self, size: Size) -> Bool {
+  @latest.offset - @start > min(size / 1000, min_read_bytes)
+}
+
 // Returns none unless the file is being read.
 fn Climb.unread(self, size: Size, now: F64, pass: Int, is_in_doubt: Bool) -> Unread? {
-  if @latest.offset - @start <= min(size / 1000, min_read_bytes) { return none }
+  if not @is_reading(size) { return none }
 
   seconds = @latest.at - @since.at
   quiet = now - @latest.at
@@ -52,11 +62,19 @@ fn Climb.unread(self, size: Size, now: F64, pass: Int, is_in_doubt: Bool) -> Unr
 
   per_byte = seconds / F64(@latest.offset - @since.offset)
   Unread {
-    seconds: F64(size - @latest.offset) * per_byte - quiet,
+    seconds: @still_needed(F64(size - @latest.offset) * per_byte, now),
     per_pass: F64(size) * per_byte,
     pass,
     is_in_doubt,
   }
+}
+
+// What remains of the seconds that it needed at its latest offset. A hop does none of that work. It
+// may have begun just after a sample, unless there was time to end the file before the next.
+fn Climb.still_needed(self, seconds: F64, now: F64) -> F64 {
+  end = @latest.at + seconds
+  left = @left else return end - now
+  end - if end > left.to { left.from } else { now }
 }
 
 // A move back is measured apart, so that a hop doesn't disturb the pace and a new pass has one.
@@ -65,6 +83,7 @@ pub type Reading {
   place: Place,
   ahead: Climb,
   behind: Climb? = none,
+  leapt_at: F64? = none,  // when it moved on from `place`, until that's believed
   moves: Int = 0,
   jumps: Int = 0,  // moves back, and not to a header
 }
@@ -76,15 +95,31 @@ pub fn Reading.new(size: Size, at: F64, place: Place) -> Reading {
 pub fn Reading.observe(edit self, interval: Interval, place: Place, look: Look) {
   if @moves > 0 and look.has_arrived and look.lowest > @size / 16 { @jumps += 1 }
   @moves += 1
+
+  // Until a file's reading is believed, its place follows a hop to the header.
+  may_be_hop = place.pass == @place.pass
+    and @ahead.is_reading(@size)
+    and look.furthest < min(@size / 16, @ahead.latest.offset)
   @place = place
-  if look.furthest < place.offset {
+
+  // A pass that has just begun may hop to the header too.
+  if edit @behind is some(behind) and behind.is_reading(@size) {
+    if look.furthest <= @size / 16 < behind.latest.offset { return behind.leave(interval) }
+  }
+
+  if look.furthest < place.offset or may_be_hop {
+    @ahead.leave(interval)
     if look.has_arrived { @behind = Climb.new(interval.to, look.furthest) }
-    if edit @behind is some(behind) { behind.observe(interval, look.furthest) }
+    if edit @behind is some(behind) { behind.observe(interval, look.furthest, @size) }
     return
   }
 
   if @behind.take() is some(behind) and behind.leads_to(place.offset) { @ahead = behind }
-  @ahead.observe(interval, place.offset)
+
+  // A move that's believed late took all the time since it began.
+  from = @leapt_at else interval.from
+  @leapt_at = if look.furthest > place.offset { from } else { none }
+  @ahead.observe(Interval { ..interval, from }, place.offset, @size)
 }
 
 pub fn Reading.unread(self, now: F64) -> List<Unread> {
