@@ -48,7 +48,7 @@
 - A watch lasts until every worker has ended, even a daemon that the converter leaves behind. If any
   outlives the converter by 2 seconds, an exit code of 0 isn't taken as proof of success.
 - After a minute with no progress, and three times its longest earlier pause, a converter is called
-  stalled and gets no estimate.
+  stalled and gets no estimate. Nor is one given that would run to over 31 years.
 - When output isn't a terminal, a report is printed after 3 seconds, then each minute, and when the
   forecast changes in kind.
 - `--log`, `--record` and `--history` can't name a file in the input folder, or an input by another of

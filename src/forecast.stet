@@ -3,9 +3,6 @@ import ./gauge { Gauge, Progress, Span, nearly_all }
 import ./reading { Unread }
 import ./runs { Passes, Run, Shape }
 
-// A file may take a little longer than its pace so far suggests.
-const file_margin = 1.1
-
 // What's known of the converter beforehand. `told` is a number of passes that the user gave.
 pub data Knowledge { told: Passes? = none, runs: List<Run> = [] }
 
@@ -21,6 +18,15 @@ pub type Forecast =
   | overdue  // it shows nothing, and has outlasted earlier runs
   | stalled
   | unknown
+
+// Whether it leaves time for this much more reading.
+spec fn Forecast.allows(self, time: Duration) -> Bool {
+  match self {
+    :finish(wait) | :finish_by_size(wait) | :pass_end(wait, _) => wait.longest >= time
+    :between_passes | :closing | :overdue => time <= 0s
+    :stalled | :unknown => true
+  }
+}
 
 pub fn Knowledge.kinds(self) -> List<Text> { @runs.flat_map(run => copy run.kinds) }
 
@@ -63,6 +69,12 @@ pub fn forecast(gauge: Gauge, progress: Progress?, known: Knowledge) -> Forecast
     result is not :finish(_) | :finish_by_size(_)
   }
 
+  // No range ends before a file that's being read can, at the pace that was measured for it. Nor
+  // is reading said to be over.
+  claim every file in gauge.unread() {
+    if not file.is_in_doubt { result.allows(file.left) }
+  }
+
   seen = progress else return by_size(gauge, known)
   shapes = known.shapes(seen.least_passes)
   if shapes.is_empty() { return until_pass_ends(seen, gauge.unread(), known) }
@@ -80,7 +92,7 @@ fn until_finish(
     return :stalled
   }
 
-  for_files = longest_of(shapes.map(shape => seconds_for_files(unread, progress, shape)))
+  for_files = longest_of(shapes.map(shape => time_for_files(unread, progress, shape)))
   wait = range_of(shapes.flat_map(shape => estimates(progress, shape, known)), for_files, progress)
     else return :unknown
   if wait.longest == 0s { :closing } else { :finish(wait) }
@@ -90,8 +102,8 @@ fn until_pass_ends(progress: Progress, unread: [Unread], known: Knowledge) -> Fo
   claim result is not :finish(_) | :finish_by_size(_)
 
   shape = Shape.even(max(max(progress.pass, progress.least_passes), 1))
-  for_files = seconds_for_files(unread, progress, shape)
-  if has_read_all(progress, shape) and progress.quiet_seconds > 0.0 and for_files == 0.0 {
+  for_files = time_for_files(unread, progress, shape)
+  if has_read_all(progress, shape) and progress.quiet_seconds > 0.0 and for_files == 0s {
     return :between_passes
   }
 
@@ -146,24 +158,30 @@ fn estimates(progress: Progress, shape: Shape, known: Knowledge) -> List<F64> {
   seconds
 }
 
-// The seconds that the slowest of the files being read needs, since idle workers can't help with
+// The time that the slowest of the files being read needs, since idle workers can't help with
 // it. If passes are taken to be equally fast, that includes its later ones.
-fn seconds_for_files(unread: [Unread], progress: Progress, shape: Shape) -> F64 {
+fn time_for_files(unread: [Unread], progress: Progress, shape: Shape) -> Duration {
+  claim every file in unread {
+    if not file.is_in_doubt { result >= file.left }
+  }
+
   longest_of(unread.map(file => {
     is_beyond_the_end = file.pass > shape.passes and has_read_all(progress, shape)
-    if file.is_in_doubt and is_beyond_the_end { return 0.0 }
+    if file.is_in_doubt and is_beyond_the_end { return 0s }
 
     pass = if progress.is_pass_counted { file.pass } else { max(file.pass, progress.pass) }
     later_passes = if shape.is_even() { max(shape.passes - pass, 0) } else { 0 }
-    file.seconds + F64(later_passes) * file.per_pass
+    file.left + max(file.per_pass * later_passes, 0s)
   }))
 }
 
-fn longest_of(seconds: [F64]) -> F64 { max(seconds.max_by(value => value) else 0.0, 0.0) }
+fn longest_of(times: [Duration]) -> Duration { max(times.max() else 0s, 0s) }
 
 // Widens the estimates, and by more if few samples, or a short time, are stretched over a long
 // wait. `for_files` only moves the late end, since a worker may speed up as the others finish.
-fn range_of(estimates: [F64], for_files: F64, progress: Progress) -> Wait? {
+fn range_of(estimates: [F64], for_files: Duration, progress: Progress) -> Wait? {
+  claim if result is some(wait) { wait.longest >= for_files }
+
   span = try span_of(estimates)
   watched = (try progress.over_watch.first()).seconds
   unwatched_share = max(span.high, 0.0) / (max(span.high, 0.0) + watched)
@@ -172,7 +190,7 @@ fn range_of(estimates: [F64], for_files: F64, progress: Progress) -> Wait? {
   // Progress is only seen in steps, so it may be a step or two ahead of what's known.
   step = watched / F64(progress.advances)
   early = span.low / margin - 2.0 * step - progress.undecided_seconds
-  wait_between(early, max(span.high * margin, for_files * file_margin))
+  wait_between(early, span.high * margin, for_files)
 }
 
 fn by_size(gauge: Gauge, known: Knowledge) -> Forecast {
@@ -183,9 +201,9 @@ fn by_size(gauge: Gauge, known: Knowledge) -> Forecast {
   bytes = gauge.tracker.scope(known.kinds()).bytes
   lengths =
     span_of(known.runs.map(run => run.seconds * bytes / run.input_bytes)) else return :unknown
-  for_files = longest_of(gauge.unread().map(file => file.seconds))
-  late = max(lengths.high / 0.75 - gauge.age(), for_files * file_margin)
-  wait = wait_between(lengths.low * 0.75 - gauge.age(), late) else return :unknown
+  for_files = longest_of(gauge.unread().map(file => file.left))
+  late = lengths.high / 0.75 - gauge.age()
+  wait = wait_between(lengths.low * 0.75 - gauge.age(), late, for_files) else return :unknown
   if wait.longest == 0s { :overdue } else { :finish_by_size(wait) }
 }
 
@@ -194,7 +212,11 @@ fn span_of(values: [F64]) -> Span? {
 }
 
 // A time that has already passed leaves no wait. Returns none for one that's too long to state.
-fn wait_between(low: F64, high: F64) -> Wait? {
+// A file may take a tenth longer than its pace so far suggests.
+fn wait_between(low: F64, high: F64, for_files: Duration) -> Wait? {
+  claim if result is some(wait) { wait.longest >= for_files }
+
   shortest = max(try Duration.from_float_seconds(low), 0s)
-  Wait { shortest, longest: max(try Duration.from_float_seconds(high), shortest) }
+  late = max(try Duration.from_float_seconds(high), for_files + for_files / 10)
+  if late >= forever { none } else { Wait { shortest, longest: max(late, shortest) } }
 }

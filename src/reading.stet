@@ -8,9 +8,9 @@ const min_read_bytes = 1 << 20
 // A file that has stood still for this long, and for three of its usual steps, is just held open.
 const min_idle_seconds = 60.0
 
-// What a file still needs at its own pace: `seconds` to end this pass, and `per_pass` for another.
+// What a file still needs at its own pace: `left` to end this pass, and `per_pass` for another.
 // It's in doubt if it has gone back, and so may not be in this pass at all.
-pub data Unread { seconds: F64, per_pass: F64, pass: Int, is_in_doubt: Bool }
+pub data Unread { left: Duration, per_pass: Duration, pass: Int, is_in_doubt: Bool }
 
 // The times of two samples in a row.
 pub data Interval { from: F64, to: F64 }
@@ -62,12 +62,14 @@ fn Climb.unread(self, size: Size, now: F64, pass: Int, is_in_doubt: Bool) -> Unr
 
   per_byte = seconds / F64(@latest.offset - @since.offset)
   Unread {
-    seconds: @still_needed(F64(size - @latest.offset) * per_byte, now),
-    per_pass: F64(size) * per_byte,
+    left: duration_of(@still_needed(F64(size - @latest.offset) * per_byte, now)),
+    per_pass: duration_of(F64(size) * per_byte),
     pass,
     is_in_doubt,
   }
 }
+
+fn duration_of(seconds: F64) -> Duration { Duration.from_float_seconds(seconds) else forever }
 
 // What remains of the seconds that it needed at its latest offset. A hop does none of that work. It
 // may have begun just after a sample, unless there was time to end the file before the next.

@@ -11,7 +11,7 @@ fn left_after(offsets: [Size]) -> List<F64> {
     )
   }
 
-  reading.unread(F64(offsets.size - 1)).map(unread => unread.seconds.round())
+  reading.unread(F64(offsets.size - 1)).map(unread => unread.left.float_seconds().round())
 }
 
 fn megabytes(counts: [Size]) -> List<Size> { counts.map(count => count * 1_000_000) }

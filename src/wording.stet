@@ -42,9 +42,17 @@ fn rounding_step(length: Duration) -> Duration {
 }
 
 // The ends are rounded outward, so the words never promise more than the estimate does.
+fn rounded(left: Wait) -> (Duration, Duration) {
+  claim if left.longest <= forever { result.0 <= left.shortest and result.1 >= left.longest }
+
+  (
+    left.shortest.round_down(rounding_step(left.shortest)),
+    left.longest.round_up(rounding_step(left.longest)),
+  )
+}
+
 pub fn wait(left: Wait, clock: WallClock?) -> Text {
-  shortest = left.shortest.round_down(rounding_step(left.shortest))
-  longest = left.longest.round_up(rounding_step(left.longest))
+  (shortest, longest) = rounded(left)
   lengths = if shortest == 0s {
     "within {duration(longest)}"
   } else {
