@@ -2,6 +2,10 @@
 import ./gauge { Gauge, Progress, Span, nearly_all }
 import ./reading { Unread }
 import ./runs { Passes, Run, Shape }
+import ./timeline { Stretch }
+
+// A longer wait, of over 31 years, isn't stated.
+const max_seconds = 1e9
 
 // What's known of the converter beforehand. `told` is a number of passes that the user gave.
 pub data Knowledge { told: Passes? = none, runs: List<Run> = [] }
@@ -33,6 +37,9 @@ pub fn Knowledge.kinds(self) -> List<Text> { @runs.flat_map(run => copy run.kind
 // The ways that this run may go, given that it makes at least `least_passes`.
 pub fn Knowledge.shapes(self, least_passes: Int) -> List<Shape> {
   claim every shape in result { shape.passes >= least_passes and @vouches_for(shape.passes) }
+  claim every passes: Int {
+    if passes >= least_passes and @vouches_for(passes) { not result.is_empty() }
+  }
 
   var shapes = List<Shape>()
   for run in @runs {
@@ -69,6 +76,18 @@ pub fn forecast(gauge: Gauge, progress: Progress?, known: Knowledge) -> Forecast
     result is not :finish(_) | :finish_by_size(_)
   }
 
+  // With a number of passes that still fits, and a pace to go by, there is a finishing time.
+  claim every passes: Int {
+    if progress is some(seen) and passes >= seen.least_passes and known.vouches_for(passes) {
+      fitting = known.shapes(seen.least_passes)
+      left = all_estimates(seen, fitting, known)
+      if not seen.is_stalled
+          and is_enough(seen, left, slowest_file(gauge.unread(), seen, fitting)) {
+        result is :finish(_)
+      }
+    }
+  }
+
   // No range ends before a file that's being read can, at the pace that was measured for it. Nor
   // is reading said to be over.
   claim every file in gauge.unread() {
@@ -82,20 +101,48 @@ pub fn forecast(gauge: Gauge, progress: Progress?, known: Knowledge) -> Forecast
   until_finish(seen, gauge.unread(), shapes, known)
 }
 
+// Whether progress has been watched for a second, and at that pace the seconds that are `left` come
+// to one or more. No figure may be over three years.
+spec fn is_enough(progress: Progress, left: [F64], for_files: Duration) -> Bool {
+  progress.advances >= 1
+    and progress.over_watch.first() is some(watched)
+    and 1.0 <= watched.seconds <= 1e8
+    and 0.0 <= progress.undecided_seconds <= 1e8
+    and (any seconds in left { seconds >= 1.0 })
+    and (every seconds in left { -1e8 <= seconds <= 1e8 })
+    and 0s <= for_files <= 100_000_000s
+}
+
 fn until_finish(
   progress: Progress,
   unread: [Unread],
   shapes: [Shape],
   known: Knowledge,
 ) -> Forecast {
+  claim if not progress.is_stalled
+      and is_enough(
+        progress,
+        all_estimates(progress, shapes, known),
+        slowest_file(unread, progress, shapes),
+      ) {
+    result is :finish(_)
+  }
+
   if progress.is_stalled and not shapes.any(shape => has_read_all(progress, shape)) {
     return :stalled
   }
 
-  for_files = longest_of(shapes.map(shape => time_for_files(unread, progress, shape)))
-  wait = range_of(shapes.flat_map(shape => estimates(progress, shape, known)), for_files, progress)
-    else return :unknown
+  for_files = slowest_file(unread, progress, shapes)
+  wait = range_of(all_estimates(progress, shapes, known), for_files, progress) else return :unknown
   if wait.longest == 0s { :closing } else { :finish(wait) }
+}
+
+fn all_estimates(progress: Progress, shapes: [Shape], known: Knowledge) -> List<F64> {
+  shapes.flat_map(shape => estimates(progress, shape, known))
+}
+
+fn slowest_file(unread: [Unread], progress: Progress, shapes: [Shape]) -> Duration {
+  longest_of(shapes.map(shape => time_for_files(unread, progress, shape)))
 }
 
 fn until_pass_ends(progress: Progress, unread: [Unread], known: Knowledge) -> Forecast {
@@ -129,6 +176,14 @@ pub fn may_read_others(progress: Progress, known: Knowledge) -> Bool {
 // The seconds that are left, for each mix of what's uncertain: the size of the job, the work that's
 // done and the pace.
 fn estimates(progress: Progress, shape: Shape, known: Knowledge) -> List<F64> {
+  // For passes of equal speed, any pace gives an estimate.
+  claim every pace in progress.over_pass {
+    if shape.times == [0.0, 1.0]
+        and is_pace_in(shape.folders_read * progress.scope.bytes, progress.done.low, pace) {
+      not result.is_empty()
+    }
+  }
+
   scope = progress.scope
   is_all_read = has_read_all(progress, shape)
   may_grow = may_read_others(progress, known) and not is_all_read
@@ -144,18 +199,27 @@ fn estimates(progress: Progress, shape: Shape, known: Knowledge) -> List<F64> {
   for folder_bytes in [scope.bytes, largest] {
     work = shape.folders_read * folder_bytes
     for done in [progress.done.low, progress.done.high] {
-      reached = shape.time_at(done / work)
       for pace in paces {
-        // This share of a run has taken `pace.seconds`, and the rest should take its share too.
-        share = reached - shape.time_at((min(done, work) - pace.bytes) / work)
-        if share > 0.0 {
-          seconds.push((pace.seconds - closing) / share * (1.0 - reached) - closing)
-        }
+        if estimate(shape, work, done, pace, closing) is some(left) { seconds.push(left) }
       }
     }
   }
 
   seconds
+}
+
+// Whether the pace was measured over a millionth of the work or more, out of what's done so far.
+spec fn is_pace_in(work: F64, done: F64, pace: Stretch) -> Bool {
+  1.0 <= work <= 1e20 and 0.0 <= done <= work and work * 1e-6 <= pace.bytes <= done
+}
+
+// A share of a run has taken `pace.seconds`, and the rest should take its share too.
+fn estimate(shape: Shape, work: F64, done: F64, pace: Stretch, closing: F64) -> F64? {
+  claim if shape.times == [0.0, 1.0] and is_pace_in(work, done, pace) { result is not none }
+
+  reached = shape.time_at(done / work)
+  share = reached - shape.time_at((min(done, work) - pace.bytes) / work)
+  if share > 0.0 { (pace.seconds - closing) / share * (1.0 - reached) - closing } else { none }
 }
 
 // The time that the slowest of the files being read needs, since idle workers can't help with
@@ -181,6 +245,7 @@ fn longest_of(times: [Duration]) -> Duration { max(times.max() else 0s, 0s) }
 // wait. `for_files` only moves the late end, since a worker may speed up as the others finish.
 fn range_of(estimates: [F64], for_files: Duration, progress: Progress) -> Wait? {
   claim if result is some(wait) { wait.longest >= for_files }
+  claim if is_enough(progress, estimates, for_files) { result is some(wait) and wait.longest > 0s }
 
   span = try span_of(estimates)
   watched = (try progress.over_watch.first()).seconds
@@ -215,8 +280,15 @@ fn span_of(values: [F64]) -> Span? {
 // A file may take a tenth longer than its pace so far suggests.
 fn wait_between(low: F64, high: F64, for_files: Duration) -> Wait? {
   claim if result is some(wait) { wait.longest >= for_files }
+  claim if low < 1e9 and high < 1e9 and for_files < forever {
+    result is some(wait) and if high >= 1.0 { wait.longest > 0s }
+  }
 
-  shortest = max(try Duration.from_float_seconds(low), 0s)
-  late = max(try Duration.from_float_seconds(high), for_files + for_files / 10)
-  if late >= forever { none } else { Wait { shortest, longest: max(late, shortest) } }
+  if not (low < max_seconds and high < max_seconds and for_files < forever) { return none }
+  shortest = wait_of(low)
+  Wait { shortest, longest: max(max(wait_of(high), shortest), for_files + for_files / 10) }
+}
+
+fn wait_of(seconds: F64) -> Duration {
+  (seconds * 1e6).round().to_int_clamped(0, forever.micros()) * 1us
 }

@@ -251,3 +251,29 @@ test "a pass that isn't believed yet keeps its pace through a hop" {
     hop_at(10, 1740),
   )
 }
+
+test "with its passes known, a converter has a finishing time all along, and is remembered" (
+  files: Files,
+  paces: Paces,
+  is_file_by_file: Bool,
+  hop_every: Period?,
+  is_told: Bool,
+) {
+  converter = Converter {
+    files,
+    seconds_per_file: paces.map(pace => pace),
+    is_file_by_file,
+    hop_every: hop_every.map(period => period),
+  }
+
+  learned = having_watched([converter])
+  expect learned.runs.first()?.shape?.passes == paces.size
+
+  known = if is_told { Knowledge { told: paces.size } } else { learned }
+  samples = converter.samples()
+  var gauge = converter.watch(until: 9)
+  for sample in samples[10..] {
+    gauge.observe(sample)
+    expect forecast(gauge, gauge.progress(known.kinds()), known) is :finish(_)
+  }
+}
