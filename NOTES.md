@@ -36,6 +36,8 @@
 - A pass over the folder is under way once the one before it has reached nearly every file, and the
   converter has come back to a file from others and read on past its header. From then on, each file
   that it opens belongs to that pass. A file that's read again at once has a pass of its own.
+- While offsets stand still or move only in headers, a pass that's inferred doesn't rise, unless the
+  reading that's counted is a sixteenth of the folder into a later one. No headers hold more than that.
 - An open file's own pace only moves the late end of a range, since its worker may speed up as the
   others finish. A file has a pace once it has moved by 1 MiB or a thousandth of its size, and loses
   it after standing still for a minute and three of its usual steps. Time at its header brings its

@@ -65,6 +65,7 @@ pub type Gauge {
   last_move: F64 = 0.0,
   last_gap: F64 = 0.0,
   lapsed_seconds: F64 = 0.0,    // when the watcher wasn't looking, as after Ctrl-Z
+  held_pass: Int? = none,       // what was last shown, while offsets stay in headers
   rereads_early: Bool = false,  // whether it read a file again before it had been to most
 }
 
@@ -90,6 +91,8 @@ pub fn Gauge.new(setup: Setup, first: Sample) -> Gauge {
 }
 
 pub fn Gauge.observe(edit self, sample: Sample) {
+  @held_pass = if @tracker.stays_in_headers(sample.handles) { @pass_to_hold() } else { none }
+
   had_reread = @tracker.files_followed(2) > 0
   @tracker.observe(sample.handles)
   if not had_reread and @tracker.files_followed(2) > 0 {
@@ -108,6 +111,14 @@ pub fn Gauge.observe(edit self, sample: Sample) {
   @place_joined_files()
   @readings.retain((name, _) => @tracker.is_open(name))
   if not @tracker.looks.is_empty() { @follow_moves(interval) }
+}
+
+fn Gauge.pass_to_hold(self) -> Int { @held_pass else @progress([])?.pass else 1 }
+
+// While offsets stay in headers, an inferred pass only rises by more reading than they all hold.
+fn Gauge.believed_pass(self, inferred: Int, bytes: F64, scope: Scope) -> Int {
+  held = @held_pass else return inferred
+  min(inferred, max(held, pass_at(bytes - scope.bytes / 16.0, scope)))
 }
 
 fn Gauge.follow_skims(edit self) {
@@ -241,12 +252,13 @@ fn Gauge.progress_by_offsets(self, scope: Scope) -> Progress? {
   usual_pass = @tracker.usual_pass()
   is_file_by_file = @is_file_by_file()
   is_pass_counted = (@has_seen_all() or is_file_by_file) and not @has_skims()
-  pass = if is_pass_counted or is_file_by_file {
+  inferred = if is_pass_counted or is_file_by_file {
     file_pass
   } else {
     max(file_pass, @inferred_pass(current, done, scope))
   }
 
+  pass = max(@place(current).pass, @believed_pass(inferred, done.low, scope))
   pass_start = if is_file_by_file { 0.0 } else { F64(pass - 1) * scope.bytes }
 
   quiet_seconds = @now - @last_move
@@ -261,7 +273,7 @@ fn Gauge.progress_by_offsets(self, scope: Scope) -> Progress? {
     is_pass_counted,
     is_file_by_file,
     least_passes: max(
-      max(file_pass, usual_pass),
+      max(min(file_pass, pass), usual_pass),
       max(passes_needed(done, scope), if @follows_quick_pass(pass, scope) { pass } else { 1 }),
     ),
     over_watch: paces(@by_offsets, until, seen),
@@ -323,7 +335,7 @@ fn Gauge.progress_by_reads(self, scope: Scope, reads: Timeline) -> Progress? {
   is_unusually_quiet = quiet_seconds > max(min_pace_seconds, 3.0 * reads.longest_gap)
   if is_unusually_quiet and read < scope.bytes / 2.0 { return none }
 
-  pass = pass_at(0.98 * read, scope)
+  pass = @believed_pass(pass_at(0.98 * read, scope), read, scope)
   Progress {
     basis: :read_count,
     has_skims: false,

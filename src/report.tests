@@ -173,6 +173,64 @@ test "after any order of reading, looking at headers never raises the pass" (
   })
 }
 
+type ManyFiles = Int where 4 <= it <= 12
+type QuickMs = Int where 20 <= it <= 700
+type LookMs = Int where 100 <= it <= 2000
+type HeaderBytes = Int where 1 <= it <= recording / 17
+type Percent = Int where 0 <= it <= 80
+
+// Why a converter's pass has to be inferred.
+type Handicap =
+  | quick_files(percent: Percent, QuickMs)
+  | all_quick(QuickMs)
+  | joined(Percent, shows_count: Bool)
+
+// Watches one pass, and then a look at each header.
+fn check_last_looks(files: ManyFiles, handicap: Handicap, look_ms: LookMs, header: HeaderBytes) {
+  var legs = List.filled_by(files, file => {
+    ms = match handicap {
+      :quick_files(percent, quick_ms) if 100 * file <= percent * files => Int(quick_ms)
+      :all_quick(quick_ms) => Int(quick_ms)
+      else => 5000
+    }
+
+    Leg { file, ms, to: recording }
+  })
+
+  legs += List.filled_by(files, file => Leg { file, ms: look_ms, to: header })
+  var plan = Plan { sizes: List.filled(files, recording), workers: [legs], shows_count: true }
+  if handicap is :joined(percent, shows_count) {
+    plan.joined_ms = 50 * files * percent
+    plan.shows_count = shows_count
+  }
+
+  var highest = 1
+  _ = plan.watch((gauge, truth) => {
+    pass = pass_shown(gauge) else return
+    if truth.places[0].leg.to == recording { highest = max(highest, pass) }
+    expect pass <= highest
+  })
+}
+
+test "nor does it raise a pass that's inferred" (
+  files: ManyFiles,
+  handicap: Handicap,
+  look_ms: LookMs,
+  header: HeaderBytes,
+) {
+  check_last_looks(files, handicap, look_ms, header)
+}
+
+test "a look at the header of a file that went by quickly isn't pass 2" {
+  check_last_looks(8, each(:quick_files(50, 200), :all_quick(200)), 1500, 4096)
+}
+
+test "nor are quick looks after an attach" { check_last_looks(8, :joined(50, false), 500, 4096) }
+
+test "nor is the count of bytes read from large headers" {
+  check_last_looks(12, :all_quick(400), 200, 5_000_000)
+}
+
 type Three = Int where 0 <= it <= 2
 type Gap = F64 where 0.0 <= it <= 1e7
 type Eighths = Int where 0 <= it <= 9

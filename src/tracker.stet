@@ -81,6 +81,14 @@ pub fn Tracker.is_long_visit(self, name: Str) -> Bool {
 
 pub fn Tracker.sweep(self, name: Str) -> Sweep { @sweeps.get(name) else panic("it's an input") }
 
+// Whether no offset has moved since the last sample, except in a header.
+pub fn Tracker.stays_in_headers(self, handles: [Handle]) -> Bool {
+  handles.all(handle => {
+    handle.offset <= @sweep(handle.file).header_bytes()
+      or motion(@descriptors.get((handle.pid, handle.fd)), handle) is :still
+  })
+}
+
 // Every handle has to name an input.
 pub fn Tracker.observe(edit self, handles: [Handle]) {
   looks = @compare_descriptors(handles)
