@@ -90,7 +90,26 @@ pub fn Gauge.new(setup: Setup, first: Sample) -> Gauge {
   gauge
 }
 
+// Whether no later pass than this is being shown or is under way, and no file has been read in one.
+spec fn Gauge.is_within(self, pass: Int, shown: Int) -> Bool {
+  shown <= pass and @rounds.is_within(pass)
+}
+
+// The pass that the reading has got to, less all that headers could hold.
+spec fn Progress.pass_by_amount(self) -> Int {
+  pass_at((if @basis is :offsets { @done.low } else { @done.high }) - @scope.bytes / 16.0, @scope)
+}
+
 pub fn Gauge.observe(edit self, sample: Sample) {
+  // Hops to headers, however many, stay within the passes that were reached before them. The claim
+  // on `progress` carries that on to what's shown.
+  claim every pass: Int {
+    if (old @tracker).is_hop(sample.handles)
+        and (old self).is_within(pass, (old @held_pass) else (old self).progress([])?.pass else 1) {
+      @held_pass is some(held) and @is_within(pass, held)
+    }
+  }
+
   @held_pass = if @tracker.stays_in_headers(sample.handles) { @pass_to_hold() } else { none }
 
   had_reread = @tracker.files_followed(2) > 0
@@ -152,6 +171,13 @@ pub fn Gauge.clarity(self) -> Clarity {
 }
 
 fn Gauge.follow_moves(edit self, interval: Interval) {
+  claim every pass: Int {
+    if (old @rounds).is_within(pass)
+        and every name, look in @tracker.looks { @tracker.is_in_header(name, look.furthest) } {
+      @rounds.is_within(pass)
+    }
+  }
+
   @last_move = @now
   @rounds.count_move()
   whole_pass = nearly_all * @tracker.scope([]).bytes - @skimmed - @bytes_missed()
@@ -217,6 +243,19 @@ pub fn Gauge.age(self) -> F64 { (@joined_after else 0.0) + @now }
 // Returns none if nothing that's been seen measures progress. `kinds` are the kinds of file that
 // this converter is known to read.
 pub fn Gauge.progress(self, kinds: [Text]) -> Progress? {
+  // After a hop, only the amount that has been read can show a later pass, on any basis.
+  claim every pass: Int {
+    if result is some(progress) and @held_pass is some(held) and @is_within(pass, held) {
+      progress.pass <= max(pass, progress.pass_by_amount())
+    }
+  }
+
+  // By offsets, the pass is at least the current file's, and the run is held to make that many.
+  claim if result is some(progress) and progress.basis is :offsets {
+    @tracker.current is some(name)
+      and min(progress.pass, progress.least_passes) >= @place(name).pass
+  }
+
   scope = @tracker.scope(kinds)
   if scope.bytes == 0.0 { return none }
   match @clarity() {
@@ -362,7 +401,13 @@ fn paces(timeline: Timeline, until: F64, bytes: F64) -> List<Stretch> {
 }
 
 // The pass that `bytes` of work falls in, if each pass covers the whole folder.
-fn pass_at(bytes: F64, scope: Scope) -> Int { whole((bytes / scope.bytes).ceil()) }
+fn pass_at(bytes: F64, scope: Scope) -> Int {
+  spec folders = bytes / scope.bytes
+  claim if folders <= 1.0 { result == 1 }
+  claim if 1.0 < folders <= 1e9 { folders - 1e-5 <= F64(result) <= folders + 1.00001 }
+
+  whole((bytes / scope.bytes).ceil())
+}
 
 // A tenth of a pass too many is put down to rereading.
 fn passes_needed(done: Span, scope: Scope) -> Int { whole((done.low / scope.bytes - 0.1).ceil()) }

@@ -53,10 +53,20 @@ fn file_text(gauge: Gauge, progress: Progress?) -> Text {
   "{name}, {percent(F64(place.offset), bytes)}% of {size}{doubt}{others}"
 }
 
+// A pass that's only inferred may overshoot.
+fn pass_to_show(progress: Progress, shapes: [Shape]) -> Int {
+  claim result <= progress.pass
+  claim if every shape in shapes { shape.passes >= progress.least_passes } {
+    result >= min(progress.pass, progress.least_passes)
+  }
+
+  min(progress.pass, shapes.map(shape => Int(shape.passes)).max() else progress.pass)
+}
+
 fn pass_rows(progress: Progress?, shapes: [Shape], known: Knowledge) -> List<Row> {
   seen = progress else return [Row { label: "Pass", text: "unknown" }]
   most = shapes.map(shape => Int(shape.passes)).max()
-  pass = min(seen.pass, most else seen.pass)  // A pass that's only inferred may overshoot.
+  pass = pass_to_show(seen, shapes)
   about = if seen.is_pass_counted { "" } else { "about " }
 
   passes = most else max(pass, seen.least_passes)

@@ -29,6 +29,11 @@ pub type Rounds {
 
 pub fn Rounds.new() -> Rounds { Rounds {} }
 
+// Whether no file is in a later pass than this, and none is under way.
+pub spec fn Rounds.is_within(self, pass: Int) -> Bool {
+  1 <= pass and @under_way <= pass and every _, turn in @turns { turn.pass <= pass }
+}
+
 // Call this before observing the looks of a sample that has any.
 pub fn Rounds.count_move(edit self) { @moves += 1 }
 
@@ -40,6 +45,11 @@ pub fn Rounds.observe(edit self, name: Str, look: Look, sweep: Sweep, whole_pass
   // It's never taken back.
   claim @under_way >= old @under_way
 
+  // A look at a header takes nothing to a later pass.
+  claim every pass: Int {
+    if look.furthest <= sweep.header_bytes() and (old self).is_within(pass) { @is_within(pass) }
+  }
+
   edit turn = @turns.get_or_insert(name, Turn { is_taken_up: true })
   if look.has_arrived and sweep.is_put_down() and @moves - turn.last_move > moves_to_be_away {
     turn.is_taken_up = true
@@ -48,7 +58,7 @@ pub fn Rounds.observe(edit self, name: Str, look: Look, sweep: Sweep, whole_pass
   turn.last_move = @moves
   turn.offset = look.lowest
   readings = if sweep.pass == 1 and not sweep.is_past_header() { 0 } else { sweep.pass }
-  if readings <= turn.readings { return }
+  if readings <= turn.readings or look.furthest <= sweep.header_bytes() { return }
 
   if turn.belongs_to(@under_way) {
     turn.pass = @under_way
@@ -75,6 +85,10 @@ fn Turn.next_pass(self, under_way: Int) -> Int { min(@pass + 1, max(@readings + 
 
 // The file has to have been observed.
 pub fn Rounds.place(self, name: Str, sweep: Sweep) -> Place {
+  claim every pass: Int {
+    if @is_within(pass) { result.pass <= pass }
+  }
+
   turn = @turns.get(name) else panic("it has been observed")
   if turn.belongs_to(@under_way) { return Place { pass: @under_way, offset: turn.offset } }
 

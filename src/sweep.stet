@@ -30,7 +30,11 @@ pub type Sweep {
 pub fn Sweep.new(size: Size) -> Sweep { Sweep { size } }
 
 // How much of the file's start may be a header.
-pub fn Sweep.header_bytes(self) -> Size { min(@size / 16, max_header_bytes) }
+pub fn Sweep.header_bytes(self) -> Size {
+  claim result == min(@size / 16, 64 * 1024 * 1024)
+
+  min(@size / 16, max_header_bytes)
+}
 
 // The longest move that's believed at first sight.
 fn Sweep.longest_step(self) -> Int { max(4 * @stride, @header_bytes()) }

@@ -83,14 +83,33 @@ pub fn Tracker.sweep(self, name: Str) -> Sweep { @sweeps.get(name) else panic("i
 
 // Whether no offset has moved since the last sample, except in a header.
 pub fn Tracker.stays_in_headers(self, handles: [Handle]) -> Bool {
+  claim result == @is_hop(handles)
+
   handles.all(handle => {
     handle.offset <= @sweep(handle.file).header_bytes()
       or motion(@descriptors.get((handle.pid, handle.fd)), handle) is :still
   })
 }
 
+pub spec fn Tracker.is_hop(self, handles: [Handle]) -> Bool {
+  every handle in handles {
+    @is_in_header(handle.file, handle.offset)
+      or (@descriptors.get((handle.pid, handle.fd)) is some(last)
+        and last.file == handle.file
+        and last.offset == handle.offset)
+  }
+}
+
+pub spec fn Tracker.is_in_header(self, name: Str, offset: Int) -> Bool {
+  @sweeps.get(name) is some(sweep) and offset <= sweep.header_bytes()
+}
+
 // Every handle has to name an input.
 pub fn Tracker.observe(edit self, handles: [Handle]) {
+  claim if (old self).is_hop(handles) {
+    every name, look in @looks { @is_in_header(name, look.furthest) }
+  }
+
   looks = @compare_descriptors(handles)
   for name, look in looks {
     @change_sweep(name, sweep => sweep.observe(look))
@@ -111,6 +130,10 @@ pub fn Tracker.observe(edit self, handles: [Handle]) {
 
 // Returns what moved in each file, and remembers the descriptors for the next sample.
 fn Tracker.compare_descriptors(edit self, handles: [Handle]) -> Map<Text, Look> {
+  claim if (old self).is_hop(handles) {
+    every name, look in result { @is_in_header(name, look.furthest) }
+  }
+
   var looks = Map<Text, Look>()
   for handle in handles {
     moved = motion(@descriptors.get((handle.pid, handle.fd)), handle)
