@@ -100,6 +100,15 @@ spec fn Progress.pass_by_amount(self) -> Int {
   pass_at((if @basis is :offsets { @done.low } else { @done.high }) - @scope.bytes / 16.0, @scope)
 }
 
+// Whether each file whose offsets have just shown another reading has left pass 1.
+spec fn Gauge.counts_rereadings(self, before: Rounds) -> Bool {
+  every name, look in @tracker.looks {
+    if @tracker.sweeps.get(name) is some(sweep) and before.is_read_again(name, look, sweep) {
+      @rounds.pass_of(name) >= 2
+    }
+  }
+}
+
 pub fn Gauge.observe(edit self, sample: Sample) {
   // Hops to headers, however many, stay within the passes that were reached before them. The claim
   // on `progress` carries that on to what's shown.
@@ -109,6 +118,8 @@ pub fn Gauge.observe(edit self, sample: Sample) {
       @held_pass is some(held) and @is_within(pass, held)
     }
   }
+
+  claim @counts_rereadings(old @rounds)
 
   @held_pass = if @tracker.stays_in_headers(sample.handles) { @pass_to_hold() } else { none }
 
@@ -178,10 +189,23 @@ fn Gauge.follow_moves(edit self, interval: Interval) {
     }
   }
 
+  claim @counts_rereadings(old @rounds)
+
   @last_move = @now
   @rounds.count_move()
   whole_pass = nearly_all * @tracker.scope([]).bytes - @skimmed - @bytes_missed()
   for name, look in @tracker.looks {
+    invariant every file, seen in @tracker.looks {
+      if @tracker.sweeps.get(file) is some(sweep)
+          and (old @rounds).is_read_again(file, seen, sweep) {
+        if _rest.has(file) {
+          @rounds.is_read_again(file, seen, sweep)
+        } else {
+          @rounds.pass_of(file) >= 2
+        }
+      }
+    }
+
     @rounds.observe(name, look, @tracker.sweep(name), whole_pass)
   }
 

@@ -34,6 +34,13 @@ pub spec fn Rounds.is_within(self, pass: Int) -> Bool {
   1 <= pass and @under_way <= pass and every _, turn in @turns { turn.pass <= pass }
 }
 
+pub spec fn Rounds.pass_of(self, name: Str) -> Int { @turns.get(name)?.pass else 1 }
+
+// Whether `sweep` has just shown one more reading of a file that has been read before.
+pub spec fn Rounds.is_read_again(self, name: Str, look: Look, sweep: Sweep) -> Bool {
+  @turns.get(name) is some(turn) and turn.is_read_again(look, sweep)
+}
+
 // Call this before observing the looks of a sample that has any.
 pub fn Rounds.count_move(edit self) { @moves += 1 }
 
@@ -48,6 +55,26 @@ pub fn Rounds.observe(edit self, name: Str, look: Look, sweep: Sweep, whole_pass
   // A look at a header takes nothing to a later pass.
   claim every pass: Int {
     if look.furthest <= sweep.header_bytes() and (old self).is_within(pass) { @is_within(pass) }
+  }
+
+  // When a file's offsets show another reading, it joins the pass that's under way, or else goes on
+  // to its next. Either way it has left pass 1.
+  claim if (old @turns).get(name) is some(was) and was.is_read_again(look, sweep) {
+    pass = @pass_of(name)
+    pass >= 2 and (pass == @under_way or pass > min(was.pass, was.readings))
+  }
+
+  // If the converter came back to it from others, and the pass before is over, that pass is under
+  // way.
+  claim if (old @turns).get(name) is some(was)
+      and was.is_read_again(look, sweep)
+      and was.is_taken_up {
+    pass = @pass_of(name)
+    if ((old @bytes_in_pass).get(pass - 1) else 0.0) >= whole_pass { @under_way >= pass }
+  }
+
+  claim every other: Text {
+    other == name or @turns.get(other) == (old @turns).get(other)
   }
 
   edit turn = @turns.get_or_insert(name, Turn { is_taken_up: true })
@@ -77,6 +104,10 @@ pub fn Rounds.observe(edit self, name: Str, look: Look, sweep: Sweep, whole_pass
   @bytes_in_pass.get_or_insert(turn.pass, 0.0) += F64(sweep.size)
 }
 
+spec fn Turn.is_read_again(self, look: Look, sweep: Sweep) -> Bool {
+  @pass >= 1 and 1 <= @readings < sweep.pass and look.furthest > sweep.header_bytes()
+}
+
 fn Turn.belongs_to(self, pass: Int) -> Bool { @is_taken_up and pass > max(@round, 1) }
 
 // A file that was first read during pass 2 may have had a worker that lagged, so reading it again
@@ -88,6 +119,8 @@ pub fn Rounds.place(self, name: Str, sweep: Sweep) -> Place {
   claim every pass: Int {
     if @is_within(pass) { result.pass <= pass }
   }
+
+  claim result.pass == @pass_of(name) or (result.pass == @under_way and @under_way >= 2)
 
   turn = @turns.get(name) else panic("it has been observed")
   if turn.belongs_to(@under_way) { return Place { pass: @under_way, offset: turn.offset } }

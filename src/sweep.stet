@@ -3,6 +3,8 @@
 // One offset never settles anything. A move back may be a hop to the header, and a leap forward may
 // be a look at an index, so each is believed only once the converter has read on from there.
 
+part rereading
+
 const max_header_bytes = 64 << 20
 
 // The offsets that moved in one file since the last sample. Workers may share a file, so there can

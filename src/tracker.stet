@@ -42,7 +42,7 @@ data Moves {
 data Kind { bytes: F64 = 0.0, files: Int = 0, is_opened: Bool = false }
 
 pub type Tracker {
-  sweeps: Map<Text, Sweep>,
+  pub readonly sweeps: Map<Text, Sweep>,
   kinds: Map<Text, Kind>,
   descriptors: Map<(Int, Int), Handle> = Map(),
   visits: Map<Text, Int> = Map(),              // each open file's moves since it was opened
@@ -104,14 +104,51 @@ pub spec fn Tracker.is_in_header(self, name: Str, offset: Int) -> Bool {
   @sweeps.get(name) is some(sweep) and offset <= sweep.header_bytes()
 }
 
+// Whether `looks` are only of open files, and have the move of each file's only descriptor.
+spec fn Tracker.is_seen_in(self, handles: [Handle], looks: Map<Text, Look>) -> Bool {
+  (every name, _ in looks {
+    any handle in handles { handle.file == name }
+  })
+    and every handle in handles {
+      moved = motion(@descriptors.get((handle.pid, handle.fd)), handle)
+      is_alone = every other in handles { other.file != handle.file or other == handle }
+      if is_alone
+          and moved is not :still
+          and handle.offset <= (@sweeps.get(handle.file)?.size else 0) {
+        looks.get(handle.file) is some(look)
+          and look.lowest == handle.offset
+          and look.furthest == handle.offset
+          and look.has_arrived == (moved is not :forward)
+      }
+    }
+}
+
 // Every handle has to name an input.
 pub fn Tracker.observe(edit self, handles: [Handle]) {
   claim if (old self).is_hop(handles) {
     every name, look in @looks { @is_in_header(name, look.furthest) }
   }
 
+  // A file's sweep sees what moved in that file, and no other file's pass changes.
+  claim (old self).is_seen_in(handles, @looks)
+  claim every name, was in old @sweeps {
+    @sweeps.get(name) is some(now) and match @looks.get(name) {
+      some(look) => look.furthest <= was.size and now == was.having_seen(look)
+      none => now.pass == was.pass
+    }
+  }
+
   looks = @compare_descriptors(handles)
   for name, look in looks {
+    invariant every file, was in old @sweeps {
+      @sweeps.get(file) is some(now)
+        and if looks.get(file) is some(seen) and not _rest.has(file) {
+          seen.furthest <= was.size and now == was.having_seen(seen)
+        } else {
+          now == was
+        }
+    }
+
     @change_sweep(name, sweep => sweep.observe(look))
     @count_move(name)
   }
@@ -133,6 +170,8 @@ fn Tracker.compare_descriptors(edit self, handles: [Handle]) -> Map<Text, Look> 
   claim if (old self).is_hop(handles) {
     every name, look in result { @is_in_header(name, look.furthest) }
   }
+
+  claim (old self).is_seen_in(handles, result)
 
   var looks = Map<Text, Look>()
   for handle in handles {
@@ -180,6 +219,12 @@ fn Tracker.count_move(edit self, name: Str) {
 }
 
 fn Tracker.end_visits(edit self, still_open: Set<Text>) {
+  claim every name, was in old @sweeps {
+    @sweeps.get(name) is some(now)
+      and now.pass == was.pass
+      and (now == was or not still_open.has(name))
+  }
+
   for name, moves in copy @visits {
     if still_open.has(name) { continue }
     if moves < moves_to_follow { @moves.glimpsed += moves }
