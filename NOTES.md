@@ -6,6 +6,9 @@
   that was killed just between two passes can be remembered wrongly.
 - **What is "that converter"?** The file name of its program, or of its script under an interpreter,
   whatever its options. If an option changes the number of passes, `--name` keeps the runs apart.
+- **Which half of rule 8 wins when files go by unseen?** A rough figure counts all that the converter
+  reads. If no sample caught those files past their headers, that can't be told from other reading,
+  so it's left out once offsets can be followed, and the figure falls.
 
 ## Rules that must always hold
 1. Watching never disturbs my conversion: it gets no signal, and my recordings aren't read or changed.

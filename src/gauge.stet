@@ -172,13 +172,19 @@ fn Gauge.has_skims(self) -> Bool {
 }
 
 // Files that went by too fast don't count against the offsets once their reading is accounted for,
-// and looks at headers don't once most of the folder has been followed.
+// and looks at headers don't once most of the folder has been followed, or the count shows no more.
 pub fn Gauge.clarity(self) -> Clarity {
   clarity = @tracker.clarity()
   if not @skims.is_measured() { return clarity }
   if clarity is :fleeting | :motionless and @has_skims() { return :clear }
   has_followed_most = 2.0 * @tracker.bytes_done > @tracker.scope([]).bytes
-  if clarity is :fleeting and has_followed_most { :clear } else { clarity }
+  if clarity is :fleeting and (has_followed_most or @explains_count()) { :clear } else { clarity }
+}
+
+// Whether the count has risen by no more than the work that was seen, and a look at every header.
+fn Gauge.explains_count(self) -> Bool {
+  @bytes_read() - @origin.read
+    <= @skims.swelling() * @by_offsets.gained() + @tracker.scope([]).bytes / 16.0
 }
 
 fn Gauge.follow_moves(edit self, interval: Interval) {

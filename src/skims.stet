@@ -68,7 +68,7 @@ fn Skims.is_quick_pass(self) -> Bool {
 }
 
 // How much the count rises for each byte of input.
-fn Skims.swelling(self) -> F64 {
+pub fn Skims.swelling(self) -> F64 {
   if @is_measured() { max(@followed.read / @followed.done, 1.0) } else { 1.0 }
 }
 

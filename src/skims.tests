@@ -70,11 +70,14 @@ test "however quick a pass is, once it has been seen the figures are of all that
   workers: Workers,
 ) {
   legs = skimming(files, skim_ms, convert_ms, order).map(leg => Leg { ..leg, reads_per_byte })
-  var seen_at: F64? = none
+  var seen_at: F64? = none, seen_in_headers = 0
   watched = for_workers(workers, files, legs).watch((gauge, truth) => {
     place = truth.places[0]
     is_mid_skim = place.leg.pass == 1 and recording / 10 < place.offset() < recording / 10 * 9
     if is_mid_skim and seen_at is none { seen_at = gauge.now }
+    if place.leg.pass == 1 and place.offset() <= recording / 16 {
+      seen_in_headers += place.offset()
+    }
 
     // The figures are checked while a file is well into its conversion.
     if seen_at is none or place.leg.pass == 1 or place.ms < 3000 { return }
@@ -86,8 +89,8 @@ test "however quick a pass is, once it has been seen the figures are of all that
     expect wait.shortest <= truth.left <= wait.longest
 
     // The quick pass is over, so the early end has no reason to be at its speed. It does allow for
-    // every header having been read twice.
-    doubt = files * convert_ms / 16 * 1ms
+    // as much of a header as a sample caught being skimmed, which may have been read twice.
+    doubt = convert_ms * seen_in_headers / recording * 1ms
     if order is :folder_first { expect wait.shortest + doubt + 1s >= truth.left / 2 }
   })
 
@@ -120,13 +123,14 @@ test "files that went by quickly stay counted when the rest of the pass is slow"
 // What a converter that makes one pass may do besides.
 type Extra =
   | looks_at_every_header(SkimMs)
+  | looks_at_every_header_last(SkimMs)
   | looks_at_each_index
   | reads_a_table_first(ConvertMs)
   | checks_each_output(SkimMs)
   | reads_its_output_last(ConvertMs)
   | reads_a_tiny_file_last
 
-test "other reading, and looks at headers, are never an extra pass" (
+fn check_one_pass(
   files: Files,
   convert_ms: ConvertMs,
   reads_per_byte: Swelling,
@@ -138,6 +142,8 @@ test "other reading, and looks at headers, are never an extra pass" (
     match extra {
       :looks_at_every_header(ms) =>
         first += List.filled_by(files, file => Leg { file, ms, to: 4096 })
+      :looks_at_every_header_last(ms) =>
+        last += List.filled_by(files, file => Leg { file, ms, to: 4096 })
       :looks_at_each_index =>
         before = [Leg { file: 0, ms: 200, from: recording - 50_000, to: recording }]
       :reads_a_table_first(ms) => first.push(Leg { file: other_file, ms, to: files * recording })
@@ -163,6 +169,25 @@ test "other reading, and looks at headers, are never an extra pass" (
   })
 
   expect passes_learned(watched) == 1
+}
+
+test "other reading, and looks at headers, are never an extra pass" (
+  files: Files,
+  convert_ms: ConvertMs,
+  reads_per_byte: Swelling,
+  workers: Workers,
+  extras: [Extra],
+) {
+  check_one_pass(files, convert_ms, reads_per_byte, workers, extras)
+}
+
+test "a tiny file's skim doesn't vouch for a recording that was only seen opened" {
+  check_one_pass(15, 4951, 1, 2, [
+    :reads_its_output_last(5689),
+    :looks_at_every_header_last(23),
+    :reads_a_tiny_file_last,
+    :reads_its_output_last(4000),
+  ])
 }
 
 test "hops among workers aren't skims, though the count rises by a file's size around them" {
@@ -219,5 +244,64 @@ test "a quick pass that's over rules out a single pass at once" {
   _ = plan_of(40, skimming(40, 200, 10_000, :folder_first)).watch((gauge, _) => {
     if not (12.0 <= gauge.now <= 60.0) { return }
     expect forecast.forecast(gauge, gauge.progress([]), Knowledge { told: 1 }) is :pass_end(_, _)
+  })
+}
+
+type Percent = Int where 0 <= it <= 90
+
+// Joins a converter in its only pass, after which it looks at every header.
+fn join_before_looks(
+  files: Size,
+  percent: Percent,
+  reads_per_byte: Swelling,
+  look_ms: SkimMs,
+) -> Gauge {
+  legs = List.filled_by(files, file => Leg { file, ms: 2000, to: recording, reads_per_byte })
+    + List.filled_by(files, file => Leg { file, ms: look_ms, to: 4096 })
+  Plan { ..plan_of(files, legs), joined_ms: 20 * files * percent }.watch((_, _) => {})
+}
+
+test "nor are looks at headers an extra pass after an attach" (
+  files: Files,
+  percent: Percent,
+  reads_per_byte: Swelling,
+  look_ms: SkimMs,
+) {
+  watched = join_before_looks(3 * files, percent, reads_per_byte, look_ms)
+  expect (runs.learn(watched, :ended)?.shape?.passes else 1) == 1
+}
+
+test "looks at headers don't hand a late watch over to a count that a pipe has doubled" {
+  expect (runs.learn(join_before_looks(12, 58, 2, 425), :ended)?.shape?.passes else 1) == 1
+}
+
+test "whatever paces files are read at, what was shown as read stays so" (
+  stretches: [(Files, SkimMs, ConvertMs)],
+  workers: Workers,
+) {
+  var legs: List<Leg> = []
+  for (quick, skim_ms, convert_ms) in stretches.first_items(3) {
+    for _ in 0..quick {
+      legs.push(Leg { file: legs.size, ms: skim_ms, to: recording })
+    }
+
+    legs.push(Leg { file: legs.size, ms: convert_ms, to: recording })
+  }
+
+  var most = 0.0, is_caught = false, has_missed_any = false, slow_file = -1
+  _ = for_workers(workers, legs.size, legs).watch((gauge, truth) => {
+    place = truth.places[0]
+    if place.leg.ms < 4000 {
+      if place.offset() > recording / 10 { is_caught = true }
+    } else if replace(edit slow_file, place.leg.file) != place.leg.file {
+      if not replace(edit is_caught, false) { has_missed_any = true }
+    }
+
+    progress = gauge.progress([]) else return
+    expect progress.done.high >= most
+
+    // Files that no sample caught are in a rough figure, but can't be told from other reading.
+    is_all_caught = not has_missed_any and (is_caught or place.leg.file == slow_file)
+    if progress.basis is :offsets or is_all_caught { most = max(most, progress.done.low) }
   })
 }

@@ -55,7 +55,8 @@ pub type Spell {
   opened: Map<Text, Size> = Map(),   // the files that were opened in it, and are still open
   glimpses: Map<Text, Int> = Map(),  // how often each file went by, with the count rising to match
   most_glimpses: Int = 0,
-  sightings: Int = 0,  // the samples that had glimpses
+  sightings: Int = 0,  // the samples that had glimpses at offset 0
+  largest_at_start: Size = 0,
   largest_glimpsed: Size = 0,
   pub readonly believed_bytes: F64 = 0.0,  // the quick reading that offsets do account for
   pub readonly glimpsed_bytes: F64 = 0.0,
@@ -83,16 +84,25 @@ pub data Glimpse { name: Text, size: Size, offset: Size, is_believed: Bool }
 
 // Adds the glimpses of one sample.
 pub fn Spell.glimpse(edit self, glimpses: [Glimpse]) {
-  if not glimpses.is_empty() { @sightings += 1 }
+  if glimpses.any(glimpse => glimpse.offset == 0) { @sightings += 1 }
   for glimpse in glimpses {
     edit times = @glimpses.get_or_insert(glimpse.name, 0)
     times += 1
     @most_glimpses = max(@most_glimpses, times)
-    @largest_glimpsed = max(@largest_glimpsed, glimpse.size)
     @glimpsed_bytes += F64(glimpse.size)
     if glimpse.is_believed { @believed_bytes += F64(glimpse.size) }
-    if glimpse.offset > 0 or @sightings >= sightings_at_start { @has_skims = true }
+    if glimpse.offset > 0 {
+      @believe_skims(glimpse.size)
+    } else {
+      @largest_at_start = max(@largest_at_start, glimpse.size)
+      if @sightings >= sightings_at_start { @believe_skims(@largest_at_start) }
+    }
   }
+}
+
+fn Spell.believe_skims(edit self, size: Size) {
+  @has_skims = true
+  @largest_glimpsed = max(@largest_glimpsed, size)
 }
 
 pub fn Spell.opened_bytes(self) -> F64 { @opened.values().sum(size => F64(size)) }
