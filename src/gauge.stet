@@ -121,6 +121,12 @@ pub fn Gauge.observe(edit self, sample: Sample) {
 
   claim @counts_rereadings(old @rounds)
 
+  // The work that's been seen only falls when quick reading is revised down, or while the files
+  // that were open at an attach are being placed.
+  claim if (old @unplaced).is_empty() and not (@skimmed < old @skimmed) {
+    not (@by_offsets.highest() < (old @by_offsets).highest())
+  }
+
   @held_pass = if @tracker.stays_in_headers(sample.handles) { @pass_to_hold() } else { none }
 
   had_reread = @tracker.files_followed(2) > 0
@@ -284,6 +290,13 @@ pub fn Gauge.progress(self, kinds: [Text]) -> Progress? {
   claim if result is some(progress) and progress.basis is :offsets {
     @tracker.current is some(name)
       and min(progress.pass, progress.least_passes) >= @place(name).pass
+  }
+
+  // If all of the run was seen and none was too quick, no other reading can make it any later.
+  claim if result is some(progress) and progress.basis is :offsets and @has_seen_all() {
+    if not progress.has_skims and not @skims.is_before_each {
+      @tracker.current is some(name) and progress.pass == @place(name).pass
+    }
   }
 
   scope = @tracker.scope(kinds)

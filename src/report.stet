@@ -126,6 +126,11 @@ fn finish_text(outlook: Forecast, progress: Progress?, clock: WallClock?) -> (Te
 }
 
 fn notes(gauge: Gauge, progress: Progress?, shapes: [Shape], known: Knowledge) -> List<Text> {
+  // The user is told whenever offsets reveal nothing.
+  claim if gauge.clarity() is not :clear | :too_soon {
+    result.first() is some(note) and note.starts_with("Offsets reveal nothing")
+  }
+
   var notes = List<Text>()
   if why_offsets_fail(gauge) is some(why) { notes.push("Offsets reveal nothing: {why}.") }
 

@@ -42,8 +42,11 @@ pub type Skims {
   pub readonly is_before_each: Bool = false,  // whether a file was skimmed just before it was read
   pub readonly since_quick_pass: Timeline? = none,  // the work since the last one ended
 }
+  claim not (@unseen < 0.0)
 
 pub fn Skims.new(inputs: [Input], at: F64, read: F64) -> Skims {
+  claim result.is_blank()
+
   Skims { sizes: Sizes.new(inputs), last: Tally { seconds: at, read } }
 }
 
@@ -72,8 +75,33 @@ pub fn Skims.swelling(self) -> F64 {
   if @is_measured() { max(@followed.read / @followed.done, 1.0) } else { 1.0 }
 }
 
+// Whether no input has been seen being gone through quickly, and nothing is counted for that.
+pub spec fn Skims.is_blank(self) -> Bool {
+  not @spell.has_skims
+    and not @is_before_each
+    and @settled == 0.0
+    and @quick_bytes == 0.0
+    and @bytes == 0.0
+}
+
+// Whether each file that was open at the last sample had been followed, or was inside its header.
+pub spec fn Skims.has_only_looks(self, tracker: Tracker) -> Bool {
+  every name, stint in @stints { stint.is_no_skim(name, tracker) }
+}
+
+spec fn Stint.is_no_skim(self, name: Str, tracker: Tracker) -> Bool {
+  @was_ever_followed or (@offset > 0 and tracker.is_in_header(name, @offset))
+}
+
 // `tracker` has already seen this sample.
 pub fn Skims.observe(edit self, tracker: Tracker, at: F64, read: F64) {
+  // Whatever else the converter reads, looks at headers never turn that into reading of the input.
+  claim if (old self).is_blank() and (old self).has_only_looks(tracker) { @is_blank() }
+
+  // Quick reading that has been settled stays counted, whatever comes after it.
+  claim if 0.0 <= old @settled <= 1e30 { not (@settled < old @settled) }
+  claim if 0.0 <= @settled <= 1e30 { not (@bytes < @settled) }
+
   now = Tally { seconds: at, read, done: tracker.bytes_done }
   step = now.since(@last)
   had_input = not @stints.is_empty()
@@ -103,14 +131,23 @@ pub fn Skims.restart_spell(edit self) {
 
 // Returns whether any file was closed, or went back.
 fn Skims.end_stints(edit self, tracker: Tracker, read: F64) -> Bool {
-  ended = @stints.filter_map((name, _) => {
+  claim if (old self).has_only_looks(tracker) { @spell.has_skims == old @spell.has_skims }
+
+  ended = @stints.filter_map((name, stint) => {
     is_over = not tracker.is_open(name) or (tracker.looks.get(name)?.has_arrived else false)
-    if is_over { copy name } else { none }
+    if is_over { (copy name, stint) } else { none }
   })
 
   var glimpses = List<Glimpse>()
-  for name in ended {
-    stint = @stints.swap_remove(name) else panic("it was just listed")
+  prove if @has_only_looks(tracker) {
+    every pair in ended { pair.1.is_no_skim(pair.0, tracker) }
+  }
+
+  for (name, stint) in ended {
+    invariant if (old self).has_only_looks(tracker) { glimpses.is_empty() }
+    invariant @spell.has_skims == old @spell.has_skims
+
+    _ = @stints.swap_remove(name)
     sweep = tracker.sweep(name)
     is_open = tracker.is_open(name)
     if is_open { @stints[name] = Stint { read_before: @last.read } } else { @spell.close(name) }
@@ -151,6 +188,8 @@ fn Skims.follow_stints(edit self, tracker: Tracker) -> Bool {
 }
 
 fn Skims.spell_bytes(self, tracker: Tracker, has_started_over: Bool) -> F64 {
+  claim not (result < 0.0)
+
   swelling = @swelling()
   limit = @spell.limit(swelling, @sizes, tracker.scope([]).bytes)
   @spell.bytes(swelling, limit, has_started_over or @spell.is_of_open_files(swelling))
@@ -162,6 +201,8 @@ fn Skims.end_spell(edit self, tracker: Tracker) {
 }
 
 fn Skims.settle(edit self, tracker: Tracker) {
+  claim if 0.0 <= old @settled <= 1e30 { not (@settled < old @settled) }
+
   bytes = @spell_bytes(tracker, @spell.has_started_over())
   opened = @spell.opened_bytes()
 

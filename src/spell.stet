@@ -84,6 +84,8 @@ pub data Glimpse { name: Text, size: Size, offset: Size, is_believed: Bool }
 
 // Adds the glimpses of one sample.
 pub fn Spell.glimpse(edit self, glimpses: [Glimpse]) {
+  claim if glimpses.is_empty() { @has_skims == old @has_skims }
+
   if glimpses.any(glimpse => glimpse.offset == 0) { @sightings += 1 }
   for glimpse in glimpses {
     edit times = @glimpses.get_or_insert(glimpse.name, 0)
@@ -136,6 +138,8 @@ pub fn Spell.limit(self, swelling: F64, sizes: Sizes, folder_bytes: F64) -> F64 
 // The input that was read beyond what offsets account for. The count is taken to be as swollen as
 // it is in slow reading, unless this was a pass of its own and matches without that.
 pub fn Spell.bytes(self, swelling: F64, limit: F64, is_own_pass: Bool) -> F64 {
+  claim not (result < 0.0)
+
   surplus = @surplus(swelling)
   is_unswollen = is_own_pass and is_match(surplus, limit)
   quick = min(if is_unswollen { surplus } else { surplus / swelling }, limit)

@@ -19,8 +19,12 @@ pub fn Timeline.new(at: F64, bytes: F64) -> Timeline {
   Timeline { marks: [Mark { at, bytes }], latest: Mark { at, bytes } }
 }
 
+pub spec fn Timeline.highest(self) -> F64 { @latest.bytes }
+
 // A count that falls is ignored until it passes its highest value again.
 pub fn Timeline.record(edit self, at: F64, bytes: F64) {
+  claim not (@highest() < (old self).highest()) and not (@highest() < bytes)
+
   if bytes <= @latest.bytes {
     if @advances == 0 { self = Timeline.new(at, @latest.bytes) }
     return
