@@ -79,27 +79,67 @@ a comment line. Times are seconds since the watch began.
 optional. The end is `succeeded`, `failed`, `ended` (with no exit status) or `still_running`.
 
 ## What's proved, and what's tested
-Proved:
-- All that waitup does to another process is to start it detached, in its own session with its
-  output in a file, and to wait for it. It sends no signal.
-- A file's offsets are never taken to show another pass at an offset in its header (the first
-  sixteenth, up to 64 MiB), at a return to where reading left off, or at the first sample that shows
-  a move back. A pass over the folder is only taken to be under way when they show one more reading.
-  The pass that a report shows may also be the one under way, or inferred, and that's only tested.
-- A descriptor that now names another file is classed as newly opened, and never as moving back.
-- Progress is turned into a finishing time only if you gave, or an earlier run made, at least as
-  many passes as this run is judged to need. With no number from you and no earlier run, there's no
-  finishing time of any kind.
-- A watch that ends with a failed exit status, or with the converter still running, is classed as
-  such, and a watch that's classed so saves nothing to the history.
+The numbers are those of the rules in NOTES.md. Proofs about results are for calls that return.
 
-Only tested:
-- That real passes are counted, however descriptors are reused or shared among workers.
-- That the report stays in the pass that's under way, and that looks at headers don't raise it.
-- That no range ends before a file that's being read can.
-- That quick reading stays counted, and that pipes and other reading add no pass.
-- That the range holds the true end, on made-up converters of up to 20,000 files and 16 hours.
-- Reading /proc, following workers, noticing how a converter ends, and the wording of reports.
-- That inputs aren't opened, and that a conversion gives the same result after its watcher is
-  interrupted, hung up on or killed.
-- That the history survives crashes, and watchers that finish together.
+**The conversion is left alone (1, 2)**
+- Proved: All that waitup does to another process is to start it detached, in its own session with
+  its output in a file, and to wait for it. It sends no signal.
+- Proved: `run` and `attach` open only /proc's accounts of processes, the time zone, and waitup's log,
+  trace and history. If you name one of those three, it's first found to be outside the input folder,
+  and no input under another name. That's checked once, as the watch begins, and isn't checked of the
+  default log and history.
+- Only tested: That a conversion gives the same result after its watcher is interrupted, hung up on
+  or killed.
+
+**Hops and passes (3, 4).** A header is a file's first sixteenth, up to 64 MiB.
+- Proved: A file's offsets are never taken to show another pass in its header, at a return to where
+  reading left off, or at the first sample that shows a move back. A pass over the folder is only
+  taken to be under way when they show one more reading.
+- Proved: While offsets move only in headers, a report's pass is no later than one that was reached
+  before: by a file, by the folder, or as last judged from the kinds of file that were opened. The one
+  exception is when the reading that's counted is a sixteenth of the folder into a later pass.
+- Proved: A file that was read to its end gets exactly one more pass when it's read again. That takes
+  three rising offsets or more, which begin in the first half of what was read, cover more than a
+  header, and stop a header short of where it had got. When a file that's known to have been read gets
+  one, it leaves pass 1, and a report that goes by offsets shows at least its current file's pass.
+- Proved: A descriptor that now names another file is classed as newly opened, and never as moving
+  back. Each move of a file's only descriptor is seen in that file.
+- Only tested: The exact number of the pass over a whole run, files that workers share, and hops in
+  the middle of a rereading.
+
+**Finishing times (5, 7)**
+- Proved: Progress is turned into a finishing time only if you gave, or an earlier run made, at least
+  as many passes as this run is judged to need. With no number from you and no earlier run, there's no
+  finishing time of any kind.
+- Proved: With such a number (yours, if you gave one) there is a finishing time, if the converter isn't
+  stalled, progress has been watched for a second, and its pace leaves from a second to three years to go.
+- Proved: No range ends before an open file can at the pace that was measured for it, and its reading
+  isn't said to be over. That leaves out a rereading that's still in doubt.
+- Proved: When offsets are judged to reveal nothing, the notes say so.
+- Only tested: That judgment, measuring paces, and the seconds that they're worked out to leave. So it's
+  only tested that the range holds the true end, on made-up converters of up to 20,000 files and 16 hours.
+
+**The history (6)**
+- Proved: A watch that ends with a failed exit status, or with the converter still running, is classed
+  as such, and a watch that's classed so saves nothing.
+- Proved: An exit code of 0 with no workers left behind is a success. If the watcher wasn't suspended
+  and it counted half of the input as read, that run is saved with the passes that it was judged to
+  need, or else the watch returns a failure.
+- Proved: A run is saved by one `io.update`, which replaces the history that the file then holds by
+  the same with this run added. Only that converter's runs before its last five are dropped.
+- Only tested: That this survives crashes, and watchers that finish together. The proof takes it from
+  Stet's library that an update is atomic and waits its turn. Also that a log or a trace can't name the
+  history, and what's learned from an attached run.
+
+**Quick reading (8)**
+- Proved: If no quick reading has been seen, none is counted while every file is either followed or
+  seen inside its header (past offset 0), whatever else the converter reads. With no quick reading, a
+  run that's followed by offsets from its start shows just its current file's pass.
+- Proved: Quick reading that has been settled, as it is once a file is next followed, is never taken
+  back. The total that's been seen only falls when other quick reading is revised down, or while the
+  files that were open at an attach are being placed.
+- Only tested: That the amount is right, that the figure holds as a report changes between the count
+  and offsets, and that pipes and other reading add no pass to the run that's remembered.
+
+Reading /proc, following workers, noticing how a converter ends, and the wording of reports are only
+tested.
