@@ -84,10 +84,10 @@ The numbers are those of the rules in NOTES.md. Proofs about results are for cal
 **The conversion is left alone (1, 2)**
 - Proved: All that waitup does to another process is to start it detached, in its own session with
   its output in a file, and to wait for it. It sends no signal.
-- Proved: `run` and `attach` open only /proc's accounts of processes, the time zone, and waitup's log,
-  trace and history. If you name one of those three, it's first found to be outside the input folder,
-  and no input under another name. That's checked once, as the watch begins, and isn't checked of the
-  default log and history.
+- Proved: `run` and `attach` open no file but /proc's accounts of processes, the time zone, and
+  waitup's log, trace and history. If you name one of those three, it's first found to be outside the
+  input folder, and no input under another name. That's checked once, as the watch begins, and isn't
+  checked of the default log and history.
 - Only tested: That a conversion gives the same result after its watcher is interrupted, hung up on
   or killed.
 
@@ -126,7 +126,8 @@ The numbers are those of the rules in NOTES.md. Proofs about results are for cal
   and it counted half of the input as read, that run is saved with the passes that it was judged to
   need, or else the watch returns a failure.
 - Proved: A run is saved by one `io.update`, which replaces the history that the file then holds by
-  the same with this run added. Only that converter's runs before its last five are dropped.
+  the same with this run added. Only that converter's runs before its last five are dropped. This
+  is for a file as waitup wrote it, and not one that was edited by hand.
 - Only tested: That this survives crashes, and watchers that finish together. The proof takes it from
   Stet's library that an update is atomic and waits its turn. Also that a log or a trace can't name the
   history, and what's learned from an attached run.

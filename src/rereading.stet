@@ -30,7 +30,6 @@ pub fn Sweep.pass_after(self, offsets: [Size]) -> Int {
 
   var sweep = copy self
   for index, offset in offsets {
-    invariant sweep.size == @size
     invariant if index == 0 {
       sweep == self
     } else {
