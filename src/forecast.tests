@@ -277,3 +277,32 @@ test "with its passes known, a converter has a finishing time all along, and is 
     expect forecast(gauge, gauge.progress(known.kinds()), known) is :finish(_)
   }
 }
+
+// Makes its passes over these files of a folder of ten.
+fn passes_over(files: [Int], passes: Passes) -> Plan {
+  legs = List.filled_by(passes * files.size, index => {
+    Leg { file: files[index % files.size], ms: 20_000, to: 1_000_000 }
+  })
+
+  Plan { sizes: [1_000_000; 10], workers: [legs], sample_ms: 1000, shows_count: true }
+}
+
+fn taught_by(plan: Plan) -> Run? {
+  runs.learn(plan.watch((_, _) => {}), :succeeded)
+}
+
+fn check_ranges(plan: Plan, run: Run) {
+  _ = plan.watch((gauge, truth) => {
+    expect range_shown(gauge, Knowledge { runs: [run] }) is some(wait)
+      and wait.shortest <= truth.left <= wait.longest
+  })
+}
+
+test "a trial on three files of ten isn't remembered, though it reads them twice" {
+  expect taught_by(passes_over([0, 1, 2], 2)) is none
+}
+
+test "a run that resumed partway doesn't make the next seem shorter" {
+  run = taught_by(passes_over([4, 5, 6, 7, 8, 9], 1)) else panic("it read over half")
+  check_ranges(passes_over(List.filled_by(10, file => file), 1), run)
+}
