@@ -306,3 +306,16 @@ test "a run that resumed partway doesn't make the next seem shorter" {
   run = taught_by(passes_over([4, 5, 6, 7, 8, 9], 1)) else panic("it read over half")
   check_ranges(passes_over(List.filled_by(10, file => file), 1), run)
 }
+
+type FewPasses = Int where 1 <= it <= 3
+
+test "a run over any half of the files or more foretells a whole one, and no other is remembered" (
+  is_read: [Bool; 10],
+  passes: FewPasses,
+) {
+  every_file = List.filled_by(10, file => Int(file))
+  files = every_file.filter(file => is_read[file])
+  taught = taught_by(passes_over(files, passes))
+  expect (taught is not none) == (files.size >= 5)
+  if taught is some(run) { check_ranges(passes_over(every_file, passes), run) }
+}
