@@ -31,6 +31,7 @@
 - A run isn't remembered if it read less than half of its input, or if the watcher was suspended for
   over 2% of it. One that showed no progress is remembered only by its length, and only if it
   succeeded, lasted 10 seconds and was seen with an input open.
+- A run that skipped some files, as one that resumes does, is remembered as a run over the rest.
 - The input folder is measured once, as the watch begins. Subfolders and links to files count, and
   links to folders don't. A single file may be given in place of a folder.
 - On `attach`, files that were modified since the converter started are taken for its output.

@@ -309,6 +309,20 @@ pub fn Gauge.progress(self, kinds: [Text]) -> Progress? {
   }
 }
 
+// The size of the files that it may have read. Reading that offsets don't account for may have been
+// of any.
+pub fn Gauge.bytes_reached(self, progress: Progress) -> F64 {
+  claim not (result > progress.scope.bytes)
+
+  most_done = max(progress.done.high, @bytes_read() / @skims.swelling())
+  reached = match progress.basis {
+    :offsets => @tracker.bytes_begun() + max(most_done - @tracker.bytes_done, 0.0)
+    :read_count => max(@tracker.bytes_opened, most_done)
+  }
+
+  min(reached, progress.scope.bytes)
+}
+
 // When each share of the work was done, on the timeline that `basis` names.
 pub fn Gauge.time_at(self, basis: Basis, share: F64) -> F64 {
   match basis {

@@ -23,7 +23,7 @@ pub data Shape {
   is_counted: Bool,  // whether offsets showed all of a run that succeeded
 }
 
-// A run has no shape if only its length was learned.
+// A run has no shape if only its length was learned. Its input leaves out files that it skipped.
 pub data Run { seconds: Seconds, input_bytes: Positive, kinds: List<Text>, shape: Shape? = none }
 pub Run is Json
 
@@ -53,7 +53,8 @@ pub fn learn(gauge: Gauge, ending: Ending) -> Run? {
       and is_whole(gauge, gauge.tracker.scope([]).bytes)
       and gauge.progress([]) is some(progress) {
     if progress.done.low / progress.scope.bytes >= 0.5
-        and progress.done.high / progress.scope.bytes >= 0.5 {
+        and progress.done.high / progress.scope.bytes >= 0.5
+        and 2.0 * gauge.bytes_reached(progress) >= progress.scope.bytes {
       result is some(run) and run.shape is some(shape) and shape.passes == progress.least_passes
     }
   }
@@ -84,14 +85,16 @@ fn learn_from_success(gauge: Gauge) -> Run? {
   progress = gauge.progress([]) else {
     // It may only have shown its help, or found nothing to do.
     is_trivial = gauge.tracker.clarity() is :nothing_opened or gauge.age() < min_unseen_seconds
-    return if is_trivial { none } else { run_of(gauge, none) }
+    return if is_trivial { none } else { run_of(gauge, gauge.tracker.scope([]).bytes, none) }
   }
 
   // A trial on a few of the files says nothing about a whole run.
   done = if progress.basis is :offsets { progress.done.low } else { progress.done.high }
-  folders_read = done / progress.scope.bytes
-  if folders_read < 0.5 { return none }
-  if gauge.joined_after is not none { return run_of(gauge, Shape.even(progress.least_passes)) }
+  reached = gauge.bytes_reached(progress)
+  if done / progress.scope.bytes < 0.5 or 2.0 * reached < progress.scope.bytes { return none }
+  if gauge.joined_after is not none {
+    return run_of(gauge, reached, Shape.even(progress.least_passes))
+  }
 
   times = List.filled_by(slices + 1, slice => {
     share = gauge.time_at(progress.basis, F64(slice) / F64(slices)) / gauge.now
@@ -99,7 +102,8 @@ fn learn_from_success(gauge: Gauge) -> Run? {
   })
 
   is_counted = progress.basis is :offsets and not progress.has_skims
-  run_of(gauge, Shape { passes: progress.least_passes, folders_read, times, is_counted })
+  shape = Shape { passes: progress.least_passes, folders_read: done / reached, times, is_counted }
+  run_of(gauge, reached, shape)
 }
 
 // Without an exit status, a run has to look complete.
@@ -114,7 +118,7 @@ fn learn_from_end(gauge: Gauge) -> Run? {
   })
 
   if progress.basis is :offsets and is_mid_file { return none }
-  run_of(gauge, Shape.even(progress.least_passes))
+  run_of(gauge, progress.scope.bytes, Shape.even(progress.least_passes))
 }
 
 // Whether the work done could be a whole number of passes, and no other.
@@ -125,10 +129,10 @@ fn ends_a_pass(progress: Progress) -> Bool {
   low > passes - 0.5 and passes - 0.02 <= high < passes + 0.5
 }
 
-fn run_of(gauge: Gauge, take shape: Shape?) -> Run? {
+fn run_of(gauge: Gauge, input_bytes: F64, take shape: Shape?) -> Run? {
   Run {
     seconds: try Seconds.of(gauge.age()),
-    input_bytes: try Positive.of(gauge.tracker.scope([]).bytes),
+    input_bytes: try Positive.of(input_bytes),
     kinds: gauge.tracker.opened_kinds(),
     shape,
   }

@@ -48,6 +48,8 @@ pub type Tracker {
   visits: Map<Text, Int> = Map(),              // each open file's moves since it was opened
   files_in_pass: Map<Int, Set<Text>> = Map(),  // the files that have been followed in each pass
   moves: Moves = Moves {},
+  opened: Set<Text> = Set(),             // the files that have ever been seen open
+  pub readonly bytes_opened: F64 = 0.0,  // their size
   pub readonly bytes_done: F64 = 0.0,
   pub readonly current: Text? = none,           // the file that was last read
   pub readonly looks: Map<Text, Look> = Map(),  // what moved in the last sample
@@ -209,6 +211,7 @@ fn Tracker.change_sweep(edit self, name: Str, change: fn(edit Sweep)) {
 fn Tracker.count_move(edit self, name: Str) {
   edit kind = @kinds.get(kind_of(name)) else panic("every input's kind is listed")
   kind.is_opened = true
+  if @opened.add(name) { @bytes_opened += F64(@sweep(name).size) }
 
   moves = (@visits.get(name) else 0) + 1
   @visits[name] = moves
@@ -234,6 +237,11 @@ fn Tracker.end_visits(edit self, still_open: Set<Text>) {
 }
 
 pub fn Tracker.open_files(self) -> List<Text> { @visits.keys() }
+
+// The size of the files that have been read past their headers.
+pub fn Tracker.bytes_begun(self) -> F64 {
+  @sweeps.values().sum(sweep => if sweep.is_past_header() { F64(sweep.size) } else { 0.0 })
+}
 
 pub fn Tracker.clarity(self) -> Clarity {
   if @current is none { return :nothing_opened }
