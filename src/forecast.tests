@@ -327,3 +327,23 @@ test "files that went by unseen aren't taken to have been skipped" {
   for edit leg in plan.workers[0][..4] { leg.ms = 1 }
   expect (taught_by(plan)?.input_bytes else 0.0) > 9.9e6
 }
+
+test "a retry of the last file isn't remembered as a pass over the folder" {
+  expect taught_by(passes_over([0, 1, 2, 3, 4, 5, 6, 7, 8, 9, 9], 1))?.shape?.passes == 1
+}
+
+// Reads ten recordings, and a small navigation file after each of these.
+fn with_navigation(after: [Int]) -> Plan {
+  var plan = passes_over(List.filled_by(10, file => file), 1)
+  plan.sizes.push(20_000)
+  plan.workers[0] = plan.workers[0].flat_map(leg => {
+    times = after.count(file => file == leg.file)
+    [leg] + List.filled(times, Leg { file: 10, ms: 8000, to: 20_000 })
+  })
+
+  plan
+}
+
+test "nor are ten readings of a navigation file" {
+  expect taught_by(with_navigation(List.filled_by(10, file => file)))?.shape?.passes == 1
+}
