@@ -347,3 +347,25 @@ fn with_navigation(after: [Int]) -> Plan {
 test "nor are ten readings of a navigation file" {
   expect taught_by(with_navigation(List.filled_by(10, file => file)))?.shape?.passes == 1
 }
+
+test "however often one small file is read, the run isn't held to that many passes" (
+  is_after: [Bool; 10],
+) {
+  plan = with_navigation(List.filled_by(10, file => Int(file)).filter(file => is_after[file]))
+  expect taught_by(plan)?.shape?.passes == 1
+
+  // Coming back to a file may be the start of pass 2, but not of any later one.
+  _ = plan.watch((gauge, _) => { expect (gauge.progress([])?.least_passes else 1) <= 2 })
+}
+
+type Ten = Int where 0 <= it <= 9
+
+test "a retry of any file but the first two leaves the finishing time in place" (retried: Ten) {
+  var files = List.filled_by(12, file => Int(file))
+  files.insert(retried + 2, retried + 2)
+  plan = Plan { ..passes_over(files, 1), sizes: [1_000_000; 12] }
+  _ = plan.watch((gauge, _) => {
+    if gauge.now < 5.0 { return }
+    expect forecast(gauge, gauge.progress([]), Knowledge { told: 1 }) is :finish(_) | :closing
+  })
+}
