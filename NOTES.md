@@ -39,7 +39,10 @@
   remembered one. On a first run, the other files only push out the late end of the range.
 - A pass over the folder is under way once the one before it has reached nearly every file, and the
   converter has come back to a file from others and read on past its header. From then on, each file
-  that it opens belongs to that pass. A file that's read again at once has a pass of its own.
+  that it opens belongs to that pass.
+- A file that's read again at once, or is more than a pass ahead of the folder, has a pass of its own.
+  A run that succeeds is only remembered with another pass if half of its files had one, or it read
+  over a tenth of the folder again.
 - While offsets stand still or move only in headers, a pass that's inferred doesn't rise, unless the
   reading that's counted is a sixteenth of the folder into a later one. No headers hold more than that.
 - An open file's own pace only moves the late end of a range, since its worker may speed up as the

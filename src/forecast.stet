@@ -148,7 +148,7 @@ fn slowest_file(unread: [Unread], progress: Progress, shapes: [Shape]) -> Durati
 fn until_pass_ends(progress: Progress, unread: [Unread], known: Knowledge) -> Forecast {
   claim result is not :finish(_) | :finish_by_size(_)
 
-  shape = Shape.even(max(max(progress.pass, progress.least_passes), 1))
+  shape = Shape.even(max(progress.passes_begun(), 1))
   for_files = time_for_files(unread, progress, shape)
   if has_read_all(progress, shape) and progress.quiet_seconds > 0.0 and for_files == 0s {
     return :between_passes

@@ -36,6 +36,8 @@ pub data Progress {
   pass: Int,
   is_pass_counted: Bool,      // whether each rewind up to this pass was seen
   is_file_by_file: Bool,      // whether each file has all its passes before the next
+  is_of_one_file: Bool,       // whether only the current file is in this pass, as in a retry
+  folder_passes: Int,         // how many have covered more than a file or two
   least_passes: Int,          // how many the whole run makes, at least
   over_watch: List<Stretch>,  // the whole watch, and its last quarter
   over_pass: List<Stretch>,   // the same for this pass
@@ -43,6 +45,11 @@ pub data Progress {
   quiet_seconds: F64,
   undecided_seconds: F64,  // for how long offsets have moved in a way that isn't believed yet
   is_stalled: Bool,
+}
+
+// The passes over the folder that have been begun, including the one that it's in.
+pub fn Progress.passes_begun(self) -> Int {
+  if @is_of_one_file { @least_passes } else { max(@pass, @least_passes) }
 }
 
 // The time and the count of bytes read from which offsets are measured.
@@ -286,10 +293,13 @@ pub fn Gauge.progress(self, kinds: [Text]) -> Progress? {
     }
   }
 
-  // By offsets, the pass is at least the current file's, and the run is held to make that many.
+  // By offsets, the pass is at least the current file's. The run is held to make that many, unless
+  // the file is being retried or is more than a pass ahead of the folder.
   claim if result is some(progress) and progress.basis is :offsets {
     @tracker.current is some(name)
-      and min(progress.pass, progress.least_passes) >= @place(name).pass
+      and progress.pass >= @place(name).pass
+      and progress.is_of_one_file == @is_ahead_alone(name, progress.folder_passes)
+      and (progress.is_of_one_file or progress.least_passes >= @place(name).pass)
   }
 
   // If all of the run was seen and none was too quick, no other reading can make it any later.
@@ -345,7 +355,6 @@ fn Gauge.progress_by_offsets(self, scope: Scope) -> Progress? {
 
   current = try @tracker.current
   file_pass = @file_pass(current)
-  usual_pass = @tracker.usual_pass()
   is_file_by_file = @is_file_by_file()
   is_pass_counted = (@has_seen_all() or is_file_by_file) and not @has_skims()
   inferred = if is_pass_counted or is_file_by_file {
@@ -355,7 +364,14 @@ fn Gauge.progress_by_offsets(self, scope: Scope) -> Progress? {
   }
 
   pass = max(@place(current).pass, @believed_pass(inferred, done.low, scope))
-  pass_start = if is_file_by_file { 0.0 } else { F64(pass - 1) * scope.bytes }
+  folder_passes = max(
+    max(@tracker.usual_pass(), passes_needed(done, scope)),
+    if @follows_quick_pass(pass, scope) { pass } else { 1 },
+  )
+
+  is_of_one_file = @is_ahead_alone(current, folder_passes)
+  passes_before = (if is_of_one_file { folder_passes } else { pass }) - 1
+  pass_start = if is_file_by_file { 0.0 } else { F64(passes_before) * scope.bytes }
 
   quiet_seconds = @now - @last_move
   undecided_seconds = max(@last_move - @by_offsets.last_advance(), 0.0)
@@ -368,10 +384,13 @@ fn Gauge.progress_by_offsets(self, scope: Scope) -> Progress? {
     pass,
     is_pass_counted,
     is_file_by_file,
-    least_passes: max(
-      max(min(file_pass, pass), usual_pass),
-      max(passes_needed(done, scope), if @follows_quick_pass(pass, scope) { pass } else { 1 }),
-    ),
+    is_of_one_file,
+    folder_passes,
+    least_passes: if is_of_one_file {
+      folder_passes
+    } else {
+      max(folder_passes, min(file_pass, pass))
+    },
     over_watch: paces(@by_offsets, until, seen),
     over_pass: @paces_in_pass(until, done.middle() - pass_start),
     advances: @by_offsets.advances,
@@ -379,6 +398,12 @@ fn Gauge.progress_by_offsets(self, scope: Scope) -> Progress? {
     quiet_seconds,
     is_stalled: quiet_seconds > max(min_stall_seconds, 3.0 * @by_offsets.longest_gap),
   }
+}
+
+// Coming back to a file from others may begin the folder's next pass, but no later one.
+fn Gauge.is_ahead_alone(self, name: Str, folder_passes: Int) -> Bool {
+  pass = @place(name).pass
+  pass > folder_passes and (@rounds.is_retry(name) or pass - 1 > folder_passes)
 }
 
 fn Gauge.has_seen_all(self) -> Bool { @joined_after is none and not @has_lapsed() }
@@ -440,6 +465,8 @@ fn Gauge.progress_by_reads(self, scope: Scope, reads: Timeline) -> Progress? {
     pass,
     is_pass_counted: false,
     is_file_by_file: false,
+    is_of_one_file: false,
+    folder_passes: passes_needed(done, scope),
     least_passes: passes_needed(done, scope),
     over_watch: paces(reads, @now, reads.gained()),
     over_pass: paces(reads, @now, read - F64(pass - 1) * scope.bytes),

@@ -56,10 +56,12 @@ fn file_text(gauge: Gauge, progress: Progress?) -> Text {
 // A pass that's only inferred may overshoot.
 fn pass_to_show(progress: Progress, shapes: [Shape]) -> Int {
   claim result <= progress.pass
+  claim if progress.is_of_one_file { result == progress.pass }
   claim if every shape in shapes { shape.passes >= progress.least_passes } {
     result >= min(progress.pass, progress.least_passes)
   }
 
+  if progress.is_of_one_file { return progress.pass }
   min(progress.pass, shapes.map(shape => Int(shape.passes)).max() else progress.pass)
 }
 
@@ -68,13 +70,14 @@ fn pass_rows(progress: Progress?, shapes: [Shape], known: Knowledge) -> List<Row
   most = shapes.map(shape => Int(shape.passes)).max()
   pass = pass_to_show(seen, shapes)
   about = if seen.is_pass_counted { "" } else { "about " }
+  of = if seen.is_of_one_file { "of this file alone. The run makes" } else { "of" }
 
-  passes = most else max(pass, seen.least_passes)
+  passes = most else seen.passes_begun()
   done = percent(seen.done.middle(), F64(passes) * seen.scope.bytes)
   bar = "#".repeat(done * bar_width / 100).pad_end(bar_width, '.')
   input = "{seen.scope.files.with_noun("file", "files")} ({wording.size(seen.scope.bytes)})"
   [
-    Row { label: "Pass", text: "{about}{pass} of {total_text(seen, shapes, known)}" },
+    Row { label: "Pass", text: "{about}{pass} {of} {total_text(seen, shapes, known)}" },
     Row {
       label: "Read",
       text: "[{bar}] {done}% of {passes.with_noun("pass", "passes")} over {input}",

@@ -37,6 +37,17 @@ test "a known converter gets a finishing time, and its source" {
     == "Pass: 3 of an unknown number, more than in earlier runs"
 }
 
+test "a retry is shown as that file's own pass" {
+  legs = [0, 1, 2, 2, 3].map(file => Leg { file, ms: 5000, to: recording })
+  _ = Plan { sizes: [recording; 10], workers: [legs] }.watch((gauge, _) => {
+    if gauge.now != 17.5 { return }
+    expect rows(gauge, Knowledge { told: 1 })[1..3] == [
+      "Pass: 2 of this file alone. The run makes 1, as you gave",
+      "Read: [########................] 35% of 1 pass over 10 files (1.0 GB)",
+    ]
+  })
+}
+
 test "a move back is shown as undecided" {
   expect rows(Converter { hop_every: 51 }.watch(50))[0]
     == "File: 2.raw, 47% of 1.0 MB (it has gone back: a hop, or a new pass?)"

@@ -114,6 +114,11 @@ fn Turn.belongs_to(self, pass: Int) -> Bool { @is_taken_up and pass > max(@round
 // doesn't make a third.
 fn Turn.next_pass(self, under_way: Int) -> Int { min(@pass + 1, max(@readings + 1, under_way)) }
 
+// Whether the file was read again at once, and so has a pass of its own.
+pub fn Rounds.is_retry(self, name: Str) -> Bool {
+  @turns.get(name) is some(turn) and turn.pass > max(turn.round, @under_way)
+}
+
 // The file has to have been observed.
 pub fn Rounds.place(self, name: Str, sweep: Sweep) -> Place {
   claim every pass: Int {

@@ -55,7 +55,7 @@ pub fn learn(gauge: Gauge, ending: Ending) -> Run? {
     if progress.done.low / progress.scope.bytes >= 0.5
         and progress.done.high / progress.scope.bytes >= 0.5
         and 2.0 * gauge.bytes_reached(progress) >= progress.scope.bytes {
-      result is some(run) and run.shape is some(shape) and shape.passes == progress.least_passes
+      result is some(run) and run.shape is some(shape) and shape.passes == progress.folder_passes
     }
   }
 
@@ -93,7 +93,7 @@ fn learn_from_success(gauge: Gauge) -> Run? {
   reached = gauge.bytes_reached(progress)
   if done / progress.scope.bytes < 0.5 or 2.0 * reached < progress.scope.bytes { return none }
   if gauge.joined_after is not none {
-    return run_of(gauge, reached, Shape.even(progress.least_passes))
+    return run_of(gauge, reached, Shape.even(progress.folder_passes))
   }
 
   times = List.filled_by(slices + 1, slice => {
@@ -102,7 +102,7 @@ fn learn_from_success(gauge: Gauge) -> Run? {
   })
 
   is_counted = progress.basis is :offsets and not progress.has_skims
-  shape = Shape { passes: progress.least_passes, folders_read: done / reached, times, is_counted }
+  shape = Shape { passes: progress.folder_passes, folders_read: done / reached, times, is_counted }
   run_of(gauge, reached, shape)
 }
 
