@@ -1,6 +1,7 @@
 import ./made_up { Converter }
 import ./planned { Leg, Plan }
 import ./runs
+import ./samples { Sample }
 
 fn forecast_at(
   converter: Converter,
@@ -369,3 +370,46 @@ test "a retry of any file but the first two leaves the finishing time in place" 
     expect forecast(gauge, gauge.progress([]), Knowledge { told: 1 }) is :finish(_) | :closing
   })
 }
+
+// Watches a converter whose offsets never move, with this count of bytes read at each second.
+fn watch_count(files: Size, pace: Pace, count: fn(Int) -> Size, check: fn(Gauge)) -> Gauge {
+  converter = Converter { files, seconds_per_file: [pace], shows_offsets: false }
+  var gauge = Gauge.new(converter.setup(), Sample { at: 0.0, bytes_read: count(0) })
+  for second, sample in converter.samples() {
+    gauge.observe(Sample { ..sample, bytes_read: count(second) })
+    check(gauge)
+  }
+
+  gauge
+}
+
+type MappedHeader = Int where 0 <= it <= 4096
+type StartupBytes = Int where 0 <= it <= 50_000_000
+
+fn check_mapping(files: Size, pace: Pace, header: MappedHeader, startup: StartupBytes) {
+  ended = watch_count(
+    files,
+    pace,
+    second => startup + header * second.ceil_div(pace),
+    gauge => {
+      expect forecast(gauge, gauge.progress([]), Knowledge { told: 1 }) == :unknown
+    },
+  )
+
+  expect runs.learn(ended, :succeeded) is some(run) and run.shape is none
+}
+
+test "a converter that reads each header and maps the rest isn't timed by its headers" {
+  check_mapping(10, 20, 128, 0)
+}
+
+// It reads ten files by pread, and hangs for ten minutes at `age`.
+fn check_hang(age: Size) {
+  converter = Converter { shows_offsets: false }
+  var gauge = converter.watch(until: age)
+  last = converter.samples()[age]
+  for second in 1..=600 { gauge.observe(Sample { ..last, at: F64(age + second) }) }
+  expect forecast(gauge, gauge.progress([]), having_watched([converter])) == :stalled
+}
+
+test "a converter that uses pread and hangs before halfway is stalled" { check_hang(80) }
