@@ -413,3 +413,16 @@ fn check_hang(age: Size) {
 }
 
 test "a converter that uses pread and hangs before halfway is stalled" { check_hang(80) }
+
+test "a count of headers and startup alone is never progress" (
+  files: Files,
+  pace: Pace,
+  header: MappedHeader,
+  startup: StartupBytes,
+) {
+  check_mapping(2 * files, pace, header, startup)
+}
+
+test "a count that followed the work and then stops is a stall, wherever it stops" (at: Percent) {
+  check_hang(2 * at)
+}
