@@ -54,6 +54,9 @@
   of the work or of the folder, a note says so, and the pass and the remembered run are "about".
 - A pipe's swelling of the count can't be measured until a file has been followed. So if quick reading
   through a pipe comes first, its rough figure is too high, and then falls to what was really read.
+- The count of bytes read isn't taken for progress while it has risen by under a hundredth of the files
+  that were opened and closed. If it stops within a sixteenth of those opened, that's taken for mmap,
+  and not for a stall.
 - A watch lasts until every worker has ended, even a daemon that the converter leaves behind. If any
   outlives the converter by 2 seconds, an exit code of 0 isn't taken as proof of success.
 - After a minute with no progress, and three times its longest earlier pause, a converter is called

@@ -67,7 +67,8 @@ pub type Gauge {
   by_offsets: Timeline,  // including that
   by_reads: Timeline?,
   origin: Origin,
-  unplaced: Set<Text>,  // the files that were open on joining, until their offsets are believed
+  startup_read: F64 = 0.0,  // the count of bytes read when an input was first seen open
+  unplaced: Set<Text>,      // the files that were open on joining, until their offsets are believed
   has_placed_any: Bool = false,
   last_move: F64 = 0.0,
   last_gap: F64 = 0.0,
@@ -136,6 +137,7 @@ pub fn Gauge.observe(edit self, sample: Sample) {
 
   @held_pass = if @tracker.stays_in_headers(sample.handles) { @pass_to_hold() } else { none }
 
+  is_starting = @tracker.current is none
   had_reread = @tracker.files_followed(2) > 0
   @tracker.observe(sample.handles)
   if not had_reread and @tracker.files_followed(2) > 0 {
@@ -149,6 +151,7 @@ pub fn Gauge.observe(edit self, sample: Sample) {
     if edit @by_reads is some(reads) { reads.record(@now, F64(read)) }
   }
 
+  if is_starting { @startup_read = @bytes_read() }
   if @by_reads is not none { @follow_skims() }
   @by_offsets.record(@now, @bytes_seen())
   @place_joined_files()
@@ -445,7 +448,7 @@ fn Gauge.paces_in_pass(self, until: F64, bytes: F64) -> List<Stretch> {
 }
 
 fn Gauge.progress_by_reads(self, scope: Scope, reads: Timeline) -> Progress? {
-  if not @has_pace(reads) { return none }
+  if not @has_pace(reads) or @is_count_left_behind() { return none }
 
   // The count includes libraries, pipes and headers that were read again.
   read = @bytes_read()
@@ -453,8 +456,10 @@ fn Gauge.progress_by_reads(self, scope: Scope, reads: Timeline) -> Progress? {
 
   // A converter that maps its input reads a little as it starts, and then no more.
   quiet_seconds = @now - reads.last_advance()
-  is_unusually_quiet = quiet_seconds > max(min_pace_seconds, 3.0 * reads.longest_gap)
-  if is_unusually_quiet and read < scope.bytes / 2.0 { return none }
+  is_unusually_quiet = quiet_seconds > several_advances(reads)
+  if is_unusually_quiet and read < scope.bytes / 2.0 and not @has_stopped_mid_input(reads) {
+    return none
+  }
 
   pass = @believed_pass(pass_at(0.98 * read, scope), read, scope)
   Progress {
@@ -477,12 +482,28 @@ fn Gauge.progress_by_reads(self, scope: Scope, reads: Timeline) -> Progress? {
   }
 }
 
+// Whether the converter gets through files with next to no reading, as when it maps all but
+// headers.
+fn Gauge.is_count_left_behind(self) -> Bool {
+  still_open = @tracker.open_files().sum(name => F64(@tracker.sweep(name).size))
+  @bytes_read() - @startup_read < (@tracker.bytes_opened - still_open) / 100.0
+}
+
+// Whether a count that's now quiet had risen by more than headers hold, and no file has been taken
+// up since.
+fn Gauge.has_stopped_mid_input(self, reads: Timeline) -> Bool {
+  @bytes_read() - @startup_read > @tracker.bytes_opened / 16.0
+    and @last_move - reads.last_advance() <= several_advances(reads)
+}
+
 // The time that the last `bytes` took, and the last quarter of them. Each stretch spans several
 // advances, since some converters read in bursts.
 fn paces(timeline: Timeline, until: F64, bytes: F64) -> List<Stretch> {
-  seconds = max(min_pace_seconds, 3.0 * timeline.longest_gap)
-  [bytes, bytes / 4.0].map(part => timeline.stretch(until, part, seconds))
+  [bytes, bytes / 4.0].map(part => timeline.stretch(until, part, several_advances(timeline)))
 }
+
+// The seconds in which it would usually advance several times.
+fn several_advances(timeline: Timeline) -> F64 { max(min_pace_seconds, 3.0 * timeline.longest_gap) }
 
 // The pass that `bytes` of work falls in, if each pass covers the whole folder.
 fn pass_at(bytes: F64, scope: Scope) -> Int {
