@@ -140,3 +140,13 @@ test "a file's pass is how often it was read, however descriptors are reused" (
     expect tracker.sweep(recording.file).pass == max(visits.count(visit => visit.0 == recording), 1)
   }
 }
+
+test "an index that is read from the header all along hides no pass" {
+  var tracker = three_files()
+  for offset in 0..2000 by 50 {
+    index = Handle { fd: 4, file: "a.raw", offset: offset % 1000 / 50 }
+    tracker.observe([Handle { fd: 3, file: "a.raw", offset: offset % 1000 }, index])
+  }
+
+  expect tracker.sweep("a.raw").pass == 2
+}
