@@ -150,3 +150,21 @@ test "an index that is read from the header all along hides no pass" {
 
   expect tracker.sweep("a.raw").pass == 2
 }
+
+type InHeader = Int where 0 <= it <= 62
+type Passes = Int where 1 <= it <= 3
+
+test "whatever another descriptor does in the header, a file's pass is how often it was read" (
+  peeks: [InHeader; 20],
+  passes: Passes,
+) {
+  var tracker = three_files()
+  for pass in 1..=passes {
+    for step, offset in peeks {
+      peek = Handle { fd: 4, file: "a.raw", offset }
+      tracker.observe([Handle { fd: 3, file: "a.raw", offset: 25 + 50 * step }, peek])
+    }
+
+    expect tracker.sweep("a.raw").pass == pass
+  }
+}
