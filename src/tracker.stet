@@ -175,10 +175,18 @@ fn Tracker.compare_descriptors(edit self, handles: [Handle]) -> Map<Text, Look> 
 
   claim (old self).is_seen_in(handles, result)
 
+  readers = @readers(handles)
   var looks = Map<Text, Look>()
   for handle in handles {
     moved = motion(@descriptors.get((handle.pid, handle.fd)), handle)
     if moved is :still { continue }
+
+    // One that walks an index in the header would hide where the reading has gone back to.
+    if readers.get(handle.file) is some(reader)
+        and handles[reader] != handle
+        and @keeps_to_header(handle) {
+      continue
+    }
 
     sweep = @sweep(handle.file)
     offset = min(handle.offset, sweep.size)  // A seek may go past the end.
@@ -194,6 +202,25 @@ fn Tracker.compare_descriptors(edit self, handles: [Handle]) -> Map<Text, Look> 
 
   @descriptors = Map.of(handles, handle => ((handle.pid, handle.fd), handle))
   looks
+}
+
+fn Tracker.keeps_to_header(self, handle: Handle) -> Bool {
+  @descriptors.get((handle.pid, handle.fd)) is some(last)
+    and last.file == handle.file
+    and max(last.offset, handle.offset) <= @sweep(handle.file).header_bytes()
+}
+
+// For each file, the position of a handle that has moved, and not just within the header.
+fn Tracker.readers(self, handles: [Handle]) -> Map<Text, Size> {
+  claim every name, index in result { index < handles.size and handles[index].file == name }
+
+  var readers = Map<Text, Size>()
+  for index, handle in handles {
+    moved = motion(@descriptors.get((handle.pid, handle.fd)), handle)
+    if moved is not :still and not @keeps_to_header(handle) { readers[handle.file] = index }
+  }
+
+  readers
 }
 
 fn merge(one: Look, other: Look) -> Look {
