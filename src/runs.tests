@@ -48,3 +48,8 @@ test "a run that ended while the watcher was suspended teaches nothing" {
   gauge.end_at(400.0)
   expect learn(gauge, :succeeded) is none
 }
+
+test "an attached run that's killed early in its second pass isn't remembered as one" {
+  converter = Converter { seconds_per_file: [20, 20], shows_offsets: false }
+  expect learn(converter.watch(until: 240, joined_after: 60), :ended) is none
+}
