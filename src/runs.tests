@@ -53,3 +53,15 @@ test "an attached run that's killed early in its second pass isn't remembered as
   converter = Converter { seconds_per_file: [20, 20], shows_offsets: false }
   expect learn(converter.watch(until: 240, joined_after: 60), :ended) is none
 }
+
+type MidPass = Int where 4 <= it <= 94
+
+test "an attached run that ends plainly inside a pass is never remembered" (
+  files_read: MidPass,
+  shows_offsets: Bool,
+) {
+  // The count of bytes read may be a tenth too high, so it takes longer to be plain.
+  files = if shows_offsets { Int(files_read) } else { max(files_read, 15) }
+  converter = Converter { files: 100, seconds_per_file: [8, 8], shows_offsets }
+  expect learn(converter.watch(until: 8 * (100 + files) - 1, joined_after: 160), :ended) is none
+}
