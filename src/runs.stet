@@ -126,7 +126,7 @@ fn ends_a_pass(progress: Progress) -> Bool {
   passes = F64(progress.least_passes)
   low = progress.done.low / progress.scope.bytes
   high = progress.done.high / progress.scope.bytes
-  low > passes - 0.5 and passes - 0.02 <= high < passes + 0.5
+  passes - 0.5 < low <= passes + 0.02 and passes - 0.02 <= high < passes + 0.5
 }
 
 fn run_of(gauge: Gauge, input_bytes: F64, take shape: Shape?) -> Run? {
