@@ -426,3 +426,22 @@ test "a count of headers and startup alone is never progress" (
 test "a count that followed the work and then stops is a stall, wherever it stops" (at: Percent) {
   check_hang(2 * at)
 }
+
+// Watches ten files with these extensions, of a converter that's only known to read .raw files.
+fn check_new_kinds(extension: fn(Int) -> Text) {
+  converter = Converter {}
+  known = having_watched([converter])
+  var setup = converter.setup(), seen = converter.samples()
+  for file, edit input in setup.inputs { input.name = "{file}.{extension(file)}" }
+  for second, edit sample in seen { sample.handles[0].file = setup.inputs[second / 20].name }
+
+  var gauge = Gauge.new(setup, seen[0])
+  for second, sample in seen {
+    gauge.observe(sample)
+    expect range_shown(gauge, known) is some(wait) and wait.longest >= (199 - second) * 1s
+  }
+}
+
+test "recordings whose names end in their times are all waited for, in a second season too" {
+  check_new_kinds(file => "0801T0{file}")
+}
