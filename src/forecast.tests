@@ -445,3 +445,9 @@ fn check_new_kinds(extension: fn(Int) -> Text) {
 test "recordings whose names end in their times are all waited for, in a second season too" {
   check_new_kinds(file => "0801T0{file}")
 }
+
+test "the late end allows for every file, once it opens a kind that no earlier run did" (
+  kinds: [Ten; 10],
+) {
+  check_new_kinds(file => "k{kinds[file]}")
+}
