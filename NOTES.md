@@ -36,7 +36,8 @@
   links to folders don't. A single file may be given in place of a folder.
 - On `attach`, files that were modified since the converter started are taken for its output.
 - A converter is expected to read every file with an extension that it has opened, in this run or a
-  remembered one. On a first run, the other files only push out the late end of the range.
+  remembered one. Once it opens one that no remembered run did, the other files push out the late end
+  of the range.
 - A pass over the folder is under way once the one before it has reached nearly every file, and the
   converter has come back to a file from others and read on past its header. From then on, each file
   that it opens belongs to that pass.

@@ -80,7 +80,7 @@ pub fn forecast(gauge: Gauge, progress: Progress?, known: Knowledge) -> Forecast
   claim every passes: Int {
     if progress is some(seen) and passes >= seen.least_passes and known.vouches_for(passes) {
       fitting = known.shapes(seen.least_passes)
-      left = all_estimates(seen, fitting, known)
+      left = all_estimates(seen, fitting)
       if not seen.is_stalled
           and is_enough(seen, left, slowest_file(gauge.unread(), seen, fitting)) {
         result is :finish(_)
@@ -96,9 +96,9 @@ pub fn forecast(gauge: Gauge, progress: Progress?, known: Knowledge) -> Forecast
 
   seen = progress else return by_size(gauge, known)
   shapes = known.shapes(seen.least_passes)
-  if shapes.is_empty() { return until_pass_ends(seen, gauge.unread(), known) }
+  if shapes.is_empty() { return until_pass_ends(seen, gauge.unread()) }
 
-  until_finish(seen, gauge.unread(), shapes, known)
+  until_finish(seen, gauge.unread(), shapes)
 }
 
 // Whether progress has been watched for a second, and at that pace the seconds that are `left` come
@@ -113,16 +113,11 @@ spec fn is_enough(progress: Progress, left: [F64], for_files: Duration) -> Bool 
     and 0s <= for_files <= 100_000_000s
 }
 
-fn until_finish(
-  progress: Progress,
-  unread: [Unread],
-  shapes: [Shape],
-  known: Knowledge,
-) -> Forecast {
+fn until_finish(progress: Progress, unread: [Unread], shapes: [Shape]) -> Forecast {
   claim if not progress.is_stalled
       and is_enough(
         progress,
-        all_estimates(progress, shapes, known),
+        all_estimates(progress, shapes),
         slowest_file(unread, progress, shapes),
       ) {
     result is :finish(_)
@@ -133,19 +128,19 @@ fn until_finish(
   }
 
   for_files = slowest_file(unread, progress, shapes)
-  wait = range_of(all_estimates(progress, shapes, known), for_files, progress) else return :unknown
+  wait = range_of(all_estimates(progress, shapes), for_files, progress) else return :unknown
   if wait.longest == 0s { :closing } else { :finish(wait) }
 }
 
-fn all_estimates(progress: Progress, shapes: [Shape], known: Knowledge) -> List<F64> {
-  shapes.flat_map(shape => estimates(progress, shape, known))
+fn all_estimates(progress: Progress, shapes: [Shape]) -> List<F64> {
+  shapes.flat_map(shape => estimates(progress, shape))
 }
 
 fn slowest_file(unread: [Unread], progress: Progress, shapes: [Shape]) -> Duration {
   longest_of(shapes.map(shape => time_for_files(unread, progress, shape)))
 }
 
-fn until_pass_ends(progress: Progress, unread: [Unread], known: Knowledge) -> Forecast {
+fn until_pass_ends(progress: Progress, unread: [Unread]) -> Forecast {
   claim result is not :finish(_) | :finish_by_size(_)
 
   shape = Shape.even(max(progress.passes_begun(), 1))
@@ -156,7 +151,7 @@ fn until_pass_ends(progress: Progress, unread: [Unread], known: Knowledge) -> Fo
 
   if progress.is_stalled { return :stalled }
 
-  wait = range_of(estimates(progress, shape, known), for_files, progress) else return :unknown
+  wait = range_of(estimates(progress, shape), for_files, progress) else return :unknown
   pace = progress.over_pass.first() else return :unknown
   another_pass = Duration.from_float_seconds(progress.scope.bytes * pace.seconds / pace.bytes)
     else return :unknown
@@ -168,14 +163,14 @@ fn has_read_all(progress: Progress, shape: Shape) -> Bool {
 }
 
 // Whether files of kinds that haven't been opened may yet be.
-pub fn may_read_others(progress: Progress, known: Knowledge) -> Bool {
+pub fn may_read_others(progress: Progress) -> Bool {
   has_been_through = progress.pass > 1 and progress.done.low > progress.scope.bytes
-  progress.scope.other_bytes > 0.0 and known.runs.is_empty() and not has_been_through
+  progress.scope.other_bytes > 0.0 and progress.scope.has_new_kind and not has_been_through
 }
 
 // The seconds that are left, for each mix of what's uncertain: the size of the job, the work that's
 // done and the pace.
-fn estimates(progress: Progress, shape: Shape, known: Knowledge) -> List<F64> {
+fn estimates(progress: Progress, shape: Shape) -> List<F64> {
   // For passes of equal speed, any pace gives an estimate.
   claim every pace in progress.over_pass {
     if shape.times == [0.0, 1.0]
@@ -185,15 +180,13 @@ fn estimates(progress: Progress, shape: Shape, known: Knowledge) -> List<F64> {
   }
 
   scope = progress.scope
-  is_all_read = has_read_all(progress, shape)
-  may_grow = may_read_others(progress, known) and not is_all_read
-  largest = if may_grow { scope.bytes + scope.other_bytes } else { scope.bytes }
+  largest = if may_read_others(progress) { scope.bytes + scope.other_bytes } else { scope.bytes }
 
   // An even shape knows nothing of how passes differ, so only this pass's pace is a guide.
   paces = if shape.is_even() { progress.over_pass } else { progress.over_watch }
 
   // Silence counts against the pace, until all is read. Then it uses up the closing work.
-  closing = if is_all_read { progress.quiet_seconds } else { 0.0 }
+  closing = if has_read_all(progress, shape) { progress.quiet_seconds } else { 0.0 }
 
   var seconds = List<F64>()
   for folder_bytes in [scope.bytes, largest] {
@@ -263,9 +256,10 @@ fn by_size(gauge: Gauge, known: Knowledge) -> Forecast {
   claim if known.runs.is_empty() { result is :unknown }
 
   if known.runs.is_empty() { return :unknown }
-  bytes = gauge.tracker.scope(known.kinds()).bytes
-  lengths =
-    span_of(known.runs.map(run => run.seconds * bytes / run.input_bytes)) else return :unknown
+  scope = gauge.tracker.scope(known.kinds())
+  largest = if scope.has_new_kind { scope.bytes + scope.other_bytes } else { scope.bytes }
+  per_byte = span_of(known.runs.map(run => run.seconds / run.input_bytes)) else return :unknown
+  lengths = Span { low: per_byte.low * scope.bytes, high: per_byte.high * largest }
   for_files = longest_of(gauge.unread().map(file => file.left))
   late = lengths.high / 0.75 - gauge.age()
   wait = wait_between(lengths.low * 0.75 - gauge.age(), late, for_files) else return :unknown

@@ -22,7 +22,7 @@ pub fn describe(converter: Str, gauge: Gauge, known: Knowledge, clock: WallClock
     [Row { label: "File", text: file_text(gauge, progress) }] + pass_rows(progress, shapes, known)
   (topic, finish) = finish_text(outlook, progress, clock)
   rows.push(Row { label: "Finish", text: finish })
-  for text in notes(gauge, progress, shapes, known) { rows.push(Row { label: "Note", text }) }
+  for text in notes(gauge, progress, shapes) { rows.push(Row { label: "Note", text }) }
 
   workers = if gauge.processes > 1 { ", in {gauge.processes} processes" } else { "" }
   name = printf.replace_control_chars(converter)
@@ -128,7 +128,7 @@ fn finish_text(outlook: Forecast, progress: Progress?, clock: WallClock?) -> (Te
   }
 }
 
-fn notes(gauge: Gauge, progress: Progress?, shapes: [Shape], known: Knowledge) -> List<Text> {
+fn notes(gauge: Gauge, progress: Progress?, shapes: [Shape]) -> List<Text> {
   // The user is told whenever offsets reveal nothing.
   claim if gauge.clarity() is not :clear | :too_soon {
     result.first() is some(note) and note.starts_with("Offsets reveal nothing")
@@ -148,7 +148,7 @@ fn notes(gauge: Gauge, progress: Progress?, shapes: [Shape], known: Knowledge) -
     notes.push("Some reading was too fast to follow, and is judged from its count of bytes read.")
   }
 
-  if forecast.may_read_others(seen, known) {
+  if forecast.may_read_others(seen) {
     notes.push(
       "It may yet read {wording.size(seen.scope.other_bytes)} more, in other kinds of file."
     )

@@ -294,8 +294,9 @@ pub fn Tracker.usual_pass(self) -> Int {
   usual
 }
 
-// The part of the folder that the converter seems to want, and the size of the rest.
-pub data Scope { bytes: F64, files: Int, other_bytes: F64 }
+// The part of the folder that the converter seems to want, and the size of the rest. If it has
+// opened a kind that no earlier run did, those runs are no guide to the rest.
+pub data Scope { bytes: F64, files: Int, other_bytes: F64, has_new_kind: Bool = false }
 
 // It wants the kinds of file that it has opened, and those in `known`. Until there's one, it may
 // want any.
@@ -303,6 +304,7 @@ pub fn Tracker.scope(self, known: [Text]) -> Scope {
   wants_any = not @kinds.any((name, kind) => kind.is_opened or known.has(name))
   var scope = Scope { bytes: 0.0, files: 0, other_bytes: 0.0 }
   for name, kind in @kinds {
+    if kind.is_opened and not known.has(name) { scope.has_new_kind = true }
     if wants_any or kind.is_opened or known.has(name) {
       scope.bytes += kind.bytes
       scope.files += kind.files

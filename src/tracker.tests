@@ -88,7 +88,8 @@ test "the scope is the kinds of file that are opened" {
   var tracker = three_files()
   expect tracker.scope([]).bytes == 3000.0
   tracker.read("a.raw")
-  expect tracker.scope([]) == Scope { bytes: 2000.0, files: 2, other_bytes: 1000.0 }
+  expect tracker.scope([])
+    == Scope { bytes: 2000.0, files: 2, other_bytes: 1000.0, has_new_kind: true }
   expect tracker.scope(["txt"]).other_bytes == 0.0
   expect ["a.RAW", "a.001", "v1.x/a", "a"].map(name => kind_of(name)) == ["raw", "", "", ""]
 }
