@@ -298,9 +298,10 @@ pub fn Tracker.usual_pass(self) -> Int {
 // opened a kind that no earlier run did, those runs are no guide to the rest.
 pub data Scope { bytes: F64, files: Int, other_bytes: F64, has_new_kind: Bool = false }
 
-// It wants the kinds of file that it has opened, and those in `known`. Until there's one, it may
+// It wants the kinds of file that it has opened, and those in `earlier`. Until there's one, it may
 // want any.
-pub fn Tracker.scope(self, known: [Text]) -> Scope {
+pub fn Tracker.scope(self, earlier: [Text]) -> Scope {
+  known = Set.of(earlier)
   wants_any = not @kinds.any((name, kind) => kind.is_opened or known.has(name))
   var scope = Scope { bytes: 0.0, files: 0, other_bytes: 0.0 }
   for name, kind in @kinds {
