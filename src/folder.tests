@@ -46,3 +46,32 @@ test "a file to write is refused if it's in the folder, or is a recording by any
   allowed: List<Path> = ["other", "new", "in.log"]
   for file in allowed { expect folder.check_apart(file) succeeds }
 }
+
+type Fate = kept | grown | renamed | removed
+
+test "an open file is named as a recording only if it is that one, whatever became of it" (
+  fates: [Fate; 3],
+) {
+  io.make_folders("in")
+  for number in 0..3 { io.save("in/{number}", "123") }
+  folder = survey("in", none)
+
+  for number, fate in fates {
+    var path: Path = "in/{number}"
+    inode = io.stat(path)?.inode else panic("it was saved")
+    match fate {
+      :kept => {}
+      :grown => file_details.append(path, "4", 0o666)
+      :renamed => io.rename(replace(edit path, "done"), "done")
+      :removed => {
+        io.remove(replace(edit path, "output"))
+        io.save(path, "converted")
+      }
+    }
+
+    // A new file may be given a removed one's inode.
+    open = io.Stat { ..(io.stat(path) else panic("it's there")), inode }
+    expected: Text? = if fate is :removed { none } else { "{number}" }
+    expect folder.name_of((open.device, open.inode)) == expected
+  }
+}
