@@ -33,7 +33,8 @@
   succeeded, lasted 10 seconds and was seen with an input open.
 - A run that skipped some files, as one that resumes does, is remembered as a run over the rest.
 - The input folder is measured once, as the watch begins. Subfolders and links to files count, and
-  links to folders don't. A single file may be given in place of a folder.
+  links to folders don't. A single file may be given in place of a folder. A recording is still
+  followed if it's renamed or changed, but not if it's both, or is replaced.
 - On `attach`, files that were modified since the converter started are taken for its output.
 - A converter is expected to read every file with an extension that it has opened, in this run or a
   remembered one. Once it opens one that no remembered run did, the other files push out the late end

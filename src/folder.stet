@@ -2,13 +2,18 @@
 import error
 import io
 import system
-import ./procfs { FileId }
 import ./samples { Input }
+
+// A file's device and inode, which are the same under all of its names.
+type FileId = (Int, Int)
+
+// An input as it was measured.
+data Found { name: Text, path: Path, stat: io.Stat }
 
 pub type Folder {
   path: Path,
   pub readonly inputs: List<Input> = [],
-  names: Map<FileId, Text> = Map(),
+  found: Map<FileId, Found> = Map(),
 }
 
 // Files that changed during `converting` are taken to be the converter's output. `path` may also be
@@ -24,10 +29,10 @@ pub fn survey(path: Path, converting: (Moment, Moment)?) -> Folder {
       stat = follow_link(entry) else continue
       changed = stat.modified.moment()
       is_output = converting is some((from, to)) and from < changed <= to
-      if not is_output { folder.add(entry.name, stat) }
+      if not is_output { folder.add(entry.name, entry.path.any_links(), stat) }
     }
   } else {
-    folder.add(path.display(), top)
+    folder.add(path.display(), path, top)
   }
 
   if folder.inputs.is_empty() { fail error.other("{path} has no input to watch") }
@@ -46,25 +51,33 @@ fn follow_link(entry: io.WalkEntry) -> io.Stat? {
 fn leave_out(failure: io.Error) { Log.line("waitup: leaving out {failure}") }
 
 // A file with several names counts once.
-fn Folder.add(edit self, name: Str, stat: io.Stat) {
+fn Folder.add(edit self, name: Str, path: Path, stat: io.Stat) {
   id = (stat.device, stat.inode)
-  if stat.kind is not :file or stat.size == 0 or @names.has(id) { return }
+  if stat.kind is not :file or stat.size == 0 or @found.has(id) { return }
   size = Size.of(stat.size) else fail error.other("{name} is too large to watch")
-  @names[id] = name
+  @found[id] = Found { name, path, stat }
   @inputs.push(Input { name, size })
 }
 
-pub fn Folder.name_of(self, id: FileId) -> Text? { @names.get(id) }
+// A new file may be given a removed input's inode. So one that has changed since it was measured
+// has to be where it was found.
+pub fn Folder.name_of(self, file: io.Stat) -> Text? {
+  input = try @found.get((file.device, file.inode))
+  if file == input.stat { return input.name }
+
+  there = io.stat(input.path) catch _ { none }  // That's no reason to end a watch.
+  if (try there).is_same_file(file) { input.name } else { none }
+}
 
 // Fails if writing this file could damage a recording, or make a file that's taken for one. A
 // recording that's linked in also has a name outside the folder.
 pub fn Folder.check_apart(self, file: Path) {
   claim if succeeds {
     io.is_within(file, @path) returned false and any io.stat(asked) returned found {
-      asked == file and if found is some(stat) { @name_of((stat.device, stat.inode)) is none }
+      asked == file and if found is some(stat) { not @found.has((stat.device, stat.inode)) }
     }
   }
 
-  is_input = io.stat(file) is some(stat) and @names.has((stat.device, stat.inode))
+  is_input = io.stat(file) is some(stat) and @found.has((stat.device, stat.inode))
   if is_input or io.is_within(file, @path) { fail error.other("{file} is in the input folder") }
 }

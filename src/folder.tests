@@ -72,6 +72,6 @@ test "an open file is named as a recording only if it is that one, whatever beca
     // A new file may be given a removed one's inode.
     open = io.Stat { ..(io.stat(path) else panic("it's there")), inode }
     expected: Text? = if fate is :removed { none } else { "{number}" }
-    expect folder.name_of((open.device, open.inode)) == expected
+    expect folder.name_of(open) == expected
   }
 }

@@ -10,10 +10,7 @@ pub data Process { pid: Int, parent: Int, group: Int, session: Int, started: Int
 
 pub fn Process.time_after_boot(self) -> Duration { @started * tick }
 
-// A file's device and inode, which are the same under all of its names.
-pub type FileId = (Int, Int)
-
-pub data OpenFile { fd: Int, id: FileId, offset: Size }
+pub data OpenFile { fd: Int, name: Text, offset: Size }
 
 // Any process may end, or hide itself, between two calls.
 fn is_out_of_sight(failure: io.Error) -> Bool {
@@ -84,8 +81,8 @@ fn field(text: [u8], name: Str) -> [u8]? {
 // Fails if this user may not look at the process's descriptors.
 pub fn check_access(pid: Int) { _ = numbered_names("/proc/{pid}/fd") }
 
-// The wanted files that the process has open for reading.
-pub fn open_files(pid: Int, is_wanted: fn(FileId) -> Bool) -> List<OpenFile> {
+// The files that the process has open for reading, of those that `name_of` knows.
+pub fn open_files(pid: Int, name_of: fn(io.Stat) -> Text?) -> List<OpenFile> {
   descriptors = numbered_names("/proc/{pid}/fd") catch e {
     if is_out_of_sight(e) { return [] } else { fail e }
   }
@@ -93,24 +90,21 @@ pub fn open_files(pid: Int, is_wanted: fn(FileId) -> Bool) -> List<OpenFile> {
   descriptors.filter_map(fd => {
     // Outputs are passed over first, since on NFS even a stat would make the kernel flush them.
     _ = try read_offset(pid, fd)
-    id = try file_id(pid, fd)
-    if not is_wanted(id) { return none }
+    file = try file_at(pid, fd)
+    name = try name_of(file)
 
     // The descriptor may be reused at any moment, so an offset counts only if the same file was
     // there before and after.
     offset = try read_offset(pid, fd)
-    if file_id(pid, fd) == id { OpenFile { fd, id, offset } } else { none }
+    if (try file_at(pid, fd)).is_same_file(file) { OpenFile { fd, name, offset } } else { none }
   })
 }
 
-fn file_id(pid: Int, fd: Int) -> FileId? {
+fn file_at(pid: Int, fd: Int) -> io.Stat? {
   link: Path = "/proc/{pid}/fd/{fd}"
-  found = io.stat(link.any_links()) catch e {
+  io.stat(link.any_links()) catch e {
     if is_out_of_sight(e) { return none } else { fail e }
   }
-
-  stat = try found
-  (stat.device, stat.inode)
 }
 
 fn read_offset(pid: Int, fd: Int) -> Size? { parse_fdinfo(try read(pid, :fdinfo(fd))) }

@@ -22,9 +22,8 @@ pub fn Sampler.sample(edit self) -> Sample {
 
   var handles = List<Handle>()
   for pid in running {
-    for open in procfs.open_files(pid, id => @folder.name_of(id) is not none) {
-      file = @folder.name_of(open.id) else panic("only inputs were asked for")
-      handles.push(Handle { pid, fd: open.fd, file, offset: open.offset })
+    for open in procfs.open_files(pid, file => @folder.name_of(file)) {
+      handles.push(Handle { pid, fd: open.fd, file: open.name, offset: open.offset })
     }
   }
 
