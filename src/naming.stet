@@ -49,3 +49,8 @@ expect converter_name(["java", "-Xmx4g", "-jar", "lib/conv.jar"]) == "conv.jar"
 expect converter_name(["sh", "-c", "conv in/*.raw"]) == "conv in/*.raw"
 expect converter_name(["/bin/bash"]) == "bash"
 expect converter_name([]) is none
+
+expect converter_name(["python3", "-W", "ignore", "conv.py"]) == "conv.py"
+expect converter_name(["bash", "-euo", "pipefail", "conv.sh"]) == "conv.sh"
+expect converter_name(["bash", "-lc", "conv in/"]) == "conv in/"
+expect converter_name(["m3", "in"]) == "m3"
