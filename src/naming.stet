@@ -54,3 +54,39 @@ expect converter_name(["python3", "-W", "ignore", "conv.py"]) == "conv.py"
 expect converter_name(["bash", "-euo", "pipefail", "conv.sh"]) == "conv.sh"
 expect converter_name(["bash", "-lc", "conv in/"]) == "conv in/"
 expect converter_name(["m3", "in"]) == "m3"
+
+test "a converter's name doesn't depend on its runners, their options or its arguments" {
+  wrapper = each(
+    "",
+    "nice -10",
+    "nohup ionice -c idle -n7",
+    "env -u LANG -C /data MODE=fast",
+    "stdbuf -o L -eL",
+    "timeout -s KILL -k 1m 8h",
+    "timeout --signal TERM 0.5d",
+    "/usr/bin/time -vo times",
+    "time -o/tmp/foo",
+  )
+
+  interpreter = each(
+    "",
+    "python3 -uW ignore -X utf8",
+    "python -Wonce -m",
+    "bash -euo pipefail +O extglob",
+    "sh -ec",
+    "java -Xmx4g -cp lib/* --add-opens a/b=c",
+    "perl -w -I lib",
+    "ruby -r json",
+    "node -r esm",
+    "julia -t auto --project=. -O 3",
+    "octave -q --path lib",
+    "Rscript --vanilla",
+  )
+
+  (program, name) = each(("conv", "conv"), ("m3", "m3"), ("/year=2026/conv", "conv"))
+  words = "{wrapper} {interpreter} {program} -c fast in/".words().map(word => copy word)
+
+  // To env itself, such a path is a variable.
+  if wrapper.starts_with("env") and interpreter.is_empty() and program.has('=') { return }
+  expect converter_name(words) == name
+}
