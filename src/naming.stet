@@ -1,30 +1,81 @@
 // Names a converter, so that its runs are found again however it was started.
 
-// Programs that only run another. Their names may end in a version, as in python3.12.
-const runners: List<Text> = [
-  "bash", "dash", "env", "ionice", "java", "julia", "nice", "node", "nohup", "octave", "perl",
-  "pypy", "python", "Rscript", "ruby", "sh", "stdbuf", "time", "timeout", "zsh",
+// A program that only runs another. Its `names` may be followed by a version, as in python3.12. The
+// word after an option in `with_value` isn't the converter, and one after `with_code` is its code.
+data Runner { names: Text, with_value: Text = "", with_code: Text = "" }
+
+const runners: List<Runner> = [
+  Runner { names: "bash dash sh zsh", with_value: "-o +o -O +O --rcfile", with_code: "-c" },
+  Runner { names: "env", with_value: "-C -u --chdir --unset" },
+  Runner { names: "ionice", with_value: "-c --class" },
+  Runner {
+    names: "java",
+    with_value: "-classpath -cp -p --add-exports --add-modules --add-opens --class-path --module-path",
+  },
+  Runner {
+    names: "julia",
+    with_value: "-C -J -L -p -t --load --procs --sysimage --threads",
+    with_code: "-e --eval",
+  },
+  Runner { names: "nice nohup" },
+  Runner { names: "node", with_value: "-r --import --require", with_code: "-e --eval" },
+  Runner { names: "octave", with_value: "-p --path", with_code: "--eval" },
+  Runner { names: "perl", with_value: "-I -M", with_code: "-e -E" },
+  Runner { names: "pypy python", with_value: "-W -X", with_code: "-c" },
+  Runner { names: "Rscript", with_code: "-e" },
+  Runner { names: "ruby", with_value: "-C -E -I -r", with_code: "-e" },
+  Runner { names: "stdbuf", with_value: "-e -i -o --error --input --output" },
+  Runner { names: "time", with_value: "-f -o --format --output" },
+  Runner { names: "timeout", with_value: "-s --signal" },
 ]
 
 // Returns the first word that's neither a runner nor a runner's option.
 pub fn converter_name(words: [Text]) -> Text? {
-  for index, word in words {
-    is_code = index > 0 and words[index - 1] == "-c" and word.has(' ')
-    if is_code { return word }
-    name = file_name(word)
-    if not is_runner(name) and not is_option(word) { return name }
+  var runner = Runner { names: "" }, option = ""
+  for word in words {
+    before = replace(edit option, "")
+    if runner.with_value.words().has(before) { continue }
+    if runner.with_code.words().has(before) and (word.has(' ') or word.has('(')) { return word }
+
+    if word.starts_with("-") or word.starts_with("+") {
+      option = runner.last_option(word)
+    } else if not runner.is_setting(word) {
+      name = file_name(word)
+      runner = runner_named(name) else return name
+    }
   }
 
   file_name(try words.first())
 }
 
-fn is_runner(name: Str) -> Bool { runners.has(name.trim_chars(version_bytes)) }
+fn runner_named(name: Str) -> Runner? {
+  runners.first_where(runner => runner.names.words().has(name.trim_chars(version_bytes)))
+}
 
 const version_bytes = ascii_set("0123456789.")
 
-// Such as -u, the 10 of `nice -n 10`, the 8h of `timeout 8h`, or MODE=fast.
-fn is_option(word: Str) -> Bool {
-  word.starts_with("-") or word.has('=') or word.trim_chars(unit_bytes).to_float() is not none
+// Letters may be run together, as in -euo. The first that takes a value has the rest of the word,
+// if there's any.
+fn Runner.last_option(self, word: Str) -> Text {
+  if word.starts_with("--") or @names == "java" { return word }
+
+  letters = word.char_list()
+  for index in 1..letters.size {
+    option = "{letters[0]}{letters[index]}"
+    if @with_value.words().has(option) or @with_code.words().has(option) {
+      return if index == letters.size - 1 { option } else { "" }
+    }
+  }
+
+  word
+}
+
+// Such as the 10 of `nice -n 10`, the 8h of `timeout 8h`, or the MODE=fast of `env MODE=fast`.
+fn Runner.is_setting(self, word: Str) -> Bool {
+  if @names == "env" { return word.has('=') }
+  if not (word.get(0)?.is_digit() else false) { return false }
+  number = if @names == "timeout" { word.trim_chars(unit_bytes) } else { word }
+  number.to_float() is not none
 }
 
 const unit_bytes = ascii_set("smhd")
