@@ -140,9 +140,9 @@ fn follow(
     if edit launched is some(child) { child.rest(rest) } else { _ = tasks.sleep(rest) }
     if exited_at is none and launched?.exit is not none { exited_at = source.now() }
 
-    before = Clock.monotonic()
+    before = time_worked()
     sample = tasks.uncanceled(forever, () => source.sample())
-    rest = max(sample_interval, (Clock.monotonic() - before) * rest_per_sampling_time)
+    rest = max(sample_interval, (time_worked() - before) * rest_per_sampling_time)
     if sample.processes > 0 {
       recording.add(:sample(copy sample))
       watch.observe(sample, local.map(found => WallClock { now: Clock.now(), local: found }))
@@ -164,6 +164,9 @@ fn follow(
 
   is_saved
 }
+
+// Processor time, which leaves out time spent suspended or waiting for a disk.
+fn time_worked() -> Duration { Process.read_clock(:thread) / 1000 * 1us }
 
 fn ending(is_running: Bool, exit: launch.Exit?, has_left_workers: Bool) -> Ending {
   claim if result is :succeeded { not is_running and exit is some(:exited(0)) }
