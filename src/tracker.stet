@@ -178,6 +178,10 @@ fn Tracker.compare_descriptors(edit self, handles: [Handle]) -> Map<Text, Look> 
   readers = @readers(handles)
   var looks = Map<Text, Look>()
   for handle in handles {
+    invariant if (old self).is_hop(handles) {
+      every name, look in looks { @is_in_header(name, look.furthest) }
+    }
+
     moved = motion(@descriptors.get((handle.pid, handle.fd)), handle)
     if moved is :still { continue }
 
