@@ -2,13 +2,32 @@
 
 ## Open questions about the spec
 - **Is an attached run "completed"?** Linux gives a process's exit status only to its parent. Such a
-  run is remembered if it ended near a whole number of passes with no file left half read, so one
-  that was killed just between two passes can be remembered wrongly.
+  run is remembered if it may have ended within 2% of a whole number of passes, with no file left half
+  read. So one that was killed near the end of a pass can be remembered wrongly, and a complete one
+  that reread some files may not be.
 - **What is "that converter"?** The file name of its program, or of its script under an interpreter,
   whatever its options. If an option changes the number of passes, `--name` keeps the runs apart.
+  It's needed too under a launcher such as mpirun, sudo or taskset, whose name they'd all share.
 - **Which half of rule 8 wins when files go by unseen?** A rough figure counts all that the converter
   reads. If no sample caught those files past their headers, that can't be told from other reading,
   so it's left out once offsets can be followed, and the figure falls.
+- **Should a run with no usable offsets teach its passes?** It does, from the count of bytes read. So
+  one pass by pread through a pipe is "about 2", against rule 8, and a trial that reads a third of the
+  files twice passes for a run over two thirds. The alternative is to remember only its length.
+- **What did it read before an attach?** That's taken to be the kinds of file that it's seen to open.
+  If it had finished 10 GB of .all files and is on 5 GB of .raw, its one pass is "about 3". Allowing
+  for that would widen the range whenever the folder has large files that it never reads.
+- **Will it skip the same files next time?** It's expected not to. So a run that resumed doesn't
+  shorten the next estimate, but a converter that always skips some of a kind ends before its range.
+- **Should rereading count as progress?** It does, so a retry makes the range early by its own length.
+  The alternative is to wait until it's known not to be a pass.
+- **Should workers that split one file be added up?** The furthest offset is taken for the file's. With
+  four to a file, a 17-minute run was first given under 2 minutes, and later ranges were still early.
+- **Who counts as a worker?** Every descendant that's seen. One that detaches before the first sample,
+  as under `setsid`, is lost, and the run is said to have finished. A script that starts
+  `waitup attach DIR $$ | tee log` makes tee a worker, and that watch never ends by itself.
+- **May waitup's own files be in the input folder?** The default log and history are, if that folder
+  holds the home folder. So is a named one that's a link to a new file there. Neither is refused.
 
 ## Rules that must always hold
 1. Watching never disturbs my conversion: it gets no signal, and my recordings aren't read or changed.

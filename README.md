@@ -51,7 +51,8 @@ With `run`, options go before the folder:
 - If offsets reveal nothing, it says so. It then goes roughly by that count (pread, tiny files), or
   by earlier runs and the input's size (mmap), or gives no estimate.
 
-The ranges are rules of thumb. A converter that changes its pace can finish outside them.
+The ranges are rules of thumb. A converter that changes its pace can finish outside them, and so
+can one that reads some files again, always skips some, or splits each file among workers.
 
 A quick pass can't be seen if:
 - No sample catches it inside a file. A header doesn't count, and offset 0 has to be seen three
@@ -87,7 +88,7 @@ The numbers are those of the rules in NOTES.md. Proofs about results are for cal
 - Proved: `run` and `attach` open no file but /proc's accounts of processes, the time zone, and
   waitup's log, trace and history. If you name one of those three, it's first found to be outside the
   input folder, and no input under another name. That's checked once, as the watch begins, and isn't
-  checked of the default log and history.
+  checked of the default log and history. A link to a file that doesn't exist yet isn't followed.
 - Only tested: That a conversion gives the same result after its watcher is interrupted, hung up on
   or killed.
 
@@ -104,8 +105,9 @@ The numbers are those of the rules in NOTES.md. Proofs about results are for cal
   one, it leaves pass 1, and a report that goes by offsets shows at least its current file's pass.
 - Proved: A descriptor that now names another file is classed as newly opened, and never as moving
   back. Each move of a file's only descriptor is seen in that file.
-- Only tested: The exact number of the pass over a whole run, files that workers share, and hops in
-  the middle of a rereading.
+- Only tested: The exact number of the pass over a whole run, telling one file's passes from the
+  folder's, files with several descriptors, hops in the middle of a rereading, and recognizing which
+  recording a descriptor has open.
 
 **Finishing times (5, 7)**
 - Proved: Progress is turned into a finishing time only if you gave, or an earlier run made, at least
@@ -123,14 +125,15 @@ The numbers are those of the rules in NOTES.md. Proofs about results are for cal
 - Proved: A watch that ends with a failed exit status, or with the converter still running, is classed
   as such, and a watch that's classed so saves nothing.
 - Proved: An exit code of 0 with no workers left behind is a success. If the watcher wasn't suspended
-  and it counted half of the input as read, that run is saved with the passes that it was judged to
-  need, or else the watch returns a failure.
+  and it counted half of the input as read, in files that make up half of it, that run is saved with
+  the passes that it was judged to have made, or else the watch returns a failure.
 - Proved: A run is saved by one `io.update`, which replaces the history that the file then holds by
   the same with this run added. Only that converter's runs before its last five are dropped. This
   is for a file as waitup wrote it, and not one that was edited by hand.
 - Only tested: That this survives crashes, and watchers that finish together. The proof takes it from
   Stet's library that an update is atomic and waits its turn. Also that a log or a trace can't name the
-  history, and what's learned from an attached run.
+  history, the name that a converter is filed under, and what's learned from a run that was attached
+  to or that skipped files.
 
 **Quick reading (8)**
 - Proved: If no quick reading has been seen, none is counted while every file is either followed or
@@ -140,7 +143,8 @@ The numbers are those of the rules in NOTES.md. Proofs about results are for cal
   back. The total that's been seen only falls when other quick reading is revised down, or while the
   files that were open at an attach are being placed.
 - Only tested: That the amount is right, that the figure holds as a report changes between the count
-  and offsets, and that pipes and other reading add no pass to the run that's remembered.
+  and offsets, and that pipes and other reading add no pass to the run that's remembered. They do add
+  one if offsets can never be followed (see NOTES.md).
 
 Reading /proc, following workers, noticing how a converter ends, and the wording of reports are only
 tested.
