@@ -1,0 +1,27 @@
+#!/usr/bin/env python3
+# Quits the watcher as soon as it has started a converter, which is before or during its first sample.
+import os
+import re
+import signal
+import subprocess
+
+os.environ["XDG_STATE_HOME"] = os.path.abspath("state")
+with open("a.raw", "wb") as file:
+    file.truncate(1_000_000)
+
+# So many descriptors make a sample long enough to interrupt.
+held = [os.open("a.raw", os.O_RDONLY) for _ in range(200)]
+for _ in range(20):
+    watcher = subprocess.Popen(
+        [os.environ["PROGRAM"], "run", "a.raw", "sleep", "60"],
+        stdout=subprocess.PIPE,
+        stderr=subprocess.STDOUT,
+        text=True,
+        pass_fds=held,
+    )
+    pid = re.match(r"Started process (\d+)", watcher.stdout.readline())[1]
+    watcher.terminate()
+    output = watcher.stdout.read()
+    os.kill(int(pid), signal.SIGKILL)
+    assert "waitup:" not in output and output.endswith(f"waitup attach a.raw {pid}\n"), output
+    assert watcher.wait() == -signal.SIGTERM
