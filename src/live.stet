@@ -91,8 +91,8 @@ pub fn run(command: [Text], log: Path, request: Request) -> u8 {
   pid = launched?.pid else panic("it was just started")
   Console.print("Started process {pid}. Its output goes to {log.display()}\n")
 
-  root =
-    procfs.process(pid) else fail error.other("process {pid} runs on, but /proc doesn't show it")
+  root = tasks.uncanceled(forever, () => procfs.process(pid))
+    else fail error.other("process {pid} runs on, but /proc doesn't show it")
   setup = Setup { converter, inputs: inputs.inputs }
   is_saved = follow(Sampler.new(inputs, root), setup, request, edit recording, edit launched)
 
@@ -129,9 +129,15 @@ fn follow(
   // Waits are given as lengths too, so clock times can be left out.
   local = zone.local(system.time_zone()) catch _ { none }
 
+  // A watch that's told to quit still has to say what it leaves running.
   var source = sampler
-  var sample = source.sample()
-  var watch = Watch.new(setup, sample, request.choices)
+  var sample = tasks.uncanceled(forever, () => source.sample())
+  var watch = tasks.uncanceled(forever, () => {
+    claim result.history == request.choices.history
+
+    Watch.new(setup, sample, request.choices)
+  })
+
   recording.add(:setup(setup))
   recording.add(:sample(sample))
 
