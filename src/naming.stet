@@ -105,6 +105,7 @@ expect converter_name(["python3", "-W", "ignore", "conv.py"]) == "conv.py"
 expect converter_name(["bash", "-euo", "pipefail", "conv.sh"]) == "conv.sh"
 expect converter_name(["bash", "-lc", "conv in/"]) == "conv in/"
 expect converter_name(["m3", "in"]) == "m3"
+expect converter_name(["taskset", "-c", "0", "python3", "conv.py"]) == "conv.py"
 
 test "a converter's name doesn't depend on its runners, their options or its arguments" {
   wrapper = each(
