@@ -142,3 +142,28 @@ test "a converter's name doesn't depend on its runners, their options or its arg
   if wrapper.starts_with("env") and interpreter.is_empty() and program.has('=') { return }
   expect converter_name(words) == name
 }
+
+test "a launcher and its options change no converter's name" {
+  outer = each("", "sudo -E", "nice -n 5 flock 7", "taskset ff")
+  launcher = each(
+    "taskset 0x3",
+    "taskset -c 0-3",
+    "/usr/bin/taskset -a --cpu-list 0,2,4-10:2",
+    "flock -w 5 my.lock",
+    "flock -xnE 9 --timeout=0.5 /run/lock/python",
+    "setsid -fw",
+    "sudo -u sonar",
+    "sudo -Hu sonar -gstaff --chdir /data MODE=fast --",
+    "sudo -i --user=sonar --group staff",
+    "mpirun -np 4 --hostfile hosts",
+    "mpirun --mca btl self,tcp -x PATH --bind-to core --map-by ppr:2:node --oversubscribe",
+    "mpirun.openmpi -H a,b -mca pml ucx -tag-output",
+    "mpiexec -n 4 -f hosts -genv MODE fast -wdir /data -l",
+    "mpiexec.hydra -ppn 2 -hosts a,b -genv MODE=fast",
+  )
+
+  command = each("conv in/", "python3 -u conv.py -c 3", "./7z x", "face -n 2")
+  words = command.words().map(word => copy word)
+  launched = "{outer} {launcher} {command}".words().map(word => copy word)
+  expect converter_name(launched) == converter_name(words)
+}
