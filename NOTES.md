@@ -5,9 +5,6 @@
   run is remembered if it may have ended within 2% of a whole number of passes, with no file left half
   read. So one that was killed near the end of a pass can be remembered wrongly, and a complete one
   that reread some files may not be.
-- **What is "that converter"?** The file name of its program, or of its script under an interpreter,
-  whatever its options. If an option changes the number of passes, `--name` keeps the runs apart.
-  It's needed too under a launcher such as mpirun, sudo or taskset, whose name they'd all share.
 - **Which half of rule 8 wins when files go by unseen?** A rough figure counts all that the converter
   reads. If no sample caught those files past their headers, that can't be told from other reading,
   so it's left out once offsets can be followed, and the figure falls.

@@ -33,6 +33,11 @@ With `run`, options go before the folder:
 | `--record FILE` | write the watch down as a trace |
 | `--history FILE` | in place of history.json in ~/.local/state/waitup, or in $XDG_STATE_HOME/waitup |
 
+A converter is known by the file name of its program, or of its script under an interpreter, whatever
+its options. It's found behind env, flock, ionice, mpiexec, mpirun, nice, nohup, setsid, stdbuf, sudo,
+taskset, time and timeout, with their everyday options. Other launchers need `--name`, or all their
+converters share a history. `--name` also keeps runs apart if an option changes the number of passes.
+
 `run` exits with the converter's code. waitup's own failures exit with 2.
 
 ## How it estimates

@@ -2,22 +2,44 @@
 
 // A program that only runs another. Its `names` may be followed by a version, as in python3.12. The
 // word after an option in `with_value` isn't the converter, and one after `with_code` is its code.
-data Runner { names: Text, with_value: Text = "", with_code: Text = "" }
+data Runner {
+  names: Text,
+  with_value: Text = "",
+  with_code: Text = "",
+  with_pair: Text = "",            // options that take a name and then its value
+  has_operand: Bool = false,       // whether one comes before the converter, as a lock file does
+  has_word_options: Bool = false,  // whether -np is one option, and the same as --np
+}
 
 const runners: List<Runner> = [
   Runner { names: "bash dash sh zsh", with_value: "-o +o -O +O --rcfile", with_code: "-c" },
   Runner { names: "env", with_value: "-C -u --chdir --unset" },
+  Runner {
+    names: "flock",
+    with_value: "-E -w --conflict-exit-code --timeout --wait",
+    with_code: "-c --command",
+    has_operand: true,
+  },
   Runner { names: "ionice", with_value: "-c --class" },
   Runner {
     names: "java",
-    with_value: "-classpath -cp -p --add-exports --add-modules --add-opens --class-path --module-path",
+    with_value: "-add-exports -add-modules -add-opens -class-path -classpath -cp -module-path -p",
+    has_word_options: true,
   },
   Runner {
     names: "julia",
     with_value: "-C -J -L -p -t --load --procs --sysimage --threads",
     with_code: "-e --eval",
   },
-  Runner { names: "nice nohup" },
+  Runner {
+    names: "mpiexec mpiexec.hydra mpiexec.mpich mpiexec.openmpi mpirun mpirun.mpich mpirun.openmpi",
+    with_value: "-H -bind-to -binding -bootstrap -cpu-list -cpu-set -default-hostfile -envlist -f "
+      + "-genvlist -host -hostfile -hosts -iface -launcher -machinefile -map-by -output "
+      + "-output-filename -path -prefix -rank-by -rankfile -rf -stdin -tmpdir -wd -wdir -x",
+    with_pair: "-env -genv -gmca -mca -pmixmca -prtemca",
+    has_word_options: true,
+  },
+  Runner { names: "nice nohup setsid" },
   Runner { names: "node", with_value: "-r --import --require", with_code: "-e --eval" },
   Runner { names: "octave", with_value: "-p --path", with_code: "--eval" },
   Runner { names: "perl", with_value: "-I -M", with_code: "-e -E" },
@@ -25,23 +47,32 @@ const runners: List<Runner> = [
   Runner { names: "Rscript", with_code: "-e" },
   Runner { names: "ruby", with_value: "-C -E -I -r", with_code: "-e" },
   Runner { names: "stdbuf", with_value: "-e -i -o --error --input --output" },
+  Runner {
+    names: "sudo",
+    with_value: "-D -R -T -g -h -p -r -t -u "
+      + "--chdir --chroot --command-timeout --group --host --prompt --role --type --user",
+  },
+  Runner { names: "taskset", has_operand: true },
   Runner { names: "time", with_value: "-f -o --format --output" },
   Runner { names: "timeout", with_value: "-s --signal" },
 ]
 
-// Returns the first word that's neither a runner nor a runner's option.
+// Returns the first word that's neither a runner nor a runner's option or operand.
 pub fn converter_name(words: [Text]) -> Text? {
-  var runner = Runner { names: "" }, option = ""
+  var runner = Runner { names: "" }, option = "", awaits_value = false, awaits_operand = false
   for word in words {
     before = replace(edit option, "")
-    if runner.with_value.words().has(before) { continue }
+    if replace(edit awaits_value, false) or runner.with_value.words().has(before) { continue }
     if runner.with_code.words().has(before) and (word.has(' ') or word.has('(')) { return word }
 
-    if word.starts_with("-") or word.starts_with("+") {
+    if runner.with_pair.words().has(before) {
+      awaits_value = not word.has('=')
+    } else if word.starts_with("-") or word.starts_with("+") {
       option = runner.last_option(word)
-    } else if not runner.is_setting(word) {
+    } else if not replace(edit awaits_operand, false) and not runner.is_setting(word) {
       name = file_name(word)
       runner = runner_named(name) else return name
+      awaits_operand = runner.has_operand
     }
   }
 
@@ -57,7 +88,11 @@ const version_bytes = ascii_set("0123456789.")
 // Letters may be run together, as in -euo. The first that takes a value has the rest of the word,
 // if there's any.
 fn Runner.last_option(self, word: Str) -> Text {
-  if word.starts_with("--") or @names == "java" { return word }
+  if @has_word_options {
+    return if word.starts_with("--") { word[1..] } else { word }
+  }
+
+  if word.starts_with("--") { return word }
 
   letters = word.char_list()
   for index in 1..letters.size {
@@ -73,6 +108,7 @@ fn Runner.last_option(self, word: Str) -> Text {
 // Such as the 10 of `nice -n 10`, the 8h of `timeout 8h`, or the MODE=fast of `env MODE=fast`.
 fn Runner.is_setting(self, word: Str) -> Bool {
   if @names == "env" { return word.has('=') }
+  if @names == "sudo" { return word.has('=') and not word.starts_with("/") }
   if not (word.get(0)?.is_digit() else false) { return false }
   number = if @names == "timeout" { word.trim_chars(unit_bytes) } else { word }
   number.to_float() is not none
