@@ -262,3 +262,20 @@ test "a count that's doubled by a pipe is no second pass" with scenarios {
     }
   })
 }
+
+const unseen_line =
+  "It wasn't seen reading the input. If it went into the background, attach to it there."
+
+test "a run that succeeds before it opens an input may have gone into the background"
+    with scenarios {
+  with_tool(() => {
+    input = """
+      \{"converter":"conv","inputs":[\{"name":"a.raw","size":1000000000}]}
+      \{"at":0,"open":[]}
+      \{"at":0.25,"end":"succeeded"}
+      """
+    expect run_command("replay - --history h.json", input: input) == CommandResult {
+      stdout: "conv finished after 0s.\n{unseen_line}\nNot remembered: a whole run wasn't seen.\n",
+    }
+  })
+}

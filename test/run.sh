@@ -40,6 +40,8 @@ exits_with 7 "$PROGRAM" run --log log in -- sh -c 'echo out; echo err >&2; exit 
 [ "$(cat log)" = "$(printf 'out\nerr')" ]
 exits_with 137 "$PROGRAM" run in sh -c 'kill -9 $$'
 has out 'killed by signal 9'
+exits_with 0 "$PROGRAM" run in setsid true
+has out "^It wasn't seen reading the input"
 
 # This is README.md's example.
 example="$(dirname "$0")/../examples/two-passes.jsonl"
