@@ -279,3 +279,23 @@ test "a run that succeeds before it opens an input may have gone into the backgr
     }
   })
 }
+
+test "that's said after every success with no input seen open, and after nothing else" (
+  offsets: [Size?],
+  bytes_read: Size?,
+  ending: Ending,
+) with scenarios {
+  with_tool(() => {
+    var seen: List<Sample> = [Sample { at: 0.0, bytes_read: 0 }]
+    for open in offsets {
+      handles = [open].filter_map(offset => Handle { fd: 3, file: "0.raw", offset: try offset })
+      seen.push(Sample { at: F64(20 * seen.size), handles, bytes_read })
+    }
+
+    input = lines_of(two_passes.setup(), seen, End { at: F64(20 * seen.size), ending })
+    result = run_command("replay -", input: input)
+    expect result.exit_code == 0
+    expect result.stdout.ends_with("{unseen_line}\n")
+      == (ending is :succeeded and offsets.all(offset => offset is none))
+  })
+}
