@@ -20,9 +20,6 @@
   The alternative is to wait until it's known not to be a pass.
 - **Should workers that split one file be added up?** The furthest offset is taken for the file's. With
   four to a file, a 17-minute run was first given under 2 minutes, and later ranges were still early.
-- **Who counts as a worker?** Every descendant that's seen. One that detaches before the first sample,
-  as under `setsid`, is lost, and the run is said to have finished. A script that starts
-  `waitup attach DIR $$ | tee log` makes tee a worker, and that watch never ends by itself.
 - **May waitup's own files be in the input folder?** The default log and history are, if that folder
   holds the home folder. So is a named one that's a link to a new file there. Neither is refused.
 

@@ -59,6 +59,11 @@ converters share a history. `--name` also keeps runs apart if an option changes 
 The ranges are rules of thumb. A converter that changes its pace can finish outside them, and so
 can one that reads some files again, always skips some, or splits each file among workers.
 
+Every descendant that's seen is a worker. One that detaches before the first sample, as under `setsid`,
+is lost. So if a run succeeds without being seen with an input open, you're told to attach to it in the
+background. A script that starts `waitup attach DIR $$ | tee log` makes tee a worker, and that watch
+never ends by itself.
+
 A quick pass can't be seen if:
 - No sample catches it inside a file. A header doesn't count, and offset 0 has to be seen three
   times. If each file is skimmed as it's opened, one such sight is enough for them all.

@@ -176,6 +176,8 @@ pub fn last_words(converter: Str, gauge: Gauge, ending: Ending) -> Text {
   name = printf.replace_control_chars(converter)
   age = wording.seconds(gauge.age())
   match ending {
+    :succeeded if gauge.tracker.clarity() is :nothing_opened => "{name} finished after {age}.\n"
+      + "It wasn't seen reading the input. If it went into the background, attach to it there."
     :succeeded => "{name} finished after {age}."
     :failed => "{name} failed after {age}."
     :ended => "{name} ended after {age}. Whether it succeeded can't be seen from here."
