@@ -36,6 +36,15 @@ for file in in/soft.raw soft.raw hard.raw; do
   done
 done
 
+# Nor can a link make a new file among the recordings.
+ln -s in/new.raw lg
+for words in "run --log lg in echo" "run --record lg in echo" "run --history lg in echo" \
+  "attach in $$ --record lg" "attach in $$ --history lg"; do
+  exits_with 2 timeout 20 "$PROGRAM" $words
+  has err 'lg.* in the input folder'
+  [ ! -e in/new.raw ]
+done
+
 exits_with 7 "$PROGRAM" run --log log in -- sh -c 'echo out; echo err >&2; exit 7'
 [ "$(cat log)" = "$(printf 'out\nerr')" ]
 exits_with 137 "$PROGRAM" run in sh -c 'kill -9 $$'
