@@ -54,6 +54,26 @@ test "so is a link to a file in the folder that doesn't exist yet" {
   expect survey("in", none).check_apart("lg") fails error.Error { .. }
 }
 
+test "writing a file that's accepted never changes the inputs, whatever links lead to it" {
+  io.make_folders("in/july")
+  io.make_folders("out")
+  io.save("in/a", "123")
+  io.save("out/log", "")
+  file_details.make_symlink("in/july", "month")
+
+  targets: List<Path> = [
+    "out/log", "out/new", "in/a", "in/new", "in/july/new", "month/new", "month/../new",
+  ]
+  var file = copy targets[each(0..targets.size)]
+  links: List<Path> = ["first", "second"]
+  for link in links[..each(0..3)] { file_details.make_symlink(replace(edit file, link), link) }
+
+  folder = survey("in", none)
+  folder.check_apart(file) catch error.Error(_) { return }
+  file_details.append(file, "output", 0o666)
+  expect survey("in", none).inputs == folder.inputs
+}
+
 type Fate = kept | grown | renamed | removed
 
 test "an open file is named as a recording only if it is that one, whatever became of it" (
