@@ -20,8 +20,6 @@
   The alternative is to wait until it's known not to be a pass.
 - **Should workers that split one file be added up?** The furthest offset is taken for the file's. With
   four to a file, a 17-minute run was first given under 2 minutes, and later ranges were still early.
-- **May waitup's own files be in the input folder?** The default log and history are, if that folder
-  holds the home folder. So is a named one that's a link to a new file there. Neither is refused.
 
 ## Rules that must always hold
 1. Watching never disturbs my conversion: it gets no signal, and my recordings aren't read or changed.
@@ -78,8 +76,9 @@
   stalled and gets no estimate. Nor is one given that would run to over 31 years.
 - When output isn't a terminal, a report is printed after 3 seconds, then each minute, and when the
   forecast changes in kind.
-- `--log`, `--record` and `--history` can't name a file in the input folder, or an input by another of
-  its names. Nor can the first two name the history. `--record` replaces its file. Default logs are
-  in logs/ beside the default history, and are never removed.
+- `--log`, `--record` and `--history` can't name a file in the input folder, an input by another of
+  its names, or any link to a missing file. Nor can the first two name the history. `--record` replaces
+  its file. Default logs are in logs/ beside the default history, and are never removed. Those defaults
+  are used even if the input folder holds them.
 - A damaged history is reported and left as it is, and the watch goes on without it. If a completed
   run can't be saved, waitup exits with 2.

@@ -98,9 +98,9 @@ The numbers are those of the rules in NOTES.md. Proofs about results are for cal
 - Proved: `run` and `attach` open no file but /proc's accounts of processes, the time zone, and
   waitup's log, trace and history. If you name one of those three, it's first found to be outside the
   input folder, and no input under another name. That's checked once, as the watch begins, and isn't
-  checked of the default log and history. A link to a file that doesn't exist yet isn't followed.
+  checked of the default log and history.
 - Only tested: That a conversion gives the same result after its watcher is interrupted, hung up on
-  or killed.
+  or killed, and that a link to a missing file is refused.
 
 **Hops and passes (3, 4).** A header is a file's first sixteenth, up to 64 MiB.
 - Proved: A file's offsets are never taken to show another pass in its header, at a return to where

@@ -1,5 +1,6 @@
 // Measures the input folder, without opening any file in it.
 import error
+import file_details
 import io
 import system
 import ./samples { Input }
@@ -80,4 +81,12 @@ pub fn Folder.check_apart(self, file: Path) {
 
   is_input = io.stat(file) is some(stat) and @found.has((stat.device, stat.inode))
   if is_input or io.is_within(file, @path) { fail error.other("{file} is in the input folder") }
+  check_link(file)
+}
+
+// Fails for a link to a missing file, since other checks can't tell where writing it would land.
+pub fn check_link(file: Path) {
+  if io.stat(file) is none and file_details.metadata(file, follow: false) is not none {
+    fail error.other("{file} is a link to a missing file, which could be in the input folder")
+  }
 }

@@ -26,6 +26,7 @@ claim never uses exec.start_detached except [launch.start]
 // and `run` has claims on the files that the rest are given.
 claim never uses files except [
   io.stat,
+  file_details.metadata,
   io.walk,
   io.list_names,
   io.is_within,
