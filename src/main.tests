@@ -110,6 +110,14 @@ test "a damaged history is reported and left alone, and the watch goes on" with 
   })
 }
 
+test "a history in a missing folder is refused before anything is watched" with scenarios {
+  with_tool(() => {
+    result = run_command("replay good --history nope/h.json")
+    expect result.exit_code == 2 and result.stderr.contains("nope/h.json")
+    expect result.stdout.is_empty()
+  })
+}
+
 test "two watchers that finish together are both remembered" with scenarios {
   with_tool(() => {
     write_file("other", trace_of(two_passes, name: "other"))

@@ -45,6 +45,14 @@ for words in "run --log lg in echo" "run --record lg in echo" "run --history lg 
   [ ! -e in/new.raw ]
 done
 
+# A history that could never be saved starts nothing.
+exits_with 2 "$PROGRAM" run --log conv.log --history nope/h.json in touch started
+has err nope/h.json
+for file in started conv.log; do [ ! -e $file ]; done
+[ ! -s out ]
+exits_with 2 timeout 20 "$PROGRAM" attach in $$ --history nope/h.json
+has err nope/h.json
+
 exits_with 7 "$PROGRAM" run --log log in -- sh -c 'echo out; echo err >&2; exit 7'
 [ "$(cat log)" = "$(printf 'out\nerr')" ]
 exits_with 137 "$PROGRAM" run in sh -c 'kill -9 $$'
