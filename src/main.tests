@@ -1,7 +1,8 @@
 // These tests run the real main on a simulated machine.
+import file_details
 import server/scenarios {
-  CommandResult, check_all_or_nothing, check_concurrent, power_loss, read_file, run_command,
-  write_file,
+  CommandResult, check_all_or_nothing, check_concurrent, main_host, power_loss, read_file,
+  run_command, write_file,
 }
 import tasks
 import ./made_up { Converter }
@@ -115,6 +116,27 @@ test "a history in a missing folder is refused before anything is watched" with 
     result = run_command("replay good --history nope/h.json")
     expect result.exit_code == 2 and result.stderr.contains("nope/h.json")
     expect result.stdout.is_empty()
+  })
+}
+
+test "wherever a history is said to be, the run is saved there or is never begun" with scenarios {
+  with_tool(() => {
+    write_file("kept/other", "")
+    main_host().edit_disk(disk => {
+      with Fs, Disk, FileInfo, FileControl = edit disk {
+        file_details.make_symlink("nope/h", "astray")
+        file_details.make_symlink("kept", "alias")
+      }
+    })
+
+    place = each("", "./", "kept/", "alias/", "nope/", "kept/nope/", "nope/../", "good/", "astray/")
+    file = place + each("h", "h/", "astray")
+    result = run_command("replay good --history {file}")
+    if ["h", "./h", "kept/h", "alias/h", "kept/astray", "alias/astray"].has(file) {
+      expect result.exit_code == 0 and result.stdout.contains("Remembered")
+    } else {
+      expect result.exit_code == 2 and result.stdout.is_empty() and result.stderr.contains(file)
+    }
   })
 }
 
