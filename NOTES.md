@@ -80,5 +80,6 @@
   its names, or any link to a missing file. Nor can the first two name the history. `--record` replaces
   its file. Default logs are in logs/ beside the default history, and are never removed. Those defaults
   are used even if the input folder holds them.
+- `run`, `attach` and `replay` refuse a `--history` in a missing folder, and start nothing.
 - A damaged history is reported and left as it is, and the watch goes on without it. If a completed
   run can't be saved, waitup exits with 2.

@@ -86,7 +86,7 @@ pub fn Folder.check_apart(self, file: Path) {
 
 // Fails for a link to a missing file, since other checks can't tell where writing it would land.
 pub fn check_link(file: Path) {
-  if io.stat(file) is none and file_details.metadata(file, follow: false) is not none {
+  if file_details.metadata(file, follow: false)?.kind == :link and io.stat(file) is none {
     fail error.other("{file} is a link to a missing file, which could be in the input folder")
   }
 }

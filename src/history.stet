@@ -1,8 +1,10 @@
 // Keeps each converter's latest completed runs in one JSON file.
+import cli
 import error
 import io
 import json { Json }
 import printf
+import ./folder
 import ./runs { Run }
 import ./wording
 
@@ -19,6 +21,21 @@ pub fn load(file: Path) -> History {
 
 fn decode(saved: [u8], file: Path) -> History {
   json.decode_saved<History>(saved) catch e { fail error.other("{file} is damaged: {e}") }
+}
+
+// Fails if there's no folder to save this history in, which a run would only find at its end.
+pub fn check_folder(given: cli.File) {
+  file = given.path()
+  folder.check_link(file)
+  parent: Path = if given.text().ends_with("/") {
+    file
+  } else {
+    "{given.setting().parent_folder()}"
+  }
+
+  if io.stat(parent)?.kind != :folder {
+    fail error.other("can't remember runs in {file}: there's no such folder")
+  }
 }
 
 // Fails if writing `output` would ruin the history in `file`, which needn't exist yet.

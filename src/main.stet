@@ -163,6 +163,10 @@ fn run(options: Options) -> u8 {
   claim before file_details.append(file) { is_own(file) }
   claim before launch.start(log: file) { is_own(file) }
 
+  if options.command is not :history and options.history is some(file) {
+    history.check_folder(file)
+  }
+
   match options.command {
     :run(folder, converter, given) => {
       words = command_words(converter.texts())
