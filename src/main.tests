@@ -329,3 +329,47 @@ test "that's said after every success with no input seen open, and after nothing
       == (ending is :succeeded and offsets.all(offset => offset is none))
   })
 }
+
+const gigabyte = 1000 * megabyte
+
+// Joins a converter that has read 10.8 GB, as it nears the end of the first of five .raw files.
+fn joined_late(others: [Input]) -> Text {
+  raw = List.filled_by(5, file => Input { name: "r{file}.raw", size: gigabyte })
+  seen = List.filled_by(210, step => {
+    done = (800 + 20 * step) * megabyte
+    Sample {
+      at: F64(20 * step),
+      handles: [Handle { fd: 3, file: raw[done / gigabyte].name, offset: done % gigabyte }],
+      bytes_read: 10 * gigabyte + done,
+    }
+  })
+
+  setup = Setup { converter: "conv", joined_after: 10_800.0, inputs: others + raw }
+  lines_of(setup, seen, End { at: 4200.0, ending: :ended })
+}
+
+fn after_all_files() -> Text {
+  joined_late(List.filled_by(10, file => Input { name: "a{file}.all", size: gigabyte }))
+}
+
+test "one pass is believed of a converter that may have read other kinds first" with scenarios {
+  with_tool(() => {
+    output = run_command("replay - --passes 1 --every 10m", input: after_all_files()).stdout
+    expect output.lines().filter(line => line.starts_with("  Pass"))[1..]
+      == ["  Pass    about 1 of 1, as you gave"; 7]
+  })
+}
+
+test "a number of passes that's in doubt is said to be, and isn't remembered" with scenarios {
+  with_tool(() => {
+    doubted = run_command("replay - --every 1h --history h", input: after_all_files()).stdout
+    expect doubted.contains("Note    The number of passes is in doubt")
+    expect doubted.contains("Not remembered: the number of passes is in doubt")
+
+    input = joined_late([Input { name: "cruise.txt", size: 2000 }])
+    plain = run_command("replay - --name thrice --every 1h --history h", input: input).stdout
+    expect not plain.contains("doubt")
+    expect run_command("history --history h").stdout
+      == "thrice\n  about 3 passes over 5.0 GB in 4h 10m\n"
+  })
+}

@@ -22,20 +22,27 @@ pub data Plan {
   sample_ms: Int = 250,
   joined_ms: Int? = none,
   shows_count: Bool = false,
+  kinds: List<Text> = [],  // the first files' extensions, and the rest are .raw
 }
 
 // A worker is `ms` into a leg.
-pub data Place { worker: Int, leg: Leg, ms: Int }
+pub data Place { worker: Int, leg: Leg, ms: Int, kind: Text }
 
-pub fn Place.file(self) -> Text { name_of(@leg.file) }
+pub fn Place.file(self) -> Text { name_of(@leg.file, @kind) }
 pub fn Place.offset(self) -> Size { @leg.from + (@leg.to - @leg.from) * @ms / @leg.ms }
 
 pub data Truth { sample: Sample, places: List<Place>, input_read: Int, left: Duration }
 
-fn name_of(file: Int) -> Text { "{file.zero_pad(3)}.raw" }
+fn name_of(file: Int, kind: Str) -> Text { "{file.zero_pad(3)}.{kind}" }
+
+fn Plan.kind(self, file: Int) -> Text { @kinds.get(file) else "raw" }
 
 pub fn Plan.setup(self) -> Setup {
-  inputs = List.filled_by(@sizes.size, file => Input { name: name_of(file), size: @sizes[file] })
+  inputs = List.filled_by(@sizes.size, file => Input {
+    name: name_of(file, @kind(file)),
+    size: @sizes[file],
+  })
+
   Setup { converter: "conv", joined_after: @joined_ms.map(ms => F64(ms) / 1000.0), inputs }
 }
 
@@ -47,7 +54,7 @@ pub fn Plan.truth_at(self, ms: Int) -> Truth {
     var into = ms
     for leg in legs {
       if into < 0 { break }
-      place = Place { worker, leg, ms: min(into, leg.ms) }
+      place = Place { worker, leg, ms: min(into, leg.ms), kind: @kind(leg.file) }
       count += (place.offset() - leg.from) * leg.reads_per_byte
       if leg.file != other_file {
         input_read += place.offset() - leg.from
