@@ -451,3 +451,44 @@ test "the late end allows for every file, once it opens a kind that no earlier r
 ) {
   check_new_kinds(file => "k{kinds[file]}")
 }
+
+// So many files with one extension, which the converter reads before its .raw files or never.
+data Kind { files: Files, is_read: Bool }
+
+// Joins the converter this far through the .raw files of one of its passes.
+fn joined_after_kinds(
+  others: [Kind],
+  raw_files: Files,
+  passes: FewPasses,
+  joined_in: FewPasses,
+  percent: Percent,
+) -> Plan {
+  var kinds = List<Text>(), files = List<Int>()
+  for index, kind in others {
+    for _ in 0..kind.files {
+      if kind.is_read { files.push(kinds.size) }
+      kinds.push("k{index}")
+    }
+  }
+
+  files += List.filled_by(raw_files, file => kinds.size + file)
+  Plan {
+    ..passes_over(files, passes),
+    sizes: List.filled(kinds.size + raw_files, 1_000_000),
+    joined_ms: 20_000 * files.size * min(joined_in, passes) - 200 * (100 - percent) * raw_files,
+    kinds,
+  }
+}
+
+test "whatever kinds of file were read before an attach, no wrong number of passes is remembered" (
+  others: Few<Kind>,
+  raw_files: Files,
+  passes: FewPasses,
+  joined_in: FewPasses,
+  percent: Percent,
+  shows_count: Bool,
+) {
+  plan = Plan { ..joined_after_kinds(others, raw_files, passes, joined_in, percent), shows_count }
+  learned = runs.learn(plan.watch((_, _) => {}), each(:ended, :succeeded))
+  expect (learned?.shape?.passes else passes) == passes
+}
