@@ -11,9 +11,6 @@
 - **Should a run with no usable offsets teach its passes?** It does, from the count of bytes read. So
   one pass by pread through a pipe is "about 2", against rule 8, and a trial that reads a third of the
   files twice passes for a run over two thirds. The alternative is to remember only its length.
-- **What did it read before an attach?** That's taken to be the kinds of file that it's seen to open.
-  If it had finished 10 GB of .all files and is on 5 GB of .raw, its one pass is "about 3". Allowing
-  for that would widen the range whenever the folder has large files that it never reads.
 - **Will it skip the same files next time?** It's expected not to. So a run that resumed doesn't
   shorten the next estimate, but a converter that always skips some of a kind ends before its range.
 - **Should rereading count as progress?** It does, so a retry makes the range early by its own length.
@@ -34,6 +31,8 @@
    read can end.
 8. Reading that I've been shown as done isn't forgotten because the converter slowed down, and other
    reading or a look at every header is never an extra pass.
+9. A number of passes that depends on which kinds of file were read before I attached is never
+   remembered.
 
 ## Other rules
 - A converter's last five completed runs are kept. If they differ in passes, the range covers all
@@ -50,7 +49,14 @@
 - A converter is expected to read every file with an extension that it has opened, in this run or a
   remembered one. Once it opens one that no remembered run did, the other files push out the late end
   of the range.
-- A pass over the folder is under way once the one before it has reached nearly every file, and the
+- After an attach, the number of passes is in doubt if other kinds of file would explain its work with
+  fewer. A kind can't have been read if the count at the attach was under nine tenths of its size. With
+  no count, any can. Those that can are left out if together they're a twentieth of the opened kinds or
+  less. Nor do they explain any reading that was watched.
+- In that doubt, figures are of the kinds that it has opened, unless only the other explanation fits
+  the number that I gave or that earlier runs made. A finishing time allows for both, unless earlier runs
+  that fit say which kinds it reads. The end of a pass is only given for the kinds that it has opened.
+ the one before it has reached nearly every file, and the
   converter has come back to a file from others and read on past its header. From then on, each file
   that it opens belongs to that pass.
 - A file that's read again at once, or is more than a pass ahead of the folder, has a pass of its own.

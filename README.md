@@ -49,7 +49,10 @@ converters share a history. `--name` also keeps runs apart if an option changes 
   work after the last read.
 - The late end of a range allows for each open file at its own pace. Nobody can know when a file
   that isn't open yet will be started, so a long one that's started late can end after the range.
-- Work that was done before `attach` is judged from the kernel's count of bytes read.
+- Work that was done before `attach` is judged from the kernel's count of bytes read. If having read the
+  folder's other kinds of file would explain that with fewer passes, a note says that the number is in
+  doubt. Yours, or an earlier run's, is then used if it fits either way, and a run that ends in that doubt
+  isn't remembered. If they'd make it no fewer, a later pass's range leaves them out until one is opened.
 - Where the converter is seen going through inputs too fast to follow, and that count rises to match,
   that's reading of the input, and it stays counted. Its speed isn't the pace of a slow pass that
   follows, and the pass is called "about". A pipe's swelling of the count is measured and left out.

@@ -189,7 +189,7 @@ fn estimates(progress: Progress, shape: Shape) -> List<F64> {
   closing = if has_read_all(progress, shape) { progress.quiet_seconds } else { 0.0 }
 
   var seconds = List<F64>()
-  for folder_bytes in [scope.bytes, largest] {
+  for folder_bytes in [scope.bytes, largest] + sizes_in_doubt(progress, shape) {
     work = shape.folders_read * folder_bytes
     for done in [progress.done.low, progress.done.high] {
       for pace in paces {
@@ -199,6 +199,14 @@ fn estimates(progress: Progress, shape: Shape) -> List<F64> {
   }
 
   seconds
+}
+
+// The other sizes that an average pass may have. Other kinds may be read in each pass or only once.
+fn sizes_in_doubt(progress: Progress, shape: Shape) -> List<F64> {
+  doubt = progress.doubt else return []
+  (doubt.other_bytes + doubt.other_bytes.map(bytes => bytes / shape.folders_read))
+    .map(bytes => doubt.opened_bytes + bytes)
+    .filter(size => shape.folders_read * size >= progress.done.low)
 }
 
 // Whether the pace was measured over a millionth of the work or more, out of what's done so far.

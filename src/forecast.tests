@@ -1,7 +1,8 @@
+import ./doubt
 import ./made_up { Converter }
 import ./planned { Leg, Plan }
 import ./runs
-import ./samples { Sample }
+import ./samples { Ending, Sample }
 
 fn forecast_at(
   converter: Converter,
@@ -78,7 +79,7 @@ test "the time that it takes to believe a new pass doesn't slow the pace" {
 
 // The range that's shown, of whatever kind.
 fn range_shown(gauge: Gauge, known: Knowledge) -> Wait? {
-  match forecast(gauge, gauge.progress(known.kinds()), known) {
+  match forecast(gauge, doubt.progress(gauge, known), known) {
     :finish(wait) | :finish_by_size(wait) | :pass_end(wait, _) => wait
     :between_passes | :closing | :overdue | :stalled | :unknown => none
   }
@@ -489,6 +490,61 @@ test "whatever kinds of file were read before an attach, no wrong number of pass
   shows_count: Bool,
 ) {
   plan = Plan { ..joined_after_kinds(others, raw_files, passes, joined_in, percent), shows_count }
-  learned = runs.learn(plan.watch((_, _) => {}), each(:ended, :succeeded))
-  expect (learned?.shape?.passes else passes) == passes
+  ending = each(Ending.ended, :succeeded)
+  learned = runs.learn(plan.watch((_, _) => {}), ending)?.shape?.passes else return
+
+  // Only a trace has an exit status after an attach. It teaches the fewest passes that it may have
+  // made.
+  if ending is :succeeded { expect learned <= passes } else { expect learned == passes }
+}
+
+fn check_joined_ranges(plan: Plan, known: Knowledge) {
+  _ = plan.watch((gauge, truth) => {
+    progress = doubt.progress(gauge, known) else return
+    expect not known.shapes(progress.least_passes).is_empty()
+
+    // In a later pass, kinds that it hasn't opened are only allowed for if they'd mean fewer
+    // passes.
+    if progress.doubt is none and progress.pass > 1 { return }
+    expect forecast(gauge, progress, known) is :finish(wait)
+      and wait.shortest <= truth.left <= wait.longest
+  })
+}
+
+test "one pass over two kinds has its end in range, whether it was given or remembered" {
+  plan = joined_after_kinds([Kind { files: 6, is_read: true }], 3, 1, 1, 16)
+  earlier = taught_by(Plan { ..plan, joined_ms: none }) else panic("it was all watched")
+  check_joined_ranges(
+    plan,
+    each(Knowledge { told: 1 }, Knowledge { runs: [earlier] }, having_watched([Converter {}])),
+  )
+}
+
+test "the true number of passes is used, and its range holds, whatever was read before an attach" (
+  others: Few<Kind>,
+  raw_files: Files,
+  passes: FewPasses,
+  joined_in: FewPasses,
+  percent: Percent,
+) {
+  plan = joined_after_kinds(others, raw_files, passes, joined_in, percent)
+  check_joined_ranges(plan, Knowledge { told: passes })
+}
+
+fn check_no_doubt(plan: Plan, passes: Passes) {
+  watched = plan.watch((gauge, _) => { expect doubt.progress(gauge, Knowledge {})?.doubt is none })
+  expect runs.learn(watched, :ended)?.shape?.passes == passes
+}
+
+test "passes that offsets showed aren't in doubt" {
+  passes = each(2, 3)
+  var plan = joined_after_kinds([Kind { files: 1, is_read: false }], 2, passes, 1, 40)
+  plan.sizes[0] = 800_000
+  check_no_doubt(plan, passes)
+}
+
+test "nor do other kinds matter if they're tiny, or larger than all that it has read" {
+  var plan = joined_after_kinds([Kind { files: 1, is_read: false }], 5, 3, 2, 30)
+  plan.sizes[0] = each(2000, 200_000, 50_000_000)
+  check_no_doubt(plan, 3)
 }

@@ -6,6 +6,7 @@ import ./reading { Interval, Reading, Unread }
 import ./rounds { Place, Rounds }
 import ./samples { Sample, Setup }
 import ./skims { Skims }
+import ./spell { tolerance }
 import ./timeline { Stretch, Timeline }
 import ./tracker { Clarity, Scope, Tracker }
 
@@ -28,6 +29,10 @@ pub data Span { low: F64, high: F64 }
 
 pub fn Span.middle(self) -> F64 { (@low + @high) / 2.0 }
 
+// Other kinds of file may have been read before an attach. Each of `other_bytes` is a total of them
+// that a range has to allow for, besides the size of the kinds that were opened.
+pub data Doubt { opened_bytes: F64, other_bytes: List<F64> }
+
 pub data Progress {
   basis: Basis,
   has_skims: Bool,  // whether the count makes up for offsets in files that went by too fast
@@ -45,6 +50,7 @@ pub data Progress {
   quiet_seconds: F64,
   undecided_seconds: F64,  // for how long offsets have moved in a way that isn't believed yet
   is_stalled: Bool,
+  doubt: Doubt? = none,  // if they'd explain the work with fewer passes
 }
 
 // The passes over the folder that have been begun, including the one that it's in.
@@ -450,9 +456,8 @@ fn Gauge.paces_in_pass(self, until: F64, bytes: F64) -> List<Stretch> {
 fn Gauge.progress_by_reads(self, scope: Scope, reads: Timeline) -> Progress? {
   if not @has_pace(reads) or @is_count_left_behind() { return none }
 
-  // The count includes libraries, pipes and headers that were read again.
   read = @bytes_read()
-  done = Span { low: 0.9 * read, high: read }
+  done = input_in(read)
 
   // A converter that maps its input reads a little as it starts, and then no more.
   quiet_seconds = @now - reads.last_advance()
@@ -481,6 +486,9 @@ fn Gauge.progress_by_reads(self, scope: Scope, reads: Timeline) -> Progress? {
     is_stalled: is_unusually_quiet and quiet_seconds > min_stall_seconds,
   }
 }
+
+// The count includes libraries, pipes and headers that were read again.
+fn input_in(read: F64) -> Span { Span { low: 0.9 * read, high: read } }
 
 // Whether the converter gets through files with next to no reading, as when it maps all but
 // headers.
@@ -515,7 +523,9 @@ fn pass_at(bytes: F64, scope: Scope) -> Int {
 }
 
 // A tenth of a pass too many is put down to rereading.
-fn passes_needed(done: Span, scope: Scope) -> Int { whole((done.low / scope.bytes - 0.1).ceil()) }
+pub fn passes_needed(done: Span, scope: Scope) -> Int {
+  whole((done.low / scope.bytes - 0.1).ceil())
+}
 
 fn whole(passes: F64) -> Int { passes.to_int_clamped(1, Int.max_value()) }
 
@@ -537,6 +547,25 @@ fn Gauge.head_start(self, scope: Scope) -> Span {
   Span {
     low: fit_head_start(guess * (1.0 - spread), in_open_files, scope),
     high: fit_head_start(guess * (1.0 + spread + @glimpsed_share()), in_open_files, scope),
+  }
+}
+
+// The size of each kind of file that it hasn't opened, and may have read before the watch began.
+pub fn Gauge.kinds_maybe_read(self) -> Map<Text, F64> {
+  var kinds = @tracker.unopened_kinds()
+  has_count = @bytes_read() > @origin.read
+  if has_count {
+    kinds.retain((_, bytes) => (1.0 - tolerance) * bytes <= @origin.read)
+  }
+
+  kinds
+}
+
+// The part of the work that was watched, or was in files that were open at an attach.
+pub fn Gauge.watched(self, basis: Basis) -> Span {
+  match basis {
+    :offsets => Span { low: @bytes_seen(), high: @bytes_seen() }
+    :read_count => input_in(@bytes_read() - @origin.read)
   }
 }
 

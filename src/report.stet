@@ -1,5 +1,6 @@
 // Says what's known of a conversion, and what isn't.
 import printf
+import ./doubt
 import ./forecast { Forecast, Knowledge }
 import ./gauge { Gauge, Progress }
 import ./runs { Shape }
@@ -14,7 +15,7 @@ pub data Row { label: Text, text: Text }
 pub data Report { title: Text, rows: List<Row>, topic: Text }
 
 pub fn describe(converter: Str, gauge: Gauge, known: Knowledge, clock: WallClock?) -> Report {
-  progress = gauge.progress(known.kinds())
+  progress = doubt.progress(gauge, known)
   outlook = forecast.forecast(gauge, progress, known)
   shapes = known.shapes(progress?.least_passes else 1)
 
@@ -142,6 +143,12 @@ fn notes(gauge: Gauge, progress: Progress?, shapes: [Shape]) -> List<Text> {
     notes.push("These figures are rough. They come from its count of bytes read, from any source.")
   } else if gauge.joined_after is not none {
     notes.push("The work that it did before this watch began is an estimate.")
+  }
+
+  if seen.doubt is not none {
+    notes.push(
+      "The number of passes is in doubt: it may have read other kinds of file before this watch began."
+    )
   }
 
   if seen.has_skims {

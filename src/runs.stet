@@ -1,5 +1,6 @@
 // What a completed run teaches about its converter.
 import json { Json }
+import ./doubt
 import ./gauge { Gauge, Progress }
 import ./samples { Ending, Seconds }
 
@@ -48,8 +49,13 @@ pub fn Shape.time_at(self, work: F64) -> F64 {
 pub fn learn(gauge: Gauge, ending: Ending) -> Run? {
   claim if ending is :failed | :still_running { result is none }
 
-  // A run that succeeded, and was seen to read half of its input or more, teaches its passes.
+  // A number of passes that depends on what was read before an attach is never remembered.
+  claim if doubt.ends_in_doubt(gauge) { result is none }
+
+  // Any other run that succeeded, and was seen to read half of its input or more, teaches its
+  // passes.
   claim if ending is :succeeded
+      and (gauge.joined_after is none or not doubt.ends_in_doubt(gauge))
       and is_whole(gauge, gauge.tracker.scope([]).bytes)
       and gauge.progress([]) is some(progress) {
     if progress.done.low / progress.scope.bytes >= 0.5
@@ -68,7 +74,7 @@ pub fn learn(gauge: Gauge, ending: Ending) -> Run? {
     }
   }
 
-  if gauge.has_lapsed() { return none }
+  if gauge.has_lapsed() or doubt.ends_in_doubt(gauge) { return none }
   match ending {
     :succeeded => learn_from_success(gauge)
     :ended => learn_from_end(gauge)

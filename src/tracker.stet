@@ -324,3 +324,13 @@ pub fn Tracker.scope(self, earlier: [Text]) -> Scope {
 pub fn Tracker.opened_kinds(self) -> List<Text> {
   @kinds.keys().filter(name => @kinds.get(name)?.is_opened else false)
 }
+
+// The size of each kind of file that hasn't been seen open.
+pub fn Tracker.unopened_kinds(self) -> Map<Text, F64> {
+  var sizes = Map<Text, F64>()
+  for name, kind in @kinds {
+    if not kind.is_opened { sizes[name] = kind.bytes }
+  }
+
+  sizes
+}

@@ -1,5 +1,6 @@
 // One watch over one conversion, wherever its samples come from.
 import io
+import ./doubt
 import ./forecast { Knowledge }
 import ./gauge { Gauge }
 import ./history
@@ -57,7 +58,10 @@ pub fn Watch.finish(edit self, at: F64, ending: Ending) -> Bool {
 
   file = @history else return true
   run = runs.learn(@gauge, ending) else {
-    if ending is :succeeded | :ended { Console.print("Not remembered: a whole run wasn't seen.") }
+    if ending is :succeeded | :ended {
+      Console.print("Not remembered: {why_not_remembered(@gauge)}.")
+    }
+
     return true
   }
 
@@ -68,6 +72,11 @@ pub fn Watch.finish(edit self, at: F64, ending: Ending) -> Bool {
 
   Console.print("Remembered: {history.summary(run)}.")
   true
+}
+
+fn why_not_remembered(gauge: Gauge) -> Str {
+  if not doubt.ends_in_doubt(gauge) { return "a whole run wasn't seen" }
+  "the number of passes is in doubt, since it may have read other kinds of file first"
 }
 
 // A watch is still of use without its history.
