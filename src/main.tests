@@ -373,3 +373,47 @@ test "a number of passes that's in doubt is said to be, and isn't remembered" wi
       == "thrice\n  about 3 passes over 5.0 GB in 4h 10m\n"
   })
 }
+
+test "bytes that two workers read side by side count once" with scenarios {
+  with_tool(() => {
+    inputs = ["l0.raw", "l1.raw"].map(name => Input { name, size: gigabyte })
+    seen = List.filled_by(50, step => Sample {
+      at: F64(10 * step),
+      handles: [10, 11].map(pid => {
+        Handle { pid, fd: 3, file: inputs[step / 25].name, offset: step % 25 * 40 * megabyte }
+      }),
+      bytes_read: step * 80 * megabyte,
+    })
+
+    input =
+      lines_of(Setup { converter: "conv", inputs }, seen, End { at: 500.0, ending: :succeeded })
+    expect run_command("replay - --passes 1 --every 3m --history h", input: input).stdout == """
+      conv has run for 10s
+        File    l0.raw (1.0 GB)
+        Pass    unknown
+        Finish  unknown. There's no progress to measure yet.
+
+      conv has run for 40s
+        File    l0.raw, 16% of 1.0 GB
+        Pass    1 of 1, as you gave
+        Read    [#.......................] 8% of 1 pass over 2 files (2.0 GB)
+        Finish  in 5m 30s to 11m
+
+      conv has run for 3m 40s
+        File    l0.raw, 88% of 1.0 GB
+        Pass    1 of 1, as you gave
+        Read    [##########..............] 44% of 1 pass over 2 files (2.0 GB)
+        Finish  in 3m 30s to 5m 40s
+
+      conv has run for 6m 40s
+        File    l1.raw, 60% of 1.0 GB
+        Pass    1 of 1, as you gave
+        Read    [###################.....] 80% of 1 pass over 2 files (2.0 GB)
+        Finish  in 1m to 2m
+
+      conv finished after 8m 20s.
+      Remembered: 1 pass over 2.0 GB in 8m 20s.
+
+      """
+  })
+}
