@@ -1,7 +1,8 @@
 import ./forecast { Knowledge }
 import ./gauge { Gauge }
-import ./planned { Leg, Plan }
+import ./planned { Leg, Plan, other_file }
 import ./report
+import ./runs
 
 const recording = 1_000_000_000
 
@@ -40,4 +41,82 @@ test "four workers that each read a quarter of each file are added up" {
     expect (percent_in(rows[2]) - truth.input_read * 25 / recording).abs() <= 1
     expect finish(gauge, 1) is some(wait) and wait.shortest <= truth.left <= wait.longest
   })
+}
+
+type Files = Int where 1 <= it <= 3
+type Passes = Int where 1 <= it <= 3
+type Ms = Int where 5000 <= it <= 15_000
+type Workers = List<Ms> where 2 <= it.size <= 20
+
+// What a worker does once it has read its part of a file.
+type Afterward = goes_on | waits_closed | waits_open
+
+data Habits { afterward: Afterward, opens_at_header: Bool = false, hops: Bool = false }
+
+fn with_habits(take plan: Plan, habits: Habits) -> Plan {
+  slowest = plan.workers.map(legs => legs[0].ms).max() else 0
+  for edit legs in plan.workers {
+    legs = legs.flat_map(leg => {
+      look = Leg { ..leg, ms: 800, from: 0, to: 4096 }
+      middle = (leg.from + leg.to) / 2
+      var visit = List<Leg>()
+      if habits.opens_at_header { visit.push(look) }
+      visit.push(Leg { ..leg, ms: leg.ms / 2, to: middle })
+      if habits.hops { visit.push(look) }
+      visit.push(Leg { ..leg, ms: leg.ms - leg.ms / 2, from: middle })
+      if leg.ms < slowest and habits.afterward is not :goes_on {
+        file = if habits.afterward is :waits_open { leg.file } else { other_file }
+        visit.push(Leg { ..leg, file, ms: slowest - leg.ms, from: leg.to })
+      }
+
+      visit
+    })
+  }
+
+  plan
+}
+
+// What the workers have read of a file in one pass, this long into the plan.
+fn read_of(plan: Plan, file: Int, pass: Int, ms: Int) -> Int {
+  plan.workers.sum(legs => {
+    var into = ms, read = 0
+    for leg in legs {
+      if leg.file == file and leg.pass == pass {
+        read += (leg.to - leg.from) * into.clamp(0, leg.ms) / leg.ms
+      }
+
+      into -= leg.ms
+    }
+
+    read
+  })
+}
+
+fn check_sums(files: Files, workers: Workers, passes: Passes, habits: Habits) {
+  plan = with_habits(splitting(files, workers.map(ms => ms), passes), habits)
+
+  // Each worker's first and last steps in a file fall between samples.
+  steps = workers.sum(ms => recording / workers.size * 250 / ms)
+  watched = plan.watch((gauge, truth) => {
+    name = gauge.tracker.current else panic("a file is open")
+    file = name.cut('.').0.to_int() else panic("files are numbered")
+    place = gauge.place(name)
+    expect place.offset <= read_of(plan, file, place.pass, plan.ms() - truth.left.ms())
+
+    progress = gauge.progress([]) else return
+    expect progress.done.low <= F64(truth.input_read)
+    expect progress.done.high >= F64(truth.input_read - 3 * steps * files)
+    expect progress.pass <= passes
+  })
+
+  expect runs.learn(watched, :succeeded)?.shape?.passes == passes
+}
+
+test "however workers split files, they're shown as what they've read and never as more" (
+  files: Files,
+  workers: Workers,
+  passes: Passes,
+  habits: Habits,
+) {
+  check_sums(files, workers, passes, habits)
 }
