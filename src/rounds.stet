@@ -83,7 +83,7 @@ pub fn Rounds.observe(edit self, name: Str, look: Look, sweep: Sweep, whole_pass
   }
 
   turn.last_move = @moves
-  turn.offset = look.lowest
+  turn.offset = look.sum?.reread else look.lowest
   readings = if sweep.pass == 1 and not sweep.is_past_header() { 0 } else { sweep.pass }
   if readings <= turn.readings or look.furthest <= sweep.header_bytes() { return }
 

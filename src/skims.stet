@@ -175,9 +175,8 @@ fn Skims.follow_stints(edit self, tracker: Tracker) -> Bool {
     sweep = tracker.sweep(name)
     if not @stints.has(name) { @spell.open(name, sweep.size) }
     edit stint = @stints.get_or_insert(name, Stint { read_before: @last.read })
-    stint.is_believed =
-      look.furthest == sweep.reach and sweep.is_past_header() and sweep.is_near_end()
-    is_followed = look.furthest == sweep.reach and tracker.is_long_visit(name)
+    stint.is_believed = sweep.accounts_for(look) and sweep.is_past_header() and sweep.is_near_end()
+    is_followed = sweep.accounts_for(look) and tracker.is_long_visit(name)
     if not (is_followed and stint.is_followed) { are_all_followed = false }
     stint.offset = look.furthest
     stint.is_followed = is_followed

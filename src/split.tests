@@ -8,13 +8,12 @@ const recording = 1_000_000_000
 
 // Each worker reads its own part of every file, and takes so long over it.
 fn splitting(files: Size, worker_ms: [Int], passes: Size = 1) -> Plan {
-  part = recording / worker_ms.size
   workers = List.filled_by(worker_ms.size, worker => {
     List.filled_by(files * passes, turn => Leg {
       file: turn % files,
       ms: worker_ms[worker],
-      from: worker * part,
-      to: (worker + 1) * part,
+      from: worker * recording / worker_ms.size,
+      to: (worker + 1) * recording / worker_ms.size,
       pass: turn / files + 1,
     })
   })
@@ -95,8 +94,10 @@ fn read_of(plan: Plan, file: Int, pass: Int, ms: Int) -> Int {
 fn check_sums(files: Files, workers: Workers, passes: Passes, habits: Habits) {
   plan = with_habits(splitting(files, workers.map(ms => ms), passes), habits)
 
-  // Each worker's first and last steps in a file fall between samples.
+  // Each worker's first and last steps in a file fall between samples. And reading a header again
+  // isn't counted until it's known not to be a hop.
   steps = workers.sum(ms => recording / workers.size * 250 / ms)
+  unseen = 3 * steps * files + (if passes > 1 { recording / 16 } else { 0 })
   watched = plan.watch((gauge, truth) => {
     name = gauge.tracker.current else panic("a file is open")
     file = name.cut('.').0.to_int() else panic("files are numbered")
@@ -105,7 +106,7 @@ fn check_sums(files: Files, workers: Workers, passes: Passes, habits: Habits) {
 
     progress = gauge.progress([]) else return
     expect progress.done.low <= F64(truth.input_read)
-    expect progress.done.high >= F64(truth.input_read - 3 * steps * files)
+    expect progress.done.high >= F64(truth.input_read - unseen)
     expect progress.pass <= passes
   })
 
@@ -119,4 +120,16 @@ test "however workers split files, they're shown as what they've read and never 
   habits: Habits,
 ) {
   check_sums(files, workers, passes, habits)
+}
+
+test "a worker's pass isn't taken from a header that another is reading" {
+  habits = Habits { afterward: :goes_on, opens_at_header: true, hops: true }
+  check_sums(1, [8858, 8180, 5000, 6876, 8251, 5034, 6001], 3, habits)
+  check_sums(2, [12_817, 5000], 3, Habits { ..habits, hops: false })
+}
+
+test "a quick worker may be files or passes ahead of the others" {
+  check_sums(3, [5000, 7125, 7126], 1, Habits { afterward: :goes_on })
+  check_sums(3, [5000, 13_126], 2, Habits { afterward: :goes_on })
+  check_sums(1, [5000, 11_031, 11_075], 3, Habits { afterward: :goes_on })
 }

@@ -7,9 +7,23 @@ part rereading
 
 const max_header_bytes = 64 << 20
 
+// What the workers in one file have read between them.
+pub data Sum {
+  is_sure: Bool,  // whether they split it. Until then, this only limits what its offsets show.
+  pass: Int,
+  reach: Size,   // in that pass
+  reread: Size,  // toward the next
+  bytes: F64,    // in all passes
+  is_near_end: Bool,
+  has_gone_back: Bool,
+}
+
 // The offsets that moved in one file since the last sample. Workers may share a file, so there can
 // be several. `has_arrived` means that the lowest was just opened or has just moved back.
-pub data Look { lowest: Size, furthest: Size, has_arrived: Bool } where lowest <= furthest
+pub data Look { lowest: Size, furthest: Size, has_arrived: Bool, sum: Sum? = none }
+  where lowest <= furthest
+
+pub spec fn Look.is_split(self) -> Bool { @sum is some(sum) and sum.is_sure }
 
 // Reading behind the furthest point, which is either a hop or the beginning of a pass.
 data Detour { start: Size, at: Size, has_moved_on: Bool = false }
@@ -26,6 +40,7 @@ pub type Sweep {
   leap: Leap? = none,            // until it's believed
   detour: Detour? = none,
   is_closed: Bool = false,
+  sum: Sum? = none,
 }
   claim @reach <= @size
 
@@ -42,7 +57,19 @@ pub fn Sweep.header_bytes(self) -> Size {
 fn Sweep.longest_step(self) -> Int { max(4 * @stride, @header_bytes()) }
 
 // The last bytes of a file are usually read between two samples.
-pub fn Sweep.is_near_end(self) -> Bool { @size - @reach <= max(4 * @stride, @size / 16) }
+pub fn Sweep.is_near_end(self) -> Bool {
+  @split()?.is_near_end else (@size - @reach <= max(4 * @stride, @size / 16))
+}
+
+// What its workers have read, if they split it. That stands in for its offsets.
+pub fn Sweep.split(self) -> Sum? {
+  if @sum is some(sum) and sum.is_sure { sum } else { none }
+}
+
+// Whether all that moved is taken for reading.
+pub fn Sweep.accounts_for(self, look: Look) -> Bool {
+  if @split() is some(sum) { not sum.has_gone_back } else { look.furthest == @reach }
+}
 
 pub fn Sweep.is_past_header(self) -> Bool { @reach > @header_bytes() }
 
@@ -54,23 +81,35 @@ pub fn Sweep.has_just_leapt(self) -> Bool { @reach > @header_bytes() + 2 * @stri
 
 // Where the converter seems to be. A first leap is all there is to go by.
 pub fn Sweep.position(self) -> Size {
-  if not @is_past_header() and @leap is some(leap) and not leap.is_abandoned { return leap.at }
-  @reach
+  // That's never further than its workers' reading adds up to.
+  claim if @sum is some(sum) { result <= sum.reach }
+
+  offset = if not @is_past_header() and @leap is some(leap) and not leap.is_abandoned {
+    leap.at
+  } else {
+    @reach
+  }
+
+  min(offset, @sum?.reach else offset)
 }
 
 // Whether the converter has gone back, and it's too soon to say why.
-pub fn Sweep.is_in_doubt(self) -> Bool { @detour is not none }
+pub fn Sweep.is_in_doubt(self) -> Bool { @split()?.has_gone_back else (@detour is not none) }
 
 // The bytes that all passes have covered. An earlier pass counts in full, however it ended.
 pub fn Sweep.bytes_done(self) -> F64 {
+  if @split() is some(sum) { return sum.bytes }
+
   this_pass = if @is_closed and @is_near_end() { @size } else { @reach }
-  F64(@pass - 1) * F64(@size) + F64(this_pass)
+  bytes = F64(@pass - 1) * F64(@size) + F64(this_pass)
+  min(bytes, @sum?.bytes else bytes)
 }
 
 // Notes that nobody has the file open any more.
-pub fn Sweep.close(edit self) {
+pub fn Sweep.close(edit self, sum: Sum? = none) {
   claim @pass == old @pass
 
+  @take_sum(sum)
   @is_closed = true
   if edit @leap is some(leap) { leap.is_abandoned = true }
 }
@@ -81,16 +120,29 @@ pub fn Sweep.observe(edit self, look: Look) {
   claim @pass == old @pass or @pass == old @pass + 1
 
   // No offset in the header begins a pass: that's the first sixteenth, up to 64 MiB.
-  claim if look.lowest <= @size / 16 and look.lowest <= 64 * 1024 * 1024 { @pass == old @pass }
+  spec offset = if look.is_split() { look.furthest } else { look.lowest }
+  claim if offset <= @size / 16 and offset <= 64 * 1024 * 1024 { @pass == old @pass }
 
   // Nor does coming back to where it left off, or reading on from there.
-  claim if look.lowest >= old @reach { @pass == old @pass }
+  claim if not look.is_split() and look.lowest >= old @reach { @pass == old @pass }
 
   // Nor does the move back itself, wherever it lands.
-  claim if not (old self).is_in_doubt() { @pass == old @pass }
+  claim if not look.is_split() and (old @detour) is none { @pass == old @pass }
 
-  // A pass never loses ground.
-  claim if @pass == old @pass { @reach >= old @reach }
+  // A pass never loses ground, unless its workers' sum takes the place of its offsets.
+  claim if not look.is_split() and @pass == old @pass { @reach >= old @reach }
+
+  // Then it's neither shown nor counted as more than that sum.
+  claim if look.sum is some(sum) and sum.is_sure {
+    @position() <= sum.reach and identical(@bytes_done(), sum.bytes)
+  }
+
+  @take_sum(look.sum)
+  if @split() is some(sum) {
+    if sum.pass > @pass and look.furthest > @header_bytes() { @pass += 1 }
+    if not sum.has_gone_back { @is_closed = false }
+    return
+  }
 
   if not look.has_arrived and edit @leap is some(leap) and look.furthest < leap.start {
     leap.is_abandoned = true
@@ -103,6 +155,13 @@ pub fn Sweep.observe(edit self, look: Look) {
   } else {
     @go_behind(look)
   }
+}
+
+fn Sweep.take_sum(edit self, sum: Sum?) {
+  @sum = sum
+  reach = @split()?.reach else return
+  if reach > @size { panic("a sum is of bytes in the file") }
+  self = Sweep { ..self, reach, leap: none, detour: none }
 }
 
 fn Sweep.go_ahead(edit self, offset: Size) {

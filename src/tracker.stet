@@ -1,6 +1,7 @@
 // Follows every descriptor from sample to sample, and adds up what its offsets show.
 import ./samples { Handle, Input }
-import ./sweep { Look, Sweep }
+import ./split { Split }
+import ./sweep { Look, Sum, Sweep }
 
 // A pass is believed at its third offset, so a visit shorter than this may hide one.
 const moves_to_follow = 4
@@ -48,8 +49,10 @@ pub type Tracker {
   visits: Map<Text, Int> = Map(),              // each open file's moves since it was opened
   files_in_pass: Map<Int, Set<Text>> = Map(),  // the files that have been followed in each pass
   moves: Moves = Moves {},
-  opened: Set<Text> = Set(),             // the files that have ever been seen open
-  pub readonly bytes_opened: F64 = 0.0,  // their size
+  splits: Map<Text, Split> = Map(),       // of the open files, and of those that workers have split
+  pub readonly has_splits: Bool = false,  // whether they have split any
+  opened: Set<Text> = Set(),              // the files that have ever been seen open
+  pub readonly bytes_opened: F64 = 0.0,   // their size
   pub readonly bytes_done: F64 = 0.0,
   pub readonly current: Text? = none,           // the file that was last read
   pub readonly looks: Map<Text, Look> = Map(),  // what moved in the last sample
@@ -176,7 +179,8 @@ fn Tracker.compare_descriptors(edit self, handles: [Handle]) -> Map<Text, Look> 
   claim (old self).is_seen_in(handles, result)
 
   readers = @readers(handles)
-  var looks = Map<Text, Look>()
+  sums = @add_up(handles)
+  var looks = Map<Text, Look>(), jumped = Set<Text>()
   for handle in handles {
     invariant if (old self).is_hop(handles) {
       every name, look in looks { @is_in_header(name, look.furthest) }
@@ -194,9 +198,18 @@ fn Tracker.compare_descriptors(edit self, handles: [Handle]) -> Map<Text, Look> 
 
     sweep = @sweep(handle.file)
     offset = min(handle.offset, sweep.size)  // A seek may go past the end.
-    if moved is :back(bytes) and min(bytes, offset) > sweep.size / 16 { @moves.jumps += 1 }
+    if moved is :back(bytes) and min(bytes, offset) > sweep.size / 16 {
+      // Workers that split a file go back together for its next pass.
+      if sweep.split() is none or jumped.add(handle.file) { @moves.jumps += 1 }
+    }
 
-    look = Look { lowest: offset, furthest: offset, has_arrived: moved is not :forward }
+    look = Look {
+      lowest: offset,
+      furthest: offset,
+      has_arrived: moved is not :forward,
+      sum: sums.get(handle.file),
+    }
+
     looks[handle.file] = if looks.get(handle.file) is some(other) {
       merge(other, look)
     } else {
@@ -206,6 +219,31 @@ fn Tracker.compare_descriptors(edit self, handles: [Handle]) -> Map<Text, Look> 
 
   @descriptors = Map.of(handles, handle => ((handle.pid, handle.fd), handle))
   looks
+}
+
+// Returns the sum for each file in which something moved, and which workers may be splitting.
+fn Tracker.add_up(edit self, handles: [Handle]) -> Map<Text, Sum> {
+  var sums = Map<Text, Sum>()
+  for name, open in handles.group_by(handle => copy handle.file) {
+    if open.all(handle => motion(@descriptors.get((handle.pid, handle.fd)), handle) is :still) {
+      continue
+    }
+
+    sweep = @sweep(name)
+    edit split = @splits.get_or_insert_by(name, () => Split.new(sweep))
+    sum = split.observe(open, sweep, @has_splits) else continue
+    if sum.is_sure { @has_splits = true }
+    sums[name] = sum
+  }
+
+  sums
+}
+
+fn Tracker.close_split(edit self, name: Str) -> Sum? {
+  edit split = @splits.get(name) else panic("each open file has one")
+  sum = split.close()
+  if sum is none { _ = @splits.swap_remove(name) }
+  sum
 }
 
 fn Tracker.keeps_to_header(self, handle: Handle) -> Bool {
@@ -262,7 +300,8 @@ fn Tracker.end_visits(edit self, still_open: Set<Text>) {
   for name, moves in copy @visits {
     if still_open.has(name) { continue }
     if moves < moves_to_follow { @moves.glimpsed += moves }
-    @change_sweep(name, sweep => sweep.close())
+    sum = @close_split(name)
+    @change_sweep(name, sweep => sweep.close(sum))
     _ = @visits.swap_remove(name)
   }
 }

@@ -1,0 +1,237 @@
+// Adds up what each descriptor reads of one file, for when workers split it among them.
+//
+// Each pass has its own record of what was read. A worker's reading belongs to the first pass that
+// lacks it, so a quick worker may be a pass ahead of the others.
+import ./cover { Cover }
+import ./samples { Handle }
+import ./strand { Scale, Strand, Worker }
+import ./sweep { Sum, Sweep }
+
+// A seek over less than this share of the file isn't told from reading.
+const trifles_per_file = 256
+
+// `stride` is the longest step that was taken in it.
+data Pass { cover: Cover, stride: Size = 0 }
+
+pub type Split {
+  size: Size,
+  header: Size,
+  passes_before: Int,  // those that were over before this record began
+  passes: List<Pass>,
+  current: Size = 0,  // the one that the file is in
+  workers: Map<(Int, Int), Worker> = Map(),
+  looks: Int = 0,
+  is_opening: Bool = true,             // until a descriptor has read more than a header holds
+  pub readonly is_sure: Bool = false,  // whether the file has been seen to be split
+}
+
+// Begins with what the file's furthest offsets have shown.
+pub fn Split.new(sweep: Sweep) -> Split {
+  var cover = Cover.new(sweep.size)
+  cover.add(0, if sweep.is_near_end() { sweep.size } else { sweep.reach })
+  Split {
+    size: sweep.size,
+    header: sweep.header_bytes(),
+    passes_before: sweep.pass - 1,
+    passes: [Pass { cover }],
+  }
+}
+
+// Takes all of the file's descriptors, and returns their sum unless it plainly isn't split.
+// `is_expected` says that the converter has split another file.
+pub fn Split.observe(edit self, handles: [Handle], sweep: Sweep, is_expected: Bool) -> Sum? {
+  // The sweep may have believed a pass that was too quick to add up.
+  if not @is_sure and sweep.is_near_end() and not @has_gone_on(handles) { self = Split.new(sweep) }
+
+  @move_workers(handles)
+  @count_reading()
+  if @has_begun_a_pass() {
+    @current += 1
+    @count_reading()
+  }
+
+  if not @is_sure {
+    // The worker that has the first part may come round again before the others have begun.
+    has_lapped = is_expected and not sweep.is_near_end() and @bytes_in(1) > 0
+    @is_sure = has_lapped or @workers.any((_, worker) => @has_a_part(worker, is_expected))
+  }
+
+  if @workers.any((_, worker) => worker.strand.is_reading and worker.strand.length() > @header) {
+    @is_opening = false
+  }
+
+  if @is_sure or @may_be_split(sweep, is_expected) { @sum() } else { none }
+}
+
+// Notes that nobody has the file open any more.
+pub fn Split.close(edit self) -> Sum? {
+  @move_workers([])
+  if @is_sure { @sum() } else { none }
+}
+
+fn Split.trifle(self) -> Size { @size / trifles_per_file }
+
+fn Split.has_gone_on(self, handles: [Handle]) -> Bool {
+  handles.any(handle => {
+    @workers.get((handle.pid, handle.fd)) is some(worker) and worker.offset < handle.offset
+  })
+}
+
+fn Split.move_workers(edit self, handles: [Handle]) {
+  @looks += 1
+  usual = @strands().map(strand => strand.stride).max() else 0
+  scale = Scale { header: @header, trifle: @trifle(), usual }
+
+  var gone = replace(edit @workers, Map()), ended = List<Strand>()
+  for handle in handles {
+    offset = min(handle.offset, @size)  // A seek may go past the end.
+    var worker = gone.swap_remove((handle.pid, handle.fd)) else Worker.new(offset, @looks)
+    if worker.move_to(offset, @looks, scale) is some(strand) { ended.push(strand) }
+    @workers[(handle.pid, handle.fd)] = worker
+  }
+
+  for _, worker in gone { ended += worker.strands() }
+  for strand in ended { @end(strand) }
+}
+
+fn Split.strands(self) -> List<Strand> { @workers.values().flat_map(worker => worker.strands()) }
+
+// Reading for a later pass isn't recorded until that begins, since it may prove to be a retry.
+fn Split.count_reading(edit self) {
+  for key, worker in copy @workers {
+    // Each worker may read the header, so that doesn't settle its pass.
+    strand = worker.strand
+    if not strand.is_reading or (@is_counted(strand) and strand.at > @header) { continue }
+    @workers[key] = Worker {
+      ..worker,
+      strand: Strand { ..strand, pass: @pass_of(strand, worker.left) },
+    }
+  }
+
+  for strand in @strands() {
+    if strand.pass is some(pass) and pass <= @current { @record(strand, pass) }
+  }
+}
+
+fn Split.is_counted(self, strand: Strand) -> Bool { strand.pass is some(pass) and pass <= @current }
+
+// Bytes that several descriptors read side by side are of one pass.
+fn Split.pass_of(self, strand: Strand, left: Strand?) -> Int {
+  var first = @passes.find_where(pass => pass.lacks(strand)) else @passes.size
+  if left is some(earlier) and earlier.pass == first and earlier.holds(strand.at) { first += 1 }
+  first = min(first, strand.pass else first)
+  for _, worker in @workers {
+    leader = worker.strand
+    is_beside = worker.moved > strand.began and leader.length() > @trifle()
+    if is_beside and @is_counted(leader) and leader.holds(strand.at) {
+      first = min(first, leader.pass else first)
+    }
+  }
+
+  first
+}
+
+// Whether it has read on into new ground. A gap of one step was read between two samples.
+fn Pass.lacks(self, strand: Strand) -> Bool {
+  gap = @cover.gap_at(strand.at - 1) else return false
+  from = max(gap.from, strand.start)
+  gap.to - from > @stride and strand.at - from > min(strand.length() / 2, 4 * strand.stride)
+}
+
+fn Split.record(edit self, strand: Strand, index: Int) {
+  @passes.grow_to(index + 1, Pass { cover: Cover.new(@size) })
+  edit pass = @passes[index]
+  pass.cover.add(strand.start, strand.at)
+  pass.stride = max(pass.stride, strand.stride)
+  @close_gap(index, strand.start - 1)
+}
+
+fn Split.end(edit self, strand: Strand) {
+  pass = strand.pass else panic("reading is given its pass in the look that shows it")
+  if pass > @current and strand.at <= @header { return }  // That was a hop.
+  @record(strand, pass)
+  @close_gap(pass, strand.at)
+}
+
+// One worker's last step and the next one's first fall between samples.
+fn Split.close_gap(edit self, index: Int, offset: Int) {
+  gap = @passes[index].cover.gap_at(offset) else return
+  if gap.length() >= 2 * @passes[index].stride { return }
+  if @strands().any(strand => gap.from <= strand.at < gap.to) { return }
+  @passes[index].cover.add(gap.from, gap.to)
+}
+
+fn Split.bytes_in(self, pass: Int) -> Size {
+  if pass <= @current { return @passes[pass].cover.bytes }
+
+  var cover = @passes.get(pass)?.cover else Cover.new(@size)
+  for strand in @strands() {
+    if strand.pass == pass and strand.at > @header { cover.add(strand.start, strand.at) }
+  }
+
+  cover.bytes
+}
+
+// Until the file has been read, one worker that starts over may only be retrying its part.
+fn Split.has_begun_a_pass(self) -> Bool {
+  enough = if @is_near_end() { @header } else { max(@header, @bytes_in(@current) / 2) }
+  @bytes_in(@current + 1) > enough
+    and @workers.any((_, worker) => worker.moved == @looks and worker.offset > @header)
+}
+
+fn Split.is_near_end(self) -> Bool {
+  @size - @bytes_in(@current) <= max(2 * @strands().sum(strand => strand.stride), @size / 16)
+}
+
+// Whether this worker began well into the file, and what's before that is another's.
+fn Split.has_a_part(self, worker: Worker, is_expected: Bool) -> Bool {
+  part = worker.strand
+  margin = max(2 * part.stride, @trifle())
+  if not part.is_reading or part.start <= margin { return false }
+  if is_expected { return true }
+
+  part.at > @header and @workers.any((_, other) => {
+    before = other.strand
+    is_side_by_side = other.moved > part.began and worker.moved > before.began
+
+    // One that walks an index in the header keeps far behind in what it reads.
+    is_working = before.is_reading and (before.at > @header or 16 * before.length() > part.length())
+    is_side_by_side and is_working and before.at < part.start and before.start + margin < part.start
+  })
+}
+
+// Whether the furthest offset may be that of a worker that has only just gone to its part.
+fn Split.may_be_split(self, sweep: Sweep, is_expected: Bool) -> Bool {
+  offsets = @workers.map((_, worker) => worker.offset)
+  are_apart = (offsets.max() else 0) - (offsets.min() else 0) > @trifle()
+  if not are_apart and not is_expected { return false }
+
+  @is_opening or @workers.any((_, worker) => {
+    is_ahead =
+      worker.offset == sweep.reach or (worker.offset > sweep.reach and worker.moved == @looks)
+    is_ahead and worker.strands().all(strand => strand.length() <= @header)
+  })
+}
+
+// Whether all that moved in this look were going over ground that has been read.
+fn Split.has_gone_back(self) -> Bool {
+  moved = @workers.values().filter(worker => worker.moved == @looks)
+  not moved.is_empty() and moved.all(worker => {
+    not @is_counted(worker.strand)
+      and (worker.strand.is_reading or @passes[@current].cover.gap_at(worker.offset) is none)
+  })
+}
+
+fn Split.sum(self) -> Sum {
+  var bytes = F64(@passes_before) * F64(@size)
+  for pass in 0..=@passes.size { bytes += F64(@bytes_in(pass)) }
+  Sum {
+    is_sure: @is_sure,
+    pass: @passes_before + @current + 1,
+    reach: @bytes_in(@current),
+    reread: @bytes_in(@current + 1),
+    bytes,
+    is_near_end: @is_near_end(),
+    has_gone_back: @has_gone_back(),
+  }
+}
