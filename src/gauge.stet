@@ -243,6 +243,7 @@ fn Gauge.follow_moves(edit self, interval: Interval) {
     place = @rounds.place(name, sweep)
     edit reading = @readings.get_or_insert(name, Reading.new(sweep.size, @now, place))
     reading.observe(interval, place, look)
+    if @tracker.parts(name) is some(parts) { reading.observe_parts(interval, parts) }
   }
 }
 

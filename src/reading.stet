@@ -1,5 +1,6 @@
 // Measures one open file's own pace, to say how long the rest of it will take.
 import ./rounds { Place }
+import ./split { Part }
 import ./sweep { Look }
 
 // Less than this, and than a thousandth of the file, may be a header that's picked through slowly.
@@ -50,8 +51,15 @@ fn Climb.is_reading(self, size: Size) -> Bool {
   @latest.offset - @start > min(size / 1000, min_read_bytes)
 }
 
-// Returns none unless the file is being read.
-fn Climb.unread(self, size: Size, now: F64, pass: Int, is_in_doubt: Bool) -> Unread? {
+// Returns none unless the file is being read. It has all of it to read, or else just a `part`.
+fn Climb.unread(
+  self,
+  size: Size,
+  now: F64,
+  pass: Int,
+  is_in_doubt: Bool,
+  part: Part? = none,
+) -> Unread? {
   if not @is_reading(size) { return none }
 
   seconds = @latest.at - @since.at
@@ -61,9 +69,10 @@ fn Climb.unread(self, size: Size, now: F64, pass: Int, is_in_doubt: Bool) -> Unr
   }
 
   per_byte = seconds / F64(@latest.offset - @since.offset)
+  (start, end) = (part?.start else 0, part?.end else size)
   Unread {
-    left: duration_of(@still_needed(F64(size - @latest.offset) * per_byte, now)),
-    per_pass: duration_of(F64(size) * per_byte),
+    left: duration_of(@still_needed(F64(end - @latest.offset) * per_byte, now)),
+    per_pass: duration_of(F64(end - start) * per_byte),
     pass,
     is_in_doubt,
   }
@@ -87,7 +96,8 @@ pub type Reading {
   behind: Climb? = none,
   leapt_at: F64? = none,  // when it moved on from `place`, until that's believed
   moves: Int = 0,
-  jumps: Int = 0,  // moves back, and not to a header
+  jumps: Int = 0,                      // moves back, and not to a header
+  parts: List<(Part, Climb)>? = none,  // if workers split it, since it ends with the slowest
 }
 
 pub fn Reading.new(size: Size, at: F64, place: Place) -> Reading {
@@ -124,8 +134,24 @@ pub fn Reading.observe(edit self, interval: Interval, place: Place, look: Look) 
   @ahead.observe(Interval { ..interval, from }, place.offset, @size)
 }
 
+pub fn Reading.observe_parts(edit self, interval: Interval, parts: [Part]) {
+  before = @parts.take() else []
+  @parts = parts.map(part => {
+    earlier = before.filter(((was, _)) => was.start == part.start and was.at <= part.at)
+    var climb = earlier.max_by(((was, _)) => was.at)?.1 else Climb.new(interval.to, part.at)
+    if part.is_away { climb.leave(interval) } else { climb.observe(interval, part.at, @size) }
+    (part, climb)
+  })
+}
+
 pub fn Reading.unread(self, now: F64) -> List<Unread> {
   if @jumps > max(@moves / 4, 1) { return [] }  // Offsets that jump about have no pace.
+
+  if @parts is some(parts) {
+    return parts.filter_map(((part, climb)) => {
+      climb.unread(@size, now, @place.pass + part.passes_ahead, part.passes_ahead > 0, part)
+    })
+  }
 
   ahead = @ahead.unread(@size, now, @place.pass, is_in_doubt: false)
   behind = @behind?.unread(@size, now, @place.pass_in_doubt else @place.pass, is_in_doubt: true)

@@ -13,6 +13,9 @@ const trifles_per_file = 256
 // `stride` is the longest step that was taken in it.
 data Pass { cover: Cover, stride: Size = 0 }
 
+// One worker's stretch, which may run on to `end`. It's away during a hop.
+pub data Part { start: Size, at: Size, end: Size, passes_ahead: Int, is_away: Bool }
+
 pub type Split {
   size: Size,
   header: Size,
@@ -67,6 +70,26 @@ pub fn Split.observe(edit self, handles: [Handle], sweep: Sweep, is_expected: Bo
 pub fn Split.close(edit self) -> Sum? {
   @move_workers([])
   if @is_sure { @sum() } else { none }
+}
+
+// A worker is taken to read on until it meets another's reading.
+pub fn Split.parts(self) -> List<Part> {
+  strands = @strands()
+  strands.filter_map(strand => {
+    pass = try strand.pass
+    var end = if @passes.get(pass) is some(read) {
+      read.cover.gap_at(strand.at)?.to else strand.at
+    } else {
+      @size
+    }
+
+    for other in strands {
+      if other.pass == pass and other.start >= strand.at { end = min(end, other.start) }
+    }
+
+    is_away = @workers.any((_, worker) => worker.left == strand)
+    Part { start: strand.start, at: strand.at, end, passes_ahead: pass - @current, is_away }
+  })
 }
 
 fn Split.trifle(self) -> Size { @size / trifles_per_file }

@@ -133,3 +133,29 @@ test "a quick worker may be files or passes ahead of the others" {
   check_sums(3, [5000, 13_126], 2, Habits { afterward: :goes_on })
   check_sums(1, [5000, 11_031, 11_075], 3, Habits { afterward: :goes_on })
 }
+
+test "a range waits for the slowest of a file's workers" (
+  files: Files,
+  workers: Workers,
+  passes: Passes,
+  habits: Habits,
+) {
+  plan = with_habits(splitting(files, workers.map(ms => ms), passes), habits)
+  _ = plan.watch((gauge, truth) => {
+    if gauge.progress([]) is none { return }
+    for place in truth.places {
+      if place.ms < 1000 or place.leg.from == place.leg.to { continue }  // It has no pace.
+      part = recording / workers.size
+      left_ms = ((place.worker + 1) * part - place.offset()) * workers[place.worker] / part
+      expect finish(gauge, passes) is some(wait) and wait.longest >= left_ms * 1ms
+    }
+  })
+}
+
+test "with one slow worker, the range holds the end and is still of use" {
+  _ = splitting(1, [20_000, 100_000, 20_000, 20_000]).watch((gauge, truth) => {
+    if gauge.now < 5.0 { return }
+    expect finish(gauge, 1) is some(wait)
+      and wait.shortest <= truth.left <= wait.longest <= truth.left * 2 + 3s
+  })
+}

@@ -1,6 +1,6 @@
 // Follows every descriptor from sample to sample, and adds up what its offsets show.
 import ./samples { Handle, Input }
-import ./split { Split }
+import ./split { Part, Split }
 import ./sweep { Look, Sum, Sweep }
 
 // A pass is believed at its third offset, so a visit shorter than this may hide one.
@@ -304,6 +304,12 @@ fn Tracker.end_visits(edit self, still_open: Set<Text>) {
     @change_sweep(name, sweep => sweep.close(sum))
     _ = @visits.swap_remove(name)
   }
+}
+
+// The stretches that workers are reading, if they split this file.
+pub fn Tracker.parts(self, name: Str) -> List<Part>? {
+  split = try @splits.get(name)
+  if split.is_sure { split.parts() } else { none }
 }
 
 pub fn Tracker.open_files(self) -> List<Text> { @visits.keys() }
