@@ -135,9 +135,11 @@ pub fn Gauge.observe(edit self, sample: Sample) {
 
   claim @counts_rereadings(old @rounds)
 
-  // The work that's been seen only falls when quick reading is revised down, or while the files
-  // that were open at an attach are being placed.
-  claim if (old @unplaced).is_empty() and not (@skimmed < old @skimmed) {
+  // The work that's been seen only falls when quick reading is revised down, when a file turns out
+  // to be split, or while the files that were open at an attach are being placed.
+  claim if (old @unplaced).is_empty()
+      and not @tracker.has_new_split
+      and not (@skimmed < old @skimmed) {
     not (@by_offsets.highest() < (old @by_offsets).highest())
   }
 
@@ -145,6 +147,7 @@ pub fn Gauge.observe(edit self, sample: Sample) {
 
   is_starting = @tracker.current is none
   had_reread = @tracker.files_followed(2) > 0
+  done_before = @tracker.bytes_done
   @tracker.observe(sample.handles)
   if not had_reread and @tracker.files_followed(2) > 0 {
     @rereads_early = 2 * @tracker.files_followed(1) <= @tracker.scope([]).files
@@ -159,6 +162,7 @@ pub fn Gauge.observe(edit self, sample: Sample) {
 
   if is_starting { @startup_read = @bytes_read() }
   if @by_reads is not none { @follow_skims() }
+  if @tracker.has_new_split and @tracker.bytes_done < done_before { @take_back_leap() }
   @by_offsets.record(@now, @bytes_seen())
   @place_joined_files()
   @readings.retain((name, _) => @tracker.is_open(name))
@@ -266,11 +270,20 @@ fn Gauge.place_joined_files(edit self) {
     if @has_placed_any and not sweep.has_just_leapt() { continue }
 
     @has_placed_any = true
-    @skims.restart_spell()
-    @skimmed = @skims.bytes
-    @by_offsets = Timeline.new(@now, @bytes_seen())
-    @origin = Origin { at: @now, read: @bytes_read() }
+    @measure_from_now()
   }
+}
+
+fn Gauge.measure_from_now(edit self) {
+  @skims.restart_spell()
+  @skimmed = @skims.bytes
+  @by_offsets = Timeline.new(@now, @bytes_seen())
+  @origin = Origin { at: @now, read: @bytes_read() }
+}
+
+// A worker that began alone was taken to have read all that came before its part.
+fn Gauge.take_back_leap(edit self) {
+  if @joined_after is none { @by_offsets.shrink_to(@bytes_seen()) } else { @measure_from_now() }
 }
 
 fn Gauge.bytes_read(self) -> F64 {

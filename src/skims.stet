@@ -106,7 +106,7 @@ pub fn Skims.observe(edit self, tracker: Tracker, at: F64, read: F64) {
   step = now.since(@last)
   had_input = not @stints.is_empty()
   has_ended_any = @end_stints(tracker, read)
-  is_followed = @follow_stints(tracker) and not has_ended_any
+  is_followed = @follow_stints(tracker) and not has_ended_any and not tracker.has_new_split
   if is_followed { @followed.add(step) }
 
   is_followed_move = is_followed and step.done > 0.0

@@ -159,3 +159,23 @@ test "with one slow worker, the range holds the end and is still of use" {
       and wait.shortest <= truth.left <= wait.longest <= truth.left * 2 + 3s
   })
 }
+
+test "a worker that began alone is added to the others once they've begun" {
+  var plan = splitting(2, [40_000; 4])
+  late_ms = each(500, 5000, 15_000, 30_000)
+  for edit legs in plan.workers[..3] {
+    legs.insert(0, Leg { file: other_file, ms: late_ms, to: 0 })
+  }
+
+  watched = plan.watch((gauge, truth) => {
+    if 1000.0 * gauge.now < F64(late_ms + 2000) { return }
+    progress = gauge.progress([]) else panic("none")
+    expect progress.pass == 1 and 0.0 <= F64(truth.input_read) - progress.done.low <= 1e7
+
+    // Its reading is counted in one step, so it's a while before there's a pace without that.
+    if 1000.0 * gauge.now < F64(late_ms + 5000) { return }
+    expect finish(gauge, 1) is some(wait) and truth.left <= wait.longest
+  })
+
+  expect runs.learn(watched, :succeeded)?.shape?.passes == 1
+}

@@ -49,10 +49,11 @@ pub type Tracker {
   visits: Map<Text, Int> = Map(),              // each open file's moves since it was opened
   files_in_pass: Map<Int, Set<Text>> = Map(),  // the files that have been followed in each pass
   moves: Moves = Moves {},
-  splits: Map<Text, Split> = Map(),       // of the open files, and of those that workers have split
+  pub readonly has_new_split: Bool = false,  // whether the last sample showed a file to be split
+  splits: Map<Text, Split> = Map(),  // of the open files, and of those that workers have split
   pub readonly has_splits: Bool = false,  // whether they have split any
-  opened: Set<Text> = Set(),              // the files that have ever been seen open
-  pub readonly bytes_opened: F64 = 0.0,   // their size
+  opened: Set<Text> = Set(),  // the files that have ever been seen open
+  pub readonly bytes_opened: F64 = 0.0,  // their size
   pub readonly bytes_done: F64 = 0.0,
   pub readonly current: Text? = none,           // the file that was last read
   pub readonly looks: Map<Text, Look> = Map(),  // what moved in the last sample
@@ -223,6 +224,7 @@ fn Tracker.compare_descriptors(edit self, handles: [Handle]) -> Map<Text, Look> 
 
 // Returns the sum for each file in which something moved, and which workers may be splitting.
 fn Tracker.add_up(edit self, handles: [Handle]) -> Map<Text, Sum> {
+  @has_new_split = false
   var sums = Map<Text, Sum>()
   for name, open in handles.group_by(handle => copy handle.file) {
     if open.all(handle => motion(@descriptors.get((handle.pid, handle.fd)), handle) is :still) {
@@ -232,7 +234,11 @@ fn Tracker.add_up(edit self, handles: [Handle]) -> Map<Text, Sum> {
     sweep = @sweep(name)
     edit split = @splits.get_or_insert_by(name, () => Split.new(sweep))
     sum = split.observe(open, sweep, @has_splits) else continue
-    if sum.is_sure { @has_splits = true }
+    if sum.is_sure and sweep.split() is none {
+      @has_splits = true
+      @has_new_split = true
+    }
+
     sums[name] = sum
   }
 
