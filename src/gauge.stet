@@ -4,7 +4,7 @@
 // what they can't show: the work before the watch began, and files that pass between samples.
 import ./reading { Interval, Reading, Unread }
 import ./rounds { Place, Rounds }
-import ./samples { Sample, Setup }
+import ./samples { Handle, Sample, Setup }
 import ./skims { Skims }
 import ./spell { tolerance }
 import ./timeline { Stretch, Timeline }
@@ -86,18 +86,15 @@ pub type Gauge {
 pub fn Gauge.new(setup: Setup, first: Sample) -> Gauge {
   is_joining = setup.joined_after is not none
   read = if is_joining { F64(first.bytes_read else 0) } else { 0.0 }
+  joined: List<Handle> = if is_joining { first.handles } else { [] }
   var gauge = Gauge {
-    tracker: Tracker.new(setup.inputs),
+    tracker: Tracker.new(setup.inputs, joined),
     joined_after: setup.joined_after.map(age => F64(age)),
     skims: Skims.new(setup.inputs, first.at, read),
     by_offsets: Timeline.new(first.at, 0.0),
     by_reads: first.bytes_read.map(_ => Timeline.new(first.at, read)),
     origin: Origin { at: first.at, read },
-    unplaced: if is_joining {
-      Set.of(first.handles.map(handle => copy handle.file))
-    } else {
-      Set()
-    },
+    unplaced: Set.of(joined.map(handle => copy handle.file)),
   }
 
   gauge.observe(first)
@@ -265,7 +262,7 @@ pub fn Gauge.unread(self) -> List<Unread> {
 fn Gauge.place_joined_files(edit self) {
   for name in copy @unplaced {
     sweep = @tracker.sweep(name)
-    if @tracker.is_open(name) and not sweep.is_past_header() { continue }
+    if @tracker.is_open(name) and not sweep.is_past_header() and sweep.split() is none { continue }
     _ = @unplaced.swap_remove(name)
     if @has_placed_any and not sweep.has_just_leapt() { continue }
 
@@ -559,8 +556,13 @@ fn Gauge.head_start(self, scope: Scope) -> Span {
   spread = doubt + 1.0 / F64(@by_offsets.advances)
   in_open_files = @by_offsets.initial()
   Span {
-    low: fit_head_start(guess * (1.0 - spread), in_open_files, scope),
-    high: fit_head_start(guess * (1.0 + spread + @glimpsed_share()), in_open_files, scope),
+    low: fit_head_start(guess * (1.0 - spread), in_open_files, scope, @tracker.has_splits),
+    high: fit_head_start(
+      guess * (1.0 + spread + @glimpsed_share()),
+      in_open_files,
+      scope,
+      @tracker.has_splits,
+    ),
   }
 }
 
@@ -584,10 +586,15 @@ pub fn Gauge.watched(self, basis: Basis) -> Span {
 }
 
 // With a single file the offset is exact, and only the number of earlier passes is a guess.
-fn fit_head_start(guess: F64, in_open_files: F64, scope: Scope) -> F64 {
+// That isn't so if workers split it.
+fn fit_head_start(guess: F64, in_open_files: F64, scope: Scope, is_split: Bool) -> F64 {
   unseen = max(guess - in_open_files, 0.0)
   in_open_files
-    + if scope.files == 1 { (unseen / scope.bytes).round() * scope.bytes } else { unseen }
+    + if scope.files == 1 and not is_split {
+      (unseen / scope.bytes).round() * scope.bytes
+    } else {
+      unseen
+    }
 }
 
 // Glimpses leave no doubt about the work that's been counted as skims.
@@ -599,7 +606,14 @@ fn Gauge.glimpsed_share(self) -> F64 {
 // At most how much was read from files that were only glimpsed, or during a lapse.
 fn Gauge.bytes_missed(self) -> F64 {
   seen = @by_offsets.gained()
-  by_time = 2.0 * seen * (@glimpsed_share() + @lapsed_seconds / (@now - @lapsed_seconds))
+  by_time =
+    2.0 * seen * (@glimpsed_share() + @lapsed_seconds / (@now - @lapsed_seconds)) + @steps_missed()
   if @by_reads is none { return by_time }
   min(by_time, max(@bytes_read() - @origin.read - seen, 0.0))
+}
+
+// A worker's first and last steps in its part fall between samples. Without them, an attached run
+// could seem to end short of a pass.
+fn Gauge.steps_missed(self) -> F64 {
+  if @joined_after is none { 0.0 } else { 2.0 * @tracker.split_step }
 }

@@ -13,6 +13,10 @@ const trifles_per_file = 256
 // `stride` is the longest step that was taken in it.
 data Pass { cover: Cover, stride: Size = 0 }
 
+// A file that was open at an attach. Nobody knows where its workers began, so of what they had
+// read, only the part before the `lowest` of them is shown.
+data Joined { furthest: Size, lowest: Size = 0, is_over: Bool = false }
+
 // One worker's stretch, which may run on to `end`. It's away during a hop.
 pub data Part { start: Size, at: Size, end: Size, passes_ahead: Int, is_away: Bool }
 
@@ -24,6 +28,7 @@ pub type Split {
   current: Size = 0,  // the one that the file is in
   workers: Map<(Int, Int), Worker> = Map(),
   looks: Int = 0,
+  joined: Joined? = none,
   is_opening: Bool = true,             // until a descriptor has read more than a header holds
   pub readonly is_sure: Bool = false,  // whether the file has been seen to be split
 }
@@ -40,16 +45,26 @@ pub fn Split.new(sweep: Sweep) -> Split {
   }
 }
 
+// Notes a descriptor's offset at an attach.
+pub fn Split.join(edit self, offset: Size) {
+  @joined = Joined { furthest: max(offset, @joined?.furthest else 0) }
+}
+
 // Takes all of the file's descriptors, and returns their sum unless it plainly isn't split.
 // `is_expected` says that the converter has split another file.
 pub fn Split.observe(edit self, handles: [Handle], sweep: Sweep, is_expected: Bool) -> Sum? {
-  // The sweep may have believed a pass that was too quick to add up.
-  if not @is_sure and sweep.is_near_end() and not @has_gone_on(handles) { self = Split.new(sweep) }
+  if @looks > 0 and not @has_gone_on(handles) {
+    @note_pause()
+
+    // The sweep may have believed a pass that was too quick to add up.
+    if not @is_sure and sweep.is_near_end() { self = Split.new(sweep) }
+  }
 
   @move_workers(handles)
   @count_reading()
   if @has_begun_a_pass() {
     @current += 1
+    @passes.grow_to(@current + 1, Pass { cover: Cover.new(@size) })
     @count_reading()
   }
 
@@ -57,6 +72,12 @@ pub fn Split.observe(edit self, handles: [Handle], sweep: Sweep, is_expected: Bo
     // The worker that has the first part may come round again before the others have begun.
     has_lapped = is_expected and not sweep.is_near_end() and @bytes_in(1) > 0
     @is_sure = has_lapped or @workers.any((_, worker) => @has_a_part(worker, is_expected))
+    if @is_sure and @joined is some(joined) {
+      @joined = Joined {
+        ..joined,
+        lowest: min(@strands().map(strand => strand.start).min() else 0, joined.furthest),
+      }
+    }
   }
 
   if @workers.any((_, worker) => worker.strand.is_reading and worker.strand.length() > @header) {
@@ -68,6 +89,7 @@ pub fn Split.observe(edit self, handles: [Handle], sweep: Sweep, is_expected: Bo
 
 // Notes that nobody has the file open any more.
 pub fn Split.close(edit self) -> Sum? {
+  @note_pause()
   @move_workers([])
   if @is_sure { @sum() } else { none }
 }
@@ -94,6 +116,14 @@ pub fn Split.parts(self) -> List<Part> {
 
 fn Split.trifle(self) -> Size { @size / trifles_per_file }
 
+// The pass that was joined is over if nobody reads on, once the file's end has been reached.
+fn Split.note_pause(edit self) {
+  joined = @joined else return
+  if @is_near_end() or @size - joined.furthest <= @header {
+    @joined = Joined { ..joined, is_over: true }
+  }
+}
+
 fn Split.has_gone_on(self, handles: [Handle]) -> Bool {
   handles.any(handle => {
     @workers.get((handle.pid, handle.fd)) is some(worker) and worker.offset < handle.offset
@@ -119,16 +149,15 @@ fn Split.move_workers(edit self, handles: [Handle]) {
 
 fn Split.strands(self) -> List<Strand> { @workers.values().flat_map(worker => worker.strands()) }
 
+fn Split.step(self) -> Int { @strands().sum(strand => strand.stride) }
+
 // Reading for a later pass isn't recorded until that begins, since it may prove to be a retry.
 fn Split.count_reading(edit self) {
   for key, worker in copy @workers {
     // Each worker may read the header, so that doesn't settle its pass.
     strand = worker.strand
     if not strand.is_reading or (@is_counted(strand) and strand.at > @header) { continue }
-    @workers[key] = Worker {
-      ..worker,
-      strand: Strand { ..strand, pass: @pass_of(strand, worker.left) },
-    }
+    @workers[key] = Worker { ..worker, strand: Strand { ..strand, pass: @pass_of(worker) } }
   }
 
   for strand in @strands() {
@@ -139,10 +168,15 @@ fn Split.count_reading(edit self) {
 fn Split.is_counted(self, strand: Strand) -> Bool { strand.pass is some(pass) and pass <= @current }
 
 // Bytes that several descriptors read side by side are of one pass.
-fn Split.pass_of(self, strand: Strand, left: Strand?) -> Int {
-  var first = @passes.find_where(pass => pass.lacks(strand)) else @passes.size
-  if left is some(earlier) and earlier.pass == first and earlier.holds(strand.at) { first += 1 }
-  first = min(first, strand.pass else first)
+fn Split.pass_of(self, reader: Worker) -> Int {
+  strand = reader.strand
+  var first = if @was_read_unseen(reader) { 1 } else { 0 }
+  while first < @passes.size and not @passes[first].lacks(strand) { first += 1 }
+  if reader.left is some(earlier) and earlier.pass == first and earlier.holds(strand.at) {
+    first += 1
+  }
+
+  if strand.pass is some(pass) and @is_held_to(reader, pass) { first = min(first, pass) }
   for _, worker in @workers {
     leader = worker.strand
     is_beside = worker.moved > strand.began and leader.length() > @trifle()
@@ -152,6 +186,20 @@ fn Split.pass_of(self, strand: Strand, left: Strand?) -> Int {
   }
 
   first
+}
+
+// Reading that has been recorded mustn't seem to repeat itself. A trifle is let go, if it leads on
+// to ground that was read already.
+fn Split.is_held_to(self, worker: Worker, pass: Int) -> Bool {
+  strand = worker.strand
+  is_trifle = worker.moved == @looks and strand.length() - strand.stride <= @trifle()
+  pass <= @current and not (is_trifle and @passes[pass].cover.gap_at(strand.at - 1) is none)
+}
+
+// Whether it's going over ground that was read before an attach, and isn't just late to its part.
+fn Split.was_read_unseen(self, worker: Worker) -> Bool {
+  at = worker.strand.at
+  @joined is some(joined) and at <= joined.furthest and (joined.is_over or at < worker.furthest)
 }
 
 // Whether it has read on into new ground. A gap of one step was read between two samples.
@@ -179,6 +227,7 @@ fn Split.end(edit self, strand: Strand) {
 // One worker's last step and the next one's first fall between samples.
 fn Split.close_gap(edit self, index: Int, offset: Int) {
   gap = @passes[index].cover.gap_at(offset) else return
+  if index == 0 and gap.from < (@joined?.furthest else 0) { return }  // That may predate the watch.
   if gap.length() >= 2 * @passes[index].stride { return }
   if @strands().any(strand => gap.from <= strand.at < gap.to) { return }
   @passes[index].cover.add(gap.from, gap.to)
@@ -188,10 +237,11 @@ fn Split.bytes_in(self, pass: Int) -> Size {
   if pass <= @current { return @passes[pass].cover.bytes }
 
   var cover = @passes.get(pass)?.cover else Cover.new(@size)
-  for strand in @strands() {
-    if strand.pass == pass and strand.at > @header { cover.add(strand.start, strand.at) }
-  }
+  strands = @strands().filter(strand => strand.pass == pass)
+  is_hop = cover.bytes == 0 and strands.all(strand => strand.at <= @header)
+  if is_hop { return 0 }
 
+  for strand in strands { cover.add(strand.start, strand.at) }
   cover.bytes
 }
 
@@ -202,14 +252,21 @@ fn Split.has_begun_a_pass(self) -> Bool {
     and @workers.any((_, worker) => worker.moved == @looks and worker.offset > @header)
 }
 
+// After an attach its passes have gaps that were read unseen, so only the file's end can say.
 fn Split.is_near_end(self) -> Bool {
-  @size - @bytes_in(@current) <= max(2 * @strands().sum(strand => strand.stride), @size / 16)
+  left = if @joined is none { @size - @bytes_in(@current) } else { @unread_before(@size) }
+  left <= max(2 * @step(), @size / 16)
+}
+
+// The length of the gap in this pass that reaches this offset.
+fn Split.unread_before(self, offset: Size) -> Size {
+  @passes[@current].cover.gap_at(offset - 1)?.length() else 0
 }
 
 // Whether this worker began well into the file, and what's before that is another's.
 fn Split.has_a_part(self, worker: Worker, is_expected: Bool) -> Bool {
   part = worker.strand
-  margin = max(2 * part.stride, @trifle())
+  margin = max(2 * part.stride, if @joined is none { @trifle() } else { @header })
   if not part.is_reading or part.start <= margin { return false }
   if is_expected { return true }
 
@@ -227,7 +284,7 @@ fn Split.has_a_part(self, worker: Worker, is_expected: Bool) -> Bool {
 fn Split.may_be_split(self, sweep: Sweep, is_expected: Bool) -> Bool {
   offsets = @workers.map((_, worker) => worker.offset)
   are_apart = (offsets.max() else 0) - (offsets.min() else 0) > @trifle()
-  if not are_apart and not is_expected { return false }
+  if @joined is not none or not (are_apart or is_expected) { return false }
 
   @is_opening or @workers.any((_, worker) => {
     is_ahead =
@@ -248,12 +305,14 @@ fn Split.has_gone_back(self) -> Bool {
 fn Split.sum(self) -> Sum {
   var bytes = F64(@passes_before) * F64(@size)
   for pass in 0..=@passes.size { bytes += F64(@bytes_in(pass)) }
+  unseen = if @current == 0 { @unread_before(@joined?.lowest else 0) } else { 0 }
   Sum {
     is_sure: @is_sure,
     pass: @passes_before + @current + 1,
-    reach: @bytes_in(@current),
+    reach: @bytes_in(@current) + unseen,
     reread: @bytes_in(@current + 1),
     bytes,
+    step: F64(@step()),
     is_near_end: @is_near_end(),
     has_gone_back: @has_gone_back(),
   }

@@ -125,6 +125,7 @@ test "however workers split files, they're shown as what they've read and never 
 test "a worker's pass isn't taken from a header that another is reading" {
   habits = Habits { afterward: :goes_on, opens_at_header: true, hops: true }
   check_sums(1, [8858, 8180, 5000, 6876, 8251, 5034, 6001], 3, habits)
+  check_sums(1, [5000, 5000, 13_122, 9018, 11_811, 12_166], 3, Habits { ..habits, hops: false })
   check_sums(2, [12_817, 5000], 3, Habits { ..habits, hops: false })
 }
 
@@ -178,4 +179,63 @@ test "a worker that began alone is added to the others once they've begun" {
   })
 
   expect runs.learn(watched, :succeeded)?.shape?.passes == 1
+}
+
+type Percent = Int where 1 <= it <= 70
+type Team = Int where 2 <= it <= 8
+type LagMs = Int where 0 <= it <= 300
+
+fn check_joined(
+  files: Files,
+  team: Team,
+  lag_ms: LagMs,
+  passes: Passes,
+  afterward: Afterward,
+  percent: Percent,
+) {
+  worker_ms = List.filled_by(team, worker => 20_000 + worker % 3 * lag_ms)
+  var plan = with_habits(splitting(files, worker_ms, passes), Habits { afterward })
+  plan.joined_ms = plan.ms() * percent / 100
+
+  // Nobody can know when a worker that has fallen behind will begin its next part.
+  drift = if afterward is :goes_on { files * passes * lag_ms * 1ms } else { 0s }
+  watched = plan.watch((gauge, truth) => {
+    if gauge.now < 5.0 { return }
+    progress = gauge.progress([]) else panic("none")
+    expect (progress.done.middle() - F64(truth.input_read)).abs() <= 0.1 * F64(truth.input_read)
+
+    // A pass has its own pace, and its first seconds have the workers' changeover in them.
+    pass_ms = (plan.ms() - truth.left.ms()) % (plan.ms() / passes)
+    if 3000 < pass_ms < plan.ms() / passes - 2 * drift.ms() - 1000 {
+      expect finish(gauge, passes) is some(wait)
+        and wait.shortest <= truth.left <= wait.longest + drift
+    }
+  })
+
+  // A worker that had already left the file seems to be a pass short there, so the run looks
+  // unfinished.
+  learned = runs.learn(watched, :ended)?.shape?.passes
+  has_any_left = plan.truth_at(plan.ms() * percent / 100).places.size < team
+  expect learned == passes or (has_any_left and learned is none)
+}
+
+test "after an attach, split files still give the true end and number of passes" (
+  files: Files,
+  team: Team,
+  lag_ms: LagMs,
+  passes: Passes,
+  afterward: Afterward,
+  percent: Percent,
+) {
+  check_joined(files, team, lag_ms, passes, afterward, percent)
+}
+
+test "an attach just as the workers go back for another pass miscounts none" {
+  check_joined(1, 3, 287, 3, :goes_on, 32)
+  check_joined(1, 2, 203, 3, :goes_on, 33)
+  check_joined(1, 4, 102, 3, :waits_closed, 33)
+}
+
+test "what they read just before an attach isn't counted twice" {
+  check_joined(1, 3, 228, 2, :waits_closed, 1)
 }

@@ -44,7 +44,8 @@ pub data Worker {
   strand: Strand,
   left: Strand? = none,  // the reading that it may come back to from a hop
   offset: Size,
-  moved: Int,  // the look at which it last did
+  furthest: Size = 0,  // of the offsets that it has moved from
+  moved: Int,          // the look at which it last did
 }
 
 pub fn Worker.new(offset: Size, look: Int) -> Worker {
@@ -54,7 +55,7 @@ pub fn Worker.new(offset: Size, look: Int) -> Worker {
 // Returns reading that it has now left for good.
 pub fn Worker.move_to(edit self, offset: Size, look: Int, scale: Scale) -> Strand? {
   if offset == @offset { return none }
-  @offset = offset
+  @furthest = max(@furthest, replace(edit @offset, offset))
   @moved = look
 
   if @strand.leads_to(offset, scale) {

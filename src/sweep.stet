@@ -14,6 +14,7 @@ pub data Sum {
   reach: Size,   // in that pass
   reread: Size,  // toward the next
   bytes: F64,    // in all passes
+  step: F64,     // how much they've lately read between samples
   is_near_end: Bool,
   has_gone_back: Bool,
 }

@@ -49,17 +49,19 @@ pub type Tracker {
   visits: Map<Text, Int> = Map(),              // each open file's moves since it was opened
   files_in_pass: Map<Int, Set<Text>> = Map(),  // the files that have been followed in each pass
   moves: Moves = Moves {},
-  pub readonly has_new_split: Bool = false,  // whether the last sample showed a file to be split
-  splits: Map<Text, Split> = Map(),  // of the open files, and of those that workers have split
-  pub readonly has_splits: Bool = false,  // whether they have split any
-  opened: Set<Text> = Set(),  // the files that have ever been seen open
+  opened: Set<Text> = Set(),             // the files that have ever been seen open
   pub readonly bytes_opened: F64 = 0.0,  // their size
   pub readonly bytes_done: F64 = 0.0,
   pub readonly current: Text? = none,           // the file that was last read
   pub readonly looks: Map<Text, Look> = Map(),  // what moved in the last sample
+  splits: Map<Text, Split>,                     // of open files, and those that workers have split
+  pub readonly has_splits: Bool = false,        // whether they have split any
+  pub readonly has_new_split: Bool = false,     // whether the last sample showed another
+  pub readonly split_step: F64 = 0.0,           // the most that they've read between samples
 }
 
-pub fn Tracker.new(inputs: [Input]) -> Tracker {
+// `joined` are the descriptors that were open at an attach.
+pub fn Tracker.new(inputs: [Input], joined: [Handle] = []) -> Tracker {
   var sweeps = Map<Text, Sweep>(), kinds = Map<Text, Kind>()
   for input in inputs {
     sweeps[input.name] = Sweep.new(input.size)
@@ -68,7 +70,13 @@ pub fn Tracker.new(inputs: [Input]) -> Tracker {
     kind.files += 1
   }
 
-  Tracker { sweeps, kinds }
+  var splits = Map<Text, Split>()
+  for handle in joined {
+    sweep = sweeps.get(handle.file) else panic("it's an input")
+    splits.get_or_insert(handle.file, Split.new(sweep)).join(handle.offset)
+  }
+
+  Tracker { sweeps, kinds, splits }
 }
 
 // Returns a file's extension. Numbered ones, as in line.000 and line.001, are all one kind.
@@ -239,6 +247,7 @@ fn Tracker.add_up(edit self, handles: [Handle]) -> Map<Text, Sum> {
       @has_new_split = true
     }
 
+    if sum.is_sure { @split_step = max(@split_step, sum.step) }
     sums[name] = sum
   }
 
