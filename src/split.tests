@@ -239,3 +239,22 @@ test "an attach just as the workers go back for another pass miscounts none" {
 test "what they read just before an attach isn't counted twice" {
   check_joined(1, 3, 228, 2, :waits_closed, 1)
 }
+
+test "a pass by one reader is another pass, before or after the workers'" {
+  var plan = splitting(each(1, 2), [4250; 8])
+  alone = List.filled_by(plan.sizes.size, file => Leg { file, ms: 5000, to: recording })
+  if each(false, true) {
+    plan.workers[0] += alone
+  } else {
+    for worker, edit legs in plan.workers {
+      legs = alone.map(leg => if worker == 0 {
+        leg
+      } else {
+        Leg { ..leg, file: other_file, to: 0 }
+      }) + legs
+    }
+  }
+
+  plan.sample_ms = each(190, 230, 250)
+  expect runs.learn(plan.watch((_, _) => {}), :succeeded)?.shape?.passes == 2
+}

@@ -29,10 +29,15 @@ fn Strand.advance(edit self, offset: Size) {
   @at = offset
 }
 
+fn Strand.is_confirmed_by(self, offset: Size) -> Bool {
+  step = offset - @at
+  not @is_reading and 0 < @stride <= 2 * step and step <= 4 * @stride
+}
+
 // A first step out of the header may well be a seek to where its work begins.
 fn Strand.try_step(edit self, offset: Size, scale: Scale) {
   step = offset - @at
-  is_alike = @stride <= 2 * step and step <= 4 * @stride
+  is_alike = @is_confirmed_by(offset)
   if not is_alike { self = Strand { start: @at, at: @at, began: @began } }
 
   plainly_read = max(2 * scale.usual, if @start > scale.header { scale.header } else { 0 })
@@ -60,7 +65,7 @@ pub fn Worker.move_to(edit self, offset: Size, look: Int, scale: Scale) -> Stran
 
   if @strand.leads_to(offset, scale) {
     @strand.advance(offset)
-  } else if @left is some(earlier) and earlier.leads_to(offset, scale) {
+  } else if @left is some(earlier) and @returns_to(earlier, scale) {
     @strand = earlier
     @strand.advance(offset)
     @left = none
@@ -76,6 +81,12 @@ pub fn Worker.move_to(edit self, offset: Size, look: Int, scale: Scale) -> Stran
   }
 
   if @strand.is_reading and @strand.at > scale.header { @left.take() } else { none }
+}
+
+fn Worker.returns_to(self, earlier: Strand, scale: Scale) -> Bool {
+  earlier.leads_to(@offset, scale)
+    and earlier.at - @offset <= max(earlier.stride, scale.trifle)
+    and not @strand.is_confirmed_by(@offset)
 }
 
 // What it's reading, and what it may come back to.
