@@ -84,14 +84,14 @@ pub fn Split.observe(edit self, handles: [Handle], sweep: Sweep, is_expected: Bo
     @is_opening = false
   }
 
-  if @is_sure or @may_be_split(sweep, is_expected) { @sum() } else { none }
+  if @is_sure or @may_be_split(sweep, is_expected) { @sum(is_expected) } else { none }
 }
 
 // Notes that nobody has the file open any more.
 pub fn Split.close(edit self) -> Sum? {
   @note_pause()
   @move_workers([])
-  if @is_sure { @sum() } else { none }
+  if @is_sure { @sum(is_expected: true) } else { none }
 }
 
 // A worker is taken to read on until it meets another's reading.
@@ -229,7 +229,10 @@ fn Split.close_gap(edit self, index: Int, offset: Int) {
   gap = @passes[index].cover.gap_at(offset) else return
   if index == 0 and gap.from < (@joined?.furthest else 0) { return }  // That may predate the watch.
   if gap.length() >= 2 * @passes[index].stride { return }
-  if @strands().any(strand => gap.from <= strand.at < gap.to) { return }
+  if @strands().any(strand => strand.length() > @trifle() and gap.from <= strand.at < gap.to) {
+    return
+  }
+
   @passes[index].cover.add(gap.from, gap.to)
 }
 
@@ -273,11 +276,15 @@ fn Split.has_a_part(self, worker: Worker, is_expected: Bool) -> Bool {
   part.at > @header and @workers.any((_, other) => {
     before = other.strand
     is_side_by_side = other.moved > part.began and worker.moved > before.began
-
-    // One that walks an index in the header keeps far behind in what it reads.
-    is_working = before.is_reading and (before.at > @header or 16 * before.length() > part.length())
+    is_working = @keeps_up(before, part) and @keeps_up(part, before)
     is_side_by_side and is_working and before.at < part.start and before.start + margin < part.start
   })
+}
+
+// A descriptor that only walks an index reads far less than one that does the work.
+fn Split.keeps_up(self, strand: Strand, other: Strand) -> Bool {
+  has_read_much = strand.at > @header and strand.length() > @trifle()
+  strand.is_reading and (has_read_much or 16 * strand.stride > other.stride)
 }
 
 // Whether the furthest offset may be that of a worker that has only just gone to its part.
@@ -302,12 +309,13 @@ fn Split.has_gone_back(self) -> Bool {
   })
 }
 
-fn Split.sum(self) -> Sum {
+fn Split.sum(self, is_expected: Bool) -> Sum {
   var bytes = F64(@passes_before) * F64(@size)
   for pass in 0..=@passes.size { bytes += F64(@bytes_in(pass)) }
   unseen = if @current == 0 { @unread_before(@joined?.lowest else 0) } else { 0 }
   Sum {
     is_sure: @is_sure,
+    is_likely: is_expected or @workers.size > 2,
     pass: @passes_before + @current + 1,
     reach: @bytes_in(@current) + unseen,
     reread: @bytes_in(@current + 1),

@@ -258,3 +258,20 @@ test "a pass by one reader is another pass, before or after the workers'" {
   plan.sample_ms = each(190, 230, 250)
   expect runs.learn(plan.watch((_, _) => {}), :succeeded)?.shape?.passes == 2
 }
+
+test "a descriptor that only holds a file or looks into it changes nothing that's counted" {
+  (from, to) =
+    each((0, 0), (0, 1_000_000), (recording - 100, recording - 100), (600_000_000, 600_008_000))
+  reading = [0, 1].map(file => Leg { file, ms: 20_000, to: recording })
+  looking = reading.flat_map(leg => {
+    ms = if from == 600_000_000 { 1000 } else { leg.ms - 1 }
+    [Leg { ..leg, ms, from, to }, Leg { file: other_file, ms: leg.ms - ms, to: 0 }]
+  })
+
+  _ = Plan { sizes: [recording; 2], workers: [reading, looking] }.watch((gauge, truth) => {
+    expect not gauge.tracker.has_splits
+    if truth.places.all(place => place.leg.from != 600_000_000) {
+      expect gauge.tracker.bytes_done == gauge.now * F64(recording / 20)
+    }
+  })
+}

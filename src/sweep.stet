@@ -9,7 +9,8 @@ const max_header_bytes = 64 << 20
 
 // What the workers in one file have read between them.
 pub data Sum {
-  is_sure: Bool,  // whether they split it. Until then, this only limits what its offsets show.
+  is_sure: Bool,    // whether they split it. Until then, this only limits what its offsets show.
+  is_likely: Bool,  // if not, it may be one reader, whose first steps count at once
   pass: Int,
   reach: Size,   // in that pass
   reread: Size,  // toward the next
@@ -103,7 +104,11 @@ pub fn Sweep.bytes_done(self) -> F64 {
 
   this_pass = if @is_closed and @is_near_end() { @size } else { @reach }
   bytes = F64(@pass - 1) * F64(@size) + F64(this_pass)
-  min(bytes, @sum?.bytes else bytes)
+  if @sum is some(sum) and (sum.is_likely or @is_past_header()) {
+    min(bytes, sum.bytes)
+  } else {
+    bytes
+  }
 }
 
 // Notes that nobody has the file open any more.
