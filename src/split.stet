@@ -131,8 +131,14 @@ fn Split.has_gone_on(self, handles: [Handle]) -> Bool {
 }
 
 fn Split.move_workers(edit self, handles: [Handle]) {
+  var usual = 0
+  for _, worker in @workers {
+    if worker.moved == @looks and worker.strand.is_reading {
+      usual = max(usual, worker.strand.stride)
+    }
+  }
+
   @looks += 1
-  usual = @strands().map(strand => strand.stride).max() else 0
   scale = Scale { header: @header, trifle: @trifle(), usual }
 
   var gone = replace(edit @workers, Map()), ended = List<Strand>()
@@ -147,7 +153,11 @@ fn Split.move_workers(edit self, handles: [Handle]) {
   for strand in ended { @end(strand) }
 }
 
-fn Split.strands(self) -> List<Strand> { @workers.values().flat_map(worker => worker.strands()) }
+fn Split.strands(self) -> List<Strand> {
+  var strands = List<Strand>()
+  for _, worker in @workers { strands.append(worker.strands()) }
+  strands
+}
 
 fn Split.step(self) -> Int { @strands().sum(strand => strand.stride) }
 

@@ -3,6 +3,7 @@ import ./gauge { Gauge }
 import ./planned { Leg, Plan, other_file }
 import ./report
 import ./runs
+import ./samples { Sample }
 
 const recording = 1_000_000_000
 
@@ -274,4 +275,44 @@ test "a descriptor that only holds a file or looks into it changes nothing that'
       expect gauge.tracker.bytes_done == gauge.now * F64(recording / 20)
     }
   })
+}
+
+test "a quick reader that still holds the file doesn't vouch for its workers' seeks" {
+  var plan =
+    with_habits(splitting(1, [10_000; 4]), Habits { afterward: :goes_on, opens_at_header: true })
+  for edit legs in plan.workers { legs.insert(0, Leg { file: other_file, ms: 2000, to: 0 }) }
+  plan.workers.push([
+    Leg { file: 0, ms: 1500, to: recording },
+    Leg { file: 0, ms: 11_000, from: recording, to: recording },
+  ])
+
+  watched =
+    plan.watch((gauge, truth) => { expect gauge.tracker.bytes_done <= F64(truth.input_read) })
+  expect runs.learn(watched, :succeeded)?.shape?.passes == 2
+}
+
+type Descriptor = Int where 3 <= it <= 6
+type Offset = Int where 0 <= it <= 1100
+type Step = Int where 0 <= it <= 80
+
+test "any descriptors can be reported on" (
+  spells: [[(Descriptor, Offset, Step); 3]],
+  is_joined: Bool,
+) {
+  var plan = Plan { sizes: [1000], workers: [] }, seen = List<Sample>()
+  if is_joined { plan.joined_ms = 5000 }
+  for open in spells {
+    for steps in 0..4 {
+      handles =
+        open.map(((fd, from, step)) => Handle { fd, file: "000.raw", offset: from + steps * step })
+      seen.push(Sample { at: F64(seen.size), handles, bytes_read: 100 * seen.size })
+    }
+  }
+
+  var gauge = Gauge.new(plan.setup(), seen.first() else return)
+  for sample in seen[1..] {
+    gauge.observe(sample)
+    rows = report.describe("conv", gauge, Knowledge { told: 2 }, none).rows
+    expect not rows.any(row => row.text.contains("NaN") or row.text.contains(" -"))
+  }
 }

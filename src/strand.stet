@@ -91,5 +91,8 @@ fn Worker.returns_to(self, earlier: Strand, scale: Scale) -> Bool {
 
 // What it's reading, and what it may come back to.
 pub fn Worker.strands(self) -> List<Strand> {
-  [some(@strand), @left].filter_map(strand => strand).filter(strand => strand.is_reading)
+  var strands = List<Strand>()
+  if @strand.is_reading { strands.push(@strand) }
+  if @left is some(earlier) { strands.push(earlier) }
+  strands
 }
