@@ -1,5 +1,6 @@
 # A silent converter for the scripts to watch: converter.py FOLDER STYLE PASSES [EXIT_CODE]
-# It spends 1.5 seconds on each file in each pass, and at the end writes a checksum to `result`.
+# It spends 1.5 seconds on each file in each pass, or 3 if it splits them, and at the end writes a
+# checksum to `result`.
 import mmap
 import os
 import sys
@@ -38,6 +39,17 @@ def convert_in_worker(path):
         os._exit(0)
 
 
+def convert_quarter(path, quarter):
+    if os.fork() == 0:
+        size = os.path.getsize(path) // 4
+        with open(path, "rb", buffering=0) as file:
+            file.seek(quarter * size)
+            for _ in range(STEPS):
+                file.read(size // STEPS)
+                time.sleep(0.1)
+        os._exit(0)
+
+
 folder, style, passes = sys.argv[1:4]
 paths = sorted(os.path.join(folder, name) for name in os.listdir(folder))
 checksums = []
@@ -49,6 +61,12 @@ for _ in range(int(passes)):
             for path in paths[first : first + 2]:
                 convert_in_worker(path)
             for path in paths[first : first + 2]:
+                os.wait()
+    elif style == "splits":
+        for path in paths:
+            for quarter in range(4):
+                convert_quarter(path, quarter)
+            for _ in range(4):
                 os.wait()
     else:
         checksums += [convert(path, style) for path in paths]
