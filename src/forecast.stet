@@ -188,8 +188,19 @@ fn estimates(progress: Progress, shape: Shape) -> List<F64> {
   // Silence counts against the pace, until all is read. Then it uses up the closing work.
   closing = if has_read_all(progress, shape) { progress.quiet_seconds } else { 0.0 }
 
+  sizes = [scope.bytes, largest] + sizes_in_doubt(progress, shape)
+  prove identical(sizes[0], scope.bytes)
+
   var seconds = List<F64>()
-  for folder_bytes in [scope.bytes, largest] + sizes_in_doubt(progress, shape) {
+  for index, folder_bytes in sizes {
+    invariant every pace in progress.over_pass {
+      if index > 0
+          and shape.times == [0.0, 1.0]
+          and is_pace_in(shape.folders_read * scope.bytes, progress.done.low, pace) {
+        not seconds.is_empty()
+      }
+    }
+
     work = shape.folders_read * folder_bytes
     for done in [progress.done.low, progress.done.high] {
       for pace in paces {

@@ -9,10 +9,11 @@ pub fn Sweep.having_seen(self, look: Look) -> Sweep {
   sweep
 }
 
-// Whether a file that was read to its end, and perhaps looked at in its header since, is seen three
-// times or more as it's read from its first half, through more than a header's worth.
+// Whether an unsplit file that was read to its end, and perhaps looked at in its header since, is
+// seen three times or more as it's read from its first half, through more than a header's worth.
 spec fn Sweep.is_read_again(self, offsets: [Size]) -> Bool {
-  @is_near_end()
+  @split() is none
+    and @is_near_end()
     and (if @detour is some(hop) { hop.start <= hop.at <= @header_bytes() })
     and offsets.size >= 3
     and (every j in 0..offsets.size {

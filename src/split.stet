@@ -320,8 +320,8 @@ fn Split.has_gone_back(self) -> Bool {
 }
 
 fn Split.sum(self, is_expected: Bool) -> Sum {
-  var bytes = F64(@passes_before) * F64(@size)
-  for pass in 0..=@passes.size { bytes += F64(@bytes_in(pass)) }
+  var bytes = i128(@passes_before) * @size
+  for pass in 0..=@passes.size { bytes += @bytes_in(pass) }
   unseen = if @current == 0 { @unread_before(@joined?.lowest else 0) } else { 0 }
   Sum {
     is_sure: @is_sure,
@@ -330,7 +330,7 @@ fn Split.sum(self, is_expected: Bool) -> Sum {
     reach: @bytes_in(@current) + unseen,
     reread: @bytes_in(@current + 1),
     bytes,
-    step: F64(@step()),
+    step: @step(),
     is_near_end: @is_near_end(),
     has_gone_back: @has_gone_back(),
   }

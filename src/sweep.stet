@@ -14,8 +14,8 @@ pub data Sum {
   pass: Int,
   reach: Size,   // in that pass
   reread: Size,  // toward the next
-  bytes: F64,    // in all passes
-  step: F64,     // how much they've lately read between samples
+  bytes: i128,   // in all passes
+  step: Int,     // how much they've lately read between samples
   is_near_end: Bool,
   has_gone_back: Bool,
 }
@@ -100,12 +100,12 @@ pub fn Sweep.is_in_doubt(self) -> Bool { @split()?.has_gone_back else (@detour i
 
 // The bytes that all passes have covered. An earlier pass counts in full, however it ended.
 pub fn Sweep.bytes_done(self) -> F64 {
-  if @split() is some(sum) { return sum.bytes }
+  if @split() is some(sum) { return F64(sum.bytes) }
 
   this_pass = if @is_closed and @is_near_end() { @size } else { @reach }
   bytes = F64(@pass - 1) * F64(@size) + F64(this_pass)
   if @sum is some(sum) and (sum.is_likely or @is_past_header()) {
-    min(bytes, sum.bytes)
+    min(bytes, F64(sum.bytes))
   } else {
     bytes
   }
@@ -140,7 +140,7 @@ pub fn Sweep.observe(edit self, look: Look) {
 
   // Then it's neither shown nor counted as more than that sum.
   claim if look.sum is some(sum) and sum.is_sure {
-    @position() <= sum.reach and identical(@bytes_done(), sum.bytes)
+    @position() <= sum.reach and identical(@bytes_done(), F64(sum.bytes))
   }
 
   @take_sum(look.sum)
@@ -167,7 +167,9 @@ fn Sweep.take_sum(edit self, sum: Sum?) {
   @sum = sum
   reach = @split()?.reach else return
   if reach > @size { panic("a sum is of bytes in the file") }
-  self = Sweep { ..self, reach, leap: none, detour: none }
+  @reach = reach
+  @leap = none
+  @detour = none
 }
 
 fn Sweep.go_ahead(edit self, offset: Size) {

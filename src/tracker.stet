@@ -247,7 +247,7 @@ fn Tracker.add_up(edit self, handles: [Handle]) -> Map<Text, Sum> {
       @has_new_split = true
     }
 
-    if sum.is_sure { @split_step = max(@split_step, sum.step) }
+    if sum.is_sure { @split_step = max(@split_step, F64(sum.step)) }
     sums[name] = sum
   }
 
