@@ -1,22 +1,10 @@
 # Notes
 
 ## Open questions about the spec
-- **Is an attached run "completed"?** Linux gives a process's exit status only to its parent. Such a
-  run is remembered if it may have ended within 2% of a whole number of passes, with no file left half
-  read. So one that was killed near the end of a pass can be remembered wrongly, and a complete one
-  that reread some files may not be.
-- **Which half of rule 8 wins when files go by unseen?** A rough figure counts all that the converter
-  reads. If no sample caught those files past their headers, that can't be told from other reading,
-  so it's left out once offsets can be followed, and the figure falls.
-- **Should a run with no usable offsets teach its passes?** It does, from the count of bytes read. So
-  one pass by pread through a pipe is "about 2", against rule 8, and a trial that reads a third of the
-  files twice passes for a run over two thirds. The alternative is to remember only its length.
-- **Will it skip the same files next time?** It's expected not to. So a run that resumed doesn't
-  shorten the next estimate, but a converter that always skips some of a kind ends before its range.
-- **Should rereading count as progress?** It does, so a retry makes the range early by its own length.
-  The alternative is to wait until it's known not to be a pass.
-- **Should workers that split one file be added up?** The furthest offset is taken for the file's. With
-  four to a file, a 17-minute run was first given under 2 minutes, and later ranges were still early.
+- **Can a kind of file have been read in part before an attach?** It's taken to have been read whole or
+  not at all. So a kind that's larger than the converter's whole count raises no doubt, and a run that
+  resumed within that kind can still be remembered with too many passes. Doubting it would mean never
+  learning several passes from a late attach, in a folder that has large files of other kinds.
 
 ## Rules that must always hold
 1. Watching never disturbs my conversion: it gets no signal, and my recordings aren't read or changed.
@@ -30,9 +18,13 @@
 7. While workers keep their pace, the late end of a range is never sooner than a file that's being
    read can end.
 8. Reading that I've been shown as done isn't forgotten because the converter slowed down, and other
-   reading or a look at every header is never an extra pass.
+   reading or a look at every header is never an extra pass. The exception is what rests only on the
+   count of bytes read: a rough figure may fall once offsets can be followed, and a run with no usable
+   offsets teaches "about" as many passes as its count suggests.
 9. A number of passes that depends on which kinds of file were read before I attached is never
    remembered.
+10. A file that workers were seen to split from its opening is never shown as further on than their
+    reading adds up to.
 
 ## Other rules
 - A converter's last five completed runs are kept. If they differ in passes, the range covers all
@@ -41,7 +33,12 @@
 - A run isn't remembered if it read less than half of its input, or if the watcher was suspended for
   over 2% of it. One that showed no progress is remembered only by its length, and only if it
   succeeded, lasted 10 seconds and was seen with an input open.
-- A run that skipped some files, as one that resumes does, is remembered as a run over the rest.
+- An attached run has no exit status. It counts as completed if it may have ended within 2% of a whole
+  number of passes, with no file left half read. So one that was killed near the end of a pass can be
+  remembered, and a complete one that reread some files may not be.
+- A run that skipped some files, as one that resumes does, is remembered as a run over the rest. The
+  next run isn't expected to skip them.
+- Rereading counts as progress, so a retry makes the range early by its own length.
 - The input folder is measured once, as the watch begins. Subfolders and links to files count, and
   links to folders don't. A single file may be given in place of a folder. A recording is still
   followed if it's renamed or changed, but not if it's both, or is replaced.
@@ -62,7 +59,14 @@
 - A file that's read again at once, or is more than a pass ahead of the folder, has a pass of its own.
   A run that succeeds is only remembered with another pass if half of its files had one, or it read
   over a tenth of the folder again.
-- While offsets stand still or move only in headers, a pass that's inferred doesn't rise, unless the
+- A file is split once two descriptors read side by side in separate stretches of it. After one such
+  file, a lone worker that begins well into another is enough. In a split file, a single step of over
+  four times a worker's recent ones, and over 1/256 of the file, is a seek and isn't counted.
+- A split file's next pass begins when more than a header's worth has been read again. If the file
+  isn't finished, it takes half of what was read, since one worker may be retrying.
+- For rule 7, each worker in a split file has its own pace, and is taken to read on until it meets
+  another's reading or the file's end.
+ or move only in headers, a pass that's inferred doesn't rise, unless the
   reading that's counted is a sixteenth of the folder into a later one. No headers hold more than that.
 - An open file's own pace only moves the late end of a range, since its worker may speed up as the
   others finish. A file has a pace once it has moved by 1 MiB or a thousandth of its size, and loses

@@ -49,10 +49,13 @@ converters share a history. `--name` also keeps runs apart if an option changes 
   work after the last read.
 - The late end of a range allows for each open file at its own pace. Nobody can know when a file
   that isn't open yet will be started, so a long one that's started late can end after the range.
-- Work that was done before `attach` is judged from the kernel's count of bytes read. If having read the
-  folder's other kinds of file would explain that with fewer passes, a note says that the number is in
-  doubt. Yours, or an earlier run's, is then used if it fits either way, and a run that ends in that doubt
-  isn't remembered. If they'd make it no fewer, a later pass's range leaves them out until one is opened.
+- Where workers read separate stretches of one file side by side, their reading is added up, and the
+  late end waits for the slowest. Bytes that several read side by side count once.
+- Work that was done before `attach` is judged from the kernel's count of bytes read. If having read
+  the folder's other kinds of file would explain that with fewer passes, a note says that the number
+  is in doubt. Yours, or an earlier run's, is then used if it fits either way, and a run that ends in
+  that doubt isn't remembered. If they'd make it no fewer, a later pass's range leaves them out until
+  one is opened.
 - Where the converter is seen going through inputs too fast to follow, and that count rises to match,
   that's reading of the input, and it stays counted. Its speed isn't the pace of a slow pass that
   follows, and the pass is called "about". A pipe's swelling of the count is measured and left out.
@@ -60,7 +63,19 @@ converters share a history. `--name` also keeps runs apart if an option changes 
   by earlier runs and the input's size (mmap), or gives no estimate.
 
 The ranges are rules of thumb. A converter that changes its pace can finish outside them, and so
-can one that reads some files again, always skips some, or splits each file among workers.
+can one that reads some files again, always skips some, or has workers that wait for a slow one at
+each file. A rough figure counts all that the converter reads, so it can fall once offsets are followed.
+
+With split files:
+- After an attach, nobody knows where each worker began in the open file. File then shows only what
+  lies before the first worker and what they've read since, so it's too low until the next file or
+  pass. Read and the range go by the count of bytes read, and the late end may be far out. If a worker
+  had already left the only file, the run may not be remembered.
+- In the first split file, a worker that's alone is taken to have read all that's before it, until
+  another reads beside it. With just two descriptors there, Read may do so within the header for a
+  sample or two.
+- Offsets can't tell a short seek from reading, or one sudden spurt from a seek. The first is counted,
+  and the second isn't. Nor is what workers read while the watcher was suspended.
 
 Every descendant that's seen is a worker. One that detaches before the first sample, as under `setsid`,
 is lost. So if a run succeeds without being seen with an input open, you're told to attach to it in the
@@ -108,14 +123,16 @@ The numbers are those of the rules in NOTES.md. Proofs about results are for cal
 **Hops and passes (3, 4).** A header is a file's first sixteenth, up to 64 MiB.
 - Proved: A file's offsets are never taken to show another pass in its header, at a return to where
   reading left off, or at the first sample that shows a move back. A pass over the folder is only
-  taken to be under way when they show one more reading.
+  taken to be under way when they show one more reading. For a split file, only the part about its
+  header is proved of its offsets.
 - Proved: While offsets move only in headers, a report's pass is no later than one that was reached
   before: by a file, by the folder, or as last judged from the kinds of file that were opened. The one
   exception is when the reading that's counted is a sixteenth of the folder into a later pass.
-- Proved: A file that was read to its end gets exactly one more pass when it's read again. That takes
-  three rising offsets or more, which begin in the first half of what was read, cover more than a
-  header, and stop a header short of where it had got. When a file that's known to have been read gets
-  one, it leaves pass 1, and a report that goes by offsets shows at least its current file's pass.
+- Proved: An unsplit file that was read to its end gets exactly one more pass when it's read again.
+  That takes three rising offsets or more, which begin in the first half of what was read, cover more
+  than a header, and stop a header short of where it had got. When a file that's known to have been
+  read gets one, it leaves pass 1, and a report that goes by offsets shows at least its current file's
+  pass.
 - Proved: A descriptor that now names another file is classed as newly opened, and never as moving
   back. Each move of a file's only descriptor is seen in that file.
 - Only tested: The exact number of the pass over a whole run, telling one file's passes from the
@@ -126,38 +143,48 @@ The numbers are those of the rules in NOTES.md. Proofs about results are for cal
 - Proved: Progress is turned into a finishing time only if you gave, or an earlier run made, at least
   as many passes as this run is judged to need. With no number from you and no earlier run, there's no
   finishing time of any kind.
-- Proved: With such a number (yours, if you gave one) there is a finishing time, if the converter isn't
-  stalled, progress has been watched for a second, and its pace leaves from a second to three years to go.
+- Proved: With such a number (yours, if you gave one) there is a finishing time, if the converter
+  isn't stalled, progress has been watched for a second, and its pace leaves from a second to three
+  years to go.
 - Proved: No range ends before an open file can at the pace that was measured for it, and its reading
   isn't said to be over. That leaves out a rereading that's still in doubt.
 - Proved: When offsets are judged to reveal nothing, the notes say so.
-- Only tested: That judgment, measuring paces, and the seconds that they're worked out to leave. So it's
-  only tested that the range holds the true end, on made-up converters of up to 20,000 files and 16 hours.
+- Only tested: That judgment, measuring paces, and the seconds that they're worked out to leave. So
+  it's only tested that the range holds the true end, on made-up converters of up to 20,000 files and
+  16 hours.
 
-**The history (6)**
+**The history (6, 9)**
 - Proved: A watch that ends with a failed exit status, or with the converter still running, is classed
   as such, and a watch that's classed so saves nothing.
 - Proved: An exit code of 0 with no workers left behind is a success. If the watcher wasn't suspended
   and it counted half of the input as read, in files that make up half of it, that run is saved with
-  the passes that it was judged to have made, or else the watch returns a failure.
+  the passes that it was judged to have made, or else the watch returns a failure. That leaves out
+  an attached run that ends with its passes in doubt.
+- Proved: A run that's judged to end in that doubt teaches nothing. The judgment is only tested.
 - Proved: A run is saved by one `io.update`, which replaces the history that the file then holds by
   the same with this run added. Only that converter's runs before its last five are dropped. This
   is for a file as waitup wrote it, and not one that was edited by hand.
 - Only tested: That this survives crashes, and watchers that finish together. The proof takes it from
-  Stet's library that an update is atomic and waits its turn. Also that a log or a trace can't name the
-  history, the name that a converter is filed under, and what's learned from a run that was attached
-  to or that skipped files.
+  Stet's library that an update is atomic and waits its turn. Also that a log or a trace can't name
+  the history, that a history in a missing folder is refused, the name that a converter is filed
+  under, and what's learned from a run that was attached to or that skipped files.
 
 **Quick reading (8)**
 - Proved: If no quick reading has been seen, none is counted while every file is either followed or
   seen inside its header (past offset 0), whatever else the converter reads. With no quick reading, a
   run that's followed by offsets from its start shows just its current file's pass.
 - Proved: Quick reading that has been settled, as it is once a file is next followed, is never taken
-  back. The total that's been seen only falls when other quick reading is revised down, or while the
-  files that were open at an attach are being placed.
+  back. The total that's been seen only falls when other quick reading is revised down, when a file
+  turns out to be split, or while the files that were open at an attach are being placed.
 - Only tested: That the amount is right, that the figure holds as a report changes between the count
   and offsets, and that pipes and other reading add no pass to the run that's remembered. They do add
-  one if offsets can never be followed (see NOTES.md).
+  one if offsets can never be followed, as rule 8 admits.
+
+**Split files (10)**
+- Proved: Once a file is judged to be split, its place in its pass is never beyond the sum that was
+  worked out for its workers, and the work that's counted for it is that sum.
+- Only tested: That judgment, the sum itself, its passes, and the figures in reports, on made-up
+  converters of 2 to 20 workers.
 
 Reading /proc, following workers, noticing how a converter ends, and the wording of reports are only
 tested.
