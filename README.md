@@ -123,8 +123,8 @@ The numbers are those of the rules in NOTES.md. Proofs about results are for cal
 **Hops and passes (3, 4).** A header is a file's first sixteenth, up to 64 MiB.
 - Proved: A file's offsets are never taken to show another pass in its header, at a return to where
   reading left off, or at the first sample that shows a move back. A pass over the folder is only
-  taken to be under way when they show one more reading. For a split file, only the part about its
-  header is proved of its offsets.
+  taken to be under way when they show one more reading. Of a split file's own pass, it's only proved
+  that it doesn't rise while all that moves is in the header.
 - Proved: While offsets move only in headers, a report's pass is no later than one that was reached
   before: by a file, by the folder, or as last judged from the kinds of file that were opened. The one
   exception is when the reading that's counted is a sixteenth of the folder into a later pass.

@@ -189,7 +189,6 @@ fn estimates(progress: Progress, shape: Shape) -> List<F64> {
   closing = if has_read_all(progress, shape) { progress.quiet_seconds } else { 0.0 }
 
   sizes = [scope.bytes, largest] + sizes_in_doubt(progress, shape)
-  prove identical(sizes[0], scope.bytes)
 
   var seconds = List<F64>()
   for index, folder_bytes in sizes {
