@@ -1,10 +1,13 @@
 # Notes
 
 ## Open questions about the spec
-- **Can a kind of file have been read in part before an attach?** It's taken to have been read whole or
-  not at all. So a kind that's larger than the converter's whole count raises no doubt, and a run that
-  resumed within that kind can still be remembered with too many passes. Doubting it would mean never
-  learning several passes from a late attach, in a folder that has large files of other kinds.
+- **What if the input folder holds the default folder of records,** as a home folder would? The default
+  log and history are used even then, but records change every second, so they aren't written there.
+  That's taken as a record that can't be kept: a foreground watch warns and goes on, and `--background`
+  is refused until `--watches` names another folder.
+- **Does the converter of a background watch get the descriptors above 2 that I passed,** such as `3>out`
+  or `<(list)`? It does, as in the foreground, since it may need them (rule 1). The watch closes its own
+  copies, but a pipe that I pass in this way stays open for as long as the converter keeps it.
 
 ## Rules that must always hold
 1. Watching never disturbs my conversion: it gets no signal, and my recordings aren't read or changed.
@@ -22,9 +25,16 @@
    count of bytes read: a rough figure may fall once offsets can be followed, and a run with no usable
    offsets teaches "about" as many passes as its count suggests.
 9. A number of passes that depends on which kinds of file were read before I attached is never
-   remembered.
+   remembered. The exception is a kind that was only read in part by then, since each is taken as read
+   whole or not at all.
 10. A file that workers were seen to split from its opening is never shown as further on than their
     reading adds up to.
+11. `status` never gives me a forecast from a watcher that has died, or a success that wasn't seen, even
+    after a process ID is reused.
+12. Looking in, or quitting a look, never changes a watch or what it learns.
+13. A watch's number is never shared or reused, and a running watch's record is never removed.
+14. A background watch outlives my logout, and holds none of my terminals or pipes open. It sees and
+    learns what a foreground watch would.
 
 ## Other rules
 - A converter's last five completed runs are kept. If they differ in passes, the range covers all
@@ -53,7 +63,7 @@
 - In that doubt, figures are of the kinds that it has opened, unless only the other explanation fits
   the number that I gave or that earlier runs made. A finishing time allows for both, unless earlier runs
   that fit say which kinds it reads. The end of a pass is only given for the kinds that it has opened.
- the one before it has reached nearly every file, and the
+- A pass over the folder is under way once the one before it has reached nearly every file, and the
   converter has come back to a file from others and read on past its header. From then on, each file
   that it opens belongs to that pass.
 - A file that's read again at once, or is more than a pass ahead of the folder, has a pass of its own.
@@ -66,7 +76,7 @@
   isn't finished, it takes half of what was read, since one worker may be retrying.
 - For rule 7, each worker in a split file has its own pace, and is taken to read on until it meets
   another's reading or the file's end.
- or move only in headers, a pass that's inferred doesn't rise, unless the
+- While offsets stand still or move only in headers, a pass that's inferred doesn't rise, unless the
   reading that's counted is a sixteenth of the folder into a later one. No headers hold more than that.
 - An open file's own pace only moves the late end of a range, since its worker may speed up as the
   others finish. A file has a pace once it has moved by 1 MiB or a thousandth of its size, and loses
@@ -93,3 +103,23 @@
 - `run`, `attach` and `replay` refuse a `--history` in a missing folder, and start nothing.
 - A damaged history is reported and left as it is, and the watch goes on without it. If a completed
   run can't be saved, waitup exits with 2.
+- A `run`, an `attach` or a replay that's refused before its first sample takes no number and leaves no
+  record. `--watches` can't name a link to a missing file.
+- A long watch that ten later ones have overtaken loses its record as it ends. Anyone who is following
+  or stopping it still gets that record.
+- A damaged record is listed in its place, as `Watch 2: its record can't be read`, and counts among the
+  ten. `status N` refuses it with 2, and so does `stop N`.
+- For its first 3 seconds, a watch's report only says that there's no progress to measure yet.
+- A watch that ends without an exit status, as an attach does, has an outcome that wasn't seen, even if
+  its run is remembered. A success that couldn't be remembered is still a success, and its record says why.
+- A record gives the input's full path, and times in the zone of whoever looks. Its closing lines are
+  just as the watch printed them, so a log is named as it was given.
+- A watcher that's alive but has been silent for a minute isn't watching: `attach` may take its converter,
+  and `stop` refuses it. Its record is kept as a running watch's is, and it's watching again if it wakes.
+- `stop` prints the record. If the watcher falls silent first, `stop` exits with 2, and the watch ends
+  if it wakes.
+- `attach` is only refused for a watch's converter, and not for its workers. It only knows of the watches
+  in its own folder of records.
+- If a record stops being writable, the watch goes on and keeps trying, and meanwhile it's silent. After a
+  power cut, the time that a converter was last seen may be up to 10 minutes early.
+- If `--background` is interrupted while it measures the input, nothing is started.
