@@ -4,7 +4,7 @@ stet 55 sha384:26ddffcae810c9e652173bd82c143449b901fbec22662ef3d37be99e9c436ea6b
 limits src/main.stet
   // A descriptor in /proc, or a link among the inputs, may lead anywhere.
   may read anything
-  may edit $--history, $--log, $--record, $HOME/.local/state/waitup, $XDG_STATE_HOME/waitup
+  may edit $--history, $--log, $--record, $--watches, $HOME/.local/state/waitup, $XDG_STATE_HOME/waitup
   may run anything
   only src/launch may use programs
   nobody may use ProcessControl

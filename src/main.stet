@@ -15,6 +15,7 @@ import ./live
 import ./procfs
 import ./replay
 import ./runs { Passes }
+import ./status
 import ./watch { Choices, Watch }
 
 // All that this program does to another is to start it detached, and wait for it. So it can't
@@ -23,9 +24,11 @@ claim never uses programs except [exec.start_detached, exec.wait_for_end, Exec.p
 claim never uses exec.start_detached except [launch.start]
 
 // These are its only ways to reach a file. Those before `io.read` open none but the time zone's,
-// and `run` has claims on the files that the rest are given.
+// and `run` has claims on the files that the rest are given. An `io.Folder` follows no link, and
+// reaches nothing outside itself.
 claim never uses files except [
   io.stat,
+  io.exists,
   file_details.metadata,
   io.walk,
   io.list_names,
@@ -36,11 +39,24 @@ claim never uses files except [
   zone.local,
   io.read,
   io.reader_or_stdin,
-  io.Reader.each_line,
+  io.Reader.read_line,
   io.save,
   io.update,
   file_details.append,
   launch.start,
+  io.Folder.open_to_read,
+  io.Folder.open_to_edit,
+  io.Folder.subfolder,
+  io.Folder.exists,
+  io.Folder.list_names,
+  io.Folder.read,
+  io.Folder.open,
+  io.Folder.open_to_write,
+  io.Folder.make_folders,
+  io.Folder.save,
+  io.Folder.remove,
+  io.File.lock,
+  io.File.unlock,
 ]
 
 // Only the end of a watch changes a history, and only by `history.remember`.
@@ -53,11 +69,12 @@ data Options {
   name: Text?,         // what to remember it as, in place of its program's name
   every: Interval?,    // print a report this often (1m by default, but a terminal's is redrawn)
   history: cli.File?,  // where runs are remembered (a replay otherwise has no history)
+  watches: cli.File?,  // where watches keep their records (a replay otherwise has none)
   command: Command,
 }
 
 Options is cli.Cli {
-  passes as "--passes N", name as "--name NAME", command as "COMMAND"
+  passes as "--passes N", name as "--name NAME", watches as "--watches DIR", command as "COMMAND"
 }
 
 type Command =
@@ -65,6 +82,7 @@ type Command =
   | attach(folder: cli.File, pid: Pid, AttachOptions)  // watch a converter that's already running
   | replay(trace: cli.FileOrDash)  // watch a made-up or recorded trace
   | history  // list the runs that are remembered
+  | status(number: Int?)  // look in on every watch, or on one
 
 data RunOptions {
   log: cli.File?,     // where to append the converter's output
@@ -91,6 +109,8 @@ fn default_history() -> Path {
   io.make_private_folders(folder)
   "{folder}/history.json"
 }
+
+fn watches_folder(given: cli.File?) -> Path { given?.path() else "{state_folder()}/watches" }
 
 fn default_log() -> Path {
   folder: Path = "{state_folder()}/logs"
@@ -163,7 +183,7 @@ fn run(options: Options) -> u8 {
   claim before file_details.append(file) { is_own(file) }
   claim before launch.start(log: file) { is_own(file) }
 
-  if options.command is not :history and options.history is some(file) {
+  if options.command is not :history | :status(_) and options.history is some(file) {
     history.check_folder(file)
   }
 
@@ -179,17 +199,22 @@ fn run(options: Options) -> u8 {
       until_quit(() => live.attach(pid, request))
     }
     :replay(trace) => {
-      is_saved = replay.replay(trace.path(), options.replay_choices())
+      is_saved = replay.replay(trace.path(), options.replay_choices(), options.watches?.path())
       if is_saved { 0 } else { 2 }
     }
     :history => {
       for line in history.load(history_file(options.history)).listing() { Console.print(line) }
       0
     }
+    :status(none) => {
+      status.list(watches_folder(options.watches))
+      0
+    }
+    :status(some(number)) => status.show(watches_folder(options.watches), number)
   }
 }
 
-fn main() -> u8 {
+pub fn main() -> u8 {
   options = cli.read<Options>("waitup") catch e { return cli.report(e) }
   run(options) catch e { io.report(2, "waitup: {e}") }
 }

@@ -2,18 +2,29 @@
 import error
 import io
 import system
+import ./keeper { Keeper }
+import ./record { Closing }
 import ./samples { Setup }
 import ./trace
 import ./watch { Choices, Watch }
 
-// Reads standard input if there's no file. Returns what `Watch.finish` does.
-pub fn replay(file: Path?, choices: Choices) -> Bool {
+// Reads standard input if there's no file, and keeps no record if there's no folder of `watches`.
+// Returns what `Watch.finish` does.
+pub fn replay(file: Path?, choices: Choices, watches: Path?) -> Bool {
   var reader = trace.Reader.new(), setup: Setup? = none, watch: Watch? = none
   var line_number = 0, end = trace.End { at: 0.0, ending: :still_running }
-  io.reader_or_stdin(file).each_line(line => {
+  var input = io.reader_or_stdin(file), keeping = Keeper.new(none)
+  loop {
+    // The rest of a trace may be slow to come.
+    if watch is some(watching) and not input.buffered().has('\n') {
+      keeping.update(() => watching.sight())
+    }
+
+    line = input.read_line() else break
     line_number += 1
-    if line.trim().is_empty() or line.starts_with("#") { return }
+    if line.trim().is_empty() or line.starts_with("#") { continue }
     entry = reader.read(line) catch trace.Invalid(invalid) {
+      if watch is some(watching) { keeping.update(() => watching.sight()) }
       fail error.other("line {line_number}: {system.unquoted_line(invalid.why)}")
     }
 
@@ -21,13 +32,22 @@ pub fn replay(file: Path?, choices: Choices) -> Bool {
       :setup(given) => setup = given
       :sample(sample) => {
         end.at = sample.at
-        if edit watch is some(watching) { return watching.observe(sample, none) }
-        watch = Watch.new(setup else panic("a trace begins with its setup"), sample, choices)
+        if edit watch is some(watching) {
+          watching.observe(sample, none)
+          continue
+        }
+
+        begun = Watch.new(setup else panic("a trace begins with its setup"), sample, choices)
+        if watches is some(folder) { keeping = Keeper.new(keeper.reserve(folder)) }
+        keeping.begin(begun.sight())
+        watch = begun
       }
       :end(given) => end = copy given
     }
-  })
+  }
 
   var watched = watch else fail error.other("the trace has no samples")
-  watched.finish(end.at, end.ending)
+  is_saved = watched.finish(end.at, end.ending)
+  keeping.close(watched.sight(), Closing { ending: end.ending, lines: watched.closing_lines })
+  is_saved
 }

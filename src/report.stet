@@ -1,4 +1,5 @@
 // Says what's known of a conversion, and what isn't.
+import json { Json }
 import printf
 import ./doubt
 import ./forecast { Forecast, Knowledge }
@@ -8,11 +9,17 @@ import ./wording { WallClock }
 import ./samples { Ending }
 
 const bar_width = 24
+pub const label_width = 8
 
 pub data Row { label: Text, text: Text }
 
 // `topic` changes when the forecast changes in kind, and not just in its figures.
 pub data Report { title: Text, rows: List<Row>, topic: Text }
+pub Report is Json
+
+pub fn Report.lines(self) -> List<Text> {
+  [copy @title] + @rows.map(row => "  {row.label.pad_end(label_width)}{row.text}")
+}
 
 pub fn describe(converter: Str, gauge: Gauge, known: Knowledge, clock: WallClock?) -> Report {
   progress = doubt.progress(gauge, known)
@@ -24,10 +31,19 @@ pub fn describe(converter: Str, gauge: Gauge, known: Knowledge, clock: WallClock
   (topic, finish) = finish_text(outlook, progress, clock)
   rows.push(Row { label: "Finish", text: finish })
   for text in notes(gauge, progress, shapes) { rows.push(Row { label: "Note", text }) }
+  Report { title: title(converter, gauge), rows, topic }
+}
 
+// All that can be said before a watch's first report.
+pub fn opening(converter: Str, gauge: Gauge) -> Report {
+  (topic, text) = finish_text(:unknown, none, none)
+  Report { title: title(converter, gauge), rows: [Row { label: "Finish", text }], topic }
+}
+
+fn title(converter: Str, gauge: Gauge) -> Text {
   workers = if gauge.processes > 1 { ", in {gauge.processes} processes" } else { "" }
   name = printf.replace_control_chars(converter)
-  Report { title: "{name} has run for {wording.seconds(gauge.age())}{workers}", rows, topic }
+  "{name} has run for {wording.seconds(gauge.age())}{workers}"
 }
 
 fn percent(part: F64, whole: F64) -> Int { (100.0 * part / whole).to_int_clamped(0, 100) }

@@ -2,7 +2,7 @@
 // and whenever the forecast changes in kind.
 import unicode
 import unix
-import ./report { Report }
+import ./report { Report, label_width }
 
 // Until then there's nothing to say, and offsets would seem not to move.
 const first_report_seconds = 3.0
@@ -10,13 +10,12 @@ const first_report_seconds = 3.0
 // A forecast that wavers doesn't fill the log.
 const min_gap_seconds = 10.0
 
-const label_width = 8
-
 pub type Screen {
   interval: F64?,  // none to redraw
   lines_drawn: Size = 0,
   next_look: F64 = first_report_seconds,
-  last_printed: (F64, Text)? = none,  // when, and on what topic
+  last_printed: (F64, Text)? = none,    // when, and on what topic
+  pub readonly latest: Report? = none,  // whether or not it was printed
 }
 
 pub fn Screen.new(interval: Duration?) -> Screen {
@@ -29,6 +28,11 @@ pub fn Screen.update(edit self, now: F64, describe: fn() -> Report) {
   @next_look = now.floor() + 1.0
 
   latest = describe()
+  @show(now, latest)
+  @latest = latest
+}
+
+fn Screen.show(edit self, now: F64, latest: Report) {
   interval = @interval else return @redraw(latest)
   if @last_printed is some((at, topic)) {
     wait = if topic == latest.topic { interval } else { min(interval, min_gap_seconds) }
@@ -36,11 +40,7 @@ pub fn Screen.update(edit self, now: F64, describe: fn() -> Report) {
   }
 
   @last_printed = (now.floor(), latest.topic)
-  Console.print(latest.title)
-  for row in latest.rows {
-    Console.print("  {row.label.pad_end(label_width)}{row.text}")
-  }
-
+  for line in latest.lines() { Console.print(line) }
   Console.print("")
 }
 

@@ -4,6 +4,7 @@ import ./doubt
 import ./forecast { Knowledge }
 import ./gauge { Gauge }
 import ./history
+import ./record { Sight }
 import ./report
 import ./runs { Passes, Run }
 import ./samples { Ending, Sample, Setup }
@@ -20,6 +21,7 @@ pub type Watch {
   known: Knowledge,
   screen: Screen,
   pub readonly history: Path?,
+  pub readonly closing_lines: List<Text> = [],
 }
 
 pub fn Watch.new(setup: Setup, first: Sample, choices: Choices) -> Watch {
@@ -42,6 +44,21 @@ pub fn Watch.observe(edit self, sample: Sample, clock: WallClock?) {
   @screen.update(sample.at, () => report.describe(@converter, @gauge, @known, clock))
 }
 
+pub fn Watch.sight(self) -> Sight {
+  Sight {
+    converter: @converter,
+    at: @gauge.now,
+    age: @gauge.age(),
+    report: @screen.latest else report.opening(@converter, @gauge),
+  }
+}
+
+// Prints a closing line, and keeps it for the watch's record.
+pub fn Watch.say(edit self, line: Str) {
+  Console.print(line)
+  @closing_lines.push(line)
+}
+
 // Returns false if the run should have been remembered, and couldn't be.
 pub fn Watch.finish(edit self, at: F64, ending: Ending) -> Bool {
   claim if ending is :failed | :still_running { history.remember never called }
@@ -54,23 +71,22 @@ pub fn Watch.finish(edit self, at: F64, ending: Ending) -> Bool {
   }
 
   @gauge.end_at(at)
-  Console.print(report.last_words(@converter, @gauge, ending))
+  @say(report.last_words(@converter, @gauge, ending))
 
   file = @history else return true
   run = runs.learn(@gauge, ending) else {
-    if ending is :succeeded | :ended {
-      Console.print("Not remembered: {why_not_remembered(@gauge)}.")
-    }
+    if ending is :succeeded | :ended { @say("Not remembered: {why_not_remembered(@gauge)}.") }
 
     return true
   }
 
   history.remember(file, @converter, run) catch e {
     Log.line("waitup: this run couldn't be remembered: {e}")
+    @closing_lines.push("This run couldn't be remembered: {e}")
     return false
   }
 
-  Console.print("Remembered: {history.summary(run)}.")
+  @say("Remembered: {history.summary(run)}.")
   true
 }
 

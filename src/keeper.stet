@@ -1,0 +1,56 @@
+// Keeps one watch's record up to date. Trouble with that never ends a watch that's under way.
+import ./record { Closing, Record, Sight }
+import ./watches { Place }
+
+// A power cut may lose what has been seen since the record was synced.
+const sync_interval = 10m
+
+// With no place, no record is kept.
+pub type Keeper { place: Place?, synced: MonotonicTime, has_warned: Bool = false }
+
+pub fn Keeper.new(take place: Place?) -> Keeper { Keeper { place, synced: Clock.monotonic() } }
+
+// Returns a place for a record in this folder, or warns that there's none.
+pub fn reserve(folder: Path) -> Place? {
+  watches.reserve(folder) catch e {
+    warn("{e}")
+    none
+  }
+}
+
+fn warn(why: LogLine) {
+  Log.line("waitup: going on without a record of this watch: {why}")
+}
+
+pub fn Keeper.begin(edit self, sight: Sight) {
+  place = @place else return
+  place.begin(Record { written: Clock.now(), sight }) catch e {
+    warn("{e}")
+    @place = none
+  }
+}
+
+pub fn Keeper.update(edit self, sight: fn() -> Sight) {
+  if @place is none { return }
+  is_durable = Clock.monotonic() - @synced >= sync_interval
+  @save(Record { written: Clock.now(), sight: sight() }, is_durable)
+}
+
+pub fn Keeper.close(edit self, sight: Sight, closing: Closing) {
+  @save(Record { written: Clock.now(), sight, closing }, is_durable: true)
+  @place = none
+}
+
+fn Keeper.save(edit self, record: Record, is_durable: Bool) {
+  place = @place else return
+  as_cleanup(() => place.save(record, is_durable)) catch e {
+    if not @has_warned {
+      Log.line("waitup: this watch's record can't be updated: {e}")
+    }
+
+    @has_warned = true
+    return
+  }
+
+  if is_durable { @synced = Clock.monotonic() }
+}

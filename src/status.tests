@@ -1,0 +1,161 @@
+// These tests look in on watches with the real main, on a simulated machine.
+import server/scenarios {
+  CommandResult, HostProcess, power_loss, read_file, remove_file, run_command, start_command, wait,
+  write_file,
+}
+import tasks
+import ./main
+
+// A tenth of a file is read each minute, for this many minutes.
+fn trace_lines(minutes: Int) -> List<Text> {
+  setup: Text = `{"converter":"conv","inputs":[{"name":"a.raw","size":1000000000}]}`
+  [setup] + List.filled_by(minutes + 1, minute => {
+    "\{\"at\":{60 * minute},\"open\":[\{\"fd\":3,\"file\":\"a.raw\",\"offset\":{100_000_000 * minute}}]}"
+  })
+}
+
+fn with_tool(scene: fn()) {
+  good = (trace_lines(9) + [`{"at":600,"end":"succeeded"}`]).join("\n")
+  bad = (trace_lines(6) + [`{"at":420,"end":"failed"}`]).join("\n")
+  cut = trace_lines(9).join("\n")
+  files = [("good", good.bytes), ("bad", bad.bytes), ("cut", cut.bytes)]
+  scenarios.run(main.main, autostart: false, files: files, scene)
+}
+
+fn waitup(arguments: Str) -> CommandResult { run_command("--watches w {arguments}") }
+
+// Returns a replay that has seen five minutes, and waits for more.
+fn start_replay() -> HostProcess {
+  watcher = start_command("--watches w replay -")
+  watcher.type_text(trace_lines(5).join("\n") + "\n")
+  wait(1s)
+  watcher
+}
+
+fn headings() -> List<Text> {
+  waitup("status").stdout.lines().filter(line => line.starts_with("Watch")).map(line => copy line)
+}
+
+const first_report = "conv has run for 1m\n  File    a.raw (1.0 GB)\n  Pass    unknown\n"
+const halfway = "conv has run for 5m\n  File    a.raw, 50% of 1.0 GB\n"
+const half_read = "  Read    [############............] 50% of 1 pass over 1 file (1.0 GB)\n"
+const finished = "conv finished after 10m.\nRemembered: 1 pass over 1.0 GB in 10m.\n"
+const last_seen = "conv was last seen running after 9m, and isn't being watched.\n"
+
+test "replays print what they did, and leave a record of how each ended" with scenarios {
+  with_tool(() => {
+    expect waitup("status") == CommandResult { stdout: "No watches.\n" }
+    expect waitup("replay good --every 1h --history h") == CommandResult {
+      stdout: "{first_report}  Finish  unknown. There's no progress to measure yet.\n\n"
+        + "{halfway}  Pass    1 of an unknown number\n{half_read}"
+        + "  Finish  unknown without the number of passes. This pass ends in 1m 10s to 6m 20s. "
+        + "Another pass at this pace would add 8m.\n\n{finished}",
+    }
+
+    reports = "{first_report}"
+      + "  Finish  in 6m 30s to 13m, going only by earlier runs and the input's size\n\n"
+      + "{halfway}  Pass    1 of 1, as in 1 earlier run\n{half_read}  Finish  in 1m 50s to 6m 20s\n\n"
+    expect waitup("replay bad --every 1h --history h")
+      == CommandResult { stdout: "{reports}conv failed after 7m.\n" }
+    expect waitup("replay cut --every 1h --history h")
+      == CommandResult { stdout: "{reports}conv is still running after 9m.\n" }
+
+    records = [
+      "Watch 1: a replay\n{finished}",
+      "Watch 2: a replay\nconv failed after 7m.\n",
+      "Watch 3: a replay\n{last_seen}",
+    ]
+    expect waitup("status") == CommandResult { stdout: records.join("\n") }
+    for index, exit_code in [0, 1, 4] {
+      expect waitup("status {index + 1}") == CommandResult { exit_code, stdout: records[index] }
+    }
+
+    expect waitup("status 4")
+      == CommandResult { exit_code: 2, stderr: "waitup: there's no watch 4\n" }
+  })
+}
+
+test "a watch gives its latest report until its watcher dies or falls silent" with scenarios {
+  with_tool(() => {
+    watcher = start_replay()
+    wait(55s)
+    watched = waitup("status 1")
+    expect watched.exit_code == 3 and watched.stdout.starts_with("Watch 1: a replay\n{halfway}")
+
+    if each(true, false) { watcher.signal(:kill) } else { wait(5s) }
+    expect waitup("status 1") == CommandResult {
+      exit_code: 4,
+      stdout: "Watch 1: a replay\n{last_seen.replace("9m", "5m")}",
+    }
+  })
+}
+
+test "a watch that's lost in a power cut isn't being watched" with scenarios {
+  with_tool(() => {
+    _ = start_replay()
+    power_loss()
+    if each(true, false) { write_file("w/1.watch/latest.json", "") }
+    lost = waitup("status 1")
+    expect lost.exit_code == 4 and lost.stdout.ends_with("and isn't being watched.\n")
+  })
+}
+
+test "a success that couldn't be remembered says so in its record" with scenarios {
+  with_tool(() => {
+    write_file("h", "oops")
+    expect waitup("replay good --history h").exit_code == 2
+    result = waitup("status 1")
+    expect result.exit_code == 0 and result.stdout.contains("This run couldn't be remembered: ")
+  })
+}
+
+test "a damaged record hides no others, and its number isn't reused" with scenarios {
+  with_tool(() => {
+    for _ in 0..2 { _ = waitup("replay cut") }
+    whole = read_file("w/2.watch/record.json") else panic("it was saved")
+    damaged = each("", "oops", "\{}", whole[..40], whole.replace("540", "-1"))
+    for file in ["2.watch/record.json", "watches.last"] { write_file("w/{file}", damaged) }
+    _ = waitup("replay cut")
+
+    result = waitup("status")
+    expect result.exit_code == 0
+    expect result.stdout.starts_with("Watch 1: a replay\n{last_seen}\nWatch 2: its record can't be")
+    expect result.stdout.ends_with("\n\nWatch 3: a replay\n{last_seen}")
+    expect waitup("status 2") is CommandResult { exit_code: 2, stdout: "", .. }
+  })
+}
+
+test "nor is the number of a record that's removed by hand" with scenarios {
+  with_tool(() => {
+    _ = waitup("replay cut")
+    remove_file("w/1.watch/record.json")
+    _ = waitup("replay cut")
+    expect headings() == ["Watch 2: a replay"]
+  })
+}
+
+test "a replay that can't keep a record warns, and goes on" with scenarios {
+  with_tool(() => {
+    result = run_command("replay good --watches {each("cut", "cut/w")}")
+    expect result.exit_code == 0 and result.stdout == run_command("replay good").stdout
+    expect result.stderr.starts_with("waitup: going on without a record")
+  })
+}
+
+test "whatever fails, watches that start together get a record each, with a true outcome"
+    with scenarios {
+  with_tool(() => {
+    traces: List<Text> = ["good", "bad", "cut"]
+    results = simulate(() => tasks.map(traces, file => waitup("replay {file}")))
+    power_loss()
+
+    listing = waitup("status").stdout
+    expect not listing.contains("can't be read") and not listing.contains("has run for")
+    for index, words in ["conv finished", "conv failed", "last seen running after 9m"] {
+      is_recorded = results[index].exit_code == 0 and results[index].stderr.is_empty()
+      expect if is_recorded { listing.contains(words) } else { true }
+    }
+
+    expect listing.count("conv finished") <= 1 and listing.count("conv failed") <= 1
+  })
+}

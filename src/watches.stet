@@ -1,0 +1,121 @@
+// The folder of records. It has a folder for each watch, such as 4.watch, which holds:
+// - `lock`, which the watcher keeps locked. The kernel lets go of that however the watcher dies, so
+//   no process ID has to be trusted.
+// - `record.json`, which survives a power cut. A watch has no number until this is there.
+// - `latest.json`, a newer record that isn't synced, so that a busy disk doesn't hold up sampling.
+import error
+import io
+import json
+import ./record { Look, Record }
+
+// Starting a watch takes a moment, so whoever has had its turn for this long is stuck.
+const turn_wait = 30s
+
+fn name_of(number: Int) -> Text { "{number}.watch" }
+
+// Lowest first.
+fn numbers_in(folder: io.Folder) -> List<Int> {
+  folder.list_names()
+    .filter_map(name => {
+      number = try name.trim_suffix(".watch").to_int()
+      if name == name_of(number) { number } else { none }
+    })
+    .sorted()
+}
+
+// A watch's own folder, and its lock. Other watches can't start until it has begun or is dropped.
+pub type Place {
+  pub readonly number: Int,
+  all: io.Folder,
+  own: io.Folder,
+  lock: io.File,
+  turn: io.File,
+}
+
+// Finds the next number a place. If that's dropped before it has begun, the next watch takes it.
+pub fn reserve(path: Path) -> Place {
+  if not io.exists(path) { io.make_private_folders(path) }
+  all = io.Folder.open_to_edit(path)
+  turn = all.open_to_write("watches.lock", durable: false)
+  turn.lock(turn_wait)
+
+  number = number_after(numbers_given(all)) else fail error.other("its numbers have run out")
+  all.make_folders(name_of(number))
+  own = all.subfolder(name_of(number))
+  own.save("lock", "locked by the watcher\n", durable: false)  // This fails if the disk is full.
+  lock = own.open_to_write("lock", create: false)
+  lock.lock(0s)
+  Place { number, all, own, lock, turn }
+}
+
+// The last number is also written down, in case its record is removed by hand.
+fn numbers_given(all: io.Folder) -> List<Int> {
+  var given = numbers_in(all).filter(number => {
+    all.exists("{name_of(number)}/record.json") catch _ { true }
+  })
+
+  last = all.read("watches.last") catch io.Error { reason: :missing, .. } { [] }
+  if last.trim().to_int() is some(number) { given.push(number) }
+  given
+}
+
+fn number_after(given: [Int]) -> Int? {
+  claim if result is some(next) {
+    next >= 1 and (every number in given { number < next }) and (next == 1 or given.has(next - 1))
+  }
+
+  max(given.max() else 0, 0).checked_add(1)
+}
+
+pub fn Place.begin(self, record: Record) {
+  @all.save("watches.last", "{@number}\n")
+  @save(record, is_durable: true)
+  @turn.unlock()
+}
+
+pub fn Place.save(self, record: Record, is_durable: Bool) {
+  if not is_durable {
+    return @own.save("latest.json", json.encode(record), durable: false)
+  }
+
+  @own.save("record.json", json.encode(record))
+  @own.remove("latest.json", durable: false)
+}
+
+// One watch's folder, as others see it.
+pub type Entry { pub readonly number: Int, own: io.Folder }
+
+// Returns none if there's no such watch.
+pub fn find(path: Path, number: Int) -> Entry? { entry_in(try open(path), number) }
+
+fn open(path: Path) -> io.Folder? {
+  io.Folder.open_to_read(path) catch io.Error { reason: :missing, .. } { none }
+}
+
+fn entry_in(all: io.Folder, number: Int) -> Entry? {
+  if not all.exists("{name_of(number)}/record.json") { return none }
+  Entry { number, own: all.subfolder(name_of(number)) }
+}
+
+pub fn numbers(path: Path) -> List<Int> { numbers_in(open(path) else return []) }
+
+pub fn Entry.has_watcher(self) -> Bool {
+  @own.open("lock").lock(0s, shared: true) catch io.Error { reason: :busy, .. } { return true }
+  false
+}
+
+// The order matters. Once the watcher is seen to be gone, its record is complete.
+pub fn Entry.look(self) -> Look {
+  has_watcher = @has_watcher()
+  latest = @read("latest.json") catch _ { none }  // A power cut may have left it empty.
+  synced = @read("record.json")
+  record = if synced.closing is none { latest else synced } else { synced }
+  Look { number: @number, record, has_watcher, now: Clock.now() }
+}
+
+fn Entry.read(self, name: Str) -> Record {
+  saved = @own.read(name)
+  json.decode_saved<Record>(saved) catch e {
+    fail error.other("{@own.name_of(name)} is damaged: {e}")
+  }
+}
