@@ -48,6 +48,7 @@ claim never uses files except [
   io.Folder.open_to_edit,
   io.Folder.subfolder,
   io.Folder.exists,
+  io.Folder.stat,
   io.Folder.list_names,
   io.Folder.read,
   io.Folder.open,
@@ -55,6 +56,8 @@ claim never uses files except [
   io.Folder.make_folders,
   io.Folder.save,
   io.Folder.remove,
+  io.Folder.remove_folder_if_empty,
+  io.Folder.lock,
   io.File.lock,
   io.File.unlock,
 ]

@@ -21,5 +21,6 @@ pub fn show(folder: Path, number: Int) -> u8 {
 }
 
 fn find(folder: Path, number: Int) -> Entry {
-  watches.find(folder, number) else fail error.other("there's no watch {number}")
+  entry = if watches.numbers(folder).has(number) { watches.find(folder, number) } else { none }
+  entry else fail error.other("there's no watch {number}")
 }

@@ -134,6 +134,35 @@ test "nor is the number of a record that's removed by hand" with scenarios {
   })
 }
 
+test "records are kept of the running watches, and of the ten others that began last" (
+  stays_running: [Bool; 14],
+) with scenarios {
+  with_tool(() => {
+    write_file("w/2.watch/notes.txt", "mine")
+    var running = List<HostProcess>(), numbers = List<Int>(), others = List<Int>()
+    for index, is_running in stays_running {
+      if is_running {
+        running.push(start_replay())
+        numbers.push(index + 1)
+      } else {
+        _ = waitup("replay bad")
+        others.push(index + 1)
+      }
+    }
+
+    expected = (numbers + others.last_items(10)).sorted()
+    expect headings() == expected.map(number => "Watch {number}: a replay")
+
+    for watcher in running { watcher.signal(:kill) }
+    expect headings() == List.filled_by(10, index => "Watch {index + 5}: a replay")
+    expect waitup("status 4").exit_code == 2
+
+    _ = waitup("replay bad")
+    for number in 1..=4 { expect read_file("w/{number}.watch/record.json") is none }
+    expect read_file("w/2.watch/notes.txt") == "mine"
+  })
+}
+
 test "a replay that can't keep a record warns, and goes on" with scenarios {
   with_tool(() => {
     result = run_command("replay good --watches {each("cut", "cut/w")}")

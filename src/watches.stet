@@ -4,12 +4,15 @@
 // - `record.json`, which survives a power cut. A watch has no number until this is there.
 // - `latest.json`, a newer record that isn't synced, so that a busy disk doesn't hold up sampling.
 import error
+import file_trees
 import io
 import json
 import ./record { Look, Record }
 
 // Starting a watch takes a moment, so whoever has had its turn for this long is stuck.
 const turn_wait = 30s
+
+const others_kept = 10
 
 fn name_of(number: Int) -> Text { "{number}.watch" }
 
@@ -21,6 +24,39 @@ fn numbers_in(folder: io.Folder) -> List<Int> {
       if name == name_of(number) { number } else { none }
     })
     .sorted()
+}
+
+// One that can't be looked into is taken to have a record, and is reported as damaged.
+fn has_record(all: io.Folder, number: Int) -> Bool {
+  all.exists("{name_of(number)}/record.json") catch _ { true }
+}
+
+fn is_locked(own: io.Folder) -> Bool {
+  own.open("lock").lock(0s, shared: true) catch io.Error { reason: :busy, .. } { return true }
+  false
+}
+
+data Recorded { number: Int, is_running: Bool }
+
+fn recorded_in(all: io.Folder) -> List<Recorded> {
+  numbers_in(all).filter(number => has_record(all, number)).map(number => {
+    Recorded { number, is_running: is_locked(all.subfolder(name_of(number))) catch _ { false } }
+  })
+}
+
+// The numbers of the running watches, and of the ten others that began last.
+fn kept(recorded: [Recorded]) -> List<Int> {
+  claim every watch in recorded {
+    if watch.is_running { result.has(watch.number) }
+  }
+
+  recorded
+    .filter(watch => {
+      watch.is_running
+        or recorded.count(other => not other.is_running and other.number > watch.number)
+          < others_kept
+    })
+    .map(watch => watch.number)
 }
 
 // A watch's own folder, and its lock. Other watches can't start until it has begun or is dropped.
@@ -50,10 +86,7 @@ pub fn reserve(path: Path) -> Place {
 
 // The last number is also written down, in case its record is removed by hand.
 fn numbers_given(all: io.Folder) -> List<Int> {
-  var given = numbers_in(all).filter(number => {
-    all.exists("{name_of(number)}/record.json") catch _ { true }
-  })
-
+  var given = numbers_in(all).filter(number => has_record(all, number))
   last = all.read("watches.last") catch io.Error { reason: :missing, .. } { [] }
   if last.trim().to_int() is some(number) { given.push(number) }
   given
@@ -70,7 +103,30 @@ fn number_after(given: [Int]) -> Int? {
 pub fn Place.begin(self, record: Record) {
   @all.save("watches.last", "{@number}\n")
   @save(record, is_durable: true)
+  remove_old(@all) catch e { Log.line("waitup: old records can't be removed: {e}") }
   @turn.unlock()
+}
+
+// Records are only removed as a watch begins. Until then, those that aren't kept aren't shown.
+fn remove_old(all: io.Folder) {
+  staying = kept(recorded_in(all))
+  for number in numbers_in(all) {
+    if not staying.has(number) { remove(all, number) }
+  }
+}
+
+// It only removes files that a watch makes, whatever else has been put there.
+fn remove(all: io.Folder, number: Int) {
+  if all.stat(name_of(number))?.kind != :folder { return }
+  own = all.subfolder(name_of(number))
+  _hold = own.lock(0s) catch io.Error { reason: :busy, .. } { return }  // Someone is looking in.
+  for name in own.list_names() {
+    if name is "record.json" | "latest.json" | "lock" or file_trees.is_unfinished(name) {
+      own.remove(name, durable: false)
+    }
+  }
+
+  _ = all.remove_folder_if_empty(name_of(number), durable: false)
 }
 
 pub fn Place.save(self, record: Record, is_durable: Bool) {
@@ -83,26 +139,24 @@ pub fn Place.save(self, record: Record, is_durable: Bool) {
 }
 
 // One watch's folder, as others see it.
-pub type Entry { pub readonly number: Int, own: io.Folder }
+pub type Entry { pub readonly number: Int, own: io.Folder, hold: io.Lock }
 
-// Returns none if there's no such watch.
-pub fn find(path: Path, number: Int) -> Entry? { entry_in(try open(path), number) }
+// The watches whose records are kept, lowest first.
+pub fn numbers(path: Path) -> List<Int> { kept(recorded_in(open(path) else return [])) }
+
+// Returns none if there's no such record. It isn't removed while the result is held.
+pub fn find(path: Path, number: Int) -> Entry? {
+  all = try open(path)
+  own = all.subfolder(name_of(number)) catch io.Error { reason: :missing, .. } { return none }
+  hold = own.lock(turn_wait, shared: true)
+  if has_record(all, number) { Entry { number, own, hold } } else { none }
+}
 
 fn open(path: Path) -> io.Folder? {
   io.Folder.open_to_read(path) catch io.Error { reason: :missing, .. } { none }
 }
 
-fn entry_in(all: io.Folder, number: Int) -> Entry? {
-  if not all.exists("{name_of(number)}/record.json") { return none }
-  Entry { number, own: all.subfolder(name_of(number)) }
-}
-
-pub fn numbers(path: Path) -> List<Int> { numbers_in(open(path) else return []) }
-
-pub fn Entry.has_watcher(self) -> Bool {
-  @own.open("lock").lock(0s, shared: true) catch io.Error { reason: :busy, .. } { return true }
-  false
-}
+pub fn Entry.has_watcher(self) -> Bool { is_locked(@own) }
 
 // The order matters. Once the watcher is seen to be gone, its record is complete.
 pub fn Entry.look(self) -> Look {
