@@ -63,6 +63,11 @@ pub fn Family.running(self) -> List<Int> {
   @members.filter_map((pid, member) => if member.process.has_exited { none } else { pid })
 }
 
+// The converter, or once that has gone, the first of its workers.
+pub fn Family.eldest(self) -> procfs.Identity? {
+  @members.get(try @running().first())?.process.identity()
+}
+
 // The total over every process that has been a member, or none if the kernel doesn't count.
 //
 // A child's count moves to its parent when it's waited for. Parents are read first, so that the

@@ -1,14 +1,16 @@
 // Keeps one watch's record up to date. Trouble with that never ends a watch that's under way.
-import ./record { Closing, Record, Sight }
+import ./record { Closing, Live, Record, Sight }
 import ./watches { Place }
 
 // A power cut may lose what has been seen since the record was synced.
 const sync_interval = 10m
 
 // With no place, no record is kept.
-pub type Keeper { place: Place?, synced: MonotonicTime, has_warned: Bool = false }
+pub type Keeper { place: Place?, live: Live?, synced: MonotonicTime, has_warned: Bool = false }
 
-pub fn Keeper.new(take place: Place?) -> Keeper { Keeper { place, synced: Clock.monotonic() } }
+pub fn Keeper.new(take place: Place?, take live: Live? = none) -> Keeper {
+  Keeper { place, live, synced: Clock.monotonic() }
+}
 
 // Returns a place for a record in this folder, or warns that there's none.
 pub fn reserve(folder: Path) -> Place? {
@@ -18,13 +20,13 @@ pub fn reserve(folder: Path) -> Place? {
   }
 }
 
-fn warn(why: LogLine) {
+pub fn warn(why: LogLine) {
   Log.line("waitup: going on without a record of this watch: {why}")
 }
 
 pub fn Keeper.begin(edit self, sight: Sight) {
   place = @place else return
-  place.begin(Record { written: Clock.now(), sight }) catch e {
+  place.begin(Record { written: Clock.now(), live: @live, sight }) catch e {
     warn("{e}")
     @place = none
   }
@@ -33,11 +35,11 @@ pub fn Keeper.begin(edit self, sight: Sight) {
 pub fn Keeper.update(edit self, sight: fn() -> Sight) {
   if @place is none { return }
   is_durable = Clock.monotonic() - @synced >= sync_interval
-  @save(Record { written: Clock.now(), sight: sight() }, is_durable)
+  @save(Record { written: Clock.now(), live: @live, sight: sight() }, is_durable)
 }
 
 pub fn Keeper.close(edit self, sight: Sight, closing: Closing) {
-  @save(Record { written: Clock.now(), sight, closing }, is_durable: true)
+  @save(Record { written: Clock.now(), live: @live, sight, closing }, is_durable: true)
   @place = none
 }
 

@@ -5,7 +5,12 @@ import io
 import system
 import tasks
 
-pub type Launched { pub readonly pid: Int, child: exec.ChildId, pub readonly exit: Exit? = none }
+pub type Launched {
+  pub readonly pid: Int,
+  child: exec.ChildId,
+  log: Path,
+  pub readonly exit: Exit? = none,
+}
 
 pub type Exit = exited(code: Int) | killed(signal: Int)
 
@@ -29,7 +34,7 @@ pub fn start(program: Str, arguments: [Text], log: Path) -> Launched {
   }
 
   match exec.start_detached(exec.any_program(program, arguments), options) {
-    :started(child) => Launched { pid: Exec.pid(child), child }
+    :started(child) => Launched { pid: Exec.pid(child), child, log }
     :not_runnable => fail error.other("can't start {program}: it isn't a program")
     :failed(cause) => fail error.other("can't start {io.Error { path: program, reason: cause }}")
   }
@@ -47,6 +52,15 @@ pub fn Launched.rest(edit self, time: Duration) {
     :killed(signal) => @exit = :killed(signal)
     :timed_out => {}
     :gone => panic("only this function waits for it")
+  }
+}
+
+// How it ended, if it's known to have failed.
+pub fn Launched.failure(self) -> Text? {
+  match try @exit {
+    :exited(0) => none
+    :exited(code) => "Its exit code was {code}. Its output is in {@log.display()}"
+    :killed(signal) => "It was killed by signal {signal}."
   }
 }
 

@@ -2,20 +2,22 @@
 import error
 import file_details
 import io
-import shlex
 import system
 import tasks
 import unix
 import zone
 import ./folder { Folder }
+import ./keeper { Keeper }
 import ./launch { Launched }
 import ./naming
 import ./procfs
+import ./record { Closing, Live, Sight }
 import ./recorder { Recorder }
 import ./sampler { Sampler }
 import ./samples { Ending, Setup }
 import ./trace
 import ./watch { Choices, Watch }
+import ./watches { Place }
 import ./wording { WallClock }
 
 const sample_interval = 250ms
@@ -29,8 +31,15 @@ const tick_allowance = 100ms
 // Helpers that the converter leaves behind may take this long to notice that it has gone.
 const straggler_seconds = 2.0
 
-// `named_outputs` are the log, the trace and the history, where the user chose them.
-pub data Request { folder: Path, choices: Choices, record: Path?, named_outputs: List<Path> }
+// `named_outputs` are the log, the trace and the history, where the user chose them. There's no
+// folder of `watches` if the user named none and has no home.
+pub data Request {
+  folder: Path,
+  choices: Choices,
+  record: Path?,
+  named_outputs: List<Path>,
+  watches: Path?,
+}
 
 // Nothing may be written until this has passed.
 fn Request.survey(self, converting: (Moment, Moment)?) -> Folder {
@@ -47,6 +56,31 @@ spec fn Request.has_checked(self, file: Path) -> Bool {
   if @named_outputs.has(file) { Folder.check_apart(file: file) returned _ }
 }
 
+// All that a record needs that could fail, and so is got before a converter is started.
+type Booking { place: Place, input: Text, boot_id: Text? }
+
+// Returns none, with a warning, if no record can be kept.
+fn Request.book(self, inputs: Folder) -> Booking? {
+  {
+    path = @watches else fail error.other("HOME isn't set")
+    inputs.check_apart(path)
+    Booking {
+      input: io.real_path(@folder),
+      boot_id: procfs.boot_id(),
+      place: watches.reserve(path),
+    }
+  } catch e {
+    if tasks.is_canceled() { fail e }
+    keeper.warn("{e}")
+    none
+  }
+}
+
+fn keeper_for(take booking: Booking?, root: procfs.Process) -> Keeper {
+  Booking { place, input, boot_id } = take booking else return Keeper.new(none)
+  Keeper.new(place, Live { input, boot_id, converter: root.identity(), begun: Clock.now() })
+}
+
 pub fn attach(pid: Int, request: Request) -> u8 {
   claim before file_details.append(file) { request.record == file and request.has_checked(file) }
 
@@ -61,14 +95,14 @@ pub fn attach(pid: Int, request: Request) -> u8 {
     else fail error.other("process {pid} has no command line, so give it a --name")
   now = Clock.now()
   inputs = request.survey((now - age_of(root) + tick_allowance, now + 1m))
+  booking = request.book(inputs)
   var recording = Recorder.new(request.record)
   setup = Setup { converter, joined_after: age_of(root).float_seconds(), inputs: inputs.inputs }
   var launched: Launched? = none
-  if follow(Sampler.new(inputs, root), setup, request, edit recording, edit launched) {
-    0
-  } else {
-    2
-  }
+  keeping = keeper_for(booking, root)
+  is_saved =
+    follow(Sampler.new(inputs, root), setup, request, keeping, edit recording, edit launched)
+  if is_saved { 0 } else { 2 }
 }
 
 fn age_of(process: procfs.Process) -> Duration {
@@ -84,6 +118,7 @@ pub fn run(command: [Text], log: Path, request: Request) -> u8 {
   [program, ..] = command else fail error.other("name a converter to run")
   converter = naming.converter_name(command) else program
   inputs = request.survey(none)
+  booking = request.book(inputs)
   var recording = Recorder.new(request.record)
   file_details.append(log, [], 0o666)  // So that a log that can't be written is named as the cause.
 
@@ -94,16 +129,12 @@ pub fn run(command: [Text], log: Path, request: Request) -> u8 {
   root = tasks.uncanceled(forever, () => procfs.process(pid))
     else fail error.other("process {pid} runs on, but /proc doesn't show it")
   setup = Setup { converter, inputs: inputs.inputs }
-  is_saved = follow(Sampler.new(inputs, root), setup, request, edit recording, edit launched)
+  keeping = keeper_for(booking, root)
+  is_saved =
+    follow(Sampler.new(inputs, root), setup, request, keeping, edit recording, edit launched)
 
   exit = launched?.exit else return 0
-  match exit {
-    :exited(0) => return if is_saved { 0 } else { 2 }
-    :exited(code) => Console.print("Its exit code was {code}. Its output is in {log.display()}")
-    :killed(signal) => Console.print("It was killed by signal {signal}.")
-  }
-
-  exit.code()
+  if exit is :exited(0) and not is_saved { 2 } else { exit.code() }
 }
 
 // Returns what `Watch.finish` does.
@@ -111,6 +142,7 @@ fn follow(
   take sampler: Sampler,
   setup: Setup,
   request: Request,
+  take keeping: Keeper,
   edit recording: Recorder,
   edit launched: Launched?,
 ) -> Bool {
@@ -120,6 +152,10 @@ fn follow(
   // A watch is always finished, and with the ending that was found.
   claim before Watch.finish(_, _, given) {
     any ending returned found { found == given }
+  }
+
+  claim before Keeper.close(_, _, closing) {
+    any ending returned found { found == closing.ending }
   }
 
   claim if succeeds {
@@ -140,18 +176,22 @@ fn follow(
 
   recording.add(:setup(setup))
   recording.add(:sample(sample))
+  tasks.uncanceled(forever, () => keeping.begin(sight(watch, source)))
 
   var rest = sample_interval, exited_at: F64? = none
   loop {
     if edit launched is some(child) { child.rest(rest) } else { _ = tasks.sleep(rest) }
     if exited_at is none and launched?.exit is not none { exited_at = source.now() }
 
-    before = time_worked()
+    (before, second) = (time_worked(), sample.at.floor())
     sample = tasks.uncanceled(forever, () => source.sample())
     rest = max(sample_interval, (time_worked() - before) * rest_per_sampling_time)
     if sample.processes > 0 {
       recording.add(:sample(copy sample))
       watch.observe(sample, local.map(found => WallClock { now: Clock.now(), local: found }))
+
+      // That's as often as there's a new report.
+      if sample.at.floor() > second { keeping.update(() => sight(watch, source)) }
     }
 
     // A converter that exits just before a sample hasn't been waited for yet.
@@ -163,12 +203,17 @@ fn follow(
   outcome = ending(sample.processes > 0, launched?.exit, has_left_workers)
   recording.add(:end(trace.End { at: sample.at, ending: outcome }))
   is_saved = as_cleanup(() => watch.finish(sample.at, outcome))
-  if outcome is :still_running and source.eldest() is some(pid) {
-    path = shlex.quote(request.folder.display())
-    Console.print("To watch it again: waitup attach {path} {pid}")
+  if outcome is :still_running and source.eldest() is some(process) {
+    Console.print(record.how_to_attach(request.folder.display(), process.pid))
   }
 
+  if launched?.failure() is some(line) { watch.say(line) }
+  keeping.close(sight(watch, source), Closing { ending: outcome, lines: watch.closing_lines })
   is_saved
+}
+
+fn sight(watch: Watch, source: Sampler) -> Sight {
+  Sight { ..watch.sight(), eldest: source.eldest() }
 }
 
 // Processor time, which leaves out time spent suspended or waiting for a disk.

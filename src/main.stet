@@ -33,6 +33,7 @@ claim never uses files except [
   io.walk,
   io.list_names,
   io.is_within,
+  io.real_path,
   io.is_same_file,
   io.make_private_folders,
   system.time_zone,
@@ -115,6 +116,16 @@ fn default_history() -> Path {
 
 fn watches_folder(given: cli.File?) -> Path { given?.path() else "{state_folder()}/watches" }
 
+// Refuses a folder in the input before anything is made. One that can't be used at all only means
+// that no record can be kept, which is found later.
+fn check_watches(given: cli.File?, input: Path) {
+  path = given?.path() else return
+  {
+    if io.is_within(path, input) { fail error.other("{path} is in the input folder") }
+    folder.check_link(path)
+  } catch io.Error(_) {}
+}
+
 fn default_log() -> Path {
   folder: Path = "{state_folder()}/logs"
   io.make_private_folders(folder)
@@ -154,6 +165,7 @@ fn Options.live_request(self, folder: Path, log: cli.File?, record: cli.File?) -
     choices: Choices { passes: @passes, name: @name, interval, history: remembered },
     record: record?.path(),
     named_outputs: [log?.path(), record?.path(), @history?.path()].filter_map(file => file),
+    watches: watches_folder(@watches) catch _ { none },
   }
 }
 
@@ -178,6 +190,7 @@ fn run(options: Options) -> u8 {
     options.command is :replay(_) | :history
       or is_own(file)
       or any procfs.account_path returned account { account == file }
+      or any procfs.boot_id_path returned account { account == file }
   }
 
   claim before io.reader_or_stdin(_) { options.command is :replay(_) }
@@ -193,11 +206,13 @@ fn run(options: Options) -> u8 {
   match options.command {
     :run(folder, converter, given) => {
       words = command_words(converter.texts())
+      check_watches(options.watches, folder.path())
       log = given.log?.path() else default_log()
       request = options.live_request(folder.path(), given.log, given.record)
       until_quit(() => live.run(words, log, request))
     }
     :attach(folder, pid, given) => {
+      check_watches(options.watches, folder.path())
       request = options.live_request(folder.path(), none, given.record)
       until_quit(() => live.attach(pid, request))
     }

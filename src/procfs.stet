@@ -1,12 +1,18 @@
 // Reads what Linux shows of other processes. Nothing here opens a file that they have open.
 import io
+import json { Json }
 import system
 
 // Linux gives start times in hundredths of a second on every common architecture.
 const tick = 10ms
 
-// A pid and a start time name one process, even after the pid is reused.
 pub data Process { pid: Int, parent: Int, group: Int, session: Int, started: Int, has_exited: Bool }
+
+// This names one process until the machine is restarted, even after its pid is reused.
+pub data Identity { pid: Int, started: Int }
+pub Identity is Json
+
+pub fn Process.identity(self) -> Identity { Identity { pid: @pid, started: @started } }
 
 pub fn Process.time_after_boot(self) -> Duration { @started * tick }
 
@@ -33,6 +39,17 @@ fn read(pid: Int, account: Account) -> List<u8>? {
   io.read(account_path(pid, account)) catch e {
     if is_out_of_sight(e) { return none } else { fail e }
   }
+}
+
+fn boot_id_path() -> Path { "/proc/sys/kernel/random/boot_id" }
+
+// This is different each time that the machine is started.
+pub fn boot_id() -> Text? {
+  id = io.read(boot_id_path()) catch e {
+    if is_out_of_sight(e) { return none } else { fail e }
+  }
+
+  id.trim().utf8_lossy()
 }
 
 fn numbered_names(folder: Path) -> List<Int> {

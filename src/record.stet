@@ -1,6 +1,9 @@
 // What a watch leaves for those who look in on it.
 import json { Json }
 import printf
+import shlex
+import zone
+import ./procfs { Identity }
 import ./report { Report }
 import ./samples { Ending, Seconds }
 import ./wording
@@ -8,13 +11,16 @@ import ./wording
 // A converter's age at an attach, and the time that it has been watched since.
 pub type Age = F64 where 0.0 <= it <= 2e10
 
-// What a watch last saw, `at` seconds after it began.
-pub data Sight { converter: Text, at: Seconds, age: Age, report: Report }
+// What a watch of a real process has, and a replay hasn't. `input` is a full path.
+pub data Live { input: Text, boot_id: Text?, converter: Identity, begun: Moment }
+
+// What a watch last saw, `at` seconds after it began. `eldest` is the process to attach to.
+pub data Sight { converter: Text, at: Seconds, age: Age, report: Report, eldest: Identity? = none }
 
 // How a watch ended, and the lines that it printed then.
 pub data Closing { ending: Ending, lines: List<Text> }
 
-pub data Record { written: Moment, sight: Sight, closing: Closing? = none }
+pub data Record { written: Moment, live: Live?, sight: Sight, closing: Closing? = none }
 pub Record is Json { is_saved = true }
 
 pub table Standing | exit_code: u8 {
@@ -46,18 +52,37 @@ pub fn Look.standing(self) -> Standing {
   }
 }
 
-pub fn Look.lines(self) -> List<Text> {
-  sight = @record.sight
-  var lines: List<Text> = ["Watch {@number}: a replay"]
+// `is_still_there` says whether the process that was last seen is still running.
+pub fn Look.lines(self, local: zone.Zone, is_still_there: Bool) -> List<Text> {
+  Record { written, live, sight, closing } = @record
+  var lines: List<Text> = ["Watch {@number}: {subject(live, local)}"]
   match @standing() {
     :watched => lines.append(sight.report.lines())
-    :succeeded | :failed | :ended => lines.extend(@record.closing?.lines else panic("it's over"))
+    :succeeded | :failed | :ended => {
+      lines.extend(closing?.lines else panic("it's over"))
+      if live is not none { lines.push("It ended on {date_and_time(written, local)}.") }
+    }
     :unwatched => {
       name = printf.replace_control_chars(sight.converter)
       age = wording.seconds(sight.age)
       lines.push("{name} was last seen running after {age}, and isn't being watched.")
+      if is_still_there and live is some(watch) and sight.eldest is some(process) {
+        lines.push(how_to_attach(watch.input, process.pid))
+      }
     }
   }
 
   lines
+}
+
+fn subject(live: Live?, local: zone.Zone) -> Text {
+  watch = live else return "a replay"
+  input = printf.replace_control_chars(watch.input)
+  "{input}, process {watch.converter.pid}, begun {date_and_time(watch.begun, local)}"
+}
+
+fn date_and_time(moment: Moment, local: zone.Zone) -> Text { local.format("%-d %b %H:%M", moment) }
+
+pub fn how_to_attach(input: Str, pid: Int) -> Text {
+  "To watch it again: waitup attach {shlex.quote(input)} {pid}"
 }

@@ -31,5 +31,4 @@ pub fn Sampler.sample(edit self) -> Sample {
   Sample { at, handles, processes: running.size, bytes_read }
 }
 
-// The converter, or once that has gone, the first of its workers.
-pub fn Sampler.eldest(self) -> Int? { @family.running().first() }
+pub fn Sampler.eldest(self) -> procfs.Identity? { @family.eldest() }

@@ -1,11 +1,15 @@
 // Looks in on watches.
 import error
 import printf
+import system
+import zone
+import ./procfs
+import ./record { Look, Record }
 import ./watches { Entry }
 
 pub fn list(folder: Path) {
   records = watches.numbers(folder).filter_map(number => {
-    watches.find(folder, number)?.look().lines().join("\n") catch e {
+    watches.find(folder, number).map(entry => describe(entry.look())) catch e {
       printf.replace_control_chars("Watch {number}: its record can't be read: {e}")
     }
   })
@@ -16,11 +20,23 @@ pub fn list(folder: Path) {
 // Returns the exit code for how the watch stands.
 pub fn show(folder: Path, number: Int) -> u8 {
   look = find(folder, number).look()
-  Console.print(look.lines().join("\n"))
+  Console.print(describe(look))
   look.standing().exit_code
 }
 
 fn find(folder: Path, number: Int) -> Entry {
   entry = if watches.numbers(folder).has(number) { watches.find(folder, number) } else { none }
   entry else fail error.other("there's no watch {number}")
+}
+
+fn describe(look: Look) -> Text {
+  local = zone.local(system.time_zone()) catch _ { zone.Zone.new_utc() }
+  look.lines(local, is_still_there(look.record)).join("\n")
+}
+
+// Whether the process that was last seen is running, and not just another with its pid.
+fn is_still_there(record: Record) -> Bool {
+  (some(live), some(eldest)) = (record.live, record.sight.eldest) else return false
+  process = procfs.process(eldest.pid) else return false
+  process.identity() == eldest and not process.has_exited and procfs.boot_id() == live.boot_id
 }

@@ -1,7 +1,7 @@
 // These tests look in on watches with the real main, on a simulated machine.
 import server/scenarios {
-  CommandResult, HostProcess, power_loss, read_file, remove_file, run_command, start_command, wait,
-  write_file,
+  CommandResult, HostProcess, power_loss, read_file, remove_file, run_command, set_disk_fault,
+  start_command, wait, write_file,
 }
 import tasks
 import ./main
@@ -19,7 +19,7 @@ fn with_tool(scene: fn()) {
   bad = (trace_lines(6) + [`{"at":420,"end":"failed"}`]).join("\n")
   cut = trace_lines(9).join("\n")
   files = [("good", good.bytes), ("bad", bad.bytes), ("cut", cut.bytes)]
-  scenarios.run(main.main, autostart: false, files: files, scene)
+  scenarios.run(main.main, autostart: false, settings: ["HOME=/home"], files: files, scene)
 }
 
 fn waitup(arguments: Str) -> CommandResult { run_command("--watches w {arguments}") }
@@ -186,5 +186,96 @@ test "whatever fails, watches that start together get a record each, with a true
     }
 
     expect listing.count("conv finished") <= 1 and listing.count("conv failed") <= 1
+  })
+}
+
+// Makes /proc show a converter as process 42.
+fn show_converter(started: Int = 0, state: Str = "S", boot_id: Str = "first") {
+  write_file("/proc/sys/kernel/random/boot_id", "{boot_id}\n")
+  write_file("/proc/42/stat", "42 (conv) {state} 1 42 42 0 -1 0 0 0 0 0 2 4 0 0 20 0 1 0 {started}")
+  write_file("/proc/42/cmdline", "conv")
+  write_file("/proc/42/fd/0", "")
+}
+
+fn with_converter(scene: fn()) {
+  with_tool(() => {
+    write_file("/data/a.raw", "ping")
+    wait(1m)
+    show_converter()
+    scene()
+  })
+}
+
+fn start_attach() -> HostProcess {
+  watcher = start_command("--watches w attach /data 42")
+  wait(1s)
+  watcher
+}
+
+const heading = "Watch 1: /data, process 42, begun 1 Mar 09:01\n"
+const attach_again = "To watch it again: waitup attach /data 42\n"
+
+test "a live watch's record has its latest report, and then its closing lines" with scenarios {
+  with_converter(() => {
+    watcher = start_attach()
+    expect waitup("status 1") == CommandResult {
+      exit_code: 3,
+      stdout: "{heading}conv has run for 1m\n  Finish  unknown. There's no progress to measure yet.\n",
+    }
+
+    wait(20.5s)
+    expect waitup("status 1").stdout.starts_with("{heading}conv has run for 1m 21s\n  File    ")
+
+    wait(2m)
+    show_converter(state: "Z")
+    expect watcher.wait_for_exit(1s) == 0
+    closing = "conv ended after 3m 21s. Whether it succeeded can't be seen from here.\n"
+      + "Not remembered: a whole run wasn't seen.\n"
+    expect watcher.stdout().ends_with("\n\n{closing}")
+    expect waitup("status 1")
+      == CommandResult { exit_code: 4, stdout: "{heading}{closing}It ended on 1 Mar 09:03.\n" }
+  })
+}
+
+test "however a watch is lost, I'm told how to attach again only while that process runs"
+    with scenarios {
+  with_converter(() => {
+    watcher = start_attach()
+    wait(11m)
+    match each(0..5) {
+      0 => watcher.signal(:int)
+      1 => watcher.signal(:hup)
+      2 => watcher.signal(:kill)
+      3 => watcher.signal(:stop)
+      else => power_loss()
+    }
+
+    wait(1m)
+    show_converter()
+    lost = waitup("status 1")
+    expect lost.exit_code == 4 and lost.stdout.starts_with("{heading}conv was last seen running")
+    expect lost.stdout.ends_with("m, and isn't being watched.\n{attach_again}")
+    expect lost.stdout.contains("after 11m") or lost.stdout.contains("after 12m")
+
+    match each(0..3) {
+      0 => show_converter(state: "Z")
+      1 => show_converter(started: 7000)
+      else => show_converter(boot_id: "second")
+    }
+
+    expect waitup("status 1")
+      == CommandResult { exit_code: 4, stdout: lost.stdout.trim_suffix(attach_again) }
+  })
+}
+
+test "a watch goes on through a spell when its record can't be written" with scenarios {
+  with_converter(() => {
+    watcher = start_attach()
+    set_disk_fault(:full)
+    wait(2m)
+    set_disk_fault(:ok)
+    wait(2s)
+    expect waitup("status 1").exit_code == 3
+    expect watcher.stderr().count("record can't be updated") == 1
   })
 }
