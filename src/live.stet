@@ -15,6 +15,7 @@ import ./record { Closing, Live, Sight }
 import ./recorder { Recorder }
 import ./sampler { Sampler }
 import ./samples { Ending, Setup }
+import ./status
 import ./trace
 import ./watch { Choices, Watch }
 import ./watches { Place }
@@ -95,7 +96,13 @@ pub fn attach(pid: Int, request: Request) -> u8 {
     else fail error.other("process {pid} has no command line, so give it a --name")
   now = Clock.now()
   inputs = request.survey((now - age_of(root) + tick_allowance, now + 1m))
+
+  // Once this is booked no other watch can begin, so two can't both find the converter free.
   booking = request.book(inputs)
+  if request.watches is some(path) and status.watching(path, root.identity()) is some(number) {
+    fail error.other("process {pid} is already being watched. To look in: waitup status {number}")
+  }
+
   var recording = Recorder.new(request.record)
   setup = Setup { converter, joined_after: age_of(root).float_seconds(), inputs: inputs.inputs }
   var launched: Launched? = none

@@ -29,6 +29,17 @@ fn find(folder: Path, number: Int) -> Entry {
   entry else fail error.other("there's no watch {number}")
 }
 
+// The number of the watch that has this process as its converter, if any can be found.
+pub fn watching(folder: Path, process: procfs.Identity) -> Int? {
+  boot_id = procfs.boot_id()
+  numbers = watches.numbers(folder) catch _ { [] }
+  copy numbers.first_where(number => {
+    look = (watches.find(folder, number)?.look() catch _ { none }) else return false
+    live = look.record.live else return false
+    look.standing() is :watched and live.converter == process and live.boot_id == boot_id
+  })
+}
+
 fn describe(look: Look) -> Text {
   local = zone.local(system.time_zone()) catch _ { zone.Zone.new_utc() }
   look.lines(local, is_still_there(look.record)).join("\n")

@@ -279,3 +279,47 @@ test "a watch goes on through a spell when its record can't be written" with sce
     expect watcher.stderr().count("record can't be updated") == 1
   })
 }
+
+const already_watched = "waitup: process 42 is already being watched. To look in: waitup status 1\n"
+
+test "a converter that's being watched can't be attached to, and no trace is replaced"
+    with scenarios {
+  with_converter(() => {
+    _ = start_attach()
+    write_file("trace", "kept")
+    expect waitup("attach /data 42 --record trace")
+      == CommandResult { exit_code: 2, stderr: already_watched }
+    expect read_file("trace") == "kept" and headings().size == 1
+  })
+}
+
+test "it can once its watch is lost, and so can a later process with its pid" with scenarios {
+  with_converter(() => {
+    first = start_attach()
+    match each(0..4) {
+      0 => first.signal(:int)
+      1 => first.signal(:kill)
+      2 => {
+        first.signal(:stop)
+        wait(1m)
+      }
+      else => {
+        first.signal(:stop)
+        show_converter(started: 6000)
+      }
+    }
+
+    wait(1s)
+    _ = start_attach()
+    expect waitup("status 2").exit_code == 3
+  })
+}
+
+test "of several that attach together, one watches" with scenarios {
+  with_converter(() => {
+    watchers = List.filled_by(3, _ => start_command("--watches w attach /data 42"))
+    wait(5s)
+    expect watchers.count(watcher => watcher.stderr() == already_watched) == 2
+    expect watchers.count(watcher => watcher.exit_code() is none) == 1
+  })
+}
