@@ -86,7 +86,7 @@ type Command =
   | attach(folder: cli.File, pid: Pid, AttachOptions)  // watch a converter that's already running
   | replay(trace: cli.FileOrDash)  // watch a made-up or recorded trace
   | history  // list the runs that are remembered
-  | status(number: Int?)  // look in on every watch, or on one
+  | status(number: Int?, StatusOptions)  // look in on every watch, or on one
 
 data RunOptions {
   log: cli.File?,     // where to append the converter's output
@@ -95,6 +95,10 @@ data RunOptions {
 
 data AttachOptions {
   record: cli.File?,  // write a trace of this watch
+}
+
+data StatusOptions {
+  follow: Bool,  // show its reports until it ends
 }
 
 type Pid = Int where it >= 1
@@ -146,6 +150,12 @@ fn Options.replay_choices(self) -> Choices {
   Choices { passes: @passes, name: @name, interval: @every else 1m, history: @history?.path() }
 }
 
+// Returns none to redraw one report.
+fn Options.live_interval(self) -> Duration? {
+  can_redraw = Terminal.is_terminal(:output) and Env.get("TERM") != "dumb"
+  if @every is none and can_redraw { none } else { @every else 1m }
+}
+
 fn Options.live_request(self, folder: Path, log: cli.File?, record: cli.File?) -> live.Request {
   claim if succeeds {
     (if log is some(file) { result.named_outputs.has(file.path()) })
@@ -153,8 +163,7 @@ fn Options.live_request(self, folder: Path, log: cli.File?, record: cli.File?) -
       and (if @history is some(file) { result.named_outputs.has(file.path()) })
   }
 
-  can_redraw = Terminal.is_terminal(:output) and Env.get("TERM") != "dumb"
-  interval: Duration? = if @every is none and can_redraw { none } else { @every else 1m }
+  interval = @live_interval()
   remembered = history_file(@history)
   for file in [log?.path(), record?.path()] {
     if file is some(path) { history.check_apart(remembered, path) }
@@ -199,7 +208,7 @@ fn run(options: Options) -> u8 {
   claim before file_details.append(file) { is_own(file) }
   claim before launch.start(log: file) { is_own(file) }
 
-  if options.command is not :history | :status(_) and options.history is some(file) {
+  if options.command is not :history | :status(_, _) and options.history is some(file) {
     history.check_folder(file)
   }
 
@@ -224,11 +233,16 @@ fn run(options: Options) -> u8 {
       for line in history.load(history_file(options.history)).listing() { Console.print(line) }
       0
     }
-    :status(none) => {
+    :status(none, given) => {
+      if given.follow { fail error.other("name a watch to follow") }
       status.list(watches_folder(options.watches))
       0
     }
-    :status(some(number)) => status.show(watches_folder(options.watches), number)
+    :status(some(number), given) => {
+      watches = watches_folder(options.watches)
+      if not given.follow { return status.show(watches, number) }
+      status.follow(watches, number, options.live_interval())
+    }
   }
 }
 

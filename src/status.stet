@@ -2,10 +2,14 @@
 import error
 import printf
 import system
+import tasks
 import zone
 import ./procfs
 import ./record { Look, Record }
+import ./screen { Screen }
 import ./watches { Entry }
+
+const look_interval = 250ms
 
 pub fn list(folder: Path) {
   records = watches.numbers(folder).filter_map(number => {
@@ -18,8 +22,22 @@ pub fn list(folder: Path) {
 }
 
 // Returns the exit code for how the watch stands.
-pub fn show(folder: Path, number: Int) -> u8 {
-  look = find(folder, number).look()
+pub fn show(folder: Path, number: Int) -> u8 { conclude(find(folder, number).look()) }
+
+// Shows reports for as long as there's a watch, and then does as `show` does. With no `interval`,
+// one report is redrawn in place.
+pub fn follow(folder: Path, number: Int, interval: Duration?) -> u8 {
+  entry = find(folder, number)
+  var screen = Screen.new(interval)
+  loop {
+    look = entry.look()
+    if look.standing() is not :watched { return conclude(look) }
+    screen.update(look.record.sight.at, () => copy look.record.sight.report)
+    _ = tasks.sleep(look_interval)
+  }
+}
+
+fn conclude(look: Look) -> u8 {
   Console.print(describe(look))
   look.standing().exit_code
 }

@@ -67,11 +67,15 @@ test "replays print what they did, and leave a record of how each ended" with sc
     ]
     expect waitup("status") == CommandResult { stdout: records.join("\n") }
     for index, exit_code in [0, 1, 4] {
-      expect waitup("status {index + 1}") == CommandResult { exit_code, stdout: records[index] }
+      for option in ["", " --follow"] {
+        expect waitup("status {index + 1}{option}")
+          == CommandResult { exit_code, stdout: records[index] }
+      }
     }
 
     expect waitup("status 4")
       == CommandResult { exit_code: 2, stderr: "waitup: there's no watch 4\n" }
+    expect waitup("status --follow").exit_code == 2
   })
 }
 
@@ -321,5 +325,78 @@ test "of several that attach together, one watches" with scenarios {
     wait(5s)
     expect watchers.count(watcher => watcher.stderr() == already_watched) == 2
     expect watchers.count(watcher => watcher.exit_code() is none) == 1
+  })
+}
+
+fn start_following(options: Str = "") -> HostProcess {
+  start_command("--watches w status 1 --follow{options}")
+}
+
+test "followers show what a foreground watch does, and then the record" with scenarios {
+  with_converter(() => {
+    watcher = start_command("--watches w attach /data 42 --every 7s")
+    wait(1s)
+    (often, seldom, quitter) =
+      (start_following(" --every 7s"), start_following(), start_following())
+    wait(20s)
+    quitter.signal(each(:int, :kill, :stop))
+    wait(70s)
+    show_converter(state: "Z")
+    for follower in [often, seldom] { expect follower.wait_for_exit(1s) == 4 }
+
+    reports = watcher.stdout().cut_text("conv ended").0
+    expect reports.count("has run for") == 13
+    expect often.stdout() == reports + waitup("status 1").stdout
+    expect seldom.stdout().count("has run for") == 2
+  })
+}
+
+test "a follower ends when the watcher dies or falls silent" with scenarios {
+  with_converter(() => {
+    watcher = start_attach()
+    follower = start_following()
+    wait(5s)
+    if each(true, false) {
+      watcher.signal(:kill)
+    } else {
+      watcher.signal(:stop)
+      expect follower.wait_for_exit(58s) is none
+    }
+
+    expect follower.wait_for_exit(3s) == 4
+    expect follower.stdout().ends_with("isn't being watched.\n{attach_again}")
+  })
+}
+
+test "a follower gets the end of a watch that ten others have overtaken" with scenarios {
+  with_tool(() => {
+    watcher = start_replay()
+    follower = start_following()
+    for _ in 0..10 { _ = waitup("replay bad") }
+
+    follower.signal(:stop)
+    watcher.type_text("\{\"at\":600,\"end\":\"succeeded\"}\n")
+    watcher.close_input()
+    expect watcher.wait_for_exit(1s) == 0
+    _ = waitup("replay bad")
+    expect waitup("status 1").exit_code == 2
+
+    follower.signal(:cont)
+    expect follower.wait_for_exit(1s) == 0
+    expect follower.stdout().ends_with("\n\nWatch 1: a replay\nconv finished after 10m.\n")
+  })
+}
+
+test "however a look is timed, a watch that's ending isn't taken for a lost one" with scenarios {
+  with_tool(() => {
+    watcher = start_replay()
+    watcher.type_text("\{\"at\":600,\"end\":\"failed\"}\n")
+    wait(1s)
+    result = simulate(only: [:slow], () => {
+      watcher.close_input()
+      waitup("status 1 --follow")
+    })
+
+    expect result.exit_code == 1
   })
 }
