@@ -6,5 +6,5 @@ limits src/main.stet
   may read anything
   may edit $--history, $--log, $--record, $--watches, $HOME/.local/state/waitup, $XDG_STATE_HOME/waitup
   may run anything
-  only src/launch may use programs
+  only src/launch, src/background may use programs
   nobody may use ProcessControl

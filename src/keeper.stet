@@ -1,4 +1,5 @@
 // Keeps one watch's record up to date. Trouble with that never ends a watch that's under way.
+import error
 import ./record { Closing, Live, Record, Sight }
 import ./watches { Place }
 
@@ -12,21 +13,20 @@ pub fn Keeper.new(take place: Place?, take live: Live? = none) -> Keeper {
   Keeper { place, live, synced: Clock.monotonic() }
 }
 
-// Returns a place for a record in this folder, or warns that there's none.
-pub fn reserve(folder: Path) -> Place? {
-  watches.reserve(folder) catch e {
-    warn("{e}")
-    none
-  }
-}
-
 pub fn warn(why: LogLine) {
   Log.line("waitup: going on without a record of this watch: {why}")
 }
 
+pub fn refuse(why: LogLine) -> never {
+  fail error.other("a watch in the background needs a record, and can't keep one: {why}")
+}
+
+pub fn Keeper.number(self) -> Int? { @place?.number }
+
 pub fn Keeper.begin(edit self, sight: Sight) {
   place = @place else return
   place.begin(Record { written: Clock.now(), live: @live, sight }) catch e {
+    if @live?.is_background == true { refuse("{e}") }
     warn("{e}")
     @place = none
   }

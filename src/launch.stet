@@ -31,6 +31,7 @@ pub fn start(program: Str, arguments: [Text], log: Path) -> Launched {
     error: :same_as_output,
     group: :new_session,
     passes_inherited_fds: true,
+    settings: [exec.unset("WAITUP_STARTER")],
   }
 
   match exec.start_detached(exec.any_program(program, arguments), options) {

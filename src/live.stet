@@ -6,6 +6,7 @@ import system
 import tasks
 import unix
 import zone
+import ./background
 import ./folder { Folder }
 import ./keeper { Keeper }
 import ./launch { Launched }
@@ -33,13 +34,15 @@ const tick_allowance = 100ms
 const straggler_seconds = 2.0
 
 // `named_outputs` are the log, the trace and the history, where the user chose them. There's no
-// folder of `watches` if the user named none and has no home.
+// folder of `watches` if the user named none and has no home. Only a watch in the background has a
+// `starter`.
 pub data Request {
   folder: Path,
   choices: Choices,
   record: Path?,
   named_outputs: List<Path>,
   watches: Path?,
+  starter: Int?,
 }
 
 // Nothing may be written until this has passed.
@@ -60,9 +63,11 @@ spec fn Request.has_checked(self, file: Path) -> Bool {
 // All that a record needs that could fail, and so is got before a converter is started.
 type Booking { place: Place, input: Text, boot_id: Text? }
 
-// Returns none, with a warning, if no record can be kept.
+// If no record can be kept, a watch in the foreground is warned and gets none.
 fn Request.book(self, inputs: Folder) -> Booking? {
-  {
+  claim if succeeds and @starter is not none { result is not none }
+
+  booking: Booking? = {
     path = @watches else fail error.other("HOME isn't set")
     inputs.check_apart(path)
     Booking {
@@ -72,14 +77,21 @@ fn Request.book(self, inputs: Folder) -> Booking? {
     }
   } catch e {
     if tasks.is_canceled() { fail e }
+    if @starter is not none { keeper.refuse("{e}") }
     keeper.warn("{e}")
     none
   }
+
+  // Measuring the input and waiting for a turn are the slow parts of a start.
+  if @starter is some(pid) { background.check_wanted(pid) }
+  booking
 }
 
-fn keeper_for(take booking: Booking?, root: procfs.Process) -> Keeper {
+fn Request.keeper_for(self, take booking: Booking?, root: procfs.Process) -> Keeper {
   Booking { place, input, boot_id } = take booking else return Keeper.new(none)
-  Keeper.new(place, Live { input, boot_id, converter: root.identity(), begun: Clock.now() })
+  is_background = @starter is not none
+  live = Live { input, boot_id, converter: root.identity(), begun: Clock.now(), is_background }
+  Keeper.new(place, live)
 }
 
 pub fn attach(pid: Int, request: Request) -> u8 {
@@ -106,7 +118,7 @@ pub fn attach(pid: Int, request: Request) -> u8 {
   var recording = Recorder.new(request.record)
   setup = Setup { converter, joined_after: age_of(root).float_seconds(), inputs: inputs.inputs }
   var launched: Launched? = none
-  keeping = keeper_for(booking, root)
+  keeping = request.keeper_for(booking, root)
   is_saved =
     follow(Sampler.new(inputs, root), setup, request, keeping, edit recording, edit launched)
   if is_saved { 0 } else { 2 }
@@ -136,7 +148,7 @@ pub fn run(command: [Text], log: Path, request: Request) -> u8 {
   root = tasks.uncanceled(forever, () => procfs.process(pid))
     else fail error.other("process {pid} runs on, but /proc doesn't show it")
   setup = Setup { converter, inputs: inputs.inputs }
-  keeping = keeper_for(booking, root)
+  keeping = request.keeper_for(booking, root)
   is_saved =
     follow(Sampler.new(inputs, root), setup, request, keeping, edit recording, edit launched)
 
@@ -183,7 +195,12 @@ fn follow(
 
   recording.add(:setup(setup))
   recording.add(:sample(sample))
-  tasks.uncanceled(forever, () => keeping.begin(sight(watch, source)))
+  tasks.uncanceled(forever, () => {
+    keeping.begin(sight(watch, source))
+    if request.starter is not none {
+      background.let_go(keeping.number() else panic("it's refused if it has no record"))
+    }
+  })
 
   var rest = sample_interval, exited_at: F64? = none
   loop {

@@ -8,6 +8,7 @@ import sockets
 import system
 import unix
 import zone
+import ./background
 import ./folder { Folder }
 import ./history
 import ./launch
@@ -20,8 +21,19 @@ import ./watch { Choices, Watch }
 
 // All that this program does to another is to start it detached, and wait for it. So it can't
 // signal or trace a converter, or own it so that it would be killed at an exit.
-claim never uses programs except [exec.start_detached, exec.wait_for_end, Exec.pid]
-claim never uses exec.start_detached except [launch.start]
+// A watch in the background is started in the same way. Its starter reads its output, and it closes
+// its own streams.
+claim never uses programs except [
+  exec.start_detached,
+  exec.wait_for_end,
+  Exec.pid,
+  Exec.stream,
+  Exec.standard_stream,
+  Exec.inherited,
+]
+
+claim never uses exec.start_detached except [launch.start, background.start]
+claim never uses Exec.stream except [background.start]
 
 // These are its only ways to reach a file. Those before `io.read` open none but the time zone's,
 // and `run` has claims on the files that the rest are given. An `io.Folder` follows no link, and
@@ -45,6 +57,7 @@ claim never uses files except [
   io.update,
   file_details.append,
   launch.start,
+  background.start,
   io.Folder.open_to_read,
   io.Folder.open_to_edit,
   io.Folder.subfolder,
@@ -91,10 +104,12 @@ type Command =
 data RunOptions {
   log: cli.File?,     // where to append the converter's output
   record: cli.File?,  // write a trace of this watch
+  background: Bool,   // return at once, and go on watching after a logout
 }
 
 data AttachOptions {
   record: cli.File?,  // write a trace of this watch
+  background: Bool,   // return at once, and go on watching after a logout
 }
 
 data StatusOptions {
@@ -103,6 +118,14 @@ data StatusOptions {
 
 type Pid = Int where it >= 1
 type Interval = Duration where it >= 1s, "has to be 1s or more"
+
+fn Command.is_background(self) -> Bool {
+  match self {
+    :run(_, _, given) => given.background
+    :attach(_, _, given) => given.background
+    :replay(_) | :history | :status(_, _) => false
+  }
+}
 
 fn state_folder() -> Path {
   settings.path("XDG_STATE_HOME/waitup")
@@ -175,6 +198,7 @@ fn Options.live_request(self, folder: Path, log: cli.File?, record: cli.File?) -
     record: record?.path(),
     named_outputs: [log?.path(), record?.path(), @history?.path()].filter_map(file => file),
     watches: watches_folder(@watches) catch _ { none },
+    starter: if @command.is_background() { background.starter() } else { none },
   }
 }
 
@@ -208,6 +232,7 @@ fn run(options: Options) -> u8 {
   claim before file_details.append(file) { is_own(file) }
   claim before launch.start(log: file) { is_own(file) }
 
+  if options.command.is_background() and background.starter() is none { return background.start() }
   if options.command is not :history | :status(_, _) and options.history is some(file) {
     history.check_folder(file)
   }

@@ -12,7 +12,13 @@ import ./wording
 pub type Age = F64 where 0.0 <= it <= 2e10
 
 // What a watch of a real process has, and a replay hasn't. `input` is a full path.
-pub data Live { input: Text, boot_id: Text?, converter: Identity, begun: Moment }
+pub data Live {
+  input: Text,
+  boot_id: Text?,
+  converter: Identity,
+  begun: Moment,
+  is_background: Bool,
+}
 
 // What a watch last saw, `at` seconds after it began. `eldest` is the process to attach to.
 pub data Sight { converter: Text, at: Seconds, age: Age, report: Report, eldest: Identity? = none }

@@ -7,10 +7,11 @@ import ./record { Closing }
 import ./samples { Setup }
 import ./trace
 import ./watch { Choices, Watch }
+import ./watches
 
-// Reads standard input if there's no file, and keeps no record if there's no folder of `watches`.
+// Reads standard input if there's no file, and keeps no record if there's no folder for `records`.
 // Returns what `Watch.finish` does.
-pub fn replay(file: Path?, choices: Choices, watches: Path?) -> Bool {
+pub fn replay(file: Path?, choices: Choices, records: Path?) -> Bool {
   var reader = trace.Reader.new(), setup: Setup? = none, watch: Watch? = none
   var line_number = 0, end = trace.End { at: 0.0, ending: :still_running }
   var input = io.reader_or_stdin(file), keeping = Keeper.new(none)
@@ -38,7 +39,7 @@ pub fn replay(file: Path?, choices: Choices, watches: Path?) -> Bool {
         }
 
         begun = Watch.new(setup else panic("a trace begins with its setup"), sample, choices)
-        if watches is some(folder) { keeping = Keeper.new(keeper.reserve(folder)) }
+        if records is some(folder) { keeping = keeper_in(folder) }
         keeping.begin(begun.sight())
         watch = begun
       }
@@ -50,4 +51,11 @@ pub fn replay(file: Path?, choices: Choices, watches: Path?) -> Bool {
   is_saved = watched.finish(end.at, end.ending)
   keeping.close(watched.sight(), Closing { ending: end.ending, lines: watched.closing_lines })
   is_saved
+}
+
+fn keeper_in(folder: Path) -> Keeper {
+  Keeper.new(watches.reserve(folder) catch e {
+    keeper.warn("{e}")
+    none
+  })
 }
