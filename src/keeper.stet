@@ -38,6 +38,11 @@ pub fn Keeper.update(edit self, sight: fn() -> Sight) {
   @save(Record { written: Clock.now(), live: @live, sight: sight() }, is_durable)
 }
 
+pub fn Keeper.is_told_to_stop(self) -> Bool {
+  place = @place else return false
+  @live?.is_background == true and (place.is_told_to_stop() catch _ { false })
+}
+
 pub fn Keeper.close(edit self, sight: Sight, closing: Closing) {
   @save(Record { written: Clock.now(), live: @live, sight, closing }, is_durable: true)
   @place = none

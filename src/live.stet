@@ -220,7 +220,7 @@ fn follow(
 
     // A converter that exits just before a sample hasn't been waited for yet.
     is_over = sample.processes == 0 and (launched is none or exited_at is not none)
-    if is_over or tasks.is_canceled() { break }
+    if is_over or tasks.is_canceled() or keeping.is_told_to_stop() { break }
   }
 
   has_left_workers = exited_at is some(at) and sample.at - at > straggler_seconds

@@ -100,6 +100,7 @@ type Command =
   | replay(trace: cli.FileOrDash)  // watch a made-up or recorded trace
   | history  // list the runs that are remembered
   | status(number: Int?, StatusOptions)  // look in on every watch, or on one
+  | stop(number: Int)  // end a background watch, and leave its converter running
 
 data RunOptions {
   log: cli.File?,     // where to append the converter's output
@@ -123,7 +124,7 @@ fn Command.is_background(self) -> Bool {
   match self {
     :run(_, _, given) => given.background
     :attach(_, _, given) => given.background
-    :replay(_) | :history | :status(_, _) => false
+    :replay(_) | :history | :status(_, _) | :stop(_) => false
   }
 }
 
@@ -233,7 +234,7 @@ fn run(options: Options) -> u8 {
   claim before launch.start(log: file) { is_own(file) }
 
   if options.command.is_background() and background.starter() is none { return background.start() }
-  if options.command is not :history | :status(_, _) and options.history is some(file) {
+  if options.command is not :history | :status(_, _) | :stop(_) and options.history is some(file) {
     history.check_folder(file)
   }
 
@@ -267,6 +268,10 @@ fn run(options: Options) -> u8 {
       watches = watches_folder(options.watches)
       if not given.follow { return status.show(watches, number) }
       status.follow(watches, number, options.live_interval())
+    }
+    :stop(number) => {
+      status.stop(watches_folder(options.watches), number)
+      0
     }
   }
 }

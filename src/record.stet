@@ -40,6 +40,9 @@ pub table Standing | exit_code: u8 {
 // A record as it was found at `now`, and whether its watcher was alive.
 pub data Look { number: Int, record: Record, has_watcher: Bool, now: Moment }
 
+// A record may seem to come from the future if the clock has been set back.
+pub fn Look.is_silent(self) -> Bool { @now - @record.written >= 1m or @record.written - @now >= 1m }
+
 pub fn Look.standing(self) -> Standing {
   claim (result.exit_code == 0) == (@record.closing?.ending == :succeeded)
   claim (result.exit_code == 1) == (@record.closing?.ending == :failed)
@@ -47,10 +50,8 @@ pub fn Look.standing(self) -> Standing {
   claim (result is :watched)
     == (@has_watcher and @record.closing is none and @now - 1m < @record.written < @now + 1m)
 
-  // A record may seem to come from the future if the clock has been set back.
-  is_silent = @now - @record.written >= 1m or @record.written - @now >= 1m
   match @record.closing?.ending {
-    none => if @has_watcher and not is_silent { :watched } else { :unwatched }
+    none => if @has_watcher and not @is_silent() { :watched } else { :unwatched }
     some(:succeeded) => :succeeded
     some(:failed) => :failed
     some(:ended) => :ended

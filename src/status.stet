@@ -1,4 +1,4 @@
-// Looks in on watches.
+// Looks in on watches, and stops those in the background.
 import error
 import printf
 import system
@@ -35,6 +35,27 @@ pub fn follow(folder: Path, number: Int, interval: Duration?) -> u8 {
     screen.update(look.record.sight.at, () => copy look.record.sight.report)
     _ = tasks.sleep(look_interval)
   }
+}
+
+// Returns once the watch has ended.
+pub fn stop(folder: Path, number: Int) {
+  entry = find(folder, number)
+  var look = entry.look()
+  if look.standing() is not :watched or look.record.live?.is_background != true {
+    fail error.other("watch {number} isn't running in the background")
+  }
+
+  watches.tell_to_stop(folder, number)
+  while look.has_watcher and not look.is_silent() {
+    _ = tasks.sleep(look_interval)
+    look = entry.look()
+  }
+
+  if look.has_watcher and look.record.closing is none {
+    fail error.other("watch {number} has fallen silent. It will stop if it wakes")
+  }
+
+  Console.print(describe(look))
 }
 
 fn conclude(look: Look) -> u8 {

@@ -400,3 +400,30 @@ test "however a look is timed, a watch that's ending isn't taken for a lost one"
     expect result.exit_code == 1
   })
 }
+
+test "only a running background watch can be stopped" with scenarios {
+  with_converter(() => {
+    watcher = start_attach()
+    _ = start_replay()
+    _ = waitup("replay cut")
+    for number in 1..=4 {
+      expect waitup("stop {number}") is CommandResult { exit_code: 2, stdout: "", .. }
+    }
+
+    expect watcher.wait_for_exit(5s) is none and waitup("status 2").exit_code == 3
+  })
+}
+
+test "stopping a watch that never answers gives up once it's silent" with scenarios {
+  with_converter(() => {
+    start_attach().signal(:stop)
+    for file in ["w/1.watch/record.json", "w/1.watch/latest.json"] {
+      saved = read_file(file) else continue
+      write_file(file, saved.replace(`"is_background":false`, `"is_background":true`))
+    }
+
+    stopper = start_command("--watches w stop 1")
+    expect stopper.wait_for_exit(55s) is none and stopper.wait_for_exit(10s) == 2
+    expect stopper.stderr().contains("has fallen silent")
+  })
+}

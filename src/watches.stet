@@ -3,6 +3,7 @@
 //   no process ID has to be trusted.
 // - `record.json`, which survives a power cut. A watch has no number until this is there.
 // - `latest.json`, a newer record that isn't synced, so that a busy disk doesn't hold up sampling.
+// - `stop`, once a watch has been told to stop. A signal could reach the wrong process.
 import error
 import file_trees
 import io
@@ -121,7 +122,7 @@ fn remove(all: io.Folder, number: Int) {
   own = all.subfolder(name_of(number))
   _hold = own.lock(0s) catch io.Error { reason: :busy, .. } { return }  // Someone is looking in.
   for name in own.list_names() {
-    if name is "record.json" | "latest.json" | "lock" or file_trees.is_unfinished(name) {
+    if name is "record.json" | "latest.json" | "lock" | "stop" or file_trees.is_unfinished(name) {
       own.remove(name, durable: false)
     }
   }
@@ -136,6 +137,12 @@ pub fn Place.save(self, record: Record, is_durable: Bool) {
 
   @own.save("record.json", json.encode(record))
   @own.remove("latest.json", durable: false)
+}
+
+pub fn Place.is_told_to_stop(self) -> Bool { @own.exists("stop") }
+
+pub fn tell_to_stop(path: Path, number: Int) {
+  _ = io.Folder.open_to_edit(path).open_to_write("{name_of(number)}/stop", durable: false)
 }
 
 // One watch's folder, as others see it.

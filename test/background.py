@@ -120,6 +120,19 @@ open("finish", "w").close()
 code, output, _ = waitup("status", number, "--follow")
 assert code == 4 and "Whether it succeeded can't be seen" in output, output
 
+# A watch that's stopped ends as at Ctrl-C, and its converter runs on.
+number = start("run", "--record", "trace", "in", *gated("end", "touch ended"))
+pid = re.search(r"process (\d+),", waitup("status", number)[1])[1]
+code, output, _ = waitup("stop", number)
+assert code == 0 and output.endswith(f"/in {pid}\n") and waitup("status", number) == (4, output, "")
+assert "still_running" in open("trace").readlines()[-1]
+assert waitup("stop", number)[0] == 2
+open("end", "w").close()
+for _ in range(200):
+    if not os.path.exists("ended"):
+        time.sleep(0.1)
+assert os.path.exists("ended")
+
 # Watches that start together get a number each, and are all kept while they run.
 words = [PROGRAM, "run", "--background", "--watches", "many", "in", *gated("all", "true")]
 starters = [subprocess.Popen(words, stdout=subprocess.PIPE, text=True) for _ in range(14)]
