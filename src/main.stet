@@ -232,6 +232,13 @@ fn run(options: Options) -> u8 {
   claim before io.save(file) { is_own(file) }
   claim before file_details.append(file) { is_own(file) }
   claim before launch.start(log: file) { is_own(file) }
+  claim before io.Folder.open_to_edit(path) {
+    options.command is :replay(_) | :stop(_) or Folder.check_apart(file: path) returned _
+  }
+
+  claim before io.Folder.open_to_read(path) {
+    any watches_folder returned chosen { chosen == path }
+  }
 
   if options.command.is_background() and background.starter() is none { return background.start() }
   if options.command is not :history | :status(_, _) | :stop(_) and options.history is some(file) {

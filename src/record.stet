@@ -46,9 +46,8 @@ pub fn Look.is_silent(self) -> Bool { @now - @record.written >= 1m or @record.wr
 pub fn Look.standing(self) -> Standing {
   claim (result.exit_code == 0) == (@record.closing?.ending == :succeeded)
   claim (result.exit_code == 1) == (@record.closing?.ending == :failed)
-  claim (result.exit_code == 3) == (result is :watched)
-  claim (result is :watched)
-    == (@has_watcher and @record.closing is none and @now - 1m < @record.written < @now + 1m)
+  claim (result.exit_code == 3)
+    == (@has_watcher and @record.closing is none and -1m < @now - @record.written < 1m)
 
   match @record.closing?.ending {
     none => if @has_watcher and not @is_silent() { :watched } else { :unwatched }
@@ -61,6 +60,8 @@ pub fn Look.standing(self) -> Standing {
 
 // `is_still_there` says whether the process that was last seen is still running.
 pub fn Look.lines(self, local: zone.Zone, is_still_there: Bool) -> List<Text> {
+  claim if @standing() is not :watched { Report.lines never called }
+
   Record { written, live, sight, closing } = @record
   var lines: List<Text> = ["Watch {@number}: {subject(live, local)}"]
   match @standing() {

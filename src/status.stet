@@ -1,5 +1,6 @@
 // Looks in on watches, and stops those in the background.
 import error
+import io
 import printf
 import system
 import tasks
@@ -12,6 +13,8 @@ import ./watches { Entry }
 const look_interval = 250ms
 
 pub fn list(folder: Path) {
+  claim never uses files except [files.read, io.Folder.lock, io.File.lock]
+
   records = watches.numbers(folder).filter_map(number => {
     watches.find(folder, number).map(entry => describe(entry.look())) catch e {
       printf.replace_control_chars("Watch {number}: its record can't be read: {e}")
@@ -22,11 +25,18 @@ pub fn list(folder: Path) {
 }
 
 // Returns the exit code for how the watch stands.
-pub fn show(folder: Path, number: Int) -> u8 { conclude(find(folder, number).look()) }
+pub fn show(folder: Path, number: Int) -> u8 {
+  claim never uses files except [files.read, io.Folder.lock, io.File.lock]
+
+  conclude(find(folder, number).look())
+}
 
 // Shows reports for as long as there's a watch, and then does as `show` does. With no `interval`,
 // one report is redrawn in place.
 pub fn follow(folder: Path, number: Int, interval: Duration?) -> u8 {
+  claim never uses files except [files.read, io.Folder.lock, io.File.lock]
+  claim before Screen.update(_) { last Look.standing returned :watched }
+
   entry = find(folder, number)
   var screen = Screen.new(interval)
   loop {
@@ -59,6 +69,8 @@ pub fn stop(folder: Path, number: Int) {
 }
 
 fn conclude(look: Look) -> u8 {
+  claim if succeeds { result == look.standing().exit_code }
+
   Console.print(describe(look))
   look.standing().exit_code
 }

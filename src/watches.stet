@@ -33,7 +33,8 @@ fn has_record(all: io.Folder, number: Int) -> Bool {
 }
 
 fn is_locked(own: io.Folder) -> Bool {
-  own.open("lock").lock(0s, shared: true) catch io.Error { reason: :busy, .. } { return true }
+  file = own.open("lock")
+  file.lock(0s, shared: true) catch io.Error { reason: :busy, .. } { return true }
   false
 }
 
@@ -110,6 +111,12 @@ pub fn Place.begin(self, record: Record) {
 
 // Records are only removed as a watch begins. Until then, those that aren't kept aren't shown.
 fn remove_old(all: io.Folder) {
+  claim before remove(_, number) {
+    any recorded_in returned recorded {
+      every watch in recorded { not (watch.is_running and watch.number == number) }
+    }
+  }
+
   staying = kept(recorded_in(all))
   for number in numbers_in(all) {
     if not staying.has(number) { remove(all, number) }
@@ -167,6 +174,8 @@ pub fn Entry.has_watcher(self) -> Bool { is_locked(@own) }
 
 // The order matters. Once the watcher is seen to be gone, its record is complete.
 pub fn Entry.look(self) -> Look {
+  claim if succeeds and result.has_watcher { io.File.lock failed _ }
+
   has_watcher = @has_watcher()
   latest = @read("latest.json") catch _ { none }  // A power cut may have left it empty.
   synced = @read("record.json")
