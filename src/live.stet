@@ -112,7 +112,7 @@ pub fn attach(pid: Int, request: Request) -> u8 {
   // Once this is booked no other watch can begin, so two can't both find the converter free.
   booking = request.book(inputs)
   if request.watches is some(path) and status.watching(path, root.identity()) is some(number) {
-    fail error.other("process {pid} is already being watched. To look in: waitup status {number}")
+    fail error.other("watch {number} is already watching process {pid}")
   }
 
   var recording = Recorder.new(request.record)

@@ -284,7 +284,7 @@ test "a watch goes on through a spell when its record can't be written" with sce
   })
 }
 
-const already_watched = "waitup: process 42 is already being watched. To look in: waitup status 1\n"
+const already_watched = "waitup: watch 1 is already watching process 42\n"
 
 test "a converter that's being watched can't be attached to, and no trace is replaced"
     with scenarios {

@@ -111,7 +111,7 @@ assert waitup("status", number, "--follow")[0] == 0 and ours.recv(100) == b"hell
 number = start("run", "in", *gated("finish", "true"))
 pid = re.search(r"process (\d+),", waitup("status", number)[1])[1]
 refusal = waitup("attach", "--background", "in", pid)
-assert refusal[0] == 2 and f"status {number}" in refusal[2], refusal
+assert refusal[0] == 2 and f"watch {number} " in refusal[2], refusal
 os.kill(watcher_of(number), signal.SIGKILL)
 code, output, _ = waitup("status", number, "--follow")
 assert code == 4 and output.endswith(f"waitup attach {os.path.realpath('in')} {pid}\n"), output
