@@ -99,6 +99,7 @@ test "a watch that's lost in a power cut isn't being watched" with scenarios {
     _ = start_replay()
     power_loss()
     if each(true, false) { write_file("w/1.watch/latest.json", "") }
+    if each(true, false) { remove_file("w/1.watch/lock") }
     lost = waitup("status 1")
     expect lost.exit_code == 4 and lost.stdout.ends_with("and isn't being watched.\n")
   })
@@ -177,6 +178,7 @@ test "a replay that can't keep a record warns, and goes on" with scenarios {
 
 test "whatever fails, watches that start together get a record each, with a true outcome"
     with scenarios {
+  set_time_limit(120s)
   with_tool(() => {
     traces: List<Text> = ["good", "bad", "cut"]
     results = simulate(() => tasks.map(traces, file => waitup("replay {file}")))

@@ -32,8 +32,9 @@ fn has_record(all: io.Folder, number: Int) -> Bool {
   all.exists("{name_of(number)}/record.json") catch _ { true }
 }
 
+// A power cut may take the file away, along with the watcher.
 fn is_locked(own: io.Folder) -> Bool {
-  file = own.open("lock")
+  file = own.open("lock") catch io.Error { reason: :missing, .. } { return false }
   file.lock(0s, shared: true) catch io.Error { reason: :busy, .. } { return true }
   false
 }
