@@ -9,6 +9,7 @@ how many passes a converter makes. It runs on Linux, as the converter's user or 
     waitup run recordings/ sonarconv recordings/    # start a converter, and watch it
     waitup attach recordings/ 4242                  # watch one that's already running
     waitup history                                  # list the runs that are remembered
+    waitup status                                   # look in on watches, running or ended
 
 A report looks like this:
 
@@ -32,6 +33,8 @@ With `run`, options go before the folder:
 | `--log FILE` | where `run` appends the converter's output |
 | `--record FILE` | write the watch down as a trace |
 | `--history FILE` | in place of history.json in ~/.local/state/waitup, or in $XDG_STATE_HOME/waitup |
+| `--background` | return once the watch is under way, and go on watching after a logout |
+| `--watches DIR` | where watches keep their records, in place of watches/ beside the default history |
 
 A converter is known by the file name of its program, or of its script under an interpreter, whatever
 its options. It's found behind env, flock, ionice, mpiexec, mpirun, nice, nohup, setsid, stdbuf, sudo,
@@ -39,6 +42,38 @@ taskset, time and timeout, with their everyday options. Other launchers need `--
 converters share a history. `--name` also keeps runs apart if an option changes the number of passes.
 
 `run` exits with the converter's code. waitup's own failures exit with 2.
+
+## Overnight
+    waitup run --background recordings/ sonarconv recordings/    # or attach --background
+    waitup status 4                    # the number is printed as the watch begins
+    waitup status 4 --follow; alarm    # show its reports until it ends
+    waitup stop 4                      # end the watch, and leave the converter running
+
+Every live watch, in the foreground too, gets the next number and keeps a record. Records are kept of
+the running watches, and of the ten others that began last. In the morning, one looks like this:
+
+    Watch 4: /data/season, process 4242, begun 7 Jan 22:10
+    sonarconv failed after 7h 20m.
+    Its exit code was 3. Its output is in conv.log
+    It ended on 8 Jan 05:30.
+
+| `status N` exits with | when the record gives |
+|-|-|
+| 0 or 1 | the closing lines of a success or of a failure |
+| 3 | the latest report of a conversion that's being watched |
+| 4 | an end with no exit status, as after `attach`, or when the converter was last seen |
+| 2 | nothing, since there's no such watch or its record is damaged |
+
+A converter is only "last seen" if its watch was quit, stopped, killed or lost in a reboot, or has been
+silent for a minute. Then you can attach to it again, which is refused while it's being watched. If no
+record can be kept, `--background` is refused, and a foreground watch warns and goes on. The folder of
+records can't be within the input. If you name one, name it to `status` and `stop` too.
+
+- A machine that kills all of a user's processes at logout, as systemd can be set to, ends the watch and
+  the converter alike.
+- Silence is judged by the date. So a follower can end with 4 if the machine sleeps or its clock is set.
+- A background watch's later warnings, such as that its trace has stopped, aren't shown anywhere. If its
+  run can't be remembered, the record says so.
 
 ## How it estimates
 - Offsets are sampled four times a second. Going back counts as a new pass only once the converter
@@ -65,6 +100,10 @@ converters share a history. `--name` also keeps runs apart if an option changes 
 The ranges are rules of thumb. A converter that changes its pace can finish outside them, and so
 can one that reads some files again, always skips some, or has workers that wait for a slow one at
 each file. A rough figure counts all that the converter reads, so it can fall once offsets are followed.
+
+Before an attach, a kind of file is taken as read whole or not at all. So a kind that's larger than the
+converter's whole count raises no doubt, and a run that had read only part of such a kind, as one that
+resumed may have, can be remembered with too many passes.
 
 With split files:
 - After an attach, nobody knows where each worker began in the open file. File then shows only what
@@ -97,8 +136,8 @@ Run this twice. The second time, it knows the converter.
 
     waitup replay examples/two-passes.jsonl --every 1h --history demo.json
 
-A replay has no history unless you name one. A trace has a JSON object on each line, and `#` begins
-a comment line. Times are seconds since the watch began.
+A replay has no history unless you name one, and keeps no record without `--watches`. A trace has a
+JSON object on each line, and `#` begins a comment line. Times are seconds since the watch began.
 
     {"converter": "sonarconv", "inputs": [{"name": "a.raw", "size": 9000}], "joined_after": 3600}
     {"at": 0, "open": [{"pid": 7, "fd": 3, "file": "a.raw", "offset": 500}], "read": 9500}
@@ -112,11 +151,13 @@ The numbers are those of the rules in NOTES.md. Proofs about results are for cal
 
 **The conversion is left alone (1, 2)**
 - Proved: All that waitup does to another process is to start it detached, in its own session with
-  its output in a file, and to wait for it. It sends no signal.
-- Proved: `run` and `attach` open no file but /proc's accounts of processes, the time zone, and
-  waitup's log, trace and history. If you name one of those three, it's first found to be outside the
-  input folder, and no input under another name. That's checked once, as the watch begins, and isn't
-  checked of the default log and history.
+  its output in a file, and to wait for it. For `--background` it starts one more in that way, but
+  reads its output. It sends no signal, even for `stop`.
+- Proved: `run` and `attach` open no file but /proc's accounts of processes and its boot ID, the time
+  zone, waitup's log, trace and history, and what's in the folder of records. If you name a log, a trace
+  or a history, it's first found to be outside the input folder, and no input under another name. So is
+  the folder of records, before it's opened to write. That's checked once, as the watch begins, and
+  isn't checked of the default log and history.
 - Only tested: That a conversion gives the same result after its watcher is interrupted, hung up on
   or killed, and that a link to a missing file is refused.
 
@@ -185,6 +226,19 @@ The numbers are those of the rules in NOTES.md. Proofs about results are for cal
   worked out for its workers, and the work that's counted for it is that sum.
 - Only tested: That judgment, the sum itself, its passes, and the figures in reports, on made-up
   converters of 2 to 20 workers.
+
+**Records (11 to 14)**
+- Proved: `status` and its followers only show a report if the record isn't closed, it was written within
+  a minute, and the watcher was found alive. That's only found if an attempt on its lock has failed.
+- Proved: A record stands as a success or a failure, and exits with 0 or 1, just if it was closed as one.
+  A live watch closes it with the ending that it found, which is only a success after an exit code of 0.
+- Proved: `status` changes no file, and does nothing to one but read and lock it.
+- Proved: A new number is one more than the highest that was found in the folder. A record isn't removed
+  if its watch was found running.
+- Only tested: That the lock tells a live watcher, that a record reads back as it was written, and that
+  a look's locks never get in a watch's way. Also that watches which start together take turns, which ten
+  records are kept, telling a converter from a later process with its ID, `stop`, and that a background
+  watch outlives a logout, holds nothing of yours and learns as usual.
 
 Reading /proc, following workers, noticing how a converter ends, and the wording of reports are only
 tested.
