@@ -1,13 +1,7 @@
 # Notes
 
 ## Open questions about the spec
-- **What if the input folder holds the default folder of records,** as a home folder would? The default
-  log and history are used even then, but records change every second, so they aren't written there.
-  That's taken as a record that can't be kept: a foreground watch warns and goes on, and `--background`
-  is refused until `--watches` names another folder.
-- **Does the converter of a background watch get the descriptors above 2 that I passed,** such as `3>out`
-  or `<(list)`? It does, as in the foreground, since it may need them (rule 1). The watch closes its own
-  copies, but a pipe that I pass in this way stays open for as long as the converter keeps it.
+None.
 
 ## Rules that must always hold
 1. Watching never disturbs my conversion: it gets no signal, and my recordings aren't read or changed.
@@ -34,7 +28,11 @@
 12. Looking in, or quitting a look, never changes a watch or what it learns.
 13. A watch's number is never shared or reused, and a running watch's record is never removed.
 14. A background watch outlives my logout, and holds none of my terminals or pipes open. It sees and
-    learns what a foreground watch would.
+    learns what a foreground watch would. Its converter keeps any descriptors above 2 that I pass it, as
+    in the foreground.
+15. Records are never written in the input, even if it holds their default folder.
+16. `--brief` changes only what's printed, and never what's learned or kept, or an exit code.
+17. A brief line's figures are those of the full report at that moment.
 
 ## Other rules
 - A converter's last five completed runs are kept. If they differ in passes, the range covers all
@@ -123,3 +121,9 @@
 - If a record stops being writable, the watch goes on and keeps trying, and meanwhile it's silent. After a
   power cut, the time that a converter was last seen may be up to 10 minutes early.
 - If `--background` is interrupted while it measures the input, nothing is started.
+- A brief line only says "done" if the full report has a finishing time. Otherwise it says in a few words
+  why there's none, with the end of this pass if that's known. It has a percentage if the report has one.
+- For rule 5, a brief line ends with "(offsets reveal nothing)" whenever they do. Other notes are left out.
+- On a terminal that's too narrow for it, a brief line that's redrawn is wrapped, so no figure is cut off.
+- `status --brief` lists a damaged record as `2: its record can't be read`, and `status 2 --brief` refuses
+  it as `status 2` does. `history` and `stop` refuse `--brief`.
