@@ -14,6 +14,7 @@ pub const label_width = 8
 pub data Row { label: Text, text: Text }
 
 // `topic` changes when the forecast changes in kind, and not just in its figures.
+// brief.stet reads a report's words and topic, in old records too, so reword them with care.
 pub data Report { title: Text, rows: List<Row>, topic: Text }
 pub Report is Json
 

@@ -1,0 +1,47 @@
+// Puts a report on one line. It's cut from the full report's own words, so its figures are the
+// same, and any record can be shown this way, even one that an older waitup is still keeping.
+import printf
+import ./report { Report }
+
+// What follows a range: its times of day, or the next sentence.
+const range_ends = ascii_set(",.")
+
+pub fn line(full: Report) -> Text {
+  (name, age) = full.title.cut_last_text(" has run for ")
+  share = if percentage(full) is some(read) { "{read}% read, " } else { "" }
+  caveat = if is_blind(full) { " (offsets reveal nothing)" } else { "" }
+  words = "{name} after {(age else "").cut(',').0}: {share}{outlook(full)}"
+  printf.replace_control_chars(words) + caveat
+}
+
+fn row(full: Report, label: Str) -> Str? {
+  (try full.rows.first_where(row => row.label == label)).text
+}
+
+fn percentage(full: Report) -> Str? { (try (try row(full, "Read")).cut_text("] ").1).cut('%').0 }
+
+fn is_blind(full: Report) -> Bool {
+  full.rows.any(row => row.label == "Note" and row.text.starts_with("Offsets reveal nothing"))
+}
+
+fn outlook(full: Report) -> Text {
+  finish = row(full, "Finish") else ""
+  match full.topic {
+    "finish" => "done {finish.cut_in(range_ends).0}"
+    "by size" => "done {finish.cut_in(range_ends).0}, going by earlier runs"
+    "pass" if clause_after(finish, "This pass ends ") is some(range) =>
+      "finish unknown, this pass ends {range}"
+    "pass" if clause_after(finish, "through the folder ") is some(range) =>
+      "finish unknown, through the folder {range}"
+    "between" => "finish unknown, another pass may follow"
+    "closing" => "finish unknown, the rest can't be seen"
+    "overdue" => "finish unknown, taking longer than earlier runs"
+    "stalled" if clause_after(finish, "progress for ") is some(quiet) =>
+      "finish unknown, no progress for {quiet}"
+    else => "no progress to measure yet"
+  }
+}
+
+fn clause_after(text: Str, opening: Str) -> Str? {
+  (try text.cut_text(opening).1).cut_in(range_ends).0
+}
