@@ -85,6 +85,7 @@ data Options {
   passes: Passes?,     // how many passes the converter makes, if you know
   name: Text?,         // what to remember it as, in place of its program's name
   every: Interval?,    // print a report this often (1m by default, but a terminal's is redrawn)
+  brief: Bool,         // print each report on one line
   history: cli.File?,  // where runs are remembered (a replay otherwise has no history)
   watches: cli.File?,  // where watches keep their records (a replay otherwise has none)
   command: Command,
@@ -171,7 +172,13 @@ fn command_words(words: [Text]) -> List<Text> {
 }
 
 fn Options.replay_choices(self) -> Choices {
-  Choices { passes: @passes, name: @name, interval: @every else 1m, history: @history?.path() }
+  Choices {
+    passes: @passes,
+    name: @name,
+    interval: @every else 1m,
+    is_brief: @brief,
+    history: @history?.path(),
+  }
 }
 
 // Returns none to redraw one report.
@@ -195,7 +202,13 @@ fn Options.live_request(self, folder: Path, log: cli.File?, record: cli.File?) -
 
   live.Request {
     folder,
-    choices: Choices { passes: @passes, name: @name, interval, history: remembered },
+    choices: Choices {
+      passes: @passes,
+      name: @name,
+      interval,
+      is_brief: @brief,
+      history: remembered,
+    },
     record: record?.path(),
     named_outputs: [log?.path(), record?.path(), @history?.path()].filter_map(file => file),
     watches: watches_folder(@watches) catch _ { none },
@@ -238,6 +251,10 @@ fn run(options: Options) -> u8 {
 
   claim before io.Folder.open_to_read(path) {
     any watches_folder returned chosen { chosen == path }
+  }
+
+  if options.brief and options.command is :history | :status(_, _) | :stop(_) {
+    fail error.other("--brief is for run, attach and replay")
   }
 
   if options.command.is_background() and background.starter() is none { return background.start() }

@@ -2,7 +2,7 @@
 import file_details
 import server/scenarios {
   CommandResult, check_all_or_nothing, check_concurrent, main_host, power_loss, read_file,
-  run_command, write_file,
+  remove_file, run_command, write_file,
 }
 import tasks
 import ./made_up { Converter }
@@ -415,5 +415,96 @@ test "bytes that two workers read side by side count once" with scenarios {
       Remembered: 1 pass over 2.0 GB in 8m 20s.
 
       """
+  })
+}
+
+// Reads two files of 60 MB twice at 2 MB a second, until it ends in this way.
+fn steady_trace(seconds: Int, ending: Ending) -> Text {
+  inputs = ["a.raw", "b.raw"].map(name => Input { name, size: 60 * megabyte })
+  quarters =
+    List.filled_by(16, index => index) + List.filled_by(seconds - 4, index => 16 + 4 * index)
+  seen = quarters.map(quarter => Sample {
+    at: F64(quarter) / 4.0,
+    handles: [
+      Handle { fd: 3, file: inputs[quarter / 120 % 2].name, offset: quarter % 120 * megabyte / 2 },
+    ],
+  })
+
+  lines_of(Setup { converter: "conv", inputs }, seen, End { at: F64(seconds), ending })
+}
+
+fn replay_briefly(options: Str, input: Str) -> CommandResult {
+  run_command("replay - --brief {options} --history h.json --watches w", input: input)
+}
+
+test "brief reports take a line each, and the closing lines are as ever" with scenarios {
+  with_tool(() => {
+    first = "conv after 3s: 2% read, done in 1m 30s to 2m 30s\n"
+    later = "conv after 43s: 35% read, done in 1m to 1m 40s\n"
+    expect replay_briefly("--passes 2 --every 38s", steady_trace(120, :succeeded))
+      == CommandResult {
+        stdout: "{first}conv after 41s: 34% read, done in 1m to 1m 40s\n"
+          + "conv after 1m 19s: 65% read, done in 34s to 47s\n"
+          + "conv after 1m 57s: 97% read, done within 4s\n"
+          + "conv finished after 2m.\nRemembered: 2 passes over 120.0 MB in 2m.\n",
+      }
+
+    expect replay_briefly("--every 40s", steady_trace(80, :failed))
+      == CommandResult { stdout: "{first}{later}conv failed after 1m 20s.\n" }
+    expect replay_briefly("--every 20s", steady_trace(50, :still_running)) == CommandResult {
+      stdout: "{first}conv after 23s: 19% read, done in 1m 10s to 2m\n"
+        + "{later}conv is still running after 50s.\n",
+    }
+  })
+}
+
+test "commands that give no reports refuse --brief" with scenarios {
+  with_tool(() => {
+    result = run_command("{each("history --history h", "stop 1 --watches w")} --brief")
+    expect result.exit_code == 2 and result.stderr.contains("--brief is for")
+  })
+}
+
+type Files = Int where 1 <= it <= 3
+type FileSeconds = Int where 1 <= it <= 30
+type Paces = List<FileSeconds> where 1 <= it.size <= 3
+
+// Replays with this history and no records. Also returns the history and the record that it leaves,
+// apart from the time when that was written.
+fn replay_afresh(options: Str, input: Str, history: Str) -> (CommandResult, (Text?, Text)) {
+  write_file("h", history)
+  for file in ["w/watches.last", "w/1.watch/record.json"] { remove_file(file) }
+  result = run_command("replay - --history h --watches w {options}", input: input)
+  saved = read_file("w/1.watch/record.json") else panic("it was saved")
+  (result, (read_file("h"), saved.cut_text(`"sight":`).1 else panic("it's a record")))
+}
+
+test "--brief changes the form of each report, and nothing else" (
+  files: Files,
+  paces: Paces,
+  shows_offsets: Bool,
+  ending: Ending,
+  every_seconds: FileSeconds,
+  has_damaged_history: Bool,
+) with scenarios {
+  with_tool(() => {
+    seconds_per_file = paces.map(pace => Size(pace))
+    input = trace_of(Converter { files, seconds_per_file, shows_offsets }, ending)
+    history = if has_damaged_history { "oops" } else { "\{}" }
+    (full, full_kept) = replay_afresh("--every {every_seconds}s", input, history)
+    (short, short_kept) = replay_afresh("--every {every_seconds}s --brief", input, history)
+    expect short_kept == full_kept
+    expect short.exit_code == full.exit_code and short.stderr == full.stderr
+
+    // There's a line for each report, at the same age, and the closing lines are the same.
+    titles = full.stdout.lines().filter(line => not line.is_empty() and not line.starts_with(" "))
+    expect short.stdout.lines().size == titles.size
+    for index, line in short.stdout.lines() {
+      if titles[index].strip_prefix("sonarconv has run for ") is some(age) {
+        expect line.starts_with("sonarconv after {age}: ")
+      } else {
+        expect line == titles[index]
+      }
+    }
   })
 }

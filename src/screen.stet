@@ -2,6 +2,7 @@
 // and whenever the forecast changes in kind.
 import unicode
 import unix
+import ./brief
 import ./report { Report, label_width }
 
 // Until then there's nothing to say, and offsets would seem not to move.
@@ -12,14 +13,15 @@ const min_gap_seconds = 10.0
 
 pub type Screen {
   interval: F64?,  // none to redraw
+  is_brief: Bool,
   lines_drawn: Size = 0,
   next_look: F64 = first_report_seconds,
   last_printed: (F64, Text)? = none,    // when, and on what topic
   pub readonly latest: Report? = none,  // whether or not it was printed
 }
 
-pub fn Screen.new(interval: Duration?) -> Screen {
-  Screen { interval: interval.map(time => time.float_seconds()) }
+pub fn Screen.new(interval: Duration?, is_brief: Bool) -> Screen {
+  Screen { interval: interval.map(time => time.float_seconds()), is_brief }
 }
 
 // Calls `describe` at most once a second.
@@ -40,13 +42,14 @@ fn Screen.show(edit self, now: F64, latest: Report) {
   }
 
   @last_printed = (now.floor(), latest.topic)
+  if @is_brief { return Console.print(brief.line(latest)) }
   for line in latest.lines() { Console.print(line) }
   Console.print("")
 }
 
 fn Screen.redraw(edit self, latest: Report) {
   columns = if Terminal.size(:output) is :ok(width, _) and width > 0 { width } else { 80 }
-  lines = fit(latest, columns)
+  lines = if @is_brief { wrap(brief.line(latest), columns - 1) } else { fit(latest, columns) }
   erase = if @lines_drawn > 0 { "\r\u{1b}[{@lines_drawn}A\u{1b}[J" } else { "" }
   Console.print(erase + lines.join("\n"))
   @lines_drawn = lines.size

@@ -38,7 +38,7 @@ pub fn follow(folder: Path, number: Int, interval: Duration?) -> u8 {
   claim before Screen.update(_) { last Look.standing returned :watched }
 
   entry = find(folder, number)
-  var screen = Screen.new(interval)
+  var screen = Screen.new(interval, is_brief: false)
   loop {
     look = entry.look()
     if look.standing() is not :watched { return conclude(look) }

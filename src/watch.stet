@@ -13,7 +13,13 @@ import ./wording { WallClock }
 
 // What the user chose. With no `history`, earlier runs aren't used and this one isn't remembered.
 // With no `interval`, one report is redrawn in place.
-pub data Choices { passes: Passes?, name: Text?, interval: Duration?, history: Path? }
+pub data Choices {
+  passes: Passes?,
+  name: Text?,
+  interval: Duration?,
+  is_brief: Bool,
+  history: Path?,
+}
 
 pub type Watch {
   converter: Text,
@@ -32,7 +38,7 @@ pub fn Watch.new(setup: Setup, first: Sample, choices: Choices) -> Watch {
     converter,
     gauge: Gauge.new(setup, first),
     known: Knowledge { told: choices.passes, runs: recall(choices.history, converter) },
-    screen: Screen.new(choices.interval),
+    screen: Screen.new(choices.interval, choices.is_brief),
     history: choices.history,
   }
 }
