@@ -253,8 +253,8 @@ fn run(options: Options) -> u8 {
     any watches_folder returned chosen { chosen == path }
   }
 
-  if options.brief and options.command is :history | :status(_, _) | :stop(_) {
-    fail error.other("--brief is for run, attach and replay")
+  if options.brief and options.command is :history | :stop(_) {
+    fail error.other("--brief is for run, attach, replay and status")
   }
 
   if options.command.is_background() and background.starter() is none { return background.start() }
@@ -285,13 +285,13 @@ fn run(options: Options) -> u8 {
     }
     :status(none, given) => {
       if given.follow { fail error.other("name a watch to follow") }
-      status.list(watches_folder(options.watches))
+      status.list(watches_folder(options.watches), options.brief)
       0
     }
     :status(some(number), given) => {
       watches = watches_folder(options.watches)
-      if not given.follow { return status.show(watches, number) }
-      status.follow(watches, number, options.live_interval())
+      if not given.follow { return status.show(watches, number, options.brief) }
+      status.follow(watches, number, options.live_interval(), options.brief)
     }
     :stop(number) => {
       status.stop(watches_folder(options.watches), number)

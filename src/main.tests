@@ -437,7 +437,7 @@ fn replay_briefly(options: Str, input: Str) -> CommandResult {
   run_command("replay - --brief {options} --history h.json --watches w", input: input)
 }
 
-test "brief reports take a line each, and the closing lines are as ever" with scenarios {
+test "brief reports take a line each, and so do the records that they leave" with scenarios {
   with_tool(() => {
     first = "conv after 3s: 2% read, done in 1m 30s to 2m 30s\n"
     later = "conv after 43s: 35% read, done in 1m to 1m 40s\n"
@@ -455,6 +455,20 @@ test "brief reports take a line each, and the closing lines are as ever" with sc
       stdout: "{first}conv after 23s: 19% read, done in 1m 10s to 2m\n"
         + "{later}conv is still running after 50s.\n",
     }
+
+    failed = "2: conv failed after 1m 20s.\n"
+    lost = "3: conv was last seen running after 50s, and isn't being watched.\n"
+    expect run_command("status --brief --watches w")
+      == CommandResult { stdout: "1: conv finished after 2m.\n{failed}{lost}" }
+    expect run_command("status 2 --brief --watches w")
+      == CommandResult { exit_code: 1, stdout: failed }
+    expect run_command("status 3 --follow --brief --watches w")
+      == CommandResult { exit_code: 4, stdout: lost }
+    expect run_command("status 1 --watches w") == CommandResult {
+      stdout: "Watch 1: a replay\nconv finished after 2m.\nRemembered: 2 passes over 120.0 MB in 2m.\n",
+    }
+
+    expect run_command("status --brief --watches none") == CommandResult { stdout: "No watches.\n" }
   })
 }
 

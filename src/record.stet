@@ -3,6 +3,7 @@ import json { Json }
 import printf
 import shlex
 import zone
+import ./brief
 import ./procfs { Identity }
 import ./report { Report }
 import ./samples { Ending, Seconds }
@@ -71,9 +72,7 @@ pub fn Look.lines(self, local: zone.Zone, is_still_there: Bool) -> List<Text> {
       if live is not none { lines.push("It ended on {date_and_time(written, local)}.") }
     }
     :unwatched => {
-      name = printf.replace_control_chars(sight.converter)
-      age = wording.seconds(sight.age)
-      lines.push("{name} was last seen running after {age}, and isn't being watched.")
+      lines.push(last_seen(sight))
       if is_still_there and live is some(watch) and sight.eldest is some(process) {
         lines.push(how_to_attach(watch.input, process.pid))
       }
@@ -81,6 +80,27 @@ pub fn Look.lines(self, local: zone.Zone, is_still_there: Bool) -> List<Text> {
   }
 
   lines
+}
+
+pub fn Look.brief_line(self) -> Text {
+  claim if @standing() is not :watched { brief.line never called }
+
+  words = match @standing() {
+    :watched => brief.line(@record.sight.report)
+    :succeeded | :failed | :ended => {
+      // What a watch said at once may be several lines.
+      closing = (@record.closing?.lines else panic("it's over")).join("\n")
+      copy closing.cut('\n').0
+    }
+    :unwatched => last_seen(@record.sight)
+  }
+
+  "{@number}: {words}"
+}
+
+fn last_seen(sight: Sight) -> Text {
+  name = printf.replace_control_chars(sight.converter)
+  "{name} was last seen running after {wording.seconds(sight.age)}, and isn't being watched."
 }
 
 fn subject(live: Live?, local: zone.Zone) -> Text {

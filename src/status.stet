@@ -12,36 +12,38 @@ import ./watches { Entry }
 
 const look_interval = 250ms
 
-pub fn list(folder: Path) {
+pub fn list(folder: Path, is_brief: Bool) {
   claim never uses files except [files.read, io.Folder.lock, io.File.lock]
 
   records = watches.numbers(folder).filter_map(number => {
-    watches.find(folder, number).map(entry => describe(entry.look())) catch e {
-      printf.replace_control_chars("Watch {number}: its record can't be read: {e}")
+    watches.find(folder, number).map(entry => describe(entry.look(), is_brief)) catch e {
+      heading = if is_brief { "{number}" } else { "Watch {number}" }
+      printf.replace_control_chars("{heading}: its record can't be read: {e}")
     }
   })
 
-  Console.print(if records.is_empty() { "No watches." } else { records.join("\n\n") })
+  separator = if is_brief { "\n" } else { "\n\n" }
+  Console.print(if records.is_empty() { "No watches." } else { records.join(separator) })
 }
 
 // Returns the exit code for how the watch stands.
-pub fn show(folder: Path, number: Int) -> u8 {
+pub fn show(folder: Path, number: Int, is_brief: Bool) -> u8 {
   claim never uses files except [files.read, io.Folder.lock, io.File.lock]
 
-  conclude(find(folder, number).look())
+  conclude(find(folder, number).look(), is_brief)
 }
 
 // Shows reports for as long as there's a watch, and then does as `show` does. With no `interval`,
 // one report is redrawn in place.
-pub fn follow(folder: Path, number: Int, interval: Duration?) -> u8 {
+pub fn follow(folder: Path, number: Int, interval: Duration?, is_brief: Bool) -> u8 {
   claim never uses files except [files.read, io.Folder.lock, io.File.lock]
   claim before Screen.update(_) { last Look.standing returned :watched }
 
   entry = find(folder, number)
-  var screen = Screen.new(interval, is_brief: false)
+  var screen = Screen.new(interval, is_brief)
   loop {
     look = entry.look()
-    if look.standing() is not :watched { return conclude(look) }
+    if look.standing() is not :watched { return conclude(look, is_brief) }
     screen.update(look.record.sight.at, () => copy look.record.sight.report)
     _ = tasks.sleep(look_interval)
   }
@@ -65,13 +67,13 @@ pub fn stop(folder: Path, number: Int) {
     fail error.other("watch {number} has fallen silent. It will stop if it wakes")
   }
 
-  Console.print(describe(look))
+  Console.print(describe(look, is_brief: false))
 }
 
-fn conclude(look: Look) -> u8 {
+fn conclude(look: Look, is_brief: Bool) -> u8 {
   claim if succeeds { result == look.standing().exit_code }
 
-  Console.print(describe(look))
+  Console.print(describe(look, is_brief))
   look.standing().exit_code
 }
 
@@ -91,7 +93,8 @@ pub fn watching(folder: Path, process: procfs.Identity) -> Int? {
   })
 }
 
-fn describe(look: Look) -> Text {
+fn describe(look: Look, is_brief: Bool) -> Text {
+  if is_brief { return look.brief_line() }
   local = zone.local(system.time_zone()) catch _ { zone.Zone.new_utc() }
   look.lines(local, is_still_there(look.record)).join("\n")
 }

@@ -429,3 +429,98 @@ test "stopping a watch that never answers gives up once it's silent" with scenar
     expect stopper.stderr().contains("has fallen silent")
   })
 }
+
+test "a brief listing has one line for each record, however it stands" with scenarios {
+  with_converter(() => {
+    watcher = start_attach()
+    wait(2.6s)
+    watcher.signal(:stop)  // So that its report stays as it is.
+    _ = start_replay()
+    for end in ["succeeded", "ended", "failed"] {
+      lines = [trace_lines(0)[0], `{"at":0}`, "\{\"at\":5,\"end\":\"{end}\"}"]
+      _ = run_command("--watches w replay - --history h", input: lines.join("\n"))
+    }
+
+    write_file("w/5.watch/record.json", "oops\n")
+    start_replay().signal(:kill)
+    result = waitup("status --brief")
+    expect result.exit_code == 0
+    [first, second, third, fourth, damaged, sixth] =
+      result.stdout.lines() else panic("there are six")
+    expect first == "1: conv after 1m 03s: no progress to measure yet (offsets reveal nothing)"
+    expect second
+      == "2: conv after 5m: 50% read, finish unknown, this pass ends in 1m 10s to 6m 20s"
+    expect third == "3: conv finished after 5s."
+    expect fourth == "4: conv ended after 5s. Whether it succeeded can't be seen from here."
+    expect damaged.starts_with("5: its record can't be read: ")
+    expect sixth == "6: conv was last seen running after 5m, and isn't being watched."
+
+    for number in 1..=7 {
+      (full, short) = (waitup("status {number}"), waitup("status {number} --brief"))
+      expect short.exit_code == full.exit_code and short.stderr == full.stderr
+      expect short.stdout
+        == if number is 5 | 7 { "" } else { "{result.stdout.lines()[number - 1]}\n" }
+    }
+  })
+}
+
+test "each follower chooses its form, however the watch was started" with scenarios {
+  with_converter(() => {
+    is_brief = each(true, false)
+    watcher = start_command(
+      "--watches w attach /data 42 --every 7s{if is_brief { " --brief" } else { "" }}"
+    )
+    wait(1s)
+    (full, short) = (start_following(" --every 7s"), start_following(" --every 7s --brief"))
+    wait(15s)
+    show_converter(state: "Z")
+    for follower in [full, short] { expect follower.wait_for_exit(1s) == 4 }
+
+    reports = ["1m 03s", "1m 10s"].map(age => {
+      "conv after {age}: no progress to measure yet (offsets reveal nothing)\n"
+    })
+
+    expect short.stdout() == reports.join("") + waitup("status 1 --brief").stdout
+    expect full.stdout().count("has run for") == 2
+    alike = if is_brief {
+      short.stdout().cut_text("1: ").0
+    } else {
+      full.stdout().cut_text("Watch 1").0
+    }
+
+    expect watcher.stdout().cut_text("conv ended").0 == alike
+  })
+}
+
+test "a follower's terminal has one brief line that's redrawn, and then the record's"
+    with scenarios {
+  with_converter(() => {
+    watcher = start_attach()
+    follower = start_command("--watches w status 1 --follow --brief", has_terminal: true)
+    wait(3.6s)
+    watcher.signal(:kill)
+    expect follower.wait_for_exit(1s) == 4
+    report = "no progress to measure yet (offsets reveal nothing)\n"
+    expect follower.stdout()
+      == "conv after 1m 03s: {report}\r\u{1b}[1A\u{1b}[Jconv after 1m 04s: {report}"
+        + "1: conv was last seen running after 1m 04s, and isn't being watched.\n"
+  })
+}
+
+// What a watch's record held before there were brief reports.
+const old_sight = `"sight":{"converter":"conv","at":50,"age":50,"report":{`
+  + `"title":"conv has run for 49s","rows":[{"label":"File","text":"b.raw, 63% of 60.0 MB"},`
+  + `{"label":"Pass","text":"1 of 2, as you gave"},{"label":"Read",`
+  + `"text":"[#########...............] 40% of 2 passes over 2 files (120.0 MB)"},`
+  + `{"label":"Finish","text":"in 59s to 1m 30s"}],"topic":"finish"}}`
+
+test "a watch that an older waitup is still keeping has a brief line" with scenarios {
+  with_tool(() => {
+    _ = start_replay()
+    write_file("w/1.watch/latest.json", "\{\"written\":\"{Clock.now()}\",{old_sight}}")
+    expect waitup("status 1 --brief") == CommandResult {
+      exit_code: 3,
+      stdout: "1: conv after 49s: 40% read, done in 59s to 1m 30s\n",
+    }
+  })
+}

@@ -115,7 +115,8 @@ assert refusal[0] == 2 and f"watch {number} " in refusal[2], refusal
 os.kill(watcher_of(number), signal.SIGKILL)
 code, output, _ = waitup("status", number, "--follow")
 assert code == 4 and output.endswith(f"waitup attach {os.path.realpath('in')} {pid}\n"), output
-number = start("attach", "in", pid)
+number = start("attach", "--brief", "in", pid)
+assert "has run for" in waitup("status", number)[1]
 open("finish", "w").close()
 code, output, _ = waitup("status", number, "--follow")
 assert code == 4 and "Whether it succeeded can't be seen" in output, output
@@ -134,10 +135,12 @@ for _ in range(200):
 assert os.path.exists("ended")
 
 # Watches that start together get a number each, and are all kept while they run.
-words = [PROGRAM, "run", "--background", "--watches", "many", "in", *gated("all", "true")]
+words = [PROGRAM, "run", "--background", "--watches", "many", "--name", "conv", "in", *gated("all", "true")]
 starters = [subprocess.Popen(words, stdout=subprocess.PIPE, text=True) for _ in range(14)]
 assert sorted(int(each.communicate()[0].split()[-1]) for each in starters) == list(range(1, 15))
 assert waitup("status", "--watches", "many")[1].count("has run for") == 14
+lines = waitup("status", "--brief", "--watches", "many")[1].splitlines()
+assert [line.split(" after ")[0] for line in lines] == [f"{n}: conv" for n in range(1, 15)], lines
 open("all", "w").close()
 while "has run for" in waitup("status", "--watches", "many")[1]:
     time.sleep(0.2)
