@@ -7,6 +7,13 @@ import ./report { Report }
 const range_ends = ascii_set(",.")
 
 pub fn line(full: Report) -> Text {
+  // The user is told whenever offsets reveal nothing, in this form too.
+  claim every note in full.rows {
+    if note.label == "Note" and note.text.starts_with("Offsets reveal nothing") {
+      result.ends_with(" (offsets reveal nothing)")
+    }
+  }
+
   (name, age) = full.title.cut_last_text(" has run for ")
   share = if percentage(full) is some(read) { "{read}% read, " } else { "" }
   caveat = if is_blind(full) { " (offsets reveal nothing)" } else { "" }
@@ -25,6 +32,9 @@ fn is_blind(full: Report) -> Bool {
 }
 
 fn outlook(full: Report) -> Text {
+  // The end of a pass is never passed off as a finishing time.
+  claim result.starts_with("done") == (full.topic is "finish" | "by size")
+
   finish = row(full, "Finish") else ""
   match full.topic {
     "finish" => "done {finish.cut_in(range_ends).0}"

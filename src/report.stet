@@ -123,6 +123,8 @@ fn total_text(progress: Progress, shapes: [Shape], known: Knowledge) -> Text {
 }
 
 fn finish_text(outlook: Forecast, progress: Progress?, clock: WallClock?) -> (Text, Text) {
+  claim (result.0 is "finish" | "by size") == (outlook is :finish(_) | :finish_by_size(_))
+
   quiet = wording.seconds(progress?.quiet_seconds else 0.0)
   match outlook {
     :finish(wait) => ("finish", wording.wait(wait, clock))

@@ -26,6 +26,11 @@ pub fn Screen.new(interval: Duration?, is_brief: Bool) -> Screen {
 
 // Calls `describe` at most once a second.
 pub fn Screen.update(edit self, now: F64, describe: fn() -> Report) {
+  // A brief line is made from the full report that's kept for the record.
+  claim every full: Report {
+    if brief.line(full) called { @latest == full }
+  }
+
   if now < @next_look { return }
   @next_look = now.floor() + 1.0
 
