@@ -47,4 +47,7 @@ exits_with 0 env -u HOME -u XDG_STATE_HOME "$PROGRAM" run --log conv.log --histo
 has err 'going on without a record.*HOME'
 exits_with 0 "$PROGRAM" run . true
 has err 'going on without a record.*in the input folder'
+exits_with 2 "$PROGRAM" run --background . touch started
+has err 'needs a record.*in the input folder'
+[ ! -e started ]
 exits_with 2 "$PROGRAM" status 4
