@@ -20,6 +20,15 @@ A report looks like this:
       Finish  in 7h 30m to 12h 20m, between Thu 05:30 and Thu 10:20
       Note    The work that it did before this watch began is an estimate.
 
+With `--brief`, which `run`, `attach`, `replay` and `status` take, it's one line with the same figures:
+
+    sonarconv after 6h 20m: 56% read, done in 7h 30m to 12h 20m
+
+If there's no finishing time, the line says why. Of the notes, it only keeps that offsets reveal nothing.
+
+    sonarconv after 50s: 25% read, finish unknown, this pass ends in 2m to 3m
+    sonarconv after 50s: no progress to measure yet (offsets reveal nothing)
+
 Ctrl-C quits the watcher and leaves the converter running. A converter that `run` starts has no
 standard input, and its output goes to a log whose name is printed.
 
@@ -30,6 +39,7 @@ With `run`, options go before the folder:
 | `--passes N` | the number of passes, if you know it and waitup doesn't yet |
 | `--name NAME` | what to remember the converter as |
 | `--every 10m` | print a report this often, in place of redrawing one |
+| `--brief` | print each report on one line |
 | `--log FILE` | where `run` appends the converter's output |
 | `--record FILE` | write the watch down as a trace |
 | `--history FILE` | in place of history.json in ~/.local/state/waitup, or in $XDG_STATE_HOME/waitup |
@@ -47,6 +57,7 @@ converters share a history. `--name` also keeps runs apart if an option changes 
     waitup run --background recordings/ sonarconv recordings/    # or attach --background
     waitup status 4                    # the number is printed as the watch begins
     waitup status 4 --follow; alarm    # show its reports until it ends
+    waitup status --brief              # one line for each record
     waitup stop 4                      # end the watch, and leave the converter running
 
 Every live watch, in the foreground too, gets the next number and keeps a record. Records are kept of
@@ -57,6 +68,13 @@ the running watches, and of the ten others that began last. In the morning, one 
     Its exit code was 3. Its output is in conv.log
     It ended on 8 Jan 05:30.
 
+Whoever looks chooses the form, however the watch was started. With `--brief`, a record is its number and
+then its brief report, its first closing line, when it was last seen, or that it's damaged. A follower's
+reports have no number.
+
+    4: sonarconv failed after 7h 20m.
+    5: sonarconv after 6h 20m: 56% read, done in 7h 30m to 12h 20m
+
 | `status N` exits with | when the record gives |
 |-|-|
 | 0 or 1 | the closing lines of a success or of a failure |
@@ -66,9 +84,14 @@ the running watches, and of the ten others that began last. In the morning, one 
 
 A converter is only "last seen" if its watch was quit, stopped, killed or lost in a reboot, or has been
 silent for a minute. Then you can attach to it again, which is refused while it's being watched. If no
-record can be kept, `--background` is refused, and a foreground watch warns and goes on. The folder of
-records can't be within the input. If you name one, name it to `status` and `stop` too.
+record can be kept, `--background` is refused, and a foreground watch warns and goes on.
 
+Records are never written in the input. A `--watches` there is refused. If the input holds the default
+folder, as your home does, no record can be kept until you name another. If you name one, name it to
+`status` and `stop` too.
+
+- The converter keeps any descriptors above 2 that you pass it, such as `3>out` or `<(list)`, as it does in
+  the foreground. The watch closes its own copies, but such a pipe stays open while the converter has it.
 - A machine that kills all of a user's processes at logout, as systemd can be set to, ends the watch and
   the converter alike.
 - Silence is judged by the date. So a follower can end with 4 if the machine sleeps or its clock is set.
@@ -227,7 +250,7 @@ The numbers are those of the rules in NOTES.md. Proofs about results are for cal
 - Only tested: That judgment, the sum itself, its passes, and the figures in reports, on made-up
   converters of 2 to 20 workers.
 
-**Records (11 to 14)**
+**Records (11 to 15)**
 - Proved: `status` and its followers only show a report if the record isn't closed, it was written within
   a minute, and the watcher was found alive. That's only found if an attempt on its lock has failed.
 - Proved: A record stands as a success or a failure, and exits with 0 or 1, just if it was closed as one.
@@ -239,6 +262,13 @@ The numbers are those of the rules in NOTES.md. Proofs about results are for cal
   a look's locks never get in a watch's way. Also that watches which start together take turns, which ten
   records are kept, telling a converter from a later process with its ID, `stop`, and that a background
   watch outlives a logout, holds nothing of yours and learns as usual.
+
+**Brief reports (5, 16, 17)**
+- Proved: A watch's brief line is made from its latest full report, and says that offsets reveal nothing if
+  that report does. The wording "done" is chosen just for a forecast that's a finishing time. What's proved
+  above of the history and of `status` holds in either form.
+- Only tested: Putting the line together, so that its figures are the full report's, from whose words
+  they're cut. Also that the history, the record and the exit code are the same as without `--brief`.
 
 Reading /proc, following workers, noticing how a converter ends, and the wording of reports are only
 tested.
