@@ -170,17 +170,19 @@ JSON object on each line, and `#` begins a comment line. Times are seconds since
 optional. The end is `succeeded`, `failed`, `ended` (with no exit status) or `still_running`.
 
 ## What's proved, and what's tested
-The numbers are those of the rules in NOTES.md. Proofs about results are for calls that return.
+The numbers are those of the rules in NOTES.md. The proofs don't rule out a crash or a hang, and none says
+that an estimate is accurate. REVIEWS.md has the faults that are known.
 
 **The conversion is left alone (1, 2)**
 - Proved: All that waitup does to another process is to start it detached, in its own session with
   its output in a file, and to wait for it. For `--background` it starts one more in that way, but
   reads its output. It sends no signal, even for `stop`.
 - Proved: `run` and `attach` open no file but /proc's accounts of processes and its boot ID, the time
-  zone, waitup's log, trace and history, and what's in the folder of records. If you name a log, a trace
-  or a history, it's first found to be outside the input folder, and no input under another name. So is
-  the folder of records, before it's opened to write. That's checked once, as the watch begins, and
-  isn't checked of the default log and history.
+  zone, waitup's log, trace and history, and what's in the folder of records.
+- Proved: Before writing a log, a trace or a history that you name, or any record, they check that it's
+  outside the input folder, and isn't an input under another name. That's done once, as the watch begins,
+  and not for the default log and history. If the input has a link to a folder elsewhere, what's behind
+  that link counts as outside, so recordings there aren't protected.
 - Only tested: That a conversion gives the same result after its watcher is interrupted, hung up on
   or killed, and that a link to a missing file is refused.
 
@@ -189,14 +191,14 @@ The numbers are those of the rules in NOTES.md. Proofs about results are for cal
   reading left off, or at the first sample that shows a move back. A pass over the folder is only
   taken to be under way when they show one more reading. Of a split file's own pass, it's only proved
   that it doesn't rise while all that moves is in the header.
-- Proved: While offsets move only in headers, a report's pass is no later than one that was reached
-  before: by a file, by the folder, or as last judged from the kinds of file that were opened. The one
-  exception is when the reading that's counted is a sixteenth of the folder into a later pass.
+- Proved: While offsets move only in headers, a report doesn't go on to a pass that hadn't been reached
+  or inferred already. The one exception is when the reading that's counted is a sixteenth of the folder
+  into a later pass.
 - Proved: An unsplit file that was read to its end gets exactly one more pass when it's read again.
   That takes three rising offsets or more, which begin in the first half of what was read, cover more
-  than a header, and stop a header short of where it had got. When a file that's known to have been
-  read gets one, it leaves pass 1, and a report that goes by offsets shows at least its current file's
-  pass.
+  than a header, and stop a header short of where it had got.
+- Proved: A file that's seen to be read again is in pass 2 or later. A report that goes by offsets shows
+  at least its current file's pass.
 - Proved: A descriptor that now names another file is classed as newly opened, and never as moving
   back. Each move of a file's only descriptor is seen in that file.
 - Only tested: The exact number of the pass over a whole run, telling one file's passes from the
@@ -208,53 +210,52 @@ The numbers are those of the rules in NOTES.md. Proofs about results are for cal
   as many passes as this run is judged to need. With no number from you and no earlier run, there's no
   finishing time of any kind.
 - Proved: With such a number (yours, if you gave one) there is a finishing time, if the converter
-  isn't stalled, progress has been watched for a second, and its pace leaves from a second to three
-  years to go.
+  isn't stalled, a pace has been measured, and that pace leaves from a second to three years to go.
 - Proved: No range ends before an open file can at the pace that was measured for it, and its reading
   isn't said to be over. That leaves out a rereading that's still in doubt.
 - Proved: When offsets are judged to reveal nothing, the notes say so.
-- Only tested: That judgment, measuring paces, and the seconds that they're worked out to leave. So
-  it's only tested that the range holds the true end, on made-up converters of up to 20,000 files and
-  16 hours.
+- Only tested: That judgment, measuring paces, and working out the time that's left. So it's only tested
+  that the range holds the true end, on made-up converters of up to 20,000 files and 16 hours. It can be
+  far out if a converter pauses for long after each file, or reads files from back to front.
 
 **The history (6, 9)**
-- Proved: A watch that ends with a failed exit status, or with the converter still running, is classed
-  as such, and a watch that's classed so saves nothing.
-- Proved: An exit code of 0 with no workers left behind is a success. If the watcher wasn't suspended
-  and it counted half of the input as read, in files that make up half of it, that run is saved with
-  the passes that it was judged to have made, or else the watch returns a failure. That leaves out
-  an attached run that ends with its passes in doubt.
-- Proved: A run that's judged to end in that doubt teaches nothing. The judgment is only tested.
-- Proved: A run is saved by one `io.update`, which replaces the history that the file then holds by
-  the same with this run added. Only that converter's runs before its last five are dropped. This
-  is for a file as waitup wrote it, and not one that was edited by hand.
-- Only tested: That this survives crashes, and watchers that finish together. The proof takes it from
-  Stet's library that an update is atomic and waits its turn. Also that a log or a trace can't name
+- Proved: No run is saved if the converter's exit status is a failure, or if the watch ends while it or
+  a worker is running. `attach` sees no exit status, so it can remember a run that failed.
+- Proved: An exit code of 0 with no workers left behind is a success. That run is saved, with the passes
+  that it was judged to have made, or else the watch reports a failure. This holds if the watcher wasn't
+  suspended, and it counted half of the input as read, in files that make up half of it.
+- Proved: An attached run teaches nothing if it's judged that other kinds of file could explain its work
+  with fewer passes. The judgment is only tested.
+- Proved: Saving a run adds it to what the history holds at that moment, and drops only that converter's
+  runs before its last five. This is for a file as waitup wrote it, and not one that was edited by hand.
+- Only tested: That this survives crashes, and watchers that finish together. The proof trusts Stet's
+  library to replace the file in one step, and to take turns. Also that a log or a trace can't name
   the history, that a history in a missing folder is refused, the name that a converter is filed
   under, and what's learned from a run that was attached to or that skipped files.
 
-**Quick reading (8)**
-- Proved: If no quick reading has been seen, none is counted while every file is either followed or
-  seen inside its header (past offset 0), whatever else the converter reads. With no quick reading, a
-  run that's followed by offsets from its start shows just its current file's pass.
-- Proved: Quick reading that has been settled, as it is once a file is next followed, is never taken
-  back. The total that's been seen only falls when other quick reading is revised down, when a file
-  turns out to be split, or while the files that were open at an attach are being placed.
+**Quick reading (8).** That's reading that is too fast for offsets to follow.
+- Proved: Looks at headers (past offset 0) and files that are followed never start a count of quick
+  reading, whatever else the converter reads. With no quick reading, a run that's followed by offsets
+  from its start shows just its current file's pass.
+- Proved: Once quick reading is settled, as it is when a file is next followed, it stays counted. The
+  total that's been seen only falls when unsettled quick reading is revised down, when a file turns out
+  to be split, or after an attach, until it's known how far the open files had got.
 - Only tested: That the amount is right, that the figure holds as a report changes between the count
   and offsets, and that pipes and other reading add no pass to the run that's remembered. They do add
-  one if offsets can never be followed, as rule 8 admits.
+  one if offsets can never be followed, as rule 8 admits. So can other reading before an attach.
 
 **Split files (10)**
-- Proved: Once a file is judged to be split, its place in its pass is never beyond the sum that was
-  worked out for its workers, and the work that's counted for it is that sum.
+- Proved: Once a file is judged to be split, the work that's counted for it is the sum of its workers'
+  reading, and it's never taken to be further on than that.
 - Only tested: That judgment, the sum itself, its passes, and the figures in reports, on made-up
   converters of 2 to 20 workers.
 
 **Records (11 to 15)**
 - Proved: `status` and its followers only show a report if the record isn't closed, it was written within
-  a minute, and the watcher was found alive. That's only found if an attempt on its lock has failed.
-- Proved: A record stands as a success or a failure, and exits with 0 or 1, just if it was closed as one.
-  A live watch closes it with the ending that it found, which is only a success after an exit code of 0.
+  a minute, and the watcher seems alive, because its lock can't be taken.
+- Proved: `status N` exits with 0 or 1 just if the record was closed as a success or a failure. A live
+  watch only records a success after an exit code of 0, which may be a launcher's if the converter detached.
+  A failure isn't recorded as one while a worker is still running.
 - Proved: `status` changes no file, and does nothing to one but read and lock it.
 - Proved: A new number is one more than the highest that was found in the folder. A record isn't removed
   if its watch was found running.
@@ -265,10 +266,10 @@ The numbers are those of the rules in NOTES.md. Proofs about results are for cal
 
 **Brief reports (5, 16, 17)**
 - Proved: A watch's brief line is made from its latest full report, and says that offsets reveal nothing if
-  that report does. The wording "done" is chosen just for a forecast that's a finishing time. What's proved
-  above of the history and of `status` holds in either form.
-- Only tested: Putting the line together, so that its figures are the full report's, from whose words
-  they're cut. Also that the history, the record and the exit code are the same as without `--brief`.
+  that report does. Its forecast begins with "done" just when that's a finishing time. What's proved above
+  of the history and of `status` holds in either form.
+- Only tested: That the line's figures are the full report's. Also that the history, the record and the
+  exit code are the same as without `--brief`.
 
 Reading /proc, following workers, noticing how a converter ends, and the wording of reports are only
 tested.
