@@ -45,6 +45,17 @@ for words in "run --log lg in echo" "run --record lg in echo" "run --history lg 
   [ ! -e in/new.raw ]
 done
 
+# Recordings in a folder that the input links to are safe too.
+mkdir disk
+echo 'another recording' > disk/b.raw
+own="--log july.log --history live.json --watches w --name conv"
+exits_with 0 "$PROGRAM" run $own in ln -s ../disk in/july
+exits_with 2 "$PROGRAM" run $own --record in/july/b.raw in touch started
+has err in/july/b.raw
+[ ! -s out ]
+[ ! -e started ]
+[ "$(cat disk/b.raw)" = 'another recording' ]
+
 # A history that could never be saved starts nothing.
 exits_with 2 "$PROGRAM" run --log conv.log --history nope/h.json in touch started
 has err nope/h.json
