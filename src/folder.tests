@@ -74,6 +74,70 @@ test "writing a file that's accepted never changes the inputs, whatever links le
   expect survey("in", none).inputs == folder.inputs
 }
 
+type Number = Int where 0 <= it <= 3
+
+// A link in one of four folders, to another of them or to a file there.
+data Link { from: Number, to: Number, is_to_file: Bool }
+
+// What someone who looks through this folder, and follows its links, can find.
+fn browse(folder: Path, edit visited: Set<Text>) -> List<(Text, List<u8>)> {
+  if not visited.add(io.real_path(folder)) { return [] }
+
+  var found = List<(Text, List<u8>)>()
+  for name in io.list_names(folder) {
+    path = system.any_path("{io.real_path(folder)}/{name}")
+    is_folder = io.stat(path)?.kind == :folder
+    found += if is_folder { browse(path, edit visited) } else { [(path.display(), io.read(path))] }
+  }
+
+  found
+}
+
+fn browse_input() -> List<(Text, List<u8>)> {
+  var visited = Set<Text>()
+  browse("d0", edit visited)
+}
+
+test "a file is refused just if writing it would change what can be found through the input" (
+  links: [Link],
+  start: Number,
+  turns: [Number],
+) {
+  for number in 0..4 {
+    io.make_folders("d{number}/sub")
+    io.save("d{number}/old", "123")
+    io.save("d{number}/empty", "")
+  }
+
+  leaf = each("old", "empty", "sub/new")
+  for index, link in links.first_items(6) {
+    target = if link.is_to_file {
+      "d{link.to}/{leaf.replace("sub/new", "old")}"
+    } else {
+      "d{link.to}"
+    }
+
+    file_details.make_symlink(system.any_path("../../{target}"), "d{link.from}/sub/link{index}")
+  }
+
+  // It's spelled by way of whichever links there are.
+  var spelling = "d{start}", at = start
+  for turn in turns.first_items(3) {
+    link = links.get(turn) else continue
+    if link.from != at or link.is_to_file { continue }
+    spelling += "/sub/link{turn}"
+    at = link.to
+  }
+
+  file = system.any_path("{spelling}/{leaf}")
+  var is_refused = false
+  survey("d0", none).check_apart(file) catch error.Error(_) { is_refused = true }
+
+  before = browse_input()
+  file_details.append(file, "output", 0o666)
+  expect is_refused == (browse_input() != before)
+}
+
 type Fate = kept | grown | renamed | removed
 
 test "an open file is named as a recording only if it is that one, whatever became of it" (

@@ -56,6 +56,26 @@ has err in/july/b.raw
 [ ! -e started ]
 [ "$(cat disk/b.raw)" = 'another recording' ]
 
+# That goes for each option and each spelling, and for what such a folder links to in turn.
+mkdir disk/sub far
+ln -s ../far disk/august
+ln -s disk mount
+for option in --log --record --history --watches; do
+  for file in in/july/new disk/new "$PWD/disk/sub/new" mount/new in/july/../disk/new far/new; do
+    for words in "run $option $file in touch started" "attach in $$ $option $file" \
+      "run --background $option $file in touch started"; do
+      exits_with 2 timeout 20 "$PROGRAM" $words
+      has err "$file"
+    done
+  done
+done
+for folder in disk in/july/new/w; do
+  exits_with 2 "$PROGRAM" run --watches $folder in touch started
+  has err "$folder"
+done
+[ "$(echo disk/* disk/sub/* far/*)" = 'disk/august disk/b.raw disk/sub disk/sub/* far/*' ]
+[ ! -e started ]
+
 # A history that could never be saved starts nothing.
 exits_with 2 "$PROGRAM" run --log conv.log --history nope/h.json in touch started
 has err nope/h.json
