@@ -33,6 +33,7 @@ None.
 15. Records are never written in the input, even if it holds their default folder.
 16. `--brief` changes only what's printed, and never what's learned or kept, or an exit code.
 17. A brief line's figures are those of the full report at that moment.
+18. No file that I name is written among my recordings, even those in a linked folder.
 
 ## Other rules
 - A converter's last five completed runs are kept. If they differ in passes, the range covers all
@@ -94,8 +95,10 @@ None.
   stalled and gets no estimate. Nor is one given that would run to over 31 years.
 - When output isn't a terminal, a report is printed after 3 seconds, then each minute, and when the
   forecast changes in kind.
-- `--log`, `--record` and `--history` can't name a file in the input folder, an input by another of
-  its names, or any link to a missing file. Nor can the first two name the history. `--record` replaces
+- For rules 15 and 18, the input includes every folder that it links to, and what those link to in turn,
+  as the watch begins. Each is listed then, which takes as long as measuring it would.
+- `--log`, `--record` and `--history` can't name a file in the input, one of its files by another
+  name, or any link to a missing file. Nor can the first two name the history. `--record` replaces
   its file. Default logs are in logs/ beside the default history, and are never removed. Those defaults
   are used even if the input folder holds them.
 - `run`, `attach` and `replay` refuse a `--history` in a missing folder, and start nothing.

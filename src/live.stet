@@ -42,6 +42,7 @@ pub data Request {
   record: Path?,
   named_outputs: List<Path>,
   watches: Path?,
+  names_watches: Bool,
   starter: Int?,
 }
 
@@ -53,6 +54,9 @@ fn Request.survey(self, converting: (Moment, Moment)?) -> Folder {
 
   inputs = folder.survey(@folder, converting)
   for file in @named_outputs { inputs.check_apart(file) }
+
+  // A folder that can't be used at all only means that no record can be kept, which is found later.
+  if @names_watches and @watches is some(path) { inputs.check_apart(path) catch io.Error(_) {} }
   inputs
 }
 

@@ -145,8 +145,8 @@ fn default_history() -> Path {
 
 fn watches_folder(given: cli.File?) -> Path { given?.path() else "{state_folder()}/watches" }
 
-// Refuses a folder in the input before anything is made. One that can't be used at all only means
-// that no record can be kept, which is found later.
+// Refuses a folder that's plainly in the input before anything is made. The full check has to wait
+// until the input has been measured.
 fn check_watches(given: cli.File?, input: Path) {
   path = given?.path() else return
   {
@@ -212,6 +212,7 @@ fn Options.live_request(self, folder: Path, log: cli.File?, record: cli.File?) -
     record: record?.path(),
     named_outputs: [log?.path(), record?.path(), @history?.path()].filter_map(file => file),
     watches: watches_folder(@watches) catch _ { none },
+    names_watches: @watches is not none,
     starter: if @command.is_background() { background.starter() } else { none },
   }
 }

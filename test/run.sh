@@ -64,6 +64,7 @@ for option in --log --record --history --watches; do
   for file in in/july/new disk/new "$PWD/disk/sub/new" mount/new in/july/../disk/new far/new; do
     for words in "run $option $file in touch started" "attach in $$ $option $file" \
       "run --background $option $file in touch started"; do
+      case $words in attach*--log*) continue ;; esac  # It has no log.
       exits_with 2 timeout 20 "$PROGRAM" $words
       has err "$file"
     done
