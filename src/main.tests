@@ -522,3 +522,49 @@ test "--brief changes the form of each report, and nothing else" (
     }
   })
 }
+
+// A trace of files of one size, with so many samples a second. `at` gives the number of the file
+// that's open with its offset, and the count of bytes read.
+fn sampled_trace(
+  files: Size,
+  size: Size,
+  per_second: Int,
+  samples: Size,
+  ending: Ending,
+  at: fn(Int) -> ((Int, Size)?, Size),
+) -> Text {
+  inputs = List.filled_by(files, file => Input { name: "f{file.zero_pad(2)}.raw", size })
+  seen = List.filled_by(samples, index => {
+    (open, bytes_read) = at(index)
+    handles = [open].filter_map(place => {
+      (file, offset) = try place
+      Handle { fd: 3, file: inputs[file].name, offset }
+    })
+
+    Sample { at: F64(index) / F64(per_second), handles, bytes_read }
+  })
+
+  end = End { at: F64(samples) / F64(per_second), ending }
+  lines_of(Setup { converter: "conv", inputs }, seen, end)
+}
+
+test "a converter that retries one record is called stalled" with scenarios {
+  with_tool(() => {
+    input = sampled_trace(4, 20 * megabyte, 2, 385, :still_running, index => {
+      (steps, retries) = (min(index, 25), max(index - 25, 0))
+      offset = steps % 10 * 2 * megabyte + retries % 3 * 4096
+      ((steps / 10, offset), steps * 2 * megabyte + retries * 4096)
+    })
+
+    output = run_command("replay - --brief --every 20s --passes 1", input: input).stdout
+    expect output.lines()[4..] == [
+      "conv after 1m 14s: 62% read, finish unknown, no progress for 1m",
+      "conv after 1m 34s: 62% read, finish unknown, no progress for 1m 20s",
+      "conv after 1m 54s: 62% read, finish unknown, no progress for 1m 40s",
+      "conv after 2m 14s: 62% read, finish unknown, no progress for 2m",
+      "conv after 2m 34s: 62% read, finish unknown, no progress for 2m 20s",
+      "conv after 2m 54s: 62% read, finish unknown, no progress for 2m 40s",
+      "conv is still running after 3m 12s.",
+    ]
+  })
+}
