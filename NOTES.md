@@ -1,7 +1,10 @@
 # Notes
 
 ## Open questions about the spec
-None.
+- Rule 19 can't be kept where offsets never move, as with pread. A retry there is only seen as a rise in
+  the count of bytes read. It's called stalled if that's under 1 MiB a minute and under a hundredth of its
+  pace until then. A quicker one looks like reading, and keeps a rough time. Should a rough figure give no
+  finishing time at all?
 
 ## Rules that must always hold
 1. Watching never disturbs my conversion: it gets no signal, and my recordings aren't read or changed.
@@ -34,6 +37,8 @@ None.
 16. `--brief` changes only what's printed, and never what's learned or kept, or an exit code.
 17. A brief line's figures are those of the full report at that moment.
 18. No file that I name is written among my recordings, even those in a linked folder.
+19. A converter that only goes over the same spot gets no finishing time once a silent one would be
+    called stalled. The exception is in the open question.
 
 ## Other rules
 - A converter's last five completed runs are kept. If they differ in passes, the range covers all
@@ -93,6 +98,10 @@ None.
   outlives the converter by 2 seconds, an exit code of 0 isn't taken as proof of success.
 - After a minute with no progress, and three times its longest earlier pause, a converter is called
   stalled and gets no estimate. Nor is one given that would run to over 31 years.
+- Going back over a spot, hopping to a header and inheriting a descriptor aren't progress. Taking up another
+  file is, and so is reading more than a header's worth again. So is steady movement over ground that it
+  hasn't visited since its last progress, which may be the slow start of a pass. Going round nine files or
+  more isn't one spot.
 - When output isn't a terminal, a report is printed after 3 seconds, then each minute, and when the
   forecast changes in kind.
 - For rules 15 and 18, the input includes every folder that it links to, and what those link to in turn,

@@ -4,6 +4,7 @@
 // what they can't show: the work before the watch began, and files that pass between samples.
 import ./reading { Interval, Reading, Unread }
 import ./rounds { Place, Rounds }
+import ./rut { Rut }
 import ./samples { Handle, Sample, Setup }
 import ./skims { Skims }
 import ./spell { tolerance }
@@ -15,6 +16,10 @@ const min_pace_seconds = 2.0
 const min_pace_advances = 4
 
 const min_stall_seconds = 60.0
+
+// A count that rises by under 1 MiB a minute, and at under a hundredth of its pace, only trickles.
+const trickle_per_second = 1_048_576.0 / 60.0
+const trickle_share = 0.01
 
 // A gap between samples is a lapse if it's this long, and ten times the one before it.
 const min_lapse_seconds = 5.0
@@ -61,6 +66,9 @@ pub fn Progress.passes_begun(self) -> Int {
 // The time and the count of bytes read from which offsets are measured.
 data Origin { at: F64, read: F64 }
 
+// How the converter's offsets behave. A rut says nothing about that.
+data Manner { clarity: Clarity = :nothing_opened, glimpsed_share: F64 = 0.0 }
+
 pub type Gauge {
   pub readonly tracker: Tracker,
   pub readonly joined_after: F64?,
@@ -72,6 +80,9 @@ pub type Gauge {
   skimmed: F64 = 0.0,    // as much of their reading as is believed
   by_offsets: Timeline,  // including that
   by_reads: Timeline?,
+  by_flow: Timeline,  // the count, leaving out its startup and trickles
+  rut: Rut,
+  working: Manner = Manner {},  // as it was when offsets last got somewhere
   origin: Origin,
   startup_read: F64 = 0.0,  // the count of bytes read when an input was first seen open
   unplaced: Set<Text>,      // the files that were open on joining, until their offsets are believed
@@ -93,6 +104,8 @@ pub fn Gauge.new(setup: Setup, first: Sample) -> Gauge {
     skims: Skims.new(setup.inputs, first.at, read),
     by_offsets: Timeline.new(first.at, 0.0),
     by_reads: first.bytes_read.map(_ => Timeline.new(first.at, read)),
+    by_flow: Timeline.new(first.at, 0.0),
+    rut: Rut.new(first.at),
     origin: Origin { at: first.at, read },
     unplaced: Set.of(joined.map(handle => copy handle.file)),
   }
@@ -145,6 +158,7 @@ pub fn Gauge.observe(edit self, sample: Sample) {
   is_starting = @tracker.current is none
   had_reread = @tracker.files_followed(2) > 0
   done_before = @tracker.bytes_done
+  skimmed_before = @skimmed
   @tracker.observe(sample.handles)
   if not had_reread and @tracker.files_followed(2) > 0 {
     @rereads_early = 2 * @tracker.files_followed(1) <= @tracker.scope([]).files
@@ -153,9 +167,7 @@ pub fn Gauge.observe(edit self, sample: Sample) {
   interval = Interval { from: @now, to: sample.at }
   @move_to(sample.at)
   @processes = sample.processes
-  if sample.bytes_read is some(read) {
-    if edit @by_reads is some(reads) { reads.record(@now, F64(read)) }
-  }
+  if sample.bytes_read is some(read) { @follow_count(F64(read), is_starting) }
 
   if is_starting { @startup_read = @bytes_read() }
   if @by_reads is not none { @follow_skims() }
@@ -164,6 +176,40 @@ pub fn Gauge.observe(edit self, sample: Sample) {
   @place_joined_files()
   @readings.retain((name, _) => @tracker.is_open(name))
   if not @tracker.looks.is_empty() { @follow_moves(interval) }
+
+  @follow_rut(sample.handles, @tracker.bytes_done > done_before, @skimmed > skimmed_before)
+}
+
+fn Gauge.follow_rut(edit self, handles: [Handle], has_advanced: Bool, has_skimmed: Bool) {
+  @rut.observe(@now, handles, @tracker, has_advanced)
+  if has_skimmed and @by_flow.last_advance() == @now { @rut.note_quick_reading(@now) }
+  if @rut.last_progress(@now) == @now {
+    @working = Manner { clarity: @clarity(), glimpsed_share: @tracker.glimpsed_share() }
+  }
+}
+
+fn Gauge.follow_count(edit self, read: F64, is_starting: Bool) {
+  (rise, flowed) = (read - @bytes_read(), @by_flow.gained())
+  edit reads = @by_reads else return
+  seconds = @now - reads.last_advance()
+  reads.record(@now, read)
+
+  pace = @by_flow.stretch(@by_flow.last_advance(), flowed, 0.0)
+  is_trickle =
+    rise < trickle_per_second * seconds and rise * pace.seconds < trickle_share * flowed * seconds
+  @by_flow.record(@now, if is_starting or is_trickle { flowed } else { flowed + rise })
+}
+
+// Whether it has shown signs of life until `active`, but would be stalled without those that came
+// after its last `progress`. A last move or two as it stops isn't that.
+fn Gauge.is_idling(self, progress: F64, active: F64, timeline: Timeline) -> Bool {
+  active - progress > min_pace_seconds and @now - progress > stall_seconds(timeline)
+}
+
+// Whether its offsets have only gone over the same spots, for as long as it takes to stall.
+fn Gauge.is_in_rut(self) -> Bool {
+  timeline = if @working.clarity is :clear { @by_offsets } else { @by_flow }
+  @is_idling(@rut.last_progress(@now), @last_move, timeline)
 }
 
 fn Gauge.pass_to_hold(self) -> Int { @held_pass else @progress([])?.pass else 1 }
@@ -197,6 +243,10 @@ fn Gauge.has_skims(self) -> Bool {
 // Files that went by too fast don't count against the offsets once their reading is accounted for,
 // and looks at headers don't once most of the folder has been followed, or the count shows no more.
 pub fn Gauge.clarity(self) -> Clarity {
+  if @is_in_rut() {
+    return if @working.clarity is :too_soon { :motionless } else { @working.clarity }
+  }
+
   clarity = @tracker.clarity()
   if not @skims.is_measured() { return clarity }
   if clarity is :fleeting | :motionless and @has_skims() { return :clear }
@@ -253,6 +303,7 @@ pub fn Gauge.place(self, name: Str) -> Place { @rounds.place(name, @tracker.swee
 
 // What the files that are being read still need.
 pub fn Gauge.unread(self) -> List<Unread> {
+  if @is_in_rut() { return [] }
   @readings.values().flat_map(reading => reading.unread(@now))
 }
 
@@ -393,8 +444,9 @@ fn Gauge.progress_by_offsets(self, scope: Scope) -> Progress? {
   passes_before = (if is_of_one_file { folder_passes } else { pass }) - 1
   pass_start = if is_file_by_file { 0.0 } else { F64(passes_before) * scope.bytes }
 
-  quiet_seconds = @now - @last_move
-  undecided_seconds = max(@last_move - @by_offsets.last_advance(), 0.0)
+  last_work = if @is_in_rut() { @rut.last_progress(@now) } else { @last_move }
+  quiet_seconds = @now - last_work
+  undecided_seconds = max(last_work - @by_offsets.last_advance(), 0.0)
   until = @now - undecided_seconds  // That time may prove to be work, so it doesn't slow the pace.
   Progress {
     basis: :offsets,
@@ -416,7 +468,7 @@ fn Gauge.progress_by_offsets(self, scope: Scope) -> Progress? {
     advances: @by_offsets.advances,
     undecided_seconds,
     quiet_seconds,
-    is_stalled: quiet_seconds > max(min_stall_seconds, 3.0 * @by_offsets.longest_gap),
+    is_stalled: quiet_seconds > stall_seconds(@by_offsets),
   }
 }
 
@@ -471,8 +523,9 @@ fn Gauge.progress_by_reads(self, scope: Scope, reads: Timeline) -> Progress? {
   done = input_in(read)
 
   // A converter that maps its input reads a little as it starts, and then no more.
-  quiet_seconds = @now - reads.last_advance()
-  is_unusually_quiet = quiet_seconds > several_advances(reads)
+  stuck_since = @count_stuck_since(reads)
+  quiet_seconds = @now - (stuck_since else reads.last_advance())
+  is_unusually_quiet = stuck_since is not none or quiet_seconds > several_advances(reads)
   if is_unusually_quiet and read < scope.bytes / 2.0 and not @has_stopped_mid_input(reads) {
     return none
   }
@@ -496,6 +549,15 @@ fn Gauge.progress_by_reads(self, scope: Scope, reads: Timeline) -> Progress? {
     quiet_seconds,
     is_stalled: is_unusually_quiet and quiet_seconds > min_stall_seconds,
   }
+}
+
+// When it last made progress, if the count has long risen only by trickles or by going over the
+// same spots. Offsets that never moved can't show the second.
+fn Gauge.count_stuck_since(self, reads: Timeline) -> F64? {
+  by_rut = @rut.last_progress(@now)
+  is_shown = @is_in_rut() and @working.clarity is :fleeting | :erratic
+  since = if is_shown { by_rut } else { max(by_rut, @by_flow.last_advance()) }
+  if @is_idling(since, reads.last_advance(), @by_flow) { since } else { none }
 }
 
 // The count includes libraries, pipes and headers that were read again.
@@ -523,6 +585,8 @@ fn paces(timeline: Timeline, until: F64, bytes: F64) -> List<Stretch> {
 
 // The seconds in which it would usually advance several times.
 fn several_advances(timeline: Timeline) -> F64 { max(min_pace_seconds, 3.0 * timeline.longest_gap) }
+
+fn stall_seconds(timeline: Timeline) -> F64 { max(min_stall_seconds, several_advances(timeline)) }
 
 // The pass that `bytes` of work falls in, if each pass covers the whole folder.
 fn pass_at(bytes: F64, scope: Scope) -> Int {
@@ -600,7 +664,8 @@ fn fit_head_start(guess: F64, in_open_files: F64, scope: Scope, is_split: Bool) 
 // Glimpses leave no doubt about the work that's been counted as skims.
 fn Gauge.glimpsed_share(self) -> F64 {
   if @has_skims() { return 0.0 }
-  max(@tracker.glimpsed_share() - @quick_bytes() / max(@bytes_seen(), 1.0), 0.0)
+  share = if @is_in_rut() { @working.glimpsed_share } else { @tracker.glimpsed_share() }
+  max(share - @quick_bytes() / max(@bytes_seen(), 1.0), 0.0)
 }
 
 // At most how much was read from files that were only glimpsed, or during a lapse.

@@ -56,7 +56,10 @@ fn Request.survey(self, converting: (Moment, Moment)?) -> Folder {
   for file in @named_outputs { inputs.check_apart(file) }
 
   // A folder that can't be used at all only means that no record can be kept, which is found later.
-  if @names_watches and @watches is some(path) { inputs.check_apart(path) catch io.Error(_) {} }
+  if @names_watches and @watches is some(path) {
+    inputs.check_apart(path) catch io.Error(_) {}
+  }
+
   inputs
 }
 

@@ -31,6 +31,7 @@ pub type Skims {
   sizes: Sizes,
   last: Tally,
   stints: Map<Text, Stint> = Map(),
+  left_off: Map<Text, Size> = Map(),  // where the last stint ended, in the files that it's still at
   spell: Spell = Spell.new(),
   followed: Tally = Tally {},  // the steps in which offsets accounted for everything
   followed_moves: Int = 0,
@@ -152,10 +153,17 @@ fn Skims.end_stints(edit self, tracker: Tracker, read: F64) -> Bool {
     is_open = tracker.is_open(name)
     if is_open { @stints[name] = Stint { read_before: @last.read } } else { @spell.close(name) }
 
+    is_repeat =
+      @left_off.get(name) is some(at) and (stint.offset - at).abs() <= sweep.header_bytes()
+    is_look = stint.may_be_a_look(sweep, is_open)
+    if stint.offset > 0 and not is_look { @left_off[name] = stint.offset }
+
     is_matched = read - stint.read_before >= (1.0 - tolerance) * F64(sweep.size)
     if stint.was_ever_followed or not is_matched { continue }
     if not is_open and not sweep.is_past_header() { @header_bytes += F64(sweep.reach) }
-    if stint.may_be_a_look(sweep, is_open) { continue }
+
+    // Retrying one spot can raise the count as fast as skimming does.
+    if is_look or is_repeat { continue }
     glimpses.push(Glimpse {
       name,
       size: sweep.size,
@@ -165,6 +173,10 @@ fn Skims.end_stints(edit self, tracker: Tracker, read: F64) -> Bool {
   }
 
   @spell.glimpse(glimpses)
+  if not ended.is_empty() {
+    @left_off.retain((name, _) => tracker.is_open(name) or ended.any(pair => pair.0 == name))
+  }
+
   not ended.is_empty()
 }
 

@@ -47,6 +47,9 @@ fn Habit.handles(self, spot: Handle, tick: Int) -> List<Handle> {
   [Handle { ..spot, offset: offsets.get(turn) else spot.offset }]
 }
 
+// A tour at that speed would look just like skimming the file.
+fn Habit.may_race(self) -> Bool { self is :retry(_, 1) | :reopen(_, 1) | :hop(_, 1) }
+
 // How it reads before that.
 type Style = steady | small_files | pread
 
@@ -100,13 +103,28 @@ fn check_twins(
     offset: if style is :pread { 0 } else { last.handles[0].offset },
   }
 
+  // Closing a file near its end, or stepping to an index that's near, is taken for reading on. So
+  // both twins do that once.
+  if style is not :pread and habit is :reopen(_, _) | :tour(_) {
+    index = Handle { ..spot, offset: recording - block }
+    silent.observe(Sample { ..last, handles: if habit is :tour(_) { [index] } else { [] } })
+    silent.observe(last)
+  }
+
+  // So is a first look at the header of a file that it was never seen to begin.
+  if style is :small_files and habit is :hop(reads, _) {
+    silent.observe(Sample { ..last, handles: [Handle { ..spot, offset: reads * block }] })
+    silent.observe(last)
+  }
+
+  // Where offsets never move, only a slow retry can be told from reading.
+  is_racing = count is :racing and habit.may_race() and style is not :pread
+  rise = if is_racing { 5 * recording } else { block / 2 }
   var stuck = copy silent
   for tick in 1..=600 {
     at = last.at + F64(tick) / 4.0
     silent.observe(Sample { at, handles: [copy spot], bytes_read: last.bytes_read })
 
-    // Where offsets never move, only a slow retry can be told from reading.
-    rise = if count is :racing and style is not :pread { 5 * recording } else { block / 2 }
     is_hidden = style is :pread and habit is not :sleep_loop(_)
     handles = if is_hidden { [copy spot] } else { habit.handles(spot, tick) }
     stuck.observe(Sample {
@@ -115,9 +133,16 @@ fn check_twins(
       bytes_read: last.bytes_read.map(read => read + tick * rise),
     })
 
-    if tick <= 240 or tick % 4 != 1 { continue }
+    // Among small files, the first moments of a race can't be told from more quick reading.
+    if tick <= (if is_racing and style is :small_files { 248 } else { 240 }) or tick % 4 != 1 {
+      continue
+    }
+
     (expected, given) = (outlook(silent, known), outlook(stuck, known))
-    if expected is :stalled { expect given is :stalled }
+
+    // Its retries may add enough to the count for all of the input to seem read.
+    seems_read = style is :pread and given is :closing | :between_passes
+    if expected is :stalled { expect given is :stalled or seems_read }
     if not has_range(expected) { expect not has_range(given) }
   }
 }
@@ -173,4 +198,19 @@ test "so is another pass that maps each file" {
   var plan = plan_of(4, :steady, 1)
   plan.workers[0] += List.filled_by(4, file => Leg { file, ms: 50_000, to: 0 })
   _ = plan.watch((gauge, _) => { expect gauge.progress([])?.is_stalled != true })
+}
+
+test "a retry is stalled when workers split the file, or each has its own" {
+  is_split = each(true, false)
+  var gauge = Gauge.new(plan_of(4, :steady, 1).setup(), Sample { at: 0.0 })
+  for tick in 1..=400 {
+    handles = List.filled_by(4, pid => {
+      (file, start) = if is_split { (0, pid * recording / 4) } else { (pid, 0) }
+      retried = if tick > 40 { (tick + pid) % 3 * block } else { 0 }
+      Handle { pid, fd: 3, file: "00{file}.raw", offset: start + min(tick, 40) * 50_000 - retried }
+    })
+
+    gauge.observe(Sample { at: F64(tick) / 4.0, handles })
+    expect (outlook(gauge, Knowledge { told: 1 }) is :stalled) == (tick > 280)
+  }
 }
