@@ -568,3 +568,42 @@ test "a converter that retries one record is called stalled" with scenarios {
     ]
   })
 }
+
+// The seconds in words such as "1m 50s".
+fn seconds_in(words: Str) -> Int {
+  words.words().list().sum(word => {
+    count = word[..word.size - 1].to_int() else panic("it's a length of time")
+    count * (if word.ends_with("h") { 3600 } else if word.ends_with("m") { 60 } else { 1 })
+  })
+}
+
+// Expects each brief report to have a finishing range that holds the end.
+fn expect_all_hold(output: Str, length: Int) {
+  reports = output.lines().filter(line => line.starts_with("conv after "))
+  expect reports.size >= length / 10
+  for line in reports {
+    left = length - seconds_in(line.trim_prefix("conv after ").cut(':').0)
+    range = line.replace("done within", "done in 0s to").cut_text("done in ").1 else ""
+    expect range.cut(',').0.cut_text(" to ") is (shortest, some(longest))
+      and seconds_in(shortest) <= left <= seconds_in(longest)
+  }
+}
+
+const learning = "replay - --brief --every 10s --history h"
+
+// Loads each of four files in 3 seconds, and then computes for 40.
+fn loads_and_computes() -> Text {
+  sampled_trace(4, 30 * megabyte, 2, 344, :succeeded, index => {
+    (file, offset) = (index / 86, min(index % 86, 6) * 5 * megabyte)
+    open: (Int, Size)? = if index % 86 < 6 { (file, offset) } else { none }
+    (open, file * 30 * megabyte + offset)
+  })
+}
+
+test "a repeat of a run that loads and then computes has its end in range" with scenarios {
+  with_tool(() => {
+    expect run_command(learning, input: loads_and_computes()).stdout
+      .ends_with("Remembered: 1 pass over 120.0 MB in 2m 52s.\n")
+    expect_all_hold(run_command(learning, input: loads_and_computes()).stdout, 172)
+  })
+}
