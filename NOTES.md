@@ -100,8 +100,7 @@
   stalled and gets no estimate. Nor is one given that would run to over 31 years.
 - Going back over a spot, hopping to a header and inheriting a descriptor aren't progress. Taking up another
   file is, and so is reading more than a header's worth again. So is steady movement over ground that it
-  hasn't visited since its last progress, which may be the slow start of a pass. Going round nine files or
-  more isn't one spot.
+  hasn't visited since its last progress, which may be the slow start of a pass.
 - When output isn't a terminal, a report is printed after 3 seconds, then each minute, and when the
   forecast changes in kind.
 - For rules 15 and 18, the input includes every folder that it links to, and what those link to in turn,

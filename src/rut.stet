@@ -6,9 +6,6 @@ import ./cover { Cover }
 import ./samples { Handle }
 import ./tracker { Tracker }
 
-// A converter that has been through more files than this is making its way through the folder.
-const few_files = 8
-
 // A trail over new ground is believed for as long again as it has lasted, between these limits.
 const min_trail_seconds = 2.0
 const max_trail_seconds = 60.0
@@ -100,24 +97,24 @@ pub fn Rut.observe(edit self, at: F64, handles: [Handle], tracker: Tracker, has_
     }
   }
 
-  // One that has just been closed may be opened again at the same spot.
-  closed = @grounds.filter_map((name, ground) => {
-    if ground.is_open and not open.has(name) { (copy name, copy ground.offsets) } else { none }
-  })
+  // A closed file may be opened again at the same spot, until the converter moves on to another.
+  if open.any((name, _) => not @grounds.has(name)) {
+    @progressed = at
+    @grounds.retain((name, _) => open.has(name))
+  }
 
-  if open.any((name, _) => not @grounds.has(name)) { @progressed = at }
   moves = @follow(open, tracker)
 
   // Going over a spot again may confirm earlier work, which is no more recent for that.
   if not moves.is_empty() { @is_retracing = not moves.has(:over_new_ground) }
-  is_work = has_advanced and not @is_retracing
-  is_far = moves.has(:through_large_stretch) or @grounds.size - open.size > few_files
-  if not is_work and not is_far { return @follow_trail(at, moves) }
+  is_work = (has_advanced and not @is_retracing) or moves.has(:through_large_stretch)
+  if is_work { @start_afresh(at, tracker) } else { @follow_trail(at, moves) }
+}
 
-  self = Rut.new(at)
-  for name, offsets in open { @grounds[name] = ground_in(name, tracker, offsets) }
-  for (name, offsets) in closed {
-    @grounds[name] = Ground { ..ground_in(name, tracker, offsets), is_open: false }
+fn Rut.start_afresh(edit self, at: F64, tracker: Tracker) {
+  self = Rut { progressed: at, grounds: @grounds }
+  for name, edit ground in @grounds {
+    ground = Ground { ..ground_in(name, tracker, ground.offsets), is_open: ground.is_open }
   }
 }
 

@@ -200,6 +200,13 @@ test "so is another pass that maps each file" {
   _ = plan.watch((gauge, _) => { expect gauge.progress([])?.is_stalled != true })
 }
 
+test "so are passes over a few small files that are always seen at the same offsets" {
+  files = each(2, 3, 20)
+  legs = List.filled_by(300, index => Leg { file: index % files, ms: 500, to: recording })
+  plan = Plan { sizes: List.filled(files, recording), workers: [legs], shows_count: true }
+  _ = plan.watch((gauge, _) => { expect gauge.progress([])?.is_stalled != true })
+}
+
 test "a retry is stalled when workers split the file, or each has its own" {
   is_split = each(true, false)
   var gauge = Gauge.new(plan_of(4, :steady, 1).setup(), Sample { at: 0.0 })
