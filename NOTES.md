@@ -98,6 +98,11 @@
   outlives the converter by 2 seconds, an exit code of 0 isn't taken as proof of success.
 - After a minute with no progress, and three times its longest earlier pause, a converter is called
   stalled and gets no estimate. Nor is one given that would run to over 31 years.
+- A run has pauses if silences of 3 seconds or more make up a tenth of the time between its first and last
+  reads. The next run is then taken to be as long for its size, unless it's ahead or behind by more than a
+  pause. Near where that run paused, a silence isn't a stall until it's half as long again as its longest.
+- A run that an older waitup remembered only has pauses if they stand out among its 60 slices of work, which
+  takes under about 60 files, and computing that's several times as long as loading.
 - Going back over a spot, hopping to a header and inheriting a descriptor aren't progress. Taking up another
   file is, and so is reading more than a header's worth again. So is steady movement over ground that it
   hasn't visited since its last progress, which may be the slow start of a pass.

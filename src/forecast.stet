@@ -1,5 +1,6 @@
 // Turns progress, and what earlier runs taught, into a range of finishing times.
 import ./gauge { Gauge, Progress, Span, nearly_all }
+import ./precedent { Precedent, may_have_read_all }
 import ./reading { Unread }
 import ./runs { Passes, Run, Shape }
 import ./timeline { Stretch }
@@ -57,6 +58,18 @@ pub fn Knowledge.shapes(self, least_passes: Int) -> List<Shape> {
   shapes
 }
 
+// The earlier runs that had these shapes.
+fn Knowledge.precedents(self, shapes: [Shape]) -> List<Precedent> {
+  @runs.filter_map(run => {
+    shape = try run.shape
+    if shapes.has(shape) {
+      Precedent { seconds: run.seconds, input_bytes: run.input_bytes, shape }
+    } else {
+      none
+    }
+  })
+}
+
 // Whether the user gave this number of passes, or else an earlier run made it.
 spec fn Knowledge.vouches_for(self, passes: Int) -> Bool {
   if @told is some(told) { return told == passes }
@@ -80,7 +93,7 @@ pub fn forecast(gauge: Gauge, progress: Progress?, known: Knowledge) -> Forecast
   claim every passes: Int {
     if progress is some(seen) and passes >= seen.least_passes and known.vouches_for(passes) {
       fitting = known.shapes(seen.least_passes)
-      left = all_estimates(seen, fitting)
+      left = all_estimates(seen, fitting, known.precedents(fitting))
       if not seen.is_stalled
           and is_enough(seen, left, slowest_file(gauge.unread(), seen, fitting)) {
         result is :finish(_)
@@ -98,7 +111,7 @@ pub fn forecast(gauge: Gauge, progress: Progress?, known: Knowledge) -> Forecast
   shapes = known.shapes(seen.least_passes)
   if shapes.is_empty() { return until_pass_ends(seen, gauge.unread()) }
 
-  until_finish(seen, gauge.unread(), shapes)
+  until_finish(seen, gauge.unread(), shapes, known.precedents(shapes))
 }
 
 // Whether progress has been watched for a second, and at that pace the seconds that are `left` come
@@ -113,27 +126,37 @@ spec fn is_enough(progress: Progress, left: [F64], for_files: Duration) -> Bool 
     and 0s <= for_files <= 100_000_000s
 }
 
-fn until_finish(progress: Progress, unread: [Unread], shapes: [Shape]) -> Forecast {
+fn until_finish(
+  progress: Progress,
+  unread: [Unread],
+  shapes: [Shape],
+  precedents: [Precedent],
+) -> Forecast {
   claim if not progress.is_stalled
       and is_enough(
         progress,
-        all_estimates(progress, shapes),
+        all_estimates(progress, shapes, precedents),
         slowest_file(unread, progress, shapes),
       ) {
     result is :finish(_)
   }
 
-  if progress.is_stalled and not shapes.any(shape => has_read_all(progress, shape)) {
+  if progress.is_stalled
+      and not shapes.any(shape => has_read_all(progress, shape))
+      and not precedents.any(earlier => earlier.explains_silence(progress)) {
     return :stalled
   }
 
   for_files = slowest_file(unread, progress, shapes)
-  wait = range_of(all_estimates(progress, shapes), for_files, progress) else return :unknown
+  wait =
+    range_of(all_estimates(progress, shapes, precedents), for_files, progress) else return :unknown
   if wait.longest == 0s { :closing } else { :finish(wait) }
 }
 
-fn all_estimates(progress: Progress, shapes: [Shape]) -> List<F64> {
-  shapes.flat_map(shape => estimates(progress, shape))
+fn all_estimates(progress: Progress, shapes: [Shape], precedents: [Precedent]) -> List<F64> {
+  shapes.flat_map(shape => estimates(progress, shape)) + precedents.flat_map(earlier => {
+    folder_sizes(progress, earlier.shape).flat_map(bytes => earlier.estimates(progress, bytes))
+  })
 }
 
 fn slowest_file(unread: [Unread], progress: Progress, shapes: [Shape]) -> Duration {
@@ -180,15 +203,19 @@ fn estimates(progress: Progress, shape: Shape) -> List<F64> {
   }
 
   scope = progress.scope
-  largest = if may_read_others(progress) { scope.bytes + scope.other_bytes } else { scope.bytes }
 
   // An even shape knows nothing of how passes differ, so only this pass's pace is a guide.
   paces = if shape.is_even() { progress.over_pass } else { progress.over_watch }
 
   // Silence counts against the pace, until all is read. Then it uses up the closing work.
-  closing = if has_read_all(progress, shape) { progress.quiet_seconds } else { 0.0 }
+  pause = if shape.is_even() { 0.0 } else { shape.pause_share() }
+  is_closing = has_read_all(progress, shape) or (pause > 0.0 and may_have_read_all(progress, shape))
+  closing = if is_closing { progress.quiet_seconds } else { 0.0 }
 
-  sizes = [scope.bytes, largest] + sizes_in_doubt(progress, shape)
+  // A pace that spans only a few of a shape's silences is far out, unless they line up exactly.
+  min_share = 10.0 * pause
+
+  sizes = folder_sizes(progress, shape)
 
   var seconds = List<F64>()
   for index, folder_bytes in sizes {
@@ -203,12 +230,21 @@ fn estimates(progress: Progress, shape: Shape) -> List<F64> {
     work = shape.folders_read * folder_bytes
     for done in [progress.done.low, progress.done.high] {
       for pace in paces {
-        if estimate(shape, work, done, pace, closing) is some(left) { seconds.push(left) }
+        if estimate(shape, work, done, pace, closing, min_share) is some(left) {
+          seconds.push(left)
+        }
       }
     }
   }
 
   seconds
+}
+
+// The sizes that the job may have.
+fn folder_sizes(progress: Progress, shape: Shape) -> List<F64> {
+  scope = progress.scope
+  largest = if may_read_others(progress) { scope.bytes + scope.other_bytes } else { scope.bytes }
+  [scope.bytes, largest] + sizes_in_doubt(progress, shape)
 }
 
 // The other sizes that an average pass may have. Other kinds may be read in each pass or only once.
@@ -225,12 +261,25 @@ spec fn is_pace_in(work: F64, done: F64, pace: Stretch) -> Bool {
 }
 
 // A share of a run has taken `pace.seconds`, and the rest should take its share too.
-fn estimate(shape: Shape, work: F64, done: F64, pace: Stretch, closing: F64) -> F64? {
-  claim if shape.times == [0.0, 1.0] and is_pace_in(work, done, pace) { result is not none }
+fn estimate(
+  shape: Shape,
+  work: F64,
+  done: F64,
+  pace: Stretch,
+  closing: F64,
+  min_share: F64,
+) -> F64? {
+  claim if shape.times == [0.0, 1.0] and min_share == 0.0 and is_pace_in(work, done, pace) {
+    result is not none
+  }
 
   reached = shape.time_at(done / work)
   share = reached - shape.time_at((min(done, work) - pace.bytes) / work)
-  if share > 0.0 { (pace.seconds - closing) / share * (1.0 - reached) - closing } else { none }
+  if share > min_share {
+    (pace.seconds - closing) / share * (1.0 - reached) - closing
+  } else {
+    none
+  }
 }
 
 // The time that the slowest of the files being read needs, since idle workers can't help with

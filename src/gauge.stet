@@ -2,6 +2,7 @@
 //
 // Offsets are the evidence wherever they're clear. The kernel's count of bytes read stands in for
 // what they can't show: the work before the watch began, and files that pass between samples.
+import ./pauses { Pauses }
 import ./reading { Interval, Reading, Unread }
 import ./rounds { Place, Rounds }
 import ./rut { Rut }
@@ -52,6 +53,7 @@ pub data Progress {
   over_watch: List<Stretch>,  // the whole watch, and its last quarter
   over_pass: List<Stretch>,   // the same for this pass
   advances: Int,              // how many samples showed progress
+  age: F64,
   quiet_seconds: F64,
   undecided_seconds: F64,  // for how long offsets have moved in a way that isn't believed yet
   is_stalled: Bool,
@@ -81,6 +83,8 @@ pub type Gauge {
   by_offsets: Timeline,  // including that
   by_reads: Timeline?,
   by_flow: Timeline,  // the count, leaving out its startup and trickles
+  offset_pauses: Pauses = Pauses.new(),
+  count_pauses: Pauses = Pauses.new(),
   rut: Rut,
   working: Manner = Manner {},  // as it was when offsets last got somewhere
   origin: Origin,
@@ -167,7 +171,7 @@ pub fn Gauge.observe(edit self, sample: Sample) {
   interval = Interval { from: @now, to: sample.at }
   @move_to(sample.at)
   @processes = sample.processes
-  if sample.bytes_read is some(read) { @follow_count(F64(read), is_starting) }
+  if sample.bytes_read is some(read) { @follow_count(interval, F64(read), is_starting) }
 
   if is_starting { @startup_read = @bytes_read() }
   if @by_reads is not none { @follow_skims() }
@@ -177,18 +181,30 @@ pub fn Gauge.observe(edit self, sample: Sample) {
   @readings.retain((name, _) => @tracker.is_open(name))
   if not @tracker.looks.is_empty() { @follow_moves(interval) }
 
-  @follow_rut(sample.handles, @tracker.bytes_done > done_before, @skimmed > skimmed_before)
+  @follow_rut(
+    interval,
+    sample.handles,
+    @tracker.bytes_done > done_before,
+    @skimmed > skimmed_before,
+  )
 }
 
-fn Gauge.follow_rut(edit self, handles: [Handle], has_advanced: Bool, has_skimmed: Bool) {
-  @rut.observe(@now, handles, @tracker, has_advanced)
+fn Gauge.follow_rut(
+  edit self,
+  interval: Interval,
+  handles: [Handle],
+  has_advanced: Bool,
+  has_skimmed: Bool,
+) {
+  has_moved = @rut.observe(@now, handles, @tracker, has_advanced)
+  if has_moved or has_skimmed { @offset_pauses.note_read(interval) }
   if has_skimmed and @by_flow.last_advance() == @now { @rut.note_quick_reading(@now) }
   if @rut.last_progress(@now) == @now {
     @working = Manner { clarity: @clarity(), glimpsed_share: @tracker.glimpsed_share() }
   }
 }
 
-fn Gauge.follow_count(edit self, read: F64, is_starting: Bool) {
+fn Gauge.follow_count(edit self, interval: Interval, read: F64, is_starting: Bool) {
   (rise, flowed) = (read - @bytes_read(), @by_flow.gained())
   edit reads = @by_reads else return
   seconds = @now - reads.last_advance()
@@ -198,6 +214,7 @@ fn Gauge.follow_count(edit self, read: F64, is_starting: Bool) {
   is_trickle =
     rise < trickle_per_second * seconds and rise * pace.seconds < trickle_share * flowed * seconds
   @by_flow.record(@now, if is_starting or is_trickle { flowed } else { flowed + rise })
+  if @by_flow.gained() > flowed { @count_pauses.note_read(interval) }
 }
 
 // Whether it has shown signs of life until `active`, but would be stalled without those that came
@@ -412,6 +429,11 @@ pub fn Gauge.time_at(self, basis: Basis, share: F64) -> F64 {
   }
 }
 
+// The longest silence between reads, or 0 if it has read steadily.
+pub fn Gauge.pause_seconds(self, basis: Basis) -> F64 {
+  (if basis is :offsets { @offset_pauses } else { @count_pauses }).seconds()
+}
+
 fn Gauge.has_pace(self, timeline: Timeline) -> Bool {
   timeline.advances >= min_pace_advances and @now - timeline.time_at(0.0) >= min_pace_seconds
 }
@@ -466,6 +488,7 @@ fn Gauge.progress_by_offsets(self, scope: Scope) -> Progress? {
     over_watch: paces(@by_offsets, until, seen),
     over_pass: @paces_in_pass(until, done.middle() - pass_start),
     advances: @by_offsets.advances,
+    age: @age(),
     undecided_seconds,
     quiet_seconds,
     is_stalled: quiet_seconds > stall_seconds(@by_offsets),
@@ -545,6 +568,7 @@ fn Gauge.progress_by_reads(self, scope: Scope, reads: Timeline) -> Progress? {
     over_watch: paces(reads, @now, reads.gained()),
     over_pass: paces(reads, @now, read - F64(pass - 1) * scope.bytes),
     advances: reads.advances,
+    age: @age(),
     undecided_seconds: 0.0,
     quiet_seconds,
     is_stalled: is_unusually_quiet and quiet_seconds > min_stall_seconds,

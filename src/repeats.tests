@@ -2,6 +2,7 @@
 import ./doubt
 import ./forecast { Forecast, Knowledge, Wait }
 import ./gauge { Gauge }
+import ./made_up { Converter }
 import ./planned { Leg, Plan, other_file }
 import ./runs { Run }
 
@@ -39,6 +40,7 @@ fn loader(sizes: [Megabytes], load: Int, compute: Int, passes: Int, holds_file: 
     for file, megabytes in sizes {
       size = megabytes * 1_000_000
       legs.push(Leg { file, ms: 50 * load * megabytes, to: size })
+      if compute == 0 { continue }
       rest = silence(50 * compute * megabytes)
       legs.push(if holds_file { Leg { ..rest, file, from: size, to: size } } else { rest })
     }
@@ -52,10 +54,13 @@ fn loader(sizes: [Megabytes], load: Int, compute: Int, passes: Int, holds_file: 
   }
 }
 
-// The late end may be twice what's left, and the time of one file more.
+// The late end may be twice what could be left. That's in doubt by one file's time, and by a tenth
+// of the work where it goes by the count of bytes read.
 fn check_repeat(plan: Plan, run: Run) {
-  slack = 2 * (plan.workers[0].map(leg => leg.ms).max() else 0) * 1ms + 5s
-  check_ranges(plan, run, (wait, left) => { expect wait.longest <= left * 2 + slack })
+  doubt_ms = (plan.workers[0].map(leg => leg.ms).max() else 0) + plan.ms() / 10
+  check_ranges(plan, run, (wait, left) => {
+    expect wait.longest <= (left + doubt_ms * 1ms) * 2 + 5s
+  })
 }
 
 test "a repeat has a close range that holds its end, however it loads and computes" (
@@ -65,13 +70,83 @@ test "a repeat has a close range that holds its end, however it loads and comput
   compute: ComputeSeconds,
   is_twice: Bool,
   holds_file: Bool,
+  closing: ComputeSeconds?,
 ) {
   all_sizes = List.filled_by(files, file => sizes[file % 3])
-  plan = loader(all_sizes, load, compute, if is_twice { 2 } else { 1 }, holds_file)
+  var plan = loader(all_sizes, load, compute, if is_twice { 2 } else { 1 }, holds_file)
+  if closing is some(seconds) { plan.workers[0].push(silence(1000 * seconds)) }
   check_repeat(plan, taught_by(plan))
 }
 
 test "so has one over more files than a remembered run's shape can show" {
   plan = loader(List.filled(each(60, 100), 20), 3, 70, 1, false)
   check_repeat(plan, taught_by(plan))
+}
+
+test "so has one whose second pass is too quick to see, and leaves a long silence at the end" {
+  plan = loader([21, 21], 1, 149, 2, true)
+  check_repeat(plan, taught_by(plan))
+}
+
+const four_files = loader([20; 4], 3, 40, 1, false)
+
+test "so has one of a run that an older waitup remembered" {
+  plan = loader(List.filled(each(2, 4, 20), 20), each(3, 10), 40, 1, false)
+  run = taught_by(plan)
+  check_repeat(plan, Run {
+    ..run,
+    shape: run.shape.map(shape => runs.Shape { ..shape, pause: none }),
+  })
+}
+
+test "a repeat that's attached to has its end in range, and so has one of a run that was" {
+  joined = Plan { ..four_files, joined_ms: each(10_000, 42_000, 60_000) }
+  check_ranges(joined, taught_by(four_files), (_, _) => {})
+  check_ranges(four_files, taught_by(joined), (_, _) => {})
+}
+
+test "a silence that's much longer than the remembered one is a stall" {
+  plan = loader([20; 4], 3, 200, 1, false)
+  var stuck = copy plan
+  stuck.workers[0][1] = silence(600_000)
+  run = taught_by(plan)
+  _ = stuck.watch((gauge, _) => {
+    if gauge.now < 600.0 and not 300.0 < gauge.now < 305.0 {
+      expect (outlook(gauge, run) is :stalled) == (gauge.now > 300.0)
+    }
+  })
+}
+
+test "so is one where the remembered run had none" {
+  steady = loader([20; 8], 5, 0, 1, false)
+  var paused = copy steady, stuck = copy steady
+  paused.workers[0].insert(6, silence(300_000))
+  stuck.workers[0].insert(2, silence(300_000))
+  run = taught_by(paused)
+  _ = stuck.watch((gauge, _) => {
+    if 71.0 < gauge.now < 300.0 { expect outlook(gauge, run) is :stalled }
+  })
+}
+
+test "a run that's slower or quicker than the remembered one has its third silence in range" {
+  plan = loader([20; 4], 4, 40, 1, false)
+  load = each(2, 8)
+  other = loader([20; 4], load, 10 * load, 1, false)
+  run = taught_by(plan)
+  _ = other.watch((gauge, truth) => {
+    if truth.input_read != 60_000_000 or gauge.progress([])?.quiet_seconds == 0.0 { return }
+    expect outlook(gauge, run) is :finish(wait) and wait.shortest <= truth.left <= wait.longest
+  })
+}
+
+test "a steady converter teaches no pause, even if it hops, or is seldom sampled" {
+  converter = Converter {
+    seconds_per_file: [10, 40],
+    closing_seconds: 100,
+    hop_every: each(none, 4),
+  }
+
+  expect runs.learn(converter.watch(), :succeeded)?.shape?.pause == 0.0
+  expect taught_by(Plan { ..loader([20; 4], 600, 0, 2, false), sample_ms: 60_000 }).shape?.pause
+    == 0.0
 }

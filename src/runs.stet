@@ -5,7 +5,7 @@ import ./gauge { Gauge, Progress }
 import ./samples { Ending, Seconds }
 
 // This divides evenly among one to six passes.
-const slices = 60
+pub const slices = 60
 
 // A run that showed no progress has to last this long to be remembered.
 const min_unseen_seconds = 10.0
@@ -22,6 +22,7 @@ pub data Shape {
   folders_read: Positive,  // the work, as a multiple of the input's size
   times: Times,  // the share of the run's time that had passed at each equal slice of the work
   is_counted: Bool,  // whether offsets showed all of a run that succeeded
+  pause: Share? = none,  // its longest silence between reads, or 0 if it was steady
 }
 
 // A run has no shape if only its length was learned. Its input leaves out files that it skipped.
@@ -43,6 +44,26 @@ pub fn Shape.time_at(self, work: F64) -> F64 {
   position = work.clamp(0.0, 1.0) * F64(last)
   slice = position.floor().to_int_clamped(0, last - 1)
   @times[slice] + (@times[slice + 1] - @times[slice]) * (position - F64(slice))
+}
+
+// The share of a run's time that one silence between its reads may take.
+pub fn Shape.pause_share(self) -> F64 { @pause else @pause_in_times() }
+
+// Older histories have no pauses. One shows as a few slow slices, which took ten times as long as
+// those on either side.
+fn Shape.pause_in_times(self) -> F64 {
+  lengths = List.filled_by(@times.size - 1, slice => @times[slice + 1] - @times[slice])
+  var longest = 0.0
+  for from in 1..lengths.size {
+    for to in from + 1..min(from + slices / 5 + 1, lengths.size) {
+      beside = max(lengths[from - 1], lengths[to])
+      pause = @times[to] - @times[from]
+      is_slow = lengths[from..to].all(length => length > 2.0 * beside)
+      if is_slow and pause > 10.0 * beside * F64(to - from) { longest = max(longest, pause) }
+    }
+  }
+
+  longest
 }
 
 // Returns what to remember of a run, if anything.
@@ -98,8 +119,9 @@ fn learn_from_success(gauge: Gauge) -> Run? {
   done = if progress.basis is :offsets { progress.done.low } else { progress.done.high }
   reached = gauge.bytes_reached(progress)
   if done / progress.scope.bytes < 0.5 or 2.0 * reached < progress.scope.bytes { return none }
+  pause = pause_of(gauge, progress)
   if gauge.joined_after is not none {
-    return run_of(gauge, reached, Shape.even(progress.folder_passes))
+    return run_of(gauge, reached, Shape { ..Shape.even(progress.folder_passes), pause })
   }
 
   times = List.filled_by(slices + 1, slice => {
@@ -108,7 +130,14 @@ fn learn_from_success(gauge: Gauge) -> Run? {
   })
 
   is_counted = progress.basis is :offsets and not progress.has_skims
-  shape = Shape { passes: progress.folder_passes, folders_read: done / reached, times, is_counted }
+  shape = Shape {
+    passes: progress.folder_passes,
+    folders_read: done / reached,
+    times,
+    is_counted,
+    pause,
+  }
+
   run_of(gauge, reached, shape)
 }
 
@@ -124,7 +153,13 @@ fn learn_from_end(gauge: Gauge) -> Run? {
   })
 
   if progress.basis is :offsets and is_mid_file { return none }
-  run_of(gauge, progress.scope.bytes, Shape.even(progress.least_passes))
+  shape = Shape { ..Shape.even(progress.least_passes), pause: pause_of(gauge, progress) }
+  run_of(gauge, progress.scope.bytes, shape)
+}
+
+// A run that took no time has none.
+fn pause_of(gauge: Gauge, progress: Progress) -> Share? {
+  Share.of((gauge.pause_seconds(progress.basis) / gauge.age() * 1e6).round() / 1e6)
 }
 
 // Whether the work done could be a whole number of passes, and no other.

@@ -88,7 +88,14 @@ pub fn Rut.last_progress(self, now: F64) -> F64 {
 }
 
 // `tracker` has already seen these handles. `has_advanced` says that they showed more reading.
-pub fn Rut.observe(edit self, at: F64, handles: [Handle], tracker: Tracker, has_advanced: Bool) {
+// Returns whether any offset moved.
+pub fn Rut.observe(
+  edit self,
+  at: F64,
+  handles: [Handle],
+  tracker: Tracker,
+  has_advanced: Bool,
+) -> Bool {
   var open = Map<Text, List<Size>>()
   for handle in handles {
     size = tracker.sweep(handle.file).size
@@ -109,6 +116,7 @@ pub fn Rut.observe(edit self, at: F64, handles: [Handle], tracker: Tracker, has_
   if not moves.is_empty() { @is_retracing = not moves.has(:over_new_ground) }
   is_work = (has_advanced and not @is_retracing) or moves.has(:through_large_stretch)
   if is_work { @start_afresh(at, tracker) } else { @follow_trail(at, moves) }
+  not moves.is_empty()
 }
 
 fn Rut.start_afresh(edit self, at: F64, tracker: Tracker) {
