@@ -607,3 +607,24 @@ test "a repeat of a run that loads and then computes has its end in range" with 
     expect_all_hold(run_command(learning, input: loads_and_computes()).stdout, 172)
   })
 }
+
+// Reads each file in 2.5 seconds, and then takes 10 to close.
+fn closes_slowly(files: Size) -> Text {
+  sampled_trace(files, 20 * megabyte, 4, 10 * files + 40, :succeeded, index => {
+    open: (Int, Size)? = if index < 10 * files {
+      (index / 10, index % 10 * 2 * megabyte)
+    } else {
+      none
+    }
+
+    (open, min(index, 10 * files) * 2 * megabyte)
+  })
+}
+
+test "after a trial on one file, a whole run has its end in range" with scenarios {
+  with_tool(() => {
+    expect run_command(learning, input: closes_slowly(1)).stdout
+      .ends_with("Remembered: 1 pass over 20.0 MB in 12s.\n")
+    expect_all_hold(run_command(learning, input: closes_slowly(40)).stdout, 110)
+  })
+}
