@@ -150,3 +150,66 @@ test "a steady converter teaches no pause, even if it hops, or is seldom sampled
   expect taught_by(Plan { ..loader([20; 4], 600, 0, 2, false), sample_ms: 60_000 }).shape?.pause
     == 0.0
 }
+
+type TrialFiles = Int where 1 <= it <= 4
+type RealFiles = Int where 8 <= it <= 40
+type FileSeconds = Int where 3 <= it <= 8
+type IdleSeconds = Int where 0 <= it <= 20
+
+// Time before the first read or after the last. It may be that long for each file.
+data Idle { seconds: IdleSeconds, grows: Bool }
+
+fn Idle.legs(self, files: Int) -> List<Leg> {
+  if @seconds == 0 {
+    []
+  } else {
+    [silence(1000 * @seconds * (if @grows { files } else { 1 }))]
+  }
+}
+
+fn with_ends(files: Size, paces: [FileSeconds], start: Idle, end: Idle) -> Plan {
+  reading = paces.flat_map(seconds => {
+    List.filled_by(files, file => Leg { file, ms: 1000 * seconds, to: 20_000_000 })
+  })
+
+  Plan {
+    sizes: List.filled(files, 20_000_000),
+    workers: [start.legs(files) + reading + end.legs(files)],
+    shows_count: true,
+  }
+}
+
+test "a run over another number of files has its end in range, whether its ends grow or not" (
+  few: TrialFiles,
+  many: RealFiles,
+  is_smaller: Bool,
+  pace: FileSeconds,
+  second_pace: FileSeconds?,
+  start: Idle,
+  end: Idle,
+) {
+  paces = [pace, second_pace].filter_map(seconds => seconds)
+  (earlier, now) = if is_smaller { (Size(many), Size(few)) } else { (Size(few), Size(many)) }
+  run = taught_by(with_ends(earlier, paces, start, end))
+  check_ranges(with_ends(now, paces, start, end), run, (_, _) => {})
+}
+
+test "so has one whose offsets reveal nothing, after a trial" {
+  trial = Converter {
+    files: 1,
+    closing_seconds: 40,
+    shows_offsets: false,
+    reads_per_byte: each(0, 1),
+  }
+
+  run = runs.learn(trial.watch(), :succeeded) else panic("it was all watched")
+  real = Converter { ..trial, files: 20, closing_seconds: each(40, 800) }
+  samples = real.samples()
+  var gauge = real.watch(until: 2)
+  for sample in samples[3..] {
+    gauge.observe(sample)
+    left = (samples.size - sample.at.to_int_clamped(0, samples.size)) * 1s
+    expect outlook(gauge, run) is :finish(wait) | :finish_by_size(wait)
+      and wait.shortest <= left <= wait.longest
+  }
+}
