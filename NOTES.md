@@ -101,6 +101,9 @@
 - A run has pauses if silences of 3 seconds or more make up a tenth of the time between its first and last
   reads. The next run is then taken to be as long for its size, unless it's ahead or behind by more than a
   pause. Near where that run paused, a silence isn't a stall until it's half as long again as its longest.
+- Time before the first read and after the last only widens a range if it came to 2.5 seconds or a twentieth
+  of the earlier run. Less is a steady converter's. Where no progress showed, it's the time before an input
+  was first open and after one last was, which older histories lack. An attached run teaches neither.
 - A run that an older waitup remembered only has pauses if they stand out among its 60 slices of work, which
   takes under about 60 files, and computing that's several times as long as loading.
 - Going back over a spot, hopping to a header and inheriting a descriptor aren't progress. Taking up another

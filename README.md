@@ -105,6 +105,14 @@ folder, as your home does, no record can be kept until you name another. If you 
 - On a converter's first run, the number of passes is unknown. You get the end of this pass, and
   what another would add. Later runs get a finishing time, which allows for slow passes and for
   work after the last read.
+- One run can't show whether time before the first read or after the last grows with the input. A range
+  allows for it to stay the same, and to grow in proportion. This widens the range after a small trial, and
+  it stays wide until the trial is no longer among the converter's last five runs.
+- If a converter loads and then computes, its next run goes by the remembered run's length, and its silences
+  are expected.
+- Retrying one spot, hopping to a header and back, or starting children that inherit a file isn't progress.
+  Such a converter is called stalled as soon as a silent one would be. With pread, only a slow retry can be
+  told from reading.
 - The late end of a range allows for each open file at its own pace. Nobody can know when a file
   that isn't open yet will be started, so a long one that's started late can end after the range.
 - Where workers read separate stretches of one file side by side, their reading is added up, and the

@@ -62,11 +62,7 @@ pub fn Knowledge.shapes(self, least_passes: Int) -> List<Shape> {
 fn Knowledge.precedents(self, shapes: [Shape]) -> List<Precedent> {
   @runs.filter_map(run => {
     shape = try run.shape
-    if shapes.has(shape) {
-      Precedent { seconds: run.seconds, input_bytes: run.input_bytes, shape }
-    } else {
-      none
-    }
+    if shapes.has(shape) { Precedent { run, shape } } else { none }
   })
 }
 
@@ -155,8 +151,33 @@ fn until_finish(
 
 fn all_estimates(progress: Progress, shapes: [Shape], precedents: [Precedent]) -> List<F64> {
   shapes.flat_map(shape => estimates(progress, shape)) + precedents.flat_map(earlier => {
-    folder_sizes(progress, earlier.shape).flat_map(bytes => earlier.estimates(progress, bytes))
+    folder_sizes(progress, earlier.shape).flat_map(bytes => {
+      if earlier.shape.pause_share() > 0.0 {
+        earlier.estimates_with_pauses(progress, bytes)
+      } else {
+        estimates_for_size(progress, earlier, bytes)
+      }
+    })
   })
+}
+
+// For a job of another size than the earlier run's, the reading and the closing are timed apart.
+fn estimates_for_size(progress: Progress, earlier: Precedent, folder_bytes: F64) -> List<F64> {
+  reading = earlier.shape.reading_alone() else return []
+  work = reading.folders_read * folder_bytes
+  spent = if may_have_read_all(progress, reading) { progress.quiet_seconds } else { 0.0 }
+
+  var seconds = List<F64>()
+  for closing in earlier.closings(folder_bytes) {
+    for done in [progress.done.low, progress.done.high] {
+      for pace in progress.over_watch {
+        left = estimate(reading, work, done, pace, spent, min_share: 0.0) else continue
+        seconds.push(left + closing)
+      }
+    }
+  }
+
+  seconds
 }
 
 fn slowest_file(unread: [Unread], progress: Progress, shapes: [Shape]) -> Duration {
@@ -208,12 +229,12 @@ fn estimates(progress: Progress, shape: Shape) -> List<F64> {
   paces = if shape.is_even() { progress.over_pass } else { progress.over_watch }
 
   // Silence counts against the pace, until all is read. Then it uses up the closing work.
-  pause = if shape.is_even() { 0.0 } else { shape.pause_share() }
-  is_closing = has_read_all(progress, shape) or (pause > 0.0 and may_have_read_all(progress, shape))
-  closing = if is_closing { progress.quiet_seconds } else { 0.0 }
+  closing = if has_read_all(progress, shape) { progress.quiet_seconds } else { 0.0 }
 
-  // A pace that spans only a few of a shape's silences is far out, unless they line up exactly.
-  min_share = 10.0 * pause
+  // A pace that spans only a few of a shape's pauses is far out, unless they line up exactly. Once
+  // such a run's reading is over, only its length is a guide.
+  min_share = if shape.is_even() { 0.0 } else { 10.0 * shape.pause_share() }
+  if min_share > 0.0 and may_have_read_all(progress, shape) { return [] }
 
   sizes = folder_sizes(progress, shape)
 
@@ -325,8 +346,8 @@ fn by_size(gauge: Gauge, known: Knowledge) -> Forecast {
   if known.runs.is_empty() { return :unknown }
   scope = gauge.tracker.scope(known.kinds())
   largest = if scope.has_new_kind { scope.bytes + scope.other_bytes } else { scope.bytes }
-  per_byte = span_of(known.runs.map(run => run.seconds / run.input_bytes)) else return :unknown
-  lengths = Span { low: per_byte.low * scope.bytes, high: per_byte.high * largest }
+  lengths = span_of(known.runs.flat_map(run => run.lengths(scope.bytes) + run.lengths(largest)))
+    else return :unknown
   for_files = longest_of(gauge.unread().map(file => file.left))
   late = lengths.high / 0.75 - gauge.age()
   wait = wait_between(lengths.low * 0.75 - gauge.age(), late, for_files) else return :unknown

@@ -38,7 +38,11 @@ test "on a first run, only the end of this pass is estimated" {
 test "an earlier run foretells a slow second pass and the closing work, on more files" {
   known = having_watched([Converter { ..two_passes, files: 5, closing_seconds: 50 }])
   age = each(30, 90, 130, 400, 520)
-  expect forecast_at(two_passes, age, known) is :finish(wait) and wait.is_good(600 - age)
+
+  // The closing work may also take just 50 seconds again, which moves only the early end.
+  expect forecast_at(two_passes, age, known) is :finish(wait)
+    and Wait { ..wait, shortest: wait.shortest + 50s }.is_good(600 - age)
+    and wait.shortest <= (550 - age) * 1s
 }
 
 test "a number of passes can be given" {

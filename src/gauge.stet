@@ -92,6 +92,8 @@ pub type Gauge {
   unplaced: Set<Text>,      // the files that were open on joining, until their offsets are believed
   has_placed_any: Bool = false,
   last_move: F64 = 0.0,
+  idle_before: F64 = 0.0,  // the last sample before an input was seen open
+  closed_at: F64? = none,  // the first since one last was
   last_gap: F64 = 0.0,
   lapsed_seconds: F64 = 0.0,    // when the watcher wasn't looking, as after Ctrl-Z
   held_pass: Int? = none,       // what was last shown, while offsets stay in headers
@@ -171,6 +173,8 @@ pub fn Gauge.observe(edit self, sample: Sample) {
   interval = Interval { from: @now, to: sample.at }
   @move_to(sample.at)
   @processes = sample.processes
+  if @tracker.current is none { @idle_before = @now }
+  @closed_at = if sample.handles.is_empty() { @closed_at else @now } else { none }
   if sample.bytes_read is some(read) { @follow_count(interval, F64(read), is_starting) }
 
   if is_starting { @startup_read = @bytes_read() }
@@ -428,6 +432,9 @@ pub fn Gauge.time_at(self, basis: Basis, share: F64) -> F64 {
     :read_count => (@by_reads else panic("progress had this basis")).time_at(share)
   }
 }
+
+// The time before an input was first seen open, and since one last was.
+pub fn Gauge.idle_seconds(self) -> F64 { @idle_before + @now - (@closed_at else @now) }
 
 // The longest silence between reads, or 0 if it has read steadily.
 pub fn Gauge.pause_seconds(self, basis: Basis) -> F64 {

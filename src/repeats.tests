@@ -22,7 +22,7 @@ fn check_ranges(plan: Plan, run: Run, check: fn(Wait, Duration)) {
   _ = plan.watch((gauge, truth) => {
     if gauge.now < 3.0 or gauge.now != gauge.now.floor() { return }
     (:finish(wait) | :finish_by_size(wait)) = outlook(gauge, run) else panic("it has a range")
-    expect wait.shortest <= truth.left <= wait.longest
+    expect wait.shortest <= truth.left <= wait.longest.round_up(1s)  // as a report does
     check(wait, truth.left)
   })
 }
@@ -83,8 +83,8 @@ test "so has one over more files than a remembered run's shape can show" {
   check_repeat(plan, taught_by(plan))
 }
 
-test "so has one whose second pass is too quick to see, and leaves a long silence at the end" {
-  plan = loader([21, 21], 1, 149, 2, true)
+test "so has one whose second pass is too quick to see all of" {
+  plan = each(loader([21, 21], 1, 149, 2, true), loader([27, 23, 27, 27], 1, 27, 2, true))
   check_repeat(plan, taught_by(plan))
 }
 
@@ -154,7 +154,7 @@ test "a steady converter teaches no pause, even if it hops, or is seldom sampled
 type TrialFiles = Int where 1 <= it <= 4
 type RealFiles = Int where 8 <= it <= 40
 type FileSeconds = Int where 3 <= it <= 8
-type IdleSeconds = Int where 0 <= it <= 20
+type IdleSeconds = Int where it == 0 or 3 <= it <= 20
 
 // Time before the first read or after the last. It may be that long for each file.
 data Idle { seconds: IdleSeconds, grows: Bool }
@@ -188,6 +188,7 @@ test "a run over another number of files has its end in range, whether its ends 
   start: Idle,
   end: Idle,
 ) {
+  if start.seconds == 0 and end.seconds == 0 { return }  // That's a steady converter.
   paces = [pace, second_pace].filter_map(seconds => seconds)
   (earlier, now) = if is_smaller { (Size(many), Size(few)) } else { (Size(few), Size(many)) }
   run = taught_by(with_ends(earlier, paces, start, end))
@@ -212,4 +213,19 @@ test "so has one whose offsets reveal nothing, after a trial" {
     expect outlook(gauge, run) is :finish(wait) | :finish_by_size(wait)
       and wait.shortest <= left <= wait.longest
   }
+}
+
+test "so has one that loads and computes, after a trial with a long start and close" {
+  fixed = silence(60_000)
+  var trial = loader(List.filled(each(2, 4), 20), 3, 40, 1, false)
+  var real = loader(List.filled(each(12, 30), 20), 3, 40, 1, false)
+  trial.workers[0] = [fixed] + trial.workers[0] + [fixed]
+  real.workers[0] = [fixed] + real.workers[0] + [fixed]
+  check_ranges(real, taught_by(trial), (_, _) => {})
+}
+
+test "a steady converter's moments at each end widen nothing, whatever the size of the job" {
+  none_at_all = Idle { seconds: 0, grows: false }
+  run = taught_by(with_ends(4, [8], none_at_all, none_at_all))
+  expect run.growths(each(0.25, 1.0, 100.0) * run.input_bytes).is_empty()
 }

@@ -10,6 +10,9 @@ pub const slices = 60
 // A run that showed no progress has to last this long to be remembered.
 const min_unseen_seconds = 10.0
 
+// Even a steady run has a sample or two at each end with no reading.
+const steady_end_seconds = 2.5
+
 pub type Passes = Int where it >= 1
 type Positive = F64 where 0.0 < it <= 1e30
 type Share = F64 where 0.0 <= it <= 1.0
@@ -26,8 +29,35 @@ pub data Shape {
 }
 
 // A run has no shape if only its length was learned. Its input leaves out files that it skipped.
-pub data Run { seconds: Seconds, input_bytes: Positive, kinds: List<Text>, shape: Shape? = none }
+pub data Run {
+  seconds: Seconds,
+  input_bytes: Positive,
+  kinds: List<Text>,
+  shape: Shape? = none,
+  idle_seconds: Seconds? = none,  // if it has none: before an input was first open, and after
+}
+
 pub Run is Json
+
+// One run can't show whether time before its first read or after its last grows with the input.
+// Returns the factors that it may grow by in a job of this size, or none if that hardly matters.
+pub fn Run.growths(self, folder_bytes: F64) -> List<F64> {
+  (ends, ratio) = (@end_seconds(), folder_bytes / @input_bytes)
+  is_steady = ends < min(steady_end_seconds, @seconds / 20.0)
+  if is_steady or ends * (ratio - 1.0).abs() < 0.5 { [] } else { [1.0, ratio] }
+}
+
+fn Run.end_seconds(self) -> F64 {
+  shape = @shape else return @idle_seconds else 0.0
+  @seconds * (shape.time_at(0.0) + 1.0 - shape.time_at(1.0))
+}
+
+// The lengths that a job of this size may have.
+pub fn Run.lengths(self, folder_bytes: F64) -> List<F64> {
+  in_proportion = @seconds / @input_bytes * folder_bytes
+  if @growths(folder_bytes).is_empty() { return [in_proportion] }
+  [in_proportion, in_proportion - @end_seconds() * (folder_bytes / @input_bytes - 1.0)]
+}
 
 // Passes of equal speed, with nothing before or after them.
 pub fn Shape.even(passes: Passes) -> Shape {
@@ -44,6 +74,31 @@ pub fn Shape.time_at(self, work: F64) -> F64 {
   position = work.clamp(0.0, 1.0) * F64(last)
   slice = position.floor().to_int_clamped(0, last - 1)
   @times[slice] + (@times[slice + 1] - @times[slice]) * (position - F64(slice))
+}
+
+// Just its reading, at a steady pace in each pass. Any finer detail belongs to one input.
+pub fn Shape.reading_alone(self) -> Shape? {
+  (first, last) = (@time_at(0.0), @time_at(1.0))
+  parts = min(@passes, slices)
+  var times = List<Share>()
+  for part in 0..=parts {
+    times.push(try Share.of((@time_at(F64(part) / F64(parts)) - first) / (last - first)))
+  }
+
+  Shape { ..self, times, pause: 0.0 }
+}
+
+// The shape if its time before the first read, its reading and its time after the last grew by
+// these factors, and the factor that the whole would grow by.
+pub fn Shape.stretched(self, start: F64, reading: F64, end: F64) -> (Shape, F64)? {
+  (first, last) = (@time_at(0.0), @time_at(1.0))
+  whole = start * first + reading * (last - first) + end * (1.0 - last)
+  var times = List<Share>()
+  for time in @times {
+    times.push(try Share.of((start * first + reading * (time - first)) / whole))
+  }
+
+  (Shape { ..self, times, pause: Share.of(reading * @pause_share() / whole) }, whole)
 }
 
 // The share of a run's time that one silence between its reads may take.
@@ -175,6 +230,11 @@ fn run_of(gauge: Gauge, input_bytes: F64, take shape: Shape?) -> Run? {
     seconds: try Seconds.of(gauge.age()),
     input_bytes: try Positive.of(input_bytes),
     kinds: gauge.tracker.opened_kinds(),
+    idle_seconds: if shape is none and gauge.idle_seconds() > 0.0 {
+      Seconds.of(gauge.idle_seconds())
+    } else {
+      none
+    },
     shape,
   }
 }
