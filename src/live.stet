@@ -256,8 +256,9 @@ fn ending(is_running: Bool, exit: launch.Exit?, has_left_workers: Bool) -> Endin
     result is :succeeded
   }
 
-  claim if is_running { result is :still_running }
-  claim if not is_running and exit is some(how) and how is not :exited(0) { result is :failed }
+  // A failure that was seen is a failure, whatever is still running.
+  claim (result is :failed) == (exit is some(how) and how is not :exited(0))
+  claim if is_running { result is :still_running | :failed }
 
   if is_running { return :still_running }
   match exit {
