@@ -39,6 +39,7 @@
 18. No file that I name is written among my recordings, even those in a linked folder.
 19. A converter that only goes over the same spot gets no finishing time once a silent one would be
     called stalled. The exception is in the open question.
+20. A failure that the watcher saw is never shown as running for more than 5 seconds.
 
 ## Other rules
 - A converter's last five completed runs are kept. If they differ in passes, the range covers all
@@ -94,8 +95,9 @@
 - The count of bytes read isn't taken for progress while it has risen by under a hundredth of the files
   that were opened and closed. If it stops within a sixteenth of those opened, that's taken for mmap,
   and not for a stall.
-- A watch lasts until every worker has ended, even a daemon that the converter leaves behind. If any
-  outlives the converter by 2 seconds, an exit code of 0 isn't taken as proof of success.
+- Unless its converter is seen to fail, a watch lasts until every worker has ended, even a daemon that's left
+  behind. If any outlives the converter by 2 seconds, an exit code of 0 isn't taken as proof of success.
+- The workers that a failure "left" are those still running 2 seconds after it. A replay doesn't count them.
 - After a minute with no progress, and three times its longest earlier pause, a converter is called
   stalled and gets no estimate. Nor is one given that would run to over 31 years.
 - A run has pauses if silences of 3 seconds or more make up a tenth of the time between its first and last

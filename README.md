@@ -51,6 +51,9 @@ its options. It's found behind env, flock, ionice, mpiexec, mpirun, nice, nohup,
 taskset, time and timeout, with their everyday options. Other launchers need `--name`, or all their
 converters share a history. `--name` also keeps runs apart if an option changes the number of passes.
 
+If a converter that `run` started fails, the watch ends within 5 seconds. Its workers are left alone, and a
+last line says how many are still running. After exit code 0, the watch waits for them.
+
 `run` exits with the converter's code. waitup's own failures exit with 2.
 
 ## Overnight
@@ -263,7 +266,8 @@ that an estimate is accurate. REVIEWS.md has the faults that are known.
   a minute, and the watcher seems alive, because its lock can't be taken.
 - Proved: `status N` exits with 0 or 1 just if the record was closed as a success or a failure. A live
   watch only records a success after an exit code of 0, which may be a launcher's if the converter detached.
-  A failure isn't recorded as one while a worker is still running.
+  A failing exit status that it has seen is recorded as a failure, whatever workers are left. That this
+  takes under 5 seconds (20) is only tested.
 - Proved: `status` changes no file, and does nothing to one but read and lock it.
 - Proved: A new number is one more than the highest that was found in the folder. A record isn't removed
   if its watch was found running.

@@ -213,6 +213,7 @@ fn follow(
   loop {
     if edit launched is some(child) { child.rest(rest) } else { _ = tasks.sleep(rest) }
     if exited_at is none and launched?.exit is not none { exited_at = source.now() }
+    if launched?.failure() is not none { break }
 
     (before, second) = (time_worked(), sample.at.floor())
     sample = tasks.uncanceled(forever, () => source.sample())
@@ -232,15 +233,31 @@ fn follow(
 
   has_left_workers = exited_at is some(at) and sample.at - at > straggler_seconds
   outcome = ending(sample.processes > 0, launched?.exit, has_left_workers)
-  recording.add(:end(trace.End { at: sample.at, ending: outcome }))
-  is_saved = as_cleanup(() => watch.finish(sample.at, outcome))
+  ended_at = if outcome is :failed and exited_at is some(at) { at } else { sample.at }
+  workers = if outcome is :failed { workers_left(edit source) } else { 0 }
+  recording.add(:end(trace.End { at: ended_at, ending: outcome }))
+  is_saved = as_cleanup(() => watch.finish(ended_at, outcome))
   if outcome is :still_running and source.eldest() is some(process) {
     Console.print(record.how_to_attach(request.folder.display(), process.pid))
   }
 
   if launched?.failure() is some(line) { watch.say(line) }
+  if workers > 0 {
+    watch.say("It left {workers.with_noun("worker", "workers")} running.")
+  }
+
   keeping.close(sight(watch, source), Closing { ending: outcome, lines: watch.closing_lines })
   is_saved
+}
+
+// Those that end just after their converter aren't counted.
+fn workers_left(edit source: Sampler) -> Size {
+  until = source.now() + straggler_seconds
+  loop {
+    workers = tasks.uncanceled(forever, () => source.running().size)
+    if workers == 0 or source.now() >= until or tasks.is_canceled() { return workers }
+    _ = tasks.sleep(sample_interval)
+  }
 }
 
 fn sight(watch: Watch, source: Sampler) -> Sight {
@@ -260,8 +277,8 @@ fn ending(is_running: Bool, exit: launch.Exit?, has_left_workers: Bool) -> Endin
   claim (result is :failed) == (exit is some(how) and how is not :exited(0))
   claim if is_running { result is :still_running | :failed }
 
-  if is_running { return :still_running }
   match exit {
+    none | some(:exited(0)) if is_running => :still_running
     none => :ended
     some(:exited(0)) => if has_left_workers { :ended } else { :succeeded }  // They may have failed.
     some(_) => :failed

@@ -14,10 +14,15 @@ pub fn Sampler.new(take folder: Folder, root: procfs.Process) -> Sampler {
 // The seconds since the watch began, to the millisecond.
 pub fn Sampler.now(self) -> F64 { F64((Clock.monotonic() - @began).ms()) / 1000.0 }
 
+// Looks afresh for the converter and its workers.
+pub fn Sampler.running(edit self) -> List<Int> {
+  @family.update(procfs.pids(), pid => procfs.process(pid))
+  @family.running()
+}
+
 // The sample has no processes once the converter and all of its workers have ended.
 pub fn Sampler.sample(edit self) -> Sample {
-  @family.update(procfs.pids(), pid => procfs.process(pid))
-  running = @family.running()
+  running = @running()
   at = @now()
 
   var handles = List<Handle>()

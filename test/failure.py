@@ -41,7 +41,7 @@ def check_failure(case):
     number, (ending, line, workers) = case
     records = ["--watches", f"w{number}"]
     script = "sleep 50 & " * workers + f"(sleep 1.5 &); sleep 1; date +%s.%N > failed{number}; {ending}"
-    _, started = waitup("run", "--background", *records, "--log", "log", "in", "sh", "-c", script)
+    _, started = waitup("run", "--background", *records, "--name", "sh", "--log", "log", "in", "sh", "-c", script)
     code, output = waitup("status", "1", "--follow", *records)
     assert time.time() - float(open(f"failed{number}").read()) < 5, output
     left = [[], ["It left 1 worker running."], ["It left 2 workers running."]][workers]
