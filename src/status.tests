@@ -168,6 +168,23 @@ test "records are kept of the running watches, and of the ten others that began 
   })
 }
 
+fn finish_replay(watcher: HostProcess) {
+  watcher.type_text("\{\"at\":600,\"end\":\"succeeded\"}\n")
+  watcher.close_input()
+  expect watcher.wait_for_exit(1s) == 0
+}
+
+test "an overnight watch keeps its record, though ten short ones began during it" with scenarios {
+  with_tool(() => {
+    overnight = start_replay()
+    for _ in 0..10 { _ = waitup("replay bad") }
+    wait(8h)
+    finish_replay(overnight)
+    expect waitup("status 1")
+      == CommandResult { stdout: "Watch 1: a replay\nconv finished after 10m.\n" }
+  })
+}
+
 test "a replay that can't keep a record warns, and goes on" with scenarios {
   with_tool(() => {
     result = run_command("replay good --watches {each("cut", "cut/w")}")
