@@ -139,31 +139,49 @@ test "nor is the number of a record that's removed by hand" with scenarios {
   })
 }
 
-test "records are kept of the running watches, and of the ten others that began last" (
-  stays_running: [Bool; 14],
+type Which = Int where 0 <= it <= 3
+
+// What happens to one of the watches that are running, just after another begins.
+type Event = nothing | finish(Which) | kill(Which) | finish_newest
+
+test "records are kept of the running watches, and of the ten others that ended last" (
+  events: [Event; 15],
 ) with scenarios {
   with_tool(() => {
     write_file("w/2.watch/notes.txt", "mine")
-    var running = List<HostProcess>(), numbers = List<Int>(), others = List<Int>()
-    for index, is_running in stays_running {
-      if is_running {
-        running.push(start_replay())
-        numbers.push(index + 1)
-      } else {
-        _ = waitup("replay bad")
-        others.push(index + 1)
+
+    // Each watch that's over has the turn in which it ended, or was last seen if it was lost.
+    var running = List<(Int, HostProcess)>(), over = List<(Int, Int)>()
+    for turn, event in events {
+      running.push((turn + 1, start_replay()))
+      which = match event {
+        :nothing => continue
+        :finish(index) | :kill(index) => index % running.size
+        :finish_newest => running.size - 1
       }
+
+      (number, watcher) = running.remove(which)
+      if event is :kill(_) { watcher.signal(:kill) } else { finish_replay(watcher) }
+      over.push((if event is :kill(_) { 2 * number } else { 2 * (turn + 1) + 1 }, number))
+      wait(1s)
+
+      numbers = running.map(pair => pair.0) + over.sorted().last_items(10).map(pair => pair.1)
+      expect headings() == numbers.sorted().map(kept => "Watch {kept}: a replay")
     }
 
-    expected = (numbers + others.last_items(10)).sorted()
-    expect headings() == expected.map(number => "Watch {number}: a replay")
+    for (number, watcher) in running {
+      watcher.signal(:kill)
+      over.push((2 * number, number))
+    }
 
-    for watcher in running { watcher.signal(:kill) }
-    expect headings() == List.filled_by(10, index => "Watch {index + 5}: a replay")
-    expect waitup("status 4").exit_code == 2
+    over.sort()
+    expect headings()
+      == over[5..].map(pair => pair.1).sorted().map(kept => "Watch {kept}: a replay")
+    expect waitup("status {over[4].1}").exit_code == 2
 
     _ = waitup("replay bad")
-    for number in 1..=4 { expect read_file("w/{number}.watch/record.json") is none }
+    expect headings().last() == "Watch 16: a replay"
+    for (_, number) in over[..5] { expect read_file("w/{number}.watch/record.json") is none }
     expect read_file("w/2.watch/notes.txt") == "mine"
   })
 }
