@@ -124,10 +124,10 @@
   run can't be saved, waitup exits with 2.
 - A `run`, an `attach` or a replay that's refused before its first sample takes no number and leaves no
   record. `--watches` can't name a link to a missing file.
-- A long watch that ten later ones have overtaken loses its record as it ends. Anyone who is following
-  or stopping it still gets that record.
+- Which watches ended last is judged by the date, and then by their numbers. Anyone who is following or
+  stopping a watch gets its record, however many have ended since.
 - A damaged record is listed in its place, as `Watch 2: its record can't be read`, and counts among the
-  ten. `status N` refuses it with 2, and so does `stop N`.
+  ten, by when it was last saved. `status N` refuses it with 2, and so does `stop N`.
 - For its first 3 seconds, a watch's report only says that there's no progress to measure yet.
 - A watch that ends without an exit status, as an attach does, has an outcome that wasn't seen, even if
   its run is remembered. A success that couldn't be remembered is still a success, and its record says why.

@@ -64,7 +64,8 @@ last line says how many are still running. After exit code 0, the watch waits fo
     waitup stop 4                      # end the watch, and leave the converter running
 
 Every live watch, in the foreground too, gets the next number and keeps a record. Records are kept of
-the running watches, and of the ten others that began last. In the morning, one looks like this:
+the running watches, and of the ten others that ended last. One that was lost counts as ending when it was
+last seen. In the morning, one looks like this:
 
     Watch 4: /data/season, process 4242, begun 7 Jan 22:10
     sonarconv failed after 7h 20m.

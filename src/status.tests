@@ -203,6 +203,18 @@ test "an overnight watch keeps its record, though ten short ones began during it
   })
 }
 
+test "a damaged record is among the ten until ten others have ended since" with scenarios {
+  with_tool(() => {
+    _ = waitup("replay bad")
+    write_file("w/1.watch/record.json", "oops")
+    wait(1s)
+    for _ in 0..9 { _ = waitup("replay bad") }
+    expect headings()[0].starts_with("Watch 1: its record can't be read")
+    _ = waitup("replay bad")
+    expect headings()[0] == "Watch 2: a replay"
+  })
+}
+
 test "a replay that can't keep a record warns, and goes on" with scenarios {
   with_tool(() => {
     result = run_command("replay good --watches {each("cut", "cut/w")}")
@@ -409,13 +421,10 @@ test "a follower gets the end of a watch that ten others have overtaken" with sc
   with_tool(() => {
     watcher = start_replay()
     follower = start_following()
-    for _ in 0..10 { _ = waitup("replay bad") }
-
+    wait(1s)
     follower.signal(:stop)
-    watcher.type_text("\{\"at\":600,\"end\":\"succeeded\"}\n")
-    watcher.close_input()
-    expect watcher.wait_for_exit(1s) == 0
-    _ = waitup("replay bad")
+    finish_replay(watcher)
+    for _ in 0..11 { _ = waitup("replay bad") }
     expect waitup("status 1").exit_code == 2
 
     follower.signal(:cont)

@@ -39,15 +39,30 @@ fn is_locked(own: io.Folder) -> Bool {
   false
 }
 
-data Recorded { number: Int, is_running: Bool }
+// Unless it's running, `written` is when it ended, or when it was last seen if it was lost.
+data Recorded { number: Int, is_running: Bool, written: Moment }
 
 fn recorded_in(all: io.Folder) -> List<Recorded> {
   numbers_in(all).filter(number => has_record(all, number)).map(number => {
-    Recorded { number, is_running: is_locked(all.subfolder(name_of(number))) catch _ { false } }
+    is_running = is_locked(all.subfolder(name_of(number))) catch _ { false }
+    Recorded { number, is_running, written: last_written(all, number) }
   })
 }
 
-// The numbers of the running watches, and of the ten others that began last.
+// If the record is damaged, its folder still shows when it was saved. One that's gone counts as
+// oldest.
+fn last_written(all: io.Folder, number: Int) -> Moment {
+  latest_record(all.subfolder(name_of(number))).written catch _ {
+    folder = all.stat(name_of(number)) catch _ { none }
+    folder?.modified.moment() else Moment.epoch()
+  }
+}
+
+fn Recorded.is_later_than(self, other: Recorded) -> Bool {
+  (@written, @number) > (other.written, other.number)
+}
+
+// The numbers of the running watches, and of the ten others that ended last.
 fn kept(recorded: [Recorded]) -> List<Int> {
   claim every watch in recorded {
     if watch.is_running { result.has(watch.number) }
@@ -56,7 +71,7 @@ fn kept(recorded: [Recorded]) -> List<Int> {
   recorded
     .filter(watch => {
       watch.is_running
-        or recorded.count(other => not other.is_running and other.number > watch.number)
+        or recorded.count(other => not other.is_running and other.is_later_than(watch))
           < others_kept
     })
     .map(watch => watch.number)
@@ -178,15 +193,18 @@ pub fn Entry.look(self) -> Look {
   claim if succeeds and result.has_watcher { io.File.lock failed _ }
 
   has_watcher = @has_watcher()
-  latest = @read("latest.json") catch _ { none }  // A power cut may have left it empty.
-  synced = @read("record.json")
-  record = if synced.closing is none { latest else synced } else { synced }
-  Look { number: @number, record, has_watcher, now: Clock.now() }
+  Look { number: @number, record: latest_record(@own), has_watcher, now: Clock.now() }
 }
 
-fn Entry.read(self, name: Str) -> Record {
-  saved = @own.read(name)
+fn latest_record(own: io.Folder) -> Record {
+  latest = read_record(own, "latest.json") catch _ { none }  // A power cut may have left it empty.
+  synced = read_record(own, "record.json")
+  if synced.closing is none { latest else synced } else { synced }
+}
+
+fn read_record(own: io.Folder, name: Str) -> Record {
+  saved = own.read(name)
   json.decode_saved<Record>(saved) catch e {
-    fail error.other("{@own.name_of(name)} is damaged: {e}")
+    fail error.other("{own.name_of(name)} is damaged: {e}")
   }
 }

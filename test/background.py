@@ -1,5 +1,6 @@
 #!/usr/bin/env python3
 # Starts watches in the background, and checks what they hold, see, learn and refuse.
+import json
 import os
 import pty
 import re
@@ -9,6 +10,7 @@ import socket
 import subprocess
 import sys
 import time
+from datetime import datetime
 
 PROGRAM = os.environ["PROGRAM"]
 CONVERTER = [sys.executable, os.path.join(os.path.dirname(__file__), "converter.py")]
@@ -144,4 +146,6 @@ assert [line.split(" after ")[0] for line in lines] == [f"{n}: conv" for n in ra
 open("all", "w").close()
 while "has run for" in waitup("status", "--watches", "many")[1]:
     time.sleep(0.2)
-assert re.findall(r"Watch (\d+)", waitup("status", "--watches", "many")[1]) == [str(n) for n in range(5, 15)]
+ends = {n: json.load(open(f"many/{n}.watch/record.json"))["written"] for n in range(1, 15)}
+last = sorted(ends, key=lambda n: (datetime.fromisoformat(ends[n].replace("Z", "+00:00")), n))[4:]
+assert re.findall(r"Watch (\d+)", waitup("status", "--watches", "many")[1]) == [str(n) for n in sorted(last)]
