@@ -321,6 +321,18 @@ test "however a watch is lost, I'm told how to attach again only while that proc
   })
 }
 
+test "the command to watch it again keeps the converter's name" with scenarios {
+  with_converter(() => {
+    watcher = start_command("--watches w attach --name twopass /data 42")
+    wait(5s)
+    watcher.signal(:int)
+    wait(1s)
+    for output in [watcher.stdout(), waitup("status 1").stdout] {
+      expect output.lines().last()?.contains(" --name twopass ") == true
+    }
+  })
+}
+
 test "a watch goes on through a spell when its record can't be written" with scenarios {
   with_converter(() => {
     watcher = start_attach()
