@@ -133,6 +133,7 @@
   its run is remembered. A success that couldn't be remembered is still a success, and its record says why.
 - A record gives the input's full path, and times in the zone of whoever looks. Its closing lines are
   just as the watch printed them, so a log is named as it was given.
+- The command to watch a converter again has full paths. An older waitup's record gives it no options.
 - A watcher that's alive but has been silent for a minute isn't watching: `attach` may take its converter,
   and `stop` refuses it. Its record is kept as a running watch's is, and it's watching again if it wakes.
 - `stop` prints the record. If the watcher falls silent first, `stop` exits with 2, and the watch ends

@@ -87,7 +87,8 @@ reports have no number.
 | 2 | nothing, since there's no such watch or its record is damaged |
 
 A converter is only "last seen" if its watch was quit, stopped, killed or lost in a reboot, or has been
-silent for a minute. Then you can attach to it again, which is refused while it's being watched. If no
+silent for a minute. Then you can attach to it again, which is refused while it's being watched. The command
+that's printed for that works in any folder, and has your `--name`, `--passes`, `--history` and `--watches`. If no
 record can be kept, `--background` is refused, and a foreground watch warns and goes on.
 
 Records are never written in the input. A `--watches` there is refused. If the input holds the default

@@ -38,6 +38,8 @@ const straggler_seconds = 2.0
 // `starter`.
 pub data Request {
   folder: Path,
+  full_folder: Text,
+  options: List<Text>,  // for a command that watches it again
   choices: Choices,
   record: Path?,
   named_outputs: List<Path>,
@@ -68,7 +70,7 @@ spec fn Request.has_checked(self, file: Path) -> Bool {
 }
 
 // All that a record needs that could fail, and so is got before a converter is started.
-type Booking { place: Place, input: Text, boot_id: Text? }
+type Booking { place: Place, boot_id: Text? }
 
 // If no record can be kept, a watch in the foreground is warned and gets none.
 fn Request.book(self, inputs: Folder) -> Booking? {
@@ -77,11 +79,7 @@ fn Request.book(self, inputs: Folder) -> Booking? {
   booking: Booking? = {
     path = @watches else fail error.other("HOME isn't set")
     inputs.check_apart(path)
-    Booking {
-      input: io.real_path(@folder),
-      boot_id: procfs.boot_id(),
-      place: watches.reserve(path),
-    }
+    Booking { boot_id: procfs.boot_id(), place: watches.reserve(path) }
   } catch e {
     if tasks.is_canceled() { fail e }
     if @starter is not none { keeper.refuse("{e}") }
@@ -95,9 +93,17 @@ fn Request.book(self, inputs: Folder) -> Booking? {
 }
 
 fn Request.keeper_for(self, take booking: Booking?, root: procfs.Process) -> Keeper {
-  Booking { place, input, boot_id } = take booking else return Keeper.new(none)
+  Booking { place, boot_id } = take booking else return Keeper.new(none)
   is_background = @starter is not none
-  live = Live { input, boot_id, converter: root.identity(), begun: Clock.now(), is_background }
+  live = Live {
+    input: @full_folder,
+    options: @options,
+    boot_id,
+    converter: root.identity(),
+    begun: Clock.now(),
+    is_background,
+  }
+
   Keeper.new(place, live)
 }
 
@@ -238,7 +244,7 @@ fn follow(
   recording.add(:end(trace.End { at: ended_at, ending: outcome }))
   is_saved = as_cleanup(() => watch.finish(ended_at, outcome))
   if outcome is :still_running and source.eldest() is some(process) {
-    Console.print(record.how_to_attach(request.folder.display(), process.pid))
+    Console.print(record.how_to_attach(request.options, request.full_folder, process.pid))
   }
 
   if launched?.failure() is some(line) { watch.say(line) }

@@ -187,7 +187,32 @@ fn Options.live_interval(self) -> Duration? {
   if @every is none and can_redraw { none } else { @every else 1m }
 }
 
-fn Options.live_request(self, folder: Path, log: cli.File?, record: cli.File?) -> live.Request {
+// A path that names the same file from any folder. The file needn't exist yet.
+fn full_path(file: cli.File) -> Text {
+  io.real_path(file.path()) catch io.Error(_) {
+    if file.text().starts_with("/") { return file.text() }
+    parent = io.real_path("{file.setting().parent_folder()}") catch io.Error(_) {
+      return "{io.real_path(".")}/{file.text()}"
+    }
+
+    "{parent.trim_suffix("/")}/{file.text().trim_suffix("/").split('/').last() else ""}"
+  }
+}
+
+// Those that were given, of the options that say what a watch expects and where its run is filed.
+fn Options.lasting_options(self) -> List<Text> {
+  var words = List<Text>()
+  if @name is some(name) {
+    words += if name.starts_with("-") { ["--name={name}"] } else { ["--name", name] }
+  }
+
+  if @passes is some(passes) { words += ["--passes", "{passes}"] }
+  if @history is some(file) { words += ["--history", full_path(file)] }
+  if @watches is some(file) { words += ["--watches", full_path(file)] }
+  words
+}
+
+fn Options.live_request(self, folder: cli.File, log: cli.File?, record: cli.File?) -> live.Request {
   claim if succeeds {
     (if log is some(file) { result.named_outputs.has(file.path()) })
       and (if record is some(file) { result.named_outputs.has(file.path()) })
@@ -201,7 +226,9 @@ fn Options.live_request(self, folder: Path, log: cli.File?, record: cli.File?) -
   }
 
   live.Request {
-    folder,
+    folder: folder.path(),
+    full_folder: full_path(folder),
+    options: @lasting_options(),
     choices: Choices {
       passes: @passes,
       name: @name,
@@ -268,12 +295,12 @@ fn run(options: Options) -> u8 {
       words = command_words(converter.texts())
       check_watches(options.watches, folder.path())
       log = given.log?.path() else default_log()
-      request = options.live_request(folder.path(), given.log, given.record)
+      request = options.live_request(folder, given.log, given.record)
       until_quit(() => live.run(words, log, request))
     }
     :attach(folder, pid, given) => {
       check_watches(options.watches, folder.path())
-      request = options.live_request(folder.path(), none, given.record)
+      request = options.live_request(folder, none, given.record)
       until_quit(() => live.attach(pid, request))
     }
     :replay(trace) => {

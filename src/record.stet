@@ -2,6 +2,7 @@
 import json { Json }
 import printf
 import shlex
+import system
 import zone
 import ./brief
 import ./procfs { Identity }
@@ -12,13 +13,15 @@ import ./wording
 // A converter's age at an attach, and the time that it has been watched since.
 pub type Age = F64 where 0.0 <= it <= 2e10
 
-// What a watch of a real process has, and a replay hasn't. `input` is a full path.
+// What a watch of a real process has, and a replay hasn't. `input` is a full path, and `options`
+// are the words that another watch needs to be like this one.
 pub data Live {
   input: Text,
   boot_id: Text?,
   converter: Identity,
   begun: Moment,
   is_background: Bool,
+  options: List<Text> = [],
 }
 
 // What a watch last saw, `at` seconds after it began. `eldest` is the process to attach to.
@@ -74,7 +77,7 @@ pub fn Look.lines(self, local: zone.Zone, is_still_there: Bool) -> List<Text> {
     :unwatched => {
       lines.push(last_seen(sight))
       if is_still_there and live is some(watch) and sight.eldest is some(process) {
-        lines.push(how_to_attach(watch.input, process.pid))
+        lines.push(how_to_attach(watch.options, watch.input, process.pid))
       }
     }
   }
@@ -111,6 +114,16 @@ fn subject(live: Live?, local: zone.Zone) -> Text {
 
 fn date_and_time(moment: Moment, local: zone.Zone) -> Text { local.format("%-d %b %H:%M", moment) }
 
-pub fn how_to_attach(input: Str, pid: Int) -> Text {
-  "To watch it again: waitup attach {shlex.quote(input)} {pid}"
+pub fn how_to_attach(options: [Text], input: Str, pid: Int) -> Text {
+  words = options.map(word => shell_word(word)) + [shell_word(input)]
+  "To watch it again: waitup attach {words.join(" ")} {pid}"
+}
+
+// A name that isn't UTF-8, or has control characters, couldn't be copied from a terminal as it is.
+// But a shell would drop a newline from the end of what printf gives.
+fn shell_word(word: Str) -> Text {
+  bytes = system.encode_file_name(word) else return shlex.quote(word)
+  is_plain = bytes.utf8() is not none and bytes.all(byte => byte >= ' ' or byte == '\n')
+  if is_plain or word.ends_with("\n") { return shlex.quote(word) }
+  "\"$(printf '{bytes.map(byte => "\\{Int(byte).to_radix(8, 3)}").join("")}')\""
 }

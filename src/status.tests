@@ -266,7 +266,7 @@ fn start_attach() -> HostProcess {
 }
 
 const heading = "Watch 1: /data, process 42, begun 1 Mar 09:01\n"
-const attach_again = "To watch it again: waitup attach /data 42\n"
+const attach_again = "To watch it again: waitup attach --watches /here/w /data 42\n"
 
 test "a live watch's record has its latest report, and then its closing lines" with scenarios {
   with_converter(() => {

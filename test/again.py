@@ -10,7 +10,8 @@ os.mkdir("bin")
 os.symlink(os.environ["PROGRAM"], "bin/waitup")
 os.environ["PATH"] = os.path.abspath("bin") + ":" + os.environ["PATH"]
 
-# It reads its input once, in 8 seconds, after its second watch has begun.
+# It reads its input once, in 8 seconds, after its second watch has begun. Then it waits to be seen
+# at the end, since an attached run has to look complete.
 CONVERTER = """
 import os, sys, time
 with open(sys.argv[1] + "/a.raw", "rb", buffering=0) as file:
@@ -19,6 +20,7 @@ with open(sys.argv[1] + "/a.raw", "rb", buffering=0) as file:
             time.sleep(0.1)
     while file.read(100_000):
         time.sleep(0.1)
+    time.sleep(2)
 """
 
 
@@ -39,7 +41,7 @@ def check(case):
     records = [word for word in options if word.startswith("--watches")]
     here = {"cwd": home, "env": {**os.environ, "XDG_STATE_HOME": f"{home}/state"}}
     words = ["waitup", "run", *options, *["--background"] * is_background, folder, sys.executable, "conv.py", folder]
-    first = subprocess.Popen(words, stdout=subprocess.PIPE, **here)
+    first = subprocess.Popen(words, stdout=subprocess.PIPE, bufsize=0, **here)
     first.stdout.readline()
     if is_background:
         first.wait()
@@ -48,8 +50,8 @@ def check(case):
         first.terminate()
         output = first.communicate()[0]
 
-    command = output.split(b"To watch it again: ")[1]
-    again = subprocess.Popen(["sh", "-c", command], stdout=subprocess.PIPE, env=here["env"], cwd=f"{home}/elsewhere")
+    command = output.split(b"To watch it again: ")[1].rstrip() + b" --every 1s"
+    again = subprocess.Popen(["sh", "-c", command], stdout=subprocess.PIPE, bufsize=0, env=here["env"], cwd=f"{home}/elsewhere")
     again.stdout.readline()
     open(f"{home}/go", "w").close()
     output = again.communicate(timeout=60)[0].decode(errors="replace")

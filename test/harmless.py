@@ -50,7 +50,7 @@ for way, watcher in watchers.items():
     else:
         os.killpg(watcher.pid, getattr(signal, way))
     if way in ["SIGINT", "SIGTERM", "SIGHUP"]:
-        assert f"waitup attach ../in {pid}\n" in watcher.stdout.read(), way
+        assert f"waitup attach {os.path.realpath('in')} {pid}\n" in watcher.stdout.read(), way
         assert watcher.wait() == -getattr(signal, way), way
 
 for way, watcher in watchers.items():

@@ -23,5 +23,5 @@ for _ in range(20):
     watcher.terminate()
     output = watcher.stdout.read()
     os.kill(int(pid), signal.SIGKILL)
-    assert "waitup:" not in output and output.endswith(f"waitup attach a.raw {pid}\n"), output
+    assert "waitup:" not in output and output.endswith(f"waitup attach {os.path.realpath('a.raw')} {pid}\n"), output
     assert watcher.wait() == -signal.SIGTERM
