@@ -87,13 +87,13 @@ reports have no number.
 | 2 | nothing, since there's no such watch or its record is damaged |
 
 A converter is only "last seen" if its watch was quit, stopped, killed or lost in a reboot, or has been
-silent for a minute. Then you can attach to it again, which is refused while it's being watched. The command
-that's printed for that works in any folder, and has your `--name`, `--passes`, `--history` and `--watches`. If no
-record can be kept, `--background` is refused, and a foreground watch warns and goes on.
+silent for a minute. Then you can attach to it again, which is refused while it's being watched. The
+command that's printed for that works in any folder, and has your `--name`, `--passes`, `--history` and
+`--watches`. If no record can be kept, `--background` is refused, and a foreground watch warns and goes on.
 
-Records are never written in the input. A `--watches` there is refused. If the input holds the default
-folder, as your home does, no record can be kept until you name another. If you name one, name it to
-`status` and `stop` too.
+Records are never written in the input, or in a folder that it links to. A `--watches` there is refused, as
+a `--log`, `--record` or `--history` is. If the input holds the default folder, as your home does, no record
+can be kept until you name another. If you name one, name it to `status` and `stop` too.
 
 - The converter keeps any descriptors above 2 that you pass it, such as `3>out` or `<(list)`, as it does in
   the foreground. The watch closes its own copies, but such a pipe stays open while the converter has it.
@@ -186,18 +186,18 @@ optional. The end is `succeeded`, `failed`, `ended` (with no exit status) or `st
 The numbers are those of the rules in NOTES.md. The proofs don't rule out a crash or a hang, and none says
 that an estimate is accurate. REVIEWS.md has the faults that are known.
 
-**The conversion is left alone (1, 2)**
+**The conversion is left alone (1, 2, 18)**
 - Proved: All that waitup does to another process is to start it detached, in its own session with
   its output in a file, and to wait for it. For `--background` it starts one more in that way, but
   reads its output. It sends no signal, even for `stop`.
 - Proved: `run` and `attach` open no file but /proc's accounts of processes and its boot ID, the time
   zone, waitup's log, trace and history, and what's in the folder of records.
 - Proved: Before writing a log, a trace or a history that you name, or any record, they check that it's
-  outside the input folder, and isn't an input under another name. That's done once, as the watch begins,
-  and not for the default log and history. If the input has a link to a folder elsewhere, what's behind
-  that link counts as outside, so recordings there aren't protected.
-- Only tested: That a conversion gives the same result after its watcher is interrupted, hung up on
-  or killed, and that a link to a missing file is refused.
+  outside the input folder and each linked folder that was found, and isn't another name for a file that
+  was found in them. That's done once, as the watch begins, and not for the default log and history.
+- Only tested: Finding those folders and files, which can't be done in a folder that you may not list.
+  Also that a conversion gives the same result after its watcher is interrupted, hung up on or killed,
+  and that a link to a missing file is refused.
 
 **Hops and passes (3, 4).** A header is a file's first sixteenth, up to 64 MiB.
 - Proved: A file's offsets are never taken to show another pass in its header, at a return to where
@@ -218,18 +218,22 @@ that an estimate is accurate. REVIEWS.md has the faults that are known.
   folder's, files with several descriptors, hops in the middle of a rereading, and recognizing which
   recording a descriptor has open.
 
-**Finishing times (5, 7)**
+**Finishing times (5, 7, 19)**
 - Proved: Progress is turned into a finishing time only if you gave, or an earlier run made, at least
   as many passes as this run is judged to need. With no number from you and no earlier run, there's no
   finishing time of any kind.
 - Proved: With such a number (yours, if you gave one) there is a finishing time, if the converter
   isn't stalled, a pace has been measured, and that pace leaves from a second to three years to go.
 - Proved: No range ends before an open file can at the pace that was measured for it, and its reading
-  isn't said to be over. That leaves out a rereading that's still in doubt.
+  isn't said to be over. That leaves out a rereading that's still in doubt, and a converter that's judged
+  to be going over the same spot.
 - Proved: When offsets are judged to reveal nothing, the notes say so.
 - Only tested: That judgment, measuring paces, and working out the time that's left. So it's only tested
-  that the range holds the true end, on made-up converters of up to 20,000 files and 16 hours. It can be
-  far out if a converter pauses for long after each file, or reads files from back to front.
+  that the range holds the true end, on made-up converters of up to 20,000 files and 16 hours. That includes
+  repeats of a run that loads and then computes, and runs after a trial. It can be far out if a converter
+  pauses and no remembered run did, or if it reads files from back to front.
+- Only tested: That going over the same spot is called stalled as soon as silence is, and that another pass
+  or a large stretch that's read again isn't.
 
 **The history (6, 9)**
 - Proved: No run is saved if the converter's exit status is a failure, or if the watch ends while it or
@@ -263,20 +267,20 @@ that an estimate is accurate. REVIEWS.md has the faults that are known.
 - Only tested: That judgment, the sum itself, its passes, and the figures in reports, on made-up
   converters of 2 to 20 workers.
 
-**Records (11 to 15)**
+**Records (11 to 15, 20)**
 - Proved: `status` and its followers only show a report if the record isn't closed, it was written within
   a minute, and the watcher seems alive, because its lock can't be taken.
 - Proved: `status N` exits with 0 or 1 just if the record was closed as a success or a failure. A live
   watch only records a success after an exit code of 0, which may be a launcher's if the converter detached.
   A failing exit status that it has seen is recorded as a failure, whatever workers are left. That this
-  takes under 5 seconds (20) is only tested.
+  takes under 5 seconds is only tested.
 - Proved: `status` changes no file, and does nothing to one but read and lock it.
 - Proved: A new number is one more than the highest that was found in the folder. A record isn't removed
   if its watch was found running.
 - Only tested: That the lock tells a live watcher, that a record reads back as it was written, and that
   a look's locks never get in a watch's way. Also that watches which start together take turns, which ten
-  records are kept, telling a converter from a later process with its ID, `stop`, and that a background
-  watch outlives a logout, holds nothing of yours and learns as usual.
+  records are kept, telling a converter from a later process with its ID, `stop`, the command to watch
+  again, and that a background watch outlives a logout, holds nothing of yours and learns as usual.
 
 **Brief reports (5, 16, 17)**
 - Proved: A watch's brief line is made from its latest full report, and says that offsets reveal nothing if

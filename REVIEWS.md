@@ -1,4 +1,6 @@
 # Reviews
+Bugs 1, 2, 6, 7 and 12 have been fixed since, and linked folders are now protected. The rest are open. A quick
+retry by pread is still not called stalled, as NOTES.md says.
 
 ## 7 January 2027, at 90ee9ca
 Five bugs, all seen in the built program with real processes. None is in `--brief` itself. Below, `in/`
