@@ -2,9 +2,9 @@
 
 ## Open questions about the spec
 - Rule 19 can't be kept where offsets never move, as with pread. A retry there is only seen as a rise in
-  the count of bytes read. It's called stalled if that's under 1 MiB a minute and under a hundredth of its
-  pace until then. A quicker one looks like reading, and keeps a rough time. Should a rough figure give no
-  finishing time at all?
+  the count of bytes read. It's called stalled if that's under 1 MiB a minute, and either under a hundredth
+  of its pace until then, or while it's reopening the file or passing it to children. A quicker one looks like
+  reading, and keeps a rough time. Should a rough figure give no finishing time at all?
 
 ## Rules that must always hold
 1. Watching never disturbs my conversion: it gets no signal, and my recordings aren't read or changed.

@@ -18,7 +18,8 @@ const min_pace_advances = 4
 
 const min_stall_seconds = 60.0
 
-// A count that rises by under 1 MiB a minute, and at under a hundredth of its pace, only trickles.
+// A count that rises by under 1 MiB a minute only trickles, if that's under a hundredth of its pace
+// or its offsets are going nowhere.
 const trickle_per_second = 1_048_576.0 / 60.0
 const trickle_share = 0.01
 
@@ -215,8 +216,9 @@ fn Gauge.follow_count(edit self, interval: Interval, read: F64, is_starting: Boo
   reads.record(@now, read)
 
   pace = @by_flow.stretch(@by_flow.last_advance(), flowed, 0.0)
-  is_trickle =
-    rise < trickle_per_second * seconds and rise * pace.seconds < trickle_share * flowed * seconds
+  has_slowed = rise * pace.seconds < trickle_share * flowed * seconds
+  is_circling = @last_move - @rut.last_progress(@now) > min_pace_seconds
+  is_trickle = rise < trickle_per_second * seconds and (has_slowed or is_circling)
   @by_flow.record(@now, if is_starting or is_trickle { flowed } else { flowed + rise })
   if @by_flow.gained() > flowed { @count_pauses.note_read(interval) }
 }
@@ -586,7 +588,7 @@ fn Gauge.progress_by_reads(self, scope: Scope, reads: Timeline) -> Progress? {
 // same spots. Offsets that never moved can't show the second.
 fn Gauge.count_stuck_since(self, reads: Timeline) -> F64? {
   by_rut = @rut.last_progress(@now)
-  is_shown = @is_in_rut() and @working.clarity is :fleeting | :erratic
+  is_shown = @is_in_rut() and (@working.clarity is :fleeting | :erratic or @rut.is_past_header())
   since = if is_shown { by_rut } else { max(by_rut, @by_flow.last_advance()) }
   if @is_idling(since, reads.last_advance(), @by_flow) { since } else { none }
 }

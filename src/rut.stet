@@ -87,6 +87,11 @@ pub fn Rut.last_progress(self, now: F64) -> F64 {
   if is_believed { max(trail.until, @progressed) } else { @progressed }
 }
 
+// Whether an offset has been past a header since the last progress, which pread's never is.
+pub fn Rut.is_past_header(self) -> Bool {
+  @grounds.any((_, ground) => ground.spots.any(spot => spot > ground.header))
+}
+
 // `tracker` has already seen these handles. `has_advanced` says that they showed more reading.
 // Returns whether any offset moved.
 pub fn Rut.observe(

@@ -159,6 +159,24 @@ test "going over the same spot gets no range once silence wouldn't, and is as so
   check_twins(files, style, if is_twice { 2 } else { 1 }, percent, habit, count, background)
 }
 
+test "nor has one that was stuck already when it was attached to" (habit: Habit, count: Count) {
+  offset = if habit is :sleep_loop(_) { each(0, recording / 2) } else { recording / 2 }
+  spot = Handle { fd: 3, file: "001.raw", offset }
+  rise = if count is :racing and habit.may_race() { 5 * recording } else { block / 2 }
+
+  setup = Plan { ..plan_of(4, :steady, 1), joined_ms: 600_000 }.setup()
+  var gauge = Gauge.new(setup, Sample { at: 0.0, handles: [copy spot], bytes_read: 2 * recording })
+  for tick in 1..=600 {
+    bytes_read: Size? = if count is :missing { none } else { 2 * recording + tick * rise }
+    gauge.observe(Sample { at: F64(tick) / 4.0, handles: habit.handles(spot, tick), bytes_read })
+
+    // Its first look at the header is new to this watch, and may take a minute.
+    if tick > (if habit is :hop(_, _) { 490 } else { 280 }) {
+      expect not has_range(outlook(gauge, Knowledge { told: 1 }))
+    }
+  }
+}
+
 type Slowness = Int where 1 <= it <= 40
 type Fifths = Int where 1 <= it <= 4
 type HopEvery = Int where 4 <= it <= 20
