@@ -186,7 +186,7 @@ optional. The end is `succeeded`, `failed`, `ended` (with no exit status) or `st
 The numbers are those of the rules in NOTES.md. The proofs don't rule out a crash or a hang, and none says
 that an estimate is accurate. REVIEWS.md has the faults that are known.
 
-**The conversion is left alone (1, 2, 18)**
+**The conversion is left alone (1, 2)**
 - Proved: All that waitup does to another process is to start it detached, in its own session with
   its output in a file, and to wait for it. For `--background` it starts one more in that way, but
   reads its output. It sends no signal, even for `stop`.
@@ -218,7 +218,7 @@ that an estimate is accurate. REVIEWS.md has the faults that are known.
   folder's, files with several descriptors, hops in the middle of a rereading, and recognizing which
   recording a descriptor has open.
 
-**Finishing times (5, 7, 19)**
+**Finishing times (5, 7, 16)**
 - Proved: Progress is turned into a finishing time only if you gave, or an earlier run made, at least
   as many passes as this run is judged to need. With no number from you and no earlier run, there's no
   finishing time of any kind.
@@ -267,7 +267,7 @@ that an estimate is accurate. REVIEWS.md has the faults that are known.
 - Only tested: That judgment, the sum itself, its passes, and the figures in reports, on made-up
   converters of 2 to 20 workers.
 
-**Records (11 to 15, 20)**
+**Records (1, 11 to 14)**
 - Proved: `status` and its followers only show a report if the record isn't closed, it was written within
   a minute, and the watcher seems alive, because its lock can't be taken.
 - Proved: `status N` exits with 0 or 1 just if the record was closed as a success or a failure. A live
@@ -282,7 +282,7 @@ that an estimate is accurate. REVIEWS.md has the faults that are known.
   records are kept, telling a converter from a later process with its ID, `stop`, the command to watch
   again, and that a background watch outlives a logout, holds nothing of yours and learns as usual.
 
-**Brief reports (5, 16, 17)**
+**Brief reports (5, 15)**
 - Proved: A watch's brief line is made from its latest full report, and says that offsets reveal nothing if
   that report does. Its forecast begins with "done" just when that's a finishing time. What's proved above
   of the history and of `status` holds in either form.
