@@ -6,19 +6,8 @@ import server/scenarios {
 }
 import tasks
 import ./made_up { Converter }
-import ./samples { Ending, Handle, Input, Sample, Setup }
-import ./trace { End, Entry }
-
-fn lines_of(take setup: Setup, seen: [Sample], end: End) -> Text {
-  var text = Entry.setup(setup).line()
-  for sample in seen { text += Entry.sample(sample).line() }
-  text + Entry.end(end).line()
-}
-
-fn trace_of(converter: Converter, ending: Ending = :succeeded, name: Str = "sonarconv") -> Text {
-  seen = converter.samples()
-  lines_of(Setup { ..converter.setup(), converter: name }, seen, End { at: F64(seen.size), ending })
-}
+import ./samples { Ending, Input }
+import ./traces { Trace, gigabyte, megabyte, trace_of }
 
 const two_passes = Converter { files: 2, seconds_per_file: [10, 10] }
 
@@ -175,34 +164,26 @@ test "no run that was said to be remembered is lost when watchers race and crash
   })
 }
 
-const megabyte = 1_000_000
-
-// Reads each of these one-letter files from end to end.
-fn whole_files(letters: Str) -> List<(Text, Size)> {
-  letters.char_list().flat_map(letter => {
-    List.filled_by(11, tenth => ("{letter}.raw", Size(tenth * 100 * megabyte)))
+// Reads each of these files from end to end. "a" is the first input.
+fn whole_files(letters: Str) -> List<(Int, Int)> {
+  letters.bytes.flat_map(letter => {
+    offsets_in(letter, List.filled_by(11, tenth => tenth * 100 * megabyte))
   })
 }
 
-fn offsets_in(file: Str, offsets: [Size]) -> List<(Text, Size)> {
-  offsets.map(offset => (copy file, offset))
+fn offsets_in(letter: u8, offsets: [Int]) -> List<(Int, Int)> {
+  offsets.map(offset => (Int(letter - 'a'), offset))
 }
 
 // Replays these offsets in files of 1 GB, and then a stall. Returns the rows of the last report.
-fn stalled_rows(letters: Str, passes: Int, offsets: [(Text, Size)]) -> List<Text> {
-  inputs = letters.char_list().map(letter => Input { name: "{letter}.raw", size: 1000 * megabyte })
-  var seen: List<Sample> = [Sample { at: 0.0 }, Sample { at: 3.0 }]
-  for index, (file, offset) in offsets {
-    seen.push(Sample {
-      at: F64(304 + 4 * index) / 100.0,
-      handles: [Handle { fd: 3, file, offset }],
-    })
-  }
+fn stalled_rows(files: Size, passes: Int, offsets: [(Int, Int)]) -> List<Text> {
+  var made = Trace.over(files, gigabyte)
+  for at in [0.0, 3.0] { made.see(at) }
+  for index, (file, offset) in offsets { made.see(F64(304 + 4 * index) / 100.0, file, offset) }
 
-  last = seen[seen.size - 1]
-  for at in [6.0, 7.0, 12.9, 70.0] { seen.push(Sample { ..last, at }) }
-  input =
-    lines_of(Setup { converter: "conv", inputs }, seen, End { at: 71.0, ending: :still_running })
+  (file, offset) = offsets[offsets.size - 1]
+  for at in [6.0, 7.0, 12.9, 70.0] { made.see(at, file, offset) }
+  input = made.ending(71.0, :still_running)
   result = run_command("replay - --passes {passes} --every 1h", input: input)
 
   opening = """
@@ -225,8 +206,8 @@ const stalled_row = "  Finish  unknown. It has made no visible progress for 1m 0
 
 test "a file that's read after a look at its index is shown where it is" with scenarios {
   with_tool(() => {
-    last = offsets_in("f.raw", [999_950_000, 5_000_000, 15_000_000, 25_000_000, 35_000_000])
-    expect stalled_rows("abcdef", 1, whole_files("abcde") + last) == [
+    last = offsets_in('f', [999_950_000, 5_000_000, 15_000_000, 25_000_000, 35_000_000])
+    expect stalled_rows(6, 1, whole_files("abcde") + last) == [
       "  File    f.raw, 3% of 1.0 GB",
       "  Pass    1 of 1, as you gave",
       "  Read    [###################.....] 83% of 1 pass over 6 files (6.0 GB)",
@@ -237,8 +218,8 @@ test "a file that's read after a look at its index is shown where it is" with sc
 
 test "the next file that's opened belongs to the pass that's under way" with scenarios {
   with_tool(() => {
-    last = offsets_in("c.raw", [5_000_000, 10_000_000, 15_000_000])
-    expect stalled_rows("abcd", 2, whole_files("abcdab") + last) == [
+    last = offsets_in('c', [5_000_000, 10_000_000, 15_000_000])
+    expect stalled_rows(4, 2, whole_files("abcdab") + last) == [
       "  File    c.raw, 1% of 1.0 GB",
       "  Pass    2 of 2, as you gave",
       "  Read    [##################......] 75% of 2 passes over 4 files (4.0 GB)",
@@ -251,8 +232,8 @@ const later_passes_row = "  Note    Later passes are assumed to be as fast as th
 
 test "the first move back of a pass is in doubt" with scenarios {
   with_tool(() => {
-    last = offsets_in("a.raw", [0, 4096, 0, 4096, 0, 4096, 0, 4096, 8192])
-    expect stalled_rows("abcd", 2, whole_files("abcd") + last) == [
+    last = offsets_in('a', [0, 4096, 0, 4096, 0, 4096, 0, 4096, 8192])
+    expect stalled_rows(4, 2, whole_files("abcd") + last) == [
       "  File    a.raw, 100% of 1.0 GB (it has gone back: a hop, or a new pass?)",
       "  Pass    1 of 2, as you gave",
       "  Read    [############............] 50% of 2 passes over 4 files (4.0 GB)",
@@ -264,7 +245,7 @@ test "the first move back of a pass is in doubt" with scenarios {
 
 test "after one file's retry, the next new file is still in pass 1" with scenarios {
   with_tool(() => {
-    expect stalled_rows("abcdef", 2, whole_files("abccd") + whole_files("e")[..6]) == [
+    expect stalled_rows(6, 2, whole_files("abccd") + whole_files("e")[..6]) == [
       "  File    e.raw, 50% of 1.0 GB",
       "  Pass    1 of 2, as you gave",
       "  Read    [##########..............] 45% of 2 passes over 6 files (6.0 GB)",
@@ -276,17 +257,13 @@ test "after one file's retry, the next new file is still in pass 1" with scenari
 
 test "a count that's doubled by a pipe is no second pass" with scenarios {
   with_tool(() => {
-    inputs = ["a.raw", "b.raw"].map(name => Input { name, size: 1000 * megabyte })
-    seen = List.filled_by(28, step => {
-      offset = 1000 * megabyte * (step % 14 + 1) / 14
-      Sample {
-        at: F64(step) / 10.0,
-        handles: [Handle { fd: 3, file: inputs[step / 14].name, offset }],
-        bytes_read: 2000 * megabyte * (step + 1) / 14,
-      }
-    })
+    var made = Trace.over(2, gigabyte)
+    for step in 0..28 {
+      offset = gigabyte * (step % 14 + 1) / 14
+      made.see(F64(step) / 10.0, step / 14, offset, read: 2 * gigabyte * (step + 1) / 14)
+    }
 
-    input = lines_of(Setup { converter: "conv", inputs }, seen, End { at: 2.8, ending: :succeeded })
+    input = made.ending(2.8, :succeeded)
     expect run_command("replay - --history h", input: input) == CommandResult {
       stdout: "conv finished after 2s.\nRemembered: 1 pass over 2.0 GB in 2s.\n",
     }
@@ -299,11 +276,9 @@ const unseen_line =
 test "a run that succeeds before it opens an input may have gone into the background"
     with scenarios {
   with_tool(() => {
-    input = """
-      \{"converter":"conv","inputs":[\{"name":"a.raw","size":1000000000}]}
-      \{"at":0,"open":[]}
-      \{"at":0.25,"end":"succeeded"}
-      """
+    var made = Trace.over(1, gigabyte)
+    made.see(0.0)
+    input = made.ending(0.25, :succeeded)
     expect run_command("replay - --history h.json", input: input) == CommandResult {
       stdout: "conv finished after 0s.\n{unseen_line}\nNot remembered: a whole run wasn't seen.\n",
     }
@@ -316,36 +291,30 @@ test "that's said after every success with no input seen open, and after nothing
   ending: Ending,
 ) with scenarios {
   with_tool(() => {
-    var seen: List<Sample> = [Sample { at: 0.0, bytes_read: 0 }]
-    for open in offsets {
-      handles = [open].filter_map(offset => Handle { fd: 3, file: "0.raw", offset: try offset })
-      seen.push(Sample { at: F64(20 * seen.size), handles, bytes_read })
+    var made = Trace.over(2, megabyte)
+    made.see(0.0, read: 0)
+    for index, offset in offsets {
+      made.see(F64(20 * (index + 1)), offset.map(_ => 0), offset else 0, bytes_read)
     }
 
-    input = lines_of(two_passes.setup(), seen, End { at: F64(20 * seen.size), ending })
-    result = run_command("replay -", input: input)
+    result = run_command("replay -", input: made.ending(F64(20 * (offsets.size + 1)), ending))
     expect result.exit_code == 0
     expect result.stdout.ends_with("{unseen_line}\n")
       == (ending is :succeeded and offsets.all(offset => offset is none))
   })
 }
 
-const gigabyte = 1000 * megabyte
-
 // Joins a converter that has read 10.8 GB, as it nears the end of the first of five .raw files.
 fn joined_late(others: [Input]) -> Text {
-  raw = List.filled_by(5, file => Input { name: "r{file}.raw", size: gigabyte })
-  seen = List.filled_by(210, step => {
+  var made = Trace.over(5, gigabyte)
+  made.setup.joined_after = 10_800.0
+  for step in 0..210 {
     done = (800 + 20 * step) * megabyte
-    Sample {
-      at: F64(20 * step),
-      handles: [Handle { fd: 3, file: raw[done / gigabyte].name, offset: done % gigabyte }],
-      bytes_read: 10 * gigabyte + done,
-    }
-  })
+    made.see(F64(20 * step), done / gigabyte, done % gigabyte, read: 10 * gigabyte + done)
+  }
 
-  setup = Setup { converter: "conv", joined_after: 10_800.0, inputs: others + raw }
-  lines_of(setup, seen, End { at: 4200.0, ending: :ended })
+  made.setup.inputs = others + made.setup.inputs
+  made.ending(4200.0, :ended)
 }
 
 fn after_all_files() -> Text {
@@ -376,37 +345,33 @@ test "a number of passes that's in doubt is said to be, and isn't remembered" wi
 
 test "bytes that two workers read side by side count once" with scenarios {
   with_tool(() => {
-    inputs = ["l0.raw", "l1.raw"].map(name => Input { name, size: gigabyte })
-    seen = List.filled_by(50, step => Sample {
-      at: F64(10 * step),
-      handles: [10, 11].map(pid => {
-        Handle { pid, fd: 3, file: inputs[step / 25].name, offset: step % 25 * 40 * megabyte }
-      }),
-      bytes_read: step * 80 * megabyte,
-    })
+    var made = Trace.over(2, gigabyte)
+    for step in 0..50 {
+      offset = step % 25 * 40 * megabyte
+      made.see(F64(10 * step), step / 25, offset, read: step * 80 * megabyte, workers: 2)
+    }
 
-    input =
-      lines_of(Setup { converter: "conv", inputs }, seen, End { at: 500.0, ending: :succeeded })
+    input = made.ending(500.0, :succeeded)
     expect run_command("replay - --passes 1 --every 3m --history h", input: input).stdout == """
       conv has run for 10s
-        File    l0.raw (1.0 GB)
+        File    a.raw (1.0 GB)
         Pass    unknown
         Finish  unknown. There's no progress to measure yet.
 
       conv has run for 40s
-        File    l0.raw, 16% of 1.0 GB
+        File    a.raw, 16% of 1.0 GB
         Pass    1 of 1, as you gave
         Read    [#.......................] 8% of 1 pass over 2 files (2.0 GB)
         Finish  in 5m 30s to 11m
 
       conv has run for 3m 40s
-        File    l0.raw, 88% of 1.0 GB
+        File    a.raw, 88% of 1.0 GB
         Pass    1 of 1, as you gave
         Read    [##########..............] 44% of 1 pass over 2 files (2.0 GB)
         Finish  in 3m 30s to 5m 40s
 
       conv has run for 6m 40s
-        File    l1.raw, 60% of 1.0 GB
+        File    b.raw, 60% of 1.0 GB
         Pass    1 of 1, as you gave
         Read    [###################.....] 80% of 1 pass over 2 files (2.0 GB)
         Finish  in 1m to 2m
@@ -420,17 +385,14 @@ test "bytes that two workers read side by side count once" with scenarios {
 
 // Reads two files of 60 MB twice at 2 MB a second, until it ends in this way.
 fn steady_trace(seconds: Int, ending: Ending) -> Text {
-  inputs = ["a.raw", "b.raw"].map(name => Input { name, size: 60 * megabyte })
   quarters =
     List.filled_by(16, index => index) + List.filled_by(seconds - 4, index => 16 + 4 * index)
-  seen = quarters.map(quarter => Sample {
-    at: F64(quarter) / 4.0,
-    handles: [
-      Handle { fd: 3, file: inputs[quarter / 120 % 2].name, offset: quarter % 120 * megabyte / 2 },
-    ],
-  })
+  var made = Trace.over(2, 60 * megabyte)
+  for quarter in quarters {
+    made.see(F64(quarter) / 4.0, quarter / 120 % 2, quarter % 120 * megabyte / 2)
+  }
 
-  lines_of(Setup { converter: "conv", inputs }, seen, End { at: F64(seconds), ending })
+  made.ending(F64(seconds), ending)
 }
 
 fn replay_briefly(options: Str, input: Str) -> CommandResult {
@@ -523,39 +485,16 @@ test "--brief changes the form of each report, and nothing else" (
   })
 }
 
-// A trace of files of one size, with so many samples a second. `at` gives the number of the file
-// that's open with its offset, and the count of bytes read.
-fn sampled_trace(
-  files: Size,
-  size: Size,
-  per_second: Int,
-  samples: Size,
-  ending: Ending,
-  at: fn(Int) -> ((Int, Size)?, Size),
-) -> Text {
-  inputs = List.filled_by(files, file => Input { name: "f{file.zero_pad(2)}.raw", size })
-  seen = List.filled_by(samples, index => {
-    (open, bytes_read) = at(index)
-    handles = [open].filter_map(place => {
-      (file, offset) = try place
-      Handle { fd: 3, file: inputs[file].name, offset }
-    })
-
-    Sample { at: F64(index) / F64(per_second), handles, bytes_read }
-  })
-
-  end = End { at: F64(samples) / F64(per_second), ending }
-  lines_of(Setup { converter: "conv", inputs }, seen, end)
-}
-
 test "a converter that retries one record is called stalled" with scenarios {
   with_tool(() => {
-    input = sampled_trace(4, 20 * megabyte, 2, 385, :still_running, index => {
+    var made = Trace.over(4, 20 * megabyte)
+    for index in 0..385 {
       (steps, retries) = (min(index, 25), max(index - 25, 0))
       offset = steps % 10 * 2 * megabyte + retries % 3 * 4096
-      ((steps / 10, offset), steps * 2 * megabyte + retries * 4096)
-    })
+      made.see(F64(index) / 2.0, steps / 10, offset, read: steps * 2 * megabyte + retries * 4096)
+    }
 
+    input = made.ending(192.5, :still_running)
     output = run_command("replay - --brief --every 20s --passes 1", input: input).stdout
     expect output.lines()[4..] == [
       "conv after 1m 14s: 62% read, finish unknown, no progress for 1m",
@@ -593,11 +532,14 @@ const learning = "replay - --brief --every 10s --history h"
 
 // Loads each of four files in 3 seconds, and then computes for 40.
 fn loads_and_computes() -> Text {
-  sampled_trace(4, 30 * megabyte, 2, 344, :succeeded, index => {
+  var made = Trace.over(4, 30 * megabyte)
+  for index in 0..344 {
     (file, offset) = (index / 86, min(index % 86, 6) * 5 * megabyte)
-    open: (Int, Size)? = if index % 86 < 6 { (file, offset) } else { none }
-    (open, file * 30 * megabyte + offset)
-  })
+    open: Int? = if index % 86 < 6 { file } else { none }
+    made.see(F64(index) / 2.0, open, offset, read: file * 30 * megabyte + offset)
+  }
+
+  made.ending(172.0, :succeeded)
 }
 
 test "a repeat of a run that loads and then computes has its end in range" with scenarios {
@@ -610,15 +552,14 @@ test "a repeat of a run that loads and then computes has its end in range" with 
 
 // Reads each file in 2.5 seconds, and then takes 10 to close.
 fn closes_slowly(files: Size) -> Text {
-  sampled_trace(files, 20 * megabyte, 4, 10 * files + 40, :succeeded, index => {
-    open: (Int, Size)? = if index < 10 * files {
-      (index / 10, index % 10 * 2 * megabyte)
-    } else {
-      none
-    }
+  var made = Trace.over(files, 20 * megabyte)
+  for index in 0..10 * files + 40 {
+    open: Int? = if index < 10 * files { index / 10 } else { none }
+    read = min(index, 10 * files) * 2 * megabyte
+    made.see(F64(index) / 4.0, open, index % 10 * 2 * megabyte, read)
+  }
 
-    (open, min(index, 10 * files) * 2 * megabyte)
-  })
+  made.ending(2.5 * F64(files) + 10.0, :succeeded)
 }
 
 test "after a trial on one file, a whole run has its end in range" with scenarios {
