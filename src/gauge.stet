@@ -2,6 +2,7 @@
 //
 // Offsets are the evidence wherever they're clear. The kernel's count of bytes read stands in for
 // what they can't show: the work before the watch began, and files that pass between samples.
+import ./margins
 import ./pauses { Pauses }
 import ./reading { Interval, Reading, Unread }
 import ./rounds { Place, Rounds }
@@ -240,7 +241,7 @@ fn Gauge.pass_to_hold(self) -> Int { @held_pass else @progress([])?.pass else 1 
 // While offsets stay in headers, an inferred pass only rises by more reading than they all hold.
 fn Gauge.believed_pass(self, inferred: Int, bytes: F64, scope: Scope) -> Int {
   held = @held_pass else return inferred
-  min(inferred, max(held, pass_at(bytes - scope.bytes / 16.0, scope)))
+  min(inferred, max(held, pass_at(bytes - margins.all_headers(scope.bytes), scope)))
 }
 
 fn Gauge.follow_skims(edit self) {
@@ -280,7 +281,7 @@ pub fn Gauge.clarity(self) -> Clarity {
 // Whether the count has risen by no more than the work that was seen, and a look at every header.
 fn Gauge.explains_count(self) -> Bool {
   @bytes_read() - @origin.read
-    <= @skims.swelling() * @by_offsets.gained() + @tracker.scope([]).bytes / 16.0
+    <= @skims.swelling() * @by_offsets.gained() + margins.all_headers(@tracker.scope([]).bytes)
 }
 
 fn Gauge.follow_moves(edit self, interval: Interval) {
@@ -606,7 +607,7 @@ fn Gauge.is_count_left_behind(self) -> Bool {
 // Whether a count that's now quiet had risen by more than headers hold, and no file has been taken
 // up since.
 fn Gauge.has_stopped_mid_input(self, reads: Timeline) -> Bool {
-  @bytes_read() - @startup_read > @tracker.bytes_opened / 16.0
+  @bytes_read() - @startup_read > margins.all_headers(@tracker.bytes_opened)
     and @last_move - reads.last_advance() <= several_advances(reads)
 }
 

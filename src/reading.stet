@@ -1,4 +1,5 @@
 // Measures one open file's own pace, to say how long the rest of it will take.
+import ./margins
 import ./rounds { Place }
 import ./split { Part }
 import ./sweep { Look }
@@ -105,18 +106,19 @@ pub fn Reading.new(size: Size, at: F64, place: Place) -> Reading {
 }
 
 pub fn Reading.observe(edit self, interval: Interval, place: Place, look: Look) {
-  if @moves > 0 and look.has_arrived and look.lowest > @size / 16 { @jumps += 1 }
+  front = margins.front(@size)
+  if @moves > 0 and look.has_arrived and look.lowest > front { @jumps += 1 }
   @moves += 1
 
   // Until a file's reading is believed, its place follows a hop to the header.
   may_be_hop = place.pass == @place.pass
     and @ahead.is_reading(@size)
-    and look.furthest < min(@size / 16, @ahead.latest.offset)
+    and look.furthest < min(front, @ahead.latest.offset)
   @place = place
 
   // A pass that has just begun may hop to the header too.
   if edit @behind is some(behind) and behind.is_reading(@size) {
-    if look.furthest <= @size / 16 < behind.latest.offset { return behind.leave(interval) }
+    if look.furthest <= front < behind.latest.offset { return behind.leave(interval) }
   }
 
   if look.furthest < place.offset or may_be_hop {

@@ -3,6 +3,7 @@
 // Where the converter is seen going through inputs that fast, and its count of bytes read rises to
 // match, that's reading of the input. A pipe swells the count too, so that's measured while offsets
 // are being followed, and allowed for.
+import ./margins
 import ./samples { Input }
 import ./spell { Glimpse, Sizes, Spell, Tally, is_match, tolerance }
 import ./sweep { Sweep }
@@ -24,7 +25,7 @@ data Stint {
 // A look at a header isn't going through a file, and nor is one at an index before going back.
 fn Stint.may_be_a_look(self, sweep: Sweep, has_gone_back: Bool) -> Bool {
   if @offset <= sweep.header_bytes() { return @offset > 0 or has_gone_back }
-  has_gone_back and not @is_believed and sweep.size - @offset <= sweep.size / 16
+  has_gone_back and not @is_believed and sweep.size - @offset <= margins.back(sweep.size)
 }
 
 pub type Skims {

@@ -3,6 +3,7 @@
 // Each pass has its own record of what was read. A worker's reading belongs to the first pass that
 // lacks it, so a quick worker may be a pass ahead of the others.
 import ./cover { Cover }
+import ./margins
 import ./samples { Handle }
 import ./strand { Scale, Strand, Worker }
 import ./sweep { Sum, Sweep }
@@ -268,7 +269,7 @@ fn Split.has_begun_a_pass(self) -> Bool {
 // After an attach its passes have gaps that were read unseen, so only the file's end can say.
 fn Split.is_near_end(self) -> Bool {
   left = if @joined is none { @size - @bytes_in(@current) } else { @unread_before(@size) }
-  left <= max(2 * @step(), @size / 16)
+  left <= max(2 * @step(), margins.back(@size))
 }
 
 // The length of the gap in this pass that reaches this offset.

@@ -5,7 +5,7 @@
 
 part rereading
 
-const max_header_bytes = 64 << 20
+import ./margins
 
 // What the workers in one file have read between them.
 pub data Sum {
@@ -52,7 +52,7 @@ pub fn Sweep.new(size: Size) -> Sweep { Sweep { size } }
 pub fn Sweep.header_bytes(self) -> Size {
   claim result == min(@size / 16, 64 * 1024 * 1024)
 
-  min(@size / 16, max_header_bytes)
+  margins.header(@size)
 }
 
 // The longest move that's believed at first sight.
@@ -60,7 +60,7 @@ fn Sweep.longest_step(self) -> Int { max(4 * @stride, @header_bytes()) }
 
 // The last bytes of a file are usually read between two samples.
 pub fn Sweep.is_near_end(self) -> Bool {
-  @split()?.is_near_end else (@size - @reach <= max(4 * @stride, @size / 16))
+  @split()?.is_near_end else (@size - @reach <= max(4 * @stride, margins.back(@size)))
 }
 
 // What its workers have read, if they split it. That stands in for its offsets.

@@ -1,4 +1,5 @@
 // Follows every descriptor from sample to sample, and adds up what its offsets show.
+import ./margins
 import ./samples { Handle, Input }
 import ./split { Part, Split }
 import ./sweep { Look, Sum, Sweep }
@@ -207,7 +208,7 @@ fn Tracker.compare_descriptors(edit self, handles: [Handle]) -> Map<Text, Look> 
 
     sweep = @sweep(handle.file)
     offset = min(handle.offset, sweep.size)  // A seek may go past the end.
-    if moved is :back(bytes) and min(bytes, offset) > sweep.size / 16 {
+    if moved is :back(bytes) and min(bytes, offset) > margins.front(sweep.size) {
       // Workers that split a file go back together for its next pass.
       if sweep.split() is none or jumped.add(handle.file) { @moves.jumps += 1 }
     }
