@@ -2,27 +2,15 @@
 //
 // Offsets are the evidence wherever they're clear. The kernel's count of bytes read stands in for
 // what they can't show: the work before the watch began, and files that pass between samples.
+import ./activity { Activity, Manner }
 import ./margins
-import ./pauses { Pauses }
 import ./reading { Interval, Reading, Unread }
 import ./rounds { Place, Rounds }
-import ./rut { Rut }
 import ./samples { Handle, Sample, Setup }
 import ./skims { Skims }
 import ./spell { tolerance }
 import ./timeline { Stretch, Timeline }
 import ./tracker { Clarity, Scope, Tracker }
-
-// A pace isn't measured over less than this.
-const min_pace_seconds = 2.0
-const min_pace_advances = 4
-
-const min_stall_seconds = 60.0
-
-// A count that rises by under 1 MiB a minute only trickles, if that's under a hundredth of its pace
-// or its offsets are going nowhere.
-const trickle_per_second = 1_048_576.0 / 60.0
-const trickle_share = 0.01
 
 // A gap between samples is a lapse if it's this long, and ten times the one before it.
 const min_lapse_seconds = 5.0
@@ -70,9 +58,6 @@ pub fn Progress.passes_begun(self) -> Int {
 // The time and the count of bytes read from which offsets are measured.
 data Origin { at: F64, read: F64 }
 
-// How the converter's offsets behave. A rut says nothing about that.
-data Manner { clarity: Clarity = :nothing_opened, glimpsed_share: F64 = 0.0 }
-
 pub type Gauge {
   pub readonly tracker: Tracker,
   pub readonly joined_after: F64?,
@@ -84,16 +69,11 @@ pub type Gauge {
   skimmed: F64 = 0.0,    // as much of their reading as is believed
   by_offsets: Timeline,  // including that
   by_reads: Timeline?,
-  by_flow: Timeline,  // the count, leaving out its startup and trickles
-  offset_pauses: Pauses = Pauses.new(),
-  count_pauses: Pauses = Pauses.new(),
-  rut: Rut,
-  working: Manner = Manner {},  // as it was when offsets last got somewhere
+  activity: Activity,
   origin: Origin,
   startup_read: F64 = 0.0,  // the count of bytes read when an input was first seen open
   unplaced: Set<Text>,      // the files that were open on joining, until their offsets are believed
   has_placed_any: Bool = false,
-  last_move: F64 = 0.0,
   idle_before: F64 = 0.0,  // the last sample before an input was seen open
   closed_at: F64? = none,  // the first since one last was
   last_gap: F64 = 0.0,
@@ -112,8 +92,7 @@ pub fn Gauge.new(setup: Setup, first: Sample) -> Gauge {
     skims: Skims.new(setup.inputs, first.at, read),
     by_offsets: Timeline.new(first.at, 0.0),
     by_reads: first.bytes_read.map(_ => Timeline.new(first.at, read)),
-    by_flow: Timeline.new(first.at, 0.0),
-    rut: Rut.new(first.at),
+    activity: Activity.new(first.at),
     origin: Origin { at: first.at, read },
     unplaced: Set.of(joined.map(handle => copy handle.file)),
   }
@@ -187,53 +166,22 @@ pub fn Gauge.observe(edit self, sample: Sample) {
   @readings.retain((name, _) => @tracker.is_open(name))
   if not @tracker.looks.is_empty() { @follow_moves(interval) }
 
-  @follow_rut(
+  @activity.observe_offsets(
     interval,
     sample.handles,
-    @tracker.bytes_done > done_before,
-    @skimmed > skimmed_before,
+    @tracker,
+    has_advanced: @tracker.bytes_done > done_before,
+    has_skimmed: @skimmed > skimmed_before,
   )
-}
 
-fn Gauge.follow_rut(
-  edit self,
-  interval: Interval,
-  handles: [Handle],
-  has_advanced: Bool,
-  has_skimmed: Bool,
-) {
-  has_moved = @rut.observe(@now, handles, @tracker, has_advanced)
-  if has_moved or has_skimmed { @offset_pauses.note_read(interval) }
-  if has_skimmed and @by_flow.last_advance() == @now { @rut.note_quick_reading(@now) }
-  if @rut.last_progress(@now) == @now {
-    @working = Manner { clarity: @clarity(), glimpsed_share: @tracker.glimpsed_share() }
-  }
+  if @activity.is_getting_somewhere(@now) { @activity.note_manner(@present_manner()) }
 }
 
 fn Gauge.follow_count(edit self, interval: Interval, read: F64, is_starting: Bool) {
-  (rise, flowed) = (read - @bytes_read(), @by_flow.gained())
+  rise = read - @bytes_read()
   edit reads = @by_reads else return
-  seconds = @now - reads.last_advance()
+  @activity.observe_count(interval, rise, @now - reads.last_advance(), is_starting)
   reads.record(@now, read)
-
-  pace = @by_flow.stretch(@by_flow.last_advance(), flowed, 0.0)
-  has_slowed = rise * pace.seconds < trickle_share * flowed * seconds
-  is_circling = @last_move - @rut.last_progress(@now) > min_pace_seconds
-  is_trickle = rise < trickle_per_second * seconds and (has_slowed or is_circling)
-  @by_flow.record(@now, if is_starting or is_trickle { flowed } else { flowed + rise })
-  if @by_flow.gained() > flowed { @count_pauses.note_read(interval) }
-}
-
-// Whether it has shown signs of life until `active`, but would be stalled without those that came
-// after its last `progress`. A last move or two as it stops isn't that.
-fn Gauge.is_idling(self, progress: F64, active: F64, timeline: Timeline) -> Bool {
-  active - progress > min_pace_seconds and @now - progress > stall_seconds(timeline)
-}
-
-// Whether its offsets have only gone over the same spots, for as long as it takes to stall.
-fn Gauge.is_in_rut(self) -> Bool {
-  timeline = if @working.clarity is :clear { @by_offsets } else { @by_flow }
-  @is_idling(@rut.last_progress(@now), @last_move, timeline)
 }
 
 fn Gauge.pass_to_hold(self) -> Int { @held_pass else @progress([])?.pass else 1 }
@@ -252,7 +200,7 @@ fn Gauge.follow_skims(edit self) {
   is_believed = @skims.is_measured() or @tracker.clarity() is not :clear
   @skimmed = if is_believed { @skims.bytes } else { min(@skims.bytes, before) }
   if @skimmed < before { @by_offsets.shrink_to(@bytes_seen()) }
-  if @skimmed > before { @last_move = @now }
+  if @skimmed > before { @activity.note_move(@now) }
 }
 
 fn Gauge.bytes_seen(self) -> F64 { @tracker.bytes_done + @skimmed }
@@ -264,24 +212,34 @@ fn Gauge.has_skims(self) -> Bool {
   @quick_bytes() > 0.1 * min(@bytes_seen(), @tracker.scope([]).bytes)
 }
 
+pub fn Gauge.clarity(self) -> Clarity { @manner().clarity }
+
+// A converter that's in a rut is judged by how it was before.
+fn Gauge.manner(self) -> Manner {
+  @activity.manner_before_rut(@now, @by_offsets) else @present_manner()
+}
+
+fn Gauge.present_manner(self) -> Manner {
+  Manner { clarity: @present_clarity(), glimpsed_share: @tracker.glimpsed_share() }
+}
+
 // Files that went by too fast don't count against the offsets once their reading is accounted for,
 // and looks at headers don't once most of the folder has been followed, or the count shows no more.
-pub fn Gauge.clarity(self) -> Clarity {
-  if @is_in_rut() {
-    return if @working.clarity is :too_soon { :motionless } else { @working.clarity }
-  }
-
+fn Gauge.present_clarity(self) -> Clarity {
   clarity = @tracker.clarity()
-  if not @skims.is_measured() { return clarity }
-  if clarity is :fleeting | :motionless and @has_skims() { return :clear }
-  has_followed_most = 2.0 * @tracker.bytes_done > @tracker.scope([]).bytes
-  if clarity is :fleeting and (has_followed_most or @explains_count()) { :clear } else { clarity }
+  if clarity is not :fleeting | :motionless or not @skims.is_measured() { return clarity }
+  if @has_skims() { return :clear }
+  if clarity is :motionless { return clarity }
+
+  folder_bytes = @tracker.scope([]).bytes
+  has_followed_most = 2.0 * @tracker.bytes_done > folder_bytes
+  if has_followed_most or @explains_count(folder_bytes) { :clear } else { clarity }
 }
 
 // Whether the count has risen by no more than the work that was seen, and a look at every header.
-fn Gauge.explains_count(self) -> Bool {
+fn Gauge.explains_count(self, folder_bytes: F64) -> Bool {
   @bytes_read() - @origin.read
-    <= @skims.swelling() * @by_offsets.gained() + margins.all_headers(@tracker.scope([]).bytes)
+    <= @skims.swelling() * @by_offsets.gained() + margins.all_headers(folder_bytes)
 }
 
 fn Gauge.follow_moves(edit self, interval: Interval) {
@@ -294,7 +252,7 @@ fn Gauge.follow_moves(edit self, interval: Interval) {
 
   claim @counts_rereadings(old @rounds)
 
-  @last_move = @now
+  @activity.note_move(@now)
   @rounds.count_move()
   whole_pass = nearly_all * @tracker.scope([]).bytes - @skimmed - @bytes_missed()
   for name, look in @tracker.looks {
@@ -327,7 +285,7 @@ pub fn Gauge.place(self, name: Str) -> Place { @rounds.place(name, @tracker.swee
 
 // What the files that are being read still need.
 pub fn Gauge.unread(self) -> List<Unread> {
-  if @is_in_rut() { return [] }
+  if @activity.is_in_rut(@now, @by_offsets) { return [] }
   @readings.values().flat_map(reading => reading.unread(@now))
 }
 
@@ -441,15 +399,11 @@ pub fn Gauge.idle_seconds(self) -> F64 { @idle_before + @now - (@closed_at else 
 
 // The longest silence between reads, or 0 if it has read steadily.
 pub fn Gauge.pause_seconds(self, basis: Basis) -> F64 {
-  (if basis is :offsets { @offset_pauses } else { @count_pauses }).seconds()
-}
-
-fn Gauge.has_pace(self, timeline: Timeline) -> Bool {
-  timeline.advances >= min_pace_advances and @now - timeline.time_at(0.0) >= min_pace_seconds
+  (if basis is :offsets { @activity.offset_pauses } else { @activity.count_pauses }).seconds()
 }
 
 fn Gauge.progress_by_offsets(self, scope: Scope) -> Progress? {
-  if not @has_pace(@by_offsets) { return none }
+  if not @by_offsets.has_pace(@now) { return none }
 
   seen = @by_offsets.gained()
   before = @head_start(scope)
@@ -476,9 +430,8 @@ fn Gauge.progress_by_offsets(self, scope: Scope) -> Progress? {
   passes_before = (if is_of_one_file { folder_passes } else { pass }) - 1
   pass_start = if is_file_by_file { 0.0 } else { F64(passes_before) * scope.bytes }
 
-  last_work = if @is_in_rut() { @rut.last_progress(@now) } else { @last_move }
-  quiet_seconds = @now - last_work
-  undecided_seconds = max(last_work - @by_offsets.last_advance(), 0.0)
+  silence = @activity.silence_of_offsets(@now, @by_offsets)
+  undecided_seconds = max(silence.since - @by_offsets.last_advance(), 0.0)
   until = @now - undecided_seconds  // That time may prove to be work, so it doesn't slow the pace.
   Progress {
     basis: :offsets,
@@ -495,13 +448,13 @@ fn Gauge.progress_by_offsets(self, scope: Scope) -> Progress? {
     } else {
       max(folder_passes, min(file_pass, pass))
     },
-    over_watch: paces(@by_offsets, until, seen),
+    over_watch: @by_offsets.paces(until, seen),
     over_pass: @paces_in_pass(until, done.middle() - pass_start),
     advances: @by_offsets.advances,
     age: @age(),
     undecided_seconds,
-    quiet_seconds,
-    is_stalled: quiet_seconds > stall_seconds(@by_offsets),
+    quiet_seconds: silence.seconds,
+    is_stalled: silence.is_stall(),
   }
 }
 
@@ -538,11 +491,11 @@ fn Gauge.follows_quick_pass(self, pass: Int, scope: Scope) -> Bool {
 
 // A quick pass that's over is no guide to the pace, and the work that's left may all be slow.
 fn Gauge.paces_in_pass(self, until: F64, bytes: F64) -> List<Stretch> {
-  if not @has_skims() { return paces(@by_offsets, until, bytes) }
+  if not @has_skims() { return @by_offsets.paces(until, bytes) }
 
   var stretches = match @skims.since_quick_pass {
-    some(since) => paces(since, until, min(bytes, since.gained()))
-    none => paces(@by_offsets, until, bytes)
+    some(since) => since.paces(until, min(bytes, since.gained()))
+    none => @by_offsets.paces(until, bytes)
   }
 
   if @skims.slow_pace() is some(slow) { stretches.push(slow) }
@@ -550,16 +503,14 @@ fn Gauge.paces_in_pass(self, until: F64, bytes: F64) -> List<Stretch> {
 }
 
 fn Gauge.progress_by_reads(self, scope: Scope, reads: Timeline) -> Progress? {
-  if not @has_pace(reads) or @is_count_left_behind() { return none }
+  if not reads.has_pace(@now) or @is_count_left_behind() { return none }
 
   read = @bytes_read()
   done = input_in(read)
 
   // A converter that maps its input reads a little as it starts, and then no more.
-  stuck_since = @count_stuck_since(reads)
-  quiet_seconds = @now - (stuck_since else reads.last_advance())
-  is_unusually_quiet = stuck_since is not none or quiet_seconds > several_advances(reads)
-  if is_unusually_quiet and read < scope.bytes / 2.0 and not @has_stopped_mid_input(reads) {
+  silence = @activity.silence_of_count(@now, @by_offsets, reads)
+  if silence.is_unusual() and read < scope.bytes / 2.0 and not @has_stopped_mid_input(reads) {
     return none
   }
 
@@ -575,23 +526,14 @@ fn Gauge.progress_by_reads(self, scope: Scope, reads: Timeline) -> Progress? {
     is_of_one_file: false,
     folder_passes: passes_needed(done, scope),
     least_passes: passes_needed(done, scope),
-    over_watch: paces(reads, @now, reads.gained()),
-    over_pass: paces(reads, @now, read - F64(pass - 1) * scope.bytes),
+    over_watch: reads.paces(@now, reads.gained()),
+    over_pass: reads.paces(@now, read - F64(pass - 1) * scope.bytes),
     advances: reads.advances,
     age: @age(),
     undecided_seconds: 0.0,
-    quiet_seconds,
-    is_stalled: is_unusually_quiet and quiet_seconds > min_stall_seconds,
+    quiet_seconds: silence.seconds,
+    is_stalled: silence.is_stall(),
   }
-}
-
-// When it last made progress, if the count has long risen only by trickles or by going over the
-// same spots. Offsets that never moved can't show the second.
-fn Gauge.count_stuck_since(self, reads: Timeline) -> F64? {
-  by_rut = @rut.last_progress(@now)
-  is_shown = @is_in_rut() and (@working.clarity is :fleeting | :erratic or @rut.is_past_header())
-  since = if is_shown { by_rut } else { max(by_rut, @by_flow.last_advance()) }
-  if @is_idling(since, reads.last_advance(), @by_flow) { since } else { none }
 }
 
 // The count includes libraries, pipes and headers that were read again.
@@ -608,19 +550,8 @@ fn Gauge.is_count_left_behind(self) -> Bool {
 // up since.
 fn Gauge.has_stopped_mid_input(self, reads: Timeline) -> Bool {
   @bytes_read() - @startup_read > margins.all_headers(@tracker.bytes_opened)
-    and @last_move - reads.last_advance() <= several_advances(reads)
+    and @activity.last_move - reads.last_advance() <= reads.several_advances()
 }
-
-// The time that the last `bytes` took, and the last quarter of them. Each stretch spans several
-// advances, since some converters read in bursts.
-fn paces(timeline: Timeline, until: F64, bytes: F64) -> List<Stretch> {
-  [bytes, bytes / 4.0].map(part => timeline.stretch(until, part, several_advances(timeline)))
-}
-
-// The seconds in which it would usually advance several times.
-fn several_advances(timeline: Timeline) -> F64 { max(min_pace_seconds, 3.0 * timeline.longest_gap) }
-
-fn stall_seconds(timeline: Timeline) -> F64 { max(min_stall_seconds, several_advances(timeline)) }
 
 // The pass that `bytes` of work falls in, if each pass covers the whole folder.
 fn pass_at(bytes: F64, scope: Scope) -> Int {
@@ -698,8 +629,7 @@ fn fit_head_start(guess: F64, in_open_files: F64, scope: Scope, is_split: Bool) 
 // Glimpses leave no doubt about the work that's been counted as skims.
 fn Gauge.glimpsed_share(self) -> F64 {
   if @has_skims() { return 0.0 }
-  share = if @is_in_rut() { @working.glimpsed_share } else { @tracker.glimpsed_share() }
-  max(share - @quick_bytes() / max(@bytes_seen(), 1.0), 0.0)
+  max(@manner().glimpsed_share - @quick_bytes() / max(@bytes_seen(), 1.0), 0.0)
 }
 
 // At most how much was read from files that were only glimpsed, or during a lapse.

@@ -2,6 +2,10 @@
 
 const max_marks = 2048
 
+// A pace isn't measured over less than this.
+pub const min_pace_seconds = 2.0
+const min_pace_advances = 4
+
 data Mark { at: F64, bytes: F64 }
 
 // So many bytes took so long.
@@ -12,7 +16,7 @@ pub type Timeline {
   latest: Mark,
   spacing: Int = 1,
   pub readonly advances: Int = 0,
-  pub readonly longest_gap: F64 = 0.0,  // the longest time between two advances
+  longest_gap: F64 = 0.0,  // the longest time between two advances
 }
 
 pub fn Timeline.new(at: F64, bytes: F64) -> Timeline {
@@ -60,6 +64,19 @@ pub fn Timeline.stretch(self, now: F64, bytes: F64, seconds: F64) -> Stretch {
 
   from = @marks[max(far_enough - 1, 0)]
   Stretch { bytes: @latest.bytes - from.bytes, seconds: max(now, @latest.at) - from.at }
+}
+
+// The seconds in which it would usually advance several times.
+pub fn Timeline.several_advances(self) -> F64 { max(min_pace_seconds, 3.0 * @longest_gap) }
+
+pub fn Timeline.has_pace(self, now: F64) -> Bool {
+  @advances >= min_pace_advances and now - @time_at(0.0) >= min_pace_seconds
+}
+
+// The time that the last `bytes` took, and the last quarter of them. Each stretch spans several
+// advances, since some converters read in bursts.
+pub fn Timeline.paces(self, until: F64, bytes: F64) -> List<Stretch> {
+  [bytes, bytes / 4.0].map(part => @stretch(until, part, @several_advances()))
 }
 
 // When the count reached this share of its growth.
