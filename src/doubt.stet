@@ -13,7 +13,7 @@ const kinds_to_mix = 3
 // The progress to report. It has the other kinds in it if only they fit what's known.
 pub fn progress(gauge: Gauge, known: Knowledge) -> Progress? {
   usual = try gauge.progress(known.kinds())
-  if gauge.joined_after is none { return usual }
+  if not gauge.is_attached() { return usual }
 
   seen = try gauge.progress([])
   wider = with_other_kinds(gauge, seen) else return usual
@@ -58,7 +58,7 @@ fn totals(sizes: [F64]) -> List<F64> {
 // The progress if the converter also reads all the other kinds that it may have. `seen` is the
 // progress without them.
 fn with_other_kinds(gauge: Gauge, seen: Progress) -> Progress? {
-  if gauge.joined_after is none { return none }
+  if not gauge.is_attached() { return none }
 
   others = gauge.kinds_maybe_read()
   if others.values().sum() <= small_share * seen.scope.bytes { return none }

@@ -3,17 +3,16 @@
 // Offsets are the evidence wherever they're clear. The kernel's count of bytes read stands in for
 // what they can't show: the work before the watch began, and files that pass between samples.
 import ./activity { Activity, Manner }
+import ./head_start { HeadStart }
+import ./lapses { Lapses }
 import ./margins
+import ./pauses { IdleEnds }
 import ./reading { Interval, Reading, Unread }
 import ./rounds { Place, Rounds }
 import ./samples { Handle, Sample, Setup }
 import ./skims { Skims }
-import ./spell { tolerance }
 import ./timeline { Stretch, Timeline }
 import ./tracker { Clarity, Scope, Tracker }
-
-// A gap between samples is a lapse if it's this long, and ten times the one before it.
-const min_lapse_seconds = 5.0
 
 // Past this share of some reading, it's taken to be over.
 pub const nearly_all = 0.98
@@ -55,12 +54,8 @@ pub fn Progress.passes_begun(self) -> Int {
   if @is_of_one_file { @least_passes } else { max(@pass, @least_passes) }
 }
 
-// The time and the count of bytes read from which offsets are measured.
-data Origin { at: F64, read: F64 }
-
 pub type Gauge {
   pub readonly tracker: Tracker,
-  pub readonly joined_after: F64?,
   pub readonly now: F64 = 0.0,
   pub readonly processes: Size = 1,
   rounds: Rounds = Rounds.new(),
@@ -70,31 +65,25 @@ pub type Gauge {
   by_offsets: Timeline,  // including that
   by_reads: Timeline?,
   activity: Activity,
-  origin: Origin,
+  head_start: HeadStart?,   // if it was attached to
   startup_read: F64 = 0.0,  // the count of bytes read when an input was first seen open
-  unplaced: Set<Text>,      // the files that were open on joining, until their offsets are believed
-  has_placed_any: Bool = false,
-  idle_before: F64 = 0.0,  // the last sample before an input was seen open
-  closed_at: F64? = none,  // the first since one last was
-  last_gap: F64 = 0.0,
-  lapsed_seconds: F64 = 0.0,    // when the watcher wasn't looking, as after Ctrl-Z
+  idle_ends: IdleEnds = IdleEnds.new(),
+  lapses: Lapses = Lapses.new(),
   held_pass: Int? = none,       // what was last shown, while offsets stay in headers
   rereads_early: Bool = false,  // whether it read a file again before it had been to most
 }
 
 pub fn Gauge.new(setup: Setup, first: Sample) -> Gauge {
-  is_joining = setup.joined_after is not none
-  read = if is_joining { F64(first.bytes_read else 0) } else { 0.0 }
-  joined: List<Handle> = if is_joining { first.handles } else { [] }
+  start = setup.joined_after.map(age => HeadStart.new(age, first))
+  read = start?.read else 0.0
+  joined: List<Handle> = if start is none { [] } else { first.handles }
   var gauge = Gauge {
     tracker: Tracker.new(setup.inputs, joined),
-    joined_after: setup.joined_after.map(age => F64(age)),
     skims: Skims.new(setup.inputs, first.at, read),
     by_offsets: Timeline.new(first.at, 0.0),
     by_reads: first.bytes_read.map(_ => Timeline.new(first.at, read)),
     activity: Activity.new(first.at),
-    origin: Origin { at: first.at, read },
-    unplaced: Set.of(joined.map(handle => copy handle.file)),
+    head_start: start,
   }
 
   gauge.observe(first)
@@ -120,6 +109,8 @@ spec fn Gauge.counts_rereadings(self, before: Rounds) -> Bool {
   }
 }
 
+spec fn Gauge.has_placed_all(self) -> Bool { @head_start?.has_placed_all() else true }
+
 pub fn Gauge.observe(edit self, sample: Sample) {
   // Hops to headers, however many, stay within the passes that were reached before them. The claim
   // on `progress` carries that on to what's shown.
@@ -134,7 +125,7 @@ pub fn Gauge.observe(edit self, sample: Sample) {
 
   // The work that's been seen only falls when quick reading is revised down, when a file turns out
   // to be split, or while the files that were open at an attach are being placed.
-  claim if (old @unplaced).is_empty()
+  claim if (old self).has_placed_all()
       and not @tracker.has_new_split
       and not (@skimmed < old @skimmed) {
     not (@by_offsets.highest() < (old @by_offsets).highest())
@@ -154,15 +145,19 @@ pub fn Gauge.observe(edit self, sample: Sample) {
   interval = Interval { from: @now, to: sample.at }
   @move_to(sample.at)
   @processes = sample.processes
-  if @tracker.current is none { @idle_before = @now }
-  @closed_at = if sample.handles.is_empty() { @closed_at else @now } else { none }
+  @idle_ends.observe(
+    @now,
+    has_begun: @tracker.current is not none,
+    has_input_open: not sample.handles.is_empty(),
+  )
+
   if sample.bytes_read is some(read) { @follow_count(interval, F64(read), is_starting) }
 
   if is_starting { @startup_read = @bytes_read() }
   if @by_reads is not none { @follow_skims() }
   if @tracker.has_new_split and @tracker.bytes_done < done_before { @take_back_leap() }
   @by_offsets.record(@now, @bytes_seen())
-  @place_joined_files()
+  if edit @head_start is some(start) and start.place_files(@tracker) { @measure_from_now() }
   @readings.retain((name, _) => @tracker.is_open(name))
   if not @tracker.looks.is_empty() { @follow_moves(interval) }
 
@@ -238,7 +233,7 @@ fn Gauge.present_clarity(self) -> Clarity {
 
 // Whether the count has risen by no more than the work that was seen, and a look at every header.
 fn Gauge.explains_count(self, folder_bytes: F64) -> Bool {
-  @bytes_read() - @origin.read
+  @read_while_watched()
     <= @skims.swelling() * @by_offsets.gained() + margins.all_headers(folder_bytes)
 }
 
@@ -289,52 +284,42 @@ pub fn Gauge.unread(self) -> List<Unread> {
   @readings.values().flat_map(reading => reading.unread(@now))
 }
 
-// The ground that a file had covered before the watch began turns up as one leap, which mustn't
-// count as pace. So measuring starts when the first such file is placed or closed, and starts again
-// after any later leap. A file that was only held open, and is read from its start, makes none.
-fn Gauge.place_joined_files(edit self) {
-  for name in copy @unplaced {
-    sweep = @tracker.sweep(name)
-    if @tracker.is_open(name) and not sweep.is_past_header() and sweep.split() is none { continue }
-    _ = @unplaced.swap_remove(name)
-    if @has_placed_any and not sweep.has_just_leapt() { continue }
-
-    @has_placed_any = true
-    @measure_from_now()
-  }
-}
-
+// All the work so far is put down to the head start.
 fn Gauge.measure_from_now(edit self) {
   @skims.restart_spell()
   @skimmed = @skims.bytes
   @by_offsets = Timeline.new(@now, @bytes_seen())
-  @origin = Origin { at: @now, read: @bytes_read() }
+  read = @bytes_read()
+  if edit @head_start is some(start) { start.extend_to(@now, read) }
 }
 
 // A worker that began alone was taken to have read all that came before its part.
 fn Gauge.take_back_leap(edit self) {
-  if @joined_after is none { @by_offsets.shrink_to(@bytes_seen()) } else { @measure_from_now() }
+  if @is_attached() { @measure_from_now() } else { @by_offsets.shrink_to(@bytes_seen()) }
 }
 
 fn Gauge.bytes_read(self) -> F64 {
   if @by_reads is some(reads) { reads.initial() + reads.gained() } else { 0.0 }
 }
 
+// The rise in that count, leaving out any head start.
+fn Gauge.read_while_watched(self) -> F64 { @bytes_read() - (@head_start?.read else 0.0) }
+
 // The converter ends some time after the last sample.
 pub fn Gauge.end_at(edit self, at: F64) { @move_to(at) }
 
 fn Gauge.move_to(edit self, at: F64) {
-  gap = at - @now
-  if @last_gap > 0.0 and gap > max(min_lapse_seconds, 10.0 * @last_gap) { @lapsed_seconds += gap }
-  @last_gap = gap
+  @lapses.note_gap(at - @now)
   @now = at
 }
 
 // Whether the watcher looked away for long enough to have missed work that matters.
-pub fn Gauge.has_lapsed(self) -> Bool { @lapsed_seconds > 0.02 * @now }
+pub fn Gauge.has_lapsed(self) -> Bool { @lapses.matter(@now) }
+
+pub fn Gauge.is_attached(self) -> Bool { @head_start is not none }
 
 // How long the converter has been running.
-pub fn Gauge.age(self) -> F64 { (@joined_after else 0.0) + @now }
+pub fn Gauge.age(self) -> F64 { (@head_start?.age else 0.0) + @now }
 
 // Returns none if nothing that's been seen measures progress. `kinds` are the kinds of file that
 // this converter is known to read.
@@ -395,7 +380,7 @@ pub fn Gauge.time_at(self, basis: Basis, share: F64) -> F64 {
 }
 
 // The time before an input was first seen open, and since one last was.
-pub fn Gauge.idle_seconds(self) -> F64 { @idle_before + @now - (@closed_at else @now) }
+pub fn Gauge.idle_seconds(self) -> F64 { @idle_ends.seconds(@now) }
 
 // The longest silence between reads, or 0 if it has read steadily.
 pub fn Gauge.pause_seconds(self, basis: Basis) -> F64 {
@@ -406,7 +391,7 @@ fn Gauge.progress_by_offsets(self, scope: Scope) -> Progress? {
   if not @by_offsets.has_pace(@now) { return none }
 
   seen = @by_offsets.gained()
-  before = @head_start(scope)
+  before = @work_before_watch(scope)
   unseen = @bytes_missed() + (if @skimmed > 0.0 { @skims.header_bytes } else { 0.0 })
   done = Span { low: before.low + seen, high: before.high + seen + unseen }
 
@@ -464,7 +449,7 @@ fn Gauge.is_ahead_alone(self, name: Str, folder_passes: Int) -> Bool {
   pass > folder_passes and (@rounds.is_retry(name) or pass - 1 > folder_passes)
 }
 
-fn Gauge.has_seen_all(self) -> Bool { @joined_after is none and not @has_lapsed() }
+fn Gauge.has_seen_all(self) -> Bool { not @is_attached() and not @has_lapsed() }
 
 fn Gauge.is_file_by_file(self) -> Bool {
   skims_most = @skims.is_before_each and 4.0 * @skims.quick_bytes >= @bytes_seen()
@@ -569,61 +554,23 @@ pub fn passes_needed(done: Span, scope: Scope) -> Int {
 
 fn whole(passes: F64) -> Int { passes.to_int_clamped(1, Int.max_value()) }
 
-// The work that was done before the watch began.
-fn Gauge.head_start(self, scope: Scope) -> Span {
-  age = @joined_after else return Span { low: 0.0, high: 0.0 }
-
-  // Suppose that offsets moved then as they do now, for each byte read or else for each second.
-  seen = @by_offsets.gained()
-  read_since = @bytes_read() - @origin.read
-  (guess, doubt) = if read_since > 0.0 {
-    (seen * @origin.read / read_since, 0.05)
-  } else {
-    (seen * (age + @origin.at) / (@now - @origin.at), 0.25)
-  }
-
-  spread = doubt + 1.0 / F64(@by_offsets.advances)
-  in_open_files = @by_offsets.initial()
-  Span {
-    low: fit_head_start(guess * (1.0 - spread), in_open_files, scope, @tracker.has_splits),
-    high: fit_head_start(
-      guess * (1.0 + spread + @glimpsed_share()),
-      in_open_files,
-      scope,
-      @tracker.has_splits,
-    ),
-  }
+fn Gauge.work_before_watch(self, scope: Scope) -> Span {
+  start = @head_start else return Span { low: 0.0, high: 0.0 }
+  guess = start.guess(@by_offsets, @now, @bytes_read(), @glimpsed_share())
+  head_start.fit(guess, @by_offsets.initial(), scope, @tracker.has_splits)
 }
 
 // The size of each kind of file that it hasn't opened, and may have read before the watch began.
 pub fn Gauge.kinds_maybe_read(self) -> Map<Text, F64> {
-  var kinds = @tracker.unopened_kinds()
-  has_count = @bytes_read() > @origin.read
-  if has_count {
-    kinds.retain((_, bytes) => (1.0 - tolerance) * bytes <= @origin.read)
-  }
-
-  kinds
+  @head_start?.kinds_maybe_read(@tracker, @bytes_read()) else Map()
 }
 
 // The part of the work that was watched, or was in files that were open at an attach.
 pub fn Gauge.watched(self, basis: Basis) -> Span {
   match basis {
     :offsets => Span { low: @bytes_seen(), high: @bytes_seen() }
-    :read_count => input_in(@bytes_read() - @origin.read)
+    :read_count => input_in(@read_while_watched())
   }
-}
-
-// With a single file the offset is exact, and only the number of earlier passes is a guess.
-// That isn't so if workers split it.
-fn fit_head_start(guess: F64, in_open_files: F64, scope: Scope, is_split: Bool) -> F64 {
-  unseen = max(guess - in_open_files, 0.0)
-  in_open_files
-    + if scope.files == 1 and not is_split {
-      (unseen / scope.bytes).round() * scope.bytes
-    } else {
-      unseen
-    }
 }
 
 // Glimpses leave no doubt about the work that's been counted as skims.
@@ -636,13 +583,13 @@ fn Gauge.glimpsed_share(self) -> F64 {
 fn Gauge.bytes_missed(self) -> F64 {
   seen = @by_offsets.gained()
   by_time =
-    2.0 * seen * (@glimpsed_share() + @lapsed_seconds / (@now - @lapsed_seconds)) + @steps_missed()
+    2.0 * seen * (@glimpsed_share() + @lapses.seconds / (@now - @lapses.seconds)) + @steps_missed()
   if @by_reads is none { return by_time }
-  min(by_time, max(@bytes_read() - @origin.read - seen, 0.0))
+  min(by_time, max(@read_while_watched() - seen, 0.0))
 }
 
 // A worker's first and last steps in its part fall between samples. Without them, an attached run
 // could seem to end short of a pass.
 fn Gauge.steps_missed(self) -> F64 {
-  if @joined_after is none { 0.0 } else { 2.0 * @tracker.split_step }
+  if @is_attached() { 2.0 * @tracker.split_step } else { 0.0 }
 }

@@ -160,7 +160,7 @@ fn notes(gauge: Gauge, progress: Progress?, shapes: [Shape]) -> List<Text> {
   seen = progress else return notes
   if seen.basis is :read_count {
     notes.push("These figures are rough. They come from its count of bytes read, from any source.")
-  } else if gauge.joined_after is not none {
+  } else if gauge.is_attached() {
     notes.push("The work that it did before this watch began is an estimate.")
   }
 

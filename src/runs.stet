@@ -131,7 +131,7 @@ pub fn learn(gauge: Gauge, ending: Ending) -> Run? {
   // Any other run that succeeded, and was seen to read half of its input or more, teaches its
   // passes.
   claim if ending is :succeeded
-      and (gauge.joined_after is none or not doubt.ends_in_doubt(gauge))
+      and (not gauge.is_attached() or not doubt.ends_in_doubt(gauge))
       and is_whole(gauge, gauge.tracker.scope([]).bytes)
       and gauge.progress([]) is some(progress) {
     if progress.done.low / progress.scope.bytes >= 0.5
@@ -175,7 +175,7 @@ fn learn_from_success(gauge: Gauge) -> Run? {
   reached = gauge.bytes_reached(progress)
   if done / progress.scope.bytes < 0.5 or 2.0 * reached < progress.scope.bytes { return none }
   pause = pause_of(gauge, progress)
-  if gauge.joined_after is not none {
+  if gauge.is_attached() {
     return run_of(gauge, reached, Shape { ..Shape.even(progress.folder_passes), pause })
   }
 
