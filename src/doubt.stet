@@ -1,7 +1,8 @@
 // Nobody can see what a converter read before an attach. That's taken to be the kinds of file that
 // it has opened since, but other kinds may explain the same work with fewer passes.
 import ./forecast { Knowledge }
-import ./gauge { Doubt, Gauge, Progress, nearly_all, passes_needed }
+import ./gauge { Gauge }
+import ./progress { Doubt, Progress, nearly_all, passes_needed }
 
 // Other kinds are left out if they come to less than this share of those that were opened. The work
 // before an attach isn't known more closely than that.

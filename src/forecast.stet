@@ -1,6 +1,7 @@
 // Turns progress, and what earlier runs taught, into a range of finishing times.
-import ./gauge { Gauge, Progress, Span, nearly_all }
+import ./gauge { Gauge }
 import ./precedent { Precedent, may_have_read_all }
+import ./progress { Progress, Span, nearly_all }
 import ./reading { Unread }
 import ./runs { Passes, Run, Shape }
 import ./timeline { Stretch }

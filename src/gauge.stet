@@ -7,52 +7,13 @@ import ./head_start { HeadStart }
 import ./lapses { Lapses }
 import ./margins
 import ./pauses { IdleEnds }
+import ./progress { Basis, Progress, Span, nearly_all, pass_at, passes_needed }
 import ./reading { Interval, Reading, Unread }
 import ./rounds { Place, Rounds }
 import ./samples { Handle, Sample, Setup }
 import ./skims { Skims }
 import ./timeline { Stretch, Timeline }
 import ./tracker { Clarity, Scope, Tracker }
-
-// Past this share of some reading, it's taken to be over.
-pub const nearly_all = 0.98
-
-// What the figures rest on.
-pub type Basis = offsets | read_count
-
-pub data Span { low: F64, high: F64 }
-
-pub fn Span.middle(self) -> F64 { (@low + @high) / 2.0 }
-
-// Other kinds of file may have been read before an attach. Each of `other_bytes` is a total of them
-// that a range has to allow for, besides the size of the kinds that were opened.
-pub data Doubt { opened_bytes: F64, other_bytes: List<F64> }
-
-pub data Progress {
-  basis: Basis,
-  has_skims: Bool,  // whether the count makes up for offsets in files that went by too fast
-  scope: Scope,
-  done: Span,  // bytes, over all passes
-  pass: Int,
-  is_pass_counted: Bool,      // whether each rewind up to this pass was seen
-  is_file_by_file: Bool,      // whether each file has all its passes before the next
-  is_of_one_file: Bool,       // whether only the current file is in this pass, as in a retry
-  folder_passes: Int,         // how many have covered more than a file or two
-  least_passes: Int,          // how many the whole run makes, at least
-  over_watch: List<Stretch>,  // the whole watch, and its last quarter
-  over_pass: List<Stretch>,   // the same for this pass
-  advances: Int,              // how many samples showed progress
-  age: F64,
-  quiet_seconds: F64,
-  undecided_seconds: F64,  // for how long offsets have moved in a way that isn't believed yet
-  is_stalled: Bool,
-  doubt: Doubt? = none,  // if they'd explain the work with fewer passes
-}
-
-// The passes over the folder that have been begun, including the one that it's in.
-pub fn Progress.passes_begun(self) -> Int {
-  if @is_of_one_file { @least_passes } else { max(@pass, @least_passes) }
-}
 
 pub type Gauge {
   pub readonly tracker: Tracker,
@@ -96,8 +57,9 @@ spec fn Gauge.is_within(self, pass: Int, shown: Int) -> Bool {
 }
 
 // The pass that the reading has got to, less all that headers could hold.
-spec fn Progress.pass_by_amount(self) -> Int {
-  pass_at((if @basis is :offsets { @done.low } else { @done.high }) - @scope.bytes / 16.0, @scope)
+spec fn pass_by_amount(progress: Progress) -> Int {
+  done = if progress.basis is :offsets { progress.done.low } else { progress.done.high }
+  pass_at(done - progress.scope.bytes / 16.0, progress.scope)
 }
 
 // Whether each file whose offsets have just shown another reading has left pass 1.
@@ -327,7 +289,7 @@ pub fn Gauge.progress(self, kinds: [Text]) -> Progress? {
   // After a hop, only the amount that has been read can show a later pass, on any basis.
   claim every pass: Int {
     if result is some(progress) and @held_pass is some(held) and @is_within(pass, held) {
-      progress.pass <= max(pass, progress.pass_by_amount())
+      progress.pass <= max(pass, pass_by_amount(progress))
     }
   }
 
@@ -537,22 +499,6 @@ fn Gauge.has_stopped_mid_input(self, reads: Timeline) -> Bool {
   @bytes_read() - @startup_read > margins.all_headers(@tracker.bytes_opened)
     and @activity.last_move - reads.last_advance() <= reads.several_advances()
 }
-
-// The pass that `bytes` of work falls in, if each pass covers the whole folder.
-fn pass_at(bytes: F64, scope: Scope) -> Int {
-  spec folders = bytes / scope.bytes
-  claim if folders <= 1.0 { result == 1 }
-  claim if 1.0 < folders <= 1e9 { folders - 1e-5 <= F64(result) <= folders + 1.00001 }
-
-  whole((bytes / scope.bytes).ceil())
-}
-
-// A tenth of a pass too many is put down to rereading.
-pub fn passes_needed(done: Span, scope: Scope) -> Int {
-  whole((done.low / scope.bytes - 0.1).ceil())
-}
-
-fn whole(passes: F64) -> Int { passes.to_int_clamped(1, Int.max_value()) }
 
 fn Gauge.work_before_watch(self, scope: Scope) -> Span {
   start = @head_start else return Span { low: 0.0, high: 0.0 }

@@ -6,14 +6,15 @@ fn progress_at(converter: Converter, age: Size, joined_after: Size? = none) -> P
   converter.watch(age, joined_after).progress([])
 }
 
-fn Progress.is_about(self, megabytes: F64, within: F64) -> Bool {
-  (@done.low / 1e6 - megabytes).abs() <= within and (@done.high / 1e6 - megabytes).abs() <= within
+fn is_about(progress: Progress, megabytes: F64, within: F64) -> Bool {
+  (progress.done.low / 1e6 - megabytes).abs() <= within
+    and (progress.done.high / 1e6 - megabytes).abs() <= within
 }
 
 test "passes over the whole folder are counted" {
   progress =
     progress_at(Converter { seconds_per_file: [20, 20], hop_every: 7 }, 310) else panic("none")
-  expect progress.basis == :offsets and progress.is_about(15.5, 0.05)
+  expect progress.basis == :offsets and is_about(progress, 15.5, 0.05)
   expect (progress.pass, progress.least_passes, progress.is_pass_counted) == (2, 2, true)
 }
 
@@ -26,32 +27,32 @@ test "a converter that rereads each file makes that many passes, even while it's
 test "the work before the watch began is judged from the count of bytes read" {
   converter = Converter { seconds_per_file: [20, 20], reads_per_byte: each(1, 3) }
   progress = progress_at(converter, 330, joined_after: 270) else panic("none")
-  expect progress.done.low <= 16.5e6 <= progress.done.high and progress.is_about(16.5, 1.0)
+  expect progress.done.low <= 16.5e6 <= progress.done.high and is_about(progress, 16.5, 1.0)
   expect (progress.pass, progress.is_pass_counted) == (2, false)
 }
 
 test "without that count, it's judged from the converter's age" {
   progress = progress_at(Converter { reads_per_byte: 0 }, 150, joined_after: 100) else panic("none")
-  expect progress.done.low <= 7.5e6 <= progress.done.high and progress.is_about(7.5, 1.5)
+  expect progress.done.low <= 7.5e6 <= progress.done.high and is_about(progress, 7.5, 1.5)
 }
 
 test "in a single file, the offset settles the work before the watch began" {
   converter = Converter { files: 1, seconds_per_file: [500, 500] }
   progress = progress_at(converter, 750, joined_after: 700) else panic("none")
-  expect progress.pass == 2 and progress.is_about(1.5, 0.002)
+  expect progress.pass == 2 and is_about(progress, 1.5, 0.002)
 }
 
 test "joining during a hop doesn't turn the ground already covered into pace" {
   converter = Converter { files: 1, seconds_per_file: [500], hop_every: 100 }
   progress = progress_at(converter, 360, joined_after: 299) else panic("none")
   pace = progress.over_watch[0]
-  expect progress.is_about(0.72, 0.002) and pace.bytes / pace.seconds == 2000.0
+  expect is_about(progress, 0.72, 0.002) and pace.bytes / pace.seconds == 2000.0
 }
 
 test "nor does a file that ends before its offset is believed distort the head start" {
   converter = Converter { files: 2, seconds_per_file: [32, 76], hop_every: 4 }
   progress = progress_at(converter, 177, joined_after: 59) else panic("none")
-  expect progress.is_about(3.49, 0.15)
+  expect is_about(progress, 3.49, 0.15)
 }
 
 test "files that were merely held open on joining don't restart the measuring" {
@@ -71,7 +72,7 @@ test "the count of bytes read stands in for offsets that don't move, or can't be
     each(Converter { shows_offsets: false }, Converter { files: 100, seconds_per_file: [2] })
   progress = progress_at(converter, 100) else panic("none")
   expect progress.basis == :read_count
-  expect progress.is_about(F64(converter.files) / 2.0, F64(converter.files) / 18.0)
+  expect is_about(progress, F64(converter.files) / 2.0, F64(converter.files) / 18.0)
 }
 
 test "there's no progress to report too soon, or when nothing shows any" {

@@ -1,6 +1,6 @@
 // Guesses at the work that a converter did before it was attached to.
 import arrays
-import ./gauge { Span }
+import ./progress { Span }
 import ./samples { Sample }
 import ./spell { tolerance }
 import ./timeline { Timeline }

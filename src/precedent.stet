@@ -1,5 +1,5 @@
 // What an earlier run's own length says about this one, where a pace alone would mislead.
-import ./gauge { Progress, nearly_all }
+import ./progress { Progress, nearly_all }
 import ./runs { Run, Shape, slices }
 
 // A silence may be this many times as long as before, and still be expected.

@@ -3,7 +3,8 @@ import json { Json }
 import printf
 import ./doubt
 import ./forecast { Forecast, Knowledge }
-import ./gauge { Gauge, Progress }
+import ./gauge { Gauge }
+import ./progress { Progress }
 import ./runs { Shape }
 import ./wording { WallClock }
 import ./samples { Ending }

@@ -1,7 +1,8 @@
 // What a completed run teaches about its converter.
 import json { Json }
 import ./doubt
-import ./gauge { Gauge, Progress }
+import ./gauge { Gauge }
+import ./progress { Progress }
 import ./samples { Ending, Seconds }
 
 // This divides evenly among one to six passes.
