@@ -2,6 +2,10 @@
 //
 // Offsets are the evidence wherever they're clear. The kernel's count of bytes read stands in for
 // what they can't show: the work before the watch began, and files that pass between samples.
+//
+// This file takes in the samples. Each of its parts measures progress from one kind of evidence.
+part by_offsets, by_count
+
 import ./activity { Activity, Manner }
 import ./head_start { HeadStart }
 import ./lapses { Lapses }
@@ -24,7 +28,7 @@ pub type Gauge {
   skims: Skims,
   skimmed: F64 = 0.0,    // as much of their reading as is believed
   by_offsets: Timeline,  // including that
-  by_reads: Timeline?,
+  by_count: Timeline?,   // the count of bytes read, if there is one
   activity: Activity,
   head_start: HeadStart?,   // if it was attached to
   startup_read: F64 = 0.0,  // the count of bytes read when an input was first seen open
@@ -42,7 +46,7 @@ pub fn Gauge.new(setup: Setup, first: Sample) -> Gauge {
     tracker: Tracker.new(setup.inputs, joined),
     skims: Skims.new(setup.inputs, first.at, read),
     by_offsets: Timeline.new(first.at, 0.0),
-    by_reads: first.bytes_read.map(_ => Timeline.new(first.at, read)),
+    by_count: first.bytes_read.map(_ => Timeline.new(first.at, read)),
     activity: Activity.new(first.at),
     head_start: start,
   }
@@ -116,7 +120,7 @@ pub fn Gauge.observe(edit self, sample: Sample) {
   if sample.bytes_read is some(read) { @follow_count(interval, F64(read), is_starting) }
 
   if is_starting { @startup_read = @bytes_read() }
-  if @by_reads is not none { @follow_skims() }
+  if @by_count is not none { @follow_skims() }
   if @tracker.has_new_split and @tracker.bytes_done < done_before { @take_back_leap() }
   @by_offsets.record(@now, @bytes_seen())
   if edit @head_start is some(start) and start.place_files(@tracker) { @measure_from_now() }
@@ -136,18 +140,12 @@ pub fn Gauge.observe(edit self, sample: Sample) {
 
 fn Gauge.follow_count(edit self, interval: Interval, read: F64, is_starting: Bool) {
   rise = read - @bytes_read()
-  edit reads = @by_reads else return
+  edit reads = @by_count else return
   @activity.observe_count(interval, rise, @now - reads.last_advance(), is_starting)
   reads.record(@now, read)
 }
 
 fn Gauge.pass_to_hold(self) -> Int { @held_pass else @progress([])?.pass else 1 }
-
-// While offsets stay in headers, an inferred pass only rises by more reading than they all hold.
-fn Gauge.believed_pass(self, inferred: Int, bytes: F64, scope: Scope) -> Int {
-  held = @held_pass else return inferred
-  min(inferred, max(held, pass_at(bytes - margins.all_headers(scope.bytes), scope)))
-}
 
 fn Gauge.follow_skims(edit self) {
   @skims.observe(@tracker, @now, @bytes_read())
@@ -158,45 +156,6 @@ fn Gauge.follow_skims(edit self) {
   @skimmed = if is_believed { @skims.bytes } else { min(@skims.bytes, before) }
   if @skimmed < before { @by_offsets.shrink_to(@bytes_seen()) }
   if @skimmed > before { @activity.note_move(@now) }
-}
-
-fn Gauge.bytes_seen(self) -> F64 { @tracker.bytes_done + @skimmed }
-
-fn Gauge.quick_bytes(self) -> F64 { max(@skims.quick_bytes, @skimmed) }
-
-// Whether enough of the reading was too quick to follow for the pass and the pace to depend on it.
-fn Gauge.has_skims(self) -> Bool {
-  @quick_bytes() > 0.1 * min(@bytes_seen(), @tracker.scope([]).bytes)
-}
-
-pub fn Gauge.clarity(self) -> Clarity { @manner().clarity }
-
-// A converter that's in a rut is judged by how it was before.
-fn Gauge.manner(self) -> Manner {
-  @activity.manner_before_rut(@now, @by_offsets) else @present_manner()
-}
-
-fn Gauge.present_manner(self) -> Manner {
-  Manner { clarity: @present_clarity(), glimpsed_share: @tracker.glimpsed_share() }
-}
-
-// Files that went by too fast don't count against the offsets once their reading is accounted for,
-// and looks at headers don't once most of the folder has been followed, or the count shows no more.
-fn Gauge.present_clarity(self) -> Clarity {
-  clarity = @tracker.clarity()
-  if clarity is not :fleeting | :motionless or not @skims.is_measured() { return clarity }
-  if @has_skims() { return :clear }
-  if clarity is :motionless { return clarity }
-
-  folder_bytes = @tracker.scope([]).bytes
-  has_followed_most = 2.0 * @tracker.bytes_done > folder_bytes
-  if has_followed_most or @explains_count(folder_bytes) { :clear } else { clarity }
-}
-
-// Whether the count has risen by no more than the work that was seen, and a look at every header.
-fn Gauge.explains_count(self, folder_bytes: F64) -> Bool {
-  @read_while_watched()
-    <= @skims.swelling() * @by_offsets.gained() + margins.all_headers(folder_bytes)
 }
 
 fn Gauge.follow_moves(edit self, interval: Interval) {
@@ -237,15 +196,6 @@ fn Gauge.follow_moves(edit self, interval: Interval) {
   }
 }
 
-// The file has to have been opened.
-pub fn Gauge.place(self, name: Str) -> Place { @rounds.place(name, @tracker.sweep(name)) }
-
-// What the files that are being read still need.
-pub fn Gauge.unread(self) -> List<Unread> {
-  if @activity.is_in_rut(@now, @by_offsets) { return [] }
-  @readings.values().flat_map(reading => reading.unread(@now))
-}
-
 // All the work so far is put down to the head start.
 fn Gauge.measure_from_now(edit self) {
   @skims.restart_spell()
@@ -259,13 +209,6 @@ fn Gauge.measure_from_now(edit self) {
 fn Gauge.take_back_leap(edit self) {
   if @is_attached() { @measure_from_now() } else { @by_offsets.shrink_to(@bytes_seen()) }
 }
-
-fn Gauge.bytes_read(self) -> F64 {
-  if @by_reads is some(reads) { reads.initial() + reads.gained() } else { 0.0 }
-}
-
-// The rise in that count, leaving out any head start.
-fn Gauge.read_while_watched(self) -> F64 { @bytes_read() - (@head_start?.read else 0.0) }
 
 // The converter ends some time after the last sample.
 pub fn Gauge.end_at(edit self, at: F64) { @move_to(at) }
@@ -282,6 +225,61 @@ pub fn Gauge.is_attached(self) -> Bool { @head_start is not none }
 
 // How long the converter has been running.
 pub fn Gauge.age(self) -> F64 { (@head_start?.age else 0.0) + @now }
+
+fn Gauge.bytes_seen(self) -> F64 { @tracker.bytes_done + @skimmed }
+
+fn Gauge.quick_bytes(self) -> F64 { max(@skims.quick_bytes, @skimmed) }
+
+// Whether enough of the reading was too quick to follow for the pass and the pace to depend on it.
+fn Gauge.has_skims(self) -> Bool {
+  @quick_bytes() > 0.1 * min(@bytes_seen(), @tracker.scope([]).bytes)
+}
+
+fn Gauge.bytes_read(self) -> F64 {
+  if @by_count is some(reads) { reads.initial() + reads.gained() } else { 0.0 }
+}
+
+// The rise in that count, leaving out any head start.
+fn Gauge.read_while_watched(self) -> F64 { @bytes_read() - (@head_start?.read else 0.0) }
+
+pub fn Gauge.clarity(self) -> Clarity { @manner().clarity }
+
+// A converter that's in a rut is judged by how it was before.
+fn Gauge.manner(self) -> Manner {
+  @activity.manner_before_rut(@now, @by_offsets) else @present_manner()
+}
+
+fn Gauge.present_manner(self) -> Manner {
+  Manner { clarity: @present_clarity(), glimpsed_share: @tracker.glimpsed_share() }
+}
+
+// Files that went by too fast don't count against the offsets once their reading is accounted for,
+// and looks at headers don't once most of the folder has been followed, or the count shows no more.
+fn Gauge.present_clarity(self) -> Clarity {
+  clarity = @tracker.clarity()
+  if clarity is not :fleeting | :motionless or not @skims.is_measured() { return clarity }
+  if @has_skims() { return :clear }
+  if clarity is :motionless { return clarity }
+
+  folder_bytes = @tracker.scope([]).bytes
+  has_followed_most = 2.0 * @tracker.bytes_done > folder_bytes
+  if has_followed_most or @explains_count(folder_bytes) { :clear } else { clarity }
+}
+
+// Whether the count has risen by no more than the work that was seen, and a look at every header.
+fn Gauge.explains_count(self, folder_bytes: F64) -> Bool {
+  @read_while_watched()
+    <= @skims.swelling() * @by_offsets.gained() + margins.all_headers(folder_bytes)
+}
+
+// The file has to have been opened.
+pub fn Gauge.place(self, name: Str) -> Place { @rounds.place(name, @tracker.sweep(name)) }
+
+// What the files that are being read still need.
+pub fn Gauge.unread(self) -> List<Unread> {
+  if @activity.is_in_rut(@now, @by_offsets) { return [] }
+  @readings.values().flat_map(reading => reading.unread(@now))
+}
 
 // Returns none if nothing that's been seen measures progress. `kinds` are the kinds of file that
 // this converter is known to read.
@@ -315,8 +313,14 @@ pub fn Gauge.progress(self, kinds: [Text]) -> Progress? {
     :clear => @progress_by_offsets(scope)
     :nothing_opened => none  // Whatever it's reading, it may not be this folder.
     :too_soon => none
-    :motionless | :fleeting | :erratic => @progress_by_reads(scope, try @by_reads)
+    :motionless | :fleeting | :erratic => @progress_by_count(scope, try @by_count)
   }
+}
+
+// While offsets stay in headers, an inferred pass only rises by more reading than they all hold.
+fn Gauge.believed_pass(self, inferred: Int, bytes: F64, scope: Scope) -> Int {
+  held = @held_pass else return inferred
+  min(inferred, max(held, pass_at(bytes - margins.all_headers(scope.bytes), scope)))
 }
 
 // The size of the files that it may have read. Reading that offsets don't account for may have been
@@ -337,7 +341,7 @@ pub fn Gauge.bytes_reached(self, progress: Progress) -> F64 {
 pub fn Gauge.time_at(self, basis: Basis, share: F64) -> F64 {
   match basis {
     :offsets => @by_offsets.time_at(share)
-    :read_count => (@by_reads else panic("progress had this basis")).time_at(share)
+    :read_count => (@by_count else panic("progress had this basis")).time_at(share)
   }
 }
 
@@ -347,163 +351,6 @@ pub fn Gauge.idle_seconds(self) -> F64 { @idle_ends.seconds(@now) }
 // The longest silence between reads, or 0 if it has read steadily.
 pub fn Gauge.pause_seconds(self, basis: Basis) -> F64 {
   (if basis is :offsets { @activity.offset_pauses } else { @activity.count_pauses }).seconds()
-}
-
-fn Gauge.progress_by_offsets(self, scope: Scope) -> Progress? {
-  if not @by_offsets.has_pace(@now) { return none }
-
-  seen = @by_offsets.gained()
-  before = @work_before_watch(scope)
-  unseen = @bytes_missed() + (if @skimmed > 0.0 { @skims.header_bytes } else { 0.0 })
-  done = Span { low: before.low + seen, high: before.high + seen + unseen }
-
-  current = try @tracker.current
-  file_pass = @file_pass(current)
-  is_file_by_file = @is_file_by_file()
-  is_pass_counted = (@has_seen_all() or is_file_by_file) and not @has_skims()
-  inferred = if is_pass_counted or is_file_by_file {
-    file_pass
-  } else {
-    max(file_pass, @inferred_pass(current, done, scope))
-  }
-
-  pass = max(@place(current).pass, @believed_pass(inferred, done.low, scope))
-  folder_passes = max(
-    max(@tracker.usual_pass(), passes_needed(done, scope)),
-    if @follows_quick_pass(pass, scope) { pass } else { 1 },
-  )
-
-  is_of_one_file = @is_ahead_alone(current, folder_passes)
-  passes_before = (if is_of_one_file { folder_passes } else { pass }) - 1
-  pass_start = if is_file_by_file { 0.0 } else { F64(passes_before) * scope.bytes }
-
-  silence = @activity.silence_of_offsets(@now, @by_offsets)
-  undecided_seconds = max(silence.since - @by_offsets.last_advance(), 0.0)
-  until = @now - undecided_seconds  // That time may prove to be work, so it doesn't slow the pace.
-  Progress {
-    basis: :offsets,
-    has_skims: @has_skims(),
-    scope,
-    done,
-    pass,
-    is_pass_counted,
-    is_file_by_file,
-    is_of_one_file,
-    folder_passes,
-    least_passes: if is_of_one_file {
-      folder_passes
-    } else {
-      max(folder_passes, min(file_pass, pass))
-    },
-    over_watch: @by_offsets.paces(until, seen),
-    over_pass: @paces_in_pass(until, done.middle() - pass_start),
-    advances: @by_offsets.advances,
-    age: @age(),
-    undecided_seconds,
-    quiet_seconds: silence.seconds,
-    is_stalled: silence.is_stall(),
-  }
-}
-
-// Coming back to a file from others may begin the folder's next pass, but no later one.
-fn Gauge.is_ahead_alone(self, name: Str, folder_passes: Int) -> Bool {
-  pass = @place(name).pass
-  pass > folder_passes and (@rounds.is_retry(name) or pass - 1 > folder_passes)
-}
-
-fn Gauge.has_seen_all(self) -> Bool { not @is_attached() and not @has_lapsed() }
-
-fn Gauge.is_file_by_file(self) -> Bool {
-  skims_most = @skims.is_before_each and 4.0 * @skims.quick_bytes >= @bytes_seen()
-  skims_most or (@rereads_early and @tracker.usual_pass() > 1)
-}
-
-// If each file is skimmed before it's read, the reading is its second pass.
-fn Gauge.file_pass(self, name: Str) -> Int {
-  pass = @place(name).pass
-  if @skims.is_before_each and @is_file_by_file() { max(pass, 2) } else { pass }
-}
-
-// With only skims in doubt the work is known to within a file, so the middle of that file decides.
-fn Gauge.inferred_pass(self, current: Str, done: Span, scope: Scope) -> Int {
-  if not @has_seen_all() { return pass_at(done.middle(), scope) }
-  pass_at(done.low + F64(@tracker.sweep(current).size / 2 - @place(current).offset), scope)
-}
-
-// Whether a quick pass ended where this one began, which leaves no doubt that this is another.
-fn Gauge.follows_quick_pass(self, pass: Int, scope: Scope) -> Bool {
-  since = @skims.since_quick_pass else return false
-  pass > 1 and @has_seen_all() and since.initial() >= F64(pass - 1) * scope.bytes
-}
-
-// A quick pass that's over is no guide to the pace, and the work that's left may all be slow.
-fn Gauge.paces_in_pass(self, until: F64, bytes: F64) -> List<Stretch> {
-  if not @has_skims() { return @by_offsets.paces(until, bytes) }
-
-  var stretches = match @skims.since_quick_pass {
-    some(since) => since.paces(until, min(bytes, since.gained()))
-    none => @by_offsets.paces(until, bytes)
-  }
-
-  if @skims.slow_pace() is some(slow) { stretches.push(slow) }
-  stretches
-}
-
-fn Gauge.progress_by_reads(self, scope: Scope, reads: Timeline) -> Progress? {
-  if not reads.has_pace(@now) or @is_count_left_behind() { return none }
-
-  read = @bytes_read()
-  done = input_in(read)
-
-  // A converter that maps its input reads a little as it starts, and then no more.
-  silence = @activity.silence_of_count(@now, @by_offsets, reads)
-  if silence.is_unusual() and read < scope.bytes / 2.0 and not @has_stopped_mid_input(reads) {
-    return none
-  }
-
-  pass = @believed_pass(pass_at(0.98 * read, scope), read, scope)
-  Progress {
-    basis: :read_count,
-    has_skims: false,
-    scope,
-    done,
-    pass,
-    is_pass_counted: false,
-    is_file_by_file: false,
-    is_of_one_file: false,
-    folder_passes: passes_needed(done, scope),
-    least_passes: passes_needed(done, scope),
-    over_watch: reads.paces(@now, reads.gained()),
-    over_pass: reads.paces(@now, read - F64(pass - 1) * scope.bytes),
-    advances: reads.advances,
-    age: @age(),
-    undecided_seconds: 0.0,
-    quiet_seconds: silence.seconds,
-    is_stalled: silence.is_stall(),
-  }
-}
-
-// The count includes libraries, pipes and headers that were read again.
-fn input_in(read: F64) -> Span { Span { low: 0.9 * read, high: read } }
-
-// Whether the converter gets through files with next to no reading, as when it maps all but
-// headers.
-fn Gauge.is_count_left_behind(self) -> Bool {
-  still_open = @tracker.open_files().sum(name => F64(@tracker.sweep(name).size))
-  @bytes_read() - @startup_read < (@tracker.bytes_opened - still_open) / 100.0
-}
-
-// Whether a count that's now quiet had risen by more than headers hold, and no file has been taken
-// up since.
-fn Gauge.has_stopped_mid_input(self, reads: Timeline) -> Bool {
-  @bytes_read() - @startup_read > margins.all_headers(@tracker.bytes_opened)
-    and @activity.last_move - reads.last_advance() <= reads.several_advances()
-}
-
-fn Gauge.work_before_watch(self, scope: Scope) -> Span {
-  start = @head_start else return Span { low: 0.0, high: 0.0 }
-  guess = start.guess(@by_offsets, @now, @bytes_read(), @glimpsed_share())
-  head_start.fit(guess, @by_offsets.initial(), scope, @tracker.has_splits)
 }
 
 // The size of each kind of file that it hasn't opened, and may have read before the watch began.
@@ -517,25 +364,4 @@ pub fn Gauge.watched(self, basis: Basis) -> Span {
     :offsets => Span { low: @bytes_seen(), high: @bytes_seen() }
     :read_count => input_in(@read_while_watched())
   }
-}
-
-// Glimpses leave no doubt about the work that's been counted as skims.
-fn Gauge.glimpsed_share(self) -> F64 {
-  if @has_skims() { return 0.0 }
-  max(@manner().glimpsed_share - @quick_bytes() / max(@bytes_seen(), 1.0), 0.0)
-}
-
-// At most how much was read from files that were only glimpsed, or during a lapse.
-fn Gauge.bytes_missed(self) -> F64 {
-  seen = @by_offsets.gained()
-  by_time =
-    2.0 * seen * (@glimpsed_share() + @lapses.seconds / (@now - @lapses.seconds)) + @steps_missed()
-  if @by_reads is none { return by_time }
-  min(by_time, max(@read_while_watched() - seen, 0.0))
-}
-
-// A worker's first and last steps in its part fall between samples. Without them, an attached run
-// could seem to end short of a pass.
-fn Gauge.steps_missed(self) -> F64 {
-  if @is_attached() { 2.0 * @tracker.split_step } else { 0.0 }
 }
