@@ -41,7 +41,7 @@ fn doubts_new_pass(gauge: Gauge, seen: Progress, wider: Progress) -> Bool {
 }
 
 fn fits(explanation: Progress, known: Knowledge) -> Bool {
-  not known.shapes(explanation.least_passes).is_empty()
+  not known.guides(explanation.least_passes).is_empty()
 }
 
 // The size of each mix of these kinds.

@@ -1,10 +1,10 @@
 // Turns progress, and what earlier runs taught, into a range of finishing times.
+import ./estimates { Guide }
 import ./gauge { Gauge }
-import ./precedent { Precedent, may_have_read_all }
-import ./progress { Progress, Span, nearly_all }
+import ./precedent { Precedent }
+import ./progress { Progress, Span }
 import ./reading { Unread }
 import ./runs { Passes, Run, Shape }
-import ./timeline { Stretch }
 
 // A longer wait, of over 31 years, isn't stated.
 const max_seconds = 1e9
@@ -37,34 +37,32 @@ spec fn Forecast.allows(self, time: Duration) -> Bool {
 pub fn Knowledge.kinds(self) -> List<Text> { @runs.flat_map(run => copy run.kinds) }
 
 // The ways that this run may go, given that it makes at least `least_passes`.
-pub fn Knowledge.shapes(self, least_passes: Int) -> List<Shape> {
-  claim every shape in result { shape.passes >= least_passes and @vouches_for(shape.passes) }
+pub fn Knowledge.guides(self, least_passes: Int) -> List<Guide> {
+  claim every guide in result {
+    guide.shape().passes >= least_passes and @vouches_for(guide.shape().passes)
+  }
+
   claim every passes: Int {
     if passes >= least_passes and @vouches_for(passes) { not result.is_empty() }
   }
 
-  var shapes = List<Shape>()
+  var guides = List<Guide>()
   for run in @runs {
     shape = run.shape else continue
     if shape.passes >= least_passes and shape.passes == (@told else shape.passes) {
-      shapes.push(shape)
+      guides.push(:earlier(Precedent { run, shape }))
     }
   }
 
-  if shapes.any(shape => shape.is_counted) { return shapes.filter(shape => shape.is_counted) }
-  if shapes.is_empty() and @told is some(passes) and passes >= least_passes {
-    return [Shape.even(passes)]
+  if guides.any(guide => guide.shape().is_counted) {
+    return guides.filter(guide => guide.shape().is_counted)
   }
 
-  shapes
-}
+  if guides.is_empty() and @told is some(passes) and passes >= least_passes {
+    return [:told(Shape.even(passes))]
+  }
 
-// The earlier runs that had these shapes.
-fn Knowledge.precedents(self, shapes: [Shape]) -> List<Precedent> {
-  @runs.filter_map(run => {
-    shape = try run.shape
-    if shapes.has(shape) { Precedent { run, shape } } else { none }
-  })
+  guides
 }
 
 // Whether the user gave this number of passes, or else an earlier run made it.
@@ -89,8 +87,8 @@ pub fn forecast(gauge: Gauge, progress: Progress?, known: Knowledge) -> Forecast
   // With a number of passes that still fits, and a pace to go by, there is a finishing time.
   claim every passes: Int {
     if progress is some(seen) and passes >= seen.least_passes and known.vouches_for(passes) {
-      fitting = known.shapes(seen.least_passes)
-      left = all_estimates(seen, fitting, known.precedents(fitting))
+      fitting = known.guides(seen.least_passes)
+      left = estimates.all(seen, fitting)
       if not seen.is_stalled
           and is_enough(seen, left, slowest_file(gauge.unread(), seen, fitting)) {
         result is :finish(_)
@@ -105,10 +103,10 @@ pub fn forecast(gauge: Gauge, progress: Progress?, known: Knowledge) -> Forecast
   }
 
   seen = progress else return by_size(gauge, known)
-  shapes = known.shapes(seen.least_passes)
-  if shapes.is_empty() { return until_pass_ends(seen, gauge.unread()) }
+  guides = known.guides(seen.least_passes)
+  if guides.is_empty() { return until_pass_ends(seen, gauge.unread()) }
 
-  until_finish(seen, gauge.unread(), shapes, known.precedents(shapes))
+  until_finish(seen, gauge.unread(), guides)
 }
 
 // Whether progress has been watched for a second, and at that pace the seconds that are `left` come
@@ -123,66 +121,32 @@ spec fn is_enough(progress: Progress, left: [F64], for_files: Duration) -> Bool 
     and 0s <= for_files <= 100_000_000s
 }
 
-fn until_finish(
-  progress: Progress,
-  unread: [Unread],
-  shapes: [Shape],
-  precedents: [Precedent],
-) -> Forecast {
+fn until_finish(progress: Progress, unread: [Unread], guides: [Guide]) -> Forecast {
   claim if not progress.is_stalled
       and is_enough(
         progress,
-        all_estimates(progress, shapes, precedents),
-        slowest_file(unread, progress, shapes),
+        estimates.all(progress, guides),
+        slowest_file(unread, progress, guides),
       ) {
     result is :finish(_)
   }
 
-  if progress.is_stalled
-      and not shapes.any(shape => has_read_all(progress, shape))
-      and not precedents.any(earlier => earlier.explains_silence(progress)) {
+  if progress.is_stalled and not guides.any(guide => explains_silence(guide, progress)) {
     return :stalled
   }
 
-  for_files = slowest_file(unread, progress, shapes)
-  wait =
-    range_of(all_estimates(progress, shapes, precedents), for_files, progress) else return :unknown
+  for_files = slowest_file(unread, progress, guides)
+  wait = range_of(estimates.all(progress, guides), for_files, progress) else return :unknown
   if wait.longest == 0s { :closing } else { :finish(wait) }
 }
 
-fn all_estimates(progress: Progress, shapes: [Shape], precedents: [Precedent]) -> List<F64> {
-  shapes.flat_map(shape => estimates(progress, shape)) + precedents.flat_map(earlier => {
-    folder_sizes(progress, earlier.shape).flat_map(bytes => {
-      if earlier.shape.pause_share() > 0.0 {
-        earlier.estimates_with_pauses(progress, bytes)
-      } else {
-        estimates_for_size(progress, earlier, bytes)
-      }
-    })
-  })
+fn explains_silence(guide: Guide, progress: Progress) -> Bool {
+  progress.has_read_all(guide.shape().folders_read)
+    or (guide is :earlier(precedent) and precedent.explains_silence(progress))
 }
 
-// For a job of another size than the earlier run's, the reading and the closing are timed apart.
-fn estimates_for_size(progress: Progress, earlier: Precedent, folder_bytes: F64) -> List<F64> {
-  reading = earlier.shape.reading_alone() else return []
-  work = reading.folders_read * folder_bytes
-  spent = if may_have_read_all(progress, reading) { progress.quiet_seconds } else { 0.0 }
-
-  var seconds = List<F64>()
-  for closing in earlier.closings(folder_bytes) {
-    for done in [progress.done.low, progress.done.high] {
-      for pace in progress.over_watch {
-        left = estimate(reading, work, done, pace, spent, min_share: 0.0) else continue
-        seconds.push(left + closing)
-      }
-    }
-  }
-
-  seconds
-}
-
-fn slowest_file(unread: [Unread], progress: Progress, shapes: [Shape]) -> Duration {
-  longest_of(shapes.map(shape => time_for_files(unread, progress, shape)))
+fn slowest_file(unread: [Unread], progress: Progress, guides: [Guide]) -> Duration {
+  longest_of(guides.map(guide => time_for_files(unread, progress, guide.shape())))
 }
 
 fn until_pass_ends(progress: Progress, unread: [Unread]) -> Forecast {
@@ -190,118 +154,19 @@ fn until_pass_ends(progress: Progress, unread: [Unread]) -> Forecast {
 
   shape = Shape.even(max(progress.passes_begun(), 1))
   for_files = time_for_files(unread, progress, shape)
-  if has_read_all(progress, shape) and progress.quiet_seconds > 0.0 and for_files == 0s {
+  if progress.has_read_all(shape.folders_read)
+      and progress.quiet_seconds > 0.0
+      and for_files == 0s {
     return :between_passes
   }
 
   if progress.is_stalled { return :stalled }
 
-  wait = range_of(estimates(progress, shape), for_files, progress) else return :unknown
+  wait = range_of(estimates.by_pace(progress, shape), for_files, progress) else return :unknown
   pace = progress.over_pass.first() else return :unknown
   another_pass = Duration.from_float_seconds(progress.scope.bytes * pace.seconds / pace.bytes)
     else return :unknown
   if wait.longest == 0s { :between_passes } else { :pass_end(wait, another_pass) }
-}
-
-fn has_read_all(progress: Progress, shape: Shape) -> Bool {
-  progress.done.middle() >= nearly_all * shape.folders_read * progress.scope.bytes
-}
-
-// Whether files of kinds that haven't been opened may yet be.
-pub fn may_read_others(progress: Progress) -> Bool {
-  has_been_through = progress.pass > 1 and progress.done.low > progress.scope.bytes
-  progress.scope.other_bytes > 0.0 and progress.scope.has_new_kind and not has_been_through
-}
-
-// The seconds that are left, for each mix of what's uncertain: the size of the job, the work that's
-// done and the pace.
-fn estimates(progress: Progress, shape: Shape) -> List<F64> {
-  // For passes of equal speed, any pace gives an estimate.
-  claim every pace in progress.over_pass {
-    if shape.times == [0.0, 1.0]
-        and is_pace_in(shape.folders_read * progress.scope.bytes, progress.done.low, pace) {
-      not result.is_empty()
-    }
-  }
-
-  scope = progress.scope
-
-  // An even shape knows nothing of how passes differ, so only this pass's pace is a guide.
-  paces = if shape.is_even() { progress.over_pass } else { progress.over_watch }
-
-  // Silence counts against the pace, until all is read. Then it uses up the closing work.
-  closing = if has_read_all(progress, shape) { progress.quiet_seconds } else { 0.0 }
-
-  // A pace that spans only a few of a shape's pauses is far out, unless they line up exactly. Once
-  // such a run's reading is over, only its length is a guide.
-  min_share = if shape.is_even() { 0.0 } else { 10.0 * shape.pause_share() }
-  if min_share > 0.0 and may_have_read_all(progress, shape) { return [] }
-
-  sizes = folder_sizes(progress, shape)
-
-  var seconds = List<F64>()
-  for index, folder_bytes in sizes {
-    invariant every pace in progress.over_pass {
-      if index > 0
-          and shape.times == [0.0, 1.0]
-          and is_pace_in(shape.folders_read * scope.bytes, progress.done.low, pace) {
-        not seconds.is_empty()
-      }
-    }
-
-    work = shape.folders_read * folder_bytes
-    for done in [progress.done.low, progress.done.high] {
-      for pace in paces {
-        if estimate(shape, work, done, pace, closing, min_share) is some(left) {
-          seconds.push(left)
-        }
-      }
-    }
-  }
-
-  seconds
-}
-
-// The sizes that the job may have.
-fn folder_sizes(progress: Progress, shape: Shape) -> List<F64> {
-  scope = progress.scope
-  largest = if may_read_others(progress) { scope.bytes + scope.other_bytes } else { scope.bytes }
-  [scope.bytes, largest] + sizes_in_doubt(progress, shape)
-}
-
-// The other sizes that an average pass may have. Other kinds may be read in each pass or only once.
-fn sizes_in_doubt(progress: Progress, shape: Shape) -> List<F64> {
-  doubt = progress.doubt else return []
-  (doubt.other_bytes + doubt.other_bytes.map(bytes => bytes / shape.folders_read))
-    .map(bytes => doubt.opened_bytes + bytes)
-    .filter(size => shape.folders_read * size >= progress.done.low)
-}
-
-// Whether the pace was measured over a millionth of the work or more, out of what's done so far.
-spec fn is_pace_in(work: F64, done: F64, pace: Stretch) -> Bool {
-  1.0 <= work <= 1e20 and 0.0 <= done <= work and work * 1e-6 <= pace.bytes <= done
-}
-
-// A share of a run has taken `pace.seconds`, and the rest should take its share too.
-fn estimate(
-  shape: Shape,
-  work: F64,
-  done: F64,
-  pace: Stretch,
-  closing: F64,
-  min_share: F64,
-) -> F64? {
-  claim if shape.times == [0.0, 1.0] and min_share == 0.0 and is_pace_in(work, done, pace) {
-    result is not none
-  }
-
-  reached = shape.time_at(done / work)
-  share = reached - shape.time_at((min(done, work) - pace.bytes) / work)
-  if share > min_share {
-    (pace.seconds - closing) / share * (1.0 - reached) - closing
-  } else {
-    none
-  }
 }
 
 // The time that the slowest of the files being read needs, since idle workers can't help with
@@ -312,7 +177,7 @@ fn time_for_files(unread: [Unread], progress: Progress, shape: Shape) -> Duratio
   }
 
   longest_of(unread.map(file => {
-    is_beyond_the_end = file.pass > shape.passes and has_read_all(progress, shape)
+    is_beyond_the_end = file.pass > shape.passes and progress.has_read_all(shape.folders_read)
     if file.is_in_doubt and is_beyond_the_end { return 0s }
 
     pass = if progress.is_pass_counted { file.pass } else { max(file.pass, progress.pass) }
@@ -323,13 +188,14 @@ fn time_for_files(unread: [Unread], progress: Progress, shape: Shape) -> Duratio
 
 fn longest_of(times: [Duration]) -> Duration { max(times.max() else 0s, 0s) }
 
-// Widens the estimates, and by more if few samples, or a short time, are stretched over a long
-// wait. `for_files` only moves the late end, since a worker may speed up as the others finish.
-fn range_of(estimates: [F64], for_files: Duration, progress: Progress) -> Wait? {
+// Widens the estimates of what's `left`, and by more if few samples, or a short time, are stretched
+// over a long wait. `for_files` only moves the late end, since a worker may speed up as the others
+// finish.
+fn range_of(left: [F64], for_files: Duration, progress: Progress) -> Wait? {
   claim if result is some(wait) { wait.longest >= for_files }
-  claim if is_enough(progress, estimates, for_files) { result is some(wait) and wait.longest > 0s }
+  claim if is_enough(progress, left, for_files) { result is some(wait) and wait.longest > 0s }
 
-  span = try span_of(estimates)
+  span = try span_of(left)
   watched = (try progress.over_watch.first()).seconds
   unwatched_share = max(span.high, 0.0) / (max(span.high, 0.0) + watched)
   margin = 1.05 + 0.25 / F64(progress.advances).sqrt() + 0.15 * unwatched_share
@@ -340,6 +206,7 @@ fn range_of(estimates: [F64], for_files: Duration, progress: Progress) -> Wait? 
   wait_between(early, span.high * margin, for_files)
 }
 
+// With no progress to go by, there's only the length of earlier runs.
 fn by_size(gauge: Gauge, known: Knowledge) -> Forecast {
   claim result is not :finish(_)
   claim if known.runs.is_empty() { result is :unknown }

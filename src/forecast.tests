@@ -505,7 +505,7 @@ test "whatever kinds of file were read before an attach, no wrong number of pass
 fn check_joined_ranges(plan: Plan, known: Knowledge) {
   _ = plan.watch((gauge, truth) => {
     progress = doubt.progress(gauge, known) else return
-    expect not known.shapes(progress.least_passes).is_empty()
+    expect not known.guides(progress.least_passes).is_empty()
 
     // In a later pass, kinds that it hasn't opened are only allowed for if they'd mean fewer
     // passes.

@@ -42,6 +42,22 @@ pub fn Progress.passes_begun(self) -> Int {
   if @is_of_one_file { @least_passes } else { max(@pass, @least_passes) }
 }
 
+// Whether it's likely to have read the input this many times over.
+pub fn Progress.has_read_all(self, folders: F64) -> Bool { @is_all(@done.middle(), folders) }
+
+// The same at the most that it can have done, since a count of bytes read leaves that in doubt.
+pub fn Progress.may_have_read_all(self, folders: F64) -> Bool { @is_all(@done.high, folders) }
+
+fn Progress.is_all(self, bytes: F64, folders: F64) -> Bool {
+  bytes >= nearly_all * folders * @scope.bytes
+}
+
+// Whether files of kinds that haven't been opened may yet be.
+pub fn Progress.may_read_others(self) -> Bool {
+  has_been_through = @pass > 1 and @done.low > @scope.bytes
+  @scope.other_bytes > 0.0 and @scope.has_new_kind and not has_been_through
+}
+
 // The pass that `bytes` of work falls in, if each pass covers the whole folder.
 pub fn pass_at(bytes: F64, scope: Scope) -> Int {
   spec folders = bytes / scope.bytes

@@ -26,7 +26,7 @@ pub fn Report.lines(self) -> List<Text> {
 pub fn describe(converter: Str, gauge: Gauge, known: Knowledge, clock: WallClock?) -> Report {
   progress = doubt.progress(gauge, known)
   outlook = forecast.forecast(gauge, progress, known)
-  shapes = known.shapes(progress?.least_passes else 1)
+  shapes = known.guides(progress?.least_passes else 1).map(guide => copy guide.shape())
 
   var rows =
     [Row { label: "File", text: file_text(gauge, progress) }] + pass_rows(progress, shapes, known)
@@ -108,7 +108,7 @@ fn total_text(progress: Progress, shapes: [Shape], known: Knowledge) -> Text {
   counts = shapes.map(shape => Int(shape.passes))
   (some(fewest), some(most)) = (counts.min(), counts.max()) else {
     if known.told is some(told) { return "an unknown number, more than the {told} you gave" }
-    if not known.shapes(1).is_empty() { return "an unknown number, more than in earlier runs" }
+    if not known.guides(1).is_empty() { return "an unknown number, more than in earlier runs" }
     at_least = if progress.least_passes > progress.pass {
       ", at least {progress.least_passes}"
     } else {
@@ -175,7 +175,7 @@ fn notes(gauge: Gauge, progress: Progress?, shapes: [Shape]) -> List<Text> {
     notes.push("Some reading was too fast to follow, and is judged from its count of bytes read.")
   }
 
-  if forecast.may_read_others(seen) {
+  if seen.may_read_others() {
     notes.push(
       "It may yet read {wording.size(seen.scope.other_bytes)} more, in other kinds of file."
     )
