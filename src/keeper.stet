@@ -1,16 +1,16 @@
 // Keeps one watch's record up to date. Trouble with that never ends a watch that's under way.
 import error
 import ./record { Closing, Live, Record, Sight }
-import ./watches { Place }
+import ./watches { Slot }
 
 // A power cut may lose what has been seen since the record was synced.
 const sync_interval = 10m
 
-// With no place, no record is kept.
-pub type Keeper { place: Place?, live: Live?, synced: MonotonicTime, has_warned: Bool = false }
+// With no slot, no record is kept.
+pub type Keeper { slot: Slot?, live: Live?, synced: MonotonicTime, has_warned: Bool = false }
 
-pub fn Keeper.new(take place: Place?, take live: Live? = none) -> Keeper {
-  Keeper { place, live, synced: Clock.monotonic() }
+pub fn Keeper.new(take slot: Slot?, take live: Live? = none) -> Keeper {
+  Keeper { slot, live, synced: Clock.monotonic() }
 }
 
 pub fn warn(why: LogLine) {
@@ -21,36 +21,36 @@ pub fn refuse(why: LogLine) -> never {
   fail error.other("a watch in the background needs a record, and can't keep one: {why}")
 }
 
-pub fn Keeper.number(self) -> Int? { @place?.number }
+pub fn Keeper.number(self) -> Int? { @slot?.number }
 
 pub fn Keeper.begin(edit self, sight: Sight) {
-  place = @place else return
-  place.begin(Record { written: Clock.now(), live: @live, sight }) catch e {
+  slot = @slot else return
+  slot.begin(Record { written: Clock.now(), live: @live, sight }) catch e {
     if @live?.is_background == true { refuse("{e}") }
     warn("{e}")
-    @place = none
+    @slot = none
   }
 }
 
 pub fn Keeper.update(edit self, sight: fn() -> Sight) {
-  if @place is none { return }
+  if @slot is none { return }
   is_durable = Clock.monotonic() - @synced >= sync_interval
   @save(Record { written: Clock.now(), live: @live, sight: sight() }, is_durable)
 }
 
 pub fn Keeper.is_told_to_stop(self) -> Bool {
-  place = @place else return false
-  @live?.is_background == true and (place.is_told_to_stop() catch _ { false })
+  slot = @slot else return false
+  @live?.is_background == true and (slot.is_told_to_stop() catch _ { false })
 }
 
 pub fn Keeper.close(edit self, sight: Sight, closing: Closing) {
   @save(Record { written: Clock.now(), live: @live, sight, closing }, is_durable: true)
-  @place = none
+  @slot = none
 }
 
 fn Keeper.save(edit self, record: Record, is_durable: Bool) {
-  place = @place else return
-  as_cleanup(() => place.save(record, is_durable)) catch e {
+  slot = @slot else return
+  as_cleanup(() => slot.save(record, is_durable)) catch e {
     if not @has_warned {
       Log.line("waitup: this watch's record can't be updated: {e}")
     }

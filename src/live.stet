@@ -13,13 +13,13 @@ import ./launch { Launched }
 import ./naming
 import ./procfs
 import ./record { Closing, Live, Sight }
-import ./recorder { Recorder }
 import ./sampler { Sampler }
 import ./samples { Ending, Setup }
 import ./status
 import ./trace
+import ./trace_file { TraceFile }
 import ./watch { Choices, Watch }
-import ./watches { Place }
+import ./watches { Slot }
 import ./wording { WallClock }
 
 const sample_interval = 250ms
@@ -41,7 +41,7 @@ pub data Request {
   full_folder: Text,
   options: List<Text>,  // for a command that watches it again
   choices: Choices,
-  record: Path?,
+  trace: Path?,
   named_outputs: List<Path>,
   watches: Path?,
   names_watches: Bool,
@@ -70,7 +70,7 @@ spec fn Request.has_checked(self, file: Path) -> Bool {
 }
 
 // All that a record needs that could fail, and so is got before a converter is started.
-type Booking { place: Place, boot_id: Text? }
+type Booking { slot: Slot, boot_id: Text? }
 
 // If no record can be kept, a watch in the foreground is warned and gets none.
 fn Request.book(self, inputs: Folder) -> Booking? {
@@ -79,7 +79,7 @@ fn Request.book(self, inputs: Folder) -> Booking? {
   booking: Booking? = {
     path = @watches else fail error.other("HOME isn't set")
     inputs.check_apart(path)
-    Booking { boot_id: procfs.boot_id(), place: watches.reserve(path) }
+    Booking { boot_id: procfs.boot_id(), slot: watches.reserve(path) }
   } catch e {
     if tasks.is_canceled() { fail e }
     if @starter is not none { keeper.refuse("{e}") }
@@ -93,7 +93,7 @@ fn Request.book(self, inputs: Folder) -> Booking? {
 }
 
 fn Request.keeper_for(self, take booking: Booking?, root: procfs.Process) -> Keeper {
-  Booking { place, boot_id } = take booking else return Keeper.new(none)
+  Booking { slot, boot_id } = take booking else return Keeper.new(none)
   is_background = @starter is not none
   live = Live {
     input: @full_folder,
@@ -104,11 +104,11 @@ fn Request.keeper_for(self, take booking: Booking?, root: procfs.Process) -> Kee
     is_background,
   }
 
-  Keeper.new(place, live)
+  Keeper.new(slot, live)
 }
 
 pub fn attach(pid: Int, request: Request) -> u8 {
-  claim before file_details.append(file) { request.record == file and request.has_checked(file) }
+  claim before file_details.append(file) { request.trace == file and request.has_checked(file) }
 
   root = procfs.process(pid) else fail error.other("there's no process {pid}")
   if root.has_exited { fail error.other("process {pid} has already ended") }
@@ -128,12 +128,11 @@ pub fn attach(pid: Int, request: Request) -> u8 {
     fail error.other("watch {number} is already watching process {pid}")
   }
 
-  var recording = Recorder.new(request.record)
+  var tracing = TraceFile.new(request.trace)
   setup = Setup { converter, joined_after: age_of(root).float_seconds(), inputs: inputs.inputs }
   var launched: Launched? = none
   keeping = request.keeper_for(booking, root)
-  is_saved =
-    follow(Sampler.new(inputs, root), setup, request, keeping, edit recording, edit launched)
+  is_saved = follow(Sampler.new(inputs, root), setup, request, keeping, edit tracing, edit launched)
   if is_saved { 0 } else { 2 }
 }
 
@@ -144,14 +143,14 @@ fn age_of(process: procfs.Process) -> Duration {
 // Returns the converter's exit code.
 pub fn run(command: [Text], log: Path, request: Request) -> u8 {
   claim before file_details.append(file) {
-    (file == log or request.record == file) and request.has_checked(file)
+    (file == log or request.trace == file) and request.has_checked(file)
   }
 
   [program, ..] = command else fail error.other("name a converter to run")
   converter = naming.converter_name(command) else program
   inputs = request.survey(none)
   booking = request.book(inputs)
-  var recording = Recorder.new(request.record)
+  var tracing = TraceFile.new(request.trace)
   file_details.append(log, [], 0o666)  // So that a log that can't be written is named as the cause.
 
   var launched: Launched? = launch.start(program, command[1..], log)
@@ -162,8 +161,7 @@ pub fn run(command: [Text], log: Path, request: Request) -> u8 {
     else fail error.other("process {pid} runs on, but /proc doesn't show it")
   setup = Setup { converter, inputs: inputs.inputs }
   keeping = request.keeper_for(booking, root)
-  is_saved =
-    follow(Sampler.new(inputs, root), setup, request, keeping, edit recording, edit launched)
+  is_saved = follow(Sampler.new(inputs, root), setup, request, keeping, edit tracing, edit launched)
 
   exit = launched?.exit else return 0
   if exit is :exited(0) and not is_saved { 2 } else { exit.code() }
@@ -175,11 +173,11 @@ fn follow(
   setup: Setup,
   request: Request,
   take keeping: Keeper,
-  edit recording: Recorder,
+  edit tracing: TraceFile,
   edit launched: Launched?,
 ) -> Bool {
   claim before io.update(file) { request.choices.history == file }
-  claim before file_details.append(file) { (old recording).file == file }
+  claim before file_details.append(file) { (old tracing).file == file }
 
   // A watch is always finished, and with the ending that was found.
   claim before Watch.finish(_, _, given) {
@@ -206,8 +204,8 @@ fn follow(
     Watch.new(setup, sample, request.choices)
   })
 
-  recording.add(:setup(setup))
-  recording.add(:sample(sample))
+  tracing.add(:setup(setup))
+  tracing.add(:sample(sample))
   tasks.uncanceled(forever, () => {
     keeping.begin(sight(watch, source))
     if request.starter is not none {
@@ -225,7 +223,7 @@ fn follow(
     sample = tasks.uncanceled(forever, () => source.sample())
     rest = max(sample_interval, (time_worked() - before) * rest_per_sampling_time)
     if sample.processes > 0 {
-      recording.add(:sample(copy sample))
+      tracing.add(:sample(copy sample))
       watch.observe(sample, local.map(found => WallClock { now: Clock.now(), local: found }))
 
       // That's as often as there's a new report.
@@ -241,7 +239,7 @@ fn follow(
   outcome = ending(sample.processes > 0, launched?.exit, has_left_workers)
   ended_at = if outcome is :failed and exited_at is some(at) { at } else { sample.at }
   workers = if outcome is :failed { workers_left(edit source) } else { 0 }
-  recording.add(:end(trace.End { at: ended_at, ending: outcome }))
+  tracing.add(:end(trace.End { at: ended_at, ending: outcome }))
   is_saved = as_cleanup(() => watch.finish(ended_at, outcome))
   if outcome is :still_running and source.eldest() is some(process) {
     Console.print(record.how_to_attach(request.options, request.full_folder, process.pid))

@@ -104,15 +104,18 @@ type Command =
   | stop(number: Int)  // end a background watch, and leave its converter running
 
 data RunOptions {
-  log: cli.File?,     // where to append the converter's output
-  record: cli.File?,  // write a trace of this watch
-  background: Bool,   // return at once, and go on watching after a logout
+  log: cli.File?,    // where to append the converter's output
+  trace: cli.File?,  // write a trace of this watch
+  background: Bool,  // return at once, and go on watching after a logout
 }
 
 data AttachOptions {
-  record: cli.File?,  // write a trace of this watch
-  background: Bool,   // return at once, and go on watching after a logout
+  trace: cli.File?,  // write a trace of this watch
+  background: Bool,  // return at once, and go on watching after a logout
 }
+
+RunOptions is cli.Cli { trace as "--record" }
+AttachOptions is cli.Cli { trace as "--record" }
 
 data StatusOptions {
   follow: Bool,  // show its reports until it ends
@@ -212,16 +215,16 @@ fn Options.lasting_options(self) -> List<Text> {
   words
 }
 
-fn Options.live_request(self, folder: cli.File, log: cli.File?, record: cli.File?) -> live.Request {
+fn Options.live_request(self, folder: cli.File, log: cli.File?, trace: cli.File?) -> live.Request {
   claim if succeeds {
     (if log is some(file) { result.named_outputs.has(file.path()) })
-      and (if record is some(file) { result.named_outputs.has(file.path()) })
+      and (if trace is some(file) { result.named_outputs.has(file.path()) })
       and (if @history is some(file) { result.named_outputs.has(file.path()) })
   }
 
   interval = @live_interval()
   remembered = history_file(@history)
-  for file in [log?.path(), record?.path()] {
+  for file in [log?.path(), trace?.path()] {
     if file is some(path) { history.check_apart(remembered, path) }
   }
 
@@ -236,8 +239,8 @@ fn Options.live_request(self, folder: cli.File, log: cli.File?, record: cli.File
       is_brief: @brief,
       history: remembered,
     },
-    record: record?.path(),
-    named_outputs: [log?.path(), record?.path(), @history?.path()].filter_map(file => file),
+    trace: trace?.path(),
+    named_outputs: [log?.path(), trace?.path(), @history?.path()].filter_map(file => file),
     watches: watches_folder(@watches) catch _ { none },
     names_watches: @watches is not none,
     starter: if @command.is_background() { background.starter() } else { none },
@@ -295,12 +298,12 @@ fn run(options: Options) -> u8 {
       words = command_words(converter.texts())
       check_watches(options.watches, folder.path())
       log = given.log?.path() else default_log()
-      request = options.live_request(folder, given.log, given.record)
+      request = options.live_request(folder, given.log, given.trace)
       until_quit(() => live.run(words, log, request))
     }
     :attach(folder, pid, given) => {
       check_watches(options.watches, folder.path())
-      request = options.live_request(folder, none, given.record)
+      request = options.live_request(folder, none, given.trace)
       until_quit(() => live.attach(pid, request))
     }
     :replay(trace) => {

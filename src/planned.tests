@@ -26,12 +26,12 @@ pub data Plan {
 }
 
 // A worker is `ms` into a leg.
-pub data Place { worker: Int, leg: Leg, ms: Int, kind: Text }
+pub data Position { worker: Int, leg: Leg, ms: Int, kind: Text }
 
-pub fn Place.file(self) -> Text { name_of(@leg.file, @kind) }
-pub fn Place.offset(self) -> Size { @leg.from + (@leg.to - @leg.from) * @ms / @leg.ms }
+pub fn Position.file(self) -> Text { name_of(@leg.file, @kind) }
+pub fn Position.offset(self) -> Size { @leg.from + (@leg.to - @leg.from) * @ms / @leg.ms }
 
-pub data Truth { sample: Sample, places: List<Place>, input_read: Int, left: Duration }
+pub data Truth { sample: Sample, places: List<Position>, input_read: Int, left: Duration }
 
 fn name_of(file: Int, kind: Str) -> Text { "{file.zero_pad(3)}.{kind}" }
 
@@ -49,12 +49,12 @@ pub fn Plan.setup(self) -> Setup {
 pub fn Plan.ms(self) -> Int { @workers.map(legs => legs.sum(leg => leg.ms)).max() else 0 }
 
 pub fn Plan.truth_at(self, ms: Int) -> Truth {
-  var places = List<Place>(), count = 0, input_read = 0
+  var places = List<Position>(), count = 0, input_read = 0
   for worker, legs in @workers {
     var into = ms
     for leg in legs {
       if into < 0 { break }
-      place = Place { worker, leg, ms: min(into, leg.ms), kind: @kind(leg.file) }
+      place = Position { worker, leg, ms: min(into, leg.ms), kind: @kind(leg.file) }
       count += (place.offset() - leg.from) * leg.reads_per_byte
       if leg.file != other_file {
         input_read += place.offset() - leg.from

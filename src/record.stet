@@ -42,12 +42,14 @@ pub table Standing | exit_code: u8 {
 }
 
 // A record as it was found at `now`, and whether its watcher was alive.
-pub data Look { number: Int, record: Record, has_watcher: Bool, now: Moment }
+pub data Snapshot { number: Int, record: Record, has_watcher: Bool, now: Moment }
 
 // A record may seem to come from the future if the clock has been set back.
-pub fn Look.is_silent(self) -> Bool { @now - @record.written >= 1m or @record.written - @now >= 1m }
+pub fn Snapshot.is_silent(self) -> Bool {
+  @now - @record.written >= 1m or @record.written - @now >= 1m
+}
 
-pub fn Look.standing(self) -> Standing {
+pub fn Snapshot.standing(self) -> Standing {
   claim (result.exit_code == 0) == (@record.closing?.ending == :succeeded)
   claim (result.exit_code == 1) == (@record.closing?.ending == :failed)
   claim (result.exit_code == 3)
@@ -63,7 +65,7 @@ pub fn Look.standing(self) -> Standing {
 }
 
 // `is_still_there` says whether the process that was last seen is still running.
-pub fn Look.lines(self, local: zone.Zone, is_still_there: Bool) -> List<Text> {
+pub fn Snapshot.lines(self, local: zone.Zone, is_still_there: Bool) -> List<Text> {
   claim if @standing() is not :watched { Report.lines never called }
 
   Record { written, live, sight, closing } = @record
@@ -85,7 +87,7 @@ pub fn Look.lines(self, local: zone.Zone, is_still_there: Bool) -> List<Text> {
   lines
 }
 
-pub fn Look.brief_line(self) -> Text {
+pub fn Snapshot.brief_line(self) -> Text {
   claim if @standing() is not :watched { brief.line never called }
 
   words = match @standing() {

@@ -6,9 +6,9 @@ import system
 import tasks
 import zone
 import ./procfs
-import ./record { Look, Record }
+import ./record { Record, Snapshot }
 import ./screen { Screen }
-import ./watches { Entry }
+import ./watches { View }
 
 const look_interval = 250ms
 
@@ -16,7 +16,7 @@ pub fn list(folder: Path, is_brief: Bool) {
   claim never uses files except [files.read, io.Folder.lock, io.File.lock]
 
   records = watches.numbers(folder).filter_map(number => {
-    watches.find(folder, number).map(entry => describe(entry.look(), is_brief)) catch e {
+    watches.find(folder, number).map(view => describe(view.snapshot(), is_brief)) catch e {
       heading = if is_brief { "{number}" } else { "Watch {number}" }
       printf.replace_control_chars("{heading}: its record can't be read: {e}")
     }
@@ -30,56 +30,56 @@ pub fn list(folder: Path, is_brief: Bool) {
 pub fn show(folder: Path, number: Int, is_brief: Bool) -> u8 {
   claim never uses files except [files.read, io.Folder.lock, io.File.lock]
 
-  conclude(find(folder, number).look(), is_brief)
+  conclude(find(folder, number).snapshot(), is_brief)
 }
 
 // Shows reports for as long as there's a watch, and then does as `show` does. With no `interval`,
 // one report is redrawn in place.
 pub fn follow(folder: Path, number: Int, interval: Duration?, is_brief: Bool) -> u8 {
   claim never uses files except [files.read, io.Folder.lock, io.File.lock]
-  claim before Screen.update(_) { last Look.standing returned :watched }
+  claim before Screen.update(_) { last Snapshot.standing returned :watched }
 
-  entry = find(folder, number)
+  view = find(folder, number)
   var screen = Screen.new(interval, is_brief)
   loop {
-    look = entry.look()
-    if look.standing() is not :watched { return conclude(look, is_brief) }
-    screen.update(look.record.sight.at, () => copy look.record.sight.report)
+    snapshot = view.snapshot()
+    if snapshot.standing() is not :watched { return conclude(snapshot, is_brief) }
+    screen.update(snapshot.record.sight.at, () => copy snapshot.record.sight.report)
     _ = tasks.sleep(look_interval)
   }
 }
 
 // Returns once the watch has ended.
 pub fn stop(folder: Path, number: Int) {
-  entry = find(folder, number)
-  var look = entry.look()
-  if look.standing() is not :watched or look.record.live?.is_background != true {
+  view = find(folder, number)
+  var snapshot = view.snapshot()
+  if snapshot.standing() is not :watched or snapshot.record.live?.is_background != true {
     fail error.other("watch {number} isn't running in the background")
   }
 
   watches.tell_to_stop(folder, number)
-  while look.has_watcher and not look.is_silent() {
+  while snapshot.has_watcher and not snapshot.is_silent() {
     _ = tasks.sleep(look_interval)
-    look = entry.look()
+    snapshot = view.snapshot()
   }
 
-  if look.has_watcher and look.record.closing is none {
+  if snapshot.has_watcher and snapshot.record.closing is none {
     fail error.other("watch {number} has fallen silent. It will stop if it wakes")
   }
 
-  Console.print(describe(look, is_brief: false))
+  Console.print(describe(snapshot, is_brief: false))
 }
 
-fn conclude(look: Look, is_brief: Bool) -> u8 {
-  claim if succeeds { result == look.standing().exit_code }
+fn conclude(snapshot: Snapshot, is_brief: Bool) -> u8 {
+  claim if succeeds { result == snapshot.standing().exit_code }
 
-  Console.print(describe(look, is_brief))
-  look.standing().exit_code
+  Console.print(describe(snapshot, is_brief))
+  snapshot.standing().exit_code
 }
 
-fn find(folder: Path, number: Int) -> Entry {
-  entry = if watches.numbers(folder).has(number) { watches.find(folder, number) } else { none }
-  entry else fail error.other("there's no watch {number}")
+fn find(folder: Path, number: Int) -> View {
+  view = if watches.numbers(folder).has(number) { watches.find(folder, number) } else { none }
+  view else fail error.other("there's no watch {number}")
 }
 
 // The number of the watch that has this process as its converter, if any can be found.
@@ -87,16 +87,16 @@ pub fn watching(folder: Path, process: procfs.Identity) -> Int? {
   boot_id = procfs.boot_id()
   numbers = watches.numbers(folder) catch _ { [] }
   copy numbers.first_where(number => {
-    look = (watches.find(folder, number)?.look() catch _ { none }) else return false
-    live = look.record.live else return false
-    look.standing() is :watched and live.converter == process and live.boot_id == boot_id
+    snapshot = (watches.find(folder, number)?.snapshot() catch _ { none }) else return false
+    live = snapshot.record.live else return false
+    snapshot.standing() is :watched and live.converter == process and live.boot_id == boot_id
   })
 }
 
-fn describe(look: Look, is_brief: Bool) -> Text {
-  if is_brief { return look.brief_line() }
+fn describe(snapshot: Snapshot, is_brief: Bool) -> Text {
+  if is_brief { return snapshot.brief_line() }
   local = zone.local(system.time_zone()) catch _ { zone.Zone.new_utc() }
-  look.lines(local, is_still_there(look.record)).join("\n")
+  snapshot.lines(local, is_still_there(snapshot.record)).join("\n")
 }
 
 // Whether the process that was last seen is running, and not just another with its pid.

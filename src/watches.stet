@@ -8,7 +8,7 @@ import error
 import file_trees
 import io
 import json
-import ./record { Look, Record }
+import ./record { Snapshot, Record }
 
 // Starting a watch takes a moment, so whoever has had its turn for this long is stuck.
 const turn_wait = 30s
@@ -78,7 +78,7 @@ fn kept(recorded: [Recorded]) -> List<Int> {
 }
 
 // A watch's own folder, and its lock. Other watches can't start until it has begun or is dropped.
-pub type Place {
+pub type Slot {
   pub readonly number: Int,
   all: io.Folder,
   own: io.Folder,
@@ -86,8 +86,8 @@ pub type Place {
   turn: io.File,
 }
 
-// Finds the next number a place. If that's dropped before it has begun, the next watch takes it.
-pub fn reserve(path: Path) -> Place {
+// Finds the next number a slot. If that's dropped before it has begun, the next watch takes it.
+pub fn reserve(path: Path) -> Slot {
   if not io.exists(path) { io.make_private_folders(path) }
   all = io.Folder.open_to_edit(path)
   turn = all.open_to_write("watches.lock", durable: false)
@@ -99,7 +99,7 @@ pub fn reserve(path: Path) -> Place {
   own.save("lock", "locked by the watcher\n", durable: false)  // This fails if the disk is full.
   lock = own.open_to_write("lock", create: false)
   lock.lock(0s)
-  Place { number, all, own, lock, turn }
+  Slot { number, all, own, lock, turn }
 }
 
 // The last number is also written down, in case its record is removed by hand.
@@ -118,7 +118,7 @@ fn number_after(given: [Int]) -> Int? {
   max(given.max() else 0, 0).checked_add(1)
 }
 
-pub fn Place.begin(self, record: Record) {
+pub fn Slot.begin(self, record: Record) {
   @all.save("watches.last", "{@number}\n")
   @save(record, is_durable: true)
   remove_old(@all) catch e { Log.line("waitup: old records can't be removed: {e}") }
@@ -153,7 +153,7 @@ fn remove(all: io.Folder, number: Int) {
   _ = all.remove_folder_if_empty(name_of(number), durable: false)
 }
 
-pub fn Place.save(self, record: Record, is_durable: Bool) {
+pub fn Slot.save(self, record: Record, is_durable: Bool) {
   if not is_durable {
     return @own.save("latest.json", json.encode(record), durable: false)
   }
@@ -162,38 +162,38 @@ pub fn Place.save(self, record: Record, is_durable: Bool) {
   @own.remove("latest.json", durable: false)
 }
 
-pub fn Place.is_told_to_stop(self) -> Bool { @own.exists("stop") }
+pub fn Slot.is_told_to_stop(self) -> Bool { @own.exists("stop") }
 
 pub fn tell_to_stop(path: Path, number: Int) {
   _ = io.Folder.open_to_edit(path).open_to_write("{name_of(number)}/stop", durable: false)
 }
 
 // One watch's folder, as others see it.
-pub type Entry { pub readonly number: Int, own: io.Folder, hold: io.Lock }
+pub type View { pub readonly number: Int, own: io.Folder, hold: io.Lock }
 
 // The watches whose records are kept, lowest first.
 pub fn numbers(path: Path) -> List<Int> { kept(recorded_in(open(path) else return [])) }
 
 // Returns none if there's no such record. It isn't removed while the result is held.
-pub fn find(path: Path, number: Int) -> Entry? {
+pub fn find(path: Path, number: Int) -> View? {
   all = try open(path)
   own = all.subfolder(name_of(number)) catch io.Error { reason: :missing, .. } { return none }
   hold = own.lock(turn_wait, shared: true)
-  if has_record(all, number) { Entry { number, own, hold } } else { none }
+  if has_record(all, number) { View { number, own, hold } } else { none }
 }
 
 fn open(path: Path) -> io.Folder? {
   io.Folder.open_to_read(path) catch io.Error { reason: :missing, .. } { none }
 }
 
-pub fn Entry.has_watcher(self) -> Bool { is_locked(@own) }
+pub fn View.has_watcher(self) -> Bool { is_locked(@own) }
 
 // The order matters. Once the watcher is seen to be gone, its record is complete.
-pub fn Entry.look(self) -> Look {
+pub fn View.snapshot(self) -> Snapshot {
   claim if succeeds and result.has_watcher { io.File.lock failed _ }
 
   has_watcher = @has_watcher()
-  Look { number: @number, record: latest_record(@own), has_watcher, now: Clock.now() }
+  Snapshot { number: @number, record: latest_record(@own), has_watcher, now: Clock.now() }
 }
 
 fn latest_record(own: io.Folder) -> Record {

@@ -3,18 +3,18 @@ import file_details
 import io
 import ./trace { Entry }
 
-pub type Recorder { pub readonly file: Path? }
+pub type TraceFile { pub readonly file: Path? }
 
-// With no file, nothing is recorded.
-pub fn Recorder.new(take file: Path?) -> Recorder {
+// With no file, nothing is written.
+pub fn TraceFile.new(take file: Path?) -> TraceFile {
   claim if succeeds { result.file == old file }
 
   if file is some(path) { io.save(path, "") }
-  Recorder { file }
+  TraceFile { file }
 }
 
-// A full disk ends the recording, and not the watch.
-pub fn Recorder.add(edit self, entry: Entry) {
+// A full disk ends the trace, and not the watch.
+pub fn TraceFile.add(edit self, entry: Entry) {
   claim @file is none or @file == old @file
 
   path = @file else return
