@@ -105,6 +105,15 @@ pub fn Folder.name_of(self, file: io.Stat) -> Text? {
   if (try there).is_same_file(file) { input.name } else { none }
 }
 
+// Why a file mustn't be written.
+pub type NotApart { why: LogLine }
+
+pub NotApart is Shown {
+  fn text(self) -> LogLine { @why }
+}
+
+fn in_input(file: Path) -> NotApart { NotApart { why: "{file} is in the input folder" } }
+
 // Fails if writing this file could damage a recording, or make a file that's taken for one. A
 // recording that's linked in also has a name outside the folder.
 pub fn Folder.check_apart(self, file: Path) {
@@ -120,18 +129,25 @@ pub fn Folder.check_apart(self, file: Path) {
 
   for link in @linked {
     if io.is_within(file, link) {
-      fail error.other("{file} is in the input folder, through {link}")
+      fail NotApart { why: "{file} is in the input folder, through {link}" }
     }
   }
 
-  is_input = io.stat(file) is some(stat) and @reached.has(id_of(stat))
-  if is_input or io.is_within(file, @path) { fail error.other("{file} is in the input folder") }
+  if io.stat(file) is some(stat) and @reached.has(id_of(stat)) { fail in_input(file) }
+  check_outside(file, @path)
+}
+
+// The part of `check_apart` that can be done before the input is measured.
+pub fn check_outside(file: Path, input: Path) {
+  claim if succeeds { io.is_within(file, input) returned false }
+
+  if io.is_within(file, input) { fail in_input(file) }
   check_link(file)
 }
 
 // Fails for a link to a missing file, since other checks can't tell where writing it would land.
 pub fn check_link(file: Path) {
   if file_details.metadata(file, follow: false)?.kind == :link and io.stat(file) is none {
-    fail error.other("{file} is a link to a missing file, which could be in the input folder")
+    fail NotApart { why: "{file} is a link to a missing file, which could be in the input folder" }
   }
 }

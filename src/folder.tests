@@ -42,7 +42,7 @@ test "a file to write is refused if it's in the folder, or is a recording by any
 
   folder = survey("in", none)
   refused: List<Path> = ["in/a", "in/new", "in/linked", "elsewhere", "alias"]
-  for file in refused { expect folder.check_apart(file) fails error.Error { .. } }
+  for file in refused { expect folder.check_apart(file) fails NotApart { .. } }
   allowed: List<Path> = ["other", "new", "in.log"]
   for file in allowed { expect folder.check_apart(file) succeeds }
 }
@@ -51,7 +51,7 @@ test "so is a link to a file in the folder that doesn't exist yet" {
   io.make_folders("in")
   io.save("in/a.raw", "123")
   file_details.make_symlink("in/new.raw", "lg")
-  expect survey("in", none).check_apart("lg") fails error.Error { .. }
+  expect survey("in", none).check_apart("lg") fails NotApart { .. }
 }
 
 test "writing a file that's accepted never changes the inputs, whatever links lead to it" {
@@ -69,7 +69,7 @@ test "writing a file that's accepted never changes the inputs, whatever links le
   for link in links[..each(0..3)] { file_details.make_symlink(replace(edit file, link), link) }
 
   folder = survey("in", none)
-  folder.check_apart(file) catch error.Error(_) { return }
+  folder.check_apart(file) catch NotApart(_) { return }
   file_details.append(file, "output", 0o666)
   expect survey("in", none).inputs == folder.inputs
 }
@@ -131,7 +131,7 @@ test "a file is refused just if writing it would change what can be found throug
 
   file = system.any_path("{spelling}/{leaf}")
   var is_refused = false
-  survey("d0", none).check_apart(file) catch error.Error(_) { is_refused = true }
+  survey("d0", none).check_apart(file) catch NotApart(_) { is_refused = true }
 
   before = browse_input()
   file_details.append(file, "output", 0o666)

@@ -7,6 +7,7 @@ import tasks
 import unix
 import zone
 import ./background
+import ./booking { Booking, RecordsFolder }
 import ./folder { Folder }
 import ./keeper { Keeper }
 import ./launch { Launched }
@@ -19,7 +20,6 @@ import ./status
 import ./trace
 import ./trace_file { TraceFile }
 import ./watch { Choices, Watch }
-import ./watches { Slot }
 import ./wording { WallClock }
 
 const sample_interval = 250ms
@@ -33,9 +33,8 @@ const tick_allowance = 100ms
 // Helpers that the converter leaves behind may take this long to notice that it has gone.
 const straggler_seconds = 2.0
 
-// `named_outputs` are the log, the trace and the history, where the user chose them. There's no
-// folder of `watches` if the user named none and has no home. Only a watch in the background has a
-// `starter`.
+// `named_outputs` are the log, the trace and the history, where the user chose them. Only a watch
+// in the background has a `starter`.
 pub data Request {
   folder: Path,
   full_folder: Text,
@@ -43,8 +42,7 @@ pub data Request {
   choices: Choices,
   trace: Path?,
   named_outputs: List<Path>,
-  watches: Path?,
-  names_watches: Bool,
+  records: RecordsFolder,
   starter: Int?,
 }
 
@@ -56,12 +54,6 @@ fn Request.survey(self, converting: (Moment, Moment)?) -> Folder {
 
   inputs = folder.survey(@folder, converting)
   for file in @named_outputs { inputs.check_apart(file) }
-
-  // A folder that can't be used at all only means that no record can be kept, which is found later.
-  if @names_watches and @watches is some(path) {
-    inputs.check_apart(path) catch io.Error(_) {}
-  }
-
   inputs
 }
 
@@ -69,27 +61,14 @@ spec fn Request.has_checked(self, file: Path) -> Bool {
   if @named_outputs.has(file) { Folder.check_apart(file: file) returned _ }
 }
 
-// All that a record needs that could fail, and so is got before a converter is started.
-type Booking { slot: Slot, boot_id: Text? }
-
-// If no record can be kept, a watch in the foreground is warned and gets none.
 fn Request.book(self, inputs: Folder) -> Booking? {
   claim if succeeds and @starter is not none { result is not none }
 
-  booking: Booking? = {
-    path = @watches else fail error.other("HOME isn't set")
-    inputs.check_apart(path)
-    Booking { boot_id: procfs.boot_id(), slot: watches.reserve(path) }
-  } catch e {
-    if tasks.is_canceled() { fail e }
-    if @starter is not none { keeper.refuse("{e}") }
-    keeper.warn("{e}")
-    none
-  }
+  booked = @records.book(inputs, is_background: @starter is not none)
 
   // Measuring the input and waiting for a turn are the slow parts of a start.
   if @starter is some(pid) { background.check_wanted(pid) }
-  booking
+  booked
 }
 
 fn Request.keeper_for(self, take booking: Booking?, root: procfs.Process) -> Keeper {
@@ -124,7 +103,7 @@ pub fn attach(pid: Int, request: Request) -> u8 {
 
   // Once this is booked no other watch can begin, so two can't both find the converter free.
   booking = request.book(inputs)
-  if request.watches is some(path) and status.watching(path, root.identity()) is some(number) {
+  if request.records.path is some(path) and status.watching(path, root.identity()) is some(number) {
     fail error.other("watch {number} is already watching process {pid}")
   }
 

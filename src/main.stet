@@ -9,6 +9,7 @@ import system
 import unix
 import zone
 import ./background
+import ./booking { RecordsFolder }
 import ./folder { Folder }
 import ./history
 import ./launch
@@ -148,14 +149,8 @@ fn default_history() -> Path {
 
 fn watches_folder(given: cli.File?) -> Path { given?.path() else "{state_folder()}/watches" }
 
-// Refuses a folder that's plainly in the input before anything is made. The full check has to wait
-// until the input has been measured.
-fn check_watches(given: cli.File?, input: Path) {
-  path = given?.path() else return
-  {
-    if io.is_within(path, input) { fail error.other("{path} is in the input folder") }
-    folder.check_link(path)
-  } catch io.Error(_) {}
+fn Options.records_folder(self) -> RecordsFolder {
+  RecordsFolder { path: watches_folder(@watches) catch _ { none }, is_named: @watches is not none }
 }
 
 fn default_log() -> Path {
@@ -241,8 +236,7 @@ fn Options.live_request(self, folder: cli.File, log: cli.File?, trace: cli.File?
     },
     trace: trace?.path(),
     named_outputs: [log?.path(), trace?.path(), @history?.path()].filter_map(file => file),
-    watches: watches_folder(@watches) catch _ { none },
-    names_watches: @watches is not none,
+    records: @records_folder(),
     starter: if @command.is_background() { background.starter() } else { none },
   }
 }
@@ -296,13 +290,13 @@ fn run(options: Options) -> u8 {
   match options.command {
     :run(folder, converter, given) => {
       words = command_words(converter.texts())
-      check_watches(options.watches, folder.path())
+      options.records_folder().check_early(folder.path())
       log = given.log?.path() else default_log()
       request = options.live_request(folder, given.log, given.trace)
       until_quit(() => live.run(words, log, request))
     }
     :attach(folder, pid, given) => {
-      check_watches(options.watches, folder.path())
+      options.records_folder().check_early(folder.path())
       request = options.live_request(folder, none, given.trace)
       until_quit(() => live.attach(pid, request))
     }
