@@ -16,6 +16,7 @@ import ./launch
 import ./live
 import ./procfs
 import ./replay
+import ./request { Request }
 import ./runs { Passes }
 import ./status
 import ./watch { Choices, Watch }
@@ -169,14 +170,8 @@ fn command_words(words: [Text]) -> List<Text> {
   words
 }
 
-fn Options.replay_choices(self) -> Choices {
-  Choices {
-    passes: @passes,
-    name: @name,
-    interval: @every else 1m,
-    is_brief: @brief,
-    history: @history?.path(),
-  }
+fn Options.choices(self, interval: Duration?, take remembered: Path?) -> Choices {
+  Choices { passes: @passes, name: @name, interval, is_brief: @brief, history: remembered }
 }
 
 // Returns none to redraw one report.
@@ -210,7 +205,7 @@ fn Options.lasting_options(self) -> List<Text> {
   words
 }
 
-fn Options.live_request(self, folder: cli.File, log: cli.File?, trace: cli.File?) -> live.Request {
+fn Options.live_request(self, folder: cli.File, log: cli.File?, trace: cli.File?) -> Request {
   claim if succeeds {
     (if log is some(file) { result.named_outputs.has(file.path()) })
       and (if trace is some(file) { result.named_outputs.has(file.path()) })
@@ -223,17 +218,11 @@ fn Options.live_request(self, folder: cli.File, log: cli.File?, trace: cli.File?
     if file is some(path) { history.check_apart(remembered, path) }
   }
 
-  live.Request {
+  Request {
     folder: folder.path(),
     full_folder: full_path(folder),
     options: @lasting_options(),
-    choices: Choices {
-      passes: @passes,
-      name: @name,
-      interval,
-      is_brief: @brief,
-      history: remembered,
-    },
+    choices: @choices(interval, remembered),
     trace: trace?.path(),
     named_outputs: [log?.path(), trace?.path(), @history?.path()].filter_map(file => file),
     records: @records_folder(),
@@ -301,7 +290,8 @@ fn run(options: Options) -> u8 {
       until_quit(() => live.attach(pid, request))
     }
     :replay(trace) => {
-      is_saved = replay.replay(trace.path(), options.replay_choices(), options.watches?.path())
+      choices = options.choices(options.every else 1m, options.history?.path())
+      is_saved = replay.replay(trace.path(), choices, options.watches?.path())
       if is_saved { 0 } else { 2 }
     }
     :history => {
