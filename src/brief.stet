@@ -1,6 +1,7 @@
 // Puts a report on one line. It's cut from the full report's own words, so its figures are the
 // same, and any record can be shown this way, even one that an older waitup is still keeping.
 import printf
+import ./phrases { Topic }
 import ./report { Report }
 
 // What follows a range: its times of day, or the next sentence.
@@ -14,7 +15,7 @@ pub fn line(full: Report) -> Text {
     }
   }
 
-  (name, age) = full.title.cut_last_text(" has run for ")
+  (name, age) = full.title.cut_last_text(phrases.before_age)
   share = if percentage(full) is some(read) { "{read}% read, " } else { "" }
   caveat = if is_blind(full) { " (offsets reveal nothing)" } else { "" }
   words = "{name} after {(age else "").cut(',').0}: {share}{outlook(full)}"
@@ -25,30 +26,35 @@ fn row(full: Report, label: Str) -> Str? {
   (try full.rows.first_where(row => row.label == label)).text
 }
 
-fn percentage(full: Report) -> Str? { (try (try row(full, "Read")).cut_text("] ").1).cut('%').0 }
+fn percentage(full: Report) -> Str? {
+  read = try row(full, phrases.read_label)
+  (try read.cut_text(phrases.before_percentage).1).cut('%').0
+}
 
 fn is_blind(full: Report) -> Bool {
-  full.rows.any(row => row.label == "Note" and row.text.starts_with("Offsets reveal nothing"))
+  full.rows.any(row => {
+    row.label == phrases.note_label and row.text.starts_with(phrases.offsets_reveal_nothing)
+  })
 }
 
 fn outlook(full: Report) -> Text {
   // The end of a pass is never passed off as a finishing time.
   claim result.starts_with("done") == (full.topic is "finish" | "by size")
 
-  finish = row(full, "Finish") else ""
-  match full.topic {
-    "finish" => "done {finish.cut_in(range_ends).0}"
-    "by size" => "done {finish.cut_in(range_ends).0}, going by earlier runs"
-    "pass" if clause_after(finish, "This pass ends ") is some(range) =>
+  finish = row(full, phrases.finish_label) else ""
+  match Topic.of(full.topic) {
+    :finish => "done {finish.cut_in(range_ends).0}"
+    :finish_by_size => "done {finish.cut_in(range_ends).0}, going by earlier runs"
+    :pass_end if clause_after(finish, phrases.before_pass_end) is some(range) =>
       "finish unknown, this pass ends {range}"
-    "pass" if clause_after(finish, "through the folder ") is some(range) =>
+    :pass_end if clause_after(finish, phrases.before_folder_end) is some(range) =>
       "finish unknown, through the folder {range}"
-    "between" => "finish unknown, another pass may follow"
-    "closing" => "finish unknown, the rest can't be seen"
-    "overdue" => "finish unknown, taking longer than earlier runs"
-    "stalled" if clause_after(finish, "progress for ") is some(quiet) =>
+    :between_passes => "finish unknown, another pass may follow"
+    :closing => "finish unknown, the rest can't be seen"
+    :overdue => "finish unknown, taking longer than earlier runs"
+    :stalled if clause_after(finish, phrases.before_silence) is some(quiet) =>
       "finish unknown, no progress for {quiet}"
-    else => "no progress to measure yet"
+    :pass_end | :stalled | :unknown => "no progress to measure yet"
   }
 }
 

@@ -33,6 +33,43 @@ test "a line has the name, age, percentage and range, without the times of day" 
   expect line(full) == "sonarconv after 6h 20m: 56% read, done in 7h 30m to 12h 20m"
 }
 
+// These words are written out, since records have them whatever reports come to say.
+test "a report in an existing record has its brief line, whatever its topic" {
+  passes = "unknown without the number of passes."
+  (topic, finish, words) = each(
+    ("finish", "within 5s", "done within 5s"),
+    (
+      "by size",
+      "in 1m to 2m, going only by earlier runs and the input's size",
+      "done in 1m to 2m, going by earlier runs",
+    ),
+    ("pass", "{passes} This pass ends in 1m to 2m.", "finish unknown, this pass ends in 1m to 2m"),
+    (
+      "pass",
+      "{passes} It will be through the folder within 5s.",
+      "finish unknown, through the folder within 5s",
+    ),
+    ("between", "unknown.", "finish unknown, another pass may follow"),
+    ("closing", "unknown.", "finish unknown, the rest can't be seen"),
+    ("overdue", "unknown.", "finish unknown, taking longer than earlier runs"),
+    (
+      "stalled",
+      "unknown. It has made no visible progress for 2m.",
+      "finish unknown, no progress for 2m",
+    ),
+    ("unknown", "unknown.", "no progress to measure yet"),
+    ("edited by hand", "within 5s", "no progress to measure yet"),
+  )
+
+  rows = [
+    Row { label: "Read", text: "[##......................] 9% of 1 pass over 2 files (2.0 GB)" },
+    Row { label: "Finish", text: finish },
+    Row { label: "Note", text: "Offsets reveal nothing: they jump about." },
+  ]
+  expect line(Report { title: "conv has run for 3m", rows, topic })
+    == "conv after 3m: 9% read, {words} (offsets reveal nothing)"
+}
+
 test "a name is kept whole, whatever it says" {
   name = each("a, b. c: 5%", "it has run for 2h", "Offsets reveal nothing", "")
   expect line_for(two_passes.watch(398), Knowledge { told: 2 }, name)

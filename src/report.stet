@@ -4,6 +4,7 @@ import printf
 import ./doubt
 import ./forecast { Forecast, Knowledge }
 import ./gauge { Gauge }
+import ./phrases { Topic }
 import ./progress { Progress }
 import ./runs { Shape }
 import ./wording { WallClock }
@@ -14,8 +15,8 @@ pub const label_width = 8
 
 pub data Row { label: Text, text: Text }
 
-// `topic` changes when the forecast changes in kind, and not just in its figures.
-// brief.stet reads a report's words and topic, in old records too, so reword them with care.
+// `topic` is a Topic's word. It changes when the forecast changes in kind, and not just in its
+// figures.
 pub data Report { title: Text, rows: List<Row>, topic: Text }
 pub Report is Json
 
@@ -31,21 +32,25 @@ pub fn describe(converter: Str, gauge: Gauge, known: Knowledge, clock: WallClock
   var rows =
     [Row { label: "File", text: file_text(gauge, progress) }] + pass_rows(progress, shapes, known)
   (topic, finish) = finish_text(outlook, progress, clock)
-  rows.push(Row { label: "Finish", text: finish })
-  for text in notes(gauge, progress, shapes) { rows.push(Row { label: "Note", text }) }
-  Report { title: title(converter, gauge), rows, topic }
+  rows.push(Row { label: phrases.finish_label, text: finish })
+  for text in notes(gauge, progress, shapes) { rows.push(Row { label: phrases.note_label, text }) }
+  Report { title: title(converter, gauge), rows, topic: topic.word }
 }
 
 // All that can be said before a watch's first report.
 pub fn opening(converter: Str, gauge: Gauge) -> Report {
   (topic, text) = finish_text(:unknown, none, none)
-  Report { title: title(converter, gauge), rows: [Row { label: "Finish", text }], topic }
+  Report {
+    title: title(converter, gauge),
+    rows: [Row { label: phrases.finish_label, text }],
+    topic: topic.word,
+  }
 }
 
 fn title(converter: Str, gauge: Gauge) -> Text {
   workers = if gauge.processes > 1 { ", in {gauge.processes} processes" } else { "" }
   name = printf.replace_control_chars(converter)
-  "{name} has run for {wording.seconds(gauge.age())}{workers}"
+  "{name}{phrases.before_age}{wording.seconds(gauge.age())}{workers}"
 }
 
 fn percent(part: F64, whole: F64) -> Int { (100.0 * part / whole).to_int_clamped(0, 100) }
@@ -98,8 +103,8 @@ fn pass_rows(progress: Progress?, shapes: [Shape], known: Knowledge) -> List<Row
   [
     Row { label: "Pass", text: "{about}{pass} {of} {total_text(seen, shapes, known)}" },
     Row {
-      label: "Read",
-      text: "[{bar}] {done}% of {passes.with_noun("pass", "passes")} over {input}",
+      label: phrases.read_label,
+      text: "[{bar}{phrases.before_percentage}{done}% of {passes.with_noun("pass", "passes")} over {input}",
     },
   ]
 }
@@ -123,29 +128,37 @@ fn total_text(progress: Progress, shapes: [Shape], known: Knowledge) -> Text {
   if fewest == most { "{most}, as in {earlier}" } else { "{fewest} to {most}, as in {earlier}" }
 }
 
-fn finish_text(outlook: Forecast, progress: Progress?, clock: WallClock?) -> (Text, Text) {
-  claim (result.0 is "finish" | "by size") == (outlook is :finish(_) | :finish_by_size(_))
+fn finish_text(outlook: Forecast, progress: Progress?, clock: WallClock?) -> (Topic, Text) {
+  claim (result.0.word is "finish" | "by size") == (outlook is :finish(_) | :finish_by_size(_))
 
   quiet = wording.seconds(progress?.quiet_seconds else 0.0)
   match outlook {
-    :finish(wait) => ("finish", wording.wait(wait, clock))
-    :finish_by_size(wait) =>
-      ("by size", "{wording.wait(wait, clock)}, going only by earlier runs and the input's size")
+    :finish(wait) => (:finish, wording.wait(wait, clock))
+    :finish_by_size(wait) => (
+      :finish_by_size,
+      "{wording.wait(wait, clock)}, going only by earlier runs and the input's size",
+    )
     :pass_end(wait, another_pass) => {
       is_several = progress is some(seen) and seen.is_file_by_file
-      what = if is_several { "It will be through the folder" } else { "This pass ends" }
+      what = if is_several {
+        "It will be {phrases.before_folder_end}"
+      } else {
+        phrases.before_pass_end
+      }
+
       another = "Another pass at this pace would add {wording.duration(another_pass)}."
       (
-        "pass",
-        "unknown without the number of passes. {what} {wording.wait(wait, clock)}. {another}",
+        :pass_end,
+        "unknown without the number of passes. {what}{wording.wait(wait, clock)}. {another}",
       )
     }
-    :between_passes => ("between", "unknown. This pass has been read, and another may follow.")
+    :between_passes =>
+      (:between_passes, "unknown. This pass has been read, and another may follow.")
     :closing =>
-      ("closing", "unknown. It has read all that was expected, and the rest can't be seen.")
-    :overdue => ("overdue", "unknown. It has taken longer than earlier runs would suggest.")
-    :stalled => ("stalled", "unknown. It has made no visible progress for {quiet}.")
-    :unknown => ("unknown", "unknown. There's no progress to measure yet.")
+      (:closing, "unknown. It has read all that was expected, and the rest can't be seen.")
+    :overdue => (:overdue, "unknown. It has taken longer than earlier runs would suggest.")
+    :stalled => (:stalled, "unknown. It has made no visible {phrases.before_silence}{quiet}.")
+    :unknown => (:unknown, "unknown. There's no progress to measure yet.")
   }
 }
 
@@ -156,7 +169,7 @@ fn notes(gauge: Gauge, progress: Progress?, shapes: [Shape]) -> List<Text> {
   }
 
   var notes = List<Text>()
-  if why_offsets_fail(gauge) is some(why) { notes.push("Offsets reveal nothing: {why}.") }
+  if why_offsets_fail(gauge) is some(why) { notes.push("{phrases.offsets_reveal_nothing}: {why}.") }
 
   seen = progress else return notes
   if seen.basis is :read_count {
