@@ -1,5 +1,6 @@
 import zone
 import ./forecast { Knowledge }
+import ./foretold { having_watched }
 import ./gauge { Gauge }
 import ./made_up { Converter }
 import ./report { Row }
@@ -15,10 +16,6 @@ fn clock() -> WallClock {
 
 fn line_for(gauge: Gauge, known: Knowledge = Knowledge {}, name: Str = "conv") -> Text {
   line(report.describe(name, gauge, known, clock()))
-}
-
-fn learned_from(converter: Converter) -> Knowledge {
-  Knowledge { runs: [runs.learn(converter.watch(), :succeeded) else panic("it's learned")] }
 }
 
 test "a line has the name, age, percentage and range, without the times of day" {
@@ -98,8 +95,8 @@ test "offsets that reveal nothing are said to, with a range or without" {
   lines = [
     line_for(Converter { shows_offsets: false }.watch(50), Knowledge { told: 1 }),
     line_for(mapped.watch(50)),
-    line_for(mapped.watch(50), learned_from(mapped)),
-    line_for(Converter { ..mapped, seconds_per_file: [40] }.watch(350), learned_from(mapped)),
+    line_for(mapped.watch(50), having_watched([mapped])),
+    line_for(Converter { ..mapped, seconds_per_file: [40] }.watch(350), having_watched([mapped])),
   ]
   expect lines
     == [

@@ -1,4 +1,5 @@
 import ./doubt
+import ./foretold { check_ranges, having_watched, knowing, passes_learned, range_shown, taught_by }
 import ./made_up { Converter }
 import ./planned { Leg, Plan }
 import ./runs
@@ -12,10 +13,6 @@ fn forecast_at(
 ) -> Forecast {
   gauge = converter.watch(age, joined_after)
   forecast(gauge, gauge.progress(known.kinds()), known)
-}
-
-fn having_watched(converters: [Converter]) -> Knowledge {
-  Knowledge { runs: converters.filter_map(converter => runs.learn(converter.watch(), :succeeded)) }
 }
 
 // Whether the range holds the truth, and is narrow enough to be of use.
@@ -79,14 +76,6 @@ test "the time that it takes to believe a new pass doesn't slow the pace" {
   converter = Converter { files: 2, seconds_per_file: [32, 76, 56], is_file_by_file: true }
   expect forecast_at(converter, 36, having_watched([converter]), joined_after: 12) is :finish(wait)
     and wait.is_good(292, widest: 3)
-}
-
-// The range that's shown, of whatever kind.
-fn range_shown(gauge: Gauge, known: Knowledge) -> Wait? {
-  match forecast(gauge, doubt.progress(gauge, known), known) {
-    :finish(wait) | :finish_by_size(wait) | :pass_end(wait, _) => wait
-    :between_passes | :closing | :overdue | :stalled | :unknown => none
-  }
 }
 
 test "a long recording among workers is waited for" {
@@ -293,24 +282,13 @@ fn passes_over(files: [Int], passes: Passes) -> Plan {
   Plan { sizes: [1_000_000; 10], workers: [legs], sample_ms: 1000, shows_count: true }
 }
 
-fn taught_by(plan: Plan) -> Run? {
-  runs.learn(plan.watch((_, _) => {}), :succeeded)
-}
-
-fn check_ranges(plan: Plan, run: Run) {
-  _ = plan.watch((gauge, truth) => {
-    expect range_shown(gauge, Knowledge { runs: [run] }) is some(wait)
-      and wait.shortest <= truth.left <= wait.longest
-  })
-}
-
 test "a trial on three files of ten isn't remembered, though it reads them twice" {
   expect taught_by(passes_over([0, 1, 2], 2)) is none
 }
 
 test "a run that resumed partway doesn't make the next seem shorter" {
-  run = taught_by(passes_over([4, 5, 6, 7, 8, 9], 1)) else panic("it read over half")
-  check_ranges(passes_over(List.filled_by(10, file => file), 1), run)
+  known = knowing(taught_by(passes_over([4, 5, 6, 7, 8, 9], 1)))
+  check_ranges(passes_over(List.filled_by(10, file => file), 1), known, :every_sample, (_, _) => {})
 }
 
 type FewPasses = Int where 1 <= it <= 3
@@ -325,7 +303,8 @@ test "a run over any half of the files or more foretells a whole one, and no oth
 
   // Exactly half may count as just under, since the last bytes are read after the last sample.
   if files.size != 5 { expect (taught is not none) == (files.size > 5) }
-  if taught is some(run) { check_ranges(passes_over(every_file, passes), run) }
+  if taught is none { return }
+  check_ranges(passes_over(every_file, passes), knowing(taught), :every_sample, (_, _) => {})
 }
 
 test "files that went by unseen aren't taken to have been skipped" {
@@ -495,7 +474,7 @@ test "whatever kinds of file were read before an attach, no wrong number of pass
 ) {
   plan = Plan { ..joined_after_kinds(others, raw_files, passes, joined_in, percent), shows_count }
   ending = each(Ending.ended, :succeeded)
-  learned = runs.learn(plan.watch((_, _) => {}), ending)?.shape?.passes else return
+  learned = passes_learned(plan.watch((_, _) => {}), ending) else return
 
   // Only a trace has an exit status after an attach. It teaches the fewest passes that it may have
   // made.
@@ -517,11 +496,8 @@ fn check_joined_ranges(plan: Plan, known: Knowledge) {
 
 test "one pass over two kinds has its end in range, whether it was given or remembered" {
   plan = joined_after_kinds([Kind { files: 6, is_read: true }], 3, 1, 1, 16)
-  earlier = taught_by(Plan { ..plan, joined_ms: none }) else panic("it was all watched")
-  check_joined_ranges(
-    plan,
-    each(Knowledge { told: 1 }, Knowledge { runs: [earlier] }, having_watched([Converter {}])),
-  )
+  earlier = knowing(taught_by(Plan { ..plan, joined_ms: none }))
+  check_joined_ranges(plan, each(Knowledge { told: 1 }, earlier, having_watched([Converter {}])))
 }
 
 test "the true number of passes is used, and its range holds, whatever was read before an attach" (
@@ -537,7 +513,7 @@ test "the true number of passes is used, and its range holds, whatever was read 
 
 fn check_no_doubt(plan: Plan, passes: Passes) {
   watched = plan.watch((gauge, _) => { expect doubt.progress(gauge, Knowledge {})?.doubt is none })
-  expect runs.learn(watched, :ended)?.shape?.passes == passes
+  expect passes_learned(watched, :ended) == passes
 }
 
 test "passes that offsets showed aren't in doubt" {

@@ -1,31 +1,10 @@
 // What a remembered run foretells of another by the same converter.
-import ./doubt
-import ./forecast { Forecast, Knowledge, Wait }
-import ./gauge { Gauge }
+import ./foretold { check_ranges, having_watched, knowing, outlook, taught_by }
 import ./made_up { Converter }
 import ./planned { Leg, Plan, other_file }
 import ./runs { Run }
 
 fn silence(ms: Int) -> Leg { Leg { file: other_file, ms, to: 0 } }
-
-fn taught_by(plan: Plan) -> Run {
-  runs.learn(plan.watch((_, _) => {}), :succeeded) else panic("it was all watched")
-}
-
-fn outlook(gauge: Gauge, run: Run) -> Forecast {
-  known = Knowledge { runs: [copy run] }
-  forecast.forecast(gauge, doubt.progress(gauge, known), known)
-}
-
-// Expects a finishing range that holds the end, in every report. `check` is given each too.
-fn check_ranges(plan: Plan, run: Run, check: fn(Wait, Duration)) {
-  _ = plan.watch((gauge, truth) => {
-    if gauge.now < 3.0 or gauge.now != gauge.now.floor() { return }
-    (:finish(wait) | :finish_by_size(wait)) = outlook(gauge, run) else panic("it has a range")
-    expect wait.shortest <= truth.left <= wait.longest.round_up(1s)  // as a report does
-    check(wait, truth.left)
-  })
-}
 
 type Files = Int where 2 <= it <= 12
 type Megabytes = Int where 20 <= it <= 40
@@ -56,9 +35,9 @@ fn loader(sizes: [Megabytes], load: Int, compute: Int, passes: Int, holds_file: 
 
 // The late end may be twice what could be left. That's in doubt by one file's time, and by a tenth
 // of the work where it goes by the count of bytes read.
-fn check_repeat(plan: Plan, run: Run) {
+fn check_repeat(plan: Plan, taught: Run?) {
   doubt_ms = (plan.workers[0].map(leg => leg.ms).max() else 0) + plan.ms() / 10
-  check_ranges(plan, run, (wait, left) => {
+  check_ranges(plan, knowing(taught), :every_report, (wait, left) => {
     expect wait.longest <= (left + doubt_ms * 1ms) * 2 + 5s
   })
 }
@@ -92,7 +71,7 @@ const four_files = loader([20; 4], 3, 40, 1, false)
 
 test "so has one of a run that an older waitup remembered" {
   plan = loader(List.filled(each(2, 4, 20), 20), each(3, 10), 40, 1, false)
-  run = taught_by(plan)
+  run = taught_by(plan) else panic("it was all watched")
   check_repeat(plan, Run {
     ..run,
     shape: run.shape.map(shape => runs.Shape { ..shape, pause: none }),
@@ -101,18 +80,18 @@ test "so has one of a run that an older waitup remembered" {
 
 test "a repeat that's attached to has its end in range, and so has one of a run that was" {
   joined = Plan { ..four_files, joined_ms: each(10_000, 42_000, 60_000) }
-  check_ranges(joined, taught_by(four_files), (_, _) => {})
-  check_ranges(four_files, taught_by(joined), (_, _) => {})
+  check_ranges(joined, knowing(taught_by(four_files)), :every_report, (_, _) => {})
+  check_ranges(four_files, knowing(taught_by(joined)), :every_report, (_, _) => {})
 }
 
 test "a silence that's much longer than the remembered one is a stall" {
   plan = loader([20; 4], 3, 200, 1, false)
   var stuck = copy plan
   stuck.workers[0][1] = silence(600_000)
-  run = taught_by(plan)
+  known = knowing(taught_by(plan))
   _ = stuck.watch((gauge, _) => {
     if gauge.now < 600.0 and not 300.0 < gauge.now < 305.0 {
-      expect (outlook(gauge, run) is :stalled) == (gauge.now > 300.0)
+      expect (outlook(gauge, known) is :stalled) == (gauge.now > 300.0)
     }
   })
 }
@@ -122,9 +101,9 @@ test "so is one where the remembered run had none" {
   var paused = copy steady, stuck = copy steady
   paused.workers[0].insert(6, silence(300_000))
   stuck.workers[0].insert(2, silence(300_000))
-  run = taught_by(paused)
+  known = knowing(taught_by(paused))
   _ = stuck.watch((gauge, _) => {
-    if 71.0 < gauge.now < 300.0 { expect outlook(gauge, run) is :stalled }
+    if 71.0 < gauge.now < 300.0 { expect outlook(gauge, known) is :stalled }
   })
 }
 
@@ -132,10 +111,10 @@ test "a run that's slower or quicker than the remembered one has its third silen
   plan = loader([20; 4], 4, 40, 1, false)
   load = each(2, 8)
   other = loader([20; 4], load, 10 * load, 1, false)
-  run = taught_by(plan)
+  known = knowing(taught_by(plan))
   _ = other.watch((gauge, truth) => {
     if truth.input_read != 60_000_000 or gauge.progress([])?.quiet_seconds == 0.0 { return }
-    expect outlook(gauge, run) is :finish(wait) and wait.shortest <= truth.left <= wait.longest
+    expect outlook(gauge, known) is :finish(wait) and wait.shortest <= truth.left <= wait.longest
   })
 }
 
@@ -147,7 +126,7 @@ test "a steady converter teaches no pause, even if it hops, or is seldom sampled
   }
 
   expect runs.learn(converter.watch(), :succeeded)?.shape?.pause == 0.0
-  expect taught_by(Plan { ..loader([20; 4], 600, 0, 2, false), sample_ms: 60_000 }).shape?.pause
+  expect taught_by(Plan { ..loader([20; 4], 600, 0, 2, false), sample_ms: 60_000 })?.shape?.pause
     == 0.0
 }
 
@@ -191,8 +170,8 @@ test "a run over another number of files has its end in range, whether its ends 
   if start.seconds == 0 and end.seconds == 0 { return }  // That's a steady converter.
   paces = [pace, second_pace].filter_map(seconds => seconds)
   (earlier, now) = if is_smaller { (Size(many), Size(few)) } else { (Size(few), Size(many)) }
-  run = taught_by(with_ends(earlier, paces, start, end))
-  check_ranges(with_ends(now, paces, start, end), run, (_, _) => {})
+  known = knowing(taught_by(with_ends(earlier, paces, start, end)))
+  check_ranges(with_ends(now, paces, start, end), known, :every_report, (_, _) => {})
 }
 
 test "so has one whose offsets reveal nothing, after a trial" {
@@ -203,14 +182,14 @@ test "so has one whose offsets reveal nothing, after a trial" {
     reads_per_byte: each(0, 1),
   }
 
-  run = runs.learn(trial.watch(), :succeeded) else panic("it was all watched")
+  known = having_watched([trial])
   real = Converter { ..trial, files: 20, closing_seconds: each(40, 800) }
   samples = real.samples()
   var gauge = real.watch(until: 2)
   for sample in samples[3..] {
     gauge.observe(sample)
     left = (samples.size - sample.at.to_int_clamped(0, samples.size)) * 1s
-    expect outlook(gauge, run) is :finish(wait) | :finish_by_size(wait)
+    expect outlook(gauge, known) is :finish(wait) | :finish_by_size(wait)
       and wait.shortest <= left <= wait.longest
   }
 }
@@ -221,11 +200,11 @@ test "so has one that loads and computes, after a trial with a long start and cl
   var real = loader(List.filled(each(12, 30), 20), 3, 40, 1, false)
   trial.workers[0] = [fixed] + trial.workers[0] + [fixed]
   real.workers[0] = [fixed] + real.workers[0] + [fixed]
-  check_ranges(real, taught_by(trial), (_, _) => {})
+  check_ranges(real, knowing(taught_by(trial)), :every_report, (_, _) => {})
 }
 
 test "a steady converter's moments at each end widen nothing, whatever the size of the job" {
   none_at_all = Idle { seconds: 0, grows: false }
-  run = taught_by(with_ends(4, [8], none_at_all, none_at_all))
+  run = taught_by(with_ends(4, [8], none_at_all, none_at_all)) else panic("it was all watched")
   expect run.growths(each(0.25, 1.0, 100.0) * run.input_bytes).is_empty()
 }

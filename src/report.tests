@@ -1,4 +1,5 @@
 import zone
+import ./foretold { having_watched }
 import ./made_up { Converter }
 import ./planned { Leg, Plan }
 import ./runs
@@ -21,10 +22,7 @@ test "a first run says that the number of passes is unknown" {
 }
 
 test "a known converter gets a finishing time, and its source" {
-  known = Knowledge {
-    runs: [runs.learn(two_passes.watch(), :succeeded) else panic("it's learned")],
-  }
-
+  known = having_watched([two_passes])
   expect rows(two_passes.watch(310, joined_after: 250), known)[1..] == [
     "Pass: about 2 of 2, as in 1 earlier run",
     "Read: [##################......] 77% of 2 passes over 10 files (10.0 MB)",

@@ -1,8 +1,5 @@
+import ./foretold { passes_learned }
 import ./made_up { Converter }
-
-fn passes_learned(gauge: Gauge, ending: Ending) -> Int? {
-  (try (try learn(gauge, ending)).shape).passes
-}
 
 test "a run that succeeds teaches its passes, in either order of reading" {
   converter = Converter {

@@ -1,4 +1,5 @@
 import ./forecast { Knowledge }
+import ./foretold { passes_learned }
 import ./gauge { Gauge }
 import ./planned { Leg, Plan, other_file }
 import ./runs
@@ -22,8 +23,6 @@ fn skimming(files: Size, skim_ms: Int, convert_ms: Int, order: Order) -> List<Le
 fn plan_of(files: Size, take legs: List<Leg>) -> Plan {
   Plan { sizes: List.filled(files, recording), workers: [legs], shows_count: true }
 }
-
-fn passes_learned(gauge: Gauge) -> Int? { (try (try runs.learn(gauge, :succeeded)).shape).passes }
 
 test "a quick first pass stays counted" {
   order = each(Order.all)
@@ -237,7 +236,7 @@ test "small files among large ones aren't counted both as skims and as missed" {
 
 test "a converter that skims each file is learned from a watch that began late" {
   plan = Plan { ..plan_of(20, skimming(20, 200, 10_000, :each_first)), joined_ms: 50_000 }
-  expect runs.learn(plan.watch((_, _) => {}), :ended)?.shape?.passes == 2
+  expect passes_learned(plan.watch((_, _) => {}), :ended) == 2
 }
 
 test "a quick pass that's over rules out a single pass at once" {
@@ -268,11 +267,11 @@ test "nor are looks at headers an extra pass after an attach" (
   look_ms: SkimMs,
 ) {
   watched = join_before_looks(3 * files, percent, reads_per_byte, look_ms)
-  expect (runs.learn(watched, :ended)?.shape?.passes else 1) == 1
+  expect (passes_learned(watched, :ended) else 1) == 1
 }
 
 test "looks at headers don't hand a late watch over to a count that a pipe has doubled" {
-  expect (runs.learn(join_before_looks(12, 58, 2, 425), :ended)?.shape?.passes else 1) == 1
+  expect (passes_learned(join_before_looks(12, 58, 2, 425), :ended) else 1) == 1
 }
 
 test "whatever paces files are read at, what was shown as read stays so" (

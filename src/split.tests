@@ -1,8 +1,8 @@
 import ./forecast { Knowledge }
+import ./foretold { passes_learned }
 import ./gauge { Gauge }
 import ./planned { Leg, Plan, other_file }
 import ./report
-import ./runs
 import ./samples { Sample }
 
 const recording = 1_000_000_000
@@ -111,7 +111,7 @@ fn check_sums(files: Files, workers: Workers, passes: Passes, habits: Habits) {
     expect progress.pass <= passes
   })
 
-  expect runs.learn(watched, :succeeded)?.shape?.passes == passes
+  expect passes_learned(watched) == passes
 }
 
 test "however workers split files, they're shown as what they've read and never as more" (
@@ -179,7 +179,7 @@ test "a worker that began alone is added to the others once they've begun" {
     expect finish(gauge, 1) is some(wait) and truth.left <= wait.longest
   })
 
-  expect runs.learn(watched, :succeeded)?.shape?.passes == 1
+  expect passes_learned(watched) == 1
 }
 
 type Percent = Int where 1 <= it <= 70
@@ -215,7 +215,7 @@ fn check_joined(
 
   // A worker that had already left the file seems to be a pass short there, so the run looks
   // unfinished.
-  learned = runs.learn(watched, :ended)?.shape?.passes
+  learned = passes_learned(watched, :ended)
   has_any_left = plan.truth_at(plan.ms() * percent / 100).places.size < team
   expect learned == passes or (has_any_left and learned is none)
 }
@@ -257,7 +257,7 @@ test "a pass by one reader is another pass, before or after the workers'" {
   }
 
   plan.sample_ms = each(190, 230, 250)
-  expect runs.learn(plan.watch((_, _) => {}), :succeeded)?.shape?.passes == 2
+  expect passes_learned(plan.watch((_, _) => {})) == 2
 }
 
 test "a descriptor that only holds a file or looks into it changes nothing that's counted" {
@@ -288,7 +288,7 @@ test "a quick reader that still holds the file doesn't vouch for its workers' se
 
   watched =
     plan.watch((gauge, truth) => { expect gauge.tracker.bytes_done <= F64(truth.input_read) })
-  expect runs.learn(watched, :succeeded)?.shape?.passes == 2
+  expect passes_learned(watched) == 2
 }
 
 type Descriptor = Int where 3 <= it <= 6

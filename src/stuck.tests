@@ -1,9 +1,8 @@
 // A converter that gets stuck is compared with a twin that only sleeps from that moment.
-import ./doubt
 import ./forecast { Forecast, Knowledge }
+import ./foretold { outlook, taught_by }
 import ./gauge { Gauge }
 import ./planned { Leg, Plan }
-import ./runs
 import ./samples { Handle, Sample }
 
 const recording = 20_000_000
@@ -59,10 +58,6 @@ fn plan_of(files: Files, style: Style, passes: Int) -> Plan {
   Plan { sizes: List.filled(count, recording), workers: [legs], shows_count: true }
 }
 
-fn outlook(gauge: Gauge, known: Knowledge) -> Forecast {
-  forecast.forecast(gauge, doubt.progress(gauge, known), known)
-}
-
 fn has_range(given: Forecast) -> Bool { given is :finish(_) | :finish_by_size(_) | :pass_end(_, _) }
 
 type Background = nothing_known | told_passes | earlier_run
@@ -83,9 +78,7 @@ fn check_twins(
   known = match background {
     :nothing_known => Knowledge {}
     :told_passes => Knowledge { told: passes }
-    :earlier_run => Knowledge {
-      runs: [runs.learn(plan.watch((_, _) => {}), :succeeded)].filter_map(run => run),
-    }
+    :earlier_run => Knowledge { runs: [taught_by(plan)].filter_map(run => run) }
   }
 
   var last = plan.truth_at(0).sample
