@@ -47,7 +47,7 @@ test "a file to write is refused if it's in the folder, or is a recording by any
   for file in allowed { expect folder.check_apart(file) succeeds }
 }
 
-test "so is a link to a file in the folder that doesn't exist yet" {
+test "a file to write is refused if it links to one in the folder that doesn't exist yet" {
   io.make_folders("in")
   io.save("in/a.raw", "123")
   file_details.make_symlink("in/new.raw", "lg")

@@ -329,7 +329,7 @@ fn with_navigation(after: [Int]) -> Plan {
   plan
 }
 
-test "nor are ten readings of a navigation file" {
+test "ten readings of a navigation file aren't remembered as passes over the folder" {
   expect taught_by(with_navigation(List.filled_by(10, file => file)))?.shape?.passes == 1
 }
 
@@ -523,7 +523,7 @@ test "passes that offsets showed aren't in doubt" {
   check_no_doubt(plan, passes)
 }
 
-test "nor do other kinds matter if they're tiny, or larger than all that it has read" {
+test "other kinds raise no doubt if they're tiny, or larger than all that has been read" {
   var plan = joined_after_kinds([Kind { files: 1, is_read: false }], 5, 3, 2, 30)
   plan.sizes[0] = each(2000, 200_000, 50_000_000)
   check_no_doubt(plan, 3)

@@ -31,7 +31,7 @@ test "the work before the watch began is judged from the count of bytes read" {
   expect (progress.pass, progress.is_pass_counted) == (2, false)
 }
 
-test "without that count, it's judged from the converter's age" {
+test "with no count of bytes read, the work before the watch is judged from the converter's age" {
   progress = progress_at(Converter { reads_per_byte: 0 }, 150, joined_after: 100) else panic("none")
   expect progress.done.low <= 7.5e6 <= progress.done.high and is_about(progress, 7.5, 1.5)
 }
@@ -49,7 +49,7 @@ test "joining during a hop doesn't turn the ground already covered into pace" {
   expect is_about(progress, 0.72, 0.002) and pace.bytes / pace.seconds == 2000.0
 }
 
-test "nor does a file that ends before its offset is believed distort the head start" {
+test "a file that ends before its offset is believed doesn't distort the head start" {
   converter = Converter { files: 2, seconds_per_file: [32, 76], hop_every: 4 }
   progress = progress_at(converter, 177, joined_after: 59) else panic("none")
   expect is_about(progress, 3.49, 0.15)

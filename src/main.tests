@@ -285,7 +285,7 @@ test "a run that succeeds before it opens an input may have gone into the backgr
   })
 }
 
-test "that's said after every success with no input seen open, and after nothing else" (
+test "going into the background is suggested just after a success with no input seen open" (
   offsets: [Size?],
   bytes_read: Size?,
   ending: Ending,

@@ -34,6 +34,6 @@ test "a file whose header is picked through, or that's just held open, isn't bei
   expect left_after(megabytes([0, 5] + List.filled(70, 10))).is_empty()
 }
 
-test "nor is one whose offsets jump about" {
+test "a file whose offsets jump about has no pace" {
   expect left_after(megabytes([0, 700, 300, 900, 200, 800, 400, 500])).is_empty()
 }

@@ -57,19 +57,19 @@ test "a repeat has a close range that holds its end, however it loads and comput
   check_repeat(plan, taught_by(plan))
 }
 
-test "so has one over more files than a remembered run's shape can show" {
+test "a repeat has a close range, over more files than a remembered run's shape can show" {
   plan = loader(List.filled(each(60, 100), 20), 3, 70, 1, false)
   check_repeat(plan, taught_by(plan))
 }
 
-test "so has one whose second pass is too quick to see all of" {
+test "a repeat has a close range, though its second pass is too quick to see all of" {
   plan = each(loader([21, 21], 1, 149, 2, true), loader([27, 23, 27, 27], 1, 27, 2, true))
   check_repeat(plan, taught_by(plan))
 }
 
 const four_files = loader([20; 4], 3, 40, 1, false)
 
-test "so has one of a run that an older waitup remembered" {
+test "a repeat of a run that an older waitup remembered has a close range" {
   plan = loader(List.filled(each(2, 4, 20), 20), each(3, 10), 40, 1, false)
   run = taught_by(plan) else panic("it was all watched")
   check_repeat(plan, Run {
@@ -96,7 +96,7 @@ test "a silence that's much longer than the remembered one is a stall" {
   })
 }
 
-test "so is one where the remembered run had none" {
+test "a long silence where the remembered run had none is a stall" {
   steady = loader([20; 8], 5, 0, 1, false)
   var paused = copy steady, stuck = copy steady
   paused.workers[0].insert(6, silence(300_000))
@@ -174,7 +174,7 @@ test "a run over another number of files has its end in range, whether its ends 
   check_ranges(with_ends(now, paces, start, end), known, :every_report, (_, _) => {})
 }
 
-test "so has one whose offsets reveal nothing, after a trial" {
+test "after a trial, a run whose offsets reveal nothing has its end in range" {
   trial = Converter {
     files: 1,
     closing_seconds: 40,
@@ -194,7 +194,7 @@ test "so has one whose offsets reveal nothing, after a trial" {
   }
 }
 
-test "so has one that loads and computes, after a trial with a long start and close" {
+test "after a trial with a long start and close, a run that loads and computes has its end in range" {
   fixed = silence(60_000)
   var trial = loader(List.filled(each(2, 4), 20), 3, 40, 1, false)
   var real = loader(List.filled(each(12, 30), 20), 3, 40, 1, false)

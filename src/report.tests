@@ -55,7 +55,7 @@ test "offsets aren't blamed before there's been time to follow them" {
   expect not rows(two_passes.watch(1)).any(row => row.starts_with("Note"))
 }
 
-test "offsets that reveal nothing are said to" {
+test "a report says when offsets reveal nothing" {
   note = "Note: Offsets reveal nothing: they hardly move, as happens with mmap or pread."
   expect rows(Converter { shows_offsets: false }.watch(50)).has(note)
   expect rows(Converter { shows_offsets: false, reads_per_byte: 0 }.watch(50)) == [
@@ -221,7 +221,7 @@ fn check_last_looks(files: ManyFiles, handicap: Handicap, look_ms: LookMs, heade
   })
 }
 
-test "nor does it raise a pass that's inferred" (
+test "looking at headers never raises a pass that's inferred" (
   files: ManyFiles,
   handicap: Handicap,
   look_ms: LookMs,
@@ -234,9 +234,11 @@ test "a look at the header of a file that went by quickly isn't pass 2" {
   check_last_looks(8, each(:quick_files(50, 200), :all_quick(200)), 1500, 4096)
 }
 
-test "nor are quick looks after an attach" { check_last_looks(8, :joined(50, false), 500, 4096) }
+test "quick looks at headers after an attach aren't pass 2" {
+  check_last_looks(8, :joined(50, false), 500, 4096)
+}
 
-test "nor is the count of bytes read from large headers" {
+test "the count of bytes read from large headers isn't pass 2" {
   check_last_looks(12, :all_quick(400), 200, 5_000_000)
 }
 
@@ -294,7 +296,7 @@ test "a quick pass that ends while offsets are undecided gives no negative time"
   report_on([40, 8, 0], steps, none, none)
 }
 
-test "nor does rounding, after a long gap" {
+test "rounding after a long gap gives no negative time" {
   steps = [
     Step { file: 0, from: 2, samples: 7, gap: 1e-9, read: none },
     Step { file: 0, from: 4, samples: 6, gap: 8_230_116.0, read: none },

@@ -11,7 +11,7 @@ test "a run that succeeds teaches its passes, in either order of reading" {
   expect passes_learned(converter.watch(), :succeeded) == 3
 }
 
-test "it teaches how long each pass and the closing work take" {
+test "a run that succeeds teaches how long each pass and the closing work take" {
   converter = Converter { seconds_per_file: [10, 30], closing_seconds: 100 }
   shape = learn(converter.watch(), :succeeded)?.shape else panic("nothing was learned")
   expect shape.is_counted and (shape.folders_read - 2.0).abs() < 0.01

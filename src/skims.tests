@@ -260,7 +260,7 @@ fn join_before_looks(
   Plan { ..plan_of(files, legs), joined_ms: 20 * files * percent }.watch((_, _) => {})
 }
 
-test "nor are looks at headers an extra pass after an attach" (
+test "after an attach, looks at headers aren't an extra pass" (
   files: Files,
   percent: Percent,
   reads_per_byte: Swelling,

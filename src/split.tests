@@ -237,7 +237,7 @@ test "an attach just as the workers go back for another pass miscounts none" {
   check_joined(1, 4, 102, 3, :waits_closed, 33)
 }
 
-test "what they read just before an attach isn't counted twice" {
+test "what a split file's workers read just before an attach isn't counted twice" {
   check_joined(1, 3, 228, 2, :waits_closed, 1)
 }
 

@@ -130,7 +130,7 @@ test "a damaged record hides no others, and its number isn't reused" with scenar
   })
 }
 
-test "nor is the number of a record that's removed by hand" with scenarios {
+test "the number of a record that's removed by hand isn't reused" with scenarios {
   with_tool(() => {
     _ = waitup("replay cut")
     remove_file("w/1.watch/record.json")
@@ -358,7 +358,8 @@ test "a converter that's being watched can't be attached to, and no trace is rep
   })
 }
 
-test "it can once its watch is lost, and so can a later process with its pid" with scenarios {
+test "a converter whose watch is lost can be attached to, as can a later process with its pid"
+    with scenarios {
   with_converter(() => {
     first = start_attach()
     match each(0..4) {

@@ -152,7 +152,10 @@ test "going over the same spot gets no range once silence wouldn't, and is as so
   check_twins(files, style, if is_twice { 2 } else { 1 }, percent, habit, count, background)
 }
 
-test "nor has one that was stuck already when it was attached to" (habit: Habit, count: Count) {
+test "a converter that was stuck before it was attached to gets no range" (
+  habit: Habit,
+  count: Count,
+) {
   offset = if habit is :sleep_loop(_) { each(0, recording / 2) } else { recording / 2 }
   spot = Handle { fd: 3, file: "001.raw", offset }
   rise = if count is :racing and habit.may_race() { 5 * recording } else { block / 2 }
@@ -196,7 +199,7 @@ test "another pass is progress, even if it spends minutes where a header could b
   check_rereading(0, recording, 16_000 / slowness, hop_every)
 }
 
-test "so is reading a large stretch again, slowly or over and over" (
+test "reading a large stretch again is progress, slowly or over and over" (
   start: Fifths,
   slowness: Slowness,
   hop_every: HopEvery?,
@@ -205,13 +208,13 @@ test "so is reading a large stretch again, slowly or over and over" (
   check_rereading(start * recording / 5, recording / 5, step, hop_every)
 }
 
-test "so is another pass that maps each file" {
+test "another pass that maps each file is progress" {
   var plan = plan_of(4, :steady, 1)
   plan.workers[0] += List.filled_by(4, file => Leg { file, ms: 50_000, to: 0 })
   _ = plan.watch((gauge, _) => { expect gauge.progress([])?.is_stalled != true })
 }
 
-test "so are passes over a few small files that are always seen at the same offsets" {
+test "passes over a few small files are progress, though they're always seen at the same offsets" {
   files = each(2, 3, 20)
   legs = List.filled_by(300, index => Leg { file: index % files, ms: 500, to: recording })
   plan = Plan { sizes: List.filled(files, recording), workers: [legs], shows_count: true }

@@ -46,7 +46,7 @@ test "reading again from the start is a pass" {
   expect place(climb(0, 1600) + [0, 5, 0, 0] + climb(50, 150)) == (2, 150)
 }
 
-test "starting over from the middle takes more evidence" {
+test "a pass that starts over from the middle takes more evidence than one from the start" {
   expect place(climb(0, 1000) + climb(0, 250) + [1050]) == (1, 1050)
   expect place(climb(0, 1000) + climb(0, 300)) == (2, 300)
 }
@@ -58,7 +58,7 @@ test "a look at an index at the end is not progress" {
   expect place(climb(0, 900) + [1590, 1600, 950]) == (1, 950)
 }
 
-test "nor is a look a little way into a huge file" {
+test "a look a little way into a huge file is not progress" {
   var sweep = Sweep.new(1 << 40)
   for mebibytes in [50_000, 0, 100, 200, 300] {
     offset = mebibytes << 20
