@@ -6,8 +6,10 @@ import os
 import subprocess
 import sys
 
+from helpers import PROGRAM, make_inputs, state_in
+
 os.mkdir("bin")
-os.symlink(os.environ["PROGRAM"], "bin/waitup")
+os.symlink(PROGRAM, "bin/waitup")
 os.environ["PATH"] = os.path.abspath("bin") + ":" + os.environ["PATH"]
 
 # It reads its input once, in 8 seconds, after its second watch has begun. Then it waits to be seen
@@ -28,10 +30,8 @@ def check(case):
     number, (odd, given, is_background) = case
     home = os.path.abspath(f"case{number}")
     folder = f"./{odd}in"
-    os.makedirs(f"{home}/{folder}")
+    make_inputs("a", 8_000_000, f"{home}/{folder}")
     os.mkdir(f"{home}/elsewhere")
-    with open(f"{home}/{folder}/a.raw", "wb") as file:
-        file.truncate(8_000_000)
     with open(f"{home}/conv.py", "w") as file:
         file.write(CONVERTER)
     os.utime(f"{home}/{folder}/a.raw", (0, 0))
@@ -39,7 +39,7 @@ def check(case):
     values = {"name": f"{odd}job", "passes": "1", "history": f"./{odd}h", "watches": f"elsewhere/../{odd}w"}
     options = [f"--{option}={values[option]}" for option in given]
     records = [word for word in options if word.startswith("--watches")]
-    here = {"cwd": home, "env": {**os.environ, "XDG_STATE_HOME": f"{home}/state"}}
+    here = {"cwd": home, "env": {**os.environ, **state_in(home)}}
     words = ["waitup", "run", *options, *["--background"] * is_background, folder, sys.executable, "conv.py", folder]
     first = subprocess.Popen(words, stdout=subprocess.PIPE, bufsize=0, **here)
     first.stdout.readline()

@@ -12,18 +12,9 @@ import sys
 import time
 from datetime import datetime
 
-PROGRAM = os.environ["PROGRAM"]
-CONVERTER = [sys.executable, os.path.join(os.path.dirname(__file__), "converter.py")]
-os.environ["XDG_STATE_HOME"] = os.path.abspath("state")
-os.mkdir("in")
-for name in "ab":
-    with open(f"in/{name}.raw", "wb") as file:
-        file.truncate(30_000_000)
+from helpers import CONVERTER, PROGRAM, make_inputs, waitup
 
-
-def waitup(*words, **options):
-    result = subprocess.run([PROGRAM, *words], capture_output=True, text=True, timeout=60, **options)
-    return result.returncode, result.stdout, result.stderr
+make_inputs("ab", 30_000_000)
 
 
 def start(command, *words, **options):

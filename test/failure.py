@@ -4,19 +4,11 @@ import concurrent.futures
 import os
 import re
 import signal
-import subprocess
 import time
 
-PROGRAM = os.environ["PROGRAM"]
-os.environ["XDG_STATE_HOME"] = os.path.abspath("state")
-os.mkdir("in")
-with open("in/a.raw", "w") as file:
-    file.write("a recording\n")
+from helpers import make_inputs, waitup
 
-
-def waitup(*words):
-    result = subprocess.run([PROGRAM, *words], capture_output=True, text=True, timeout=60)
-    return result.returncode, result.stdout
+make_inputs("a", 12)
 
 
 # The converter leads a group, which its workers are still in.
@@ -26,7 +18,7 @@ def end_workers(output):
 
 began = time.monotonic()
 options = ["--log", "conv.log", "--history", "live.json", "--watches", "w", "--name", "conv"]
-code, output = waitup("run", *options, "in", "sh", "-c", "sleep 15 & sleep 1; exit 3")
+code, output, _ = waitup("run", *options, "in", "sh", "-c", "sleep 15 & sleep 1; exit 3")
 assert time.monotonic() - began < 6, output
 assert code == 3 and output.splitlines()[-3:] == [
     "conv failed after 1s.",
@@ -41,8 +33,8 @@ def check_failure(case):
     number, (ending, line, workers) = case
     records = ["--watches", f"w{number}"]
     script = "sleep 50 & " * workers + f"(sleep 1.5 &); sleep 1; date +%s.%N > failed{number}; {ending}"
-    _, started = waitup("run", "--background", *records, "--name", "sh", "--log", "log", "in", "sh", "-c", script)
-    code, output = waitup("status", "1", "--follow", *records)
+    _, started, _ = waitup("run", "--background", *records, "--name", "sh", "--log", "log", "in", "sh", "-c", script)
+    code, output, _ = waitup("status", "1", "--follow", *records)
     assert time.time() - float(open(f"failed{number}").read()) < 5, output
     left = [[], ["It left 1 worker running."], ["It left 2 workers running."]][workers]
     assert code == 1 and output.splitlines()[1:-1] == ["sh failed after 1s.", line, *left], output
@@ -56,6 +48,6 @@ with concurrent.futures.ThreadPoolExecutor(len(cases)) as pool:
     list(pool.map(check_failure, enumerate(cases)))
 
 # After a success, the watch waits for them.
-code, output = waitup("run", "in", "sh", "-c", "(sleep 6; touch finished) & exit 0")
+code, output, _ = waitup("run", "in", "sh", "-c", "(sleep 6; touch finished) & exit 0")
 assert code == 0 and os.path.exists("finished") and "It left" not in output, output
 assert not os.path.exists("live.json")

@@ -9,13 +9,9 @@ import subprocess
 import sys
 import time
 
-PROGRAM = os.environ["PROGRAM"]
-CONVERTER = [sys.executable, os.path.join(os.path.dirname(__file__), "converter.py")]
-os.environ["XDG_STATE_HOME"] = os.path.abspath("state")
-os.mkdir("in")
-for name in "abcd":
-    with open(f"in/{name}.raw", "wb") as file:
-        file.write(os.urandom(3_000_000))
+from helpers import CONVERTER, PROGRAM, make_inputs
+
+make_inputs("abcd", 3_000_000, is_random=True)
 
 
 def start(folder, command):

@@ -5,15 +5,12 @@ import re
 import signal
 import subprocess
 
-os.environ["XDG_STATE_HOME"] = os.path.abspath("state")
-with open("a.raw", "wb") as file:
-    file.truncate(1_000_000)
+from helpers import PROGRAM, hold_input
 
-# So many descriptors make a sample long enough to interrupt.
-held = [os.open("a.raw", os.O_RDONLY) for _ in range(200)]
+held = hold_input()
 for _ in range(20):
     watcher = subprocess.Popen(
-        [os.environ["PROGRAM"], "run", "a.raw", "sleep", "60"],
+        [PROGRAM, "run", "a.raw", "sleep", "60"],
         stdout=subprocess.PIPE,
         stderr=subprocess.STDOUT,
         text=True,

@@ -2,9 +2,10 @@
 # Replays a whole season: 20,000 files of 100 MB, read twice by four workers over 16 hours, with
 # hops to headers. Then it joins the same run six hours in, and checks every finishing time.
 import json
-import os
 import re
 import subprocess
+
+from helpers import PROGRAM
 
 FILES, SIZE, WORKERS, RATE = 20_000, 100_000_000, 4, 4
 SAMPLES_PER_FILE = [14, 32]  # in each pass
@@ -33,7 +34,7 @@ def trace(joined_after):
 
 
 def replay(joined_after):
-    command = [os.environ["PROGRAM"], "replay", "-", "--history", "history", "--every", "20m"]
+    command = [PROGRAM, "replay", "-", "--history", "history", "--every", "20m"]
     lines = "".join(json.dumps(entry) + "\n" for entry in trace(joined_after))
     return subprocess.check_output(command, input=lines, text=True)
 

@@ -1,18 +1,14 @@
 #!/usr/bin/env python3
 # Suspends the watcher in the middle of a sample, and checks that it soon goes on watching.
-import os
 import signal
 import subprocess
 import time
 
-os.environ["XDG_STATE_HOME"] = os.path.abspath("state")
-with open("a.raw", "wb") as file:
-    file.truncate(1_000_000)
+from helpers import PROGRAM, hold_input
 
-# So many descriptors make a sample long enough to interrupt.
-held = [os.open("a.raw", os.O_RDONLY) for _ in range(200)]
+held = hold_input()
 holder = subprocess.Popen(["sleep", "60"], pass_fds=held)
-watcher = subprocess.Popen([os.environ["PROGRAM"], "attach", "a.raw", str(holder.pid)])
+watcher = subprocess.Popen([PROGRAM, "attach", "a.raw", str(holder.pid)])
 
 
 def bytes_read():

@@ -6,24 +6,21 @@ import pty
 import re
 import struct
 import subprocess
-import sys
 import termios
 
-os.mkdir("in")
-for name in "abcd":
-    with open(f"in/{name}.raw", "wb") as file:
-        file.truncate(3_000_000)
+from helpers import CONVERTER, PROGRAM, make_inputs
+
+make_inputs("abcd", 3_000_000)
 
 
 # Returns what's drawn each time, on a terminal of this width.
 def reports(columns, options, opening):
     master, slave = pty.openpty()
     fcntl.ioctl(slave, termios.TIOCSWINSZ, struct.pack("HHHH", 24, columns, 0, 0))
-    converter = [sys.executable, os.path.join(os.path.dirname(__file__), "converter.py")]
     watcher = subprocess.Popen(
-        [os.environ["PROGRAM"], "run", *options, "in"] + converter + ["in", "plain", "1"],
+        [PROGRAM, "run", *options, "in", *CONVERTER, "in", "plain", "1"],
         stdout=slave,
-        env=dict(os.environ, TERM="xterm", XDG_STATE_HOME=os.path.abspath("state")),
+        env=dict(os.environ, TERM="xterm"),
     )
     assert watcher.wait() == 0
     os.set_blocking(master, False)
