@@ -1,4 +1,5 @@
-// Measures the input folder, without opening any file in it.
+// Measures the input folder, and finds what has to be protected from writing. It opens no file
+// there.
 import error
 import file_details
 import io
@@ -11,14 +12,20 @@ type FileId = (Int, Int)
 fn id_of(stat: io.Stat) -> FileId { (stat.device, stat.inode) }
 
 // An input as it was measured.
-data Found { name: Text, path: Path, stat: io.Stat }
+data Measured { name: Text, size: Size, path: Path, stat: io.Stat }
+
+// All that the input holds or links to. That's more than is measured, since it includes linked
+// folders, empty files and the converter's output.
+type Protected {
+  ids: Set<FileId>,                 // of every such file and folder
+  linked_folders: List<Path> = [],  // the links that lead to folders elsewhere
+}
 
 pub type Folder {
   path: Path,
-  pub readonly inputs: List<Input> = [],
-  found: Map<FileId, Found> = Map(),
-  linked: List<Path> = [],       // the links that lead to folders elsewhere, which aren't measured
-  reached: Set<FileId> = Set(),  // every file and folder that the input holds or links to
+  pub readonly inputs: List<Input>,
+  measured: Map<FileId, Measured>,
+  protected: Protected,
 }
 
 // Files that changed during `converting` are taken to be the converter's output. `path` may also be
@@ -27,78 +34,87 @@ pub fn survey(path: Path, converting: (Moment, Moment)?) -> Folder {
   claim never uses files except [io.stat, io.walk]
 
   top = io.stat(path) else fail io.error(path, :missing)
-  var folder = Folder { path, reached: Set.of([id_of(top)]) }
+  var protected = Protected { ids: Set.of([id_of(top)]) }, measured = Map<FileId, Measured>()
   if top.kind is :folder {
-    entries = io.walk(path, enter: _ => true, on_failure: (_, e) => leave_out(e))
-    for entry in entries { folder.reach(entry.stat) }
-    for entry in entries {
-      stat = follow_link(entry) else continue
-      folder.reach_through(entry.path, stat)
+    protected.walk(path, on_failure: e => leave_out(e), visit: (entry, stat) => {
       changed = stat.modified.moment()
       is_output = converting is some((from, to)) and from < changed <= to
-      if not is_output { folder.add(entry.name, entry.path.any_links(), stat) }
-    }
+      if not is_output {
+        measure(edit measured, entry.name, entry.path.any_links(), stat)
+      }
+    })
   } else {
-    folder.add(path.display(), path, top)
+    measure(edit measured, path.display(), path, top)
   }
 
-  folder.explore_links()
-  if folder.inputs.is_empty() { fail error.other("{path} has no input to watch") }
-  folder
+  protected.walk_linked_folders()
+  if measured.is_empty() { fail error.other("{path} has no input to watch") }
+  inputs = measured.map((_, file) => Input { name: file.name, size: file.size })
+  Folder { path, inputs, measured, protected }
 }
 
-// Large recordings are often linked in from another disk.
-fn follow_link(entry: io.WalkEntry) -> io.Stat? {
-  if entry.stat.kind is not :link { return entry.stat }
-  io.stat(entry.path.any_links()) catch e {
-    leave_out(e)
-    none
-  }
+// A file with several names counts once.
+fn measure(edit measured: Map<FileId, Measured>, name: Str, path: Path, stat: io.Stat) {
+  id = id_of(stat)
+  if stat.kind is not :file or stat.size == 0 or measured.has(id) { return }
+  size = Size.of(stat.size) else fail error.other("{name} is too large to watch")
+  measured[id] = Measured { name, size, path, stat }
 }
 
 fn leave_out(failure: io.Error) { Log.line("waitup: leaving out {failure}") }
 
-fn Folder.reach(edit self, stat: io.Stat) {
-  if stat.kind is :file | :folder { _ = @reached.add(id_of(stat)) }
-}
+// Protects all that's below `top`, and visits each entry with what it leads to. Links are followed,
+// since large recordings are often on another disk, but a linked folder is only noted.
+fn Protected.walk<E>(
+  edit self,
+  top: Path,
+  on_failure: fn(io.Error),
+  visit: fn(io.WalkEntry, io.Stat) fails E,
+) {
+  entries = io.walk(top, enter: _ => true, on_failure: (_, e) => on_failure(e))
 
-// `target` is what the entry at `path` leads to. Only a link can lead to something new.
-fn Folder.reach_through(edit self, path: Path, target: io.Stat) {
-  if target.kind is :folder and not @reached.has(id_of(target)) { @linked.push(path.any_links()) }
-  @reach(target)
-}
+  // These come first, so that a link to one of them isn't taken to lead elsewhere.
+  for entry in entries { @add(entry.stat) }
 
-// A linked folder may link to more. It isn't measured, so what can't be seen there gets no warning.
-fn Folder.explore_links(edit self) {
-  var explored = 0
-  while @linked.get(explored) is some(link) {
-    explored += 1
-    entries = io.walk(link, enter: _ => true, on_failure: (_, _) => {}) catch e {
-      if e.reason is :canceled { fail e } else { continue }
-    }
-
-    for entry in entries { @reach(entry.stat) }
-    for entry in entries {
-      if entry.stat.kind is not :link { continue }
-      target = (io.stat(entry.path.any_links()) catch _ { none }) else continue
-      @reach_through(entry.path, target)
+  for entry in entries {
+    if entry.stat.kind is not :link {
+      visit(entry, entry.stat)
+    } else if @follow_link(entry.path.any_links(), on_failure) is some(target) {
+      visit(entry, target)
     }
   }
 }
 
-// A file with several names counts once.
-fn Folder.add(edit self, name: Str, path: Path, stat: io.Stat) {
-  id = id_of(stat)
-  if stat.kind is not :file or stat.size == 0 or @found.has(id) { return }
-  size = Size.of(stat.size) else fail error.other("{name} is too large to watch")
-  @found[id] = Found { name, path, stat }
-  @inputs.push(Input { name, size })
+fn Protected.follow_link(edit self, link: Path, on_failure: fn(io.Error)) -> io.Stat? {
+  target = try (io.stat(link) catch e {
+    on_failure(e)
+    none
+  })
+
+  if target.kind is :folder and not @ids.has(id_of(target)) { @linked_folders.push(link) }
+  @add(target)
+  target
+}
+
+fn Protected.add(edit self, stat: io.Stat) {
+  if stat.kind is :file | :folder { _ = @ids.add(id_of(stat)) }
+}
+
+// A linked folder may link to more. It isn't measured, so what can't be seen there gets no warning.
+fn Protected.walk_linked_folders(edit self) {
+  var walked = 0
+  while @linked_folders.get(walked) is some(link) {
+    walked += 1
+    @walk(link, on_failure: _ => {}, visit: (_, _) => {}) catch e {
+      if e.reason is :canceled { fail e }
+    }
+  }
 }
 
 // A new file may be given a removed input's inode. So one that has changed since it was measured
 // has to be where it was found.
 pub fn Folder.name_of(self, file: io.Stat) -> Text? {
-  input = try @found.get(id_of(file))
+  input = try @measured.get(id_of(file))
   if file == input.stat { return input.name }
 
   there = io.stat(input.path) catch _ { none }  // That's no reason to end a watch.
@@ -119,21 +135,21 @@ fn in_input(file: Path) -> NotApart { NotApart { why: "{file} is in the input fo
 pub fn Folder.check_apart(self, file: Path) {
   claim if succeeds {
     io.is_within(file, @path) returned false and any io.stat(asked) returned found {
-      asked == file and if found is some(stat) { not @reached.has(id_of(stat)) }
+      asked == file and if found is some(stat) { not @protected.ids.has(id_of(stat)) }
     }
   }
 
   claim if succeeds {
-    every link in @linked { io.is_within(file, link) returned false }
+    every link in @protected.linked_folders { io.is_within(file, link) returned false }
   }
 
-  for link in @linked {
+  for link in @protected.linked_folders {
     if io.is_within(file, link) {
       fail NotApart { why: "{file} is in the input folder, through {link}" }
     }
   }
 
-  if io.stat(file) is some(stat) and @reached.has(id_of(stat)) { fail in_input(file) }
+  if io.stat(file) is some(stat) and @protected.ids.has(id_of(stat)) { fail in_input(file) }
   check_outside(file, @path)
 }
 
