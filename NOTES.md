@@ -1,6 +1,8 @@
 # Notes
 
 ## Rules that must always hold
+README.md's Limits say where the program is known to fall short of these.
+
 1. Watching never disturbs my conversion: it gets no signal, and my recordings aren't read or changed.
    No record, and no file that I name, is written among them, even in a linked folder or if the input
    holds the default folder of records.
@@ -40,9 +42,8 @@
 ## Other rules
 
 ### The input, and the files that waitup writes
-- Subfolders and links to files are measured as part of the input, and links to folders aren't. A single
-  file may be given in place of a folder. On `attach`, files that were modified since the converter started
-  are taken for its output.
+- Subfolders and links to files are measured as part of the input. A single file may be given in place of
+  a folder.
 - A recording is still followed if it's renamed or changed, but not if it's both, or is replaced.
 - For rule 1, the input includes every folder that it links to, and what those link to in turn, as the watch
   begins. Each is listed then, which takes as long as measuring it would.
@@ -55,11 +56,9 @@
 - A pass over the folder is under way once the one before it has reached nearly every file, and the
   converter has come back to a file from others and read on past its header. A file that's read again at
   once, or is more than a pass ahead of the folder, has a pass of its own.
-- While offsets stand still or move only in headers, a pass that's inferred doesn't rise, unless the
-  reading that's counted is a sixteenth of the folder into a later one.
-- A file is split once two descriptors read side by side in separate stretches of it. After one such
-  file, a lone worker that begins well into another is enough. In a split file, a single step of over
-  four times a worker's recent ones, and over 1/256 of the file, is a seek.
+- It takes two descriptors to show that a file is split. After one such file, a lone worker that begins
+  well into another is enough. In a split file, a single step of over four times a worker's recent ones,
+  and over 1/256 of the file, is a seek.
 - A split file's next pass begins when more than a header's worth has been read again. If the file
   isn't finished, it takes half of what was read, since one worker may be retrying.
 - Quick reading is counted up to the size of the inputs that could have gone by unseen: those of up to
@@ -143,8 +142,8 @@
   `2: its record can't be read`. It counts among the ten, by when it was last saved. `status N` refuses it
   in either form, and so does `stop N`, with 2.
 - A watch that ends without an exit status has an outcome that wasn't seen, even if its run is remembered.
-- A record gives the input's full path, and the times when the watch began and ended in the zone of whoever
-  looks. Its closing lines are just as the watch printed them, so a log is named as it was given. An older
+- A record gives the input's full path, and times in the zone of whoever looks, except as README.md's Limits
+  say. Its closing lines are just as the watch printed them, so a log is named as it was given. An older
   waitup's record gives no options to the command to watch again.
 - `stop` refuses a watcher that's alive but has been silent for a minute. Its record is kept as a running
   watch's is, and it's watching again if it wakes.
