@@ -104,7 +104,11 @@ fn Gauge.paces_in_pass(self, until: F64, bytes: F64) -> List<Stretch> {
 fn Gauge.work_before_watch(self, scope: Scope) -> Span {
   start = @head_start else return Span { low: 0.0, high: 0.0 }
   guess = start.guess(@by_offsets, @now, @bytes_read(), @glimpsed_share())
-  head_start.fit(guess, @by_offsets.initial(), scope, @tracker.has_splits)
+  (in_open_files, is_split) = (@by_offsets.initial(), @tracker.has_splits)
+  Span {
+    low: head_start.fit(guess.low, in_open_files, scope, is_split),
+    high: head_start.fit(guess.high, in_open_files, scope, is_split),
+  }
 }
 
 // Glimpses leave no doubt about the work that's been counted as skims.

@@ -1,5 +1,4 @@
 // Guesses at the work that a converter did before it was attached to.
-import arrays
 import ./progress { Span }
 import ./samples { Sample }
 import ./spell { tolerance }
@@ -73,14 +72,10 @@ pub fn HeadStart.guess(
 
 // Makes a guess agree with how far the open files had got. With a single file the offset is exact,
 // and only the number of earlier passes is a guess. That isn't so if workers split it.
-pub fn fit(guess: Span, in_open_files: F64, scope: Scope, is_split: Bool) -> Span {
+pub fn fit(guess: F64, in_open_files: F64, scope: Scope, is_split: Bool) -> F64 {
+  unseen = max(guess - in_open_files, 0.0)
   is_exact = scope.files == 1 and not is_split
-  [low, high] = arrays.map([guess.low, guess.high], bytes => {
-    unseen = max(bytes - in_open_files, 0.0)
-    in_open_files + if is_exact { (unseen / scope.bytes).round() * scope.bytes } else { unseen }
-  })
-
-  Span { low, high }
+  in_open_files + if is_exact { (unseen / scope.bytes).round() * scope.bytes } else { unseen }
 }
 
 // The size of each kind of file that it hasn't been seen to open, and may have read before the
